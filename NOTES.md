@@ -1,0 +1,28 @@
+# Notes
+
+## Open questions
+The brief is silent on these, so each has been decided for now.
+- **May a member make a clash on purpose?** Yes, since the brief has clashes marked. They're told first, and the quilt can't be finished until it's mended.
+- **May an upright block be upside down?** No. It only ever goes in as it was made.
+- **May the coordinator arrange any row?** No, only the rows that they've given to themselves.
+- **Is "only once" for one quilt, or for all of them?** For all, since a block is a real piece of cloth.
+
+## Rules that must always hold
+### Who may see and do what
+- A visitor sees nothing of the circle. Nor does someone who has joined, until a coordinator lets them in.
+- A member sees all of the circle's fabrics, blocks, quilts and notes, and the other members' names. Only coordinators see email addresses.
+- Only a coordinator lets people in, starts a quilt, sets its size, gives out its rows, finishes it or deletes it.
+- Members arrange only their own rows. A block leaves someone else's row only when a coordinator cuts its place off the quilt, or deletes the quilt.
+- Nobody records a block or writes a note in someone else's name.
+- Only whoever added a fabric, a block or a note, or a coordinator, can change or remove it.
+
+### The quilt
+- A block appears only once, even if two members pick it together.
+- A place holds only one block, and every placed block is inside its quilt.
+- A clash is a seam with the same fabric on both sides, judged on the edges as turned. Every clash is marked, and nothing else is.
+- An empty place lists just the unused blocks and turns that would make no clash there.
+- An upright block is never offered or placed on its side, or upside down.
+- Nobody places, turns or moves a block into a clash that they weren't told about, even if a neighbor has just changed.
+- A quilt is only finished when it's full and has no clashes. Nothing in it changes then, until a coordinator reopens it.
+- A block that's in a quilt can't be removed, and nor can a fabric that's in a block.
+- No two fabrics have the same name, since one cloth that's listed twice would hide its clashes.
