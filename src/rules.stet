@@ -1,0 +1,24 @@
+// The rules that every change has to follow, whichever mutation, job or sign-up made it. If one is
+// broken, nothing is saved. state.tests breaks each of them on purpose.
+part of state
+
+pub State is saved_state.Stored {
+  keeps_members = true
+  keeps_jobs = true
+  staff_role = Role.staff.rank()  // The lowest rank for an export that takes `Staff`.
+
+  fn rules(before: State, after: State, edit tx: saved_state.Tx) {
+    State { names, fabrics } = after
+
+    only_own_name = names.all_changes(before.names, (member_id, _, _) => member_id == tx.user_id)
+    tx.guard_rule(
+      "only staff can set someone else's name",
+      only_own_name or tx.role >= Role.staff.rank(),
+    )
+
+    in_own_name =
+      fabrics.all_new_values(before.fabrics, fabric => fabric.added_by, id => id == tx.user_id)
+    kept_in_own_name = tx.keeps_rule("nobody adds anything in someone else's name", in_own_name)
+    proved require kept_in_own_name
+  }
+}
