@@ -1,56 +1,54 @@
 import server/access_test { Customer }
 import server/scenarios { anonymous }
 import server/two_worlds
-import ./account { joined, signed_in }
+import ./account { coordinator, joined }
 import ./main { play }
 import ./people { invited }
 
-// This fails if a user can see or change what's another's, or use what's only for staff. It finds
-// each export by itself, so keep it when you replace the example. If the app is meant to share
-// something, list that here.
-test "each route keeps users apart" with scenarios {
+// This fails if a member can use what's only for coordinators, or if someone who hasn't been let in
+// can use anything but their own account. It finds each export by itself. The circle shares all of
+// its rows, so what one member can do to another's is tested beside each feature.
+test "each route refuses the people that it isn't for" with scenarios {
   set_time_limit(5m)
-  access_test.run(play, set_up_users, [
-    :shared("/_calls/account/join"),
-    :shared("/_calls/reset/*"),
-    :shared("/_calls/fabrics/*"),
-  ])
+  access_test.run(play, set_up_users, [:shared("/*")])
 }
 
 // The test above lets a `:shared` route send anything. This one plays a scene twice, changing only
 // a secret, and fails if any route then sends an outsider something different. Copy it for each
 // thing that your app hides, such as a private title or a bid.
-test "only staff can tell what a member's email address is" with scenarios {
+test "only a coordinator can tell what a member's email address is" with scenarios {
   set_time_limit(5m)
   two_worlds.run(play, worlds => {
-    (admin, (bo, _)) = (signed_in("admin"), invited("bo"))
+    (cora, (bo, _)) = (coordinator(), invited("bo"))
     _ = worlds.secretly_either(
-      owner: admin,
+      owner: cora,
       outsiders: [bo, anonymous()],
-      () => admin.post_call(Server.people.invite("Ann", "ann@example.com", :member)),
-      () => admin.post_call(Server.people.invite("Ann", "amy@example.com", :member)),
+      () => cora.post_call(Server.people.invite("Ann", "ann@example.com")),
+      () => cora.post_call(Server.people.invite("Ann", "amy@example.com")),
     )
   })
 }
 
-// List what a lower role may use after `except`, so that a route that's added later is refused too.
-const only_for_admins = """
-  /_calls/people/* except /_calls/people/list /_calls/people/invite /_calls/people/withdraw
-  /_calls/people/set_disabled
+// What a role may use comes after `except`, so a route that's added later is refused too.
+const not_for_strangers = """
+  /_calls/* except /_calls/account/standing /_calls/account/join /_calls/account/sign_in
+  /_calls/account/change_password /_calls/reset/* /_calls/session /_calls/sign_out
   """
 
-// This is called for each of two users, on one server. If the test can't make an export work, it
-// prints a line to add here, and a release waits for that.
+// This is called for each of two members, on one server.
 fn set_up_users(name: Str) -> Customer {
-  (user, signed_out, admin) = (joined(name), joined("old-{name}"), signed_in("admin"))
+  ((member, _), stranger, cora) = (invited(name), joined("new-{name}"), coordinator())
+  ((leaver, leaver_id), (signed_out, _)) = (invited("left-{name}"), invited("old-{name}"))
+  cora.send(Server.people.set_disabled(leaver_id, true))
   expect signed_out.post("/_calls/sign_out", "").status() == 204
-  ((clerk, _), (leaver, leaver_id)) =
-    (invited("clerk-{name}", :staff), invited("left-{name}", :staff))
   Customer {
-    people: [user],
-    staff: [copy admin, copy clerk],  // They may see every user's data.
+    people: [member],
+    staff: [cora],
     staff_only: ["/_calls/people/*"],
-    refused: [(signed_out, "/_calls/account/my_name"), (clerk, only_for_admins)],
-    leavers: [(leaver, admin.new_call(Server.people.set_disabled(leaver_id, true)))],
+    refused: [
+      (stranger, not_for_strangers),
+      (leaver, not_for_strangers),
+      (signed_out, "/_calls/account/standing"),
+    ],
   }
 }

@@ -1,17 +1,38 @@
 // Joining, signing in, and a user's own account.
-import calls
+import calls { Edit }
 import server/backend { Password, Session, User }
 import ../share/joining { anyone_may_join }
 import ./account_mail
 import ./roles { Role }
-import ./state { database, State }
+import ./state { database, State, viewer_of }
 
 pub type UserName = state.UserName
 
-export query my_name(user: User, db: State) -> Text { db.name_of(user.id) }
+pub data Me { id: Text, name: UserName, is_coordinator: Bool }
 
-export query is_staff(user: User) -> Bool { user.role >= Role.staff.rank() }
-export query is_admin(user: User) -> Bool { user.role >= Role.admin.rank() }
+// This is refused until they've been let in, which keeps them out of the members' screens.
+export query as_member(user: User, db: State) -> Me {
+  viewer = viewer_of(user)
+  name = UserName.of(db.own_name(user)) else panic("every account is given a name")
+  Me { id: viewer.id, name, is_coordinator: viewer.is_coordinator }
+}
+
+pub data Standing { name: Text, is_let_in: Bool, has_coordinator: Bool }
+
+export query standing(user: User) -> Standing {
+  accounts = database.members().list().items
+  Standing {
+    name: database.state().own_name(user),
+    is_let_in: user.role >= Role.member.rank(),
+    has_coordinator: accounts.any(account => account.role >= Role.coordinator.rank()),
+  }
+}
+
+export mutation rename(user: User, edit db: State, change: Edit<UserName>) -> UserName {
+  name = change.over(as_member(user, db).name)
+  db.put_name(user.id, name)
+  name
+}
 
 // The page calls this twice: the first call mails a code, and the second brings it. Without that, a
 // stranger could take someone's address, and be given their records by staff who go by it. The

@@ -5,16 +5,20 @@ part of state
 pub State is saved_state.Stored {
   keeps_members = true
   keeps_jobs = true
-  staff_role = Role.staff.rank()  // The lowest rank for an export that takes `Staff`.
+  staff_role = Role.coordinator.rank()  // The lowest rank for an export that takes `Staff`.
 
   fn rules(before: State, after: State, edit tx: saved_state.Tx) {
     State { names, fabrics } = after
 
+    is_member = tx.role >= Role.member.rank()
+    is_coordinator = tx.role >= Role.coordinator.rank()
+
     only_own_name = names.all_changes(before.names, (member_id, _, _) => member_id == tx.user_id)
-    tx.guard_rule(
-      "only staff can set someone else's name",
-      only_own_name or tx.role >= Role.staff.rank(),
-    )
+    tx.guard_rule("only a coordinator can set someone else's name", only_own_name or is_coordinator)
+
+    nothing_changed = fabrics.all_changes(before.fabrics, (_, _, _) => false)
+    kept_out = tx.keeps_rule("only members change anything", is_member or nothing_changed)
+    proved require kept_out
 
     in_own_name =
       fabrics.all_new_values(before.fabrics, fabric => fabric.added_by, id => id == tx.user_id)

@@ -3,19 +3,19 @@
 
 // Returns whether the rules let `user_id` make this edit, starting from a State in which Ann has
 // one fabric.
-fn is_allowed(user_id: Str, role: Int = 0, make_edit: fn(edit State)) -> Bool {
+fn is_allowed(user_id: Str, role: Role = :member, make_edit: fn(edit State)) -> Bool {
   var before = State {}
   before.fabrics.insert("red", fabric_by("ann", "Red"))
-  var after = copy before, tx = saved_state.fake_tx(user_id, Moment.epoch(), role)
+  var after = copy before, tx = saved_state.fake_tx(user_id, Moment.epoch(), role.rank())
   make_edit(edit after)
   saved_state.run_rules(before, after, edit tx)
   tx.broken_rule is none  // It's an Error, whose text() is the rule's message, or else its name.
 }
 
-test "only staff can set someone else's name" {
+test "only a coordinator can set someone else's name" {
   expect is_allowed("ann", current => current.names.put("ann", "Ann"))
   expect not is_allowed("bo", current => current.names.put("ann", "Ann"))
-  expect is_allowed("bo", Role.staff.rank(), current => current.names.put("ann", "Ann"))
+  expect is_allowed("bo", :coordinator, current => current.names.put("ann", "Ann"))
 }
 
 fn fabric_by(added_by: Str, name: Str) -> Fabric {
@@ -25,4 +25,12 @@ fn fabric_by(added_by: Str, name: Str) -> Fabric {
 test "nobody adds anything in someone else's name" {
   expect is_allowed("ann", current => current.fabrics.put("blue", fabric_by("ann", "Blue")))
   expect not is_allowed("bo", current => current.fabrics.put("blue", fabric_by("ann", "Blue")))
+}
+
+test "only members change anything" {
+  expect not is_allowed(
+    "bo",
+    :waiting,
+    current => current.fabrics.put("2", fabric_by("bo", "Blue")),
+  )
 }
