@@ -1,15 +1,12 @@
 // What a fabric is called and what it looks like.
+import colors { Color }
 
 // A form shows the message that follows each `where`.
 pub type Title = Text
   where not it.is_blank() and it.char_count() <= 60, "Enter a name of up to 60 characters."
 
-pub type Color = Text where is_hex_color(it), "Choose a color, such as #2b4a7a."
-
-fn is_hex_color(text: Str) -> Bool {
-  digits = text.strip_prefix("#") else return false
-  digits.size == 6 and digits.bytes.all(digit => digit.to_digit(16) is not none)
-}
+// Fabrics are numbered from 1. A number can go in a drawing's styles, where text can't.
+pub type FabricId = Int
 
 pub table Print | label: Str {
   solid         | "Solid"

@@ -22,3 +22,24 @@
 .sign-in-again > .row { order: -1 }
 .sign-in-again::backdrop { background: var(--background) }
 fieldset[name=code] { display: contents }
+
+/* Forms */
+.field-row { display: grid; grid-auto-flow: column; grid-auto-columns: 1fr; gap: 1rem }
+.field-row input[type=color] { width: 100% }
+
+/* Galleries of fabrics and blocks */
+.tiles {
+  display: grid;
+  grid-template-columns: repeat(auto-fill, minmax(9.5rem, 1fr));
+  gap: 1.25rem;
+  padding: 0;
+  list-style: none;
+}
+.tile { margin: 0; border: 1px solid var(--border); border-radius: var(--radius); background: var(--card); overflow: hidden }
+.caption { display: flex; align-items: center; justify-content: space-between; padding: .6rem .75rem; overflow-wrap: anywhere }
+
+/* Fabrics. The patterns can't be hidden with `display`, which would stop shapes from using them. */
+.fabric-patterns { position: absolute; width: 0; height: 0 }
+.swatch { display: block; flex: none; width: 1.4rem; height: 1.4rem; border-radius: 4px }
+.fabric > .swatch, .fabric-preview .swatch { width: 100%; height: 4rem; border-radius: 0; zoom: 1.6 }
+.fabric-preview { border-radius: var(--radius); overflow: hidden }

@@ -22,6 +22,9 @@ pub fn viewer_of(user: User) -> Viewer {
   Viewer { id: user.id, is_coordinator: user.role >= Role.coordinator.rank() }
 }
 
+// Whether they may change or remove something that `owner_id` added.
+pub fn Viewer.may_change(self, owner_id: Str) -> Bool { @id == owner_id or @is_coordinator }
+
 // ## People
 
 // This is all that someone may see while they wait to be let in.
@@ -31,4 +34,17 @@ pub fn State.name_of(self, _viewer: Viewer, id: Str) -> Text { @names.get(id) el
 
 // ## Fabrics
 
-pub fn State.all_fabrics(self, _viewer: Viewer) -> Map<Text, Fabric> { @fabrics.all().to_map() }
+pub fn State.all_fabrics(self, _viewer: Viewer) -> Map<FabricId, Fabric> { @fabrics.all().to_map() }
+
+pub fn State.fabric_named(self, _viewer: Viewer, name: Str) -> FabricId? {
+  @fabrics.find(it => it.name, unicode.name_key(name))?.0
+}
+
+pub fn State.fabric_to_change(self, viewer: Viewer, id: FabricId) -> Fabric {
+  fabric = @fabrics.get(id) else fail calls.not_found("That fabric has been removed.")
+  if not viewer.may_change(fabric.added_by) {
+    fail calls.forbidden("Only whoever added a fabric, or a coordinator, can change it.")
+  }
+
+  fabric
+}

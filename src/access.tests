@@ -1,7 +1,9 @@
+import calls { Edit, Seen }
 import server/access_test { Customer }
-import server/scenarios { anonymous }
+import server/scenarios { TestClient, anonymous }
 import server/two_worlds
 import ./account { coordinator, joined }
+import ./fabrics { solid }
 import ./main { play }
 import ./people { invited }
 
@@ -26,6 +28,8 @@ test "only a coordinator can tell what a member's email address is" with scenari
       () => cora.post_call(Server.people.invite("Ann", "ann@example.com")),
       () => cora.post_call(Server.people.invite("Ann", "amy@example.com")),
     )
+
+    take_part(bo, "bo")
   })
 }
 
@@ -41,6 +45,7 @@ fn set_up_users(name: Str) -> Customer {
   ((leaver, leaver_id), (signed_out, _)) = (invited("left-{name}"), invited("old-{name}"))
   cora.send(Server.people.set_disabled(leaver_id, true))
   expect signed_out.post("/_calls/sign_out", "").status() == 204
+  take_part(member, name)
   Customer {
     people: [member],
     staff: [cora],
@@ -51,4 +56,12 @@ fn set_up_users(name: Str) -> Customer {
       (signed_out, "/_calls/account/standing"),
     ],
   }
+}
+
+// Makes each of the calls whose arguments those tests can't make up by themselves.
+fn take_part(member: TestClient, name: Str) {
+  (red, scrap) = (solid("{name}'s red"), solid("{name}'s scrap"))
+  red_id = member.send(Server.fabrics.add(red))
+  _ = member.send(Server.fabrics.update(red_id, Edit.of(red, red)))
+  member.send(Server.fabrics.remove(member.send(Server.fabrics.add(scrap)), Seen.of(scrap)))
 }

@@ -1,10 +1,42 @@
 // The circle's fabrics, which every block's edges are chosen from.
+import calls { Edit, Seen }
 import server/backend { User }
-import ../share/cloth { Cloth }
-import ./state { State, viewer_of }
+import ../share/cloth { Cloth, FabricId }
+import ./state { Fabric, State, viewer_of }
 
-pub data ListedFabric { key id: Text, cloth: Cloth }
+pub data ListedFabric { key id: FabricId, cloth: Cloth, may_change: Bool }
 
 export query list(user: User, db: State) -> List<ListedFabric> {
-  db.all_fabrics(viewer_of(user)).map((id, fabric) => ListedFabric { id, cloth: fabric.cloth })
+  viewer = viewer_of(user)
+  db.all_fabrics(viewer).map((id, fabric) => ListedFabric {
+    id,
+    cloth: fabric.cloth,
+    may_change: viewer.may_change(fabric.added_by),
+  })
+}
+
+export mutation add(user: User, edit db: State, cloth: Cloth) -> FabricId {
+  viewer = viewer_of(user)
+  if db.fabric_named(viewer, cloth.name) is not none { fail name_is_taken() }
+  db.add_fabric(Fabric { added_by: viewer.id, cloth })
+}
+
+export mutation update(user: User, edit db: State, id: FabricId, change: Edit<Cloth>) -> Cloth {
+  viewer = viewer_of(user)
+  saved = db.fabric_to_change(viewer, id)
+  cloth = change.over(saved.cloth)
+  if db.fabric_named(viewer, cloth.name) is some(other) and other != id { fail name_is_taken() }
+  db.put_fabric(id, Fabric { ..saved, cloth })
+  cloth
+}
+
+export mutation remove(user: User, edit db: State, id: FabricId, seen: Seen<Cloth>) {
+  saved = db.fabric_to_change(viewer_of(user), id)
+  seen.check_unchanged(saved.cloth)
+  db.remove_fabric(id)
+}
+
+fn name_is_taken() -> calls.CallError {
+  message = "The circle already has a fabric with that name. If it's the same cloth, use that one."
+  calls.invalid(message, field: "name")
 }

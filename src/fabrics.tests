@@ -1,10 +1,72 @@
+import colors
+import test_tabs { css }
 import server/scenarios { anonymous }
+import ./account { coordinator }
 import ./main { play }
 import ./people { invited }
 
-test "a new circle has no fabrics, and a visitor can't ask for them" with scenarios {
+with scenarios, test_tabs
+
+pub fn solid(name: Str) -> Cloth {
+  Cloth { name, color: colors.rgb(170, 0, 0), print: :solid, ink: colors.rgb(0, 0, 0) }
+}
+
+test "a new circle has no fabrics, and a visitor can't ask for them" {
   play(() => {
     expect invited("ann").0.send(Server.fabrics.list()).is_empty()
     expect anonymous().send(Server.fabrics.list()) fails e and e.kind is :signed_out
+  })
+}
+
+test "a member adds a fabric, which is drawn in its colors, and then edits and removes it" {
+  play(() => {
+    tab = invited("ann").0.open_tab("/")
+    tab.click("Add a fabric")
+    tab.type("Name", "Indigo dots")
+    tab.type("Color", "#112266")
+    tab.type("Print", "Dots")
+    tab.type("Print color", "#eeddcc")
+    tab.click("Add fabric")
+    expect tab.texts(css(".fabric strong")) == ["Indigo dots"]
+    expect tab.attribute(css("pattern > rect"), "fill") == "#112266ff"
+    expect tab.attribute(css("pattern > g"), "fill") == "#eeddccff"
+    expect tab.count(css("pattern circle")) == 2
+
+    tab.click("Edit Indigo dots")
+    tab.type("Name", "Navy dots")
+    tab.click("Save")
+    tab.click("Edit Navy dots")
+    tab.click("Remove")
+    expect tab.has_text(css("main"), "There are no fabrics yet.")
+  })
+}
+
+test "no two fabrics have the same name, however it's typed" {
+  play(() => {
+    ((ann, _), (bo, _)) = (invited("ann"), invited("bo"))
+    _ = ann.send(Server.fabrics.add(solid("Écru")))
+    expect bo.send(Server.fabrics.add(solid(" éCRU "))) fails e
+      and e.message.contains("already has a fabric with that name")
+
+    red = bo.send(Server.fabrics.add(solid("Red")))
+    expect bo.send(Server.fabrics.update(red, Edit.of(solid("Red"), solid("écru")))) fails e
+      and e.kind is :invalid
+    _ = bo.send(Server.fabrics.update(red, Edit.of(solid("Red"), solid("RED"))))
+  })
+}
+
+test "only whoever added a fabric, or a coordinator, can change it" {
+  play(() => {
+    ((ann, _), (bo, _)) = (invited("ann"), invited("bo"))
+    red = ann.send(Server.fabrics.add(solid("Red")))
+    renaming = Server.fabrics.update(red, Edit.of(solid("Red"), solid("Ruby")))
+    expect not bo.open_tab("/").is_visible("Edit Red")
+    expect bo.send(renaming) fails e and e.kind is :forbidden
+    expect bo.send(Server.fabrics.remove(red, Seen.of(solid("Red")))) fails e
+      and e.kind is :forbidden
+
+    _ = coordinator().send(renaming)
+    expect ann.send(Server.fabrics.remove(red, Seen.of(solid("Red")))) fails e
+      and e.code == "changed_elsewhere"
   })
 }

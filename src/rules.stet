@@ -8,7 +8,7 @@ pub State is saved_state.Stored {
   staff_role = Role.coordinator.rank()  // The lowest rank for an export that takes `Staff`.
 
   fn rules(before: State, after: State, edit tx: saved_state.Tx) {
-    State { names, fabrics } = after
+    State { names, fabrics, last_fabric_id: _ } = after
 
     is_member = tx.role >= Role.member.rank()
     is_coordinator = tx.role >= Role.coordinator.rank()
@@ -24,5 +24,12 @@ pub State is saved_state.Stored {
       fabrics.all_new_values(before.fabrics, fabric => fabric.added_by, id => id == tx.user_id)
     kept_in_own_name = tx.keeps_rule("nobody adds anything in someone else's name", in_own_name)
     proved require kept_in_own_name
+
+    only_own = fabrics.all_old_rows(before.fabrics, fabric => fabric.added_by == tx.user_id)
+    kept_own = tx.keeps_rule(
+      "only a coordinator can change what someone else added",
+      only_own or is_coordinator,
+    )
+    proved require kept_own
   }
 }

@@ -7,7 +7,7 @@ import unicode
 import server/members
 import server/saved_state
 import server/store
-import ../share/cloth { Cloth }
+import ../share/cloth { Cloth, FabricId }
 import ./roles { Role }
 
 pub type UserName = Text
@@ -17,9 +17,9 @@ pub data Fabric { added_by: Text, cloth: Cloth }
 
 pub data FabricIndexes { name: store.Index<Text> }
 
-pub FabricIndexes is store.Indexes<Text, Fabric> {
+pub FabricIndexes is store.Indexes<FabricId, Fabric> {
   // One cloth that's listed twice would hide its clashes.
-  fn add_keys(edit self, _id: Text, fabric: Fabric) {
+  fn add_keys(edit self, _id: FabricId, fabric: Fabric) {
     @name.add_unique(unicode.name_key(fabric.cloth.name))
   }
 }
@@ -27,7 +27,8 @@ pub FabricIndexes is store.Indexes<Text, Fabric> {
 // The tables are private to this module, so a query can only get rows from access.stet.
 pub type State {
   names: store.Table<Text, UserName> = store.Table(),  // by account id
-  fabrics: store.Table<Text, Fabric, store.InMemory, FabricIndexes> = store.Table(),
+  fabrics: store.Table<FabricId, Fabric, store.InMemory, FabricIndexes> = store.Table(),
+  last_fabric_id: FabricId = 0,
 }
 
 pub State is store.Tables
@@ -49,4 +50,12 @@ pub const store_options: saved_state.Options = saved_state.Options {
 
 pub fn State.put_name(edit self, id: Str, take name: UserName) { @names.put(id, name) }
 pub fn State.remove_name(edit self, id: Str) { @names.remove(id) }
-pub fn State.put_fabric(edit self, id: Str, take fabric: Fabric) { @fabrics.put(id, fabric) }
+
+pub fn State.add_fabric(edit self, take fabric: Fabric) -> FabricId {
+  @last_fabric_id += 1
+  @fabrics.insert(@last_fabric_id, fabric)
+  @last_fabric_id
+}
+
+pub fn State.put_fabric(edit self, id: FabricId, take fabric: Fabric) { @fabrics.put(id, fabric) }
+pub fn State.remove_fabric(edit self, id: FabricId) { @fabrics.remove(id) }

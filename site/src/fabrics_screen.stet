@@ -1,15 +1,66 @@
 // The circle's fabrics.
-import ../../src/fabrics
+import icons { Icon }
+import locale
+import ../../src/fabrics { ListedFabric }
+import ./fabric_dialog { EditFabricDialog, NewFabricDialog }
 import ./layout { Shell }
+import ./swatches { Swatch }
 
 view FabricsScreen() at "/" in Shell {
   live stash = await Server.fabrics.list()
+  var is_adding = false
 
+  <title>"Fabrics"</title>
   <main class="flow">
-    <h1>"Fabrics"</h1>
-    if @stash.is_empty() { <p class="empty">"There are no fabrics yet."</p> }
-    <ul class="list">
-      for fabric in @stash { <li>{fabric.cloth.name}</li> }
+    <header>
+      <hgroup>
+        <h1>"Fabrics"</h1>
+        <p>
+          "List each cloth once, whoever uses it. That's how the quilt knows when it meets itself."
+        </p>
+      </hgroup>
+      <button class="primary" on.click={@is_adding = true}>
+        <Icon name={icons.plus}/>
+        "Add a fabric"
+      </button>
+    </header>
+    if @stash.is_empty() {
+      <p class="empty">"There are no fabrics yet. Add the ones along your blocks' edges."</p>
+    }
+    <ul class="tiles" tabindex="-1">
+      for fabric in by_name(@stash) { <FabricTile fabric={fabric}/> }
     </ul>
+    if @is_adding {
+      <NewFabricDialog on.add={@is_adding = false} on.close={@is_adding = false}/>
+    }
   </main>
+}
+
+pub fn by_name(take stash: List<ListedFabric>) -> List<ListedFabric> {
+  locale.sort_by(edit stash, fabric => fabric.cloth.name)
+  stash
+}
+
+view FabricTile(fabric: ListedFabric) {
+  var is_editing = false
+
+  <li class="tile fabric">
+    <Swatch fabric_id={fabric.id}/>
+    <div class="caption">
+      <strong>{fabric.cloth.name}</strong>
+      if fabric.may_change {
+        <button
+          class="ghost icon small"
+          aria-label="Edit {fabric.cloth.name}"
+          data-tip="Edit"
+          on.click={@is_editing = true}
+        >
+          <Icon name={icons.pencil}/>
+        </button>
+      }
+    </div>
+    if @is_editing {
+      <EditFabricDialog fabric={fabric} on.close={@is_editing = false}/>
+    }
+  </li>
 }

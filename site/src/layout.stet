@@ -6,7 +6,9 @@ import widgets/dialog
 import widgets/toasts
 import widgets/tooltips
 import ../../src/account
+import ../../src/fabrics
 import ./sign_in { SignInAgain }
+import ./swatches { FabricPatterns }
 
 // Goes around every screen, including those for people who aren't signed in.
 pub view Layout(children: view()) {
@@ -23,6 +25,7 @@ pub view Layout(children: view()) {
 // Goes around the screens that are for the circle's members.
 pub view Shell(children: view()) in Layout {
   live me = await Server.account.as_member()
+  live stash = await Server.fabrics.list()
 
   // Shows what the rest of the circle does, as they do it.
   task live { await Server.follow_changes() }
@@ -47,6 +50,7 @@ pub view Shell(children: view()) in Layout {
     </header>
     children()
   </div>
+  <FabricPatterns stash={@stash}/>
   <dialog.ConfirmDialog/>
   <toasts.ToastList/>
   <tooltips.Tooltips/>
