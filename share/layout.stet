@@ -1,0 +1,167 @@
+// Blocks on a grid, and the seams between them. The page marks clashes and offers blocks by these
+// functions, and the server checks each change by them.
+import ./block { Block, Edges, Piece, Side, Turn }
+import ./cloth { FabricId }
+
+pub const longest_side = 12
+
+// A count of rows or columns, or the number of one.
+pub type Line = Int where 1 <= it <= longest_side, "Choose a number from 1 to 12."
+
+// A place in a quilt. Row 1 is at the top, and column 1 is on the left.
+pub data Spot { row: Line, column: Line }
+
+pub fn Spot.beside(self, side: Side) -> Spot? {
+  match side {
+    :top => Spot { row: try Line.of(@row - 1), column: @column }
+    :right => Spot { row: @row, column: try Line.of(@column + 1) }
+    :bottom => Spot { row: try Line.of(@row + 1), column: @column }
+    :left => Spot { row: @row, column: try Line.of(@column - 1) }
+  }
+}
+
+pub table opposite(side: Side) -> Side {
+  :top    => :bottom
+  :right  => :left
+  :bottom => :top
+  :left   => :right
+}
+
+pub data Grid { rows: Line, columns: Line }
+
+pub fn Grid.has(self, spot: Spot) -> Bool { spot.row <= @rows and spot.column <= @columns }
+pub fn Grid.area(self) -> Int { Int(@rows) * @columns }
+
+// Its places, in reading order.
+pub fn Grid.spots(self) -> List<Spot> {
+  var spots = List<Spot>()
+  for row in 1..=@rows {
+    for column in 1..=@columns { spots.push(Spot { row, column }) }
+  }
+
+  spots
+}
+
+// A seam where `fabric` meets itself. `first` is above `second`, or to its left.
+pub data Clash { first: Spot, second: Spot, fabric: FabricId }
+
+pub data Layout { grid: Grid, pieces: Map<Spot, Piece> = Map() }
+
+// The fabric that meets itself between two blocks, if the second is just to the right of the first
+// or just below it. This is what the brief means by a clash, and only the claims use it.
+spec fn meeting(a: Spot, first: Edges, b: Spot, second: Edges) -> FabricId? {
+  if a.row == b.row and a.column + 1 == b.column and first.right == second.left {
+    first.right
+  } else if a.column == b.column and a.row + 1 == b.row and first.bottom == second.top {
+    first.bottom
+  } else {
+    none
+  }
+}
+
+pub spec fn Layout.has_clash(self, clash: Clash) -> Bool {
+  @pieces.get(clash.first) is some(first)
+    and @pieces.get(clash.second) is some(second)
+    and meeting(clash.first, first.edges(), clash.second, second.edges()) == clash.fabric
+}
+
+// Whether these edges would clash with any block in the quilt, if they were at `spot`.
+spec fn Layout.would_clash(self, spot: Spot, edges: Edges) -> Bool {
+  any other: Spot {
+    @pieces.get(other) is some(piece)
+      and (meeting(spot, edges, other, piece.edges()) is not none
+        or meeting(other, piece.edges(), spot, edges) is not none)
+  }
+}
+
+// The fabric that faces `spot` across its seam on this side, or none if there's no block there.
+pub fn Layout.facing(self, spot: Spot, side: Side) -> FabricId? {
+  neighbor = try @pieces.get(try spot.beside(side))
+  neighbor.edges().on(opposite(side))
+}
+
+// This ignores whatever is at `spot` now.
+pub fn Layout.fits(self, spot: Spot, edges: Edges) -> Bool {
+  claim result == not @would_clash(spot, edges)
+
+  @facing(spot, :top) != edges.top
+    and @facing(spot, :right) != edges.right
+    and @facing(spot, :bottom) != edges.bottom
+    and @facing(spot, :left) != edges.left
+}
+
+pub fn Layout.clashes(self) -> List<Clash> {
+  claim every clash: Clash { result.has(clash) == @has_clash(clash) }
+
+  @pieces.keys().flat_map(spot => @clashes_after(spot))
+}
+
+// Each seam is to the right of just one place, or below it.
+fn Layout.clashes_after(self, first: Spot) -> List<Clash> {
+  claim every clash: Clash {
+    result.has(clash) == (clash.first == first and @has_clash(clash))
+  }
+
+  var found = List<Clash>()
+  if @clash_across(first, :right) is some(clash) { found.push(clash) }
+  if @clash_across(first, :bottom) is some(clash) { found.push(clash) }
+  found
+}
+
+fn Layout.clash_across(self, first: Spot, side: Side) -> Clash? {
+  fabric = (try @pieces.get(first)).edges().on(side)
+  if @facing(first, side) != fabric { return none }
+  Clash { first, second: try first.beside(side), fabric }
+}
+
+// A block, and each way that it could be turned for some place.
+pub data Offer { block: Block, turns: List<Turn> }
+
+// The blocks in `basket` that would fit at `spot`.
+pub fn Layout.offers(self, spot: Spot, basket: [Block]) -> List<Offer> {
+  claim every offer in result {
+    basket.has(offer.block)
+      and offer.turns == @fitting_turns(spot, offer.block)
+      and not offer.turns.is_empty()
+  }
+
+  claim every block in basket {
+    @fitting_turns(spot, block).is_empty() or (any offer in result { offer.block == block })
+  }
+
+  basket
+    .map(block => Offer { block, turns: @fitting_turns(spot, block) })
+    .filter(offer => not offer.turns.is_empty())
+}
+
+pub fn Layout.fitting_turns(self, spot: Spot, block: Block) -> List<Turn> {
+  claim every turn: Turn {
+    result.has(turn)
+      == (block.design.may_take(turn) and not @would_clash(spot, block.design.edges.turned(turn)))
+  }
+
+  // An upright block is never offered on its side, or upside down.
+  claim if block.design.is_upright {
+    every turn in result { turn is :as_made }
+  }
+
+  design = block.design
+  Turn.all.filter(turn => design.may_take(turn) and @fits(spot, design.edges.turned(turn)))
+}
+
+// Taking an offer never adds a clash to the quilt.
+pub proof fn an_offer_adds_no_clash(
+  before: Layout,
+  after: Layout,
+  spot: Spot,
+  piece: Piece,
+  clash: Clash,
+) {
+  require before.fitting_turns(spot, piece.block).has(piece.turn)
+  require after.pieces.get(spot) == piece
+  require every other: Spot {
+    other == spot or after.pieces.get(other) == before.pieces.get(other)
+  }
+
+  claim if after.has_clash(clash) { before.has_clash(clash) }
+}
