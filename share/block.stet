@@ -67,10 +67,6 @@ pub fn Design.may_take(self, turn: Turn) -> Bool {
   turn is :as_made or not @is_upright
 }
 
-pub fn Design.uses_fabric(self, id: FabricId) -> Bool {
-  @center == id or Side.all.any(side => @edges.on(side) == id)
-}
-
 // `maker` is a name.
 pub data Block { key id: Text, maker: Text, design: Design }
 

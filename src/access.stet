@@ -48,3 +48,24 @@ pub fn State.fabric_to_change(self, viewer: Viewer, id: FabricId) -> Fabric {
 
   fabric
 }
+
+pub fn State.count_blocks_with(self, _viewer: Viewer, fabric_id: FabricId) -> Int {
+  @blocks.count_by(it => it.fabric, fabric_id)
+}
+
+// ## Blocks
+
+pub fn State.all_blocks(self, _viewer: Viewer) -> Map<Text, SavedBlock> { @blocks.all().to_map() }
+
+pub fn State.shown_block(self, viewer: Viewer, id: Str, saved: SavedBlock) -> Block {
+  Block { id, maker: @name_of(viewer, saved.maker_id), design: saved.design }
+}
+
+pub fn State.block_to_change(self, viewer: Viewer, id: Str) -> SavedBlock {
+  block = @blocks.get(id) else fail calls.not_found("That block has been removed.")
+  if not viewer.may_change(block.maker_id) {
+    fail calls.forbidden("Only a block's maker, or a coordinator, can change it.")
+  }
+
+  block
+}

@@ -3,9 +3,11 @@ import server/access_test { Customer }
 import server/scenarios { TestClient, anonymous }
 import server/two_worlds
 import ./account { coordinator, joined }
+import ../share/block { Design, Edges }
 import ./fabrics { solid }
 import ./main { play }
 import ./people { invited }
+import ./blocks
 
 // This fails if a member can use what's only for coordinators, or if someone who hasn't been let in
 // can use anything but their own account. It finds each export by itself. The circle shares all of
@@ -64,4 +66,10 @@ fn take_part(member: TestClient, name: Str) {
   red_id = member.send(Server.fabrics.add(red))
   _ = member.send(Server.fabrics.update(red_id, Edit.of(red, red)))
   member.send(Server.fabrics.remove(member.send(Server.fabrics.add(scrap)), Seen.of(scrap)))
+
+  edges = Edges { top: red_id, right: red_id, bottom: red_id, left: red_id }
+  design = Design { name, pattern: :star, edges, center: red_id, is_upright: false }
+  block_id = member.send(Server.blocks.add(design))
+  _ = member.send(Server.blocks.update(block_id, Edit.of(design, design)))
+  member.send(Server.blocks.remove(member.send(Server.blocks.add(design)), Seen.of(design)))
 }

@@ -4,13 +4,14 @@ import server/backend { User }
 import ../share/cloth { Cloth, FabricId }
 import ./state { Fabric, State, viewer_of }
 
-pub data ListedFabric { key id: FabricId, cloth: Cloth, may_change: Bool }
+pub data ListedFabric { key id: FabricId, cloth: Cloth, block_count: Int, may_change: Bool }
 
 export query list(user: User, db: State) -> List<ListedFabric> {
   viewer = viewer_of(user)
   db.all_fabrics(viewer).map((id, fabric) => ListedFabric {
     id,
     cloth: fabric.cloth,
+    block_count: db.count_blocks_with(viewer, id),
     may_change: viewer.may_change(fabric.added_by),
   })
 }
@@ -31,8 +32,15 @@ export mutation update(user: User, edit db: State, id: FabricId, change: Edit<Cl
 }
 
 export mutation remove(user: User, edit db: State, id: FabricId, seen: Seen<Cloth>) {
-  saved = db.fabric_to_change(viewer_of(user), id)
-  seen.check_unchanged(saved.cloth)
+  viewer = viewer_of(user)
+  seen.check_unchanged(db.fabric_to_change(viewer, id).cloth)
+  count = db.count_blocks_with(viewer, id)
+  if count > 0 {
+    fail calls.invalid(
+      "That fabric is in {count.with_noun("block", "blocks")}, so it can't be removed."
+    )
+  }
+
   db.remove_fabric(id)
 }
 

@@ -7,6 +7,7 @@ import unicode
 import server/members
 import server/saved_state
 import server/store
+import ../share/block { Block, Design }
 import ../share/cloth { Cloth, FabricId }
 import ./roles { Role }
 
@@ -24,11 +25,27 @@ pub FabricIndexes is store.Indexes<FabricId, Fabric> {
   }
 }
 
+pub data SavedBlock { maker_id: Text, design: Design }
+
+pub data BlockIndexes { fabric: store.Index<FabricId> }
+
+pub BlockIndexes is store.Indexes<Text, SavedBlock> {
+  fn add_keys(edit self, _id: Text, block: SavedBlock) {
+    Design { edges, center, .. } = block.design
+    @fabric.add(edges.top)
+    @fabric.add(edges.right)
+    @fabric.add(edges.bottom)
+    @fabric.add(edges.left)
+    @fabric.add(center)
+  }
+}
+
 // The tables are private to this module, so a query can only get rows from access.stet.
 pub type State {
   names: store.Table<Text, UserName> = store.Table(),  // by account id
   fabrics: store.Table<FabricId, Fabric, store.InMemory, FabricIndexes> = store.Table(),
   last_fabric_id: FabricId = 0,
+  blocks: store.Table<Text, SavedBlock, store.InMemory, BlockIndexes> = store.Table(),
 }
 
 pub State is store.Tables
@@ -45,6 +62,15 @@ pub const store_options: saved_state.Options = saved_state.Options {
   },
 }
 
+pub fn State.has_fabrics_of(self, design: Design) -> Bool {
+  Design { edges, center, .. } = design
+  @fabrics.has(edges.top)
+    and @fabrics.has(edges.right)
+    and @fabrics.has(edges.bottom)
+    and @fabrics.has(edges.left)
+    and @fabrics.has(center)
+}
+
 // ## Changing rows
 // These check nothing. A mutation asks access.stet first, and rules.stet stops one that forgets.
 
@@ -59,3 +85,7 @@ pub fn State.add_fabric(edit self, take fabric: Fabric) -> FabricId {
 
 pub fn State.put_fabric(edit self, id: FabricId, take fabric: Fabric) { @fabrics.put(id, fabric) }
 pub fn State.remove_fabric(edit self, id: FabricId) { @fabrics.remove(id) }
+
+pub fn State.add_block(edit self, id: Str, take block: SavedBlock) { @blocks.insert(id, block) }
+pub fn State.put_block(edit self, id: Str, take block: SavedBlock) { @blocks.put(id, block) }
+pub fn State.remove_block(edit self, id: Str) { @blocks.remove(id) }

@@ -1,45 +1,65 @@
-// These tests break each rule in `State.rules` on purpose. The mutations never do, so nothing else
-// would notice if a rule were weakened or removed. The same works for a rule that you add.
+// These tests break each rule in rules.stet on purpose. The mutations never do, so nothing else
+// would notice if a rule were weakened or removed.
+import ./blocks { design_of }
 import ./fabrics { solid }
 
-const saved_fabric = 1
-const new_fabric = 2
-
-// Returns whether the rules let `user_id` make this edit, starting from a State in which Ann has
-// one fabric.
-fn is_allowed(user_id: Str, role: Role = :member, make_edit: fn(edit State)) -> Bool {
-  var before = State {}
-  before.fabrics.insert(saved_fabric, fabric_by("ann", "Red"))
-  var after = copy before, tx = saved_state.fake_tx(user_id, Moment.epoch(), role.rank())
-  make_edit(edit after)
-  saved_state.run_rules(before, after, edit tx)
-  tx.broken_rule is none  // It's an Error, whose text() is the rule's message, or else its name.
-}
-
-test "only a coordinator can set someone else's name" {
-  expect is_allowed("ann", current => current.names.put("ann", "Ann"))
-  expect not is_allowed("bo", current => current.names.put("ann", "Ann"))
-  expect is_allowed("bo", :coordinator, current => current.names.put("ann", "Ann"))
+// Ann has added fabrics 1 to 3, and a block that's all of fabric 1.
+fn sample_state() -> State {
+  var sample = State {}
+  for id in 1..=3 { sample.fabrics.insert(id, fabric_by("ann", "Fabric {id}")) }
+  sample.blocks.insert("spare", block_by("ann", 1111))
+  sample
 }
 
 fn fabric_by(added_by: Str, name: Str) -> Fabric { Fabric { added_by, cloth: solid(name) } }
 
-test "nobody adds anything in someone else's name" {
-  expect is_allowed("ann", current => current.fabrics.put(new_fabric, fabric_by("ann", "Blue")))
-  expect not is_allowed("bo", current => current.fabrics.put(new_fabric, fabric_by("ann", "Blue")))
+fn block_by(maker_id: Str, digits: Int) -> SavedBlock {
+  SavedBlock { maker_id, design: design_of(digits) }
+}
+
+// Returns the name of the rule that this edit breaks, or "". Cora is the coordinator, and Mal is
+// waiting to be let in.
+fn broken_by(user_id: Str, before: State = sample_state(), make_edit: fn(edit State)) -> Text {
+  role: Role = match user_id {
+    "cora" => :coordinator
+    "mal" => :waiting
+    else => :member
+  }
+
+  var after = copy before, tx = saved_state.fake_tx(user_id, Moment.epoch(), role.rank())
+  make_edit(edit after)
+  saved_state.run_rules(before, after, edit tx)
+  tx.broken_rule.map(rule => "{rule.text()}") else ""
+}
+
+test "only a coordinator can set someone else's name" {
+  expect broken_by(each("ann", "cora"), db => db.put_name("ann", "Ann")) == ""
+  expect broken_by("bo", db => db.put_name("ann", "Ann")).contains("someone else's name")
 }
 
 test "only members change anything" {
-  expect not is_allowed(
-    "bo",
-    :waiting,
-    current => current.fabrics.put(new_fabric, fabric_by("bo", "Blue")),
-  )
+  expect broken_by("mal", db => db.put_fabric(4, fabric_by("mal", "New"))).contains("only members")
+  expect broken_by("mal", db => db.put_block("new", block_by("mal", 1111))).contains("only members")
+}
+
+test "nobody adds anything in someone else's name" {
+  expect broken_by("ann", db => db.put_fabric(4, fabric_by("ann", "New"))) == ""
+  expect broken_by("ann", db => db.put_block("new", block_by("ann", 1111))) == ""
+  other = each("bo", "cora")
+  expect broken_by(other, db => db.put_fabric(4, fabric_by("ann", "New"))).contains("nobody adds")
+  expect broken_by(other, db => db.put_block("new", block_by("ann", 1111))).contains("nobody adds")
 }
 
 test "only a coordinator can change what someone else added" {
-  expect is_allowed("ann", current => current.fabrics.remove(saved_fabric))
-  expect is_allowed("cora", :coordinator, current => current.fabrics.remove(saved_fabric))
-  expect not is_allowed("bo", current => current.fabrics.remove(saved_fabric))
-  expect not is_allowed("bo", current => current.fabrics.put(saved_fabric, fabric_by("bo", "Red")))
+  expect broken_by(each("ann", "cora"), db => db.remove_fabric(3)) == ""
+  expect broken_by(each("ann", "cora"), db => db.remove_block("spare")) == ""
+  expect broken_by("bo", db => db.remove_fabric(3)).contains("someone else added")
+  expect broken_by("bo", db => db.put_fabric(3, fabric_by("bo", "Mine"))).contains("else added")
+  expect broken_by("bo", db => db.put_block("spare", block_by("bo", 1111))).contains("else added")
+}
+
+test "a block's fabrics are all listed" {
+  unknown = block_by("ann", each(9111, 1911, 1191, 1119))
+  expect broken_by("ann", db => db.put_block("new", unknown)).contains("all listed")
+  expect broken_by("ann", db => db.remove_fabric(1)).contains("all listed")
 }

@@ -1,0 +1,54 @@
+// The blocks that members have made.
+import calls { Edit, Seen }
+import server/backend { Tx, User }
+import ../share/block { Block, Design }
+import ./state { SavedBlock, State, Viewer, viewer_of }
+
+pub data ListedBlock { block: Block, is_mine: Bool, may_change: Bool }
+
+// The newest come first.
+export query list(user: User, db: State) -> List<ListedBlock> {
+  viewer = viewer_of(user)
+  db.all_blocks(viewer).map((id, saved) => listed(db, viewer, id, saved)).reversed()
+}
+
+export query to_edit(user: User, db: State, id: Text) -> ListedBlock {
+  viewer = viewer_of(user)
+  listed(db, viewer, id, db.block_to_change(viewer, id))
+}
+
+fn listed(db: State, viewer: Viewer, id: Str, saved: SavedBlock) -> ListedBlock {
+  ListedBlock {
+    block: db.shown_block(viewer, id, saved),
+    is_mine: saved.maker_id == viewer.id,
+    may_change: viewer.may_change(saved.maker_id),
+  }
+}
+
+export mutation add(user: User, edit db: State, edit tx: Tx, design: Design) -> Text {
+  viewer = viewer_of(user)
+  check_fabrics(db, design)
+  id = tx.new_id()
+  db.add_block(id, SavedBlock { maker_id: viewer.id, design })
+  id
+}
+
+export mutation update(user: User, edit db: State, id: Text, change: Edit<Design>) -> Design {
+  saved = db.block_to_change(viewer_of(user), id)
+  design = change.over(saved.design)
+  check_fabrics(db, design)
+  db.put_block(id, SavedBlock { ..saved, design })
+  design
+}
+
+export mutation remove(user: User, edit db: State, id: Text, seen: Seen<Design>) {
+  saved = db.block_to_change(viewer_of(user), id)
+  seen.check_unchanged(saved.design)
+  db.remove_block(id)
+}
+
+fn check_fabrics(db: State, design: Design) {
+  if not db.has_fabrics_of(design) {
+    fail calls.invalid("One of those fabrics has just been removed. Choose another.")
+  }
+}
