@@ -1,3 +1,4 @@
+import test_tabs { BrowserTab, css, role }
 import server/scenarios { TestClient }
 import ../share/layout { block_of }
 import ./account { coordinator }
@@ -5,7 +6,7 @@ import ./fabrics { solid }
 import ./main { play }
 import ./people { invited }
 
-with scenarios
+with scenarios, test_tabs
 
 // Adds fabrics 1 to 9, so that a test can give a block's edges as four digits.
 pub fn add_nine_fabrics(member: TestClient) {
@@ -67,5 +68,84 @@ test "a block can't be given a fabric that has been removed" {
     expect add_block(ann, 1211) fails e and e.message.contains("has just been removed")
     expect ann.send(Server.blocks.update(id, Edit.of(design_of(1111), design_of(1112)))) fails e
       and e.message.contains("has just been removed")
+  })
+}
+
+// ## Through the page
+
+// Reads the edges of the block that's drawn inside `selector`, as four digits from the top.
+pub fn drawn_edges(tab: BrowserTab, selector: Str) -> Text {
+  digits = ["top", "right", "bottom", "left"].map(side => {
+    fill = tab.attribute(css("{selector} .block-art .{side}"), "fill") else panic("it has no fill")
+    Text((fill.strip_prefix("url(#fabric-") else panic("that's no fabric")).cut(')').0)
+  })
+
+  digits.join("")
+}
+
+fn choose(tab: BrowserTab, picker: Str, option: Str) {
+  tab.click(picker)
+  tab.click(role(:option, option))
+}
+
+test "a member records a block, adding a fabric on the way, and it's drawn as they gave it" {
+  play(() => {
+    (ann, _) = invited("ann")
+    for name in ["Red", "Blue", "Gold"] { _ = ann.send(Server.fabrics.add(solid(name))) }
+    tab = ann.open_tab("/blocks")
+    expect tab.has_text(css("main"), "When you've sewn a block")
+    tab.click("Record a block")
+    tab.type("Name", "Cottage")
+    choose(tab, "Top edge", "Gold")
+    choose(tab, "Right edge", "Red")
+    choose(tab, "Bottom edge", "Blue")
+    choose(tab, "Fabric in the middle", "Red")
+    tab.click("House")
+    tab.click("It has to stay upright")
+    tab.click("Add to the basket")
+    expect ann.send(Server.blocks.list()).is_empty()  // It has no left edge yet.
+
+    choose(tab, "Left edge", "Add a new fabric…")
+    tab.type(css("dialog input[placeholder]"), "Moss")
+    tab.click("Add fabric")
+    expect drawn_edges(tab, ".preview") == "3124"
+    tab.click("Add to the basket")
+    expect drawn_edges(tab, ".tile") == "3124" and tab.is_visible("Upright")
+    expect ann.send(Server.blocks.list())[0].block.design
+      == Design { ..design_of(3124, is_upright: true), name: "Cottage", pattern: :house }
+  })
+}
+
+test "a member corrects their block, and then removes it" {
+  play(() => {
+    (ann, _) = invited("ann")
+    add_nine_fabrics(ann)
+    _ = add_block(ann, 2345)
+    tab = ann.open_tab("/blocks")
+    tab.click("Edit 2345")
+    tab.click("Use on all four edges")
+    tab.click("Save")
+    expect drawn_edges(tab, ".tile") == "2222"
+    tab.click("Edit 2345")
+    tab.click("Remove")
+    tab.click("Remove it")
+    expect tab.is_visible("The circle has made 0 blocks.")
+  })
+}
+
+test "the gallery has the newest first, and can be narrowed" {
+  play(() => {
+    ((ann, _), (bo, _)) = (invited("ann"), invited("bo"))
+    add_nine_fabrics(ann)
+    _ = (add_block(ann, 1234), add_block(bo, 5678), add_block(ann, 4321))
+    tab = ann.open_tab("/blocks")
+    expect tab.texts(css(".tile strong")) == ["4321", "5678", "1234"]
+    expect tab.is_visible("Edit 1234") and not tab.is_visible("Edit 5678")
+    tab.type("Search", "BO")
+    expect tab.texts(css(".tile strong")) == ["5678"]
+    tab.click("Only mine")
+    expect tab.is_visible("No blocks match.")
+    tab.type("Search", "")
+    expect tab.texts(css(".tile strong")) == ["4321", "1234"]
   })
 }

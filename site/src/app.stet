@@ -4,6 +4,8 @@ import calls { CallError }
 import site
 import ./layout { Layout }
 import ./account_screen
+import ./block_screens
+import ./blocks_screen
 import ./fabrics_screen
 import ./people_screen
 import ./reset_screens

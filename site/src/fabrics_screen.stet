@@ -47,7 +47,10 @@ view FabricTile(fabric: ListedFabric) {
   <li class="tile fabric">
     <Swatch fabric_id={fabric.id}/>
     <div class="caption">
-      <strong>{fabric.cloth.name}</strong>
+      <div>
+        <strong>{fabric.cloth.name}</strong>
+        <small>"In {fabric.block_count.with_noun("block", "blocks")}"</small>
+      </div>
       if fabric.may_change {
         <button
           class="ghost icon small"

@@ -34,6 +34,7 @@ pub view Shell(children: view()) in Layout {
     <header>
       <a class="brand" href="/"><img src="/icon.svg" alt=""/>"Group Quilt"</a>
       <nav>
+        <NavLink section="blocks" label="Blocks"><Icon name={icons.shapes}/></NavLink>
         <NavLink section="" label="Fabrics"><Icon name={icons.swatch_book}/></NavLink>
         if @me.is_coordinator {
           <NavLink section="people" label="People"><Icon name={icons.users}/></NavLink>

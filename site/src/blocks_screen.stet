@@ -1,0 +1,72 @@
+// Everyone's blocks.
+import icons { Icon }
+import text_search
+import ../../src/blocks { ListedBlock }
+import ./block_art { BlockArt }
+import ./layout { Shell }
+
+view BlocksScreen(edit search: Text = "", edit only_mine: Bool = false) at "/blocks" in Shell {
+  live everything = await Server.blocks.list()
+  live shown = @everything.filter(it => (it.is_mine or not @only_mine) and matches(it, @search))
+
+  <title>"Blocks"</title>
+  <main class="flow">
+    <header>
+      <hgroup>
+        <h1>"Blocks"</h1>
+        <p>"The circle has made {@everything.size.with_noun("block", "blocks")}."</p>
+      </hgroup>
+      <a class="button primary" href="/blocks/new"><Icon name={icons.plus}/>"Record a block"</a>
+    </header>
+    <div class="row filters">
+      <input
+        type="search"
+        aria-label="Search"
+        placeholder="Search by name or maker"
+        value={edit @search}
+      />
+      <label><input type="checkbox" checked={edit @only_mine}/>"Only mine"</label>
+    </div>
+    if @everything.is_empty() {
+      <p class="empty">"When you've sewn a block, record it here so that it can go in a quilt."</p>
+    } else if @shown.is_empty() {
+      <p class="empty">"No blocks match."</p>
+    }
+    <ul class="tiles">
+      for listed in @shown key listed.block.id { <BlockTile listed={listed}/> }
+    </ul>
+  </main>
+}
+
+fn matches(listed: ListedBlock, search: Str) -> Bool {
+  text_search.contains("{listed.block.design.name} {listed.block.maker}", search)
+}
+
+view BlockTile(listed: ListedBlock) {
+  live design = listed.block.design
+
+  <li class="tile block">
+    <BlockArt design={@design}/>
+    <div class="caption">
+      <div>
+        <strong>{@design.name}</strong>
+        <small>"by {listed.block.maker}"</small>
+      </div>
+      if listed.may_change {
+        <a
+          class="button ghost icon small"
+          href="/blocks/{listed.block.id}/edit"
+          aria-label="Edit {@design.name}"
+          data-tip="Edit"
+        >
+          <Icon name={icons.pencil}/>
+        </a>
+      }
+    </div>
+    if @design.is_upright { <UprightBadge/> }
+  </li>
+}
+
+pub view UprightBadge() {
+  <span class="badge upright"><Icon name={icons.arrow_up}/>"Upright"</span>
+}
