@@ -49,12 +49,14 @@ fieldset[name=code] { display: contents }
 .block-art path { stroke: #0003; stroke-width: .5; stroke-linejoin: round }
 .block-art .patch { fill: #fbf5e9 }
 .block-art .motif { stroke: #fbf5e9; stroke-width: 2.4; paint-order: stroke }
-.tile { position: relative }
-.tile .upright { position: absolute; inset: .5rem auto auto .5rem; background: var(--card) }
+.block-art .patch + .motif { stroke: #0005; stroke-width: 1 }
+.upright { display: inline-flex; gap: .1rem; align-items: center; white-space: nowrap }
+.upright svg { width: 1em; height: 1em }
 .caption small { display: block; color: var(--muted-foreground) }
 .filters input[type=search] { width: min(20rem, 100%) }
 
 /* Recording a block. Each edge's field is beside that edge of the picture. */
+form:has(.design-fields) { max-width: none }
 .design-fields { display: grid; grid-template-columns: 3fr 2fr; gap: 2.5rem; align-items: center }
 .compass {
   display: grid;
@@ -71,11 +73,13 @@ fieldset[name=code] { display: contents }
 .fabric-picker { display: grid; gap: .3rem; min-width: 0; font-weight: 500 }
 .fabric-picker > button { width: 100%; min-width: 0; justify-content: start }
 .fabric-picker > button span { overflow: hidden; text-overflow: ellipsis; white-space: nowrap }
-.patterns { display: grid; grid-template-columns: repeat(5, 1fr); gap: .25rem }
+.patterns { display: grid; grid-template-columns: repeat(5, minmax(0, 1fr)); gap: .25rem }
 .patterns label {
   position: relative;
   display: grid;
+  grid-template-columns: minmax(0, 1fr);
   gap: .2rem;
+  margin: 0;
   justify-items: center;
   padding: .3rem;
   border-radius: 6px;

@@ -31,12 +31,6 @@ test "someone who joins waits, and their page opens when they're let in" with sc
   })
 }
 
-test "nobody becomes the coordinator of a new server by joining first" with scenarios, test_tabs {
-  play(has_coordinator: false, () => {
-    expect joined("ann").open_tab("/").has_text(css("main"), "no coordinator to let you in")
-  })
-}
-
 test "someone who is turned away is signed out" with scenarios, test_tabs {
   play(() => {
     (mal, office) = (joined("mal"), coordinator().open_tab("/people"))

@@ -1,5 +1,6 @@
 // Draws a block: a triangle of fabric on each edge, and the pattern's motif over the middle.
-import ../../share/block { Design, Pattern, Turn }
+import icons { Icon }
+import ../../share/block { Block, Design, Pattern, Turn }
 
 pub view BlockArt(design: Design, turn: Turn = :as_made) {
   // The seams are judged on these same edges, so the picture can't disagree with its marks.
@@ -18,6 +19,15 @@ pub view BlockArt(design: Design, turn: Turn = :as_made) {
       fill="url(#fabric-{design.center}) #b9ae9c"
     />
   </svg>
+}
+
+pub view Byline(block: Block) {
+  <small>
+    "by {block.maker} "
+    if block.design.is_upright {
+      <span class="upright"><Icon name={icons.arrow_up}/>"Upright"</span>
+    }
+  </small>
 }
 
 // Each of these stays clear of the block's edges.

@@ -2,7 +2,7 @@
 import icons { Icon }
 import text_search
 import ../../src/blocks { ListedBlock }
-import ./block_art { BlockArt }
+import ./block_art { BlockArt, Byline }
 import ./layout { Shell }
 
 view BlocksScreen(edit search: Text = "", edit only_mine: Bool = false) at "/blocks" in Shell {
@@ -50,7 +50,7 @@ view BlockTile(listed: ListedBlock) {
     <div class="caption">
       <div>
         <strong>{@design.name}</strong>
-        <small>"by {listed.block.maker}"</small>
+        <Byline block={listed.block}/>
       </div>
       if listed.may_change {
         <a
@@ -63,10 +63,5 @@ view BlockTile(listed: ListedBlock) {
         </a>
       }
     </div>
-    if @design.is_upright { <UprightBadge/> }
   </li>
-}
-
-pub view UprightBadge() {
-  <span class="badge upright"><Icon name={icons.arrow_up}/>"Upright"</span>
 }
