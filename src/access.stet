@@ -69,3 +69,11 @@ pub fn State.block_to_change(self, viewer: Viewer, id: Str) -> SavedBlock {
 
   block
 }
+
+// ## Quilts
+
+pub fn State.all_quilts(self, _viewer: Viewer) -> Map<Text, SavedQuilt> { @quilts.all().to_map() }
+
+pub fn State.quilt(self, _viewer: Viewer, id: Str) -> SavedQuilt {
+  @quilts.get(id) else fail calls.not_found("That quilt has been deleted.")
+}

@@ -7,6 +7,7 @@ import ../share/block { Design, Edges }
 import ./fabrics { solid }
 import ./main { play }
 import ./people { invited }
+import ./planning { start_quilt }
 import ./blocks
 
 // This fails if a member can use what's only for coordinators, or if someone who hasn't been let in
@@ -48,10 +49,11 @@ fn set_up_users(name: Str) -> Customer {
   cora.send(Server.people.set_disabled(leaver_id, true))
   expect signed_out.post("/_calls/sign_out", "").status() == 204
   take_part(member, name)
+  _ = start_quilt(2, [name])
   Customer {
     people: [member],
     staff: [cora],
-    staff_only: ["/_calls/people/*"],
+    staff_only: ["/_calls/people/*", "/_calls/planning/*"],
     refused: [
       (stranger, not_for_strangers),
       (leaver, not_for_strangers),

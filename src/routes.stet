@@ -6,6 +6,8 @@ import ./account_mail
 import ./blocks
 import ./fabrics
 import ./people
+import ./planning
+import ./quilts
 import ./reset
 import ./state { database }
 
@@ -22,6 +24,8 @@ pub fn add(edit router: backend.Router) {
   blocks.add_routes(edit router)
   fabrics.add_routes(edit router)
   people.add_routes(edit router)
+  planning.add_routes(edit router)
+  quilts.add_routes(edit router)
   reset.add_routes(edit router)
   backend.add_sign_out(edit router, database)
   router.background(() => account_mail.send_codes(database))

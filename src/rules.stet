@@ -8,7 +8,7 @@ pub State is saved_state.Stored {
   staff_role = Role.coordinator.rank()  // The lowest rank for an export that takes `Staff`.
 
   fn rules(before: State, after: State, edit tx: saved_state.Tx) {
-    State { names, fabrics, last_fabric_id: _, blocks } = after
+    State { names, fabrics, last_fabric_id: _, blocks, quilts } = after
 
     is_member = tx.role >= Role.member.rank()
     is_coordinator = tx.role >= Role.coordinator.rank()
@@ -37,6 +37,10 @@ pub State is saved_state.Stored {
       only_own or is_coordinator,
     )
     proved require kept_own
+
+    same_quilts = quilts.all_changes(before.quilts, (_, _, _) => false)
+    kept_plans = tx.keeps_rule("only a coordinator plans a quilt", same_quilts or is_coordinator)
+    proved require kept_plans
   }
 
   // These are true of all the rows, so a release also tests them on the rows that it starts with.

@@ -9,6 +9,7 @@ import server/saved_state
 import server/store
 import ../share/block { Block, Design }
 import ../share/cloth { Cloth, FabricId }
+import ../share/plan { Plan }
 import ./roles { Role }
 
 pub type UserName = Text
@@ -40,12 +41,15 @@ pub BlockIndexes is store.Indexes<Text, SavedBlock> {
   }
 }
 
+pub data SavedQuilt { plan: Plan }
+
 // The tables are private to this module, so a query can only get rows from access.stet.
 pub type State {
   names: store.Table<Text, UserName> = store.Table(),  // by account id
   fabrics: store.Table<FabricId, Fabric, store.InMemory, FabricIndexes> = store.Table(),
   last_fabric_id: FabricId = 0,
   blocks: store.Table<Text, SavedBlock, store.InMemory, BlockIndexes> = store.Table(),
+  quilts: store.Table<Text, SavedQuilt> = store.Table(),
 }
 
 pub State is store.Tables
@@ -89,3 +93,6 @@ pub fn State.remove_fabric(edit self, id: FabricId) { @fabrics.remove(id) }
 pub fn State.add_block(edit self, id: Str, take block: SavedBlock) { @blocks.insert(id, block) }
 pub fn State.put_block(edit self, id: Str, take block: SavedBlock) { @blocks.put(id, block) }
 pub fn State.remove_block(edit self, id: Str) { @blocks.remove(id) }
+
+pub fn State.put_quilt(edit self, id: Str, take quilt: SavedQuilt) { @quilts.put(id, quilt) }
+pub fn State.remove_quilt(edit self, id: Str) { @quilts.remove(id) }

@@ -3,12 +3,20 @@
 import ./blocks { design_of }
 import ./fabrics { solid }
 
-// Ann has added fabrics 1 to 3, and a block that's all of fabric 1.
+// Ann has added fabrics 1 to 3, and a block that's all of fabric 1. A quilt of two columns has a
+// row for her, and then one for Bo.
 fn sample_state() -> State {
   var sample = State {}
   for id in 1..=3 { sample.fabrics.insert(id, fabric_by("ann", "Fabric {id}")) }
   sample.blocks.insert("spare", block_by("ann", 1111))
+  sample.quilts.insert("quilt", quilt_of(2, ["ann", "bo"]))
   sample
+}
+
+fn quilt_of(columns: Int, arrangers: [Str]) -> SavedQuilt {
+  SavedQuilt {
+    plan: Plan { name: "Spring", columns, arrangers: arrangers.map(id => some(Text(id))) },
+  }
 }
 
 fn fabric_by(added_by: Str, name: Str) -> Fabric { Fabric { added_by, cloth: solid(name) } }
@@ -62,4 +70,10 @@ test "a block's fabrics are all listed" {
   unknown = block_by("ann", each(9111, 1911, 1191, 1119))
   expect broken_by("ann", db => db.put_block("new", unknown)).contains("all listed")
   expect broken_by("ann", db => db.remove_fabric(1)).contains("all listed")
+}
+
+test "only a coordinator plans a quilt" {
+  (id, all_anns) = (each("quilt", "new"), quilt_of(2, ["ann", "ann"]))
+  expect broken_by("cora", db => db.put_quilt(id, all_anns)) == ""
+  expect broken_by("ann", db => db.put_quilt(id, all_anns)).contains("plans a quilt")
 }

@@ -1,0 +1,52 @@
+// What a coordinator does to a quilt: starting it, setting its size and giving out its rows.
+import calls { Edit, Seen }
+import server/backend { Staff, Tx, User }
+import ../share/plan { Arrangers, Plan }
+import ./roles { Role }
+import ./state { SavedQuilt, State, viewer_of }
+
+export query plan_of(staff: Staff, db: State, id: Text) -> Plan {
+  db.quilt(viewer_of(User.of_staff(staff)), id).plan
+}
+
+export mutation start(_: Staff, edit db: State, edit tx: Tx, plan: Plan) -> Text {
+  check_arrangers(tx, plan.arrangers, [])
+  id = tx.new_id()
+  db.put_quilt(id, SavedQuilt { plan })
+  id
+}
+
+export mutation update(
+  staff: Staff,
+  edit db: State,
+  edit tx: Tx,
+  id: Text,
+  change: Edit<Plan>,
+) -> Plan {
+  saved = db.quilt(viewer_of(User.of_staff(staff)), id)
+  plan = change.over(saved.plan)
+  check_arrangers(tx, plan.arrangers, saved.plan.arrangers)
+  db.put_quilt(id, SavedQuilt { ..saved, plan })
+  plan
+}
+
+export mutation delete(staff: Staff, edit db: State, id: Text, seen: Seen<Plan>) {
+  seen.check_unchanged(db.quilt(viewer_of(User.of_staff(staff)), id).plan)
+  db.remove_quilt(id)
+}
+
+// Someone who has left keeps their rows until they're given to another, but gets no new ones.
+fn check_arrangers(tx: Tx, arrangers: Arrangers, earlier: [Text?]) {
+  for index, arranger in arrangers {
+    id = arranger else continue
+    if index < earlier.size and earlier[index] == id { continue }
+    is_in_circle = tx.members.get(id) is some(member)
+      and member.role >= Role.member.rank()
+      and not member.disabled
+      and not member.invited
+
+    if not is_in_circle {
+      fail calls.invalid("Row {index + 1} can only be given to someone who is in the circle.")
+    }
+  }
+}

@@ -1,0 +1,33 @@
+// The circle's quilts, as every member sees them.
+import server/backend { User }
+import ../share/layout { Layout, Line }
+import ./state { SavedQuilt, State, Viewer, viewer_of }
+
+// `arranger` is a name.
+pub data Row { key number: Line, arranger: Text?, is_mine: Bool }
+
+pub data Quilt { key id: Text, name: Text, rows: List<Row>, layout: Layout }
+
+// The newest come first.
+export query list(user: User, db: State) -> List<Quilt> {
+  viewer = viewer_of(user)
+  db.all_quilts(viewer).map((id, saved) => shown(db, viewer, id, saved)).reversed()
+}
+
+export query one(user: User, db: State, id: Text) -> Quilt {
+  viewer = viewer_of(user)
+  shown(db, viewer, id, db.quilt(viewer, id))
+}
+
+fn shown(db: State, viewer: Viewer, id: Str, saved: SavedQuilt) -> Quilt {
+  var rows = List<Row>()
+  for index, arranger_id in saved.plan.arrangers {
+    rows.push(Row {
+      number: index + 1,
+      arranger: arranger_id.map(it => db.name_of(viewer, it)),
+      is_mine: saved.plan.gives_row(index + 1, viewer.id),
+    })
+  }
+
+  Quilt { id, name: saved.plan.name, rows, layout: Layout { grid: saved.plan.grid() } }
+}
