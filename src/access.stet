@@ -40,6 +40,10 @@ pub fn State.fabric_named(self, _viewer: Viewer, name: Str) -> FabricId? {
   @fabrics.find(it => it.name, unicode.name_key(name))?.0
 }
 
+pub fn State.fabric_name(self, _viewer: Viewer, id: FabricId) -> Text {
+  @fabrics.get(id)?.cloth.name else panic("a block's fabrics are all listed")
+}
+
 pub fn State.fabric_to_change(self, viewer: Viewer, id: FabricId) -> Fabric {
   fabric = @fabrics.get(id) else fail calls.not_found("That fabric has been removed.")
   if not viewer.may_change(fabric.added_by) {
@@ -61,8 +65,12 @@ pub fn State.shown_block(self, viewer: Viewer, id: Str, saved: SavedBlock) -> Bl
   Block { id, maker: @name_of(viewer, saved.maker_id), design: saved.design }
 }
 
+pub fn State.block(self, _viewer: Viewer, id: Str) -> SavedBlock {
+  @blocks.get(id) else fail calls.not_found("That block has been removed.")
+}
+
 pub fn State.block_to_change(self, viewer: Viewer, id: Str) -> SavedBlock {
-  block = @blocks.get(id) else fail calls.not_found("That block has been removed.")
+  block = @block(viewer, id)
   if not viewer.may_change(block.maker_id) {
     fail calls.forbidden("Only a block's maker, or a coordinator, can change it.")
   }
@@ -76,4 +84,49 @@ pub fn State.all_quilts(self, _viewer: Viewer) -> Map<Text, SavedQuilt> { @quilt
 
 pub fn State.quilt(self, _viewer: Viewer, id: Str) -> SavedQuilt {
   @quilts.get(id) else fail calls.not_found("That quilt has been deleted.")
+}
+
+pub fn State.layout(self, viewer: Viewer, quilt_id: Str) -> Layout {
+  var layout = Layout { grid: @quilt(viewer, quilt_id).plan.grid() }
+  for row in @placements.all_with_key(it => it.quilt, quilt_id) {
+    (block_id, placement) = (row.key(), row.value())
+    block = @shown_block(viewer, block_id, @block(viewer, block_id))
+    layout.pieces[placement.spot] = Piece { block, turn: placement.turn }
+  }
+
+  layout
+}
+
+// ## Arranging
+
+pub fn State.placement(self, _viewer: Viewer, block_id: Str) -> Placement? {
+  @placements.get(block_id)
+}
+
+// Where a block is, as in "row 2 of Spring", or none if it's in the basket.
+pub fn State.whereabouts(self, viewer: Viewer, block_id: Str) -> Text? {
+  placement = try @placements.get(block_id)
+  "row {placement.spot.row} of {@quilt(viewer, placement.quilt_id).plan.name}"
+}
+
+pub fn State.is_filled(self, _viewer: Viewer, quilt_id: Str, spot: Spot) -> Bool {
+  @count_at(quilt_id, spot) > 0
+}
+
+pub fn State.check_may_arrange(self, viewer: Viewer, quilt_id: Str, spot: Spot) {
+  // The rules would all hold if everyone were refused, so this claims exactly who isn't.
+  claim succeeds
+    == (@quilts.row(quilt_id) is some(saved)
+      and spot.column <= saved.plan.columns
+      and spot.row <= saved.plan.arrangers.size
+      and saved.plan.arrangers[spot.row - 1] == viewer.id)
+
+  plan = @quilt(viewer, quilt_id).plan
+  if not plan.grid().has(spot) {
+    fail calls.invalid("That place is no longer part of the quilt.")
+  }
+
+  if not plan.gives_row(spot.row, viewer.id) {
+    fail calls.forbidden("Row {spot.row} isn't yours to arrange.")
+  }
 }

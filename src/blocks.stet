@@ -4,7 +4,8 @@ import server/backend { Tx, User }
 import ../share/block { Block, Design }
 import ./state { SavedBlock, State, Viewer, viewer_of }
 
-pub data ListedBlock { block: Block, is_mine: Bool, may_change: Bool }
+// `whereabouts` is none for a block that's in the basket.
+pub data ListedBlock { block: Block, whereabouts: Text?, is_mine: Bool, may_change: Bool }
 
 // The newest come first.
 export query list(user: User, db: State) -> List<ListedBlock> {
@@ -20,6 +21,7 @@ export query to_edit(user: User, db: State, id: Text) -> ListedBlock {
 fn listed(db: State, viewer: Viewer, id: Str, saved: SavedBlock) -> ListedBlock {
   ListedBlock {
     block: db.shown_block(viewer, id, saved),
+    whereabouts: db.whereabouts(viewer, id),
     is_mine: saved.maker_id == viewer.id,
     may_change: viewer.may_change(saved.maker_id),
   }
@@ -33,17 +35,31 @@ export mutation add(user: User, edit db: State, edit tx: Tx, design: Design) -> 
   id
 }
 
+// A placed block can be corrected too, since the record has to match the cloth. Any clash that
+// comes to light is then marked.
 export mutation update(user: User, edit db: State, id: Text, change: Edit<Design>) -> Design {
-  saved = db.block_to_change(viewer_of(user), id)
+  viewer = viewer_of(user)
+  saved = db.block_to_change(viewer, id)
   design = change.over(saved.design)
   check_fabrics(db, design)
+  if db.placement(viewer, id) is some(placement) and not design.may_take(placement.turn) {
+    fail calls.invalid(
+      "It's {placement.turn.label} in row {placement.spot.row}. Ask whoever arranges that row to turn it back first."
+    )
+  }
+
   db.put_block(id, SavedBlock { ..saved, design })
   design
 }
 
 export mutation remove(user: User, edit db: State, id: Text, seen: Seen<Design>) {
-  saved = db.block_to_change(viewer_of(user), id)
+  viewer = viewer_of(user)
+  saved = db.block_to_change(viewer, id)
   seen.check_unchanged(saved.design)
+  if db.whereabouts(viewer, id) is some(place) {
+    fail calls.invalid("It's in {place}. Ask whoever arranges that row to take it out first.")
+  }
+
   db.remove_block(id)
 }
 

@@ -1,10 +1,12 @@
 import test_tabs { BrowserTab, css, role }
 import server/scenarios { TestClient }
-import ../share/layout { block_of }
+import ../share/layout { at, block_of }
 import ./account { coordinator }
+import ./arranging { placing, start_bee }
 import ./fabrics { solid }
 import ./main { play }
 import ./people { invited }
+import ./quilts
 
 with scenarios, test_tabs
 
@@ -68,6 +70,23 @@ test "a block can't be given a fabric that has been removed" {
     expect add_block(ann, 1211) fails e and e.message.contains("has just been removed")
     expect ann.send(Server.blocks.update(id, Edit.of(design_of(1111), design_of(1112)))) fails e
       and e.message.contains("has just been removed")
+  })
+}
+
+test "a placed block can be corrected, but not removed, or made upright while it's turned" {
+  play(() => {
+    bee = start_bee()
+    id = add_block(bee.bo, 1234)
+    bee.ann.send(placing(bee.quilt, at(1, 1), id, :right))
+    bee.ann.send(placing(bee.quilt, at(1, 2), add_block(bee.bo, 5555)))
+    expect bee.bo.send(Server.blocks.remove(id, Seen.of(design_of(1234)))) fails e
+      and e.message.starts_with("It's in row 1 of Spring.")
+    to_upright = Edit.of(design_of(1234), design_of(1234, is_upright: true))
+    expect bee.bo.send(Server.blocks.update(id, to_upright)) fails e
+      and e.message.starts_with("It's turned right in row 1.")
+
+    _ = bee.bo.send(Server.blocks.update(id, Edit.of(design_of(1234), design_of(5234))))
+    expect bee.bo.send(Server.quilts.one(bee.quilt)).layout.clashes().size == 1
   })
 }
 

@@ -12,27 +12,39 @@ export query plan_of(staff: Staff, db: State, id: Text) -> Plan {
 export mutation start(_: Staff, edit db: State, edit tx: Tx, plan: Plan) -> Text {
   check_arrangers(tx, plan.arrangers, [])
   id = tx.new_id()
-  db.put_quilt(id, SavedQuilt { plan })
+  db.add_quilt(id, SavedQuilt { plan })
   id
 }
 
+// `agreed` has the blocks that the coordinator was told a smaller quilt would have no place for.
 export mutation update(
   staff: Staff,
   edit db: State,
   edit tx: Tx,
   id: Text,
+  agreed: List<Text>,
   change: Edit<Plan>,
 ) -> Plan {
   saved = db.quilt(viewer_of(User.of_staff(staff)), id)
   plan = change.over(saved.plan)
   check_arrangers(tx, plan.arrangers, saved.plan.arrangers)
   db.put_quilt(id, SavedQuilt { ..saved, plan })
+  if not db.return_loose_blocks(id).all(block_id => agreed.has(block_id)) {
+    fail calls.invalid("Someone has just put a block in the part that you're cutting off.")
+  }
+
   plan
 }
 
-export mutation delete(staff: Staff, edit db: State, id: Text, seen: Seen<Plan>) {
-  seen.check_unchanged(db.quilt(viewer_of(User.of_staff(staff)), id).plan)
+// What a coordinator goes by when they delete a quilt.
+pub data Progress { name: Text, block_count: Int }
+
+export mutation delete(staff: Staff, edit db: State, id: Text, seen: Seen<Progress>) {
+  viewer = viewer_of(User.of_staff(staff))
+  name = db.quilt(viewer, id).plan.name
+  seen.check_unchanged(Progress { name, block_count: db.layout(viewer, id).pieces.size })
   db.remove_quilt(id)
+  _ = db.return_loose_blocks(id)
 }
 
 // Someone who has left keeps their rows until they're given to another, but gets no new ones.

@@ -1,6 +1,8 @@
 import server/scenarios
-import ../share/layout { Line }
+import ../share/layout { Line, at }
 import ./account { coordinator, joined }
+import ./arranging { placing, start_bee, taking_out }
+import ./blocks { add_block }
 import ./main { play }
 import ./people { id_of, invited }
 import ./quilts
@@ -18,6 +20,10 @@ pub fn start_quilt(columns: Line, names: [Str]) -> Text {
   coordinator().send(Server.planning.start(plan_for(columns, names)))
 }
 
+fn seen_with(block_count: Int) -> Seen<Progress> {
+  Seen.of(Progress { name: "Spring", block_count })
+}
+
 test "a coordinator starts a quilt, and each member sees which rows are theirs" {
   play(() => {
     ((ann, _), _) = (invited("ann"), invited("bo"))
@@ -33,9 +39,9 @@ test "a member can't start, change or delete a quilt" {
     (ann, _) = invited("ann")
     (id, plan, all_mine) = (start_quilt(2, [""]), plan_for(2, [""]), plan_for(2, ["ann"]))
     expect ann.send(Server.planning.start(plan)) fails e and e.kind is :forbidden
-    expect ann.send(Server.planning.update(id, Edit.of(plan, all_mine))) fails e
+    expect ann.send(Server.planning.update(id, [], Edit.of(plan, all_mine))) fails e
       and e.kind is :forbidden
-    expect ann.send(Server.planning.delete(id, Seen.of(plan))) fails e and e.kind is :forbidden
+    expect ann.send(Server.planning.delete(id, seen_with(0))) fails e and e.kind is :forbidden
   })
 }
 
@@ -48,27 +54,65 @@ test "a row only goes to someone in the circle, though it stays with someone who
 
     saved = plan_for(2, ["ann"])
     for name in ["ann", "mal", "eve"] {
-      expect cora.send(Server.planning.update(id, Edit.of(saved, plan_for(2, [
+      expect cora.send(Server.planning.update(id, [], Edit.of(saved, plan_for(2, [
         "ann",
         name,
       ])))) fails e and e.message == "Row 2 can only be given to someone who is in the circle."
     }
 
     expect start_quilt(2, ["mal"]) fails e and e.kind is :invalid
-    _ = cora.send(Server.planning.update(id, Edit.of(saved, plan_for(3, ["ann", "cora"]))))
+    _ = cora.send(Server.planning.update(id, [], Edit.of(saved, plan_for(3, ["ann", "cora"]))))
   })
 }
 
-test "a plan that has changed isn't overwritten or deleted from a page that's behind" {
+test "a plan that has changed isn't overwritten from a page that's behind" {
   play(() => {
     (cora, id, first) = (coordinator(), start_quilt(2, [""]), plan_for(2, [""]))
-    _ = cora.send(Server.planning.update(id, Edit.of(first, plan_for(3, [""]))))
-    expect cora.send(Server.planning.update(id, Edit.of(first, plan_for(2, ["cora"])))) fails e
+    _ = cora.send(Server.planning.update(id, [], Edit.of(first, plan_for(3, [""]))))
+    expect cora.send(Server.planning.update(id, [], Edit.of(first, plan_for(2, ["cora"])))) fails e
       and e.code == "changed_elsewhere"
-    expect cora.send(Server.planning.delete(id, Seen.of(first))) fails e
+  })
+}
+
+test "a smaller quilt returns the blocks that are cut off, but only those that were agreed to" {
+  play(() => {
+    (bee, cora) = (start_bee(), coordinator())
+    ids = [1234, 5678, 9999].map(digits => add_block(bee.ann, digits))
+    bee.ann.send(placing(bee.quilt, at(1, 2), ids[0]))
+    bee.ann.send(placing(bee.quilt, at(1, 3), ids[1]))
+    bee.bo.send(placing(bee.quilt, at(2, 1), ids[2]))
+
+    shrinking = Edit.of(plan_for(3, ["ann", "bo"]), plan_for(2, ["ann"]))
+    expect cora.send(Server.planning.update(bee.quilt, [ids[1]], shrinking)) fails e
+      and e.message.contains("the part that you're cutting off")
+    expect bee.names() == "- 1234 5678 9999 - -"
+    _ = cora.send(Server.planning.update(bee.quilt, [ids[1], ids[2]], shrinking))
+    expect bee.names() == "- 1234" and cora.send(Server.arranging.basket()).size == 2
+  })
+}
+
+test "a row that changes hands keeps its blocks, and only its new arranger can move them" {
+  play(() => {
+    bee = start_bee()
+    block = add_block(bee.ann, 1234)
+    bee.ann.send(placing(bee.quilt, at(1, 1), block))
+    handover = Edit.of(plan_for(3, ["ann", "bo"]), plan_for(3, ["bo", "bo"]))
+    _ = coordinator().send(Server.planning.update(bee.quilt, [], handover))
+    expect bee.ann.send(taking_out(bee.quilt, at(1, 1), block)) fails e and e.kind is :forbidden
+    bee.bo.send(taking_out(bee.quilt, at(1, 1), block))
+  })
+}
+
+test "deleting a quilt returns its blocks, but not from a page that's behind" {
+  play(() => {
+    (bee, cora, other) = (start_bee(), coordinator(), start_quilt(1, ["ann"]))
+    bee.ann.send(placing(bee.quilt, at(1, 1), add_block(bee.ann, 1234)))
+    bee.ann.send(placing(other, at(1, 1), add_block(bee.ann, 5678)))
+    expect cora.send(Server.planning.delete(bee.quilt, seen_with(0))) fails e
       and e.code == "changed_elsewhere"
 
-    cora.send(Server.planning.delete(id, Seen.of(plan_for(3, [""]))))
-    expect cora.send(Server.quilts.one(id)) fails e and e.message == "That quilt has been deleted."
+    cora.send(Server.planning.delete(bee.quilt, seen_with(1)))
+    expect bee.names() fails e and e.message == "That quilt has been deleted."
+    expect cora.send(Server.arranging.basket()).map(block => block.design.name) == ["1234"]
   })
 }

@@ -29,5 +29,5 @@ fn shown(db: State, viewer: Viewer, id: Str, saved: SavedQuilt) -> Quilt {
     })
   }
 
-  Quilt { id, name: saved.plan.name, rows, layout: Layout { grid: saved.plan.grid() } }
+  Quilt { id, name: saved.plan.name, rows, layout: db.layout(viewer, id) }
 }

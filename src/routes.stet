@@ -3,6 +3,7 @@ import server/backend
 import server/http
 import ./account
 import ./account_mail
+import ./arranging
 import ./blocks
 import ./fabrics
 import ./people
@@ -21,6 +22,7 @@ pub fn config() -> http.Config {
 // A file's add_routes serves its queries and mutations.
 pub fn add(edit router: backend.Router) {
   account.add_routes(edit router)
+  arranging.add_routes(edit router)
   blocks.add_routes(edit router)
   fabrics.add_routes(edit router)
   people.add_routes(edit router)

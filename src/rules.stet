@@ -8,7 +8,7 @@ pub State is saved_state.Stored {
   staff_role = Role.coordinator.rank()  // The lowest rank for an export that takes `Staff`.
 
   fn rules(before: State, after: State, edit tx: saved_state.Tx) {
-    State { names, fabrics, last_fabric_id: _, blocks, quilts } = after
+    State { names, fabrics, last_fabric_id: _, blocks, quilts, placements } = after
 
     is_member = tx.role >= Role.member.rank()
     is_coordinator = tx.role >= Role.coordinator.rank()
@@ -18,6 +18,7 @@ pub State is saved_state.Stored {
 
     nothing_changed = fabrics.all_changes(before.fabrics, (_, _, _) => false)
       and blocks.all_changes(before.blocks, (_, _, _) => false)
+      and placements.all_changes(before.placements, (_, _, _) => false)
     kept_out = tx.keeps_rule("only members change anything", is_member or nothing_changed)
     proved require kept_out
 
@@ -41,11 +42,23 @@ pub State is saved_state.Stored {
     same_quilts = quilts.all_changes(before.quilts, (_, _, _) => false)
     kept_plans = tx.keeps_rule("only a coordinator plans a quilt", same_quilts or is_coordinator)
     proved require kept_plans
+
+    only_own_rows = placements.all_changes(before.placements, (_, was, now) => {
+      may_lift = was is some(place)
+        and (before.gives_place(place, tx.user_id)
+          or (is_coordinator and not after.has_place(place.quilt_id, place.spot)))
+      may_lay = now is some(place) and before.gives_place(place, tx.user_id)
+      (was is none or may_lift) and (now is none or may_lay)
+    })
+
+    kept_rows = tx.keeps_rule("members arrange only their own rows", only_own_rows)
+    proved require kept_rows
   }
 
   // These are true of all the rows, so a release also tests them on the rows that it starts with.
+  // One that ties two tables together tests the rows that point, and then those they point to.
   fn invariants(before: State, after: State, edit checks: saved_state.Checks) {
-    State { fabrics, blocks, .. } = after
+    State { fabrics, blocks, quilts, placements, .. } = after
 
     has_fabrics = blocks.all_new_values(
       before.blocks,
@@ -58,5 +71,54 @@ pub State is saved_state.Stored {
 
     kept_fabrics = checks.keeps_rule("a block's fabrics are all listed", has_fabrics)
     proved require kept_fabrics
+
+    may_lie_so = placements.all_changes(before.placements, (id, _, _) => after.may_lie_so(id))
+      and blocks.all_changes(before.blocks, (id, was, _) => was is none or after.may_lie_so(id))
+    kept_upright =
+      checks.keeps_rule("a placed block exists, and is upright if it must be", may_lie_so)
+    proved require kept_upright
+
+    one_to_a_place = placements.all_new_values(
+      before.placements,
+      it => (it.quilt_id, it.spot),
+      ((quilt_id, spot)) => after.count_at(quilt_id, spot) <= 1,
+    )
+    kept_apart = checks.keeps_rule("a place holds only one block", one_to_a_place)
+    proved require kept_apart
+
+    are_inside = placements.all_new_values(
+      before.placements,
+      it => (it.quilt_id, it.spot),
+      ((quilt_id, spot)) => after.has_place(quilt_id, spot),
+    )
+      and quilts.all_changes(
+        before.quilts,
+        (id, was, _) => was is none or after.holds_its_blocks(id),
+      )
+    kept_inside = checks.keeps_rule("every placed block is inside its quilt", are_inside)
+    proved require kept_inside
+  }
+}
+
+fn State.gives_place(self, place: Placement, member_id: Str) -> Bool {
+  @quilts.get(place.quilt_id) is some(quilt) and quilt.plan.gives_row(place.spot.row, member_id)
+}
+
+fn State.may_lie_so(self, block_id: Str) -> Bool {
+  placement = @placements.get(block_id) else return true
+  @blocks.get(block_id) is some(block) and block.design.may_take(placement.turn)
+}
+
+fn State.holds_its_blocks(self, quilt_id: Str) -> Bool {
+  claim result == (every id: Text { @is_held(quilt_id, id) })
+
+  placed = @placements.all_with_key(it => it.quilt, quilt_id).values()
+  placed.all(placement => @has_place(quilt_id, placement.spot))
+}
+
+// The block either has a place in this quilt, or isn't in it at all.
+spec fn State.is_held(self, quilt_id: Str, block_id: Str) -> Bool {
+  if @placements.row(block_id) is some(placement) and placement.quilt_id == quilt_id {
+    @has_place(quilt_id, placement.spot)
   }
 }

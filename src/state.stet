@@ -7,8 +7,9 @@ import unicode
 import server/members
 import server/saved_state
 import server/store
-import ../share/block { Block, Design }
+import ../share/block { Block, Design, Piece, Turn }
 import ../share/cloth { Cloth, FabricId }
+import ../share/layout { Layout, Spot }
 import ../share/plan { Plan }
 import ./roles { Role }
 
@@ -43,6 +44,18 @@ pub BlockIndexes is store.Indexes<Text, SavedBlock> {
 
 pub data SavedQuilt { plan: Plan }
 
+// Where a block is. It's saved under the block's id, so no block can have two.
+pub data Placement { quilt_id: Text, spot: Spot, turn: Turn }
+
+pub data PlacementIndexes { quilt: store.Index<Text>, place: store.Index<(Text, Int, Int)> }
+
+pub PlacementIndexes is store.Indexes<Text, Placement> {
+  fn add_keys(edit self, _block_id: Text, placement: Placement) {
+    @quilt.add(placement.quilt_id)
+    @place.add((placement.quilt_id, placement.spot.row, placement.spot.column))
+  }
+}
+
 // The tables are private to this module, so a query can only get rows from access.stet.
 pub type State {
   names: store.Table<Text, UserName> = store.Table(),  // by account id
@@ -50,6 +63,7 @@ pub type State {
   last_fabric_id: FabricId = 0,
   blocks: store.Table<Text, SavedBlock, store.InMemory, BlockIndexes> = store.Table(),
   quilts: store.Table<Text, SavedQuilt> = store.Table(),
+  placements: store.Table<Text, Placement, store.InMemory, PlacementIndexes> = store.Table(),
 }
 
 pub State is store.Tables
@@ -75,6 +89,14 @@ pub fn State.has_fabrics_of(self, design: Design) -> Bool {
     and @fabrics.has(center)
 }
 
+fn State.has_place(self, quilt_id: Str, spot: Spot) -> Bool {
+  @quilts.get(quilt_id) is some(quilt) and quilt.plan.grid().has(spot)
+}
+
+fn State.count_at(self, quilt_id: Str, spot: Spot) -> Int {
+  @placements.count_by(it => it.place, (quilt_id, spot.row, spot.column))
+}
+
 // ## Changing rows
 // These check nothing. A mutation asks access.stet first, and rules.stet stops one that forgets.
 
@@ -94,5 +116,29 @@ pub fn State.add_block(edit self, id: Str, take block: SavedBlock) { @blocks.ins
 pub fn State.put_block(edit self, id: Str, take block: SavedBlock) { @blocks.put(id, block) }
 pub fn State.remove_block(edit self, id: Str) { @blocks.remove(id) }
 
+pub fn State.add_quilt(edit self, id: Str, take quilt: SavedQuilt) { @quilts.insert(id, quilt) }
 pub fn State.put_quilt(edit self, id: Str, take quilt: SavedQuilt) { @quilts.put(id, quilt) }
 pub fn State.remove_quilt(edit self, id: Str) { @quilts.remove(id) }
+
+pub fn State.put_placement(edit self, block_id: Str, take placement: Placement) {
+  @placements.put(block_id, placement)
+}
+
+pub fn State.remove_placement(edit self, block_id: Str) { @placements.remove(block_id) }
+
+// Once a quilt has shrunk or gone, this returns the blocks that have lost their places to the
+// basket, and gives their ids.
+pub fn State.return_loose_blocks(edit self, quilt_id: Str) -> List<Text> {
+  var returned = List<Text>()
+  block_ids = @placements.all_with_key(it => it.quilt, quilt_id).keys()
+  for done, block_id in block_ids {
+    invariant every id: Text { @is_held(quilt_id, id) or block_ids[done..].has(id) }
+
+    placement = @placements.get(block_id) else continue
+    if @has_place(placement.quilt_id, placement.spot) { continue }
+    @placements.remove(block_id)
+    returned.push(block_id)
+  }
+
+  returned
+}

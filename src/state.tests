@@ -3,14 +3,20 @@
 import ./blocks { design_of }
 import ./fabrics { solid }
 
-// Ann has added fabrics 1 to 3, and a block that's all of fabric 1. A quilt of two columns has a
-// row for her, and then one for Bo.
+// Ann has added fabrics 1 to 3, and two blocks that are all of fabric 1. A quilt of two columns has
+// a row for her and then one for Bo, who has placed one of those blocks at the end of it.
 fn sample_state() -> State {
   var sample = State {}
   for id in 1..=3 { sample.fabrics.insert(id, fabric_by("ann", "Fabric {id}")) }
   sample.blocks.insert("spare", block_by("ann", 1111))
   sample.quilts.insert("quilt", quilt_of(2, ["ann", "bo"]))
+  sample.blocks.insert("placed", block_by("ann", 1111))
+  sample.placements.insert("placed", place(2, 2))
   sample
+}
+
+fn place(row: Int, column: Int, turn: Turn = :as_made) -> Placement {
+  Placement { quilt_id: "quilt", spot: Spot { row, column }, turn }
 }
 
 fn quilt_of(columns: Int, arrangers: [Str]) -> SavedQuilt {
@@ -76,4 +82,38 @@ test "only a coordinator plans a quilt" {
   (id, all_anns) = (each("quilt", "new"), quilt_of(2, ["ann", "ann"]))
   expect broken_by("cora", db => db.put_quilt(id, all_anns)) == ""
   expect broken_by("ann", db => db.put_quilt(id, all_anns)).contains("plans a quilt")
+}
+
+test "members arrange only their own rows" {
+  expect broken_by("ann", db => db.put_placement("spare", place(1, 1))) == ""
+  expect broken_by("bo", db => db.put_placement("placed", place(2, 1, :half))) == ""
+  other = each("ann", "cora")
+  expect broken_by(other, db => db.put_placement("spare", place(2, 1))).contains("own rows")
+  expect broken_by(other, db => db.remove_placement("placed")).contains("own rows")
+  expect broken_by(other, db => db.put_placement("placed", place(2, 2, :half))).contains("own rows")
+  expect broken_by(each("ann", "bo"), db => db.put_placement("placed", place(1, 1)))
+    .contains("own rows")
+}
+
+test "a placed block exists, and is upright if it must be" {
+  upright = SavedBlock { maker_id: "ann", design: design_of(1111, is_upright: true) }
+  var before = sample_state()
+  before.blocks.put("spare", upright)
+  before.placements.put("placed", place(2, 2, :half))
+  expect broken_by("ann", before, db => db.put_placement("spare", place(1, 1, :left)))
+    .contains("upright")
+  expect broken_by("ann", before, db => db.put_block("placed", upright)).contains("upright")
+  expect broken_by("ann", db => db.remove_block("placed")).contains("exists")
+  expect broken_by("ann", db => db.put_placement("unknown", place(1, 1))).contains("exists")
+}
+
+test "a place holds only one block" {
+  expect broken_by("bo", db => db.put_placement("spare", place(2, 2))).contains("only one block")
+}
+
+test "every placed block is inside its quilt" {
+  smaller = each(quilt_of(1, ["ann", "bo"]), quilt_of(2, ["ann"]))
+  expect broken_by("ann", db => db.put_placement("spare", place(1, 3))).contains("inside")
+  expect broken_by("cora", db => db.put_quilt("quilt", smaller)).contains("inside")
+  expect broken_by("cora", db => db.remove_quilt("quilt")).contains("inside")
 }

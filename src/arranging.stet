@@ -1,0 +1,67 @@
+// How a member changes their rows of a quilt.
+import calls
+import server/backend { User }
+import ../share/block { Block }
+import ../share/layout { Clash, Spot }
+import ../share/steps { Pick, Step, added_clashes }
+import ./state { Placement, State, Viewer, viewer_of }
+
+// The blocks that aren't in any quilt, with the oldest first.
+export query basket(user: User, db: State) -> List<Block> {
+  viewer = viewer_of(user)
+  db.all_blocks(viewer)
+    .map((id, saved) => db.shown_block(viewer, id, saved))
+    .filter(block => db.placement(viewer, block.id) is none)
+}
+
+// `accepted` has the clashes that the member has been told these steps would make. If they'd make
+// any other, as when a neighbor has just changed, nothing is saved.
+export mutation arrange(
+  user: User,
+  edit db: State,
+  quilt_id: Text,
+  steps: List<Step>,
+  accepted: List<Clash>,
+) {
+  viewer = viewer_of(user)
+  before = db.layout(viewer, quilt_id)
+
+  // Every block is lifted before any is laid, so that two can swap.
+  for step in steps {
+    if step.was is some(pick) { lift(edit db, viewer, quilt_id, step.spot, pick) }
+  }
+
+  for step in steps {
+    if step.now is some(pick) { lay(edit db, viewer, quilt_id, step.spot, pick) }
+  }
+
+  added = added_clashes(before, db.layout(viewer, quilt_id))
+  if added.first_where(clash => not accepted.has(clash)) is some(surprise) {
+    fabric = db.fabric_name(viewer, surprise.fabric)
+    fail calls.invalid("Something has just changed, and {fabric} would now meet itself there.")
+  }
+}
+
+fn lift(edit db: State, viewer: Viewer, quilt_id: Str, spot: Spot, pick: Pick) {
+  db.check_may_arrange(viewer, quilt_id, spot)
+  if db.placement(viewer, pick.block_id) != (Placement { quilt_id, spot, turn: pick.turn }) {
+    fail calls.invalid("Row {spot.row} has changed since you saw it. Have another look.")
+  }
+
+  db.remove_placement(pick.block_id)
+}
+
+fn lay(edit db: State, viewer: Viewer, quilt_id: Str, spot: Spot, pick: Pick) {
+  db.check_may_arrange(viewer, quilt_id, spot)
+  design = db.block(viewer, pick.block_id).design
+  if db.whereabouts(viewer, pick.block_id) is some(place) {
+    fail calls.invalid("{design.name} has just been taken. It's in {place}.")
+  }
+
+  if not design.may_take(pick.turn) { fail calls.invalid("{design.name} has to stay upright.") }
+  if db.is_filled(viewer, quilt_id, spot) {
+    fail calls.invalid("Row {spot.row}, column {spot.column} has just been filled.")
+  }
+
+  db.put_placement(pick.block_id, Placement { quilt_id, spot, turn: pick.turn })
+}
