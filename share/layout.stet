@@ -47,6 +47,17 @@ pub data Clash { first: Spot, second: Spot, fabric: FabricId }
 
 pub data Layout { grid: Grid, pieces: Map<Spot, Piece> = Map() }
 
+// The blocks that would have no place if the quilt were this size.
+pub fn Layout.outside(self, grid: Grid) -> List<Block> {
+  @grid.spots().filter(spot => not grid.has(spot)).filter_map(spot => @pieces.get(spot)?.block)
+}
+
+pub fn Layout.resized(self, grid: Grid) -> Layout {
+  var pieces = copy @pieces
+  pieces.retain((spot, _) => grid.has(spot))
+  Layout { grid, pieces }
+}
+
 // The fabric that meets itself between two blocks, if the second is just to the right of the first
 // or just below it. This is what the brief means by a clash, and only the claims use it.
 spec fn meeting(a: Spot, first: Edges, b: Spot, second: Edges) -> FabricId? {

@@ -20,7 +20,7 @@ test "a new circle has no fabrics, and a visitor can't ask for them" {
 
 test "a member adds a fabric, which is drawn in its colors, and then edits and removes it" {
   play(() => {
-    tab = invited("ann").0.open_tab("/")
+    tab = invited("ann").0.open_tab("/fabrics")
     tab.click("Add a fabric")
     tab.type("Name", "Indigo dots")
     tab.type("Color", "#112266")
@@ -60,7 +60,7 @@ test "only whoever added a fabric, or a coordinator, can change it" {
     ((ann, _), (bo, _)) = (invited("ann"), invited("bo"))
     red = ann.send(Server.fabrics.add(solid("Red")))
     renaming = Server.fabrics.update(red, Edit.of(solid("Red"), solid("Ruby")))
-    expect not bo.open_tab("/").is_visible("Edit Red")
+    expect not bo.open_tab("/fabrics").is_visible("Edit Red")
     expect bo.send(renaming) fails e and e.kind is :forbidden
     expect bo.send(Server.fabrics.remove(red, Seen.of(solid("Red")))) fails e
       and e.kind is :forbidden

@@ -1,3 +1,4 @@
+import test_tabs { css }
 import server/scenarios
 import ../share/layout { Line, at }
 import ./account { coordinator, joined }
@@ -7,7 +8,7 @@ import ./main { play }
 import ./people { id_of, invited }
 import ./quilts
 
-with scenarios
+with scenarios, test_tabs
 
 // Each row goes to the member with that name, or to nobody if it's "".
 pub fn plan_for(columns: Line, names: [Str]) -> Plan {
@@ -114,5 +115,56 @@ test "deleting a quilt returns its blocks, but not from a page that's behind" {
     cora.send(Server.planning.delete(bee.quilt, seen_with(1)))
     expect bee.names() fails e and e.message == "That quilt has been deleted."
     expect cora.send(Server.arranging.basket()).map(block => block.design.name) == ["1234"]
+  })
+}
+
+// ## Through the page
+
+test "a coordinator starts a quilt, and shares out the rows that are still open" {
+  play(() => {
+    ((ann, _), _, _) = (invited("ann"), invited("bo"), joined("mal"))
+    tab = coordinator().open_tab("/")
+    expect tab.is_visible("1 person is waiting to be let in")
+      and tab.is_visible("Share out the rows")
+    tab.click("Start a quilt")
+    tab.type("Name", "Harvest")
+    tab.click("One row more")
+    tab.click("One column fewer")
+    tab.type("Row 2", "ann")
+    tab.click("Share out the open rows")
+    expect tab.is_visible("This takes 15 blocks.") and tab.count(css(".place")) == 15
+    tab.click("Start the quilt")
+
+    quilt = copy ann.send(Server.quilts.list())[0]
+    expect tab.address() == "/quilts/{quilt.id}" and quilt.layout.grid.columns == 3
+    expect quilt.rows.map(row => row.arranger else "nobody")
+      == ["Coordinator", "ann", "bo", "Coordinator", "ann"]
+
+    home = ann.open_tab("/")
+    expect home.is_visible("You arrange rows 2, 5") and home.is_visible("0 of 15 placed")
+    expect not home.is_visible("Start a quilt")
+  })
+}
+
+test "a coordinator is told which blocks a smaller quilt would lose, and later deletes it" {
+  play(() => {
+    bee = start_bee()
+    bee.ann.send(placing(bee.quilt, at(1, 2), add_block(bee.ann, 1234)))
+    bee.ann.send(placing(bee.quilt, at(1, 3), add_block(bee.ann, 5678)))
+    bee.bo.send(placing(bee.quilt, at(2, 1), add_block(bee.ann, 9999)))
+    tab = coordinator().open_tab("/quilts/{bee.quilt}/plan")
+    tab.click("One column fewer")
+    expect tab.is_visible("At this size, these go back to the basket: 5678.")
+    tab.click("One row fewer")
+    expect tab.is_visible("At this size, these go back to the basket: 5678, 9999.")
+    expect tab.is_disabled("One row fewer")
+    tab.click("Save")
+    expect tab.is_visible("1 of 2 placed") and bee.names() == "- 1234"
+
+    tab.click("Size and rows")
+    tab.click("Delete this quilt")
+    expect tab.has_text(css("dialog"), "1 block goes back to the basket")
+    tab.click("Delete it")
+    expect tab.has_text(css("main"), "There's no quilt yet.")
   })
 }

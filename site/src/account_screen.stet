@@ -2,7 +2,7 @@
 import editing { Draft }
 import widgets/toasts
 import ../../src/account
-import ./layout { Field, Shell }
+import ./frame { Field, Shell }
 
 view AccountScreen() at "/account" in Shell {
   live me = await Server.account.as_member()

@@ -2,12 +2,15 @@
 // import that file here.
 import calls { CallError }
 import site
-import ./layout { Layout }
+import ./frame { Frame }
 import ./account_screen
 import ./block_screens
 import ./blocks_screen
 import ./fabrics_screen
 import ./people_screen
+import ./plan_screens
+import ./quilt_screen
+import ./quilts_screen
 import ./reset_screens
 import ./sign_in { SignInForm }
 import ./waiting { Waiting }
@@ -17,7 +20,7 @@ const config = site.Config {}
 
 // This takes a screen's place if there's no such address, or if a query that the screen awaits is
 // refused.
-view ErrorPage(error: CallError) at else in Layout {
+view ErrorPage(error: CallError) at else in Frame {
   <main class="flow narrow doorway">
     // If a session has just ended, the layout is already offering a sign-in.
     if error.kind is :signed_out and not Server.session_ended {
@@ -26,7 +29,7 @@ view ErrorPage(error: CallError) at else in Layout {
       <Waiting/>
     } else {
       <h1>{error.message}</h1>
-      <a href="/">"Go to the first page"</a>
+      <a href="/">"Go to the quilts"</a>
     }
   </main>
 }

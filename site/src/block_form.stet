@@ -5,7 +5,7 @@ import ../../share/cloth { FabricId }
 import ../../src/fabrics { ListedFabric }
 import ./block_art { BlockArt }
 import ./fabric_picker { FabricPicker }
-import ./layout { Field }
+import ./frame { Field }
 
 // A part of a block that has a fabric.
 pub type Part = edge(Side) | center

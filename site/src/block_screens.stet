@@ -10,7 +10,7 @@ import ../../src/fabrics
 import ./block_form { DesignFields, Part, set_fabric }
 import ./fabric_dialog { NewFabricDialog }
 import ./fabrics_screen { by_name }
-import ./layout { Shell }
+import ./frame { Shell }
 
 view NewBlockScreen() at "/blocks/new" in Shell {
   live stash = await Server.fabrics.list()

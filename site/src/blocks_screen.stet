@@ -3,7 +3,7 @@ import icons { Icon }
 import text_search
 import ../../src/blocks { ListedBlock }
 import ./block_art { BlockArt, Byline }
-import ./layout { Shell }
+import ./frame { Shell }
 
 view BlocksScreen(edit search: Text = "", edit only_mine: Bool = false) at "/blocks" in Shell {
   live everything = await Server.blocks.list()

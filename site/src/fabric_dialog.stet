@@ -5,7 +5,7 @@ import editing { Draft }
 import widgets/dialog
 import ../../share/cloth { Cloth, FabricId, Print }
 import ../../src/fabrics { ListedFabric }
-import ./layout { Field }
+import ./frame { Field }
 import ./swatches { FabricPattern, Swatch }
 
 const preview_id = 0  // No saved fabric has this.

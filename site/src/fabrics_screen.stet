@@ -3,10 +3,10 @@ import icons { Icon }
 import locale
 import ../../src/fabrics { ListedFabric }
 import ./fabric_dialog { EditFabricDialog, NewFabricDialog }
-import ./layout { Shell }
+import ./frame { Shell }
 import ./swatches { Swatch }
 
-view FabricsScreen() at "/" in Shell {
+view FabricsScreen() at "/fabrics" in Shell {
   live stash = await Server.fabrics.list()
   var is_adding = false
 

@@ -3,7 +3,7 @@
 import avatar { Avatar }
 import widgets/dialog
 import ../../src/people { Person }
-import ./layout { Field, Shell }
+import ./frame { Field, Shell }
 
 view PeopleScreen() at "/people" in Shell {
   live everyone = await Server.people.list()
@@ -35,7 +35,7 @@ view PeopleScreen() at "/people" in Shell {
   </main>
 }
 
-fn is_waiting(person: Person) -> Bool { person.role is :waiting and not person.is_disabled }
+pub fn is_waiting(person: Person) -> Bool { person.role is :waiting and not person.is_disabled }
 
 view Newcomer(person: Person) {
   <li tabindex="-1">

@@ -11,7 +11,7 @@ import ./sign_in { SignInAgain }
 import ./swatches { FabricPatterns }
 
 // Goes around every screen, including those for people who aren't signed in.
-pub view Layout(children: view()) {
+pub view Frame(children: view()) {
   <title>"Group Quilt"</title>
   if Server.session_ended { <SignInAgain/> }
 
@@ -23,7 +23,7 @@ pub view Layout(children: view()) {
 }
 
 // Goes around the screens that are for the circle's members.
-pub view Shell(children: view()) in Layout {
+pub view Shell(children: view()) in Frame {
   live me = await Server.account.as_member()
   live stash = await Server.fabrics.list()
 
@@ -34,10 +34,13 @@ pub view Shell(children: view()) in Layout {
     <header>
       <a class="brand" href="/"><img src="/icon.svg" alt=""/>"Group Quilt"</a>
       <nav>
-        <NavLink section="blocks" label="Blocks"><Icon name={icons.shapes}/></NavLink>
-        <NavLink section="" label="Fabrics"><Icon name={icons.swatch_book}/></NavLink>
+        <NavLink section="quilts" to="/" label="Quilts"><Icon name={icons.grid_3x3}/></NavLink>
+        <NavLink section="blocks" to="/blocks" label="Blocks"><Icon name={icons.shapes}/></NavLink>
+        <NavLink section="fabrics" to="/fabrics" label="Fabrics">
+          <Icon name={icons.swatch_book}/>
+        </NavLink>
         if @me.is_coordinator {
-          <NavLink section="people" label="People"><Icon name={icons.users}/></NavLink>
+          <NavLink section="people" to="/people" label="People"><Icon name={icons.users}/></NavLink>
         }
       </nav>
       <div class="row">
@@ -57,10 +60,10 @@ pub view Shell(children: view()) in Layout {
   <tooltips.Tooltips/>
 }
 
-view NavLink(section: Str, label: Str, children: view()) {
-  live is_current = (router.segments().first() else "") == section
+view NavLink(section: Str, to: Href, label: Str, children: view()) {
+  live is_current = (router.segments().first() else "quilts") == section
 
-  <a href="/{section}" aria-current={if @is_current { "page" }}>
+  <a href={to} aria-current={if @is_current { "page" }}>
     children() {label}
   </a>
 }

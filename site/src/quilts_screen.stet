@@ -1,0 +1,92 @@
+// The first screen, which has the circle's quilts.
+import icons { Icon }
+import ../../src/account
+import ../../src/people
+import ../../src/quilts { Quilt }
+import ./frame { Shell }
+import ./patchwork { QuiltPicture }
+import ./people_screen { is_waiting }
+
+view QuiltsScreen() at "/" in Shell {
+  live me = await Server.account.as_member()
+  live all_quilts = await Server.quilts.list()
+
+  <title>"Quilts"</title>
+  <main class="flow">
+    <header>
+      <h1>"Our quilts"</h1>
+      if @me.is_coordinator {
+        <a class="button primary" href="/quilts/new"><Icon name={icons.plus}/>"Start a quilt"</a>
+      }
+    </header>
+    if @me.is_coordinator { <NewcomersNotice/> }
+    if @all_quilts.is_empty() { <HowItWorks/> }
+    <ul class="quilt-cards">
+      for quilt in @all_quilts { <QuiltCard quilt={quilt}/> }
+    </ul>
+  </main>
+}
+
+view NewcomersNotice() {
+  live everyone = Server.people.list()
+
+  count = (@everyone else return).count(is_waiting)
+
+  if count > 0 {
+    <p class="alert primary">
+      <a href="/people">"{count.with_noun("person is", "people are")} waiting to be let in"</a>
+    </p>
+  }
+}
+
+view HowItWorks() {
+  <p class="muted">"There's no quilt yet. This is how one comes together."</p>
+  <ol class="how-it-works">
+    <li class="card">
+      <h2>"Record your blocks"</h2>
+      <p>"Choose the fabric along each edge, and say if the design has to stay upright."</p>
+      <a href="/blocks/new">"Record a block"</a>
+    </li>
+    <li class="card">
+      <h2>"Share out the rows"</h2>
+      <p>"The coordinator starts a quilt, sets its size and gives each row to a member."</p>
+    </li>
+    <li class="card">
+      <h2>"Arrange yours"</h2>
+      <p>"Pick an empty place to see which blocks fit, so that no fabric meets itself."</p>
+    </li>
+  </ol>
+}
+
+view QuiltCard(quilt: Quilt) {
+  live my_rows = quilt.rows.filter(row => row.is_mine).map(row => "{row.number}")
+
+  <li class="tile">
+    <a href="/quilts/{quilt.id}" aria-label={quilt.name}>
+      <div class="thumbnail"><QuiltPicture layout={quilt.layout}/></div>
+    </a>
+    <div class="stack">
+      <h2><a href="/quilts/{quilt.id}" tabindex="-1">{quilt.name}</a></h2>
+      <Standing quilt={quilt}/>
+      if not @my_rows.is_empty() {
+        <p class="muted">
+          "You arrange {if @my_rows.size == 1 { "row" } else { "rows" }} {@my_rows.join(", ")}"
+        </p>
+      }
+    </div>
+  </li>
+}
+
+// How far along a quilt is.
+pub view Standing(quilt: Quilt) {
+  live clash_count = quilt.layout.clashes().size
+
+  <p class="row standing">
+    <span>"{quilt.layout.pieces.size} of {quilt.layout.grid.area()} placed"</span>
+    if @clash_count > 0 {
+      <span class="badge danger">{@clash_count.with_noun("clash", "clashes")}</span>
+    } else if not quilt.layout.pieces.is_empty() {
+      <span class="badge success">"No clashes"</span>
+    }
+  </p>
+}
