@@ -67,6 +67,8 @@ pub fn Design.may_take(self, turn: Turn) -> Bool {
   turn is :as_made or not @is_upright
 }
 
+pub fn Design.turns(self) -> List<Turn> { Turn.all.filter(turn => @may_take(turn)) }
+
 // `maker` is a name.
 pub data Block { key id: Text, maker: Text, design: Design }
 

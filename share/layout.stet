@@ -47,6 +47,16 @@ pub data Clash { first: Spot, second: Spot, fabric: FabricId }
 
 pub data Layout { grid: Grid, pieces: Map<Spot, Piece> = Map() }
 
+// With none, the place is emptied.
+pub fn Layout.with_piece(take self, spot: Spot, take piece: Piece?) -> Layout {
+  match take piece {
+    some(placed) => @pieces[spot] = placed
+    none => _ = @pieces.swap_remove(spot)
+  }
+
+  self
+}
+
 // The blocks that would have no place if the quilt were this size.
 pub fn Layout.outside(self, grid: Grid) -> List<Block> {
   @grid.spots().filter(spot => not grid.has(spot)).filter_map(spot => @pieces.get(spot)?.block)

@@ -1,5 +1,6 @@
 import calls { ExportCall }
 import tasks
+import test_tabs { BrowserTab }
 import server/scenarios { TestClient, anonymous, kill, start }
 import ../share/block { Turn }
 import ../share/layout { at }
@@ -28,6 +29,8 @@ pub fn placing(quilt: Str, spot: Spot, block_id: Str, turn: Turn = :as_made) -> 
 pub fn taking_out(quilt: Str, spot: Spot, block_id: Str) -> ExportCall<()> {
   Server.arranging.arrange(quilt, [Step { spot, was: Pick { block_id, turn: :as_made } }], [])
 }
+
+pub fn Bee.open(self, member: TestClient) -> BrowserTab { member.open_tab("/quilts/{@quilt}") }
 
 // The name of the block at each place, in reading order, with "-" for an empty one.
 pub fn Bee.names(self) -> Text {

@@ -1,22 +1,73 @@
-// One quilt.
+// The screen where the circle arranges a quilt.
+import icons { Icon }
+import ../../share/block { Block, Piece }
+import ../../share/layout { Layout, Spot }
 import ../../src/account
+import ../../src/arranging
+import ../../src/fabrics
 import ../../src/quilts
 import ./frame { Shell }
-import ./patchwork { QuiltPicture }
+import ./overview { Basket, ClashList }
+import ./place_panel { PlacePanel }
 import ./quilts_screen { Standing }
+import ./wall { Wall }
 
 view QuiltScreen(id: Text) at "/quilts/{id}" in Shell {
   live me = await Server.account.as_member()
   live quilt = await Server.quilts.one(id)
+  live basket = await Server.arranging.basket()
+  live stash = await Server.fabrics.list()
+  live layout = @quilt.layout
+
+  var chosen: Spot? = none
+  var trial: Piece? = none
+
+  // The quilt may have shrunk since a place was chosen.
+  live selected = if @chosen is some(spot) and @layout.grid.has(spot) { some(spot) } else { none }
+
+  fn select(spot: Spot?) {
+    @chosen = spot
+    @trial = none
+  }
 
   <title>{@quilt.name}</title>
-  <main class="flow">
+  <main class="flow quilt-screen">
     <header>
       <hgroup><h1>{@quilt.name}</h1><Standing quilt={@quilt}/></hgroup>
       if @me.is_coordinator {
-        <a class="button" href="/quilts/{id}/plan">"Size and rows"</a>
+        <a class="button" href="/quilts/{id}/plan"><Icon name={icons.ruler}/>"Size and rows"</a>
       }
     </header>
-    <QuiltPicture layout={@quilt.layout}/>
+    <div class="wall-frame">
+      <Wall
+        quilt={@quilt}
+        shown={with_trial(@layout, @basket, @selected, @trial)}
+        selected={@selected}
+        on.select={select(if @selected == value { none } else { some(value) })}
+      />
+    </div>
+    <aside class="panel card" class.has-place={@selected is not none}>
+      if @selected is some(spot) {
+        <PlacePanel
+          key={(spot.row, spot.column)}
+          quilt={@quilt}
+          spot={spot}
+          basket={@basket}
+          stash={@stash}
+          trial={edit @trial}
+          on.close={select(none)}
+        />
+      } else {
+        <ClashList layout={@layout} stash={@stash} on.select={select(value)}/>
+        <Basket blocks={@basket} empty_places={@layout.grid.area() - @layout.pieces.size}/>
+      }
+    </aside>
   </main>
+}
+
+// Someone else may take a block while it's being tried out, and it mustn't then be drawn twice.
+fn with_trial(layout: Layout, basket: [Block], selected: Spot?, trial: Piece?) -> Layout {
+  (some(spot), some(piece)) = (selected, trial) else return layout
+  is_free = basket.has(piece.block) or layout.pieces.get(spot)?.block == piece.block
+  if is_free { layout.with_piece(spot, piece) } else { layout }
 }

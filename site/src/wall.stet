@@ -1,0 +1,56 @@
+// The quilt as it's being arranged, with a button at each place and a name beside each row.
+import avatar { Avatar }
+import icons { Icon }
+import ../../share/layout { Layout, Spot }
+import ../../src/quilts { Quilt, Row }
+import ./block_art { BlockArt }
+import ./patchwork { Patchwork }
+import ./words { place_name }
+
+// `shown` is the quilt's layout, with any blocks that the member is only trying out.
+pub view Wall(quilt: Quilt, shown: Layout, selected: Spot?, on.select: Spot) {
+  <div class="wall" style.--rows="{shown.grid.rows}" style.--columns="{shown.grid.columns}">
+    <div class="column-numbers" aria-hidden="true">
+      for column in 1..=shown.grid.columns { <span>"{column}"</span> }
+    </div>
+    <ol class="row-names" aria-label="Who arranges each row">
+      for row in quilt.rows { <RowName row={row}/> }
+    </ol>
+    <Patchwork layout={shown}>
+      view place(spot) {
+        saved = quilt.layout.pieces.get(spot)
+        <button
+          id="place-{spot.row}-{spot.column}"
+          class="plain"
+          class.mine={may_arrange(quilt, spot)}
+          class.trial={shown.pieces.get(spot) != saved}
+          aria-label="{place_name(spot)}: {saved?.block.design.name else "empty"}"
+          aria-pressed={selected == spot}
+          on.click={on.select(spot)}
+        >
+          if shown.pieces.get(spot) is some(piece) {
+            <BlockArt design={piece.block.design} turn={piece.turn}/>
+          } else if may_arrange(quilt, spot) {
+            <Icon name={icons.plus}/>
+          }
+        </button>
+      }
+    </Patchwork>
+  </div>
+}
+
+pub fn may_arrange(quilt: Quilt, spot: Spot) -> Bool {
+  quilt.rows.any(row => row.number == spot.row and row.is_mine)
+}
+
+view RowName(row: Row) {
+  <li class.mine={row.is_mine}>
+    if row.arranger is some(name) { <Avatar name={name} data-tip={name}/> }
+    <div>
+      <small><span class="wide-only">"Row "</span>"{row.number}"</small>
+      <span class="name">
+        if row.is_mine { "You" } else { {row.arranger else "Nobody yet"} }
+      </span>
+    </div>
+  </li>
+}

@@ -1,0 +1,128 @@
+// The screen where a quilt is arranged, read back as a member would see it.
+import test_tabs { BrowserTab, css }
+import server/scenarios { becomes_true, wait }
+import ../share/layout { at }
+import ./arranging { placing, start_bee }
+import ./blocks { add_block, drawn_edges }
+import ./main { play }
+
+with scenarios, test_tabs
+
+pub fn place(row: Int, column: Int) -> Text { `[data-place="` + "{row},{column}" + `"]` }
+
+// The label of each turn that's offered in a list.
+fn offered(tab: BrowserTab, list: Str) -> List<Text> {
+  var labels = List<Text>()
+  for index, name in tab.texts(css("{list} strong")) {
+    for turn in tab.texts(css("{list} > li:nth-child({index + 1}) .turn")) {
+      labels.push("{name} {turn}")
+    }
+  }
+
+  labels
+}
+
+test "an empty place lists the unused blocks and turns that fit, and one is placed as shown" {
+  play(() => {
+    bee = start_bee()
+    bee.ann.send(placing(bee.quilt, at(1, 2), add_block(bee.ann, 1234), :right))  // 2 is below.
+    bee.bo.send(placing(bee.quilt, at(2, 1), add_block(bee.ann, 9599)))  // 5 is on the right.
+    _ = [2675, 2222].map(digits => add_block(bee.ann, digits))
+    _ = [7777, 2777].map(digits => add_block(bee.ann, digits, is_upright: true))
+    tab = bee.open(bee.bo)
+    expect tab.texts(css(".row-names .name")) == ["ann", "You"]
+    expect tab.is_visible("4 blocks for 4 empty places.")
+
+    tab.click("Row 2, column 2: empty")
+    expect tab.texts(css(".edges li")) == ["No Blue at the top", "No Plum at the left"]
+    expect offered(tab, ".fits")
+      == ["2675 turned right", "2675 upside down", "2675 turned left", "7777 as made"]
+    tab.click("2 blocks would clash here")
+    expect offered(tab, ".misfits").filter(it => it.starts_with("2777")) == ["2777 as made"]
+
+    tab.hover("2675, turned left")
+    expect drawn_edges(tab, place(2, 2)) == "6752" and bee.names() == "- 1234 - 9599 - -"
+    tab.click("2675, turned right")
+    expect drawn_edges(tab, place(2, 2)) == "5267" and bee.names() == "- 1234 - 9599 2675 -"
+    expect tab.attribute(css("{place(2, 2)} .motif"), "transform") == "rotate(90 50 50)"
+    expect tab.is_visible("3 of 6 placed") and tab.is_visible("No clashes")
+  })
+}
+
+test "a member sees what would fit in another's row, but can't place it" {
+  play(() => {
+    bee = start_bee()
+    _ = add_block(bee.ann, 1234)
+    tab = bee.open(bee.bo)
+    expect tab.has_text(css(".panel"), "The circle needs to make 5 more.")
+    tab.click("Row 1, column 1: empty")
+    expect tab.is_visible("ann arranges this row.") and tab.is_disabled("1234, as made")
+  })
+}
+
+test "a clash is made only after a question, and is marked on its own seam for everyone" {
+  play(() => {
+    bee = start_bee()
+    bee.ann.send(placing(bee.quilt, at(1, 2), add_block(bee.ann, 1234)))
+    bee.bo.send(placing(bee.quilt, at(2, 3), add_block(bee.ann, 8885)))
+    _ = add_block(bee.ann, 3567, is_upright: true)
+    (tab, anns) = (bee.open(bee.bo), bee.open(bee.ann))
+    tab.click("Row 2, column 2: empty")
+    expect tab.has_text(css(".panel"), "Nothing in the basket fits here.")
+    tab.click("1 block would clash here")
+    tab.click("3567, as made")
+    expect tab.has_text(css("dialog"), "Gold would meet itself in column 2, between rows 1 and 2.")
+    tab.click("Cancel")
+    expect bee.names() == "- 1234 - - - 8885"
+
+    tab.click("3567, as made")
+    tab.click("Do it anyway")
+    expect becomes_true(2s, () => anns.is_visible("2 clashes"))
+    expect anns.count(css(".seam")) == 2
+    expect anns.count(css("{place(1, 2)} .seam:not(.beside)")) == 1
+    expect anns.count(css("{place(2, 2)} .seam.beside")) == 1
+    expect anns.texts(css(".clashes li"))
+      == ["Gold in column 2, between rows 1 and 2", "Plum in row 2, between columns 2 and 3"]
+  })
+}
+
+test "a block that someone else takes leaves the list, and isn't drawn twice" {
+  play(() => {
+    bee = start_bee()
+    block = add_block(bee.ann, 1234)
+    tab = bee.open(bee.bo)
+    tab.click("Row 2, column 3: empty")
+    tab.hover("1234, as made")
+    bee.ann.send(placing(bee.quilt, at(1, 1), block))
+    expect becomes_true(2s, () => tab.has_text(css(".panel"), "The basket is empty."))
+    expect tab.count(css(".wall .block-art")) == 1
+  })
+}
+
+test "a member who picks a block just too late is told where it went" {
+  play(() => {
+    bee = start_bee()
+    block = add_block(bee.ann, 1234)
+    tab = bee.open(bee.bo)
+    tab.click("Row 2, column 3: empty")
+    tab.set_network(:late_request(5s))
+    tab.click("1234, as made")
+    bee.ann.send(placing(bee.quilt, at(1, 1), block))
+    wait(6s)
+    expect tab.has_text(css("body"), "1234 has just been taken. It's in row 1 of Spring.")
+    expect bee.names() == "1234 - - - - -"
+  })
+}
+
+test "a block whose reply is lost is placed once, with no complaint" {
+  play(() => {
+    bee = start_bee()
+    _ = add_block(bee.ann, 1234)
+    tab = bee.open(bee.bo)
+    tab.click("Row 2, column 3: empty")
+    tab.set_network(:lost_reply(1))
+    tab.click("1234, as made")
+    wait(10s)
+    expect tab.is_visible("Row 2, column 3: 1234") and not tab.has_text(css("body"), "been taken")
+  })
+}
