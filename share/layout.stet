@@ -57,6 +57,11 @@ pub fn Layout.with_piece(take self, spot: Spot, take piece: Piece?) -> Layout {
   self
 }
 
+// Either place may be empty. The blocks keep their turns.
+pub fn Layout.swapped(self, a: Spot, b: Spot) -> Layout {
+  @with_piece(a, @pieces.get(b)).with_piece(b, @pieces.get(a))
+}
+
 // The blocks that would have no place if the quilt were this size.
 pub fn Layout.outside(self, grid: Grid) -> List<Block> {
   @grid.spots().filter(spot => not grid.has(spot)).filter_map(spot => @pieces.get(spot)?.block)

@@ -193,6 +193,9 @@ form:has(.design-fields, .plan-fields) { max-width: none }
 .turn small { font-size: .7rem; white-space: nowrap }
 .turn:disabled { opacity: 1; cursor: default }
 .turn:enabled:hover { background: var(--muted) }
+.turn[aria-pressed=true] { box-shadow: 0 0 0 2px var(--primary) }
+.turns > li > span { display: flex; gap: .1rem; align-items: center; justify-content: center; margin-top: .2rem; font-size: .75rem }
+.piece { display: grid; grid-template-columns: 5.5rem minmax(0, 1fr); gap: 1rem; align-items: center; overflow-wrap: anywhere }
 
 /* On a narrow screen, a selected place's panel covers the lower part of the window. */
 @media (width < 56rem) {

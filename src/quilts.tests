@@ -126,3 +126,76 @@ test "a block whose reply is lost is placed once, with no complaint" {
     expect tab.is_visible("Row 2, column 3: 1234") and not tab.has_text(css("body"), "been taken")
   })
 }
+
+test "a placed block shows its edges as it lies, and turning it mends a clash" {
+  play(() => {
+    bee = start_bee()
+    bee.ann.send(placing(bee.quilt, at(1, 1), add_block(bee.ann, 1234)))
+    bee.bo.send(placing(bee.quilt, at(2, 1), add_block(bee.ann, 5637)))
+    tab = bee.open(bee.bo)
+    tab.click("Row 2, column 1: 5637")
+    expect tab.texts(css(".turns > li > span")) == ["Fits", "Fits", "Clashes", "Fits"]
+    tab.click("Lay it upside down")
+    tab.click("Do it anyway")
+    expect tab.is_visible("1 clash") and tab.is_visible("It lies upside down.")
+    expect tab.texts(css(".edges span"))
+      == ["Top: Gold", "Clashes", "Right: Pink", "Bottom: Plum", "Left: Gray"]
+
+    tab.click("Lay it turned left")
+    expect tab.is_visible("No clashes") and drawn_edges(tab, place(2, 1)) == "6375"
+  })
+}
+
+test "an upright block has no turns, and another's block has no buttons" {
+  play(() => {
+    bee = start_bee()
+    bee.ann.send(placing(bee.quilt, at(1, 1), add_block(bee.ann, 1234)))
+    bee.bo.send(placing(bee.quilt, at(2, 1), add_block(bee.ann, 5678, is_upright: true)))
+    tab = bee.open(bee.bo)
+    tab.click("Row 2, column 1: 5678")
+    expect tab.count(css(".turn")) == 0 and tab.is_visible("Take out")
+    tab.click("Row 1, column 1: 1234")
+    expect tab.count(css(".turn")) == 0 and not tab.is_visible("Take out")
+  })
+}
+
+test "a member moves and swaps blocks, but only within their own rows" {
+  play(() => {
+    bee = start_bee()
+    bee.bo.send(placing(bee.quilt, at(2, 1), add_block(bee.ann, 1234), :right))
+    bee.bo.send(placing(bee.quilt, at(2, 2), add_block(bee.ann, 5678)))
+    tab = bee.open(bee.bo)
+    tab.click("Row 2, column 1: 1234")
+    tab.click("Move or swap")
+    tab.click("Row 1, column 1: empty")
+    expect tab.is_visible("Row 1 isn't yours to arrange.")
+    tab.click("Row 2, column 2: 5678")
+    expect bee.names() == "- - - 5678 1234 -"
+
+    tab.click("Move or swap")
+    tab.click("Row 2, column 3: empty")
+    expect bee.names() == "- - - 5678 - 1234" and drawn_edges(tab, place(2, 3)) == "4123"
+  })
+}
+
+test "a block that's taken out can be put back, unless someone else has taken it" {
+  play(() => {
+    bee = start_bee()
+    block = add_block(bee.ann, 1234)
+    bee.bo.send(placing(bee.quilt, at(2, 1), block, :half))
+    tab = bee.open(bee.bo)
+    tab.click("Row 2, column 1: 1234")
+    tab.click("Take out")
+    expect bee.names() == "- - - - - -"
+    tab.click("Undo")
+    expect drawn_edges(tab, place(2, 1)) == "3412"
+
+    wait(1s)
+    tab.click("Take out")
+    bee.ann.send(placing(bee.quilt, at(1, 3), block))
+    wait(1s)
+    tab.click("Undo")
+    expect tab.has_text(css("body"), "1234 has just been taken.")
+    expect bee.names() == "- - 1234 - - -"
+  })
+}

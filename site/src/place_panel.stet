@@ -5,25 +5,27 @@ import ../../share/layout { Spot }
 import ../../src/fabrics { ListedFabric }
 import ../../src/quilts { Quilt }
 import ./empty_place { EmptyPlace }
-import ./saving { save_layout }
+import ./filled_place { PieceDetails, Turns }
+import ./saving { save_layout, take_out }
 import ./wall { may_arrange }
 import ./words { place_name }
 
-// `trial` is a block that's drawn in this place without being saved.
+// `trial` is a block that's drawn in this place without being saved. While `is_moving`, the next
+// place that's chosen on the quilt gets this one's block.
 pub view PlacePanel(
   quilt: Quilt,
   spot: Spot,
   basket: List<Block>,
   stash: List<ListedFabric>,
   edit trial: Piece?,
+  edit is_moving: Bool,
   on.close,
 ) {
   live is_mine = may_arrange(quilt, spot)
 
-  fn put(piece: Piece?) -> Bool {
-    is_saved = await save_layout(quilt, stash, quilt.layout.with_piece(spot, piece))
+  fn put(piece: Piece) {
     @trial = none
-    is_saved
+    _ = await save_layout(quilt, stash, quilt.layout.with_piece(spot, piece))
   }
 
   <section class="place-panel" tabindex="-1">
@@ -35,7 +37,34 @@ pub view PlacePanel(
     </header>
     if not @is_mine { <p class="muted">{whose_row(quilt, spot)}</p> }
     if quilt.layout.pieces.get(spot) is some(piece) {
-      <h3>{piece.block.design.name}</h3>
+      if @is_moving and @is_mine {
+        <p role="status">
+          "Choose a place in your rows for {piece.block.design.name}. If there's a block there, they'll swap."
+        </p>
+        <button autofocus on.click={@is_moving = false}>"Leave it here"</button>
+      } else {
+        <PieceDetails layout={quilt.layout} spot={spot} piece={piece} stash={stash}/>
+      }
+      if @is_mine and not @is_moving {
+        <Turns
+          layout={quilt.layout}
+          spot={spot}
+          piece={piece}
+          on.try_out={@trial = value}
+          on.turn={await put(value)}
+        />
+        <div class="row">
+          <button on.click={@is_moving = true}><Icon name={icons.move}/>"Move or swap"</button>
+          <button
+            on.click={
+              await take_out(quilt, [spot], "{piece.block.design.name} is back in the basket.")
+            }
+          >
+            <Icon name={icons.undo_2}/>
+            "Take out"
+          </button>
+        </div>
+      }
     } else {
       <EmptyPlace
         layout={quilt.layout}
@@ -44,7 +73,7 @@ pub view PlacePanel(
         stash={stash}
         may_place={@is_mine}
         on.try_out={@trial = value}
-        on.place={_ = await put(value)}
+        on.place={await put(value)}
       />
     }
   </section>

@@ -1,5 +1,6 @@
 // The screen where the circle arranges a quilt.
 import icons { Icon }
+import widgets/toasts
 import ../../share/block { Block, Piece }
 import ../../share/layout { Layout, Spot }
 import ../../src/account
@@ -10,7 +11,8 @@ import ./frame { Shell }
 import ./overview { Basket, ClashList }
 import ./place_panel { PlacePanel }
 import ./quilts_screen { Standing }
-import ./wall { Wall }
+import ./saving { save_layout }
+import ./wall { Wall, may_arrange }
 
 view QuiltScreen(id: Text) at "/quilts/{id}" in Shell {
   live me = await Server.account.as_member()
@@ -21,6 +23,7 @@ view QuiltScreen(id: Text) at "/quilts/{id}" in Shell {
 
   var chosen: Spot? = none
   var trial: Piece? = none
+  var is_moving = false
 
   // The quilt may have shrunk since a place was chosen.
   live selected = if @chosen is some(spot) and @layout.grid.has(spot) { some(spot) } else { none }
@@ -28,6 +31,18 @@ view QuiltScreen(id: Text) at "/quilts/{id}" in Shell {
   fn select(spot: Spot?) {
     @chosen = spot
     @trial = none
+    @is_moving = false
+  }
+
+  fn press_place(spot: Spot) {
+    if @selected == spot { return select(none) }
+    from = copy (@selected else return select(spot))
+    if not @is_moving or not may_arrange(@quilt, from) { return select(spot) }
+    if not may_arrange(@quilt, spot) {
+      return toasts.show("Row {spot.row} isn't yours to arrange.")
+    }
+
+    if await save_layout(@quilt, @stash, @layout.swapped(from, spot)) { select(spot) }
   }
 
   <title>{@quilt.name}</title>
@@ -43,7 +58,7 @@ view QuiltScreen(id: Text) at "/quilts/{id}" in Shell {
         quilt={@quilt}
         shown={with_trial(@layout, @basket, @selected, @trial)}
         selected={@selected}
-        on.select={select(if @selected == value { none } else { some(value) })}
+        on.select={await press_place(value)}
       />
     </div>
     <aside class="panel card" class.has-place={@selected is not none}>
@@ -55,6 +70,7 @@ view QuiltScreen(id: Text) at "/quilts/{id}" in Shell {
           basket={@basket}
           stash={@stash}
           trial={edit @trial}
+          is_moving={edit @is_moving}
           on.close={select(none)}
         />
       } else {

@@ -1,6 +1,7 @@
 // Sends a member's changes to the server.
 import widgets/dialog
-import ../../share/layout { Layout }
+import widgets/toasts
+import ../../share/layout { Layout, Spot }
 import ../../share/steps { added_clashes, steps_between }
 import ../../src/arranging
 import ../../src/fabrics { ListedFabric }
@@ -11,6 +12,7 @@ import ./words { fabric_name, seam_name }
 // if the member thinks better of it.
 pub fn save_layout(quilt: Quilt, stash: List<ListedFabric>, wanted: Layout) -> Bool {
   (id, steps) = (copy quilt.id, steps_between(quilt.layout, wanted))
+  if steps.is_empty() { return true }
   added = added_clashes(quilt.layout, wanted)
   if not added.is_empty() {
     detail = added.map(it => "{fabric_name(stash, it.fabric)} would meet itself {seam_name(it)}.")
@@ -22,4 +24,22 @@ pub fn save_layout(quilt: Quilt, stash: List<ListedFabric>, wanted: Layout) -> B
 
   await Server.arranging.arrange(id, steps, added)
   true
+}
+
+// Takes blocks out of the quilt at once, and then offers to put them back as they were.
+pub fn take_out(quilt: Quilt, spots: List<Spot>, news: Text) {
+  (id, before) = (copy quilt.id, copy quilt.layout)
+  var after = copy before
+  for spot in spots { after = after.with_piece(spot, none) }
+  await Server.arranging.arrange(id, steps_between(before, after), [])
+  offer_undo(id, before, after, news)
+}
+
+// This isn't part of any view, so the offer outlasts the panel that it came from.
+action offer_undo(id: Text, before: Layout, after: Layout, news: Text) {
+  restart if running
+
+  if await toasts.show_with_button(news, "Undo") {
+    await Server.arranging.arrange(id, steps_between(after, before), added_clashes(after, before))
+  }
 }

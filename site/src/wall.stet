@@ -26,7 +26,7 @@ pub view Wall(quilt: Quilt, shown: Layout, selected: Spot?, on.select: Spot) {
           class.trial={shown.pieces.get(spot) != saved}
           aria-label="{place_name(spot)}: {saved?.block.design.name else "empty"}"
           aria-pressed={selected == spot}
-          on.click={on.select(spot)}
+          on.click={await on.select(spot)}
         >
           if shown.pieces.get(spot) is some(piece) {
             <BlockArt design={piece.block.design} turn={piece.turn}/>
