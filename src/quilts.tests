@@ -5,6 +5,8 @@ import ../share/layout { at }
 import ./arranging { placing, start_bee }
 import ./blocks { add_block, drawn_edges }
 import ./main { play }
+import ./planning { start_quilt }
+import ./sample { sample_circle }
 
 with scenarios, test_tabs
 
@@ -197,5 +199,45 @@ test "a block that's taken out can be put back, unless someone else has taken it
     tab.click("Undo")
     expect tab.has_text(css("body"), "1234 has just been taken.")
     expect bee.names() == "- - 1234 - - -"
+  })
+}
+
+test "a suggestion fills just the member's own places, and is saved only when it's kept" {
+  play(() => {
+    bee = start_bee()
+    bee.bo.send(placing(bee.quilt, at(2, 2), add_block(bee.ann, 5555)))
+    _ = [1234, 5511].map(digits => add_block(bee.ann, digits))
+    _ = add_block(bee.ann, 6565, is_upright: true)  // This fits on neither side of the first.
+    tab = bee.open(bee.bo)
+    expect tab.has_text(css(".my-rows"), "You have 2 places to fill.")
+    tab.click("Suggest blocks")
+    expect tab.count(css(".trial")) == 2 and bee.names() == "- - - - 5555 -"
+
+    previewed = [1, 3].map(column => drawn_edges(tab, place(2, column)))
+    tab.click("Keep these")
+    expect ["- - - 1234 5555 5511", "- - - 5511 5555 1234"].has(bee.names())
+    expect [1, 3].map(column => drawn_edges(tab, place(2, column))) == previewed
+    expect tab.count(css(".trial")) == 0 and tab.is_visible("No clashes")
+
+    bee.ann.send(placing(bee.quilt, at(1, 1), add_block(bee.ann, 9999)))
+    wait(2s)
+    tab.click("Empty my rows")
+    expect bee.names() == "9999 - - - - -"
+  })
+}
+
+test "three members fill a whole quilt from suggestions" {
+  play(() => {
+    members = sample_circle()
+    quilt = start_quilt(5, ["Ann", "Bea", "Dot", "Ann"])
+    for member in members {
+      tab = member.open_tab("/quilts/{quilt}")
+      tab.click("Suggest blocks")
+      tab.click("Keep these")
+      expect tab.has_text(css(".my-rows"), "All of your places are filled.")
+    }
+
+    expect members[0].open_tab("/").texts(css(".standing span"))
+      == ["20 of 20 placed", "No clashes"]
   })
 }

@@ -8,10 +8,12 @@ import ../../src/arranging
 import ../../src/fabrics
 import ../../src/quilts
 import ./frame { Shell }
+import ./my_rows { MyRows }
 import ./overview { Basket, ClashList }
 import ./place_panel { PlacePanel }
 import ./quilts_screen { Standing }
 import ./saving { save_layout }
+import ./suggest { Suggestion, with_suggestions }
 import ./wall { Wall, may_arrange }
 
 view QuiltScreen(id: Text) at "/quilts/{id}" in Shell {
@@ -24,14 +26,20 @@ view QuiltScreen(id: Text) at "/quilts/{id}" in Shell {
   var chosen: Spot? = none
   var trial: Piece? = none
   var is_moving = false
+  var suggestions: List<Suggestion>? = none
 
   // The quilt may have shrunk since a place was chosen.
   live selected = if @chosen is some(spot) and @layout.grid.has(spot) { some(spot) } else { none }
+  live shown = match @suggestions {
+    some(all) => with_suggestions(@layout, @basket, all.filter(it => may_arrange(@quilt, it.spot)))
+    none => with_trial(@layout, @basket, @selected, @trial)
+  }
 
   fn select(spot: Spot?) {
     @chosen = spot
     @trial = none
     @is_moving = false
+    @suggestions = none
   }
 
   fn press_place(spot: Spot) {
@@ -56,7 +64,7 @@ view QuiltScreen(id: Text) at "/quilts/{id}" in Shell {
     <div class="wall-frame">
       <Wall
         quilt={@quilt}
-        shown={with_trial(@layout, @basket, @selected, @trial)}
+        shown={@shown}
         selected={@selected}
         on.select={await press_place(value)}
       />
@@ -74,6 +82,13 @@ view QuiltScreen(id: Text) at "/quilts/{id}" in Shell {
           on.close={select(none)}
         />
       } else {
+        <MyRows
+          quilt={@quilt}
+          shown={@shown}
+          basket={@basket}
+          stash={@stash}
+          suggestions={edit @suggestions}
+        />
         <ClashList layout={@layout} stash={@stash} on.select={select(value)}/>
         <Basket blocks={@basket} empty_places={@layout.grid.area() - @layout.pieces.size}/>
       }

@@ -1,0 +1,79 @@
+// What a member can do to all of their rows at once: have them filled, or empty them.
+import icons { Icon }
+import ../../share/block { Block }
+import ../../share/layout { Layout }
+import ../../src/fabrics { ListedFabric }
+import ../../src/quilts { Quilt }
+import ./saving { save_layout, take_out }
+import ./suggest { Suggestion, suggest }
+import ./wall { may_arrange }
+
+// `shown` is the quilt with the suggestions in it. Those are none until the member asks for some.
+pub view MyRows(
+  quilt: Quilt,
+  shown: Layout,
+  basket: List<Block>,
+  stash: List<ListedFabric>,
+  edit suggestions: List<Suggestion>?,
+) {
+  live mine = quilt.layout.grid.spots().filter(spot => may_arrange(quilt, spot))
+  live empty = @mine.filter(spot => not quilt.layout.pieces.has(spot))
+  live found = shown.pieces.size - quilt.layout.pieces.size
+
+  fn search() {
+    @suggestions = suggest(quilt.layout, @empty, basket, Random.below(1 << 30))
+  }
+
+  fn keep() {
+    _ = await save_layout(quilt, stash, shown)
+    @suggestions = none
+  }
+
+  <section class="my-rows" tabindex="-1">
+    <h2>"Your rows"</h2>
+    if @mine.is_empty() {
+      <p class="muted">
+        "You haven't been given a row. Choose any empty place to see what would fit."
+      </p>
+    } else if @suggestions is not none {
+      <p role="status">{describe_search(@found, @empty.size)}</p>
+      <div class="row">
+        if @found > 0 {
+          <button class="primary" on.click={await keep()}>"Keep these"</button>
+          <button on.click={search()}><Icon name={icons.shuffle}/>"Try again"</button>
+        }
+        <button class="ghost" on.click={@suggestions = none}>"Never mind"</button>
+      </div>
+    } else {
+      <p class="muted">
+        if @empty.is_empty() {
+          "All of your places are filled. Choose a block to turn it or move it."
+        } else {
+          "You have {@empty.size.with_noun("place", "places")} to fill. Choose one to see what fits."
+        }
+      </p>
+      <div class="row">
+        if not @empty.is_empty() {
+          <button class="primary" disabled={basket.is_empty()} on.click={search()}>
+            <Icon name={icons.sparkles}/>
+            "Suggest blocks"
+          </button>
+        }
+        if @empty.size < @mine.size {
+          <button
+            class="ghost"
+            on.click={await take_out(quilt, @mine, "Your rows are empty again.")}
+          >
+            "Empty my rows"
+          </button>
+        }
+      </div>
+    }
+  </section>
+}
+
+fn describe_search(found: Int, wanted: Int) -> Text {
+  if found == 0 { return "Nothing in the basket fits your empty places." }
+  places = if found == wanted { "every place" } else { "{found} of your {wanted} empty places" }
+  "This fills {places} with no new clashes. Nothing is saved until you keep it."
+}
