@@ -122,6 +122,15 @@ pub fn Layout.clashes(self) -> List<Clash> {
   @pieces.keys().flat_map(spot => @clashes_after(spot))
 }
 
+// Whether it could be sewn as it is.
+pub fn Layout.is_ready(self) -> Bool {
+  claim if result {
+    every clash: Clash { not @has_clash(clash) }
+  }
+
+  @grid.spots().all(spot => @pieces.has(spot)) and @clashes().is_empty()
+}
+
 // Each seam is to the right of just one place, or below it.
 fn Layout.clashes_after(self, first: Spot) -> List<Clash> {
   claim every clash: Clash {

@@ -184,6 +184,7 @@ form:has(.design-fields, .plan-fields) { max-width: none }
 .panel ul { margin: 0; padding: 0; list-style: none }
 .panel li { margin: 0 }
 .panel small { color: var(--muted-foreground) }
+.ready { padding: 1rem; border-radius: var(--radius); background: color-mix(in srgb, #3c8654 14%, transparent) }
 .basket { display: grid; grid-template-columns: repeat(auto-fill, minmax(2.75rem, 1fr)); gap: .4rem }
 .clashes button, .edges li { display: flex; gap: .6rem; align-items: center; width: 100%; padding-block: .2rem; text-align: start }
 .offers > li { display: grid; gap: .3rem; padding-block: .6rem; border-top: 1px solid var(--border) }

@@ -61,8 +61,8 @@ pub fn State.count_blocks_with(self, _viewer: Viewer, fabric_id: FabricId) -> In
 
 pub fn State.all_blocks(self, _viewer: Viewer) -> Map<Text, SavedBlock> { @blocks.all().to_map() }
 
-pub fn State.shown_block(self, viewer: Viewer, id: Str, saved: SavedBlock) -> Block {
-  Block { id, maker: @name_of(viewer, saved.maker_id), design: saved.design }
+pub fn State.shown_block(self, _viewer: Viewer, id: Str, saved: SavedBlock) -> Block {
+  @block_of(id, saved)
 }
 
 pub fn State.block(self, _viewer: Viewer, id: Str) -> SavedBlock {
@@ -73,6 +73,10 @@ pub fn State.block_to_change(self, viewer: Viewer, id: Str) -> SavedBlock {
   block = @block(viewer, id)
   if not viewer.may_change(block.maker_id) {
     fail calls.forbidden("Only a block's maker, or a coordinator, can change it.")
+  }
+
+  if @is_in_finished_quilt(id) {
+    fail calls.forbidden("That block's quilt is finished, so it can't be changed.")
   }
 
   block
@@ -86,15 +90,17 @@ pub fn State.quilt(self, _viewer: Viewer, id: Str) -> SavedQuilt {
   @quilts.get(id) else fail calls.not_found("That quilt has been deleted.")
 }
 
-pub fn State.layout(self, viewer: Viewer, quilt_id: Str) -> Layout {
-  var layout = Layout { grid: @quilt(viewer, quilt_id).plan.grid() }
-  for row in @placements.all_with_key(it => it.quilt, quilt_id) {
-    (block_id, placement) = (row.key(), row.value())
-    block = @shown_block(viewer, block_id, @block(viewer, block_id))
-    layout.pieces[placement.spot] = Piece { block, turn: placement.turn }
+pub fn State.open_quilt(self, viewer: Viewer, id: Str) -> SavedQuilt {
+  quilt = @quilt(viewer, id)
+  if quilt.is_finished {
+    fail calls.forbidden("That quilt is finished. A coordinator has to reopen it first.")
   }
 
-  layout
+  quilt
+}
+
+pub fn State.layout(self, viewer: Viewer, quilt_id: Str) -> Layout {
+  @layout_of(quilt_id, @quilt(viewer, quilt_id).plan.grid())
 }
 
 // ## Arranging
@@ -117,11 +123,12 @@ pub fn State.check_may_arrange(self, viewer: Viewer, quilt_id: Str, spot: Spot) 
   // The rules would all hold if everyone were refused, so this claims exactly who isn't.
   claim succeeds
     == (@quilts.row(quilt_id) is some(saved)
+      and not saved.is_finished
       and spot.column <= saved.plan.columns
       and spot.row <= saved.plan.arrangers.size
       and saved.plan.arrangers[spot.row - 1] == viewer.id)
 
-  plan = @quilt(viewer, quilt_id).plan
+  plan = @open_quilt(viewer, quilt_id).plan
   if not plan.grid().has(spot) {
     fail calls.invalid("That place is no longer part of the quilt.")
   }

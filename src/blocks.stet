@@ -23,7 +23,7 @@ fn listed(db: State, viewer: Viewer, id: Str, saved: SavedBlock) -> ListedBlock 
     block: db.shown_block(viewer, id, saved),
     whereabouts: db.whereabouts(viewer, id),
     is_mine: saved.maker_id == viewer.id,
-    may_change: viewer.may_change(saved.maker_id),
+    may_change: viewer.may_change(saved.maker_id) and not db.is_in_finished_quilt(id),
   }
 }
 

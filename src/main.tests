@@ -2,6 +2,7 @@
 import test_tabs { css }
 import server/scenarios
 import ./account { coordinator, joined }  // so that stet eval has it
+import ./planning { start_quilt }         // so that stet eval has it
 import ./sample { sample_circle }         // so that stet eval has it
 
 // Starts the server, with Cora as its coordinator, and runs a scene.

@@ -1,12 +1,14 @@
-// What a coordinator does to a quilt: starting it, setting its size and giving out its rows.
+// What a coordinator does to a quilt: starting it, setting its size, giving out its rows and
+// finishing it.
 import calls { Edit, Seen }
 import server/backend { Staff, Tx, User }
+import ../share/layout { Layout }
 import ../share/plan { Arrangers, Plan }
 import ./roles { Role }
 import ./state { SavedQuilt, State, viewer_of }
 
 export query plan_of(staff: Staff, db: State, id: Text) -> Plan {
-  db.quilt(viewer_of(User.of_staff(staff)), id).plan
+  db.open_quilt(viewer_of(User.of_staff(staff)), id).plan
 }
 
 export mutation start(_: Staff, edit db: State, edit tx: Tx, plan: Plan) -> Text {
@@ -25,7 +27,7 @@ export mutation update(
   agreed: List<Text>,
   change: Edit<Plan>,
 ) -> Plan {
-  saved = db.quilt(viewer_of(User.of_staff(staff)), id)
+  saved = db.open_quilt(viewer_of(User.of_staff(staff)), id)
   plan = change.over(saved.plan)
   check_arrangers(tx, plan.arrangers, saved.plan.arrangers)
   db.put_quilt(id, SavedQuilt { ..saved, plan })
@@ -36,12 +38,27 @@ export mutation update(
   plan
 }
 
+export mutation finish(staff: Staff, edit db: State, id: Text, seen: Seen<Layout>) {
+  viewer = viewer_of(User.of_staff(staff))
+  db.put_quilt(id, SavedQuilt { ..db.quilt(viewer, id), is_finished: true })
+  layout = db.layout(viewer, id)
+  seen.check_unchanged(layout)
+  if not layout.is_ready() {
+    fail calls.invalid("It can be finished when every place is filled and no fabric meets itself.")
+  }
+}
+
+export mutation reopen(staff: Staff, edit db: State, id: Text) {
+  saved = db.quilt(viewer_of(User.of_staff(staff)), id)
+  db.put_quilt(id, SavedQuilt { ..saved, is_finished: false })
+}
+
 // What a coordinator goes by when they delete a quilt.
 pub data Progress { name: Text, block_count: Int }
 
 export mutation delete(staff: Staff, edit db: State, id: Text, seen: Seen<Progress>) {
   viewer = viewer_of(User.of_staff(staff))
-  name = db.quilt(viewer, id).plan.name
+  name = db.open_quilt(viewer, id).plan.name
   seen.check_unchanged(Progress { name, block_count: db.layout(viewer, id).pieces.size })
   db.remove_quilt(id)
   _ = db.return_loose_blocks(id)

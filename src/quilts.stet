@@ -6,7 +6,7 @@ import ./state { SavedQuilt, State, Viewer, viewer_of }
 // `arranger` is a name.
 pub data Row { key number: Line, arranger: Text?, is_mine: Bool }
 
-pub data Quilt { key id: Text, name: Text, rows: List<Row>, layout: Layout }
+pub data Quilt { key id: Text, name: Text, rows: List<Row>, layout: Layout, is_finished: Bool }
 
 // The newest come first.
 export query list(user: User, db: State) -> List<Quilt> {
@@ -29,5 +29,11 @@ fn shown(db: State, viewer: Viewer, id: Str, saved: SavedQuilt) -> Quilt {
     })
   }
 
-  Quilt { id, name: saved.plan.name, rows, layout: db.layout(viewer, id) }
+  Quilt {
+    id,
+    name: saved.plan.name,
+    rows,
+    layout: db.layout(viewer, id),
+    is_finished: saved.is_finished,
+  }
 }

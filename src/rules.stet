@@ -53,6 +53,18 @@ pub State is saved_state.Stored {
 
     kept_rows = tx.keeps_rule("members arrange only their own rows", only_own_rows)
     proved require kept_rows
+
+    is_ready = quilts.all_changes(before.quilts, (id, _, now) => {
+      quilt = now else return true
+      not quilt.is_finished or after.layout_of(id, quilt.plan.grid()).is_ready()
+    })
+
+    kept_ready = tx.keeps_rule("a quilt is only finished when it's full, with no clashes", is_ready)
+    proved require kept_ready
+
+    kept_final =
+      tx.keeps_rule("nothing in a finished quilt changes", spares_finished(before, after))
+    proved require kept_final
   }
 
   // These are true of all the rows, so a release also tests them on the rows that it starts with.
@@ -91,13 +103,31 @@ pub State is saved_state.Stored {
       it => (it.quilt_id, it.spot),
       ((quilt_id, spot)) => after.has_place(quilt_id, spot),
     )
-      and quilts.all_changes(
-        before.quilts,
-        (id, was, _) => was is none or after.holds_its_blocks(id),
-      )
+      and quilts.all_changes(before.quilts, (id, was, now) => {
+        was is none or now?.plan == was?.plan or after.holds_its_blocks(id)
+      })
+
     kept_inside = checks.keeps_rule("every placed block is inside its quilt", are_inside)
     proved require kept_inside
   }
+}
+
+// All that may happen to a finished quilt is that it's reopened.
+fn spares_finished(before: State, after: State) -> Bool {
+  same_plan = after.quilts.all_changes(before.quilts, (_, was, now) => {
+    was?.is_finished != true or now?.plan == was?.plan
+  })
+
+  same_places = after.placements.all_changes(before.placements, (id, _, now) => {
+    not before.is_in_finished_quilt(id)
+      and not (now is some(it) and before.is_finished(it.quilt_id))
+  })
+
+  same_blocks = after.blocks.all_changes(before.blocks, (id, was, _) => {
+    was is none or not before.is_in_finished_quilt(id)
+  })
+
+  same_plan and same_places and same_blocks
 }
 
 fn State.gives_place(self, place: Placement, member_id: Str) -> Bool {

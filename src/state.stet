@@ -9,7 +9,7 @@ import server/saved_state
 import server/store
 import ../share/block { Block, Design, Piece, Turn }
 import ../share/cloth { Cloth, FabricId }
-import ../share/layout { Layout, Spot }
+import ../share/layout { Grid, Layout, Spot }
 import ../share/plan { Plan }
 import ./roles { Role }
 
@@ -42,7 +42,7 @@ pub BlockIndexes is store.Indexes<Text, SavedBlock> {
   }
 }
 
-pub data SavedQuilt { plan: Plan }
+pub data SavedQuilt { plan: Plan, is_finished: Bool = false }
 
 // Where a block is. It's saved under the block's id, so no block can have two.
 pub data Placement { quilt_id: Text, spot: Spot, turn: Turn }
@@ -95,6 +95,29 @@ fn State.has_place(self, quilt_id: Str, spot: Spot) -> Bool {
 
 fn State.count_at(self, quilt_id: Str, spot: Spot) -> Int {
   @placements.count_by(it => it.place, (quilt_id, spot.row, spot.column))
+}
+
+pub fn State.is_in_finished_quilt(self, block_id: Str) -> Bool {
+  @placements.get(block_id) is some(placement) and @is_finished(placement.quilt_id)
+}
+
+fn State.is_finished(self, quilt_id: Str) -> Bool {
+  @quilts.get(quilt_id) is some(quilt) and quilt.is_finished
+}
+
+fn State.layout_of(self, quilt_id: Str, grid: Grid) -> Layout {
+  var layout = Layout { grid }
+  for row in @placements.all_with_key(it => it.quilt, quilt_id) {
+    (id, placement) = (row.key(), row.value())
+    saved = @blocks.get(id) else panic("a placed block exists")
+    layout.pieces[placement.spot] = Piece { block: @block_of(id, saved), turn: placement.turn }
+  }
+
+  layout
+}
+
+fn State.block_of(self, id: Str, saved: SavedBlock) -> Block {
+  Block { id, maker: @names.get(saved.maker_id) else "", design: saved.design }
 }
 
 // ## Changing rows

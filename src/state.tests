@@ -117,3 +117,38 @@ test "every placed block is inside its quilt" {
   expect broken_by("cora", db => db.put_quilt("quilt", smaller)).contains("inside")
   expect broken_by("cora", db => db.remove_quilt("quilt")).contains("inside")
 }
+
+// The sample's quilt, with its other three places filled too. Only fabric 1 meets itself.
+fn full_state(has_clash: Bool) -> State {
+  var full = sample_state()
+  for (id, digits, spot) in [("a", 3333, place(1, 1)), ("b", 2222, place(1, 2))] {
+    full.blocks.put(id, block_by("ann", digits))
+    full.placements.put(id, spot)
+  }
+
+  full.blocks.put("c", block_by("ann", if has_clash { 2122 } else { 2222 }))
+  full.placements.put("c", place(2, 1))
+  full
+}
+
+fn finished() -> SavedQuilt {
+  SavedQuilt { ..quilt_of(2, ["ann", "bo"]), is_finished: true }
+}
+
+test "a quilt is only finished when it's full, with no clashes" {
+  expect broken_by("cora", full_state(false), db => db.put_quilt("quilt", finished())) == ""
+  unready = each(sample_state(), full_state(true))
+  expect broken_by("cora", unready, db => db.put_quilt("quilt", finished()))
+    .contains("only finished")
+}
+
+test "nothing in a finished quilt changes" {
+  var done = full_state(false)
+  done.quilts.put("quilt", finished())
+  expect broken_by("cora", done, db => db.put_quilt("quilt", quilt_of(2, ["ann", "bo"]))) == ""
+  expect broken_by("cora", done, db => db.put_quilt("quilt", quilt_of(3, ["ann", "bo"])))
+    .contains("nothing in")
+  expect broken_by("bo", done, db => db.remove_placement("placed")).contains("nothing in")
+  expect broken_by("ann", done, db => db.put_block("a", block_by("ann", 3331)))
+    .contains("nothing in")
+}

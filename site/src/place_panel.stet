@@ -35,7 +35,7 @@ pub view PlacePanel(
         <Icon name={icons.x}/>
       </button>
     </header>
-    if not @is_mine { <p class="muted">{whose_row(quilt, spot)}</p> }
+    if not @is_mine and not quilt.is_finished { <p class="muted">{whose_row(quilt, spot)}</p> }
     if quilt.layout.pieces.get(spot) is some(piece) {
       if @is_moving and @is_mine {
         <p role="status">

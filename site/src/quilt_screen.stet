@@ -7,6 +7,7 @@ import ../../src/account
 import ../../src/arranging
 import ../../src/fabrics
 import ../../src/quilts
+import ./finishing { Finishing }
 import ./frame { Shell }
 import ./my_rows { MyRows }
 import ./overview { Basket, ClashList }
@@ -57,7 +58,7 @@ view QuiltScreen(id: Text) at "/quilts/{id}" in Shell {
   <main class="flow quilt-screen">
     <header>
       <hgroup><h1>{@quilt.name}</h1><Standing quilt={@quilt}/></hgroup>
-      if @me.is_coordinator {
+      if @me.is_coordinator and not @quilt.is_finished {
         <a class="button" href="/quilts/{id}/plan"><Icon name={icons.ruler}/>"Size and rows"</a>
       }
     </header>
@@ -82,15 +83,18 @@ view QuiltScreen(id: Text) at "/quilts/{id}" in Shell {
           on.close={select(none)}
         />
       } else {
-        <MyRows
-          quilt={@quilt}
-          shown={@shown}
-          basket={@basket}
-          stash={@stash}
-          suggestions={edit @suggestions}
-        />
-        <ClashList layout={@layout} stash={@stash} on.select={select(value)}/>
-        <Basket blocks={@basket} empty_places={@layout.grid.area() - @layout.pieces.size}/>
+        <Finishing quilt={@quilt} is_coordinator={@me.is_coordinator}/>
+        if not @quilt.is_finished {
+          <MyRows
+            quilt={@quilt}
+            shown={@shown}
+            basket={@basket}
+            stash={@stash}
+            suggestions={edit @suggestions}
+          />
+          <ClashList layout={@layout} stash={@stash} on.select={select(value)}/>
+          <Basket blocks={@basket} empty_places={@layout.grid.area() - @layout.pieces.size}/>
+        }
       }
     </aside>
   </main>

@@ -68,7 +68,7 @@ view QuiltCard(quilt: Quilt) {
     <div class="stack">
       <h2><a href="/quilts/{quilt.id}" tabindex="-1">{quilt.name}</a></h2>
       <Standing quilt={quilt}/>
-      if not @my_rows.is_empty() {
+      if not @my_rows.is_empty() and not quilt.is_finished {
         <p class="muted">
           "You arrange {if @my_rows.size == 1 { "row" } else { "rows" }} {@my_rows.join(", ")}"
         </p>
@@ -83,7 +83,9 @@ pub view Standing(quilt: Quilt) {
 
   <p class="row standing">
     <span>"{quilt.layout.pieces.size} of {quilt.layout.grid.area()} placed"</span>
-    if @clash_count > 0 {
+    if quilt.is_finished {
+      <span class="badge success">"Finished"</span>
+    } else if @clash_count > 0 {
       <span class="badge danger">{@clash_count.with_noun("clash", "clashes")}</span>
     } else if not quilt.layout.pieces.is_empty() {
       <span class="badge success">"No clashes"</span>

@@ -40,7 +40,7 @@ pub view Wall(quilt: Quilt, shown: Layout, selected: Spot?, on.select: Spot) {
 }
 
 pub fn may_arrange(quilt: Quilt, spot: Spot) -> Bool {
-  quilt.rows.any(row => row.number == spot.row and row.is_mine)
+  not quilt.is_finished and quilt.rows.any(row => row.number == spot.row and row.is_mine)
 }
 
 view RowName(row: Row) {
