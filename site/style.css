@@ -213,3 +213,13 @@ form:has(.design-fields, .plan-fields) { max-width: none }
   .row-names .avatar { width: 1.4rem; height: 1.4rem; font-size: .65rem }
   .row-names .name { position: absolute; clip-path: inset(50%) }
 }
+
+/* The sewing sheet */
+.sheet-screen .thumbnail { --tallest: 27rem; --binding: 6px; height: 30rem }
+.sheet-block { display: flex; gap: .75rem; align-items: center }
+.sheet-block .block-art { flex: none; width: 2.5rem }
+
+@media print {
+  .screen-only, .sheet-screen .zoomable-buttons { display: none }
+  .sheet-screen .thumbnail { background: none }
+}

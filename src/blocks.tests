@@ -148,7 +148,7 @@ test "a member corrects their block, and then removes it" {
     tab.click("Edit 2345")
     tab.click("Remove")
     tab.click("Remove it")
-    expect tab.is_visible("The circle has made 0 blocks.")
+    expect tab.is_visible("The circle has made 0 blocks, with 0 in the basket.")
   })
 }
 
@@ -166,5 +166,18 @@ test "the gallery has the newest first, and can be narrowed" {
     expect tab.is_visible("No blocks match.")
     tab.type("Search", "")
     expect tab.texts(css(".tile strong")) == ["4321", "1234"]
+  })
+}
+
+test "the gallery says which blocks are in a quilt" {
+  play(() => {
+    bee = start_bee()
+    _ = [1111, 2222].map(digits => add_block(bee.ann, digits))
+    bee.bo.send(placing(bee.quilt, at(2, 3), add_block(bee.ann, 3333)))
+    tab = bee.ann.open_tab("/blocks")
+    expect tab.is_visible("The circle has made 3 blocks, with 2 in the basket.")
+    expect tab.texts(css(".whereabouts")) == ["In row 2 of Spring"]
+    tab.click("Only in the basket")
+    expect tab.texts(css(".tile strong")) == ["2222", "1111"]
   })
 }

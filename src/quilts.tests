@@ -241,3 +241,26 @@ test "three members fill a whole quilt from suggestions" {
       == ["20 of 20 placed", "No clashes"]
   })
 }
+
+test "the sewing sheet has each block's place, turn and top edge, in reading order" {
+  play(() => {
+    bee = start_bee()
+    tab = bee.open(bee.ann)
+    tab.click("Sewing sheet")
+    expect tab.is_visible("No blocks have been placed yet.")
+    bee.bo.send(placing(bee.quilt, at(2, 1), add_block(bee.ann, 1234), :right))
+    bee.ann.send(placing(bee.quilt, at(1, 3), add_block(bee.bo, 5678), :half))
+    bee.ann.send(placing(bee.quilt, at(1, 2), add_block(bee.bo, 9111)))
+    tab.reload()
+    expect tab.texts(css("tbody td"))
+        .filter(cell => not cell.is_empty())
+        .chunks(6)
+        .map(it => it.join("|"))
+      == [
+        "9111|1|2|as made|Brown|bo",
+        "5678|1|3|upside down|Pink|bo",
+        "1234|2|1|turned right|Green|ann",
+      ]
+    expect drawn_edges(tab, place(1, 3)) == "7856"
+  })
+}

@@ -12,6 +12,7 @@ import ./plan_screens
 import ./quilt_screen
 import ./quilts_screen
 import ./reset_screens
+import ./sheet_screen
 import ./sign_in { SignInForm }
 import ./waiting { Waiting }
 

@@ -5,16 +5,25 @@ import ../../src/blocks { ListedBlock }
 import ./block_art { BlockArt, Byline }
 import ./frame { Shell }
 
-view BlocksScreen(edit search: Text = "", edit only_mine: Bool = false) at "/blocks" in Shell {
+view BlocksScreen(
+  edit search: Text = "",
+  edit only_mine: Bool = false,
+  edit only_unused: Bool = false,
+) at "/blocks" in Shell {
   live everything = await Server.blocks.list()
-  live shown = @everything.filter(it => (it.is_mine or not @only_mine) and matches(it, @search))
+  live unused = @everything.filter(listed => listed.whereabouts is none)
+  live shown = (if @only_unused { @unused } else { @everything }).filter(
+    listed => (listed.is_mine or not @only_mine) and matches(listed, @search)
+  )
 
   <title>"Blocks"</title>
   <main class="flow">
     <header>
       <hgroup>
         <h1>"Blocks"</h1>
-        <p>"The circle has made {@everything.size.with_noun("block", "blocks")}."</p>
+        <p>
+          "The circle has made {@everything.size.with_noun("block", "blocks")}, with {@unused.size} in the basket."
+        </p>
       </hgroup>
       <a class="button primary" href="/blocks/new"><Icon name={icons.plus}/>"Record a block"</a>
     </header>
@@ -26,6 +35,7 @@ view BlocksScreen(edit search: Text = "", edit only_mine: Bool = false) at "/blo
         value={edit @search}
       />
       <label><input type="checkbox" checked={edit @only_mine}/>"Only mine"</label>
+      <label><input type="checkbox" checked={edit @only_unused}/>"Only in the basket"</label>
     </div>
     if @everything.is_empty() {
       <p class="empty">"When you've sewn a block, record it here so that it can go in a quilt."</p>
@@ -51,6 +61,7 @@ view BlockTile(listed: ListedBlock) {
       <div>
         <strong>{@design.name}</strong>
         <Byline block={listed.block}/>
+        if listed.whereabouts is some(place) { <small class="whereabouts">"In {place}"</small> }
       </div>
       if listed.may_change {
         <a

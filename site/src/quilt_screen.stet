@@ -58,9 +58,15 @@ view QuiltScreen(id: Text) at "/quilts/{id}" in Shell {
   <main class="flow quilt-screen">
     <header>
       <hgroup><h1>{@quilt.name}</h1><Standing quilt={@quilt}/></hgroup>
-      if @me.is_coordinator and not @quilt.is_finished {
-        <a class="button" href="/quilts/{id}/plan"><Icon name={icons.ruler}/>"Size and rows"</a>
-      }
+      <div class="row">
+        <a class="button ghost" href="/quilts/{id}/sheet">
+          <Icon name={icons.printer}/>
+          "Sewing sheet"
+        </a>
+        if @me.is_coordinator and not @quilt.is_finished {
+          <a class="button" href="/quilts/{id}/plan"><Icon name={icons.ruler}/>"Size and rows"</a>
+        }
+      </div>
     </header>
     <div class="wall-frame">
       <Wall
