@@ -179,12 +179,15 @@ form:has(.design-fields, .plan-fields) { max-width: none }
 .place > button.trial .block-art { scale: .9; box-shadow: 0 3px 8px #0007 }
 
 .panel { position: sticky; top: 4.5rem; display: grid; gap: 1.25rem; max-height: calc(100dvh - 12rem); overflow-y: auto }
+.panel [role=tabpanel] { display: grid; grid-template-columns: minmax(0, 1fr); gap: 1.25rem; padding: 0 }
 .panel section { display: grid; grid-template-columns: minmax(0, 1fr); gap: .6rem }
 .panel header { display: flex; align-items: center; justify-content: space-between }
 .panel ul { margin: 0; padding: 0; list-style: none }
 .panel li { margin: 0 }
 .panel small { color: var(--muted-foreground) }
 .ready { padding: 1rem; border-radius: var(--radius); background: color-mix(in srgb, #3c8654 14%, transparent) }
+.notes li { display: grid; grid-template-columns: auto minmax(0, 1fr) auto; gap: .6rem; padding-block: .6rem; border-top: 1px solid var(--border) }
+.notes p { white-space: pre-wrap; overflow-wrap: anywhere }
 .basket { display: grid; grid-template-columns: repeat(auto-fill, minmax(2.75rem, 1fr)); gap: .4rem }
 .clashes button, .edges li { display: flex; gap: .6rem; align-items: center; width: 100%; padding-block: .2rem; text-align: start }
 .offers > li { display: grid; gap: .3rem; padding-block: .6rem; border-top: 1px solid var(--border) }

@@ -137,3 +137,22 @@ pub fn State.check_may_arrange(self, viewer: Viewer, quilt_id: Str, spot: Spot) 
     fail calls.forbidden("Row {spot.row} isn't yours to arrange.")
   }
 }
+
+// ## Notes
+
+// Each comes with its id and its author's. Every member may read them, and only a member has a
+// Viewer.
+pub fn State.notes_on(self, _viewer: Viewer, quilt_id: Str) -> List<(Text, Text, Note)> {
+  @notes.all().under(quilt_id).map(row => {
+    stored = row.value()
+    note = stored.read(private_rows.read_as(stored.owner)) else panic("that's its owner")
+    (row.key().1, stored.owner, note)
+  })
+}
+
+pub fn State.check_may_remove_note(self, viewer: Viewer, quilt_id: Str, id: Str) {
+  stored = @notes.get((quilt_id, id)) else fail calls.not_found("That note has been removed.")
+  if not viewer.may_change(stored.owner) {
+    fail calls.forbidden("Only a note's author, or a coordinator, can remove it.")
+  }
+}

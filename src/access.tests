@@ -4,11 +4,14 @@ import server/scenarios { TestClient, anonymous }
 import server/two_worlds
 import ./account { coordinator, joined }
 import ../share/block { Design, Edges }
+import ../share/layout { at }
+import ./arranging { placing, start_bee }
 import ./fabrics { solid }
 import ./main { play }
 import ./people { invited }
 import ./planning { start_quilt }
-import ./blocks
+import ./blocks { add_block }
+import ./notes
 
 // This fails if a member can use what's only for coordinators, or if someone who hasn't been let in
 // can use anything but their own account. It finds each export by itself. The circle shares all of
@@ -36,6 +39,17 @@ test "only a coordinator can tell what a member's email address is" with scenari
   })
 }
 
+test "a stranger can't tell that a member has made a block or left a note" with scenarios {
+  set_time_limit(5m)
+  two_worlds.run(play, worlds => {
+    (bee, mal) = (start_bee(), joined("mal"))
+    _ = worlds.secretly(owner: bee.ann, outsiders: [mal, anonymous()], () => {
+      bee.ann.send(placing(bee.quilt, at(1, 1), add_block(bee.ann, 1234)))
+      bee.ann.post_call(Server.notes.add(bee.quilt, "It's a surprise for Mal"))
+    })
+  })
+}
+
 // What a role may use comes after `except`, so a route that's added later is refused too.
 const not_for_strangers = """
   /_calls/* except /_calls/account/standing /_calls/account/join /_calls/account/sign_in
@@ -49,7 +63,7 @@ fn set_up_users(name: Str) -> Customer {
   cora.send(Server.people.set_disabled(leaver_id, true))
   expect signed_out.post("/_calls/sign_out", "").status() == 204
   take_part(member, name)
-  _ = start_quilt(2, [name])
+  member.send(Server.notes.add(start_quilt(2, [name]), "{name} was here"))
   Customer {
     people: [member],
     staff: [cora],

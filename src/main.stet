@@ -10,10 +10,14 @@ import server/compression
 import server/config
 import server/earlier_pages
 import server/http
+import server/private_rows
 import server/saved_state
 import ./people
 import ./routes
 import ./state { database }
+
+// Only a function that takes a Viewer can look inside a saved note.
+claim never uses private_rows.read_as except [state.State.notes_on]
 
 fn main() {
   system.private_file_modes()  // so that this machine's other users can't read what it saves

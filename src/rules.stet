@@ -8,7 +8,7 @@ pub State is saved_state.Stored {
   staff_role = Role.coordinator.rank()  // The lowest rank for an export that takes `Staff`.
 
   fn rules(before: State, after: State, edit tx: saved_state.Tx) {
-    State { names, fabrics, last_fabric_id: _, blocks, quilts, placements } = after
+    State { names, fabrics, last_fabric_id: _, blocks, quilts, placements, notes } = after
 
     is_member = tx.role >= Role.member.rank()
     is_coordinator = tx.role >= Role.coordinator.rank()
@@ -19,6 +19,7 @@ pub State is saved_state.Stored {
     nothing_changed = fabrics.all_changes(before.fabrics, (_, _, _) => false)
       and blocks.all_changes(before.blocks, (_, _, _) => false)
       and placements.all_changes(before.placements, (_, _, _) => false)
+      and notes.all_changes(before.notes, (_, _, _) => false)
     kept_out = tx.keeps_rule("only members change anything", is_member or nothing_changed)
     proved require kept_out
 
@@ -27,12 +28,15 @@ pub State is saved_state.Stored {
       before.fabrics,
       fabric => fabric.added_by,
       id => id == tx.user_id,
-    ) and blocks.all_new_values(before.blocks, block => block.maker_id, id => id == tx.user_id)
+    )
+      and blocks.all_new_values(before.blocks, block => block.maker_id, id => id == tx.user_id)
+      and notes.all_changes(before.notes, (_, _, now) => now is none or now?.owner == tx.user_id)
     kept_in_own_name = tx.keeps_rule("nobody adds anything in someone else's name", in_own_name)
     proved require kept_in_own_name
 
     only_own = fabrics.all_old_rows(before.fabrics, fabric => fabric.added_by == tx.user_id)
       and blocks.all_old_rows(before.blocks, block => block.maker_id == tx.user_id)
+      and notes.all_old_rows(before.notes, note => note.owner == tx.user_id)
     kept_own = tx.keeps_rule(
       "only a coordinator can change what someone else added",
       only_own or is_coordinator,

@@ -5,6 +5,7 @@ part rules
 
 import unicode
 import server/members
+import server/private_rows { Private }
 import server/saved_state
 import server/store
 import ../share/block { Block, Design, Piece, Turn }
@@ -56,6 +57,11 @@ pub PlacementIndexes is store.Indexes<Text, Placement> {
   }
 }
 
+pub type NoteText = Text
+  where not it.is_blank() and it.char_count() <= 1_000, "Write a note of up to 1,000 characters."
+
+pub data Note { text: NoteText, written: Moment }
+
 // The tables are private to this module, so a query can only get rows from access.stet.
 pub type State {
   names: store.Table<Text, UserName> = store.Table(),  // by account id
@@ -64,6 +70,10 @@ pub type State {
   blocks: store.Table<Text, SavedBlock, store.InMemory, BlockIndexes> = store.Table(),
   quilts: store.Table<Text, SavedQuilt> = store.Table(),
   placements: store.Table<Text, Placement, store.InMemory, PlacementIndexes> = store.Table(),
+
+  // By quilt and id. What people write would hurt most to leak, so even this module needs a Reader
+  // to look inside one. A note's owner is its author.
+  notes: store.Table<(Text, Text), Private<Note>> = store.Table(),
 }
 
 pub State is store.Tables
@@ -141,7 +151,17 @@ pub fn State.remove_block(edit self, id: Str) { @blocks.remove(id) }
 
 pub fn State.add_quilt(edit self, id: Str, take quilt: SavedQuilt) { @quilts.insert(id, quilt) }
 pub fn State.put_quilt(edit self, id: Str, take quilt: SavedQuilt) { @quilts.put(id, quilt) }
-pub fn State.remove_quilt(edit self, id: Str) { @quilts.remove(id) }
+
+pub fn State.remove_quilt(edit self, id: Str) {
+  @quilts.remove(id)
+  _ = @notes.remove_range(:under(id))
+}
+
+pub fn State.add_note(edit self, quilt_id: Str, id: Str, author_id: Str, take note: Note) {
+  @notes.insert((quilt_id, id), Private(author_id, note))
+}
+
+pub fn State.remove_note(edit self, quilt_id: Str, id: Str) { @notes.remove((quilt_id, id)) }
 
 pub fn State.put_placement(edit self, block_id: Str, take placement: Placement) {
   @placements.put(block_id, placement)

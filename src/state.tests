@@ -4,7 +4,8 @@ import ./blocks { design_of }
 import ./fabrics { solid }
 
 // Ann has added fabrics 1 to 3, and two blocks that are all of fabric 1. A quilt of two columns has
-// a row for her and then one for Bo, who has placed one of those blocks at the end of it.
+// a row for her and then one for Bo, who has placed one of those blocks at the end of it. Ann has
+// left a note on it.
 fn sample_state() -> State {
   var sample = State {}
   for id in 1..=3 { sample.fabrics.insert(id, fabric_by("ann", "Fabric {id}")) }
@@ -12,8 +13,11 @@ fn sample_state() -> State {
   sample.quilts.insert("quilt", quilt_of(2, ["ann", "bo"]))
   sample.blocks.insert("placed", block_by("ann", 1111))
   sample.placements.insert("placed", place(2, 2))
+  sample.add_note("quilt", "note", "ann", hello())
   sample
 }
+
+fn hello() -> Note { Note { text: "Hello", written: Moment.epoch() } }
 
 fn place(row: Int, column: Int, turn: Turn = :as_made) -> Placement {
   Placement { quilt_id: "quilt", spot: Spot { row, column }, turn }
@@ -54,6 +58,8 @@ test "only a coordinator can set someone else's name" {
 test "only members change anything" {
   expect broken_by("mal", db => db.put_fabric(4, fabric_by("mal", "New"))).contains("only members")
   expect broken_by("mal", db => db.put_block("new", block_by("mal", 1111))).contains("only members")
+  expect broken_by("mal", db => db.add_note("quilt", "new", "mal", hello()))
+    .contains("only members")
 }
 
 test "nobody adds anything in someone else's name" {
@@ -62,6 +68,7 @@ test "nobody adds anything in someone else's name" {
   other = each("bo", "cora")
   expect broken_by(other, db => db.put_fabric(4, fabric_by("ann", "New"))).contains("nobody adds")
   expect broken_by(other, db => db.put_block("new", block_by("ann", 1111))).contains("nobody adds")
+  expect broken_by(other, db => db.add_note("quilt", "new", "ann", hello())).contains("nobody adds")
 }
 
 test "only a coordinator can change what someone else added" {
@@ -70,6 +77,7 @@ test "only a coordinator can change what someone else added" {
   expect broken_by("bo", db => db.remove_fabric(3)).contains("someone else added")
   expect broken_by("bo", db => db.put_fabric(3, fabric_by("bo", "Mine"))).contains("else added")
   expect broken_by("bo", db => db.put_block("spare", block_by("bo", 1111))).contains("else added")
+  expect broken_by("bo", db => db.remove_note("quilt", "note")).contains("else added")
 }
 
 test "a block's fabrics are all listed" {

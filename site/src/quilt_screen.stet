@@ -1,15 +1,18 @@
 // The screen where the circle arranges a quilt.
 import icons { Icon }
+import widgets/tabs
 import widgets/toasts
 import ../../share/block { Block, Piece }
 import ../../share/layout { Layout, Spot }
 import ../../src/account
 import ../../src/arranging
 import ../../src/fabrics
+import ../../src/notes
 import ../../src/quilts
 import ./finishing { Finishing }
 import ./frame { Shell }
 import ./my_rows { MyRows }
+import ./notes_panel { NotesPanel }
 import ./overview { Basket, ClashList }
 import ./place_panel { PlacePanel }
 import ./quilts_screen { Standing }
@@ -17,13 +20,17 @@ import ./saving { save_layout }
 import ./suggest { Suggestion, with_suggestions }
 import ./wall { Wall, may_arrange }
 
+type Tab = arrange | notes
+
 view QuiltScreen(id: Text) at "/quilts/{id}" in Shell {
   live me = await Server.account.as_member()
   live quilt = await Server.quilts.one(id)
   live basket = await Server.arranging.basket()
   live stash = await Server.fabrics.list()
+  live all_notes = await Server.notes.list(id)
   live layout = @quilt.layout
 
+  var tab = Tab.arrange
   var chosen: Spot? = none
   var trial: Piece? = none
   var is_moving = false
@@ -89,18 +96,35 @@ view QuiltScreen(id: Text) at "/quilts/{id}" in Shell {
           on.close={select(none)}
         />
       } else {
-        <Finishing quilt={@quilt} is_coordinator={@me.is_coordinator}/>
-        if not @quilt.is_finished {
-          <MyRows
-            quilt={@quilt}
-            shown={@shown}
-            basket={@basket}
-            stash={@stash}
-            suggestions={edit @suggestions}
-          />
-          <ClashList layout={@layout} stash={@stash} on.select={select(value)}/>
-          <Basket blocks={@basket} empty_places={@layout.grid.area() - @layout.pieces.size}/>
-        }
+        <tabs.Tabs
+          id="panel"
+          aria-label="Beside the quilt"
+          items={Tab.all}
+          selected={@tab}
+          on.select={@tab = value}
+        >
+          view label(item) {
+            if item is :arrange { "Arrange" } else { "Notes ({@all_notes.size})" }
+          }
+        </tabs.Tabs>
+        <tabs.Panel id="panel">
+          if @tab is :notes {
+            <NotesPanel quilt_id={id} listed={@all_notes}/>
+          } else {
+            <Finishing quilt={@quilt} is_coordinator={@me.is_coordinator}/>
+            if not @quilt.is_finished {
+              <MyRows
+                quilt={@quilt}
+                shown={@shown}
+                basket={@basket}
+                stash={@stash}
+                suggestions={edit @suggestions}
+              />
+              <ClashList layout={@layout} stash={@stash} on.select={select(value)}/>
+              <Basket blocks={@basket} empty_places={@layout.grid.area() - @layout.pieces.size}/>
+            }
+          }
+        </tabs.Panel>
       }
     </aside>
   </main>
