@@ -264,3 +264,22 @@ test "the sewing sheet has each block's place, turn and top edge, in reading ord
     expect drawn_edges(tab, place(1, 3)) == "7856"
   })
 }
+
+test "the keys select, turn and take out, but leave alone what the buttons would" {
+  play(() => {
+    bee = start_bee()
+    bee.ann.send(placing(bee.quilt, at(1, 1), add_block(bee.ann, 1234)))
+    bee.bo.send(placing(bee.quilt, at(2, 1), add_block(bee.ann, 5678), :left))
+    bee.bo.send(placing(bee.quilt, at(2, 2), add_block(bee.ann, 9991, is_upright: true)))
+    tab = bee.open(bee.bo)
+    tab.click("Row 1, column 1: 1234")
+    for key in ["r", "delete", "down", "down", "r"] { tab.press(key) }
+    expect drawn_edges(tab, place(1, 1)) == "1234" and drawn_edges(tab, place(2, 1)) == "5678"
+    expect tab.is_focused("Row 2, column 1: 5678")
+
+    for key in ["right", "r"] { tab.press(key) }
+    expect tab.is_visible("9991 has to stay upright.")
+    for key in ["delete", "escape"] { tab.press(key) }
+    expect bee.names() == "1234 - - 5678 - -" and tab.is_visible("Your rows")
+  })
+}

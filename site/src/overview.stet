@@ -1,12 +1,64 @@
 // What's beside the quilt while no place is selected.
+import widgets/tabs
 import ../../share/block { Block }
 import ../../share/layout { Layout, Spot }
 import ../../src/fabrics { ListedFabric }
+import ../../src/notes { ListedNote }
+import ../../src/quilts { Quilt }
 import ./block_art { BlockArt }
+import ./finishing { Finishing }
+import ./my_rows { MyRows }
+import ./notes_panel { NotesPanel }
+import ./suggest { Suggestion }
 import ./swatches { Swatch }
 import ./words { fabric_name, seam_name }
 
-pub view ClashList(layout: Layout, stash: List<ListedFabric>, on.select: Spot) {
+type Tab = arrange | notes
+
+pub view Overview(
+  quilt: Quilt,
+  shown: Layout,
+  basket: List<Block>,
+  stash: List<ListedFabric>,
+  all_notes: List<ListedNote>,
+  is_coordinator: Bool,
+  edit suggestions: List<Suggestion>?,
+  on.select: Spot,
+) {
+  var tab = Tab.arrange
+
+  <tabs.Tabs
+    id="panel"
+    aria-label="Beside the quilt"
+    items={Tab.all}
+    selected={@tab}
+    on.select={@tab = value}
+  >
+    view label(item) {
+      if item is :arrange { "Arrange" } else { "Notes ({all_notes.size})" }
+    }
+  </tabs.Tabs>
+  <tabs.Panel id="panel">
+    if @tab is :notes {
+      <NotesPanel quilt_id={quilt.id} listed={all_notes}/>
+    } else {
+      <Finishing quilt={quilt} is_coordinator={is_coordinator}/>
+      if not quilt.is_finished {
+        <MyRows
+          quilt={quilt}
+          shown={shown}
+          basket={basket}
+          stash={stash}
+          suggestions={edit @suggestions}
+        />
+        <ClashList layout={quilt.layout} stash={stash} on.select={on.select(value)}/>
+        <Basket blocks={basket} empty_places={quilt.layout.grid.area() - quilt.layout.pieces.size}/>
+      }
+    }
+  </tabs.Panel>
+}
+
+view ClashList(layout: Layout, stash: List<ListedFabric>, on.select: Spot) {
   live clashes = layout.clashes().sorted_by(it => (it.first.row, it.first.column, it.second.row))
 
   if not @clashes.is_empty() {
@@ -26,7 +78,7 @@ pub view ClashList(layout: Layout, stash: List<ListedFabric>, on.select: Spot) {
   }
 }
 
-pub view Basket(blocks: List<Block>, empty_places: Int) {
+view Basket(blocks: List<Block>, empty_places: Int) {
   live shortfall = empty_places - blocks.size
 
   <section>

@@ -6,7 +6,7 @@ import ../../src/fabrics { ListedFabric }
 import ../../src/quilts { Quilt }
 import ./empty_place { EmptyPlace }
 import ./filled_place { PieceDetails, Turns }
-import ./saving { save_layout, take_out }
+import ./saving { save_layout, take_out_at }
 import ./wall { may_arrange }
 import ./words { place_name }
 
@@ -55,11 +55,7 @@ pub view PlacePanel(
         />
         <div class="row">
           <button on.click={@is_moving = true}><Icon name={icons.move}/>"Move or swap"</button>
-          <button
-            on.click={
-              await take_out(quilt, [spot], "{piece.block.design.name} is back in the basket.")
-            }
-          >
+          <button on.click={await take_out_at(quilt, spot)}>
             <Icon name={icons.undo_2}/>
             "Take out"
           </button>

@@ -1,6 +1,6 @@
 // The screen where the circle arranges a quilt.
 import icons { Icon }
-import widgets/tabs
+import widgets/shortcuts
 import widgets/toasts
 import ../../share/block { Block, Piece }
 import ../../share/layout { Layout, Spot }
@@ -8,19 +8,15 @@ import ../../src/account
 import ../../src/arranging
 import ../../src/fabrics
 import ../../src/notes
-import ../../src/quilts
-import ./finishing { Finishing }
+import ../../src/quilts { Quilt }
 import ./frame { Shell }
-import ./my_rows { MyRows }
-import ./notes_panel { NotesPanel }
-import ./overview { Basket, ClashList }
+import ./keys { KeyAction, KeysHelp, key_commands }
+import ./overview { Overview }
 import ./place_panel { PlacePanel }
 import ./quilts_screen { Standing }
-import ./saving { save_layout }
+import ./saving { save_layout, take_out_at, turn_right_at }
 import ./suggest { Suggestion, with_suggestions }
-import ./wall { Wall, may_arrange }
-
-type Tab = arrange | notes
+import ./wall { Wall, may_arrange, show_place }
 
 view QuiltScreen(id: Text) at "/quilts/{id}" in Shell {
   live me = await Server.account.as_member()
@@ -30,11 +26,11 @@ view QuiltScreen(id: Text) at "/quilts/{id}" in Shell {
   live all_notes = await Server.notes.list(id)
   live layout = @quilt.layout
 
-  var tab = Tab.arrange
   var chosen: Spot? = none
   var trial: Piece? = none
   var is_moving = false
   var suggestions: List<Suggestion>? = none
+  var listener = shortcuts.Listener()
 
   // The quilt may have shrunk since a place was chosen.
   live selected = if @chosen is some(spot) and @layout.grid.has(spot) { some(spot) } else { none }
@@ -48,6 +44,7 @@ view QuiltScreen(id: Text) at "/quilts/{id}" in Shell {
     @trial = none
     @is_moving = false
     @suggestions = none
+    if spot is some(place) { show_place(place) }
   }
 
   fn press_place(spot: Spot) {
@@ -61,20 +58,26 @@ view QuiltScreen(id: Text) at "/quilts/{id}" in Shell {
     if await save_layout(@quilt, @stash, @layout.swapped(from, spot)) { select(spot) }
   }
 
+  action run_key(key_action: KeyAction, spot: Spot) {
+    skip if running
+
+    match key_action {
+      :go(side) => if spot.beside(side) is some(next) and @layout.grid.has(next) { select(next) }
+      :turn => await turn_right_at(@quilt, @stash, spot)
+      :take_out => await take_out_at(@quilt, spot)
+      :close => select(none)
+    }
+  }
+
   <title>{@quilt.name}</title>
-  <main class="flow quilt-screen">
-    <header>
-      <hgroup><h1>{@quilt.name}</h1><Standing quilt={@quilt}/></hgroup>
-      <div class="row">
-        <a class="button ghost" href="/quilts/{id}/sheet">
-          <Icon name={icons.printer}/>
-          "Sewing sheet"
-        </a>
-        if @me.is_coordinator and not @quilt.is_finished {
-          <a class="button" href="/quilts/{id}/plan"><Icon name={icons.ruler}/>"Size and rows"</a>
-        }
-      </div>
-    </header>
+  <main
+    class="flow quilt-screen"
+    on.keydown={
+      spot = @selected else return
+      if @listener.press(event, key_commands) is some(key_action) { run_key(key_action, spot) }
+    }
+  >
+    <QuiltHeader quilt={@quilt} is_coordinator={@me.is_coordinator}/>
     <div class="wall-frame">
       <Wall
         quilt={@quilt}
@@ -96,38 +99,36 @@ view QuiltScreen(id: Text) at "/quilts/{id}" in Shell {
           on.close={select(none)}
         />
       } else {
-        <tabs.Tabs
-          id="panel"
-          aria-label="Beside the quilt"
-          items={Tab.all}
-          selected={@tab}
-          on.select={@tab = value}
-        >
-          view label(item) {
-            if item is :arrange { "Arrange" } else { "Notes ({@all_notes.size})" }
-          }
-        </tabs.Tabs>
-        <tabs.Panel id="panel">
-          if @tab is :notes {
-            <NotesPanel quilt_id={id} listed={@all_notes}/>
-          } else {
-            <Finishing quilt={@quilt} is_coordinator={@me.is_coordinator}/>
-            if not @quilt.is_finished {
-              <MyRows
-                quilt={@quilt}
-                shown={@shown}
-                basket={@basket}
-                stash={@stash}
-                suggestions={edit @suggestions}
-              />
-              <ClashList layout={@layout} stash={@stash} on.select={select(value)}/>
-              <Basket blocks={@basket} empty_places={@layout.grid.area() - @layout.pieces.size}/>
-            }
-          }
-        </tabs.Panel>
+        <Overview
+          quilt={@quilt}
+          shown={@shown}
+          basket={@basket}
+          stash={@stash}
+          all_notes={@all_notes}
+          is_coordinator={@me.is_coordinator}
+          suggestions={edit @suggestions}
+          on.select={select(value)}
+        />
       }
     </aside>
   </main>
+}
+
+view QuiltHeader(quilt: Quilt, is_coordinator: Bool) {
+  <header>
+    <hgroup><h1>{quilt.name}</h1><Standing quilt={quilt}/></hgroup>
+    <div class="row">
+      <KeysHelp/>
+      <a class="button" href="/quilts/{quilt.id}/sheet">
+        <Icon name={icons.printer}/>"Sewing sheet"
+      </a>
+      if is_coordinator and not quilt.is_finished {
+        <a class="button" href="/quilts/{quilt.id}/plan">
+          <Icon name={icons.ruler}/>"Size and rows"
+        </a>
+      }
+    </div>
+  </header>
 }
 
 // Someone else may take a block while it's being tried out, and it mustn't then be drawn twice.

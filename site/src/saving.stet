@@ -1,11 +1,13 @@
 // Sends a member's changes to the server.
 import widgets/dialog
 import widgets/toasts
+import ../../share/block { Piece, Turn }
 import ../../share/layout { Layout, Spot }
 import ../../share/steps { added_clashes, steps_between }
 import ../../src/arranging
 import ../../src/fabrics { ListedFabric }
 import ../../src/quilts { Quilt }
+import ./wall { may_arrange }
 import ./words { fabric_name, seam_name }
 
 // Makes the quilt look like `wanted`. If that would add a clash, it asks first, and returns false
@@ -24,6 +26,24 @@ pub fn save_layout(quilt: Quilt, stash: List<ListedFabric>, wanted: Layout) -> B
 
   await Server.arranging.arrange(id, steps, added)
   true
+}
+
+// This and `take_out_at` do nothing unless there's a block there that the member may arrange.
+pub fn turn_right_at(quilt: Quilt, stash: List<ListedFabric>, spot: Spot) {
+  piece = own_piece(quilt, spot) else return
+  design = piece.block.design
+  if design.is_upright { return toasts.show("{design.name} has to stay upright.") }
+  turned = Piece { block: piece.block, turn: Turn.all[(piece.turn.quarters + 1) % 4] }
+  _ = await save_layout(quilt, stash, quilt.layout.with_piece(spot, turned))
+}
+
+pub fn take_out_at(quilt: Quilt, spot: Spot) {
+  piece = own_piece(quilt, spot) else return
+  await take_out(quilt, [spot], "{piece.block.design.name} is back in the basket.")
+}
+
+fn own_piece(quilt: Quilt, spot: Spot) -> Piece? {
+  if may_arrange(quilt, spot) { quilt.layout.pieces.get(spot) } else { none }
 }
 
 // Takes blocks out of the quilt at once, and then offers to put them back as they were.
