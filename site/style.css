@@ -12,8 +12,11 @@
 .brand { font-family: var(--font-heading); font-size: 1.2rem }
 .brand img { width: 1.75rem; border-radius: 4px }
 .account { display: flex; gap: .5rem; align-items: center; color: inherit; text-decoration: none }
+.list > li:has(> .avatar) { gap: .75rem; align-items: center }
 
 /* Signing in */
+.welcome { --tallest: 28rem; --binding: 8px; display: grid; grid-template-columns: minmax(0, 29rem) 24rem; gap: 4rem; place-content: center; align-items: center; min-height: 100dvh; padding: 1.5rem }
+.welcome h1 { font-size: 2.75rem }
 .doorway { padding-block-start: 12vh }
 .sign-in { width: 100%; max-width: 24rem; margin-inline: auto }
 .signed-out { visibility: hidden }
@@ -22,6 +25,10 @@
 .sign-in-again > .row { order: -1 }
 .sign-in-again::backdrop { background: var(--background) }
 fieldset[name=code] { display: contents }
+
+@media (width < 56rem) {
+  .welcome { --tallest: 10rem; --binding: 4px; grid-template-columns: minmax(0, 24rem); gap: 1.5rem }
+}
 
 /* Forms */
 form:has(.design-fields, .plan-fields) { max-width: none }
@@ -51,8 +58,8 @@ form:has(.design-fields, .plan-fields) { max-width: none }
 .block-art .patch { fill: #fbf5e9 }
 .block-art .motif { stroke: #fbf5e9; stroke-width: 2.4; paint-order: stroke }
 .block-art .patch + .motif { stroke: #0005; stroke-width: 1 }
-.upright { display: inline-flex; gap: .1rem; align-items: center; white-space: nowrap }
-.upright svg { width: 1em; height: 1em }
+.upright { white-space: nowrap }
+.upright svg { display: inline; width: 1em; height: 1em; vertical-align: -.125em }
 .caption small { display: block; color: var(--muted-foreground) }
 .filters input[type=search] { width: min(20rem, 100%) }
 
@@ -109,6 +116,7 @@ form:has(.design-fields, .plan-fields) { max-width: none }
   border-radius: 4px;
   background: var(--card);
   box-shadow: 0 3px 12px #0003;
+  isolation: isolate;
   print-color-adjust: exact;
 }
 .place { position: relative; aspect-ratio: 1; outline: 1px dashed #9a8c7880; outline-offset: -.5px }
@@ -128,14 +136,24 @@ form:has(.design-fields, .plan-fields) { max-width: none }
 .seam.beside { inset: 6% -5% 6% 95% }
 
 /* The list of quilts */
-.quilt-cards { display: grid; grid-template-columns: repeat(auto-fill, minmax(18rem, 1fr)); gap: 1.5rem; padding: 0; list-style: none }
-.quilt-cards .stack { --gap: .35rem; padding: 1rem }
-.quilt-cards h2 { font-family: var(--font-heading); font-size: 1.35rem; overflow-wrap: anywhere }
-.quilt-cards h2 a { color: inherit; text-decoration: none }
+.quilt-cards { display: grid; grid-template-columns: repeat(auto-fit, minmax(min(30rem, 100%), 1fr)); gap: 1.5rem; padding: 0; list-style: none }
+.quilt-cards > li { position: relative; display: grid; grid-template-columns: 1fr 1fr; align-items: center }
 .quilt-cards > li:hover { border-color: var(--primary) }
+.quilt-cards > li:only-child .thumbnail { --tallest: 24rem; height: 28rem }
+.quilt-cards .stack { --gap: .6rem; min-width: 0; max-width: 26rem; padding: 1.25rem 1.5rem }
+.quilt-cards h2 { font-family: var(--font-heading); font-size: 1.6rem; overflow-wrap: anywhere }
+.quilt-cards h2 a { color: inherit; text-decoration: none }
+.quilt-cards h2 a::after { content: ""; position: absolute; inset: 0 }
+.quilt-cards progress { width: 100% }
+.my-share { color: var(--primary-text); font-weight: 600 }
 .how-it-works { display: grid; grid-template-columns: repeat(auto-fit, minmax(15rem, 1fr)); gap: 1rem; padding: 0 }
 .how-it-works li { display: grid; gap: .5rem; align-content: start; margin: 0; counter-increment: step }
 .how-it-works li::before { content: counter(step); font: 2.5rem/1 var(--font-heading); color: var(--primary-text) }
+
+@media (width < 40rem) {
+  .quilt-cards > li { grid-template-columns: minmax(0, 1fr) }
+  .quilt-cards > li:only-child .thumbnail { --tallest: 15rem; height: 18rem }
+}
 
 /* Planning a quilt */
 .plan-fields { display: grid; grid-template-columns: repeat(auto-fit, minmax(min(20rem, 100%), 1fr)); gap: 2.5rem }
@@ -144,7 +162,8 @@ form:has(.design-fields, .plan-fields) { max-width: none }
 .stepper { display: grid; grid-template-columns: auto 3rem auto 1fr; gap: .3rem 0; align-items: center }
 .stepper > span { grid-column: 1 / -1; font-weight: 500 }
 .stepper output { text-align: center; font-size: 1.2rem; font-weight: 600 }
-.arrangers label { grid-template-columns: 4.5rem 1fr; align-items: center }
+.arrangers label { display: grid; grid-template-columns: 4.5rem 1fr; align-items: center }
+.arrangers select { grid-column: 2 }
 .arrangers .link { justify-self: start }
 
 /* Arranging: the quilt on the left, and a panel that stays in view on its right. */
@@ -180,10 +199,11 @@ form:has(.design-fields, .plan-fields) { max-width: none }
 
 .panel { position: sticky; top: 4.5rem; display: grid; gap: 1.25rem; max-height: calc(100dvh - 12rem); overflow-y: auto }
 .panel [role=tabpanel] { display: grid; grid-template-columns: minmax(0, 1fr); gap: 1.25rem; padding: 0 }
-.panel section { display: grid; grid-template-columns: minmax(0, 1fr); gap: .6rem }
+.panel section { display: grid; grid-template-columns: minmax(0, 1fr); gap: .6rem; border: 0 }
+.panel section:not(.ready) { padding: 0 }
 .panel header { display: flex; align-items: center; justify-content: space-between }
 .panel ul { margin: 0; padding: 0; list-style: none }
-.panel li { margin: 0 }
+.panel :is(li, h2, h3, p) { margin: 0 }
 .panel small { color: var(--muted-foreground) }
 .ready { padding: 1rem; border-radius: var(--radius); background: color-mix(in srgb, #3c8654 14%, transparent) }
 .notes li { display: grid; grid-template-columns: auto minmax(0, 1fr) auto; gap: .6rem; padding-block: .6rem; border-top: 1px solid var(--border) }
@@ -212,9 +232,11 @@ form:has(.design-fields, .plan-fields) { max-width: none }
 
 @media (width < 40rem) {
   .wall { --names: 3rem }
+  .panel .edges { display: flex; flex-wrap: wrap; gap: 0 1rem; font-size: .85rem }
+  .panel .edges li { width: auto; gap: .35rem }
   .row-names li { gap: .2rem; padding-inline: .2rem }
   .row-names .avatar { width: 1.4rem; height: 1.4rem; font-size: .65rem }
-  .row-names .name { position: absolute; clip-path: inset(50%) }
+  .row-names .name { position: absolute; width: 1px; clip-path: inset(50%) }
 }
 
 /* The sewing sheet */
@@ -223,6 +245,6 @@ form:has(.design-fields, .plan-fields) { max-width: none }
 .sheet-block .block-art { flex: none; width: 2.5rem }
 
 @media print {
-  .screen-only, .sheet-screen .zoomable-buttons { display: none }
+  .shell > header, .screen-only, .sheet-screen .zoomable-buttons { display: none }
   .sheet-screen .thumbnail { background: none }
 }

@@ -35,7 +35,7 @@ test "someone who is turned away is signed out" with scenarios, test_tabs {
   play(() => {
     (mal, office) = (joined("mal"), coordinator().open_tab("/people"))
     office.click("Turn mal@example.com away")
-    expect not office.is_visible("Waiting to be let in")
+    expect office.texts(css(".wide h2")) == ["The circle", "Disabled"]
     expect mal.send(Server.account.standing()) fails e and e.kind is :signed_out
   })
 }
@@ -51,12 +51,15 @@ test "a coordinator invites someone, promotes, demotes and disables them"
 
     ann = signed_in("ann")
     office.reload()
-    office.click("Make ann@example.com a coordinator")
+    office.click("Change ann@example.com")
+    office.click("Make a coordinator")
     office.click("Yes")
     expect ann.send(Server.people.list()).size == 2
-    office.click("Make ann@example.com a member")
+    office.click("Change ann@example.com")
+    office.click("Make a member")
     expect ann.send(Server.people.list()) fails e and e.kind is :forbidden
-    office.click("Disable ann@example.com")
+    office.click("Change ann@example.com")
+    office.click("Disable")
     expect ann.send(Server.people.list()) fails e and e.kind is :signed_out
   })
 }

@@ -142,6 +142,7 @@ test "a coordinator starts a quilt, and shares out the rows that are still open"
 
     home = ann.open_tab("/")
     expect home.is_visible("You arrange rows 2, 5") and home.is_visible("0 of 15 placed")
+    expect home.is_visible("Arranged by Coordinator, ann, bo")
     expect not home.is_visible("Start a quilt")
   })
 }

@@ -222,6 +222,7 @@ test "a suggestion fills just the member's own places, and is saved only when it
     bee.ann.send(placing(bee.quilt, at(1, 1), add_block(bee.ann, 9999)))
     wait(2s)
     tab.click("Empty my rows")
+    tab.click("Empty them")
     expect bee.names() == "9999 - - - - -"
   })
 }

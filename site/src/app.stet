@@ -13,8 +13,8 @@ import ./quilt_screen
 import ./quilts_screen
 import ./reset_screens
 import ./sheet_screen
-import ./sign_in { SignInForm }
 import ./waiting { Waiting }
+import ./welcome { Welcome }
 
 // The page's settings, which an ordinary app leaves as they are.
 const config = site.Config {}
@@ -22,15 +22,17 @@ const config = site.Config {}
 // This takes a screen's place if there's no such address, or if a query that the screen awaits is
 // refused.
 view ErrorPage(error: CallError) at else in Frame {
-  <main class="flow narrow doorway">
-    // If a session has just ended, the layout is already offering a sign-in.
-    if error.kind is :signed_out and not Server.session_ended {
-      <SignInForm/>
-    } else if error.code == "waiting" {
-      <Waiting/>
-    } else {
-      <h1>{error.message}</h1>
-      <a href="/">"Go to the quilts"</a>
-    }
-  </main>
+  // If a session has just ended, the frame is already offering a sign-in.
+  if error.kind is :signed_out and not Server.session_ended {
+    <Welcome/>
+  } else {
+    <main class="flow narrow doorway">
+      if error.code == "waiting" {
+        <Waiting/>
+      } else {
+        <h1>{error.message}</h1>
+        <a href="/">"Go to the quilts"</a>
+      }
+    </main>
+  }
 }

@@ -1,5 +1,6 @@
 // What a member can do to all of their rows at once: have them filled, or empty them.
 import icons { Icon }
+import widgets/dialog
 import ../../share/block { Block }
 import ../../share/layout { Layout }
 import ../../src/fabrics { ListedFabric }
@@ -29,20 +30,29 @@ pub view MyRows(
     @suggestions = none
   }
 
+  fn empty_all() {
+    if await dialog.confirm(
+      "Put all of your rows' blocks back in the basket?",
+      accept: "Empty them",
+    ) {
+      await take_out(quilt, @mine, "Your rows are empty again.")
+    }
+  }
+
   <section class="my-rows" tabindex="-1">
     <h2>"Your rows"</h2>
     if @mine.is_empty() {
       <p class="muted">
-        "You haven't been given a row. Choose any empty place to see what would fit."
+        "None of these rows is yours to arrange. You can still choose any place to look at it."
       </p>
     } else if @suggestions is not none {
       <p role="status">{describe_search(@found, @empty.size)}</p>
       <div class="row">
         if @found > 0 {
           <button class="primary" on.click={await keep()}>"Keep these"</button>
-          <button on.click={search()}><Icon name={icons.shuffle}/>"Try again"</button>
+          <button on.click={search()}>"Try again"</button>
         }
-        <button class="ghost" on.click={@suggestions = none}>"Never mind"</button>
+        <button class="ghost" on.click={@suggestions = none}>"Cancel"</button>
       </div>
     } else {
       <p class="muted">
@@ -60,12 +70,7 @@ pub view MyRows(
           </button>
         }
         if @empty.size < @mine.size {
-          <button
-            class="ghost"
-            on.click={await take_out(quilt, @mine, "Your rows are empty again.")}
-          >
-            "Empty my rows"
-          </button>
+          <button class="ghost" on.click={await empty_all()}>"Empty my rows"</button>
         }
       </div>
     }

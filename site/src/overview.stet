@@ -84,7 +84,12 @@ view Basket(blocks: List<Block>, empty_places: Int) {
   <section>
     <h2>"In the basket"</h2>
     <p class="muted">
-      "{blocks.size.with_noun("block", "blocks")} for {empty_places.with_noun("empty place", "empty places")}."
+      {blocks.size.with_noun("block", "blocks")}
+      if empty_places == 0 {
+        " left over."
+      } else {
+        " for {empty_places.with_noun("empty place", "empty places")}."
+      }
       if @shortfall > 0 {
         " The circle needs to make {@shortfall} more. "
         <a href="/blocks/new">"Record a block"</a>

@@ -1,7 +1,9 @@
 // The coordinator's list of accounts. For anyone else the query is refused, and they get the error
 // page.
 import avatar { Avatar }
+import icons { Icon }
 import widgets/dialog
+import widgets/menus { Menu, MenuItem }
 import ../../src/people { Person }
 import ./frame { Field, Shell }
 
@@ -25,10 +27,11 @@ view PeopleScreen() at "/people" in Shell {
             for person in @waiting { <Newcomer person={person}/> }
           </ul>
         }
-        <h2>"The circle"</h2>
-        <ul class="list">
-          for person in @everyone if not is_waiting(person) { <PersonRow person={person}/> }
-        </ul>
+        <Group
+          title="The circle"
+          listed={@everyone.filter(it => it.role is not :waiting and not it.is_disabled)}
+        />
+        <Group title="Disabled" listed={@everyone.filter(person => person.is_disabled)}/>
       </div>
       <div><InviteForm/></div>
     </div>
@@ -36,6 +39,15 @@ view PeopleScreen() at "/people" in Shell {
 }
 
 pub fn is_waiting(person: Person) -> Bool { person.role is :waiting and not person.is_disabled }
+
+view Group(title: Str, listed: List<Person>) {
+  if not listed.is_empty() {
+    <h2>{title}</h2>
+    <ul class="list">
+      for person in listed { <PersonRow person={person}/> }
+    </ul>
+  }
+}
 
 view Newcomer(person: Person) {
   <li tabindex="-1">
@@ -64,61 +76,35 @@ view PersonRow(person: Person) {
     <div>{person.name}<small>{person.email}</small></div>
     if person.role is :coordinator { <span class="badge primary">"Coordinator"</span> }
     if person.is_invited { <span class="badge">"Invited"</span> }
-    if person.is_disabled { <span class="badge warning">"Disabled"</span> }
-    if person.may_change { <PersonButtons person={person}/> }
+    if person.may_change { <PersonMenu person={person}/> }
   </li>
 }
 
-view PersonButtons(person: Person) {
-  live verb = if person.is_disabled { "Enable" } else { "Disable" }
+view PersonMenu(person: Person) {
+  action promote() {
+    skip if running
 
-  if person.is_invited {
-    <button
-      class="ghost small"
-      aria-label="Withdraw {person.email}"
-      on.click={await Server.people.withdraw(person.id)}
-    >
-      "Withdraw"
-    </button>
-  } else {
-    if not person.is_disabled { <RoleButton person={person}/> }
-    <button
-      class="ghost small"
-      aria-label="{@verb} {person.email}"
-      on.click={await Server.people.set_disabled(person.id, not person.is_disabled)}
-    >
-      {@verb}
-    </button>
+    detail = "A coordinator can demote or disable any other, including you."
+    if await dialog.confirm("Make {person.name} a coordinator?", detail: detail, accept: "Yes") {
+      await Server.people.set_role(person.id, :coordinator)
+    }
   }
-}
 
-view RoleButton(person: Person) {
-  if person.role is :coordinator {
-    <button
-      class="ghost small"
-      aria-label="Make {person.email} a member"
-      on.click={await Server.people.set_role(person.id, :member)}
-    >
-      "Make a member"
-    </button>
-  } else {
-    <button
-      class="ghost small"
-      aria-label="Make {person.email} a coordinator"
-      on.click={
-        detail = "A coordinator can demote or disable any other, including you."
-        if await dialog.confirm(
-          "Make {person.name} a coordinator?",
-          detail: detail,
-          accept: "Yes",
-        ) {
-          await Server.people.set_role(person.id, :coordinator)
-        }
+  <Menu class="ghost icon" aria-label="Change {person.email}">
+    view label() { <Icon name={icons.ellipsis}/> }
+    if person.is_invited {
+      <MenuItem on.click={Server.people.withdraw(person.id)}>"Withdraw the invitation"</MenuItem>
+    } else if person.is_disabled {
+      <MenuItem on.click={Server.people.set_disabled(person.id, false)}>"Enable"</MenuItem>
+    } else {
+      if person.role is :coordinator {
+        <MenuItem on.click={Server.people.set_role(person.id, :member)}>"Make a member"</MenuItem>
+      } else {
+        <MenuItem on.click={promote()}>"Make a coordinator"</MenuItem>
       }
-    >
-      "Make a coordinator"
-    </button>
-  }
+      <MenuItem on.click={Server.people.set_disabled(person.id, true)}>"Disable"</MenuItem>
+    }
+  </Menu>
 }
 
 view InviteForm() {

@@ -60,16 +60,23 @@ view HowItWorks() {
 
 view QuiltCard(quilt: Quilt) {
   live my_rows = quilt.rows.filter(row => row.is_mine).map(row => "{row.number}")
+  live arrangers = Set.of(quilt.rows.filter_map(row => row.arranger)).into_list()
 
   <li class="tile">
-    <a href="/quilts/{quilt.id}" aria-label={quilt.name}>
-      <div class="thumbnail"><QuiltPicture layout={quilt.layout}/></div>
-    </a>
+    <div class="thumbnail"><QuiltPicture layout={quilt.layout}/></div>
     <div class="stack">
-      <h2><a href="/quilts/{quilt.id}" tabindex="-1">{quilt.name}</a></h2>
+      <h2><a href="/quilts/{quilt.id}">{quilt.name}</a></h2>
       <Standing quilt={quilt}/>
+      if not quilt.is_finished {
+        <progress
+          aria-label="Placed"
+          value={quilt.layout.pieces.size}
+          max={quilt.layout.grid.area()}
+        ></progress>
+      }
+      if not @arrangers.is_empty() { <p class="muted">"Arranged by {@arrangers.join(", ")}"</p> }
       if not @my_rows.is_empty() and not quilt.is_finished {
-        <p class="muted">
+        <p class="my-share">
           "You arrange {if @my_rows.size == 1 { "row" } else { "rows" }} {@my_rows.join(", ")}"
         </p>
       }
