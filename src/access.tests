@@ -2,16 +2,18 @@ import calls { Edit, Seen }
 import server/access_test { Customer }
 import server/scenarios { TestClient, anonymous }
 import server/two_worlds
+import ../share/block { Design, Edges, Pattern, Turn }
+import ../share/layout { Clash, at }
+import ../share/steps { Pick, Step }
 import ./account { coordinator, joined }
-import ../share/block { Design, Edges }
-import ../share/layout { at }
 import ./arranging { placing, start_bee }
+import ./blocks { add_block }
 import ./fabrics { solid }
 import ./main { play }
-import ./people { invited }
-import ./planning { start_quilt }
-import ./blocks { add_block }
 import ./notes
+import ./people { invited }
+import ./planning { Progress, start_quilt }
+import ./quilts
 
 // This fails if a member can use what's only for coordinators, or if someone who hasn't been let in
 // can use anything but their own account. It finds each export by itself. The circle shares all of
@@ -21,9 +23,8 @@ test "each route refuses the people that it isn't for" with scenarios {
   access_test.run(play, set_up_users, [:shared("/*")])
 }
 
-// The test above lets a `:shared` route send anything. This one plays a scene twice, changing only
-// a secret, and fails if any route then sends an outsider something different. Copy it for each
-// thing that your app hides, such as a private title or a bid.
+// These two play a scene twice, changing only a secret, and fail if any route then sends an
+// outsider something different.
 test "only a coordinator can tell what a member's email address is" with scenarios {
   set_time_limit(5m)
   two_worlds.run(play, worlds => {
@@ -35,7 +36,12 @@ test "only a coordinator can tell what a member's email address is" with scenari
       () => cora.post_call(Server.people.invite("Ann", "amy@example.com")),
     )
 
-    take_part(bo, "bo")
+    _ = take_part(bo, "bo")
+    quilt = start_quilt(1, ["bo"])
+    layout = bo.send(Server.quilts.one(quilt)).layout
+    expect bo.send(Server.planning.finish(quilt, Seen.of(layout))) fails _
+    progress = Progress { name: "Spring", block_count: 0 }
+    expect bo.send(Server.planning.delete(quilt, Seen.of(progress))) fails _
   })
 }
 
@@ -47,6 +53,8 @@ test "a stranger can't tell that a member has made a block or left a note" with 
       bee.ann.send(placing(bee.quilt, at(1, 1), add_block(bee.ann, 1234)))
       bee.ann.post_call(Server.notes.add(bee.quilt, "It's a surprise for Mal"))
     })
+
+    expect mal.send(Server.fabrics.update(1, Edit.of(solid("Red"), solid("Mine")))) fails _
   })
 }
 
@@ -62,8 +70,9 @@ fn set_up_users(name: Str) -> Customer {
   ((leaver, leaver_id), (signed_out, _)) = (invited("left-{name}"), invited("old-{name}"))
   cora.send(Server.people.set_disabled(leaver_id, true))
   expect signed_out.post("/_calls/sign_out", "").status() == 204
-  take_part(member, name)
-  member.send(Server.notes.add(start_quilt(2, [name]), "{name} was here"))
+  (design, quilt) = (take_part(member, name), start_quilt(2, [name]))
+  member.send(Server.notes.add(quilt, "{name} was here"))
+  try_each_choice(member, design, quilt)
   Customer {
     people: [member],
     staff: [cora],
@@ -76,8 +85,9 @@ fn set_up_users(name: Str) -> Customer {
   }
 }
 
-// Makes each of the calls whose arguments those tests can't make up by themselves.
-fn take_part(member: TestClient, name: Str) {
+// Makes each of the calls whose arguments those tests can't make up by themselves, and returns
+// a design that the server accepts.
+fn take_part(member: TestClient, name: Str) -> Design {
   (red, scrap) = (solid("{name}'s red"), solid("{name}'s scrap"))
   red_id = member.send(Server.fabrics.add(red))
   _ = member.send(Server.fabrics.update(red_id, Edit.of(red, red)))
@@ -85,7 +95,27 @@ fn take_part(member: TestClient, name: Str) {
 
   edges = Edges { top: red_id, right: red_id, bottom: red_id, left: red_id }
   design = Design { name, pattern: :star, edges, center: red_id, is_upright: false }
-  block_id = member.send(Server.blocks.add(design))
-  _ = member.send(Server.blocks.update(block_id, Edit.of(design, design)))
+  _ = member.send(
+    Server.blocks.update(member.send(Server.blocks.add(design)), Edit.of(design, design))
+  )
   member.send(Server.blocks.remove(member.send(Server.blocks.add(design)), Seen.of(design)))
+  design
+}
+
+// The first test wants to see each pattern, each turn and each part of a step work once.
+fn try_each_choice(member: TestClient, design: Design, quilt: Str) {
+  block_id = member.send(Server.blocks.add(design))
+  var saved = copy design
+  for pattern in Pattern.all {
+    saved =
+      member.send(Server.blocks.update(block_id, Edit.of(saved, Design { ..design, pattern })))
+  }
+
+  clash = Clash { first: at(1, 1), second: at(1, 2), fabric: design.center }
+  var was: Pick? = none
+  for turn in Turn.all {
+    step = Step { spot: at(1, 1), was, now: Pick { block_id, turn } }
+    member.send(Server.arranging.arrange(quilt, [step], [clash, clash]))
+    was = step.now
+  }
 }
