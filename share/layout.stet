@@ -34,9 +34,25 @@ pub fn Grid.area(self) -> Int { Int(@rows) * @columns }
 
 // Its places, in reading order.
 pub fn Grid.spots(self) -> List<Spot> {
+  claim every spot: Spot {
+    result.has(spot) == (spot.row <= @rows and spot.column <= @columns)
+  }
+
   var spots = List<Spot>()
   for row in 1..=@rows {
-    for column in 1..=@columns { spots.push(Spot { row, column }) }
+    invariant every spot: Spot {
+      spots.has(spot) == (spot.row < row and spot.column <= @columns)
+    }
+
+    for column in 1..=@columns {
+      invariant every spot: Spot {
+        spots.has(spot)
+          == ((spot.row < row and spot.column <= @columns)
+            or (spot.row == row and spot.column < column))
+      }
+
+      spots.push(Spot { row, column })
+    }
   }
 
   spots
@@ -124,9 +140,9 @@ pub fn Layout.clashes(self) -> List<Clash> {
 
 // Whether it could be sewn as it is.
 pub fn Layout.is_ready(self) -> Bool {
-  claim if result {
-    every clash: Clash { not @has_clash(clash) }
-  }
+  claim result
+    == ((every spot: Spot { not @grid.has(spot) or @pieces.has(spot) })
+      and (every clash: Clash { not @has_clash(clash) }))
 
   @grid.spots().all(spot => @pieces.has(spot)) and @clashes().is_empty()
 }

@@ -112,10 +112,9 @@ fn try_each_choice(member: TestClient, design: Design, quilt: Str) {
   }
 
   clash = Clash { first: at(1, 1), second: at(1, 2), fabric: design.center }
-  var was: Pick? = none
   for turn in Turn.all {
-    step = Step { spot: at(1, 1), was, now: Pick { block_id, turn } }
-    member.send(Server.arranging.arrange(quilt, [step], [clash, clash]))
-    was = step.now
+    (spot, pick) = (at(1, 1), Pick { block_id, turn })
+    member.send(Server.arranging.arrange(quilt, [Step { spot, now: pick }], [clash, clash]))
+    member.send(Server.arranging.arrange(quilt, [Step { spot, was: pick }], []))
   }
 }
