@@ -1,0 +1,80 @@
+#!/usr/bin/env python3
+"""Fills the largest quilt through the built server, finishes it, and finds it after a crash."""
+import contextlib
+import json
+import os
+import subprocess
+import tempfile
+import time
+import urllib.request
+import uuid
+
+SIDE = 12
+URL = os.environ["URL"]
+LOGIN = {"email": "cora@example.com", "password": "a-long-password"}
+
+browser = urllib.request.build_opener(urllib.request.ProxyHandler({}), urllib.request.HTTPCookieProcessor())
+
+
+def call(export, **arguments):
+    headers = {"Content-Type": "application/json", "Idempotency-Key": str(uuid.uuid4()), "Origin": URL}
+    request = urllib.request.Request(f"{URL}/_calls/{export}", json.dumps(arguments).encode(), headers)
+    with browser.open(request, timeout=60) as reply:
+        return json.load(reply)
+
+
+@contextlib.contextmanager
+def server(folder):
+    settings = {"DATA": f"{folder}/data", "ADMIN_EMAIL": LOGIN["email"], "ADMIN_PASSWORD": LOGIN["password"]}
+    process = subprocess.Popen([os.environ["PROGRAM"]], env=os.environ | settings, stderr=subprocess.DEVNULL)
+    try:
+        wait_until_serving()
+        yield
+    finally:
+        process.kill()
+        process.wait()
+
+
+def wait_until_serving():
+    for _ in range(600):
+        with contextlib.suppress(OSError), browser.open(f"{URL}/healthz", timeout=5):
+            return
+        time.sleep(0.1)
+    raise SystemExit("The server didn't start.")
+
+
+def add_block(top, others):
+    """Its name is as long as a name can be, in characters that take four bytes each."""
+    edges = {"top": top, "right": top, "bottom": others, "left": others}
+    design = {"name": "🧵" * 60, "pattern": "star", "edges": edges, "center": top, "is_upright": False}
+    return call("blocks/add", design=design)
+
+
+def fill_quilt():
+    me = call("account/as_member")["id"]
+    red, blue = (
+        call("fabrics/add", cloth={"name": name, "color": name, "print": "solid", "ink": name})
+        for name in ("red", "blue")
+    )
+    quilt = call("planning/start", plan={"name": "Largest", "columns": SIDE, "arrangers": [me] * SIDE})
+    lines = range(1, SIDE + 1)
+    steps = [
+        {"spot": {"row": row, "column": column}, "now": {"block_id": add_block(red, blue), "turn": "half"}}
+        for row in lines
+        for column in lines
+    ]
+    call("arranging/arrange", quilt_id=quilt, steps=steps, accepted=[])
+    return quilt
+
+
+with tempfile.TemporaryDirectory() as folder:
+    with server(folder):
+        call("account/sign_in", **LOGIN)
+        quilt = fill_quilt()
+        layout = call("quilts/one", id=quilt)["layout"]
+        call("planning/finish", id=quilt, seen=layout)
+
+    with server(folder):
+        saved = call("quilts/one", id=quilt)
+        assert saved["is_finished"] and saved["layout"] == layout
+        assert len(layout["pieces"]) == SIDE * SIDE and call("arranging/basket") == []
