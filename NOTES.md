@@ -23,6 +23,19 @@ The brief is silent on these, so each has been decided for now.
 - An empty place lists just the unused blocks and turns that would make no clash there.
 - An upright block is never offered or placed on its side, or upside down.
 - Nobody places, turns or moves a block into a clash that they weren't told about, even if a neighbor has just changed.
-- A quilt is only finished when it's full and has no clashes. Nothing in it changes then, until a coordinator reopens it.
+- A quilt is only finished when it's full and has no clashes. Its plan and its blocks then stay as they are, until a coordinator reopens it.
 - A block that's in a quilt can't be removed, and nor can a fabric that's in a block.
 - No two fabrics have the same name, since one cloth that's listed twice would hide its clashes.
+
+## Other rules
+- A quilt has 1 to 12 rows and 1 to 12 columns. A member may have several rows, and a row may be nobody's yet.
+- A row can only be given to someone who has been let in, or has accepted their invitation. Someone who is disabled keeps their rows until those are given to another.
+- A row that changes hands keeps its blocks.
+- Making a quilt smaller cuts off its last rows or columns. Their blocks go back to the basket, once the coordinator has been shown which.
+- Deleting a quilt returns its blocks to the basket, and deletes its notes. A finished one has to be reopened first.
+- Any member may place any member's block, and may see what would fit in another's row.
+- A placed block's edges can be corrected by its maker, even if that brings a clash to light. It can't be made upright while it lies turned.
+- Two fabrics clash only if they're the same entry in the list, however alike they look. The fabric in a block's middle never clashes.
+- Renaming or recoloring a fabric changes it in every quilt, even a finished one.
+- Taking blocks out can be undone for ten seconds, unless one of them has been taken or its place filled.
+- The first coordinator is called "Coordinator" until they change their name, as any member can.
