@@ -2,6 +2,7 @@ import colors
 import test_tabs { css }
 import server/scenarios { anonymous }
 import ./account { coordinator }
+import ./blocks { add_block }
 import ./main { play }
 import ./people { invited }
 
@@ -68,5 +69,15 @@ test "only whoever added a fabric, or a coordinator, can change it" {
     _ = coordinator().send(renaming)
     expect ann.send(Server.fabrics.remove(red, Seen.of(solid("Red")))) fails e
       and e.code == "changed_elsewhere"
+  })
+}
+
+test "fabrics are listed by name, each with how many blocks it's in" {
+  play(() => {
+    (ann, _) = invited("ann")
+    for name in ["Red", "blue", "Gold"] { _ = ann.send(Server.fabrics.add(solid(name))) }
+    _ = [1111, 1212].map(digits => add_block(ann, digits))
+    expect ann.open_tab("/fabrics").texts(css(".caption :is(strong, small)"))
+      == ["blue", "In 1 block", "Gold", "In 0 blocks", "Red", "In 2 blocks"]
   })
 }

@@ -169,3 +169,16 @@ test "a coordinator is told which blocks a smaller quilt would lose, and later d
     expect tab.has_text(css("main"), "There's no quilt yet.")
   })
 }
+
+test "a plan that has someone who has left can be saved, with a new row that's nobody's" {
+  play(() => {
+    (bee, cora) = (start_bee(), coordinator())
+    cora.send(Server.people.set_disabled(id_of(cora, "bo"), true))
+    tab = cora.open_tab("/quilts/{bee.quilt}/plan")
+    expect tab.count(css("option", text: "bo (has left)")) == 1
+    tab.click("One row more")
+    tab.type("Row 1", "Nobody yet")
+    tab.click("Save")
+    expect tab.texts(css(".row-names .name")) == ["Nobody yet", "bo", "Nobody yet"]
+  })
+}

@@ -1,11 +1,13 @@
 // The screen where a quilt is arranged, read back as a member would see it.
+import calls { Edit }
 import test_tabs { BrowserTab, css }
 import server/scenarios { becomes_true, wait }
 import ../share/layout { at }
+import ./account { coordinator }
 import ./arranging { placing, start_bee }
 import ./blocks { add_block, drawn_edges }
 import ./main { play }
-import ./planning { start_quilt }
+import ./planning { plan_for, start_quilt }
 import ./sample { sample_circle }
 
 with scenarios, test_tabs
@@ -34,9 +36,12 @@ test "an empty place lists the unused blocks and turns that fit, and one is plac
     tab = bee.open(bee.bo)
     expect tab.texts(css(".row-names .name")) == ["ann", "You"]
     expect tab.is_visible("4 blocks for 4 empty places.")
+    expect tab.count(css(".basket li")) == 4
+      and drawn_edges(tab, ".basket li:first-child") == "2675"
 
     tab.click("Row 2, column 2: empty")
     expect tab.texts(css(".edges li")) == ["No Blue at the top", "No Plum at the left"]
+    expect tab.is_visible("2 blocks fit here")
     expect offered(tab, ".fits")
       == ["2675 turned right", "2675 upside down", "2675 turned left", "7777 as made"]
     tab.click("2 blocks would clash here")
@@ -282,5 +287,35 @@ test "the keys select, turn and take out, but leave alone what the buttons would
     expect tab.is_visible("9991 has to stay upright.")
     for key in ["delete", "escape"] { tab.press(key) }
     expect bee.names() == "1234 - - 5678 - -" and tab.is_visible("Your rows")
+  })
+}
+
+test "a suggestion says how much it fills, and drops a block that someone else takes" {
+  play(() => {
+    bee = start_bee()
+    ids = [1111, 2222].map(digits => add_block(bee.ann, digits))
+    tab = bee.open(bee.bo)
+    tab.click("Suggest blocks")
+    expect tab.has_text(css(".my-rows"), "This fills 2 of your 3 empty places")
+    bee.ann.send(placing(bee.quilt, at(1, 1), ids[0]))
+    expect becomes_true(2s, () => tab.has_text(css(".my-rows"), "This fills 1 of your 3"))
+    expect tab.count(css(".wall .block-art")) == 2
+  })
+}
+
+test "an open panel follows the coordinator, who gives its row away and then cuts it off" {
+  play(() => {
+    (bee, cora) = (start_bee(), coordinator())
+    _ = add_block(bee.ann, 1234)
+    tab = bee.open(bee.bo)
+    tab.click("Row 2, column 3: empty")
+    (first, second) = (plan_for(3, ["ann", "bo"]), plan_for(3, ["ann", ""]))
+    _ = cora.send(Server.planning.update(bee.quilt, [], Edit.of(first, second)))
+    expect becomes_true(2s, () => tab.is_disabled("1234, as made"))
+    expect tab.is_visible("The coordinator hasn't given this row to anyone yet.")
+
+    _ = cora.send(Server.planning.update(bee.quilt, [], Edit.of(second, plan_for(2, ["ann", ""]))))
+    expect becomes_true(2s, () => tab.is_visible("0 of 4 placed"))
+    expect tab.has_text(css(".my-rows"), "None of these rows is yours")
   })
 }
