@@ -44,6 +44,7 @@ test "an empty place lists the unused blocks and turns that fit, and one is plac
     expect tab.is_visible("2 blocks fit here")
     expect offered(tab, ".fits")
       == ["2675 turned right", "2675 upside down", "2675 turned left", "7777 as made"]
+    expect drawn_edges(tab, `.turn[aria-label="2675, upside down"]`) == "7526"
     tab.click("2 blocks would clash here")
     expect offered(tab, ".misfits").filter(it => it.starts_with("2777")) == ["2777 as made"]
 
@@ -150,6 +151,7 @@ test "a placed block shows its edges as it lies, and turning it mends a clash" {
 
     tab.click("Lay it turned left")
     expect tab.is_visible("No clashes") and drawn_edges(tab, place(2, 1)) == "6375"
+    expect drawn_edges(tab, ".piece") == "6375"
   })
 }
 
@@ -268,6 +270,10 @@ test "the sewing sheet has each block's place, turn and top edge, in reading ord
         "1234|2|1|turned right|Green|ann",
       ]
     expect drawn_edges(tab, place(1, 3)) == "7856"
+    expect drawn_edges(tab, `tbody tr[aria-rowindex="3"]`) == "7856"
+
+    tab.visit("/")
+    expect ["value", "max"].map(name => tab.attribute(css("progress"), name) else "") == ["3", "6"]
   })
 }
 
