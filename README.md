@@ -21,14 +21,14 @@ For every change that the server saves, including any that's added later:
 - Members arrange only their own rows. The one exception is that a coordinator's change may remove a block whose place has gone.
 - A place holds one block, every placed block is inside its quilt, and an upright one is never turned.
 - Only a coordinator changes a quilt's plan, and someone who is still waiting changes no fabric, block, quilt or note.
-- Nobody adds a fabric, a block or a note in another's name, and only a coordinator changes another's. A block's fabrics can't be removed.
+- Nobody adds a fabric, a block or a note in another's name, and only a coordinator changes another's.
 - A quilt is only finished when it's full and has no clashes, and its plan and blocks then stay as they are until it's reopened. Reading a quilt's arrangement from the saved rows is only tested.
 
 These proofs take Stet's store on trust.
 
 ## What holds in other ways
 - **A block appears only once,** since its place is saved under its own id. That the second member to pick it is refused, and told where it went, is tested with several at once.
-- **Checked on every call, and tested:** nobody makes a clash that they weren't told about, and no two fabrics have the same name.
+- **Checked on every call, and tested:** nobody makes a clash that they weren't told about, a fabric that's in a block can't be removed, and no two fabrics have the same name.
 - **Only tested:** that a change which is allowed is saved as it was asked for (against a plain model, and through crashes and lost replies), that strangers see nothing and members see no email addresses, and all that the page draws.
 - **Suggestions are a best effort.** The search may miss an arrangement that exists.
 

@@ -1,6 +1,7 @@
 // What the server saves. rules.stet has the rules that every change has to follow, and access.stet
 // says who may see and do what.
 part access
+part invariants
 part rules
 
 import unicode
@@ -90,6 +91,9 @@ pub const store_options: saved_state.Options = saved_state.Options {
   },
 }
 
+// ## Facts about the rows
+// The rules and the mutations share these, so only their own claims would notice a mistake in one.
+
 pub fn State.has_fabrics_of(self, design: Design) -> Bool {
   Design { edges, center, .. } = design
   @fabrics.has(edges.top)
@@ -100,6 +104,11 @@ pub fn State.has_fabrics_of(self, design: Design) -> Bool {
 }
 
 fn State.has_place(self, quilt_id: Str, spot: Spot) -> Bool {
+  claim result
+    == (@quilts.row(quilt_id) is some(saved)
+      and spot.row <= saved.plan.arrangers.size
+      and spot.column <= saved.plan.columns)
+
   @quilts.get(quilt_id) is some(quilt) and quilt.plan.grid().has(spot)
 }
 
@@ -108,6 +117,9 @@ fn State.count_at(self, quilt_id: Str, spot: Spot) -> Int {
 }
 
 pub fn State.is_in_finished_quilt(self, block_id: Str) -> Bool {
+  claim result
+    == (@placements.row(block_id) is some(it) and @quilts.row(it.quilt_id)?.is_finished == true)
+
   @placements.get(block_id) is some(placement) and @is_finished(placement.quilt_id)
 }
 
