@@ -79,6 +79,11 @@ pub view MyRows(
 
 fn describe_search(found: Int, wanted: Int) -> Text {
   if found == 0 { return "Nothing in the basket fits your empty places." }
-  places = if found == wanted { "every place" } else { "{found} of your {wanted} empty places" }
+  places = if found == wanted {
+    "all of your places"
+  } else {
+    "{found} of your {wanted} empty places"
+  }
+
   "This fills {places} with no new clashes. Nothing is saved until you keep it."
 }

@@ -12,6 +12,7 @@ pub view Waiting() {
     Nav.reload()
   }
 
+  <img src="/icon.svg" alt="" width="96"/>
   if @standing is some(mine) {
     <h1>"You're on the list, {mine.name}"</h1>
     if mine.has_coordinator {
