@@ -83,16 +83,17 @@ test "nobody arranges another's row, not even a coordinator or the block's maker
 
 test "four members pick one block together, and just one of them gets it" {
   play(() => {
-    simulate(only: [], () => {
-      names: [Str] = ["ann", "bo", "cy", "di"]
-      members = names.map(name => invited(name).0)
-      add_nine_fabrics(members[0])
-      (quilt, block) = (start_quilt(1, names), add_block(members[0], 1234))
-      replies = tasks.map_index(4, i => members[i].post_call(placing(quilt, at(i + 1, 1), block)))
-      expect replies.count(reply => reply.status() == 200) == 1
-      expect replies.count(reply => reply.contains("1234 has just been taken")) == 3
-      expect members[0].send(Server.quilts.one(quilt)).layout.pieces.size == 1
+    names: [Str] = ["ann", "bo", "cy", "di"]
+    members = names.map(name => invited(name).0)
+    add_nine_fabrics(members[0])
+    (quilt, block) = (start_quilt(1, names), add_block(members[0], 1234))
+    replies = simulate(only: [], () => {
+      tasks.map_index(4, i => members[i].post_call(placing(quilt, at(i + 1, 1), block)))
     })
+
+    expect replies.count(reply => reply.status() == 200) == 1
+    expect replies.count(reply => reply.contains("1234 has just been taken")) == 3
+    expect members[0].send(Server.quilts.one(quilt)).layout.pieces.size == 1
   })
 }
 
@@ -136,19 +137,13 @@ test "a block can't go on top of another, off the quilt, or on its side if it's 
 
 test "neighbors who place blocks together don't make a clash between them" {
   play(() => {
-    simulate(only: [], () => {
-      bee = start_bee()
-      above = placing(bee.quilt, at(1, 2), add_block(bee.ann, 1234))
-      below = placing(bee.quilt, at(2, 2), add_block(bee.bo, 5673), :right)
-      replies = tasks.map_index(2, i => if i == 0 {
-        bee.ann.post_call(above)
-      } else {
-        bee.bo.post_call(below)
-      })
-
-      expect replies.count(reply => reply.status() == 200) == 1
-      expect replies.count(reply => reply.contains("Gold would now meet itself")) == 1
-    })
+    bee = start_bee()
+    above = placing(bee.quilt, at(1, 2), add_block(bee.ann, 1234))
+    below = placing(bee.quilt, at(2, 2), add_block(bee.bo, 5673), :right)
+    moves = [(copy bee.ann, above), (copy bee.bo, below)]
+    replies = simulate(only: [], () => tasks.map_index(2, i => moves[i].0.post_call(moves[i].1)))
+    expect replies.count(reply => reply.status() == 200) == 1
+    expect replies.count(reply => reply.contains("Gold would now meet itself")) == 1
   })
 }
 
