@@ -61,13 +61,21 @@ pub table Pattern | label: Str  | is_picture: Bool {
 // All that a member records about a block. The edges are as it was made, before any turn.
 pub data Design { name: Title, pattern: Pattern, edges: Edges, center: FabricId, is_upright: Bool }
 
+pub spec fn Design.is_made_with(self, fabric: FabricId) -> Bool {
+  @center == fabric or (any side: Side { @edges.on(side) == fabric })
+}
+
 pub fn Design.may_take(self, turn: Turn) -> Bool {
   claim result == (not @is_upright or turn.quarters == 0)
 
   turn is :as_made or not @is_upright
 }
 
-pub fn Design.turns(self) -> List<Turn> { Turn.all.filter(turn => @may_take(turn)) }
+pub fn Design.turns(self) -> List<Turn> {
+  claim every turn: Turn { result.has(turn) == (turn is :as_made or not @is_upright) }
+
+  Turn.all.filter(turn => @may_take(turn))
+}
 
 // `maker` is a name.
 pub data Block { key id: Text, maker: Text, design: Design }
@@ -75,4 +83,15 @@ pub data Block { key id: Text, maker: Text, design: Design }
 // A block as it lies in a quilt.
 pub data Piece { block: Block, turn: Turn }
 
-pub fn Piece.edges(self) -> Edges { @block.design.edges.turned(@turn) }
+// The claims about clashes go by this too, so it spells out where each edge ends up.
+pub fn Piece.edges(self) -> Edges {
+  spec made = @block.design.edges
+  claim (result.top, result.right, result.bottom, result.left) == match @turn {
+    :as_made => (made.top, made.right, made.bottom, made.left)
+    :right => (made.left, made.top, made.right, made.bottom)
+    :half => (made.bottom, made.left, made.top, made.right)
+    :left => (made.right, made.bottom, made.left, made.top)
+  }
+
+  @block.design.edges.turned(@turn)
+}

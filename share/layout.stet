@@ -63,6 +63,12 @@ pub data Clash { first: Spot, second: Spot, fabric: FabricId }
 
 pub data Layout { grid: Grid, pieces: Map<Spot, Piece> = Map() }
 
+pub spec fn Layout.has_no_block_twice(self) -> Bool {
+  every a, first in @pieces {
+    every b, second in @pieces { a == b or first.block.id != second.block.id }
+  }
+}
+
 // With none, the place is emptied.
 pub fn Layout.with_piece(take self, spot: Spot, take piece: Piece?) -> Layout {
   match take piece {

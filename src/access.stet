@@ -100,6 +100,12 @@ pub fn State.open_quilt(self, viewer: Viewer, id: Str) -> SavedQuilt {
 }
 
 pub fn State.layout(self, viewer: Viewer, quilt_id: Str) -> Layout {
+  claim succeeds == (@quilts.row(quilt_id) is not none)
+  claim if succeeds { @is_shown_by(quilt_id, result) }
+  claim if succeeds and @quilts.row(quilt_id) is some(saved) {
+    result.grid.rows == saved.plan.arrangers.size and result.grid.columns == saved.plan.columns
+  }
+
   @layout_of(quilt_id, @quilt(viewer, quilt_id).plan.grid())
 }
 

@@ -15,12 +15,23 @@ fn fabrics_are_listed(before: State, after: State) -> Bool {
   are_known and are_kept
 }
 
+// That rule goes by an index. This shows that it would notice a fabric in any part of a block.
+pub proof fn a_used_fabric_is_counted(db: State, block_id: Text, block: SavedBlock, id: FabricId) {
+  require db.blocks.row(block_id) == block and block.design.is_made_with(id)
+  claim db.blocks.count_by(it => it.fabric, id) > 0
+}
+
 fn blocks_may_lie_so(before: State, after: State) -> Bool {
   after.placements.all_changes(before.placements, (id, _, _) => after.may_lie_so(id))
     and after.blocks.all_changes(before.blocks, (id, was, _) => was is none or after.may_lie_so(id))
 }
 
 fn State.may_lie_so(self, block_id: Str) -> Bool {
+  claim result
+    == if @placements.row(block_id) is some(it) {
+      @blocks.row(block_id) is some(saved) and (it.turn is :as_made or not saved.design.is_upright)
+    }
+
   placement = @placements.get(block_id) else return true
   @blocks.get(block_id) is some(block) and block.design.may_take(placement.turn)
 }

@@ -10,11 +10,17 @@ pub data Quilt { key id: Text, name: Text, rows: List<Row>, layout: Layout, is_f
 
 // The newest come first.
 export query list(user: User, db: State) -> List<Quilt> {
+  claim if succeeds {
+    every quilt in result { db.is_shown_by(quilt.id, quilt.layout) }
+  }
+
   viewer = viewer_of(user)
   db.all_quilts(viewer).map((id, saved) => shown(db, viewer, id, saved)).reversed()
 }
 
 export query one(user: User, db: State, id: Text) -> Quilt {
+  claim if succeeds { result.id == id and db.is_shown_by(id, result.layout) }
+
   viewer = viewer_of(user)
   shown(db, viewer, id, db.quilt(viewer, id))
 }

@@ -104,6 +104,11 @@ fn keeps_to_own_rows(before: State, after: State, user_id: Str, is_coordinator: 
 }
 
 fn State.gives_place(self, place: Placement, member_id: Str) -> Bool {
+  claim result
+    == (@quilts.row(place.quilt_id) is some(saved)
+      and place.spot.row <= saved.plan.arrangers.size
+      and saved.plan.arrangers[place.spot.row - 1] == member_id)
+
   @quilts.get(place.quilt_id) is some(quilt) and quilt.plan.gives_row(place.spot.row, member_id)
 }
 

@@ -35,6 +35,10 @@ pub data BlockIndexes { fabric: store.Index<FabricId> }
 
 pub BlockIndexes is store.Indexes<Text, SavedBlock> {
   fn add_keys(edit self, _id: Text, block: SavedBlock) {
+    claim every id: FabricId {
+      if block.design.is_made_with(id) { @fabric.has(id) }
+    }
+
     Design { edges, center, .. } = block.design
     @fabric.add(edges.top)
     @fabric.add(edges.right)
@@ -95,6 +99,9 @@ pub const store_options: saved_state.Options = saved_state.Options {
 // The rules and the mutations share these, so only their own claims would notice a mistake in one.
 
 pub fn State.has_fabrics_of(self, design: Design) -> Bool {
+  claim result
+    == (every id: FabricId { not design.is_made_with(id) or @fabrics.row(id) is not none })
+
   Design { edges, center, .. } = design
   @fabrics.has(edges.top)
     and @fabrics.has(edges.right)
@@ -127,15 +134,58 @@ fn State.is_finished(self, quilt_id: Str) -> Bool {
   @quilts.get(quilt_id) is some(quilt) and quilt.is_finished
 }
 
+// Whether this block is saved at this place, with this turn and this design.
+pub spec fn State.has_piece(self, quilt_id: Str, spot: Spot, piece: Piece) -> Bool {
+  @placements.row(piece.block.id) is some(placement)
+    and placement.quilt_id == quilt_id
+    and placement.spot == spot
+    and placement.turn == piece.turn
+    and @blocks.row(piece.block.id)?.design == piece.block.design
+}
+
+// Whether `layout` has only what's saved in this quilt, and leaves none of its filled places empty.
+pub spec fn State.is_shown_by(self, quilt_id: Str, layout: Layout) -> Bool {
+  adds_nothing = every spot: Spot {
+    if layout.pieces.get(spot) is some(piece) { @has_piece(quilt_id, spot, piece) }
+  }
+
+  misses_nothing = every id: Text {
+    if @placements.row(id) is some(it) and it.quilt_id == quilt_id { layout.pieces.has(it.spot) }
+  }
+
+  adds_nothing and misses_nothing
+}
+
 fn State.layout_of(self, quilt_id: Str, grid: Grid) -> Layout {
+  claim result.grid == grid and @is_shown_by(quilt_id, result)
+
   var layout = Layout { grid }
   for row in @placements.all_with_key(it => it.quilt, quilt_id) {
+    invariant every spot: Spot {
+      if layout.pieces.get(spot) is some(piece) { @has_piece(quilt_id, spot, piece) }
+    }
+
+    invariant every block_id: Text {
+      if @placements.row(block_id) is some(it) and it.quilt_id == quilt_id {
+        layout.pieces.has(it.spot) or _rest.rows_left().has(block_id)
+      }
+    }
+
     (id, placement) = (row.key(), row.value())
     saved = @blocks.get(id) else panic("a placed block exists")
     layout.pieces[placement.spot] = Piece { block: @block_of(id, saved), turn: placement.turn }
   }
 
   layout
+}
+
+// While no place holds two, each of a quilt's blocks is shown at its own place, and nowhere else.
+pub proof fn a_placed_block_is_shown_once(db: State, layout: Layout, id: Text, place: Placement) {
+  require db.placements.row(id) == place and db.count_at(place.quilt_id, place.spot) <= 1
+  require db.is_shown_by(place.quilt_id, layout)
+  claim every spot: Spot {
+    (layout.pieces.get(spot)?.block.id == id) == (spot == place.spot)
+  }
 }
 
 fn State.block_of(self, id: Str, saved: SavedBlock) -> Block {
