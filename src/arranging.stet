@@ -8,6 +8,20 @@ import ./state { Placement, State, Viewer, viewer_of }
 
 // The blocks that aren't in any quilt, with the oldest first.
 export query basket(user: User, db: State) -> List<Block> {
+  claim if succeeds {
+    every block in result {
+      db.place_of(block.id) is none and db.design_of(block.id) == block.design
+    }
+  }
+
+  claim every id: Text {
+    if succeeds and db.design_of(id) is not none and db.place_of(id) is none {
+      any block in result { block.id == id }
+    }
+  }
+
+  claim if succeeds { result.all_distinct(block => block.id) }
+
   viewer = viewer_of(user)
   db.all_blocks(viewer)
     .map((id, saved) => db.shown_block(viewer, id, saved))

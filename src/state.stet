@@ -134,6 +134,12 @@ fn State.is_finished(self, quilt_id: Str) -> Bool {
   @quilts.get(quilt_id) is some(quilt) and quilt.is_finished
 }
 
+// A block's design, or none if there's no such block. This and `place_of` are for other modules'
+// claims, which can't read the tables.
+pub spec fn State.design_of(self, block_id: Str) -> Design? { @blocks.row(block_id)?.design }
+
+pub spec fn State.place_of(self, block_id: Str) -> Placement? { @placements.row(block_id) }
+
 // Whether this block is saved at this place, with this turn and this design.
 pub spec fn State.has_piece(self, quilt_id: Str, spot: Spot, piece: Piece) -> Bool {
   @placements.row(piece.block.id) is some(placement)
