@@ -38,6 +38,8 @@ pub fn Grid.spots(self) -> List<Spot> {
     result.has(spot) == (spot.row <= @rows and spot.column <= @columns)
   }
 
+  claim result.all_distinct(spot => spot)
+
   var spots = List<Spot>()
   for row in 1..=@rows {
     invariant every spot: Spot {
@@ -71,6 +73,11 @@ pub spec fn Layout.has_no_block_twice(self) -> Bool {
 
 // With none, the place is emptied.
 pub fn Layout.with_piece(take self, spot: Spot, take piece: Piece?) -> Layout {
+  claim result.grid == old @grid and result.pieces.get(spot) == old piece
+  claim every other: Spot {
+    other == spot or result.pieces.get(other) == (old @pieces).get(other)
+  }
+
   match take piece {
     some(placed) => @pieces[spot] = placed
     none => _ = @pieces.swap_remove(spot)
@@ -81,11 +88,25 @@ pub fn Layout.with_piece(take self, spot: Spot, take piece: Piece?) -> Layout {
 
 // Either place may be empty. The blocks keep their turns.
 pub fn Layout.swapped(self, a: Spot, b: Spot) -> Layout {
+  claim result.grid == @grid
+  claim result.pieces.get(a) == @pieces.get(b) and result.pieces.get(b) == @pieces.get(a)
+  claim every spot: Spot {
+    spot == a or spot == b or result.pieces.get(spot) == @pieces.get(spot)
+  }
+
+  claim if @has_no_block_twice() { result.has_no_block_twice() }
+
   @with_piece(a, @pieces.get(b)).with_piece(b, @pieces.get(a))
 }
 
 // The blocks that would have no place if the quilt were this size.
 pub fn Layout.outside(self, grid: Grid) -> List<Block> {
+  claim every block: Block {
+    result.has(block) == (any spot: Spot {
+      @grid.has(spot) and not grid.has(spot) and @pieces.get(spot)?.block == block
+    })
+  }
+
   @grid.spots().filter(spot => not grid.has(spot)).filter_map(spot => @pieces.get(spot)?.block)
 }
 
