@@ -71,6 +71,8 @@ pub spec fn Layout.has_no_block_twice(self) -> Bool {
   }
 }
 
+pub fn Layout.has_block(self, id: Str) -> Bool { @pieces.any((_, piece) => piece.block.id == id) }
+
 // With none, the place is emptied.
 pub fn Layout.with_piece(take self, spot: Spot, take piece: Piece?) -> Layout {
   claim result.grid == old @grid and result.pieces.get(spot) == old piece

@@ -325,3 +325,16 @@ test "an open panel follows the coordinator, who gives its row away and then cut
     expect tab.has_text(css(".my-rows"), "None of these rows is yours")
   })
 }
+
+test "a suggestion drops the places that the coordinator cuts off" {
+  play(() => {
+    bee = start_bee()
+    _ = [1111, 2222, 3333].map(digits => add_block(bee.ann, digits))
+    tab = bee.open(bee.bo)
+    tab.click("Suggest blocks")
+    narrowing = Edit.of(plan_for(3, ["ann", "bo"]), plan_for(2, ["ann", "bo"]))
+    _ = coordinator().send(Server.planning.update(bee.quilt, [], narrowing))
+    expect becomes_true(2s, () => tab.is_visible("0 of 4 placed"))
+    expect tab.texts(css(".my-rows [role=status]"))[0].starts_with("This fills all of your places")
+  })
+}

@@ -2,8 +2,8 @@
 import icons { Icon }
 import widgets/shortcuts
 import widgets/toasts
-import ../../share/block { Block, Piece }
-import ../../share/layout { Layout, Spot }
+import ../../share/block { Piece }
+import ../../share/layout { Spot }
 import ../../src/account
 import ../../src/arranging
 import ../../src/fabrics
@@ -16,6 +16,7 @@ import ./place_panel { PlacePanel }
 import ./quilts_screen { Standing }
 import ./saving { save_layout, take_out_at, turn_right_at }
 import ./suggest { Suggestion, with_suggestions }
+import ./trial { with_trial }
 import ./wall { Wall, may_arrange, show_place }
 
 view QuiltScreen(id: Text) at "/quilts/{id}" in Shell {
@@ -129,11 +130,4 @@ view QuiltHeader(quilt: Quilt, is_coordinator: Bool) {
       }
     </div>
   </header>
-}
-
-// Someone else may take a block while it's being tried out, and it mustn't then be drawn twice.
-fn with_trial(layout: Layout, basket: [Block], selected: Spot?, trial: Piece?) -> Layout {
-  (some(spot), some(piece)) = (selected, trial) else return layout
-  is_free = basket.has(piece.block) or layout.pieces.get(spot)?.block == piece.block
-  if is_free { layout.with_piece(spot, piece) } else { layout }
 }

@@ -53,19 +53,28 @@ fn attempt(
   found
 }
 
-// The quilt may have changed since the search, so this leaves out any that no longer suit it.
+// The quilt may have changed since the search, so this leaves out any that no longer suit it. The
+// basket is a query of its own, so for a moment it may still have a block that the quilt has too.
 pub fn with_suggestions(layout: Layout, basket: [Block], suggestions: [Suggestion]) -> Layout {
   claim every clash: Clash {
     if result.has_clash(clash) { layout.has_clash(clash) }
   }
 
   claim every spot, piece in layout.pieces { result.pieces.get(spot) == piece }
+  claim if layout.has_no_block_twice() { result.has_no_block_twice() }
+  claim every spot, piece in result.pieces {
+    layout.pieces.has(spot)
+      or (layout.grid.has(spot)
+        and basket.has(piece.block)
+        and piece.block.design.may_take(piece.turn))
+  }
 
   var shown = copy layout
   for suggestion in suggestions {
     Suggestion { spot, piece } = suggestion
-    is_free = basket.has(piece.block) and not shown.pieces.has(spot)
-    if is_free and shown.fitting_turns(spot, piece.block).has(piece.turn) {
+    is_unused = basket.has(piece.block) and not shown.has_block(piece.block.id)
+    is_empty = layout.grid.has(spot) and not shown.pieces.has(spot)
+    if is_unused and is_empty and shown.fitting_turns(spot, piece.block).has(piece.turn) {
       shown.pieces[spot] = piece
     }
   }

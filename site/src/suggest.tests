@@ -21,7 +21,7 @@ test "it finds the only order that works" {
 
 test "it fills what it can when some place has no answer" {
   layout = layout_of(1, 4, [(at(1, 1), 1111, :as_made)])
-  basket = [block_of(1111), Block { ..block_of(1111), id: "twin" }]
+  basket = ["second", "third"].map(id => Block { ..block_of(1111), id })
   expect filled(layout, basket, each(0..20)).pieces.size == 2
   expect filled(layout, [], 0) == layout
 }
@@ -53,4 +53,11 @@ test "a suggestion is dropped once its block is taken, or a neighbor gets in its
 
   crowded = layout_of(2, 1, [(at(each(1, 2), 1), 3333, :as_made)])
   expect with_suggestions(crowded, [block], suggestions) == crowded
+}
+
+test "a block isn't drawn twice, even if it's suggested twice or the basket is behind" {
+  piece = Piece { block: block_of(1234), turn: :as_made }
+  suggestions = [Suggestion { spot: at(1, 1), piece }, Suggestion { spot: at(1, 3), piece }]
+  placed = layout_of(1, 3, [(at(1, 1), 1234, :as_made)])
+  expect with_suggestions(each(layout_of(1, 3, []), placed), [piece.block], suggestions) == placed
 }

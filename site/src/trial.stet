@@ -1,0 +1,16 @@
+// Draws a block in the selected place while the member points at it, without saving it.
+import ../../share/block { Block, Piece }
+import ../../share/layout { Layout, Spot }
+
+// Someone else may take a block while it's being tried out, and it mustn't then be drawn twice.
+pub fn with_trial(layout: Layout, basket: [Block], selected: Spot?, trial: Piece?) -> Layout {
+  claim if layout.has_no_block_twice() { result.has_no_block_twice() }
+  claim every other: Spot {
+    selected == other or result.pieces.get(other) == layout.pieces.get(other)
+  }
+
+  (some(spot), some(piece)) = (selected, trial) else return layout
+  is_unused = basket.has(piece.block) and not layout.has_block(piece.block.id)
+  is_there = layout.pieces.get(spot)?.block == piece.block
+  if is_unused or is_there { layout.with_piece(spot, piece) } else { layout }
+}

@@ -1,0 +1,8 @@
+import ../../share/layout { at, block_of, layout_of }
+
+test "a block that has just been placed isn't tried out elsewhere, though the basket is behind" {
+  layout = layout_of(1, 3, [(at(1, 1), 1234, :as_made)])
+  turned = Piece { block: block_of(1234), turn: :half }
+  expect with_trial(layout, [turned.block], at(1, 3), turned) == layout
+  expect with_trial(layout, [], at(1, 1), turned) == layout_of(1, 3, [(at(1, 1), 1234, :half)])
+}
