@@ -3,7 +3,7 @@ import calls
 import server/backend { User }
 import ../share/block { Block }
 import ../share/layout { Clash, Spot }
-import ../share/steps { Pick, Step, added_clashes }
+import ../share/steps { Pick, Step }
 import ./state { Placement, State, Viewer, viewer_of }
 
 // The blocks that aren't in any quilt, with the oldest first.
@@ -28,8 +28,8 @@ export query basket(user: User, db: State) -> List<Block> {
     .filter(block => db.placement(viewer, block.id) is none)
 }
 
-// `accepted` has the clashes that the member has been told these steps would make. If they'd make
-// any other, as when a neighbor has just changed, nothing is saved.
+// `accepted` has the clashes that the member knows the quilt would have. If a block that they lay
+// would be in any other, as when a neighbor has just changed, nothing is saved.
 export mutation arrange(
   user: User,
   edit db: State,
@@ -38,7 +38,6 @@ export mutation arrange(
   accepted: List<Clash>,
 ) {
   viewer = viewer_of(user)
-  before = db.layout(viewer, quilt_id)
 
   // Every block is lifted before any is laid, so that two can swap.
   for step in steps {
@@ -49,11 +48,17 @@ export mutation arrange(
     if step.now is some(pick) { lay(edit db, viewer, quilt_id, step.spot, pick) }
   }
 
-  added = added_clashes(before, db.layout(viewer, quilt_id))
-  if added.first_where(clash => not accepted.has(clash)) is some(surprise) {
+  made = db.layout(viewer, quilt_id).clashes().filter(clash => lays_into(steps, clash))
+  if made.first_where(clash => not accepted.has(clash)) is some(surprise) {
     fabric = db.fabric_name(viewer, surprise.fabric)
     fail calls.invalid("Something has just changed, and {fabric} would now meet itself there.")
   }
+}
+
+fn lays_into(steps: [Step], clash: Clash) -> Bool {
+  steps.any(
+    step => step.now is not none and (step.spot == clash.first or step.spot == clash.second)
+  )
 }
 
 fn lift(edit db: State, viewer: Viewer, quilt_id: Str, spot: Spot, pick: Pick) {

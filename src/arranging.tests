@@ -32,6 +32,10 @@ pub fn taking_out(quilt: Str, spot: Spot, block_id: Str) -> ExportCall<()> {
 
 pub fn Bee.open(self, member: TestClient) -> BrowserTab { member.open_tab("/quilts/{@quilt}") }
 
+fn Bee.new_pick(self, digits: Int) -> Pick {
+  Pick { block_id: add_block(@ann, digits), turn: :as_made }
+}
+
 // The name of the block at each place, in reading order, with "-" for an empty one.
 pub fn Bee.names(self) -> Text {
   layout = @ann.send(Server.quilts.one(@quilt)).layout
@@ -158,6 +162,27 @@ test "a member may make a clash that they've accepted, and it doesn't hold up ot
     bee.bo.send(Server.arranging.arrange(bee.quilt, [step], [clash]))
     bee.ann.send(placing(bee.quilt, at(1, 2), add_block(bee.ann, 8888)))
     expect bee.ann.send(Server.quilts.one(bee.quilt)).layout.clashes() == [clash]
+  })
+}
+
+test "a block isn't swapped into a clash that a neighbor has just made on the same seam" {
+  play(() => {
+    bee = start_bee()
+    (first, second, below) = (bee.new_pick(1234), bee.new_pick(5637), bee.new_pick(3888))
+    bee.ann.send(placing(bee.quilt, at(1, 1), first.block_id))
+    bee.ann.send(placing(bee.quilt, at(1, 3), second.block_id))
+    clash = Clash { first: at(1, 1), second: at(2, 1), fabric: 3 }
+    bee.bo.send(Server.arranging.arrange(bee.quilt, [Step { spot: at(2, 1), now: below }], [clash]))
+
+    // Ann's page doesn't show Bo's block yet.
+    swap = [
+      Step { spot: at(1, 1), was: first, now: second },
+      Step { spot: at(1, 3), was: second, now: first },
+    ]
+
+    expect bee.ann.send(Server.arranging.arrange(bee.quilt, swap, [])) fails e
+      and e.message.contains("Gold would now meet itself")
+    bee.ann.send(Server.arranging.arrange(bee.quilt, swap, [clash]))
   })
 }
 

@@ -338,3 +338,20 @@ test "a suggestion drops the places that the coordinator cuts off" {
     expect tab.texts(css(".my-rows [role=status]"))[0].starts_with("This fills all of your places")
   })
 }
+
+test "a clash that's already marked isn't asked about again, by a turn or an undo" {
+  play(() => {
+    bee = start_bee()
+    bee.ann.send(placing(bee.quilt, at(1, 1), add_block(bee.ann, 1234)))
+    bee.bo.send(placing(bee.quilt, at(2, 1), add_block(bee.ann, 5633)))
+    tab = bee.open(bee.bo)
+    tab.click("Row 2, column 1: 5633")
+    tab.click("Lay it turned right")
+    tab.click("Do it anyway")
+    tab.click("Lay it upside down")
+    expect tab.is_visible("1 clash") and tab.is_visible("It lies upside down.")
+    tab.click("Take out")
+    tab.click("Undo")
+    expect tab.is_visible("1 clash") and bee.names() == "1234 - - 5633 - -"
+  })
+}

@@ -15,7 +15,7 @@ import ./words { fabric_name, seam_name }
 pub fn save_layout(quilt: Quilt, stash: List<ListedFabric>, wanted: Layout) -> Bool {
   (id, steps) = (copy quilt.id, steps_between(quilt.layout, wanted))
   if steps.is_empty() { return true }
-  added = added_clashes(quilt.layout, wanted)
+  (known, added) = (wanted.clashes(), added_clashes(quilt.layout, wanted))
   if not added.is_empty() {
     detail = added.map(it => "{fabric_name(stash, it.fabric)} would meet itself {seam_name(it)}.")
     question = "Make {added.size.with_noun("clash", "clashes")}?"
@@ -24,7 +24,7 @@ pub fn save_layout(quilt: Quilt, stash: List<ListedFabric>, wanted: Layout) -> B
     }
   }
 
-  await Server.arranging.arrange(id, steps, added)
+  await Server.arranging.arrange(id, steps, known)
   true
 }
 
@@ -60,6 +60,6 @@ action offer_undo(id: Text, before: Layout, after: Layout, news: Text) {
   restart if running
 
   if await toasts.show_with_button(news, "Undo") {
-    await Server.arranging.arrange(id, steps_between(after, before), added_clashes(after, before))
+    await Server.arranging.arrange(id, steps_between(after, before), before.clashes())
   }
 }
