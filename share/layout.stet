@@ -63,6 +63,12 @@ pub fn Grid.spots(self) -> List<Spot> {
 // A seam where `fabric` meets itself. `first` is above `second`, or to its left.
 pub data Clash { first: Spot, second: Spot, fabric: FabricId }
 
+pub fn Clash.touches(self, spot: Spot) -> Bool { @first == spot or @second == spot }
+
+const most_seams = 2 * longest_side * (longest_side - 1)
+
+pub type Clashes = List<Clash> where it.size <= most_seams, "No quilt has that many seams."
+
 pub data Layout { grid: Grid, pieces: Map<Spot, Piece> = Map() }
 
 pub spec fn Layout.has_no_block_twice(self) -> Bool {

@@ -2,7 +2,7 @@
 import calls
 import server/backend { User }
 import ../share/block { Block }
-import ../share/layout { Clash, Spot }
+import ../share/layout { Clash, Clashes, Spot }
 import ../share/steps { Pick, Step }
 import ./state { Placement, State, Viewer, viewer_of }
 
@@ -35,8 +35,14 @@ export mutation arrange(
   edit db: State,
   quilt_id: Text,
   steps: List<Step>,
-  accepted: List<Clash>,
+  accepted: Clashes,
 ) {
+  claim every id: Text {
+    if succeeds and db.place_of(id) is some(place) and (old db).place_of(id) != place {
+      is_asked_for(place, quilt_id, steps, accepted)
+    }
+  }
+
   viewer = viewer_of(user)
 
   // Every block is lifted before any is laid, so that two can swap.
@@ -45,7 +51,13 @@ export mutation arrange(
   }
 
   for step in steps {
-    if step.now is some(pick) { lay(edit db, viewer, quilt_id, step.spot, pick) }
+    invariant every id: Text {
+      if db.place_of(id) is some(place) and (old db).place_of(id) != place {
+        is_asked_for(place, quilt_id, steps, accepted)
+      }
+    }
+
+    if step.now is some(pick) { lay(edit db, viewer, quilt_id, step.spot, pick, accepted) }
   }
 
   made = db.layout(viewer, quilt_id).clashes().filter(clash => lays_into(steps, clash))
@@ -56,21 +68,27 @@ export mutation arrange(
 }
 
 fn lays_into(steps: [Step], clash: Clash) -> Bool {
-  steps.any(
-    step => step.now is not none and (step.spot == clash.first or step.spot == clash.second)
-  )
+  steps.any(step => step.now is not none and clash.touches(step.spot))
+}
+
+spec fn is_asked_for(place: Placement, quilt_id: Str, steps: [Step], accepted: [Clash]) -> Bool {
+  place.quilt_id == quilt_id
+    and (any step in steps { step.now is not none and step.spot == place.spot })
+    and (every clash: Clash {
+      place.accepted.has(clash) == (accepted.has(clash) and clash.touches(place.spot))
+    })
 }
 
 fn lift(edit db: State, viewer: Viewer, quilt_id: Str, spot: Spot, pick: Pick) {
   db.check_may_arrange(viewer, quilt_id, spot)
-  if db.placement(viewer, pick.block_id) != (Placement { quilt_id, spot, turn: pick.turn }) {
+  if db.placement(viewer, pick.block_id)?.lies_at(quilt_id, spot, pick.turn) != true {
     fail calls.invalid("Row {spot.row} has changed since you saw it. Have another look.")
   }
 
   db.remove_placement(pick.block_id)
 }
 
-fn lay(edit db: State, viewer: Viewer, quilt_id: Str, spot: Spot, pick: Pick) {
+fn lay(edit db: State, viewer: Viewer, quilt_id: Str, spot: Spot, pick: Pick, accepted: [Clash]) {
   db.check_may_arrange(viewer, quilt_id, spot)
   design = db.block(viewer, pick.block_id).design
   if db.whereabouts(viewer, pick.block_id) is some(place) {
@@ -82,5 +100,6 @@ fn lay(edit db: State, viewer: Viewer, quilt_id: Str, spot: Spot, pick: Pick) {
     fail calls.invalid("Row {spot.row}, column {spot.column} has just been filled.")
   }
 
-  db.put_placement(pick.block_id, Placement { quilt_id, spot, turn: pick.turn })
+  its_own = accepted.filter(clash => clash.touches(spot))
+  db.put_placement(pick.block_id, Placement { quilt_id, spot, turn: pick.turn, accepted: its_own })
 }

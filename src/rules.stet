@@ -37,6 +37,10 @@ pub State is saved_state.Stored {
     kept_rows = tx.keeps_rule("members arrange only their own rows", only_own_rows)
     proved require kept_rows
 
+    are_known = lays_only_into_accepted(before, after)
+    kept_known = tx.keeps_rule("a block is only laid into a clash that was accepted", are_known)
+    proved require kept_known
+
     is_ready = finishes_only_ready(before, after)
     kept_ready = tx.keeps_rule("a quilt is only finished when it's full, with no clashes", is_ready)
     proved require kept_ready
@@ -110,6 +114,25 @@ fn State.gives_place(self, place: Placement, member_id: Str) -> Bool {
       and saved.plan.arrangers[place.spot.row - 1] == member_id)
 
   @quilts.get(place.quilt_id) is some(quilt) and quilt.plan.gives_row(place.spot.row, member_id)
+}
+
+// ## Clashes
+
+// A corrected block hasn't been laid again, so a correction may still bring a clash to light.
+fn lays_only_into_accepted(before: State, after: State) -> Bool {
+  after.placements.all_changes(before.placements, (id, _, now) => {
+    place = now else return true
+    if not after.blocks.has(id) { return true }  // An invariant refuses that.
+    after.has_only_accepted_clashes(place)
+  })
+}
+
+fn State.has_only_accepted_clashes(self, place: Placement) -> Bool {
+  quilt = @quilts.get(place.quilt_id) else return false
+  clashes = @layout_of(place.quilt_id, quilt.plan.grid()).clashes()
+  clashes.all(
+    clash => (clash.first != place.spot and clash.second != place.spot) or place.accepted.has(clash)
+  )
 }
 
 // ## Finished quilts

@@ -11,7 +11,7 @@ import server/saved_state
 import server/store
 import ../share/block { Block, Design, Piece, Turn }
 import ../share/cloth { Cloth, FabricId }
-import ../share/layout { Grid, Layout, Spot }
+import ../share/layout { Clash, Grid, Layout, Spot }
 import ../share/plan { Plan }
 import ./roles { Role }
 
@@ -50,8 +50,13 @@ pub BlockIndexes is store.Indexes<Text, SavedBlock> {
 
 pub data SavedQuilt { plan: Plan, is_finished: Bool = false }
 
-// Where a block is. It's saved under the block's id, so no block can have two.
-pub data Placement { quilt_id: Text, spot: Spot, turn: Turn }
+// Where a block is. It's saved under the block's id, so no block can have two. `accepted` has the
+// clashes that whoever laid it knew it would be in, since a rule can't see their request.
+pub data Placement { quilt_id: Text, spot: Spot, turn: Turn, accepted: List<Clash> = [] }
+
+pub fn Placement.lies_at(self, quilt_id: Str, spot: Spot, turn: Turn) -> Bool {
+  @quilt_id == quilt_id and @spot == spot and @turn == turn
+}
 
 pub data PlacementIndexes { quilt: store.Index<Text>, place: store.Index<(Text, Int, Int)> }
 

@@ -103,6 +103,22 @@ test "members arrange only their own rows" {
     .contains("own rows")
 }
 
+test "a block is only laid into a clash that was accepted" {
+  (user, laid) = each(("bo", place(2, 1)), ("ann", place(1, 2)))
+  clash = Clash { first: laid.spot, second: place(2, 2).spot, fabric: 1 }
+  knowing = Placement { ..laid, accepted: [clash] }
+  mistaken = Placement { ..laid, accepted: [Clash { ..clash, fabric: 2 }] }
+  expect broken_by(user, db => db.put_placement("spare", knowing)) == ""
+  expect broken_by(user, db => db.put_placement("spare", laid)).contains("was accepted")
+  expect broken_by(user, db => db.put_placement("spare", mistaken)).contains("was accepted")
+
+  // Accepting it for one block doesn't let the other be turned into it.
+  var clashing = sample_state()
+  clashing.placements.put("spare", knowing)
+  expect broken_by("bo", clashing, db => db.put_placement("placed", place(2, 2, :half)))
+    .contains("was accepted")
+}
+
 test "a placed block exists, and is upright if it must be" {
   upright = SavedBlock { maker_id: "ann", design: design_of(1111, is_upright: true) }
   var before = sample_state()
