@@ -355,3 +355,35 @@ test "a clash that's already marked isn't asked about again, by a turn or an und
     expect tab.is_visible("1 clash") and bee.names() == "1234 - - 5633 - -"
   })
 }
+
+test "an undo doesn't put a block back beside a new neighbor that it would clash with" {
+  play(() => {
+    bee = start_bee()
+    bee.bo.send(placing(bee.quilt, at(2, 1), add_block(bee.ann, 3567)))
+    tab = bee.open(bee.bo)
+    tab.click("Row 2, column 1: 3567")
+    tab.click("Take out")
+    bee.ann.send(placing(bee.quilt, at(1, 1), add_block(bee.ann, 1234)))
+    wait(1s)
+    tab.click("Undo")
+    expect tab.has_text(css("body"), "Gold would now meet itself")
+    expect bee.names() == "1234 - - - - -"
+  })
+}
+
+test "a yes doesn't cover a clash that comes up while the question is open" {
+  play(() => {
+    bee = start_bee()
+    bee.bo.send(placing(bee.quilt, at(2, 3), add_block(bee.ann, 8885)))
+    _ = add_block(bee.ann, 3567, is_upright: true)
+    tab = bee.open(bee.bo)
+    tab.click("Row 2, column 2: empty")
+    tab.click("1 block would clash here")
+    tab.click("3567, as made")
+    bee.ann.send(placing(bee.quilt, at(1, 2), add_block(bee.ann, 1234)))
+    wait(2s)
+    tab.click("Do it anyway")
+    expect tab.has_text(css("body"), "Gold would now meet itself")
+    expect bee.names() == "- 1234 - - - 8885"
+  })
+}

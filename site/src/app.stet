@@ -2,6 +2,7 @@
 // import that file here.
 import calls { CallError }
 import site
+import ../../src/arranging
 import ./frame { Frame }
 import ./account_screen
 import ./block_screens
@@ -12,9 +13,14 @@ import ./plan_screens
 import ./quilt_screen
 import ./quilts_screen
 import ./reset_screens
+import ./saving
 import ./sheet_screen
 import ./waiting { Waiting }
 import ./welcome { Welcome }
+
+// So that no screen accepts a clash in the member's name. The first of these asks about any new
+// one, and the second's undo only brings back those that were marked.
+claim never uses arranging.arrange except [saving.save_layout, saving.take_out]
 
 // The page's settings, which an ordinary app leaves as they are.
 const config = site.Config {}
