@@ -37,28 +37,30 @@ export mutation arrange(
   steps: List<Step>,
   accepted: Clashes,
 ) {
+  // Each step is taken as it was asked for, and only if the member saw that place as it was.
+  claim if succeeds {
+    are_laid(db, quilt_id, steps, accepted) and are_as_seen(old db, quilt_id, steps)
+  }
+
+  // Any other block that's lifted is back in the basket, and the rest stay as they are.
   claim every id: Text {
-    if succeeds and db.place_of(id) is some(place) and (old db).place_of(id) != place {
-      is_asked_for(place, quilt_id, steps, accepted)
+    if succeeds and not lays(steps, id) {
+      db.place_of(id) == if lifts(steps, id) { none } else { (old db).place_of(id) }
+    }
+  }
+
+  // Nobody loses a block to someone who picked it second.
+  claim every id: Text {
+    if succeeds and (old db).place_of(id) is some(place) and not lifts(steps, id) {
+      db.place_of(id) == place
     }
   }
 
   viewer = viewer_of(user)
 
   // Every block is lifted before any is laid, so that two can swap.
-  for step in steps {
-    if step.was is some(pick) { lift(edit db, viewer, quilt_id, step.spot, pick) }
-  }
-
-  for step in steps {
-    invariant every id: Text {
-      if db.place_of(id) is some(place) and (old db).place_of(id) != place {
-        is_asked_for(place, quilt_id, steps, accepted)
-      }
-    }
-
-    if step.now is some(pick) { lay(edit db, viewer, quilt_id, step.spot, pick, accepted) }
-  }
+  lift_all(edit db, viewer, quilt_id, steps)
+  lay_all(edit db, viewer, quilt_id, steps, accepted)
 
   made = db.layout(viewer, quilt_id).clashes().filter(clash => lays_into(steps, clash))
   if made.first_where(clash => not accepted.has(clash)) is some(surprise) {
@@ -71,12 +73,40 @@ fn lays_into(steps: [Step], clash: Clash) -> Bool {
   steps.any(step => step.now is not none and clash.touches(step.spot))
 }
 
-spec fn is_asked_for(place: Placement, quilt_id: Str, steps: [Step], accepted: [Clash]) -> Bool {
-  place.quilt_id == quilt_id
-    and (any step in steps { step.now is not none and step.spot == place.spot })
-    and (every clash: Clash {
-      place.accepted.has(clash) == (accepted.has(clash) and clash.touches(place.spot))
-    })
+fn lift_all(edit db: State, viewer: Viewer, quilt_id: Str, steps: [Step]) {
+  claim if succeeds { are_as_seen(old db, quilt_id, steps) }
+  claim every id: Text {
+    if succeeds {
+      db.place_of(id) == if lifts(steps, id) { none } else { (old db).place_of(id) }
+    }
+  }
+
+  for done, step in steps {
+    invariant are_as_seen(old db, quilt_id, steps[..done])
+    invariant every id: Text {
+      db.place_of(id) == if lifts(steps[..done], id) { none } else { (old db).place_of(id) }
+    }
+
+    if step.was is some(pick) { lift(edit db, viewer, quilt_id, step.spot, pick) }
+  }
+}
+
+fn lay_all(edit db: State, viewer: Viewer, quilt_id: Str, steps: [Step], accepted: [Clash]) {
+  claim if succeeds { are_laid(db, quilt_id, steps, accepted) }
+  claim every id: Text {
+    if succeeds {
+      (old db).place_of(id) == if lays(steps, id) { none } else { db.place_of(id) }
+    }
+  }
+
+  for done, step in steps {
+    invariant are_laid(db, quilt_id, steps[..done], accepted)
+    invariant every id: Text {
+      (old db).place_of(id) == if lays(steps[..done], id) { none } else { db.place_of(id) }
+    }
+
+    if step.now is some(pick) { lay(edit db, viewer, quilt_id, step.spot, pick, accepted) }
+  }
 }
 
 fn lift(edit db: State, viewer: Viewer, quilt_id: Str, spot: Spot, pick: Pick) {
@@ -102,4 +132,40 @@ fn lay(edit db: State, viewer: Viewer, quilt_id: Str, spot: Spot, pick: Pick, ac
 
   its_own = accepted.filter(clash => clash.touches(spot))
   db.put_placement(pick.block_id, Placement { quilt_id, spot, turn: pick.turn, accepted: its_own })
+}
+
+// ## What the claims mean
+
+spec fn lifts(steps: [Step], id: Str) -> Bool {
+  any step in steps { step.was?.block_id == id }
+}
+
+spec fn lays(steps: [Step], id: Str) -> Bool {
+  any step in steps { step.now?.block_id == id }
+}
+
+spec fn is_at(db: State, pick: Pick, quilt_id: Str, spot: Spot) -> Bool {
+  db.place_of(pick.block_id) is some(place)
+    and place.quilt_id == quilt_id
+    and place.spot == spot
+    and place.turn == pick.turn
+}
+
+spec fn are_as_seen(db: State, quilt_id: Str, steps: [Step]) -> Bool {
+  every step in steps {
+    if step.was is some(pick) { is_at(db, pick, quilt_id, step.spot) }
+  }
+}
+
+// The rule on clashes goes by what's saved as accepted, so this ties that to the request.
+spec fn are_laid(db: State, quilt_id: Str, steps: [Step], accepted: [Clash]) -> Bool {
+  every step in steps {
+    if step.now is some(pick) {
+      is_at(db, pick, quilt_id, step.spot)
+        and db.place_of(pick.block_id) is some(place)
+        and (every clash: Clash {
+          place.accepted.has(clash) == (accepted.has(clash) and clash.touches(step.spot))
+        })
+    }
+  }
 }
