@@ -27,6 +27,19 @@ export mutation update(
   agreed: List<Text>,
   change: Edit<Plan>,
 ) -> Plan {
+  claim if succeeds { db.saved_quilt(id)?.plan == result }
+
+  // A block only leaves if its place is cut off, and the coordinator was told that it would.
+  claim every block_id: Text {
+    if succeeds and db.place_of(block_id) != (old db).place_of(block_id) {
+      agreed.has(block_id)
+        and db.place_of(block_id) is none
+        and (old db).place_of(block_id) is some(was)
+        and was.quilt_id == id
+        and (was.spot.row > result.arrangers.size or was.spot.column > result.columns)
+    }
+  }
+
   saved = db.open_quilt(viewer_of(User.of_staff(staff)), id)
   plan = change.over(saved.plan)
   check_arrangers(tx, plan.arrangers, saved.plan.arrangers)
@@ -57,6 +70,14 @@ export mutation reopen(staff: Staff, edit db: State, id: Text) {
 pub data Progress { name: Text, block_count: Int }
 
 export mutation delete(staff: Staff, edit db: State, id: Text, seen: Seen<Progress>) {
+  // Its blocks go back to the basket, and no other quilt loses any.
+  claim every block_id: Text {
+    was = (old db).place_of(block_id)
+    if succeeds {
+      db.place_of(block_id) == if was?.quilt_id == id { none } else { was }
+    }
+  }
+
   viewer = viewer_of(User.of_staff(staff))
   name = db.open_quilt(viewer, id).plan.name
   seen.check_unchanged(Progress { name, block_count: db.layout(viewer, id).pieces.size })

@@ -139,11 +139,12 @@ fn State.is_finished(self, quilt_id: Str) -> Bool {
   @quilts.get(quilt_id) is some(quilt) and quilt.is_finished
 }
 
-// A block's design, or none if there's no such block. This and `place_of` are for other modules'
+// A block's design, or none if there's no such block. This and the next two are for other modules'
 // claims, which can't read the tables.
 pub spec fn State.design_of(self, block_id: Str) -> Design? { @blocks.row(block_id)?.design }
 
 pub spec fn State.place_of(self, block_id: Str) -> Placement? { @placements.row(block_id) }
+pub spec fn State.saved_quilt(self, id: Str) -> SavedQuilt? { @quilts.row(id) }
 
 // Whether this block is saved at this place, with this turn and this design.
 pub spec fn State.has_piece(self, quilt_id: Str, spot: Spot, piece: Piece) -> Bool {
@@ -245,10 +246,19 @@ pub fn State.remove_placement(edit self, block_id: Str) { @placements.remove(blo
 // Once a quilt has shrunk or gone, this returns the blocks that have lost their places to the
 // basket, and gives their ids.
 pub fn State.return_loose_blocks(edit self, quilt_id: Str) -> List<Text> {
+  claim every id: Text { result.has(id) == not (old self).is_held(quilt_id, id) }
+  claim every id: Text {
+    @place_of(id) == if result.has(id) { none } else { (old self).place_of(id) }
+  }
+
   var returned = List<Text>()
   block_ids = @placements.all_with_key(it => it.quilt, quilt_id).keys()
   for done, block_id in block_ids {
     invariant every id: Text { @is_held(quilt_id, id) or block_ids[done..].has(id) }
+    invariant every id in returned { not (old self).is_held(quilt_id, id) }
+    invariant every id: Text {
+      @place_of(id) == if returned.has(id) { none } else { (old self).place_of(id) }
+    }
 
     placement = @placements.get(block_id) else continue
     if @has_place(placement.quilt_id, placement.spot) { continue }
