@@ -1,125 +1,181 @@
-// Compares the server with a plain model of the brief, over random moves by two members. The model
-// shares no code with it, and keeps a block's edges as four digits.
-import calls { Edit }
-import server/scenarios
-import ../share/block { Turn }
-import ../share/layout { Clash, at }
-import ../share/steps { Pick, Step }
-import ./account { coordinator }
-import ./arranging { Bee, start_bee }
-import ./blocks { add_block }
-import ./main { play }
-import ./planning { plan_for }
-import ./quilts
+// A plain model of the brief and NOTES.md, which agreement.tests compares with the server. It
+// shares no code with that, and keeps a block's edges as four digits. Blocks and quilts go by
+// number.
 
-// With three fabrics, blocks often clash. The last two have to stay upright.
-const made: [Int] = [1213, 2331, 1122, 3212, 2131]
+pub type Person = ann | bo | cora
 
-type Row = Int where 1 <= it <= 2
-type Column = Int where 1 <= it <= 3
-type Number = Int where 0 <= it <= 4
+pub data Sewn { digits: Int, is_upright: Bool = false }
+pub data Shape { columns: Int, arrangers: List<Person?> }
+pub type Stage = open | finished | deleted
+pub data Frame { shape: Shape, stage: Stage = :open }
+pub data Laid { quilt: Int, row: Int, column: Int, block: Int, quarters: Int }
 
-// Ann arranges row 1 and Bo row 2, and `mover` is the row of the one who is asking.
-type Move =
-  | put(mover: Row, row: Row, column: Column, block: Number, turn: Turn, accepts_clashes: Bool)
-  | take_out(mover: Row, block: Number)
-  | resize(columns: Column)
+// A fabric that meets itself to the right of this place, or below it.
+pub data Seam { row: Int, column: Int, is_below: Bool, fabric: Int }
 
-data Laid { row: Int, column: Int, block: Int, turn: Turn }
-data Model { columns: Int = 3, laid: List<Laid> = [] }
+// Each `was` and `seen` is what the mover's page showed, which may be out of date.
+pub type Move =
+  | arrange(quilt: Int, lifted: List<Laid>, placed: List<Laid>, accepted: List<Seam>)
+  | replan(quilt: Int, was: Shape, now: Shape, agreed: List<Int>)
+  | correct(block: Int, was: Sewn, now: Sewn)
+  | finish(quilt: Int, seen: Model)
+  | reopen(quilt: Int)
+  | delete(quilt: Int, seen_count: Int)
+
+pub type Refusal =
+  | not_coordinator
+  | not_maker
+  | not_own_place
+  | not_open
+  | stale_step
+  | stale_form
+  | block_taken
+  | place_filled
+  | not_upright
+  | surprise_clash
+  | surprise_cut
+  | has_gap
+  | has_clash
+
+// With three fabrics, blocks often clash.
+const first_blocks: List<Sewn> = [
+  Sewn { digits: 1213 },
+  Sewn { digits: 2331 },
+  Sewn { digits: 1122 },
+  Sewn { digits: 3113 },
+  Sewn { digits: 3212, is_upright: true },
+  Sewn { digits: 2131, is_upright: true },
+]
+
+pub fn maker_of(block: Int) -> Person {
+  if block % 2 == 0 { :ann } else { :bo }
+}
+
+pub data Model {
+  blocks: List<Sewn> = first_blocks,
+  quilts: List<Frame> = [],
+  laid: List<Laid> = [],
+}
+
+pub fn Model.laid_in(self, quilt: Int) -> List<Laid> {
+  @laid.filter(it => it.quilt == quilt).sorted_by(it => (it.row, it.column))
+}
+
+pub fn Model.unused(self) -> List<Int> {
+  List.filled_by(@blocks.size, i => i).filter(block => not @laid.any(it => it.block == block))
+}
 
 // A quarter turn moves the last digit to the front.
-fn Laid.digits(self) -> Int {
-  var digits = made[@block]
-  for _ in 0..Int(@turn) { digits = digits % 10 * 1000 + digits / 10 }
+pub fn Model.digits(self, laid: Laid) -> Int {
+  var digits = @blocks[laid.block].digits
+  for _ in 0..laid.quarters { digits = digits % 10 * 1000 + digits / 10 }
   digits
 }
 
-fn count_clashes(laid: [Laid]) -> Int {
-  laid.sum(a => laid.count(b => {
-    (a.row == b.row and a.column + 1 == b.column and a.digits() / 100 % 10 == b.digits() % 10)
-      or (a.column == b.column and a.row + 1 == b.row and a.digits() / 10 % 10 == b.digits() / 1000)
-  }))
+fn Model.seam_between(self, a: Laid, b: Laid) -> Seam? {
+  (first, second) = (@digits(a), @digits(b))
+  (is_below, fabric, facing) = match (b.row - a.row, b.column - a.column) {
+    (0, 1) => (false, first / 100 % 10, second % 10)
+    (1, 0) => (true, first / 10 % 10, second / 1000)
+    else => return none
+  }
+
+  if fabric == facing { Seam { row: a.row, column: a.column, is_below, fabric } } else { none }
 }
 
-// Returns whether the move is allowed.
-fn Model.apply(edit self, move: Move) -> Bool {
+pub fn Model.clashes_in(self, quilt: Int) -> List<Seam> {
+  laid = @laid_in(quilt)
+  laid.flat_map(a => laid.filter_map(b => @seam_between(a, b)))
+}
+
+pub fn Model.clashes_of(self, one: Laid) -> List<Seam> {
+  @laid_in(one.quilt).filter_map(other => @seam_between(one, other) else @seam_between(other, one))
+}
+
+// A move that's refused changes nothing.
+pub fn Model.apply(edit self, mover: Person, move: Move) -> Refusal? {
+  var next = copy self
+  next.make(mover, move) catch refusal { return refusal }
+  self = next
+  none
+}
+
+fn refuse_unless(is_fine: Bool, refusal: Refusal) {
+  if not is_fine { fail refusal }
+}
+
+fn Model.make(edit self, mover: Person, move: Move) {
+  refuse_unless(mover is :cora or move is :arrange(..) | :correct(..), :not_coordinator)
   match move {
-    :put(mover, row, column, block, turn, accepts_clashes) => {
-      new = Laid { row, column, block, turn }
-      is_taken = @laid.any(it => it.block == block or (it.row == row and it.column == column))
-      if mover != row or column > @columns or is_taken { return false }
-      if block >= 3 and turn != :as_made { return false }
-      if count_clashes(@laid + [new]) > count_clashes(@laid) and not accepts_clashes {
-        return false
-      }
-
-      @laid.push(new)
+    :arrange(_, lifted, placed, accepted) => @arrange(mover, lifted, placed, accepted)
+    :replan(quilt, was, now, agreed) => @replan(quilt, was, now, agreed)
+    :correct(block, was, now) => @correct(mover, block, was, now)
+    :finish(quilt, seen) => @finish(quilt, seen)
+    :reopen(quilt) => {
+      refuse_unless(@quilts[quilt].stage is not :deleted, :not_open)
+      @quilts[quilt].stage = :open
     }
-    :take_out(mover, block) => {
-      index = @laid.find_where(it => it.block == block and it.row == mover) else return false
-      _ = @laid.remove(index)
-    }
-    :resize(columns) => {
-      @columns = columns
-      @laid.retain(it => it.column <= columns)
+    :delete(quilt, seen_count) => {
+      refuse_unless(@quilts[quilt].stage is :open, :not_open)
+      refuse_unless(@laid_in(quilt).size == seen_count, :stale_form)
+      @quilts[quilt].stage = :deleted
+      @laid.retain(it => it.quilt != quilt)
     }
   }
-
-  true
 }
 
-// Returns whether the server allowed the move.
-fn send_move(bee: Bee, ids: [Text], model: Model, move: Move) -> Bool {
-  (mover, step, accepted) = match move {
-    :put(mover, row, column, block, turn, accepts_clashes) => {
-      step = Step { spot: at(row, column), now: Pick { block_id: ids[block], turn } }
-      (mover, step, if accepts_clashes { every_clash() } else { [] })
-    }
-    :take_out(mover, block) => {
-      laid = model.laid.first_where(it => it.block == block)
-        else Laid { row: mover, column: 1, block, turn: :as_made }
-      was = Pick { block_id: ids[block], turn: laid.turn }
-      (mover, Step { spot: at(laid.row, laid.column), was }, List<Clash>())
-    }
-    :resize(columns) => {
-      change = Edit.of(plan_for(model.columns, ["ann", "bo"]), plan_for(columns, ["ann", "bo"]))
-      _ = coordinator().send(Server.planning.update(bee.quilt, copy ids, change))
-      return true
-    }
+fn Model.arrange(edit self, mover: Person, lifted: [Laid], placed: [Laid], accepted: [Seam]) {
+  for one in lifted + placed {
+    Frame { shape, stage } = @quilts[one.quilt]
+    refuse_unless(stage is :open, :not_open)
+    is_inside = one.row <= shape.arrangers.size and one.column <= shape.columns
+    refuse_unless(is_inside and shape.arrangers[one.row - 1] == mover, :not_own_place)
   }
 
-  call = Server.arranging.arrange(bee.quilt, [step], accepted)
-  status = (if mover == 1 { bee.ann.post_call(call) } else { bee.bo.post_call(call) }).status()
-  expect status < 500
-  status == 200
+  for one in lifted {
+    _ = @laid.remove(@laid.find(one) else fail Refusal.stale_step)
+  }
+
+  for one in placed {
+    is_filled = @laid_in(one.quilt).any(it => it.row == one.row and it.column == one.column)
+    refuse_unless(not is_filled, :place_filled)
+    refuse_unless(@unused().has(one.block), :block_taken)
+    refuse_unless(one.quarters == 0 or not @blocks[one.block].is_upright, :not_upright)
+    @laid.push(one)
+  }
+
+  refuse_unless(placed.all(one => @clashes_of(one).all(it => accepted.has(it))), :surprise_clash)
 }
 
-fn every_clash() -> List<Clash> {
-  spots = [at(1, 1), at(1, 2), at(1, 3), at(2, 1), at(2, 2), at(2, 3)]
-  spots.flat_map(first => {
-    spots.flat_map(second => [1, 2, 3].map(fabric => Clash { first, second, fabric }))
-  })
+fn Model.replan(edit self, quilt: Int, was: Shape, now: Shape, agreed: [Int]) {
+  refuse_unless(@quilts[quilt].stage is :open, :not_open)
+  refuse_unless(@quilts[quilt].shape == was, :stale_form)
+  cut = @laid_in(quilt).filter(it => it.row > now.arrangers.size or it.column > now.columns)
+  refuse_unless(cut.all(it => agreed.has(it.block)), :surprise_cut)
+  @quilts[quilt].shape = now
+  @laid.retain(it => not cut.has(it))
 }
 
-test "the server agrees with a plain model of the quilt" (moves: [Move; 24]) with scenarios {
-  set_time_limit(5m)
-  play(() => {
-    bee = start_bee()
-    ids = List.filled_by(5, number => add_block(bee.ann, made[number], is_upright: number >= 3))
-    var model = Model {}
-    for move in moves {
-      was_allowed = send_move(bee, ids, model, move)
-      expect was_allowed == model.apply(move)
+fn Model.correct(edit self, mover: Person, block: Int, was: Sewn, now: Sewn) {
+  refuse_unless(mover is :cora or mover == maker_of(block), :not_maker)
+  refuse_unless(@blocks[block] == was, :stale_form)
+  if @laid.first_where(it => it.block == block) is some(laid) {
+    refuse_unless(@quilts[laid.quilt].stage is :open, :not_open)
+    refuse_unless(laid.quarters == 0 or not now.is_upright, :not_upright)
+  }
 
-      layout = bee.bo.send(Server.quilts.one(bee.quilt)).layout
-      expect layout.pieces.size == model.laid.size
-      expect layout.clashes().size == count_clashes(model.laid)
-      expect bee.bo.send(Server.arranging.basket()).size == 5 - model.laid.size
-      for laid in model.laid {
-        piece = layout.pieces.get(at(laid.row, laid.column))
-        expect piece?.block.id == ids[laid.block] and piece?.turn == laid.turn
-      }
-    }
-  })
+  @blocks[block] = now
+}
+
+fn Model.finish(edit self, quilt: Int, seen: Model) {
+  (shape, laid) = (copy @quilts[quilt].shape, @laid_in(quilt))
+  refuse_unless(@quilts[quilt].stage is not :deleted, :not_open)
+  is_as_seen = laid == seen.laid_in(quilt)
+    and laid.all(it => @blocks[it.block] == seen.blocks[it.block])
+    and shape.columns == seen.quilts[quilt].shape.columns
+    and shape.arrangers.size == seen.quilts[quilt].shape.arrangers.size
+  refuse_unless(is_as_seen, :stale_form)
+  refuse_unless(laid.size == shape.columns * shape.arrangers.size, :has_gap)
+  refuse_unless(@clashes_in(quilt).is_empty(), :has_clash)
+  @quilts[quilt].stage = :finished
 }

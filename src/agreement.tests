@@ -1,0 +1,264 @@
+// Makes random moves on the server and on the plain model, often two at once, and compares what's
+// allowed and all that a member then sees.
+import calls { Edit, Seen }
+import random
+import tasks
+import server/scenarios { TestClient, kill, start }
+import ../share/block { Block, Design, Edges, Turn }
+import ../share/layout { Clash, Spot, at }
+import ../share/plan { Plan }
+import ../share/steps { Pick, Step }
+import ./account { coordinator }
+import ./arranging
+import ./blocks { add_block, add_nine_fabrics, design_of }
+import ./main { play }
+import ./model { Frame, Laid, Model, Move, Person, Refusal, Seam, Sewn, Shape, maker_of }
+import ./moves { draw_move, draw_shape }
+import ./people { id_of, invited }
+import ./planning { Progress }
+import ./quilts { Quilt }
+
+with scenarios
+
+test "the server agrees with a plain model of the circle" (seed: u32) {
+  set_time_limit(5m)
+  play(() => _ = compare(seed))
+}
+
+test "a long run agrees with the model too, and meets every kind of refusal" {
+  set_time_limit(5m)
+  play(() => {
+    refusals = compare(1, rounds: 1500)
+    expect Refusal.all.filter(kind => not refusals.has(kind)) == []
+  })
+}
+
+// Returns the refusals that came up.
+fn compare(seed: Int, rounds: Int = 100) -> List<Refusal> {
+  var rng = random.new(seed), model = Model {}, refusals = List<Refusal>()
+  var circle = gather(model)
+  for _ in 0..rounds {
+    while model.quilts.count(it => it.stage is not :deleted) < 2 {
+      shape = draw_shape(edit rng)
+      circle.start_quilt(shape)
+      model.quilts.push(Frame { shape })
+    }
+
+    moves = List.filled_by(1 + rng.below(2), _ => draw_move(edit rng, model))
+    allowed = tasks.map(moves, ((mover, move)) => circle.send(mover, move))
+    if rng.below(100) == 0 {
+      kill()
+      start([])
+    }
+
+    // Two moves at once have to work out as if one of them had come first.
+    seen = (allowed, circle.look())
+    endings = [false, true].map(is_reversed => ending_of(model, moves, is_reversed))
+    ending = endings.first_where(it => it.as_seen() == seen) else endings[0]
+    expect ending.as_seen() == seen
+    model = ending.model
+    refusals.extend(ending.refusals.filter_map(it => it))
+  }
+
+  refusals
+}
+
+// ## What a member sees
+
+// `edges` has each block's digits as it lies, and `offers` all that fits at each empty place.
+data Sight {
+  arrangers: List<Text>,
+  columns: Int,
+  is_finished: Bool,
+  laid: List<Laid> = [],
+  edges: List<Int> = [],
+  clashes: List<Seam> = [],
+  offers: List<Laid> = [],
+}
+
+data View { basket: List<Int>, quilts: List<Sight> }
+
+// ## The model's side
+
+data Ending { model: Model, refusals: List<Refusal?> }
+
+fn ending_of(take model: Model, take moves: List<(Person, Move)>, is_reversed: Bool) -> Ending {
+  if is_reversed { moves.reverse() }
+  var refusals = moves.map(((mover, move)) => model.apply(mover, move))
+  if is_reversed { refusals.reverse() }
+  Ending { model, refusals }
+}
+
+fn Ending.as_seen(self) -> (List<Bool>, View) {
+  var quilts = List<Sight>()
+  for quilt, frame in @model.quilts {
+    if frame.stage is not :deleted { quilts.push(expected_sight(@model, quilt)) }
+  }
+
+  (@refusals.map(it => it is none), View { basket: @model.unused(), quilts })
+}
+
+fn expected_sight(model: Model, quilt: Int) -> Sight {
+  (Frame { shape, stage }, laid) = (model.quilts[quilt], model.laid_in(quilt))
+  var offers = List<Laid>()
+  for place in 0..shape.arrangers.size * shape.columns {
+    (row, column) = (place / shape.columns + 1, place % shape.columns + 1)
+    if laid.any(it => it.row == row and it.column == column) { continue }
+    for block in model.unused() {
+      turns = if model.blocks[block].is_upright { 1 } else { 4 }
+      tried = List.filled_by(turns, quarters => Laid { quilt, row, column, block, quarters })
+      offers.extend(tried.filter(it => model.clashes_of(it).is_empty()))
+    }
+  }
+
+  Sight {
+    arrangers: shape.arrangers.map(it => Text(it?.name else "")),
+    columns: shape.columns,
+    is_finished: stage is :finished,
+    laid,
+    edges: laid.map(it => model.digits(it)),
+    clashes: model.clashes_in(quilt),
+    offers,
+  }
+}
+
+// ## The server's side
+
+// The lists are in the model's order. `shown` has each quilt as it was last seen, by its number.
+data Circle {
+  clients: List<TestClient>,
+  member_ids: List<Text>,
+  block_ids: List<Text> = [],
+  quilt_ids: List<Text> = [],
+  shown: Map<Int, Quilt> = Map(),
+}
+
+fn gather(model: Model) -> Circle {
+  ((ann, ann_id), (bo, bo_id), cora) = (invited("ann"), invited("bo"), coordinator())
+  _ = cora.send(Server.account.rename(Edit.of("Coordinator", "cora")))
+  add_nine_fabrics(ann)
+  var circle = Circle { member_ids: [ann_id, bo_id, id_of(cora, "cora")], clients: [ann, bo, cora] }
+  for block, sewn in model.blocks {
+    id = add_block(circle.client(maker_of(block)), sewn.digits, sewn.is_upright)
+    circle.block_ids.push(id)
+  }
+
+  circle
+}
+
+fn Circle.client(self, person: Person) -> TestClient { @clients[Int(person)] }
+
+fn Circle.start_quilt(edit self, shape: Shape) {
+  id = @client(:cora).send(Server.planning.start(@plan(shape)))
+  @quilt_ids.push(id)
+  _ = @look()
+}
+
+// Returns whether the server allowed it. A broken rule or a panic would give 500.
+fn Circle.send(self, mover: Person, move: Move) -> Bool {
+  client = @client(mover)
+  reply = match move {
+    :arrange(quilt, lifted, placed, accepted) => {
+      (steps, clashes) = (@steps(lifted, placed), accepted.map(clash_at))
+      client.post_call(Server.arranging.arrange(@quilt_ids[quilt], steps, clashes))
+    }
+    :replan(quilt, was, now, agreed) => {
+      (ids, change) = (agreed.map(block => copy @block_ids[block]), Edit.of(@plan(was), @plan(now)))
+      client.post_call(Server.planning.update(@quilt_ids[quilt], ids, change))
+    }
+    :correct(block, was, now) =>
+      client.post_call(Server.blocks.update(@block_ids[block], Edit.of(design(was), design(now))))
+    :finish(quilt, _) => {
+      layout = @shown.get(quilt)?.layout else panic("it has been seen")
+      client.post_call(Server.planning.finish(@quilt_ids[quilt], Seen.of(layout)))
+    }
+    :reopen(quilt) => client.post_call(Server.planning.reopen(@quilt_ids[quilt]))
+    :delete(quilt, block_count) => {
+      progress = Progress { name: "Spring", block_count }
+      client.post_call(Server.planning.delete(@quilt_ids[quilt], Seen.of(progress)))
+    }
+  }
+
+  expect reply.status() < 500
+  reply.status() == 200
+}
+
+fn design(sewn: Sewn) -> Design { design_of(sewn.digits, sewn.is_upright) }
+
+fn clash_at(seam: Seam) -> Clash {
+  Seam { row, column, is_below, fabric } = seam
+  second = if is_below { at(row + 1, column) } else { at(row, column + 1) }
+  Clash { first: at(row, column), second, fabric }
+}
+
+fn Circle.plan(self, shape: Shape) -> Plan {
+  arrangers = shape.arrangers.map(row => row.map(person => copy @member_ids[Int(person)]))
+  Plan { name: "Spring", columns: shape.columns, arrangers }
+}
+
+fn Circle.steps(self, lifted: [Laid], placed: [Laid]) -> List<Step> {
+  var steps = lifted.map(it => Step { spot: at(it.row, it.column), was: @pick(it) })
+  for one in placed {
+    spot = at(one.row, one.column)
+    match steps.find_where(step => step.spot == spot) {
+      some(index) => steps[index].now = @pick(one)
+      none => steps.push(Step { spot, now: @pick(one) })
+    }
+  }
+
+  steps
+}
+
+fn Circle.pick(self, laid: Laid) -> Pick {
+  Pick { block_id: @block_ids[laid.block], turn: Turn.all[laid.quarters] }
+}
+
+fn number_of(ids: [Text], id: Str) -> Int {
+  ids.find_where(it => it == id) else panic("unknown id")
+}
+
+fn Circle.look(edit self) -> View {
+  basket = @client(:bo).send(Server.arranging.basket())
+  var sights = List<Sight>()
+  for shown in @client(:bo).send(Server.quilts.list()).reversed() {
+    sights.push(@sight_of(shown, basket))
+    @shown[number_of(@quilt_ids, shown.id)] = shown
+  }
+
+  View { basket: basket.map(block => number_of(@block_ids, block.id)), quilts: sights }
+}
+
+fn Circle.sight_of(self, shown: Quilt, basket: [Block]) -> Sight {
+  (quilt, layout) = (number_of(@quilt_ids, shown.id), shown.layout)
+  var sight = Sight {
+    arrangers: shown.rows.map(row => row.arranger else ""),
+    columns: layout.grid.columns,
+    is_finished: shown.is_finished,
+    clashes: layout.clashes().map(seam_of).sorted_by(it => (it.row, it.column, it.is_below)),
+  }
+
+  for spot in layout.grid.spots() {
+    if layout.pieces.get(spot) is some(piece) {
+      Edges { top, right, bottom, left } = piece.edges()
+      sight.laid.push(@laid_at(quilt, spot, piece.block, piece.turn))
+      sight.edges.push(top * 1000 + right * 100 + bottom * 10 + left)
+      continue
+    }
+
+    for offer in layout.offers(spot, basket) {
+      sight.offers.extend(offer.turns.map(turn => @laid_at(quilt, spot, offer.block, turn)))
+    }
+  }
+
+  sight
+}
+
+fn Circle.laid_at(self, quilt: Int, spot: Spot, block: Block, turn: Turn) -> Laid {
+  number = number_of(@block_ids, block.id)
+  Laid { quilt, row: spot.row, column: spot.column, block: number, quarters: Int(turn) }
+}
+
+fn seam_of(clash: Clash) -> Seam {
+  Clash { first, second, fabric } = clash
+  Seam { row: first.row, column: first.column, is_below: second.row > first.row, fabric }
+}
