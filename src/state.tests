@@ -62,6 +62,12 @@ test "only members change anything" {
     .contains("only members")
 }
 
+test "someone who is no longer a member can't arrange the row that they were given" {
+  var before = sample_state()
+  before.quilts.put("quilt", quilt_of(2, ["ann", "mal"]))
+  expect broken_by("mal", before, db => db.remove_placement("placed")).contains("only members")
+}
+
 test "nobody adds anything in someone else's name" {
   expect broken_by("ann", db => db.put_fabric(4, fabric_by("ann", "New"))) == ""
   expect broken_by("ann", db => db.put_block("new", block_by("ann", 1111))) == ""
@@ -101,6 +107,16 @@ test "members arrange only their own rows" {
   expect broken_by(other, db => db.put_placement("placed", place(2, 2, :half))).contains("own rows")
   expect broken_by(each("ann", "bo"), db => db.put_placement("placed", place(1, 1)))
     .contains("own rows")
+}
+
+test "a coordinator can't arrange another's row by changing the plan at the same time" {
+  is_lifting = each(true, false)
+  broken = broken_by("cora", db => {
+    db.put_quilt("quilt", quilt_of(3, ["cora", "cora"]))
+    if is_lifting { db.remove_placement("placed") } else { db.put_placement("spare", place(1, 1)) }
+  })
+
+  expect broken.contains("own rows")
 }
 
 test "a block is only laid into a clash that was accepted" {
@@ -166,13 +182,25 @@ test "a quilt is only finished when it's full, with no clashes" {
     .contains("only finished")
 }
 
-test "nothing in a finished quilt changes" {
+fn finished_state() -> State {
   var done = full_state(false)
   done.quilts.put("quilt", finished())
+  done
+}
+
+test "nothing in a finished quilt changes" {
+  done = finished_state()
   expect broken_by("cora", done, db => db.put_quilt("quilt", quilt_of(2, ["ann", "bo"]))) == ""
   expect broken_by("cora", done, db => db.put_quilt("quilt", quilt_of(3, ["ann", "bo"])))
     .contains("nothing in")
   expect broken_by("bo", done, db => db.remove_placement("placed")).contains("nothing in")
   expect broken_by("ann", done, db => db.put_block("a", block_by("ann", 3331)))
     .contains("nothing in")
+}
+
+test "a finished quilt isn't added to or deleted" {
+  var done = finished_state()
+  done.blocks.put("spare", block_by("ann", 3333))
+  expect broken_by("ann", done, db => db.put_placement("spare", place(1, 3))).contains("nothing in")
+  expect broken_by("cora", done, db => db.remove_quilt("quilt")).contains("nothing in")
 }
