@@ -37,5 +37,6 @@ The brief is silent on these, so each has been decided for now.
 - A placed block's edges can be corrected by its maker, even if that brings a clash to light. It can't be made upright while it lies turned.
 - Two fabrics clash only if they're the same entry in the list, however alike they look. The fabric in a block's middle never clashes.
 - Renaming or recoloring a fabric changes it in every quilt, even a finished one.
-- Taking blocks out can be undone for ten seconds, unless one of them has been taken or its place filled.
+- A clash that's already marked on a member's page counts as one that they've been told about, so they're only asked about new ones.
+- Taking blocks out can be undone for ten seconds, which also brings back the clashes that they had. It's refused if one of them has been taken, its place has been filled, or it would now be in another clash.
 - The first coordinator is called "Coordinator" until they change their name, as any member can.

@@ -15,21 +15,36 @@ NOTES.md has the rules. To read the code, start at share/layout.stet, which judg
 ## What's proved
 For any arrangement of blocks:
 - The clashes that are found are exactly the seams where a fabric meets itself, with the edges as turned.
-- A place is offered exactly those of the basket's blocks and turns that make no clash there, and an upright block only as it was made. Neither an offer nor a suggestion adds a clash. Working out what's in the basket is only tested.
+- A place is offered exactly those of the basket's blocks and turns that make no clash there, and an upright block only as it was made. Neither an offer nor a suggestion adds a clash.
+- A suggestion, or a block that's being tried out, never has a block drawn twice. A suggestion only puts the basket's blocks in the quilt's empty places.
+- Placing, swapping or taking out changes just the places that were chosen, and the steps that are worked out for the server are one for each place that differs.
+
+For what the server sends:
+- A quilt's layout has just the blocks that are saved in it, each at its place, with its turn and its edges.
+- The basket has each block that's in no quilt, once, and no other.
+- Someone who is waiting to be let in is refused every call that's listed in src/privacy.stet, in the same way whatever the circle has. Those are all of a member's calls about fabrics, blocks, quilts and notes. The compiler also checks that none of them looks up an account, which is where email addresses are. A new call has to be added to that list.
 
 For every change that the server saves, including any that's added later:
 - Members arrange only their own rows. The one exception is that a coordinator's change may remove a block whose place has gone.
-- A place holds one block, every placed block is inside its quilt, and an upright one is never turned.
+- A place holds one block, every placed block exists and is inside its quilt, and an upright one is never turned.
+- A block is only placed, turned or moved into a clash that's saved with it as accepted.
+- A block's fabrics are all listed, so one that's in a block is never removed.
 - Only a coordinator changes a quilt's plan, and someone who is still waiting changes no fabric, block, quilt or note.
 - Nobody adds a fabric, a block or a note in another's name, and only a coordinator changes another's.
-- A quilt is only finished when it's full and has no clashes, and its plan and blocks then stay as they are until it's reopened. Reading a quilt's arrangement from the saved rows is only tested.
+- A quilt is only finished when it's full and has no clashes, and its plan and blocks then stay as they are until it's reopened.
 
-These proofs take Stet's store on trust.
+For today's calls that move blocks, whenever one is allowed:
+- Arranging takes the steps that were asked for, and moves no other block. It lifts a block only from where the member saw it, never takes one from whoever picked it first, and saves as accepted only clashes that the request names.
+- A change of plan only removes blocks whose places it cuts off, and that the request agreed to lose. Deleting a quilt returns all of its blocks, and no others.
+
+These proofs take on trust Stet's store, and that its server says truly who is calling. They say nothing of a call that panics, which saves nothing, or of how long a reply takes.
 
 ## What holds in other ways
-- **A block appears only once,** since its place is saved under its own id. That the second member to pick it is refused, and told where it went, is tested with several at once.
-- **Checked on every call, and tested:** nobody makes a clash that they weren't told about, a fabric that's in a block can't be removed, and no two fabrics have the same name.
-- **Only tested:** that a change which is allowed is saved as it was asked for (against a plain model, and through crashes and lost replies), that strangers see nothing and members see no email addresses, and all that the page draws.
+- **A block appears only once** in what's saved, since its place is kept under its own id.
+- **Checked on every change, and tested:** no two fabrics have the same name, and only a coordinator sets someone else's name.
+- **That a fair request is allowed is only tested.** src/agreement.tests makes random moves on two quilts, often two at once and with restarts, and compares the server with a plain model. Other tests have four members pick one block together, lose replies and break the disk.
+- **The page's screens are only tested:** what they draw, what they pass to the proved functions, and that they ask before accepting a new clash, and warn before cutting off a block. The compiler checks that no screen arranges blocks except through site/src/saving.stet, which asks about clashes.
+- **Also only tested:** that visitors see nothing, that the calls about accounts give away no email address, that only coordinators let people in, that rows only go to members, and that fabrics, blocks and notes are saved as they were typed.
 - **Suggestions are a best effort.** The search may miss an arrangement that exists.
 
 ## Stet's parts
