@@ -56,6 +56,20 @@ test "no two fabrics have the same name, however it's typed" {
   })
 }
 
+test "a fabric can't be listed again by a name that only differs in what can't be seen" {
+  play(() => {
+    (ann, _) = invited("ann")
+    _ = ann.send(Server.fabrics.add(solid("Turkey red")))
+    blue = ann.send(Server.fabrics.add(solid("Blue")))
+    for name in ["Turkey  red", "Turkey\u{a0}red", "Tur\u{ad}key red", "Turkey red \u{200e}"] {
+      expect ann.send(Server.fabrics.add(solid(name))) fails e
+        and e.message.contains("already has a fabric with that name")
+      expect ann.send(Server.fabrics.update(blue, Edit.of(solid("Blue"), solid(name)))) fails e
+        and e.message.contains("already has a fabric with that name")
+    }
+  })
+}
+
 test "only whoever added a fabric, or a coordinator, can change it" {
   play(() => {
     ((ann, _), (bo, _)) = (invited("ann"), invited("bo"))
