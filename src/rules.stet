@@ -29,6 +29,15 @@ pub State is saved_state.Stored {
     kept_own = tx.keeps_rule("only a coordinator can change what someone else added", only_own)
     proved require kept_own
 
+    // This isn't an invariant, since an earlier release let in names that differ only in spacing.
+    are_unlike = after.fabrics.all_new_values(
+      before.fabrics,
+      fabric => fabric.cloth.name,
+      name => after.count_named(name) <= 1,
+    )
+    kept_unlike = tx.keeps_rule("no fabric is given a name that reads like another's", are_unlike)
+    proved require kept_unlike
+
     may_plan = is_coordinator or quilts.all_changes(before.quilts, (_, _, _) => false)
     kept_plans = tx.keeps_rule("only a coordinator plans a quilt", may_plan)
     proved require kept_plans

@@ -13,6 +13,7 @@ import ../share/block { Block, Design, Piece, Turn }
 import ../share/cloth { Cloth, FabricId }
 import ../share/layout { Clash, Grid, Layout, Spot }
 import ../share/plan { Plan }
+import ./fabric_names
 import ./roles { Role }
 
 pub type UserName = Text
@@ -20,12 +21,13 @@ pub type UserName = Text
 
 pub data Fabric { added_by: Text, cloth: Cloth }
 
-pub data FabricIndexes { name: store.Index<Text> }
+pub data FabricIndexes { name: store.Index<Text>, name_key: store.Index<Text> }
 
 pub FabricIndexes is store.Indexes<FabricId, Fabric> {
   // One cloth that's listed twice would hide its clashes.
   fn add_keys(edit self, _id: FabricId, fabric: Fabric) {
     @name.add_unique(unicode.name_key(fabric.cloth.name))
+    @name_key.add(fabric_names.key_of(fabric.cloth.name))
   }
 }
 
@@ -113,6 +115,10 @@ pub fn State.has_fabrics_of(self, design: Design) -> Bool {
     and @fabrics.has(edges.bottom)
     and @fabrics.has(edges.left)
     and @fabrics.has(center)
+}
+
+fn State.count_named(self, name: Str) -> Int {
+  @fabrics.count_by(it => it.name_key, fabric_names.key_of(name))
 }
 
 fn State.has_place(self, quilt_id: Str, spot: Spot) -> Bool {

@@ -92,6 +92,13 @@ test "a block's fabrics are all listed" {
   expect broken_by("ann", db => db.remove_fabric(1)).contains("all listed")
 }
 
+test "no fabric is given a name that reads like another's" {
+  id = each(3, 4)
+  expect broken_by("ann", db => db.put_fabric(id, fabric_by("ann", "Fabric 11"))) == ""
+  expect broken_by("ann", db => db.put_fabric(id, fabric_by("ann", "fabric  1")))
+    .contains("reads like")
+}
+
 test "only a coordinator plans a quilt" {
   (id, all_anns) = (each("quilt", "new"), quilt_of(2, ["ann", "ann"]))
   expect broken_by("cora", db => db.put_quilt(id, all_anns)) == ""

@@ -1,0 +1,14 @@
+// When two fabrics' names count as the same.
+import unicode
+
+// Names that read the same on a page have the same key. A page draws any run of spaces as one, and
+// draws nothing for a soft hyphen or a direction mark, which pasted text often has.
+pub fn key_of(name: Str) -> Text {
+  var visible = ""
+  for letter in unicode.name_key(name).chars {
+    if unicode.is_default_ignorable(letter) { continue }
+    visible.push_char(if letter.is_space() { ' ' } else { letter })
+  }
+
+  visible.words().list().join(" ")
+}
