@@ -25,7 +25,7 @@ The brief is silent on these, so each has been decided for now.
 - Nobody places, turns or moves a block into a clash that they weren't told about, even if a neighbor has just changed.
 - A quilt is only finished when it's full and has no clashes. Its plan and its blocks then stay as they are, until a coordinator reopens it.
 - A block that's in a quilt can't be removed, and nor can a fabric that's in a block.
-- No two fabrics have the same name, since one cloth that's listed twice would hide its clashes.
+- No fabric is given a name that another has, since one cloth that's listed twice would hide its clashes. Case, the kind or number of spaces, and invisible characters don't make a name different.
 
 ## Other rules
 - A quilt has 1 to 12 rows and 1 to 12 columns. A member may have several rows, and a row may be nobody's yet.

@@ -29,6 +29,7 @@ For every change that the server saves, including any that's added later:
 - A place holds one block, every placed block exists and is inside its quilt, and an upright one is never turned.
 - A block is only placed, turned or moved into a clash that's saved with it as accepted.
 - A block's fabrics are all listed, so one that's in a block is never removed.
+- No fabric is given a name that counts as another's. Which names count as the same is only tested.
 - Only a coordinator changes a quilt's plan, and someone who is still waiting changes no fabric, block, quilt or note.
 - Nobody adds a fabric, a block or a note in another's name, and only a coordinator changes another's.
 - A quilt is only finished when it's full and has no clashes, and its plan and blocks then stay as they are until it's reopened.
@@ -41,7 +42,7 @@ These proofs take on trust Stet's store, and that its server says truly who is c
 
 ## What holds in other ways
 - **A block appears only once** in what's saved, since its place is kept under its own id.
-- **Checked on every change, and tested:** no two fabrics have the same name, and only a coordinator sets someone else's name.
+- **Checked on every change, and tested:** only a coordinator sets someone else's name.
 - **That a fair request is allowed is only tested.** src/agreement.tests makes random moves on two quilts, often two at once and with restarts, and compares the server with a plain model. Other tests have four members pick one block together, lose replies and break the disk.
 - **The page's screens are only tested:** what they draw, what they pass to the proved functions, and that they ask before accepting a new clash, and warn before cutting off a block. The compiler checks that no screen arranges blocks except through site/src/saving.stet, which asks about clashes.
 - **Also only tested:** that visitors see nothing, that the calls about accounts give away no email address, that only coordinators let people in, that rows only go to members, and that fabrics, blocks and notes are saved as they were typed.

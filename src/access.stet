@@ -36,9 +36,7 @@ pub fn State.name_of(self, _viewer: Viewer, id: Str) -> Text { @names.get(id) el
 
 pub fn State.all_fabrics(self, _viewer: Viewer) -> Map<FabricId, Fabric> { @fabrics.all().to_map() }
 
-pub fn State.fabric_named(self, _viewer: Viewer, name: Str) -> FabricId? {
-  @fabrics.find(it => it.name, unicode.name_key(name))?.0
-}
+pub fn State.count_fabrics_named(self, _viewer: Viewer, name: Str) -> Int { @count_named(name) }
 
 pub fn State.fabric_name(self, _viewer: Viewer, id: FabricId) -> Text {
   @fabrics.get(id)?.cloth.name else panic("a block's fabrics are all listed")

@@ -18,7 +18,7 @@ export query list(user: User, db: State) -> List<ListedFabric> {
 
 export mutation add(user: User, edit db: State, cloth: Cloth) -> FabricId {
   viewer = viewer_of(user)
-  if db.fabric_named(viewer, cloth.name) is not none { fail name_is_taken() }
+  if db.count_fabrics_named(viewer, cloth.name) > 0 { fail name_is_taken() }
   db.add_fabric(Fabric { added_by: viewer.id, cloth })
 }
 
@@ -26,8 +26,9 @@ export mutation update(user: User, edit db: State, id: FabricId, change: Edit<Cl
   viewer = viewer_of(user)
   saved = db.fabric_to_change(viewer, id)
   cloth = change.over(saved.cloth)
-  if db.fabric_named(viewer, cloth.name) is some(other) and other != id { fail name_is_taken() }
   db.put_fabric(id, Fabric { ..saved, cloth })
+  is_renamed = cloth.name != saved.cloth.name
+  if is_renamed and db.count_fabrics_named(viewer, cloth.name) > 1 { fail name_is_taken() }
   cloth
 }
 

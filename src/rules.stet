@@ -29,7 +29,8 @@ pub State is saved_state.Stored {
     kept_own = tx.keeps_rule("only a coordinator can change what someone else added", only_own)
     proved require kept_own
 
-    // This isn't an invariant, since an earlier release let in names that differ only in spacing.
+    // One cloth that's listed twice would hide its clashes. This isn't an invariant, so that saved
+    // data that has such a pair still opens.
     are_unlike = after.fabrics.all_new_values(
       before.fabrics,
       fabric => fabric.cloth.name,

@@ -4,7 +4,6 @@ part access
 part invariants
 part rules
 
-import unicode
 import server/members
 import server/private_rows { Private }
 import server/saved_state
@@ -21,13 +20,11 @@ pub type UserName = Text
 
 pub data Fabric { added_by: Text, cloth: Cloth }
 
-pub data FabricIndexes { name: store.Index<Text>, name_key: store.Index<Text> }
+pub data FabricIndexes { name: store.Index<Text> }
 
 pub FabricIndexes is store.Indexes<FabricId, Fabric> {
-  // One cloth that's listed twice would hide its clashes.
   fn add_keys(edit self, _id: FabricId, fabric: Fabric) {
-    @name.add_unique(unicode.name_key(fabric.cloth.name))
-    @name_key.add(fabric_names.key_of(fabric.cloth.name))
+    @name.add(fabric_names.key_of(fabric.cloth.name))
   }
 }
 
@@ -118,7 +115,7 @@ pub fn State.has_fabrics_of(self, design: Design) -> Bool {
 }
 
 fn State.count_named(self, name: Str) -> Int {
-  @fabrics.count_by(it => it.name_key, fabric_names.key_of(name))
+  @fabrics.count_by(it => it.name, fabric_names.key_of(name))
 }
 
 fn State.has_place(self, quilt_id: Str, spot: Spot) -> Bool {
