@@ -387,3 +387,31 @@ test "a yes doesn't cover a clash that comes up while the question is open" {
     expect bee.names() == "- 1234 - - - 8885"
   })
 }
+
+test "a block that was being tried out doesn't hide the one that someone else puts there" {
+  play(() => {
+    bee = start_bee()
+    (_, anns) = (add_block(bee.ann, 1234), add_block(bee.ann, 5678))
+    tab = bee.open(bee.bo)
+    tab.click("Row 1, column 1: empty")
+    tab.hover("1234, as made")
+    bee.ann.send(placing(bee.quilt, at(1, 1), anns))
+    expect becomes_true(2s, () => tab.is_visible("Row 1, column 1: 5678"))
+    expect drawn_edges(tab, place(1, 1)) == "5678"
+  })
+}
+
+test "a block is drawn as a key has left it, though a turn was being tried out" {
+  play(() => {
+    bee = start_bee()
+    bee.bo.send(placing(bee.quilt, at(2, 1), add_block(bee.ann, 1234)))
+    tab = bee.open(bee.bo)
+    tab.click("Row 2, column 1: 1234")
+    tab.focus("Lay it as made")
+    tab.press("r")
+    expect drawn_edges(tab, place(2, 1)) == "4123"
+    tab.hover("Lay it upside down")
+    tab.press("delete")
+    expect tab.count(css(".wall .block-art")) == 0
+  })
+}
