@@ -9,6 +9,9 @@ pub fn with_trial(layout: Layout, basket: [Block], selected: Spot?, trial: Piece
     selected == other or result.pieces.get(other) == layout.pieces.get(other)
   }
 
+  // A block that's in the quilt may be shown turned, but is never hidden.
+  claim every spot, piece in layout.pieces { result.pieces.get(spot)?.block == piece.block }
+
   (some(spot), some(piece)) = (selected, trial) else return layout
   is_unused = basket.has(piece.block) and not layout.has_block(piece.block.id)
   is_there = layout.pieces.get(spot)?.block == piece.block

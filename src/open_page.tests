@@ -1,0 +1,85 @@
+// Bo works on a quilt at random while it changes under him, and his page has to stay true to it.
+import random { Rng }
+import test_tabs { BrowserTab, css }
+import server/scenarios { wait }
+import ../share/block { Edges }
+import ../share/layout { Layout, Spot, at }
+import ../share/steps { Pick, Step }
+import ./arranging { Bee, start_bee }
+import ./blocks { add_block, drawn_edges }
+import ./main { play }
+import ./quilts { place }
+
+with scenarios, test_tabs
+
+test "the quilt is drawn as it's saved, once nothing is being pointed at" (seed: u32) {
+  set_time_limit(5m)
+  play(() => {
+    var rng = random.new(seed)
+    (bee, tab) = sit_down()
+    for _ in 0..30 {
+      take_a_step(edit rng, bee, tab)
+      tab.hover(css("h1"))
+      tab.focus(button_at(at(1, 1)))
+      layout = saved(bee)
+      for spot in layout.grid.spots() {
+        expect drawn_at(tab, spot) == layout.pieces.get(spot).map(it => digits(it.edges()))
+      }
+
+      expect tab.count(css(".seam")) == layout.clashes().size
+    }
+  })
+}
+
+// ## The steps
+
+// With so few fabrics, a neighbor often changes what fits.
+fn sit_down() -> (Bee, BrowserTab) {
+  bee = start_bee()
+  _ = [1213, 2331, 1122, 3333].map(it => add_block(bee.ann, it))
+  tab = bee.open(bee.bo)
+  (bee, tab)
+}
+
+fn take_a_step(edit rng: Rng, bee: Bee, tab: BrowserTab) {
+  point_at_a_turn(edit rng, tab)
+  match rng.below(8) {
+    0 | 1 => tab.click(button_at(draw_spot(edit rng)))
+    2 => tab.press("r")
+    3 => tab.press("delete")
+    else => change_elsewhere(edit rng, bee)
+  }
+
+  if tab.is_visible("Do it anyway") { tab.click("Do it anyway") }
+  wait(1s)
+}
+
+fn point_at_a_turn(edit rng: Rng, tab: BrowserTab) {
+  for turns in [".fits > li:first-child .turn", ".turns > li:nth-child({1 + rng.below(4)}) .turn"] {
+    first = css("{turns}:first-child")
+    if tab.count(first) > 0 { tab.hover(first) }
+  }
+}
+
+// Ann, or Bo on another device, empties a place or puts something that fits in it.
+fn change_elsewhere(edit rng: Rng, bee: Bee) {
+  (layout, spot) = (saved(bee), draw_spot(edit rng))
+  offers = layout.offers(spot, bee.ann.send(Server.arranging.basket()))
+  was = layout.pieces.get(spot).map(it => Pick { block_id: it.block.id, turn: it.turn })
+  now = offers.get(rng.below(3)).map(it => Pick { block_id: it.block.id, turn: it.turns[0] })
+  call = Server.arranging.arrange(bee.quilt, [Step { spot, was, now }], [])
+  if spot.row == 1 { bee.ann.send(call) } else { bee.bo.send(call) }
+}
+
+fn draw_spot(edit rng: Rng) -> Spot { at(1 + rng.below(2), 1 + rng.below(3)) }
+
+// ## Reading back
+
+fn saved(bee: Bee) -> Layout { bee.ann.send(Server.quilts.one(bee.quilt)).layout }
+fn button_at(spot: Spot) -> Text { css("{place(spot.row, spot.column)} > button") }
+fn digits(edges: Edges) -> Text { "{edges.top}{edges.right}{edges.bottom}{edges.left}" }
+
+fn drawn_at(tab: BrowserTab, spot: Spot) -> Text? {
+  selector = place(spot.row, spot.column)
+  if tab.count(css("{selector} .block-art")) == 0 { none } else { drawn_edges(tab, selector) }
+}
