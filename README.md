@@ -16,7 +16,7 @@ NOTES.md has the rules. To read the code, start at share/layout.stet, which judg
 For any arrangement of blocks:
 - The clashes that are found are exactly the seams where a fabric meets itself, with the edges as turned.
 - A place is offered exactly those of the basket's blocks and turns that make no clash there, and an upright block only as it was made. Neither an offer nor a suggestion adds a clash.
-- A suggestion, or a block that's being tried out, never has a block drawn twice. A suggestion only puts the basket's blocks in the quilt's empty places.
+- A suggestion, or a block that's being tried out, never has a block drawn twice, and never hides one that's in the quilt. A suggestion only puts the basket's blocks in the quilt's empty places.
 - Placing, swapping or taking out changes just the places that were chosen, and the steps that are worked out for the server are one for each place that differs.
 
 For what the server sends:

@@ -40,6 +40,13 @@ view QuiltScreen(id: Text) at "/quilts/{id}" in Shell {
     none => with_trial(@layout, @basket, @selected, @trial)
   }
 
+  // A trial lasts until its button is left, but any of these can remove the button first.
+  task end_trial {
+    restart on @quilt, @basket, @is_moving
+
+    @trial = none
+  }
+
   fn select(spot: Spot?) {
     @chosen = spot
     @trial = none

@@ -14,6 +14,6 @@ pub fn with_trial(layout: Layout, basket: [Block], selected: Spot?, trial: Piece
 
   (some(spot), some(piece)) = (selected, trial) else return layout
   is_unused = basket.has(piece.block) and not layout.has_block(piece.block.id)
-  is_there = layout.pieces.get(spot)?.block == piece.block
-  if is_unused or is_there { layout.with_piece(spot, piece) } else { layout }
+  may_show = if layout.pieces.get(spot) is some(it) { it.block == piece.block } else { is_unused }
+  if may_show { layout.with_piece(spot, piece) } else { layout }
 }
