@@ -415,3 +415,17 @@ test "a block is drawn as a key has left it, though a turn was being tried out" 
     expect tab.count(css(".wall .block-art")) == 0
   })
 }
+
+test "a move ends when its block is taken out, so the next place that's chosen is left alone" {
+  play(() => {
+    bee = start_bee()
+    bee.bo.send(placing(bee.quilt, at(2, 1), add_block(bee.ann, 1234)))
+    bee.bo.send(placing(bee.quilt, at(2, 3), add_block(bee.ann, 5678)))
+    tab = bee.open(bee.bo)
+    tab.click("Row 2, column 1: 1234")
+    tab.click("Move or swap")
+    tab.press("delete")
+    tab.click("Row 2, column 3: 5678")
+    expect bee.names() == "- - - - - 5678"
+  })
+}
