@@ -5,7 +5,7 @@ import server/scenarios { wait }
 import ../share/block { Edges }
 import ../share/layout { Layout, Spot, at }
 import ../share/steps { Pick, Step }
-import ./arranging { Bee, start_bee }
+import ./arranging { Bee, placing, start_bee }
 import ./blocks { add_block, drawn_edges }
 import ./main { play }
 import ./quilts { place }
@@ -18,7 +18,9 @@ test "the quilt is drawn as it's saved, once nothing is being pointed at" (seed:
     var rng = random.new(seed)
     (bee, tab) = sit_down()
     for _ in 0..30 {
-      take_a_step(edit rng, bee, tab)
+      if rng.below(3) == 0 { tab.click(button_at(draw_spot(edit rng))) }
+      point_at_a_turn(edit rng, tab)
+      change_something(edit rng, bee, tab)
       tab.hover(css("h1"))
       tab.focus(button_at(at(1, 1)))
       layout = saved(bee)
@@ -31,25 +33,51 @@ test "the quilt is drawn as it's saved, once nothing is being pointed at" (seed:
   })
 }
 
+test "choosing a place moves the block that the panel says it will, and no other" (seed: u32) {
+  set_time_limit(5m)
+  play(() => {
+    var rng = random.new(seed)
+    (bee, tab) = sit_down()
+    for _ in 0..15 {
+      from = at(2, 1 + rng.below(3))
+      tab.press("escape")
+      tab.click(button_at(from))
+      if tab.is_visible("Move or swap") { tab.click("Move or swap") }
+      picked = saved(bee).pieces.get(from)?.block
+      change_something(edit rng, bee, tab)
+
+      (before, to) = (saved(bee), at(2, 1 + rng.below(3)))
+      is_moving = tab.has_text(css(".panel"), "Choose a place in your rows")
+      expect not is_moving or before.pieces.get(from)?.block == picked
+      tab.click(button_at(to))
+      settle(tab)
+      expect saved(bee) == if is_moving { before.swapped(from, to) } else { before }
+    }
+  })
+}
+
 // ## The steps
 
 // With so few fabrics, a neighbor often changes what fits.
 fn sit_down() -> (Bee, BrowserTab) {
   bee = start_bee()
-  _ = [1213, 2331, 1122, 3333].map(it => add_block(bee.ann, it))
+  ids = [1213, 2331, 1122, 3333].map(it => add_block(bee.ann, it))
+  for column in [1, 3] { bee.bo.send(placing(bee.quilt, at(2, column), ids[column])) }
   tab = bee.open(bee.bo)
   (bee, tab)
 }
 
-fn take_a_step(edit rng: Rng, bee: Bee, tab: BrowserTab) {
-  point_at_a_turn(edit rng, tab)
-  match rng.below(8) {
-    0 | 1 => tab.click(button_at(draw_spot(edit rng)))
-    2 => tab.press("r")
-    3 => tab.press("delete")
+fn change_something(edit rng: Rng, bee: Bee, tab: BrowserTab) {
+  match rng.below(6) {
+    0 => tab.press("r")
+    1 => tab.press("delete")
     else => change_elsewhere(edit rng, bee)
   }
 
+  settle(tab)
+}
+
+fn settle(tab: BrowserTab) {
   if tab.is_visible("Do it anyway") { tab.click("Do it anyway") }
   wait(1s)
 }
