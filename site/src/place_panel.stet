@@ -11,14 +11,16 @@ import ./wall { may_arrange }
 import ./words { place_name }
 
 // `trial` is a block that's drawn in this place without being saved. While `is_moving`, the next
-// place that's chosen on the quilt gets this one's block.
+// place that's chosen on the quilt gets this one's block. `on.move` has that block's id, or none to
+// call the move off.
 pub view PlacePanel(
   quilt: Quilt,
   spot: Spot,
   basket: List<Block>,
   stash: List<ListedFabric>,
   edit trial: Piece?,
-  edit is_moving: Bool,
+  is_moving: Bool,
+  on.move: Text?,
   on.close,
 ) {
   live is_mine = may_arrange(quilt, spot)
@@ -37,15 +39,15 @@ pub view PlacePanel(
     </header>
     if not @is_mine and not quilt.is_finished { <p class="muted">{whose_row(quilt, spot)}</p> }
     if quilt.layout.pieces.get(spot) is some(piece) {
-      if @is_moving and @is_mine {
+      if is_moving {
         <p role="status">
           "Choose a place in your rows for {piece.block.design.name}. If there's a block there, they'll swap."
         </p>
-        <button autofocus on.click={@is_moving = false}>"Leave it here"</button>
+        <button autofocus on.click={on.move(none)}>"Leave it here"</button>
       } else {
         <PieceDetails layout={quilt.layout} spot={spot} piece={piece} stash={stash}/>
       }
-      if @is_mine and not @is_moving {
+      if @is_mine and not is_moving {
         <Turns
           layout={quilt.layout}
           spot={spot}
@@ -54,7 +56,7 @@ pub view PlacePanel(
           on.turn={await put(value)}
         />
         <div class="row">
-          <button on.click={@is_moving = true}><Icon name={icons.move}/>"Move or swap"</button>
+          <button on.click={on.move(piece.block.id)}><Icon name={icons.move}/>"Move or swap"</button>
           <button on.click={await take_out_at(quilt, spot)}>
             <Icon name={icons.undo_2}/>
             "Take out"

@@ -14,7 +14,7 @@ import ./keys { KeyAction, KeysHelp, key_commands }
 import ./overview { Overview }
 import ./place_panel { PlacePanel }
 import ./quilts_screen { Standing }
-import ./saving { save_layout, take_out_at, turn_right_at }
+import ./saving { own_piece, save_layout, take_out_at, turn_right_at }
 import ./suggest { Suggestion, with_suggestions }
 import ./trial { with_trial }
 import ./wall { Wall, may_arrange, show_place }
@@ -29,12 +29,18 @@ view QuiltScreen(id: Text) at "/quilts/{id}" in Shell {
 
   var chosen: Spot? = none
   var trial: Piece? = none
-  var is_moving = false
+  var id_to_move: Text? = none
   var suggestions: List<Suggestion>? = none
   var listener = shortcuts.Listener()
 
   // The quilt may have shrunk since a place was chosen.
   live selected = if @chosen is some(spot) and @layout.grid.has(spot) { some(spot) } else { none }
+
+  // A move only lasts while its block is still there for the member to arrange.
+  live is_moving = @selected is some(spot)
+    and own_piece(@quilt, spot) is some(piece)
+    and @id_to_move == piece.block.id
+
   live shown = match @suggestions {
     some(all) => with_suggestions(@layout, @basket, all.filter(it => may_arrange(@quilt, it.spot)))
     none => with_trial(@layout, @basket, @selected, @trial)
@@ -50,7 +56,7 @@ view QuiltScreen(id: Text) at "/quilts/{id}" in Shell {
   fn select(spot: Spot?) {
     @chosen = spot
     @trial = none
-    @is_moving = false
+    @id_to_move = none
     @suggestions = none
     if spot is some(place) { show_place(place) }
   }
@@ -58,7 +64,7 @@ view QuiltScreen(id: Text) at "/quilts/{id}" in Shell {
   fn press_place(spot: Spot) {
     if @selected == spot { return select(none) }
     from = copy (@selected else return select(spot))
-    if not @is_moving or not may_arrange(@quilt, from) { return select(spot) }
+    if not @is_moving { return select(spot) }
     if not may_arrange(@quilt, spot) {
       return toasts.show("Row {spot.row} isn't yours to arrange.")
     }
@@ -103,7 +109,8 @@ view QuiltScreen(id: Text) at "/quilts/{id}" in Shell {
           basket={@basket}
           stash={@stash}
           trial={edit @trial}
-          is_moving={edit @is_moving}
+          is_moving={@is_moving}
+          on.move={@id_to_move = value}
           on.close={select(none)}
         />
       } else {

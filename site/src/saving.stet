@@ -42,7 +42,7 @@ pub fn take_out_at(quilt: Quilt, spot: Spot) {
   await take_out(quilt, [spot], "{piece.block.design.name} is back in the basket.")
 }
 
-fn own_piece(quilt: Quilt, spot: Spot) -> Piece? {
+pub fn own_piece(quilt: Quilt, spot: Spot) -> Piece? {
   if may_arrange(quilt, spot) { quilt.layout.pieces.get(spot) } else { none }
 }
 
