@@ -429,3 +429,28 @@ test "a move ends when its block is taken out, so the next place that's chosen i
     expect bee.names() == "- - - - - 5678"
   })
 }
+
+test "an arrow key counts while a turn or a move is still being saved" {
+  play(() => {
+    bee = start_bee()
+    bee.bo.send(placing(bee.quilt, at(2, 1), add_block(bee.ann, 1234)))
+    bee.bo.send(placing(bee.quilt, at(2, 2), add_block(bee.ann, 5678)))
+    tab = bee.open(bee.bo)
+    tab.click("Row 2, column 1: 1234")
+    tab.set_network(:late_request(1s))
+    is_turning = each(true, false)
+    if is_turning {
+      tab.press("r")
+    } else {
+      tab.click("Move or swap")
+      tab.click("Row 2, column 3: empty")
+    }
+
+    for key in ["right", "delete"] {
+      tab.press(key)
+      wait(5s)
+    }
+
+    expect bee.names() == if is_turning { "- - - 1234 - -" } else { "- - - - - 1234" }
+  })
+}
