@@ -56,6 +56,34 @@ test "choosing a place moves the block that the panel says it will, and no other
   })
 }
 
+test "however slow the line is, keys only change the places that they've led to" (seed: u32) {
+  set_time_limit(5m)
+  play(() => {
+    var rng = random.new(seed), column = 1, aimed_at = Set<Int>()
+    (bee, tab) = sit_down()
+    before = saved(bee)
+    tab.click(button_at(at(2, column)))
+    tab.set_network(:late_request(1s))
+    for _ in 0..8 {
+      key = ["left", "right", "right", "r", "delete"][rng.below(5)]
+      match key {
+        "left" => column = max(column - 1, 1)
+        "right" => column = min(column + 1, 3)
+        else => aimed_at.add(column)
+      }
+
+      tab.press(key)
+      wait(500ms * rng.below(4))
+      expect tab.texts(css(".place-panel h2")) == ["Row 2, column {column}"]
+    }
+
+    wait(10s)
+    after = saved(bee)
+    changed = after.grid.spots().filter(spot => after.pieces.get(spot) != before.pieces.get(spot))
+    expect changed.all(spot => aimed_at.has(spot.column))
+  })
+}
+
 // ## The steps
 
 // With so few fabrics, a neighbor often changes what fits.
