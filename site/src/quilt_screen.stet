@@ -69,17 +69,28 @@ view QuiltScreen(id: Text) at "/quilts/{id}" in Shell {
       return toasts.show("Row {spot.row} isn't yours to arrange.")
     }
 
-    if await save_layout(@quilt, @stash, @layout.swapped(from, spot)) { select(spot) }
+    is_saved = await save_layout(@quilt, @stash, @layout.swapped(from, spot))
+
+    // They may have gone on to another place by now.
+    if is_saved and @selected == from { select(spot) }
   }
 
-  action run_key(key_action: KeyAction, spot: Spot) {
-    skip if running
-
+  // The selection never waits for a save, or the next key would change the wrong block.
+  fn run_key(key_action: KeyAction, spot: Spot) {
     match key_action {
       :go(side) => if spot.beside(side) is some(next) and @layout.grid.has(next) { select(next) }
-      :turn => await turn_right_at(@quilt, @stash, spot)
-      :take_out => await take_out_at(@quilt, spot)
       :close => select(none)
+      :turn | :take_out => save_key(key_action, spot)
+    }
+  }
+
+  action save_key(key_action: KeyAction, spot: Spot) {
+    skip if running
+
+    if key_action is :turn {
+      await turn_right_at(@quilt, @stash, spot)
+    } else {
+      await take_out_at(@quilt, spot)
     }
   }
 
