@@ -1,6 +1,6 @@
 // The screen where a quilt is arranged, read back as a member would see it.
 import calls { Edit }
-import test_tabs { BrowserTab, css }
+import test_tabs { BrowserTab, css, in_row }
 import server/scenarios { becomes_true, wait }
 import ../share/layout { at }
 import ./account { coordinator }
@@ -452,5 +452,19 @@ test "an arrow key counts while a turn or a move is still being saved" {
     }
 
     expect bee.names() == if is_turning { "- - - 1234 - -" } else { "- - - - - 1234" }
+  })
+}
+
+test "taking out a second block doesn't end the offer to put back the first" {
+  play(() => {
+    bee = start_bee()
+    bee.bo.send(placing(bee.quilt, at(2, 1), add_block(bee.ann, 1234)))
+    bee.bo.send(placing(bee.quilt, at(2, 2), add_block(bee.ann, 5678)))
+    tab = bee.open(bee.bo)
+    tab.click("Row 2, column 1: 1234")
+    for key in ["delete", "right", "delete"] { tab.press(key) }
+    expect tab.count("Undo") == 2
+    tab.click(in_row("1234 is back in the basket.", "Undo"))
+    expect bee.names() == "- - - 1234 - -"
   })
 }
