@@ -8,7 +8,7 @@ import ../share/steps { Pick, Step }
 import ./arranging { Bee, placing, start_bee }
 import ./blocks { add_block, drawn_edges }
 import ./main { play }
-import ./quilts { place }
+import ./quilts { place, put_back }
 
 with scenarios, test_tabs
 
@@ -81,6 +81,35 @@ test "however slow the line is, keys only change the places that they've led to"
     after = saved(bee)
     changed = after.grid.spots().filter(spot => after.pieces.get(spot) != before.pieces.get(spot))
     expect changed.all(spot => aimed_at.has(spot.column))
+  })
+}
+
+test "an undo lasts its ten seconds, whatever is taken out or put back meanwhile" (seed: u32) {
+  set_time_limit(5m)
+  play(() => {
+    var rng = random.new(seed)
+    (bee, tab) = sit_down()
+    bee.bo.send(placing(bee.quilt, at(2, 2), add_block(bee.ann, 9999)))
+    wait(1s)
+    before = saved(bee)
+
+    // Each block comes up twice: first to be taken out, and then to be put back.
+    var spots = before.pieces.keys() + before.pieces.keys(), out = Set<Spot>()
+    rng.shuffle(edit spots)
+    for spot in spots {
+      name = before.pieces.get(spot)?.block.design.name else panic("it's filled")
+      if out.has(spot) {
+        put_back(tab, name)
+      } else {
+        tab.click(button_at(spot))
+        tab.click("Take out")
+        out.add(spot)
+      }
+
+      wait(600ms * rng.below(4))
+    }
+
+    expect saved(bee) == before
   })
 }
 

@@ -1,6 +1,6 @@
 // The screen where a quilt is arranged, read back as a member would see it.
 import calls { Edit }
-import test_tabs { BrowserTab, css, in_row }
+import test_tabs { BrowserTab, css }
 import server/scenarios { becomes_true, wait }
 import ../share/layout { at }
 import ./account { coordinator }
@@ -13,6 +13,13 @@ import ./sample { sample_circle }
 with scenarios, test_tabs
 
 pub fn place(row: Int, column: Int) -> Text { `[data-place="` + "{row},{column}" + `"]` }
+
+// Presses the Undo that's offered for this block.
+pub fn put_back(tab: BrowserTab, name: Str) {
+  index = tab.texts(css("[data-kind]")).find_where(toast => toast.starts_with(name))
+    else panic("no undo is offered for {name}")
+  tab.click(css("[data-kind]:nth-child({index + 1}) button", showing: "Undo"))
+}
 
 // The label of each turn that's offered in a list.
 fn offered(tab: BrowserTab, list: Str) -> List<Text> {
@@ -464,7 +471,7 @@ test "taking out a second block doesn't end the offer to put back the first" {
     tab.click("Row 2, column 1: 1234")
     for key in ["delete", "right", "delete"] { tab.press(key) }
     expect tab.count("Undo") == 2
-    tab.click(in_row("1234 is back in the basket.", "Undo"))
+    put_back(tab, "1234")
     expect bee.names() == "- - - 1234 - -"
   })
 }
