@@ -57,7 +57,7 @@ pub fn take_out(quilt: Quilt, spots: List<Spot>, news: Text) {
 
 // This isn't part of any view, so the offer outlasts the panel that it came from.
 action offer_undo(id: Text, before: Layout, after: Layout, news: Text) {
-  restart if running
+  overlap if running
 
   if await toasts.show_with_button(news, "Undo") {
     await Server.arranging.arrange(id, steps_between(after, before), before.clashes())
