@@ -475,3 +475,20 @@ test "taking out a second block doesn't end the offer to put back the first" {
     expect bee.names() == "- - - 1234 - -"
   })
 }
+
+test "a suggestion whose blocks have all gone doesn't say that nothing fits, if something does" {
+  play(() => {
+    bee = start_bee()
+    only = add_block(bee.ann, 1111)
+    tab = bee.open(bee.bo)
+    tab.click("Suggest blocks")
+    bee.ann.send(placing(bee.quilt, at(1, 1), only))
+    expect becomes_true(2s, () => tab.is_visible("Nothing in the basket fits your empty places."))
+
+    _ = add_block(bee.ann, 2222)
+    wait(2s)
+    expect not tab.has_text(css(".my-rows"), "Nothing in the basket fits")
+    tab.click("Try again")
+    expect tab.has_text(css(".my-rows"), "This fills 1 of your 3")
+  })
+}
