@@ -113,6 +113,28 @@ test "an undo lasts its ten seconds, whatever is taken out or put back meanwhile
   })
 }
 
+test "a suggestion says that nothing fits just when nothing does" (seed: u32) {
+  set_time_limit(5m)
+  play(() => {
+    var rng = random.new(seed)
+    (bee, tab) = sit_down()
+    for _ in 0..30 {
+      if tab.is_visible("Suggest blocks") and tab.is_enabled("Suggest blocks") {
+        tab.click("Suggest blocks")
+      }
+
+      change_elsewhere(edit rng, bee)
+      settle(tab)
+      if not tab.is_visible("Cancel") { continue }
+      (layout, basket) = (saved(bee), bee.ann.send(Server.arranging.basket()))
+      empty = layout.grid.spots().filter(spot => spot.row == 2 and not layout.pieces.has(spot))
+      has_fit = empty.any(spot => not layout.offers(spot, basket).is_empty())
+      expect tab.has_text(css(".my-rows"), "Nothing in the basket fits") == not has_fit
+      expect tab.is_visible("Try again") == has_fit
+    }
+  })
+}
+
 // ## The steps
 
 // With so few fabrics, a neighbor often changes what fits.
