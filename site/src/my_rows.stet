@@ -46,12 +46,13 @@ pub view MyRows(
         "None of these rows is yours to arrange. You can still choose any place to look at it."
       </p>
     } else if @suggestions is not none {
-      <p role="status">{describe_search(@found, @empty.size)}</p>
+      has_fit = @found > 0 or @empty.any(spot => not quilt.layout.offers(spot, basket).is_empty())
+      <p role="status">{describe_search(@found, @empty.size, has_fit)}</p>
       <div class="row">
         if @found > 0 {
           <button class="primary" on.click={await keep()}>"Keep these"</button>
-          <button on.click={search()}>"Try again"</button>
         }
+        if has_fit { <button on.click={search()}>"Try again"</button> }
         <button class="ghost" on.click={@suggestions = none}>"Cancel"</button>
       </div>
     } else {
@@ -77,8 +78,10 @@ pub view MyRows(
   </section>
 }
 
-fn describe_search(found: Int, wanted: Int) -> Text {
-  if found == 0 { return "Nothing in the basket fits your empty places." }
+// `found` is how much of the search still suits the quilt, and `has_fit` whether any block does.
+fn describe_search(found: Int, wanted: Int, has_fit: Bool) -> Text {
+  if not has_fit { return "Nothing in the basket fits your empty places." }
+  if found == 0 { return "The quilt or the basket has changed since that search." }
   places = if found == wanted {
     "all of your places"
   } else {
