@@ -135,6 +135,29 @@ test "a member records a block, adding a fabric on the way, and it's drawn as th
   })
 }
 
+test "a half-recorded block is kept until it's added or canceled" {
+  play(() => {
+    (ann, _) = invited("ann")
+    add_nine_fabrics(ann)
+    tab = ann.open_tab("/blocks/new")
+    tab.type("Name", "Cottage")
+    choose(tab, "Top edge", "Gold")
+    tab.click("Use on all four edges")
+    choose(tab, "Fabric in the middle", "Red")
+    if each(true, false) {
+      tab.reload()
+    } else {
+      tab.click("Fabrics")
+      tab.back()
+    }
+
+    expect tab.value("Name") == "Cottage" and drawn_edges(tab, ".preview") == "3333"
+    tab.click(each("Add to the basket", "Cancel"))
+    tab.click("Record a block")
+    expect tab.value("Name") == "" and tab.count(css(".fabric-picker .muted")) == 5
+  })
+}
+
 test "a member corrects their block, and then removes it" {
   play(() => {
     (ann, _) = invited("ann")

@@ -46,3 +46,24 @@ test "only its author or a coordinator removes a note, and a quilt's notes go wi
     expect bee.bo.send(Server.notes.add(bee.quilt, "Too late")) fails e and e.kind is :not_found
   })
 }
+
+test "a half-written note is kept while its author looks at something else" {
+  play(() => {
+    bee = start_bee()
+    tab = bee.open(bee.bo)
+    tab.click("Notes (0)")
+    tab.type("Your note", "Could I have")
+    match each("place", "tab", "reload") {
+      "place" => for label in ["Row 1, column 1: empty", "Close"] { tab.click(label) }
+      "tab" => tab.click("Arrange")
+      else => tab.reload()
+    }
+
+    tab.click("Notes (0)")
+    expect becomes_true(2s, () => tab.value("Your note") == "Could I have")
+    tab.click("Leave a note")
+    tab.reload()
+    tab.click("Notes (1)")
+    expect tab.texts(css(".notes p")) == ["Could I have"] and tab.value("Your note") == ""
+  })
+}

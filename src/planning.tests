@@ -147,6 +147,22 @@ test "a coordinator starts a quilt, and shares out the rows that are still open"
   })
 }
 
+test "a half-planned quilt is kept while its coordinator lets someone in, until it's canceled" {
+  play(() => {
+    _ = joined("ann")
+    tab = coordinator().open_tab("/quilts/new")
+    tab.type("Name", "Harvest")
+    tab.click("One row more")
+    tab.click("People")
+    tab.click("Let ann@example.com in")
+    tab.back()
+    expect tab.value("Name") == "Harvest" and tab.is_visible("This takes 20 blocks.")
+    tab.click("Cancel")
+    tab.click("Start a quilt")
+    expect tab.value("Name") == "" and tab.is_visible("This takes 16 blocks.")
+  })
+}
+
 test "a coordinator is told which blocks a smaller quilt would lose, and later deletes it" {
   play(() => {
     bee = start_bee()
