@@ -40,4 +40,5 @@ The brief is silent on these, so each has been decided for now.
 - A clash that's already marked on a member's page counts as one that they've been told about, so they're only asked about new ones.
 - Taking blocks out can be undone for ten seconds, which also brings back the clashes that they had. It's refused if one of them has been taken, its place has been filled, or it would now be in another clash.
 - R and Delete do nothing while an earlier press of either is still being saved. The arrow keys always count.
+- A half-done note, new block or new quilt is kept on the device for its account, even through a sign-out, until it's saved, canceled or discarded. An unsaved correction to a block or a plan may not be.
 - The first coordinator is called "Coordinator" until they change their name, as any member can.

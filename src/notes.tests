@@ -67,3 +67,16 @@ test "a half-written note is kept while its author looks at something else" {
     expect tab.texts(css(".notes p")) == ["Could I have"] and tab.value("Your note") == ""
   })
 }
+
+test "a half-written note can still be read after its quilt is deleted" {
+  play(() => {
+    bee = start_bee()
+    tab = bee.open(bee.bo)
+    tab.click("Notes (0)")
+    tab.type("Your note", "Could I have")
+    progress = Progress { name: "Spring", block_count: 0 }
+    coordinator().send(Server.planning.delete(bee.quilt, Seen.of(progress)))
+    tab.reload()
+    expect tab.is_visible("That quilt has been deleted.") and tab.is_visible("Could I have")
+  })
+}

@@ -1,6 +1,7 @@
 // The page. Each screen is a view with an address. To add one, write it in a file of its own and
 // import that file here.
 import calls { CallError }
+import drafts
 import site
 import ../../src/arranging
 import ./frame { Frame }
@@ -38,6 +39,8 @@ view ErrorPage(error: CallError) at else in Frame {
       } else {
         <h1>{error.message}</h1>
         <a href="/">"Go to the quilts"</a>
+        // A note that was being written on a quilt that has been deleted.
+        <drafts.UnsavedDrafts/>
       }
     </main>
   }

@@ -1,5 +1,6 @@
 // The screens that record a new block and correct one.
 import calls
+import drafts
 import editing { Draft }
 import router
 import widgets/dialog
@@ -38,8 +39,9 @@ view NewBlockScreen() at "/blocks/new" in Shell {
         stash={by_name(@stash)}
         on.missing={@needs_fabric = value}
       />
+      <drafts.Autosave name="block"/>
       <footer>
-        <button type="button" class="end" on.click={router.push("/blocks")}>"Cancel"</button>
+        <button type="button" class="end" on.click={form.reset(); router.push("/blocks")}>"Cancel"</button>
         <button class="primary">"Add to the basket"</button>
       </footer>
     </form>

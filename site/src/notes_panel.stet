@@ -1,12 +1,17 @@
 // The notes that members leave each other on a quilt.
 import avatar { Avatar }
+import drafts
+import editing { Draft }
 import icons { Icon }
 import widgets/dialog
 import widgets/relative_time { RelativeTime }
-import ../../src/notes { ListedNote }
+import ../../src/notes { ListedNote, NoteText }
 
 pub view NotesPanel(quilt_id: Text, listed: List<ListedNote>) {
+  var draft = Draft<NoteText>.blank()
+
   <form
+    edits={edit @draft}
     key={quilt_id}
     on.submit={
       await Server.notes.add(quilt_id, form)
@@ -15,12 +20,13 @@ pub view NotesPanel(quilt_id: Text, listed: List<ListedNote>) {
   >
     <div>
       <textarea
-        name="text"
+        value={edit @draft}
         aria-label="Your note"
         placeholder="Could I have the blue star for row 3?"
         required
       ></textarea>
     </div>
+    <drafts.Autosave name="note"/>
     <div class="row"><button class="end">"Leave a note"</button></div>
   </form>
   if listed.is_empty() {

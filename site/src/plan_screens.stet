@@ -1,5 +1,6 @@
 // The coordinator's screens, which start a quilt and change its plan.
 import calls
+import drafts
 import editing { Draft }
 import router
 import widgets/dialog
@@ -35,8 +36,9 @@ view NewQuiltScreen() at "/quilts/new" in Shell {
         everyone={@everyone}
         layout={Layout { grid: grid_of(@draft) }}
       />
+      <drafts.Autosave name="plan"/>
       <footer>
-        <button type="button" class="end" on.click={router.push("/")}>"Cancel"</button>
+        <button type="button" class="end" on.click={form.reset(); router.push("/")}>"Cancel"</button>
         <button class="primary">"Start the quilt"</button>
       </footer>
     </form>
