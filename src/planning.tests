@@ -198,3 +198,13 @@ test "a plan that has someone who has left can be saved, with a new row that's n
     expect tab.texts(css(".row-names .name")) == ["Nobody yet", "bo", "Nobody yet"]
   })
 }
+
+test "a coordinator can tell apart two members who have the same name" {
+  play(() => {
+    bee = start_bee()
+    _ = bee.bo.send(Server.account.rename(Edit.of("bo", "ann")))
+    tab = coordinator().open_tab("/quilts/{bee.quilt}/plan")
+    choices = tab.texts(css(".arrangers label:first-of-type option"))
+    expect choices.size == 4 and Set.of(choices).size == 4
+  })
+}
