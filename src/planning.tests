@@ -208,3 +208,19 @@ test "a coordinator can tell apart two members who have the same name" {
     expect choices.size == 4 and Set.of(choices).size == 4
   })
 }
+
+test "whatever members call themselves, a row goes to the one whose address is chosen" {
+  play(() => {
+    bee = start_bee()
+    _ = bee.bo.send(
+      Server.account.rename(Edit.of("bo", each("ann", " ann\u{200e}", "Coordinator")))
+    )
+    (tab, chosen) = (coordinator().open_tab("/quilts/{bee.quilt}/plan"), each("ann", "bo"))
+    choices = tab.texts(css(".arrangers label:first-of-type option"))
+      .filter(choice => choice.contains("{chosen}@example.com"))
+    expect choices.size == 1
+    tab.type("Row 2", choices[0])
+    tab.click("Save")
+    expect bee.bo.send(Server.quilts.one(bee.quilt)).rows[1].is_mine == (chosen == "bo")
+  })
+}
