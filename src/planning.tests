@@ -130,7 +130,7 @@ test "a coordinator starts a quilt, and shares out the rows that are still open"
     tab.type("Name", "Harvest")
     tab.click("One row more")
     tab.click("One column fewer")
-    tab.type("Row 2", "ann")
+    tab.type("Row 2", "ann, ann@example.com")
     tab.click("Share out the open rows")
     expect tab.is_visible("This takes 15 blocks.") and tab.count(css(".place")) == 15
     tab.click("Start the quilt")
@@ -191,7 +191,7 @@ test "a plan that has someone who has left can be saved, with a new row that's n
     (bee, cora) = (start_bee(), coordinator())
     cora.send(Server.people.set_disabled(id_of(cora, "bo"), true))
     tab = cora.open_tab("/quilts/{bee.quilt}/plan")
-    expect tab.count(css("option", text: "bo (has left)")) == 1
+    expect tab.count(css("option", text: "bo (has left), bo@example.com")) == 1
     tab.click("One row more")
     tab.type("Row 1", "Nobody yet")
     tab.click("Save")

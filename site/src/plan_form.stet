@@ -50,6 +50,7 @@ pub view PlanFields(edit plan: Draft<Plan>, everyone: List<Person>, layout: Layo
                 <option value={person.id}>
                   {person.name}
                   if not is_in_circle(person) { " (has left)" }
+                  ", {person.email}"  // Two members may have the same name.
                 </option>
               }
             </select>

@@ -97,6 +97,6 @@
 }
 .stepper > span { grid-column: 1 / -1; font-weight: 500 }
 .stepper output { text-align: center; font-size: 1.2rem; font-weight: 600 }
-.arrangers label { display: grid; grid-template-columns: 4.5rem 1fr; align-items: center }
+.arrangers label { display: grid; grid-template-columns: 4.5rem minmax(0, 1fr); align-items: center }
 .arrangers select { grid-column: 2 }
 .arrangers .link { justify-self: start }
