@@ -181,6 +181,7 @@ test "a coordinator is told which blocks a smaller quilt would lose, and later d
     tab.click("Size and rows")
     tab.click("Delete this quilt")
     expect tab.has_text(css("dialog"), "1 block goes back to the basket")
+    expect tab.has_text(css("dialog"), "its arrangement and notes are lost")
     tab.click("Delete it")
     expect tab.has_text(css("main"), "There's no quilt yet.")
   })

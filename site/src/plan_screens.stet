@@ -89,7 +89,7 @@ view DeleteButton(quilt: Quilt) {
     class="ghost danger"
     on.click={
       count = quilt.layout.pieces.size.with_noun("block goes", "blocks go")
-      detail: Text = "{count} back to the basket, and the arrangement is lost."
+      detail: Text = "{count} back to the basket, and its arrangement and notes are lost."
       if await dialog.confirm(
         "Delete {quilt.name}?",
         detail: detail,
