@@ -41,7 +41,16 @@ view NewBlockScreen() at "/blocks/new" in Shell {
       />
       <drafts.Autosave name="block"/>
       <footer>
-        <button type="button" class="end" on.click={form.reset(); router.push("/blocks")}>"Cancel"</button>
+        <button
+          type="button"
+          class="end"
+          on.click={
+            form.reset()
+            router.push("/blocks")
+          }
+        >
+          "Cancel"
+        </button>
         <button class="primary">"Add to the basket"</button>
       </footer>
     </form>

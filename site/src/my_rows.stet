@@ -81,7 +81,10 @@ pub view MyRows(
 // `found` is how much of the search still suits the quilt, and `has_fit` whether any block does.
 fn describe_search(found: Int, wanted: Int, has_fit: Bool) -> Text {
   if not has_fit { return "Nothing in the basket fits your empty places." }
-  if found == 0 { return "The quilt or the basket has changed since that search." }
+  if found == 0 {
+    return "The quilt or the basket has changed since that search."
+  }
+
   places = if found == wanted {
     "all of your places"
   } else {

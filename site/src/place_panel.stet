@@ -56,7 +56,9 @@ pub view PlacePanel(
           on.turn={await put(value)}
         />
         <div class="row">
-          <button on.click={on.move(piece.block.id)}><Icon name={icons.move}/>"Move or swap"</button>
+          <button on.click={on.move(piece.block.id)}>
+            <Icon name={icons.move}/>"Move or swap"
+          </button>
           <button on.click={await take_out_at(quilt, spot)}>
             <Icon name={icons.undo_2}/>
             "Take out"

@@ -38,7 +38,16 @@ view NewQuiltScreen() at "/quilts/new" in Shell {
       />
       <drafts.Autosave name="plan"/>
       <footer>
-        <button type="button" class="end" on.click={form.reset(); router.push("/")}>"Cancel"</button>
+        <button
+          type="button"
+          class="end"
+          on.click={
+            form.reset()
+            router.push("/")
+          }
+        >
+          "Cancel"
+        </button>
         <button class="primary">"Start the quilt"</button>
       </footer>
     </form>
