@@ -14,13 +14,13 @@ NOTES.md has the rules. To read the code, start at share/layout.stet, which judg
 
 ## What's proved
 For any arrangement of blocks:
-- The clashes that are found are exactly the seams where a fabric meets itself, with the edges as turned.
+- The clashes that are found are exactly the seams where a fabric meets itself, with the edges as turned, and each is counted once.
 - A place is offered exactly those of the basket's blocks and turns that make no clash there, and an upright block only as it was made. Neither an offer nor a suggestion adds a clash.
 - A suggestion, or a block that's being tried out, never has a block drawn twice, and never hides one that's in the quilt. A suggestion only puts the basket's blocks in the quilt's empty places.
 - Placing, swapping or taking out changes just the places that were chosen, and the steps that are worked out for the server are one for each place that differs.
 
 For what the server sends:
-- A quilt's layout has just the blocks that are saved in it, each at its place, with its turn and its edges.
+- A quilt's layout is its plan's size, and has just the blocks that are saved in it, each at its place, with its turn and its edges.
 - The basket has each block that's in no quilt, once, and no other.
 - Someone who is waiting to be let in is refused every call that's listed in src/privacy.stet, in the same way whatever the circle has. Those are all of a member's calls about fabrics, blocks, quilts and notes. The compiler also checks that none of them looks up an account, which is where email addresses are. A new call has to be added to that list.
 
@@ -37,6 +37,7 @@ For every change that the server saves, including any that's added later:
 For today's calls that move blocks, whenever one is allowed:
 - Arranging takes the steps that were asked for, and moves no other block. It lifts a block only from where the member saw it, never takes one from whoever picked it first, and saves as accepted only clashes that the request names.
 - A change of plan only removes blocks whose places it cuts off, and that the request agreed to lose. Deleting a quilt returns all of its blocks, and no others.
+- None of those deletes or alters a block's record, so one that leaves a quilt is in the basket.
 
 These proofs take on trust Stet's store, and that its server says truly who is calling. They say nothing of a call that panics, which saves nothing, or of how long a reply takes.
 

@@ -169,8 +169,18 @@ pub fn Layout.fits(self, spot: Spot, edges: Edges) -> Bool {
 
 pub fn Layout.clashes(self) -> List<Clash> {
   claim every clash: Clash { result.has(clash) == @has_clash(clash) }
+  claim result.all_distinct(clash => clash)
 
-  @pieces.keys().flat_map(spot => @clashes_after(spot))
+  var found = List<Clash>()
+  for spot, _ in @pieces {
+    invariant every clash: Clash {
+      found.has(clash) == (@has_clash(clash) and not _rest.has(clash.first))
+    }
+
+    found.extend(@clashes_after(spot))
+  }
+
+  found
 }
 
 // Whether it could be sewn as it is.
@@ -187,6 +197,8 @@ fn Layout.clashes_after(self, first: Spot) -> List<Clash> {
   claim every clash: Clash {
     result.has(clash) == (clash.first == first and @has_clash(clash))
   }
+
+  claim result.all_distinct(clash => clash)
 
   var found = List<Clash>()
   if @clash_across(first, :right) is some(clash) { found.push(clash) }

@@ -43,6 +43,7 @@ export mutation arrange(
   }
 
   // Any other block that's lifted is back in the basket, and the rest stay as they are.
+  claim if succeeds { db.has_same_blocks(old db) }
   claim every id: Text {
     if succeeds and not lays(steps, id) {
       db.place_of(id) == if lifts(steps, id) { none } else { (old db).place_of(id) }

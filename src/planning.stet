@@ -27,7 +27,9 @@ export mutation update(
   agreed: List<Text>,
   change: Edit<Plan>,
 ) -> Plan {
-  claim if succeeds { db.saved_quilt(id)?.plan == result }
+  claim if succeeds {
+    db.saved_quilt(id)?.plan == result and db.has_same_blocks(old db)
+  }
 
   // A block only leaves if its place is cut off, and the coordinator was told that it would.
   claim every block_id: Text {
@@ -71,6 +73,7 @@ pub data Progress { name: Text, block_count: Int }
 
 export mutation delete(staff: Staff, edit db: State, id: Text, seen: Seen<Progress>) {
   // Its blocks go back to the basket, and no other quilt loses any.
+  claim if succeeds { db.has_same_blocks(old db) }
   claim every block_id: Text {
     was = (old db).place_of(block_id)
     if succeeds {

@@ -11,7 +11,7 @@ pub data Quilt { key id: Text, name: Text, rows: List<Row>, layout: Layout, is_f
 // The newest come first.
 export query list(user: User, db: State) -> List<Quilt> {
   claim if succeeds {
-    every quilt in result { db.is_shown_by(quilt.id, quilt.layout) }
+    every quilt in result { is_true_to(db, quilt) }
   }
 
   viewer = viewer_of(user)
@@ -19,7 +19,7 @@ export query list(user: User, db: State) -> List<Quilt> {
 }
 
 export query one(user: User, db: State, id: Text) -> Quilt {
-  claim if succeeds { result.id == id and db.is_shown_by(id, result.layout) }
+  claim if succeeds { result.id == id and is_true_to(db, result) }
 
   viewer = viewer_of(user)
   shown(db, viewer, id, db.quilt(viewer, id))
@@ -42,4 +42,12 @@ fn shown(db: State, viewer: Viewer, id: Str, saved: SavedQuilt) -> Quilt {
     layout: db.layout(viewer, id),
     is_finished: saved.is_finished,
   }
+}
+
+// The page only draws the places that are in the layout's grid, so a wrong size would hide blocks.
+spec fn is_true_to(db: State, quilt: Quilt) -> Bool {
+  db.is_shown_by(quilt.id, quilt.layout)
+    and db.saved_quilt(quilt.id) is some(saved)
+    and quilt.layout.grid.rows == saved.plan.arrangers.size
+    and quilt.layout.grid.columns == saved.plan.columns
 }

@@ -149,6 +149,11 @@ pub spec fn State.design_of(self, block_id: Str) -> Design? { @blocks.row(block_
 pub spec fn State.place_of(self, block_id: Str) -> Placement? { @placements.row(block_id) }
 pub spec fn State.saved_quilt(self, id: Str) -> SavedQuilt? { @quilts.row(id) }
 
+// A block that has no place is only in the basket if it's still recorded.
+pub spec fn State.has_same_blocks(self, other: State) -> Bool {
+  every id: Text { @blocks.row(id) == other.blocks.row(id) }
+}
+
 // Whether this block is saved at this place, with this turn and this design.
 pub spec fn State.has_piece(self, quilt_id: Str, spot: Spot, piece: Piece) -> Bool {
   @placements.row(piece.block.id) is some(placement)
