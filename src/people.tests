@@ -1,3 +1,4 @@
+import tasks
 import test_tabs { css, open_tab }
 import server/scenarios { TestClient, anonymous, becomes_true, checkpoint }
 import ./account { coordinator, join_by_form, joined, mailed_code, signed_in }
@@ -92,5 +93,18 @@ test "a coordinator can disable another, even the first, but not themselves" wit
     ann.send(Server.people.set_disabled(id_of(ann, "cora"), true))
     expect first.send(Server.people.list()) fails e and e.kind is :signed_out
     expect ann.send(Server.people.set_disabled(ann_id, true)) fails e and e.kind is :forbidden
+  })
+}
+
+test "two coordinators who remove each other at once leave one" with scenarios {
+  play(() => {
+    ((ann, ann_id), cora) = (invited("ann"), coordinator())
+    cora.send(Server.people.set_role(ann_id, :coordinator))
+    by_ann = Server.people.set_role(id_of(cora, "cora"), :member)
+    by_cora =
+      each(Server.people.set_role(ann_id, :member), Server.people.set_disabled(ann_id, true))
+    moves = [(copy ann, by_ann), (copy cora, by_cora)]
+    replies = simulate(only: [], () => tasks.map_index(2, i => moves[i].0.post_call(moves[i].1)))
+    expect replies.count(reply => reply.status() == 200) == 1
   })
 }

@@ -284,6 +284,22 @@ test "the sewing sheet has each block's place, turn and top edge, in reading ord
   })
 }
 
+// On the screen, the table only draws the rows that are in view.
+test "the largest quilt's sewing sheet prints all of its blocks" {
+  set_time_limit(5m)
+  play(() => {
+    bee = start_bee()
+    quilt = start_quilt(12, List.filled(12, "ann"))
+    for spot in bee.ann.send(Server.quilts.one(quilt)).layout.grid.spots() {
+      bee.ann.send(placing(quilt, spot, add_block(bee.ann, 1234)))
+    }
+
+    tab = bee.ann.open_tab("/quilts/{quilt}/sheet")
+    tab.set_printing(true)
+    expect tab.count(css(".sheet-block")) == 144
+  })
+}
+
 test "the keys select, turn and take out, but leave alone what the buttons would" {
   play(() => {
     bee = start_bee()
