@@ -1,7 +1,12 @@
 # Notes
 
 ## Open questions
-The brief is silent on these, so each has been decided for now.
+The brief is silent on these. The first three let one member spoil another's work, so please answer them before a release.
+- **May a maker change a block that's in someone else's row?** Today they may, so that its record can match the cloth. But that can put a clash in the row, or in effect turn the block, and neither of them is asked. Otherwise, it could have to be taken out first, as it does to be removed.
+- **May two members go by one name?** Today they may. So Bo can call himself Ann, and his notes and blocks then look like hers to everyone. Otherwise, a name that's in use could be refused, or only a coordinator could change names.
+- **May a fabric be renamed or recolored while others are using it?** Today whoever added it may, which changes everyone's blocks, and even a finished quilt's sewing sheet. Otherwise, that could be left to a coordinator once it's in another's block.
+
+These have been decided for now.
 - **May a member make a clash on purpose?** Yes, since the brief has clashes marked. They're told first, and the quilt can't be finished until it's mended.
 - **May an upright block be upside down?** No. It only ever goes in as it was made.
 - **May the coordinator arrange any row?** No, only the rows that they've given to themselves.
@@ -13,7 +18,7 @@ The brief is silent on these, so each has been decided for now.
 - A member sees all of the circle's fabrics, blocks, quilts and notes, and the other members' names. Only coordinators see email addresses.
 - Only a coordinator lets people in, starts a quilt, sets its size, gives out its rows, finishes it or deletes it.
 - Members arrange only their own rows. A block leaves someone else's row only when a coordinator cuts its place off the quilt, or deletes the quilt.
-- Nobody records a block or writes a note in someone else's name.
+- Nobody records a block or writes a note under someone else's account.
 - Only whoever added a fabric, a block or a note, or a coordinator, can change or remove it.
 
 ### The quilt
@@ -37,8 +42,9 @@ The brief is silent on these, so each has been decided for now.
 - A placed block's edges can be corrected by its maker, even if that brings a clash to light. It can't be made upright while it lies turned.
 - Two fabrics clash only if they're the same entry in the list, however alike they look. The fabric in a block's middle never clashes.
 - Renaming or recoloring a fabric changes it in every quilt, even a finished one.
+- Pointing at a block or a turn previews it, until the member leaves it or the quilt or the basket changes.
 - A clash that's already marked on a member's page counts as one that they've been told about, so they're only asked about new ones.
-- Taking blocks out can be undone for ten seconds, which also brings back the clashes that they had. It's refused if one of them has been taken, its place has been filled, or it would now be in another clash.
+- Each taking out can be undone for ten seconds, which also brings back the clashes that they had. It's refused if one of them has been taken, its place has been filled, or it would now be in another clash.
 - R and Delete do nothing while an earlier press of either is still being saved. The arrow keys always count.
 - A half-done note, new block or new quilt is kept on the device for its account, even through a sign-out, until it's saved, canceled or discarded. An unsaved correction to a block or a plan may not be.
 - The first coordinator is called "Coordinator" until they change their name, as any member can.

@@ -25,14 +25,14 @@ For what the server sends:
 - Someone who is waiting to be let in is refused every call that's listed in src/privacy.stet, in the same way whatever the circle has. Those are all of a member's calls about fabrics, blocks, quilts and notes. The compiler also checks that none of them looks up an account, which is where email addresses are. A new call has to be added to that list.
 
 For every change that the server saves, including any that's added later:
-- Members arrange only their own rows. The one exception is that a coordinator's change may remove a block whose place has gone.
+- Members arrange only their own rows. The one exception is that a coordinator's change may remove a block whose place has gone. This is about places and turns, so a maker can still change a placed block's edges.
 - A place holds one block, every placed block exists and is inside its quilt, and an upright one is never turned.
 - A block is only placed, turned or moved into a clash that's saved with it as accepted.
 - A block's fabrics are all listed, so one that's in a block is never removed.
 - No fabric is given a name that counts as another's. Which names count as the same is only tested.
 - Only a coordinator changes a quilt's plan, and someone who is still waiting changes no fabric, block, quilt or note.
-- Nobody adds a fabric, a block or a note in another's name, and only a coordinator changes another's.
-- A quilt is only finished when it's full and has no clashes, and its plan and blocks then stay as they are until it's reopened.
+- Nobody adds a fabric, a block or a note under another's account, and only a coordinator changes another's. Two accounts may show the same name.
+- A quilt is only finished when it's full and has no clashes, and its plan and blocks then stay as they are until it's reopened. Its fabrics' names and colors may still change.
 
 For today's calls that move blocks, whenever one is allowed:
 - Arranging takes the steps that were asked for, and moves no other block. It lifts a block only from where the member saw it, never takes one from whoever picked it first, and saves as accepted only clashes that the request names.
@@ -45,12 +45,12 @@ These proofs take on trust Stet's store, and that its server says truly who is c
 - **A block appears only once** in what's saved, since its place is kept under its own id.
 - **Checked on every change, and tested:** only a coordinator sets someone else's name.
 - **That a fair request is allowed is only tested.** src/agreement.tests makes random moves on two quilts, often two at once and with restarts, and compares the server with a plain model. Other tests have four members pick one block together, lose replies and break the disk.
-- **The page's screens are only tested:** what they draw, what they pass to the proved functions, and that they ask before accepting a new clash, and warn before cutting off a block. The compiler checks that no screen arranges blocks except through site/src/saving.stet, which asks about clashes.
-- **Also only tested:** that visitors see nothing, that the calls about accounts give away no email address, that only coordinators let people in, that rows only go to members, and that fabrics, blocks and notes are saved as they were typed.
+- **The page's screens are only tested:** what they draw, what they pass to the proved functions, and that they ask before accepting a new clash, and warn before cutting off a block. The compiler checks that no screen arranges blocks except through site/src/saving.stet, which asks about clashes. src/open_page.tests works on a page at random while the quilt changes under it.
+- **Also only tested:** that visitors see nothing, that the calls about accounts give away no email address, that only coordinators let people in, that rows only go to members, and that fabrics, blocks, plans and notes are saved as they were typed.
 - **Suggestions are a best effort.** The search may miss an arrangement that exists.
 
 ## Stet's parts
-The page uses the starter's look, icons, dialog, toasts, tabs, menus, tooltips and shortcuts, and data_table and zoomable on the sewing sheet. It leaves these:
+The page uses the starter's look, icons, dialog, toasts, tabs, menus, tooltips, shortcuts and drafts, and data_table and zoomable on the sewing sheet. It leaves these:
 - extra/sortable closes up a list around what's moved. A quilt's places stay put and may be empty, so blocks are swapped instead.
 - combobox picks by typing. A fabric is chosen by sight, from a menu of swatches that also finds one by its first letters.
 - extra/panes would let the panel be resized. But the quilt sizes itself to the window, and on a phone the panel lies over it.
