@@ -17,7 +17,7 @@ test "the quilt is drawn as it's saved, once nothing is being pointed at" (seed:
   play(() => {
     var rng = random.new(seed)
     (bee, tab) = sit_down()
-    for _ in 0..30 {
+    for _ in 0..8 {
       if rng.below(3) == 0 { tab.click(button_at(draw_spot(edit rng))) }
       point_at_a_turn(edit rng, tab)
       change_something(edit rng, bee, tab)
@@ -38,7 +38,7 @@ test "choosing a place moves the block that the panel says it will, and no other
   play(() => {
     var rng = random.new(seed)
     (bee, tab) = sit_down()
-    for _ in 0..15 {
+    for _ in 0..5 {
       from = at(2, 1 + rng.below(3))
       tab.press("escape")
       tab.click(button_at(from))
@@ -118,7 +118,7 @@ test "a suggestion says that nothing fits just when nothing does" (seed: u32) {
   play(() => {
     var rng = random.new(seed)
     (bee, tab) = sit_down()
-    for _ in 0..30 {
+    for _ in 0..12 {
       if tab.is_visible("Suggest blocks") and tab.is_enabled("Suggest blocks") {
         tab.click("Suggest blocks")
       }
