@@ -1,17 +1,5 @@
 # Notes
 
-## Open questions
-The brief is silent on these. The first three let one member spoil another's work, so please answer them before a release.
-- **May a maker change a block that's in someone else's row?** Today they may, so that its record can match the cloth. But that can put a clash in the row, or in effect turn the block, and neither of them is asked. Otherwise, it could have to be taken out first, as it does to be removed.
-- **May two members go by one name?** Today they may. So Bo can call himself Ann, and his notes and blocks then look like hers to everyone. Otherwise, a name that's in use could be refused, or only a coordinator could change names.
-- **May a fabric be renamed or recolored while others are using it?** Today whoever added it may, which changes everyone's blocks, and even a finished quilt's sewing sheet. Otherwise, that could be left to a coordinator once it's in another's block.
-
-These have been decided for now.
-- **May a member make a clash on purpose?** Yes, since the brief has clashes marked. They're told first, and the quilt can't be finished until it's mended.
-- **May an upright block be upside down?** No. It only ever goes in as it was made.
-- **May the coordinator arrange any row?** No, only the rows that they've given to themselves.
-- **Is "only once" for one quilt, or for all of them?** For all, since a block is a real piece of cloth.
-
 ## Rules that must always hold
 ### Who may see and do what
 - A visitor sees nothing of the circle. Nor does someone who has joined, until a coordinator lets them in.
@@ -20,6 +8,8 @@ These have been decided for now.
 - Members arrange only their own rows. A block leaves someone else's row only when a coordinator cuts its place off the quilt, or deletes the quilt.
 - Nobody records a block or writes a note under someone else's account.
 - Only whoever added a fabric, a block or a note, or a coordinator, can change or remove it.
+- Only a coordinator changes a fabric's name, colors or print while it's in a block that someone other than its adder made, or in any block of a finished quilt. A block's middle counts.
+- Nobody comes into the circle under a name that's in use, or changes to one. A name is in use if someone else who has been let in or invited has it, even if they've since been disabled. Names are compared as fabrics' names are.
 
 ### The quilt
 - A block appears only once, even if two members pick it together.
@@ -28,23 +18,41 @@ These have been decided for now.
 - An empty place lists just the unused blocks and turns that would make no clash there.
 - An upright block is never offered or placed on its side, or upside down.
 - Nobody places, turns or moves a block into a clash that they weren't told about, even if a neighbor has just changed.
+- No correction of a block adds a clash that whoever made it wasn't told about, even if a neighbor has just changed, or the block has just been placed or moved.
+- Nobody corrects the edges of a block in a row that isn't their own without leaving a note on that quilt. The two are saved together or not at all.
 - A quilt is only finished when it's full and has no clashes. Its plan and its blocks then stay as they are, until a coordinator reopens it.
 - A block that's in a quilt can't be removed, and nor can a fabric that's in a block.
 - No fabric is given a name that another has, since one cloth that's listed twice would hide its clashes. Case, the kind or number of spaces, and invisible characters don't make a name different.
 
 ## Other rules
+### Arranging
 - A quilt has 1 to 12 rows and 1 to 12 columns. A member may have several rows, and a row may be nobody's yet.
+- A coordinator arranges only the rows that they've given to themselves.
 - A row can only be given to someone who has been let in, or has accepted their invitation. Someone who is disabled keeps their rows until those are given to another.
 - A row that changes hands keeps its blocks.
 - Making a quilt smaller cuts off its last rows or columns. Their blocks go back to the basket, once the coordinator has been shown which.
 - Deleting a quilt returns its blocks to the basket, and deletes its notes. A finished one has to be reopened first.
 - Any member may place any member's block, and may see what would fit in another's row.
-- A placed block's edges can be corrected by its maker, even if that brings a clash to light. It can't be made upright while it lies turned.
+- A block appears only once in all the quilts together, since it's a real piece of cloth.
+- An upright block only ever goes in as it was made, so not upside down either.
+- A member may make a clash on purpose. They're told first, and the quilt can't be finished until it's mended.
 - Two fabrics clash only if they're the same entry in the list, however alike they look. The fabric in a block's middle never clashes.
-- Renaming or recoloring a fabric changes it in every quilt, even a finished one.
 - Pointing at a block or a turn previews it, until the member leaves it or the quilt or the basket changes.
-- A clash that's already marked on a member's page counts as one that they've been told about, so they're only asked about new ones.
+- A clash that's already marked on an arranger's page counts as one that they've been told about, so they're only asked about new ones.
 - Each taking out can be undone for ten seconds, which also brings back the clashes that they had. It's refused if one of them has been taken, its place has been filled, or it would now be in another clash.
 - R and Delete do nothing while an earlier press of either is still being saved. The arrow keys always count.
-- A half-done note, new block or new quilt is kept on the device for its account, even through a sign-out, until it's saved, canceled or discarded. An unsaved correction to a block or a plan may not be.
-- The first coordinator is called "Coordinator" until they change their name, as any member can.
+
+### Blocks, fabrics and notes
+- A placed block can be corrected by its maker or a coordinator. It can't be made upright while it lies turned.
+- Before a correction adds any clash, they're shown the quilt, the fabric and the seam of each, and asked. Saying no saves nothing, and leaves the form as they filled it in. A clash that's already there isn't asked about.
+- A correction's note is under the corrector's name, and is then an ordinary note. It names the block as it's now called, its row and column, and each clash that was added. A row that's nobody's gets one too. A correction leaves none if the edges stay the same, or the block is in the basket or in the corrector's own row.
+- Renaming or recoloring a fabric changes it in every quilt, even a finished one. While only a coordinator may, its adder isn't offered the change, and one that they'd begun is refused, saying to ask a coordinator.
+- Notes and blocks have no quota.
+- A half-done note, new block or new quilt is kept on the device for its account, even through a sign-out, until it's saved, canceled or discarded. An unsaved correction to a block or a plan may be lost on a reload.
+
+### Names
+- A change of name, or an invitation, to a name that's in use is refused, with the suggestion to add an initial.
+- The names of those who are waiting, or were turned away, aren't in use. Nor is that of a withdrawn invitation.
+- Asking to join is never refused for its name, since that would tell a stranger who is in the circle. The coordinator who lets in someone whose name is in use is asked for another, and they come in under that.
+- A coordinator who is added by the server's settings gets the first of "Coordinator", "Coordinator 2", "Coordinator 3" and so on that's not in use. They can change it, as any member can.
+- Namesakes who were let in or invited before these rules keep their names, and can do all that they could before. But another spelling of the shared name is refused, as "ANN" for "Ann", and so is a new invitation under it. One that was already sent still works.
