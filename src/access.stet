@@ -51,6 +51,11 @@ pub fn State.fabric_to_change(self, viewer: Viewer, id: FabricId) -> Fabric {
   fabric
 }
 
+// Whether others' work keeps them from changing a fabric's name, colors or print.
+pub fn State.is_locked_for(self, viewer: Viewer, id: FabricId) -> Bool {
+  not viewer.is_coordinator and @is_relied_on(id)
+}
+
 pub fn State.count_blocks_with(self, _viewer: Viewer, fabric_id: FabricId) -> Int {
   @blocks.count_by(it => it.fabric, fabric_id)
 }

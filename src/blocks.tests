@@ -102,7 +102,7 @@ pub fn drawn_edges(tab: BrowserTab, selector: Str) -> Text {
   digits.join("")
 }
 
-fn choose(tab: BrowserTab, picker: Str, option: Str) {
+pub fn choose(tab: BrowserTab, picker: Str, option: Str) {
   tab.click(picker)
   tab.click(role(:option, option))
 }

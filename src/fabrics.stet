@@ -12,7 +12,7 @@ export query list(user: User, db: State) -> List<ListedFabric> {
     id,
     cloth: fabric.cloth,
     block_count: db.count_blocks_with(viewer, id),
-    may_change: viewer.may_change(fabric.added_by),
+    may_change: viewer.may_change(fabric.added_by) and not db.is_locked_for(viewer, id),
   })
 }
 
@@ -25,6 +25,12 @@ export mutation add(user: User, edit db: State, cloth: Cloth) -> FabricId {
 export mutation update(user: User, edit db: State, id: FabricId, change: Edit<Cloth>) -> Cloth {
   viewer = viewer_of(user)
   saved = db.fabric_to_change(viewer, id)
+  if db.is_locked_for(viewer, id) {
+    fail calls.forbidden(
+      "That fabric is in someone else's block or a finished quilt. Ask a coordinator to change it."
+    )
+  }
+
   cloth = change.over(saved.cloth)
   db.put_fabric(id, Fabric { ..saved, cloth })
   is_renamed = cloth.name != saved.cloth.name

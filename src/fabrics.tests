@@ -1,10 +1,12 @@
 import colors
 import test_tabs { css }
-import server/scenarios { anonymous }
+import server/scenarios { TestClient, anonymous, becomes_true }
 import ./account { coordinator }
 import ./blocks { add_block }
 import ./main { play }
 import ./people { invited }
+import ./planning
+import ./spring { heart, spring_fabrics, start_spring }
 
 with scenarios, test_tabs
 
@@ -93,5 +95,66 @@ test "fabrics are listed by name, each with how many blocks it's in" {
     _ = [1111, 1212].map(digits => add_block(ann, digits))
     expect ann.open_tab("/fabrics").texts(css(".caption :is(strong, small)"))
       == ["blue", "In 1 block", "Gold", "In 0 blocks", "Red", "In 2 blocks"]
+  })
+}
+
+// ## Fabrics that others rely on
+
+// Those of Spring's fabrics that this member can change, which have to be just those they're
+// offered. Each change is put back.
+fn changeable_by(member: TestClient) -> List<Text> {
+  var names = List<Text>()
+  for fabric in member.send(Server.fabrics.list()) {
+    (was, lime) = (copy fabric.cloth, colors.rgb(0, 255, 0))
+    for now in [
+      Cloth { ..was, name: "Lime" },
+      Cloth { ..was, color: lime },
+      Cloth { ..was, print: :dots },
+      Cloth { ..was, ink: lime },
+    ] {
+      changing = Server.fabrics.update(fabric.id, Edit.of(was, now))
+      if fabric.may_change {
+        _ = member.send(changing)
+        _ = member.send(Server.fabrics.update(fabric.id, Edit.of(now, was)))
+      } else {
+        expect member.send(changing) fails e and e.message.contains("Ask a coordinator")
+      }
+    }
+
+    if fabric.may_change { names.push(was.name) }
+  }
+
+  names
+}
+
+test "only a coordinator changes a fabric that's in another's block, or in a finished quilt" {
+  play(() => {
+    (spring, cora) = (start_spring(), coordinator())
+    expect changeable_by(spring.bo) == ["Blue", "Green"]
+    expect changeable_by(cora) == spring_fabrics
+    spring.finish()
+    expect changeable_by(spring.bo) == ["Green"]
+    expect changeable_by(cora) == spring_fabrics
+    cora.send(Server.planning.reopen(spring.quilt))
+    expect changeable_by(spring.bo) == ["Blue", "Green"]
+  })
+}
+
+test "a change that was begun is refused once another's block has the fabric, until that's gone" {
+  play(() => {
+    spring = start_spring()
+    tab = spring.bo.open_tab("/fabrics")
+    expect tab.is_visible("Edit Blue") and tab.count(css(".fabric button")) == 2
+    tab.click("Edit Green")
+    tab.type("Name", "Lime")
+    id = spring.ann.send(Server.blocks.add(heart(1311)))
+    expect becomes_true(2s, () => tab.count(css("[aria-label='Edit Green']")) == 0)
+    tab.click("Save")
+    expect tab.has_text(css("dialog"), "Ask a coordinator") and tab.value("Name") == "Lime"
+    expect spring.bo.send(Server.fabrics.list())[2].cloth == solid("Green")
+
+    spring.ann.send(Server.blocks.remove(id, Seen.of(heart(1311))))
+    tab.click("Save")
+    expect tab.is_visible("Edit Lime")
   })
 }

@@ -29,6 +29,10 @@ pub State is saved_state.Stored {
     kept_own = tx.keeps_rule("only a coordinator can change what someone else added", only_own)
     proved require kept_own
 
+    are_spared = is_coordinator or spares_relied_on(before, after)
+    kept_spared = tx.keeps_rule("only a coordinator changes a fabric that's relied on", are_spared)
+    proved require kept_spared
+
     // One cloth that's listed twice would hide its clashes. This isn't an invariant, so that saved
     // data that has such a pair still opens.
     are_unlike = after.fabrics.all_new_values(
@@ -104,6 +108,12 @@ fn changes_only_own(before: State, after: State, user_id: Str) -> Bool {
   after.fabrics.all_old_rows(before.fabrics, fabric => fabric.added_by == user_id)
     and after.blocks.all_old_rows(before.blocks, block => block.maker_id == user_id)
     and after.notes.all_old_rows(before.notes, note => note.owner == user_id)
+}
+
+fn spares_relied_on(before: State, after: State) -> Bool {
+  after.fabrics.all_changes(before.fabrics, (id, was, now) => {
+    was is none or now is none or not before.is_relied_on(id)  // An invariant covers removing one.
+  })
 }
 
 // A coordinator may also lift a block whose place has gone.

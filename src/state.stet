@@ -142,6 +142,16 @@ fn State.is_finished(self, quilt_id: Str) -> Bool {
   @quilts.get(quilt_id) is some(quilt) and quilt.is_finished
 }
 
+// Whether the fabric is in a block that someone other than its adder made, or in a finished quilt.
+pub fn State.is_relied_on(self, fabric_id: FabricId) -> Bool {
+  fabric = @fabrics.get(fabric_id) else return false
+  for row in @blocks.all_with_key(it => it.fabric, fabric_id) {
+    if row.value().maker_id != fabric.added_by or @is_in_finished_quilt(row.key()) { return true }
+  }
+
+  false
+}
+
 // A block's design, or none if there's no such block. This and the next two are for other modules'
 // claims, which can't read the tables.
 pub spec fn State.design_of(self, block_id: Str) -> Design? { @blocks.row(block_id)?.design }

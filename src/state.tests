@@ -205,6 +205,19 @@ test "nothing in a finished quilt changes" {
     .contains("nothing in")
 }
 
+test "only a coordinator changes a fabric that's in another's block, or in a finished quilt" {
+  renamed = fabric_by("ann", "Lime")
+  in_middle = Design { ..design_of(1111), center: 3 }
+  var before = sample_state()
+  design = each(design_of(3111), design_of(1311), design_of(1131), design_of(1113), in_middle)
+  before.blocks.put("bo's", SavedBlock { maker_id: "bo", design })
+  expect broken_by("ann", db => db.put_fabric(1, renamed)) == ""
+  expect broken_by("ann", before, db => db.put_fabric(2, renamed)) == ""
+  relied_on = each(before, finished_state())
+  expect broken_by("cora", relied_on, db => db.put_fabric(3, renamed)) == ""
+  expect broken_by("ann", relied_on, db => db.put_fabric(3, renamed)).contains("relied on")
+}
+
 test "a finished quilt isn't added to or deleted" {
   var done = finished_state()
   done.blocks.put("spare", block_by("ann", 3333))
