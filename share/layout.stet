@@ -65,6 +65,15 @@ pub data Clash { first: Spot, second: Spot, fabric: FabricId }
 
 pub fn Clash.touches(self, spot: Spot) -> Bool { @first == spot or @second == spot }
 
+pub fn seam_name(clash: Clash) -> Text {
+  (first, second) = (clash.first, clash.second)
+  if first.row == second.row {
+    "in row {first.row}, between columns {first.column} and {second.column}"
+  } else {
+    "in column {first.column}, between rows {first.row} and {second.row}"
+  }
+}
+
 const most_seams = 2 * longest_side * (longest_side - 1)
 
 pub type Clashes = List<Clash> where it.size <= most_seams, "No quilt has that many seams."

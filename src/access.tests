@@ -7,7 +7,7 @@ import ../share/layout { Clash, at }
 import ../share/steps { Pick, Step }
 import ./account { coordinator, joined }
 import ./arranging { placing, start_bee }
-import ./blocks { add_block }
+import ./blocks { QuiltClash, add_block }
 import ./fabrics { solid }
 import ./main { play }
 import ./notes
@@ -96,7 +96,7 @@ fn take_part(member: TestClient, name: Str) -> Design {
   edges = Edges { top: red_id, right: red_id, bottom: red_id, left: red_id }
   design = Design { name, pattern: :star, edges, center: red_id, is_upright: false }
   _ = member.send(
-    Server.blocks.update(member.send(Server.blocks.add(design)), Edit.of(design, design))
+    Server.blocks.update(member.send(Server.blocks.add(design)), [], Edit.of(design, design))
   )
   member.send(Server.blocks.remove(member.send(Server.blocks.add(design)), Seen.of(design)))
   design
@@ -105,13 +105,14 @@ fn take_part(member: TestClient, name: Str) -> Design {
 // The first test wants to see each pattern, each turn and each part of a step work once.
 fn try_each_choice(member: TestClient, design: Design, quilt: Str) {
   block_id = member.send(Server.blocks.add(design))
+  clash = Clash { first: at(1, 1), second: at(1, 2), fabric: design.center }
+  accepted = List.filled(2, QuiltClash { quilt_id: quilt, clash })
   var saved = copy design
   for pattern in Pattern.all {
-    saved =
-      member.send(Server.blocks.update(block_id, Edit.of(saved, Design { ..design, pattern })))
+    change = Edit.of(saved, Design { ..design, pattern })
+    saved = member.send(Server.blocks.update(block_id, accepted, change))
   }
 
-  clash = Clash { first: at(1, 1), second: at(1, 2), fabric: design.center }
   for turn in Turn.all {
     (spot, pick) = (at(1, 1), Pick { block_id, turn })
     member.send(Server.arranging.arrange(quilt, [Step { spot, now: pick }], [clash, clash]))

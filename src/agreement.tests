@@ -10,7 +10,7 @@ import ../share/plan { Plan }
 import ../share/steps { Pick, Step }
 import ./account { coordinator }
 import ./arranging
-import ./blocks { add_block, add_nine_fabrics, design_of }
+import ./blocks { QuiltClash, add_block, add_nine_fabrics, design_of }
 import ./main { play }
 import ./model { Frame, Laid, Model, Move, Person, Refusal, Seam, Sewn, Shape, maker_of }
 import ./moves { draw_move, draw_shape }
@@ -166,8 +166,15 @@ fn Circle.send(self, mover: Person, move: Move) -> Bool {
       (ids, change) = (agreed.map(block => copy @block_ids[block]), Edit.of(@plan(was), @plan(now)))
       client.post_call(Server.planning.update(@quilt_ids[quilt], ids, change))
     }
-    :correct(block, was, now) =>
-      client.post_call(Server.blocks.update(@block_ids[block], Edit.of(design(was), design(now))))
+    :correct(block, was, now, accepted) => {
+      clashes = accepted.map(((quilt, seam)) => QuiltClash {
+        quilt_id: @quilt_ids[quilt],
+        clash: clash_at(seam),
+      })
+
+      change = Edit.of(design(was), design(now))
+      client.post_call(Server.blocks.update(@block_ids[block], clashes, change))
+    }
     :finish(quilt, _) => {
       layout = @shown.get(quilt)?.layout else panic("it has been seen")
       client.post_call(Server.planning.finish(@quilt_ids[quilt], Seen.of(layout)))

@@ -1,8 +1,10 @@
 // The blocks that members have made.
 import calls { Edit, Seen }
 import server/backend { Tx, User }
-import ../share/block { Block, Design }
-import ./state { SavedBlock, State, Viewer, viewer_of }
+import ../share/block { Block, Design, Piece }
+import ../share/layout { Clash, seam_name }
+import ../share/steps { added_clashes }
+import ./state { Placement, SavedBlock, State, Viewer, viewer_of }
 
 // `whereabouts` is none for a block that's in the basket.
 pub data ListedBlock { block: Block, whereabouts: Text?, is_mine: Bool, may_change: Bool }
@@ -35,9 +37,39 @@ export mutation add(user: User, edit db: State, edit tx: Tx, design: Design) -> 
   id
 }
 
-// A placed block can be corrected too, since the record has to match the cloth. Any clash that
-// comes to light is then marked.
-export mutation update(user: User, edit db: State, id: Text, change: Edit<Design>) -> Design {
+// A block may be moved to another quilt while its maker decides, so a seam alone wouldn't do.
+pub data QuiltClash { quilt_id: Text, clash: Clash }
+
+pub data Warning { about: QuiltClash, text: Text }
+
+// One for each clash that correcting the block to this design would add.
+export query warnings(user: User, db: State, id: Text, design: Design) -> List<Warning> {
+  viewer = viewer_of(user)
+  _ = db.block_to_change(viewer, id)
+  clashes_added_by(db, viewer, id, design).map(about => {
+    fabric = db.fabric_name(viewer, about.clash.fabric)
+    quilt = db.quilt(viewer, about.quilt_id).plan.name
+    Warning { about, text: "{fabric} would meet itself in {quilt}, {seam_name(about.clash)}." }
+  })
+}
+
+fn clashes_added_by(db: State, viewer: Viewer, id: Str, design: Design) -> List<QuiltClash> {
+  Placement { quilt_id, spot, turn, .. } = db.placement(viewer, id) else return []
+  before = db.layout(viewer, quilt_id)
+  block = Block { ..db.shown_block(viewer, id, db.block(viewer, id)), design }
+  after = before.with_piece(spot, Piece { block, turn })
+  added_clashes(before, after).map(clash => QuiltClash { quilt_id, clash })
+}
+
+// A placed block can be corrected too, since the record has to match the cloth. `accepted` has the
+// clashes that the member was warned of. If it would add any other, nothing is saved.
+export mutation update(
+  user: User,
+  edit db: State,
+  id: Text,
+  accepted: List<QuiltClash>,
+  change: Edit<Design>,
+) -> Design {
   viewer = viewer_of(user)
   saved = db.block_to_change(viewer, id)
   design = change.over(saved.design)
@@ -46,6 +78,11 @@ export mutation update(user: User, edit db: State, id: Text, change: Edit<Design
     fail calls.invalid(
       "It's {placement.turn.label} in row {placement.spot.row}. Ask whoever arranges that row to turn it back first."
     )
+  }
+
+  added = clashes_added_by(db, viewer, id, design)
+  if not added.all(clash => accepted.has(clash)) {
+    fail calls.invalid("That would make a fabric meet itself.").with_code("new_clash")
   }
 
   db.put_block(id, SavedBlock { ..saved, design })

@@ -1,3 +1,4 @@
+import calls { ExportCall }
 import test_tabs { BrowserTab, css, role }
 import server/scenarios { TestClient }
 import ../share/layout { at, block_of }
@@ -25,6 +26,12 @@ pub fn add_block(maker: TestClient, digits: Int, is_upright: Bool = false) -> Te
   maker.send(Server.blocks.add(design_of(digits, is_upright)))
 }
 
+// A correction that accepts the clashes that the member is now warned of.
+pub fn correcting(member: TestClient, id: Str, was: Design, now: Design) -> ExportCall<Design> {
+  accepted = member.send(Server.blocks.warnings(id, now)).map(warning => copy warning.about)
+  Server.blocks.update(id, accepted, Edit.of(was, now))
+}
+
 test "everyone sees a block, but only its maker or a coordinator can change it" {
   play(() => {
     ((ann, _), (bo, _), cora) = (invited("ann"), invited("bo"), coordinator())
@@ -33,9 +40,10 @@ test "everyone sees a block, but only its maker or a coordinator can change it" 
     listed = copy bo.send(Server.blocks.list())[0]
     expect listed.block.maker == "ann" and not listed.is_mine and not listed.may_change
 
-    correction = Server.blocks.update(id, Edit.of(design_of(1234), design_of(1235)))
+    correction = Server.blocks.update(id, [], Edit.of(design_of(1234), design_of(1235)))
     removal = Server.blocks.remove(id, Seen.of(design_of(1234)))
     expect bo.send(Server.blocks.to_edit(id)) fails e and e.kind is :forbidden
+    expect bo.send(Server.blocks.warnings(id, design_of(1235))) fails e and e.kind is :forbidden
     expect bo.send(correction) fails e and e.kind is :forbidden
     expect bo.send(removal) fails e and e.kind is :forbidden
 
@@ -68,7 +76,7 @@ test "a block can't be given a fabric that has been removed" {
     expect ann.send(Server.fabrics.list())[0].block_count == 1
     ann.send(Server.fabrics.remove(2, Seen.of(solid("Blue"))))
     expect add_block(ann, 1211) fails e and e.message.contains("has just been removed")
-    expect ann.send(Server.blocks.update(id, Edit.of(design_of(1111), design_of(1112)))) fails e
+    expect ann.send(Server.blocks.update(id, [], Edit.of(design_of(1111), design_of(1112)))) fails e
       and e.message.contains("has just been removed")
   })
 }
@@ -82,10 +90,10 @@ test "a placed block can be corrected, but not removed, or made upright while it
     expect bee.bo.send(Server.blocks.remove(id, Seen.of(design_of(1234)))) fails e
       and e.message.starts_with("It's in row 1 of Spring.")
     to_upright = Edit.of(design_of(1234), design_of(1234, is_upright: true))
-    expect bee.bo.send(Server.blocks.update(id, to_upright)) fails e
+    expect bee.bo.send(Server.blocks.update(id, [], to_upright)) fails e
       and e.message.starts_with("It's turned right in row 1.")
 
-    _ = bee.bo.send(Server.blocks.update(id, Edit.of(design_of(1234), design_of(5234))))
+    _ = bee.bo.send(correcting(bee.bo, id, design_of(1234), design_of(5234)))
     expect bee.bo.send(Server.quilts.one(bee.quilt)).layout.clashes().size == 1
   })
 }

@@ -31,7 +31,7 @@ fn finishing(bee: Bee) -> ExportCall<()> {
 }
 
 fn correcting(id: Str, from: Int, to: Int) -> ExportCall<Design> {
-  Server.blocks.update(id, Edit.of(design_of(from), design_of(to)))
+  Server.blocks.update(id, [], Edit.of(design_of(from), design_of(to)))
 }
 
 test "a quilt isn't finished while it has a gap or a clash, or by a member" {
@@ -40,7 +40,7 @@ test "a quilt isn't finished while it has a gap or a clash, or by a member" {
     ids = fill(bee, 5)
     expect cora.send(finishing(bee)) fails e and e.message.contains("every place is filled")
     bee.bo.send(placing(bee.quilt, at(2, 3), add_block(bee.ann, 6666)))
-    _ = bee.ann.send(correcting(ids[0], 1111, 1211))
+    _ = bee.ann.send(blocks.correcting(bee.ann, ids[0], design_of(1111), design_of(1211)))
     expect cora.send(finishing(bee)) fails e and e.message.contains("no fabric meets itself")
     _ = bee.ann.send(correcting(ids[0], 1211, 1111))
     expect bee.ann.send(finishing(bee)) fails e and e.kind is :forbidden

@@ -17,7 +17,7 @@ pub data Seam { row: Int, column: Int, is_below: Bool, fabric: Int }
 pub type Move =
   | arrange(quilt: Int, lifted: List<Laid>, placed: List<Laid>, accepted: List<Seam>)
   | replan(quilt: Int, was: Shape, now: Shape, agreed: List<Int>)
-  | correct(block: Int, was: Sewn, now: Sewn)
+  | correct(block: Int, was: Sewn, now: Sewn, accepted: List<(Int, Seam)>)  // each with its quilt
   | finish(quilt: Int, seen: Model)
   | reopen(quilt: Int)
   | delete(quilt: Int, seen_count: Int)
@@ -33,6 +33,7 @@ pub type Refusal =
   | place_filled
   | not_upright
   | surprise_clash
+  | surprise_correction
   | surprise_cut
   | has_gap
   | has_clash
@@ -109,7 +110,7 @@ fn Model.make(edit self, mover: Person, move: Move) {
   match move {
     :arrange(_, lifted, placed, accepted) => @arrange(mover, lifted, placed, accepted)
     :replan(quilt, was, now, agreed) => @replan(quilt, was, now, agreed)
-    :correct(block, was, now) => @correct(mover, block, was, now)
+    :correct(block, was, now, accepted) => @correct(mover, block, was, now, accepted)
     :finish(quilt, seen) => @finish(quilt, seen)
     :reopen(quilt) => {
       refuse_unless(@quilts[quilt].stage is not :deleted, :not_open)
@@ -156,7 +157,14 @@ fn Model.replan(edit self, quilt: Int, was: Shape, now: Shape, agreed: [Int]) {
   @laid.retain(it => not cut.has(it))
 }
 
-fn Model.correct(edit self, mover: Person, block: Int, was: Sewn, now: Sewn) {
+fn Model.correct(
+  edit self,
+  mover: Person,
+  block: Int,
+  was: Sewn,
+  now: Sewn,
+  accepted: [(Int, Seam)],
+) {
   refuse_unless(mover is :cora or mover == maker_of(block), :not_maker)
   refuse_unless(@blocks[block] == was, :stale_form)
   if @laid.first_where(it => it.block == block) is some(laid) {
@@ -164,7 +172,19 @@ fn Model.correct(edit self, mover: Person, block: Int, was: Sewn, now: Sewn) {
     refuse_unless(laid.quarters == 0 or not now.is_upright, :not_upright)
   }
 
+  added = @clashes_added(block, now)
+  refuse_unless(added.all(it => accepted.has(it)), :surprise_correction)
   @blocks[block] = now
+}
+
+pub fn Model.clashes_added(self, block: Int, now: Sewn) -> List<(Int, Seam)> {
+  var corrected = copy self
+  corrected.blocks[block] = now
+  corrected.all_clashes().filter(it => not @all_clashes().has(it))
+}
+
+fn Model.all_clashes(self) -> List<(Int, Seam)> {
+  List.filled_by(@quilts.size, i => i).flat_map(quilt => @clashes_in(quilt).map(it => (quilt, it)))
 }
 
 fn Model.finish(edit self, quilt: Int, seen: Model) {

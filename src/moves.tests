@@ -28,7 +28,9 @@ pub fn draw_move(edit rng: Rng, model: Model) -> (Person, Move) {
       block = rng.below(model.blocks.size)
       digits = [1000, 100, 10, 1].sum(unit => unit * (1 + rng.below(3)))
       now = Sewn { digits, is_upright: rng.below(3) == 0 }
-      (maker_of(block), :correct(block, model.blocks[block], now))
+      var accepted = model.clashes_added(block, now).filter(_ => rng.below(3) > 0)
+      if rarely(edit rng) { accepted = accepted.map(((_, seam)) => (quilt, seam)) }
+      (maker_of(block), :correct(block, model.blocks[block], now, accepted))
     }
     else => draw_arranging(edit rng, model, quilt)
   }

@@ -10,7 +10,7 @@ import ../share/layout { Clashes }
 import ../share/steps { Step }
 import ./account { UserName }
 import ./arranging
-import ./blocks
+import ./blocks { QuiltClash }
 import ./fabrics
 import ./notes { NoteText }
 import ./quilts
@@ -26,7 +26,8 @@ pub type Request =
   | list_blocks
   | block_to_edit(id: Text)
   | add_block(design: Design)
-  | update_block(id: Text, change: Edit<Design>)
+  | warn_of_correction(id: Text, design: Design)
+  | update_block(id: Text, accepted: List<QuiltClash>, change: Edit<Design>)
   | remove_block(id: Text, seen: Seen<Design>)
   | list_fabrics
   | add_fabric(cloth: Cloth)
@@ -55,7 +56,8 @@ fn send(user: User, edit db: State, edit tx: Tx, request: Request) {
     :list_blocks => _ = blocks.list(user, db)
     :block_to_edit(id) => _ = blocks.to_edit(user, db, id)
     :add_block(design) => _ = blocks.add(user, edit db, edit tx, design)
-    :update_block(id, change) => _ = blocks.update(user, edit db, id, change)
+    :warn_of_correction(id, design) => _ = blocks.warnings(user, db, id, design)
+    :update_block(id, accepted, change) => _ = blocks.update(user, edit db, id, accepted, change)
     :remove_block(id, seen) => blocks.remove(user, edit db, id, seen)
     :list_fabrics => _ = fabrics.list(user, db)
     :add_fabric(cloth) => _ = fabrics.add(user, edit db, cloth)

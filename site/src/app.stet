@@ -4,6 +4,7 @@ import calls { CallError }
 import drafts
 import site
 import ../../src/arranging
+import ../../src/blocks
 import ./frame { Frame }
 import ./account_screen
 import ./block_screens
@@ -22,6 +23,7 @@ import ./welcome { Welcome }
 // So that no screen accepts a clash in the member's name. The first of these asks about any new
 // one, and the second's undo only brings back those that were marked.
 claim never uses arranging.arrange except [saving.save_layout, saving.take_out]
+claim never uses blocks.update except [saving.save_correction]
 
 // The page's settings, which an ordinary app leaves as they are.
 const config = site.Config {}

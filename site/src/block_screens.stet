@@ -12,6 +12,7 @@ import ./block_form { DesignFields, Part, set_fabric }
 import ./fabric_dialog { NewFabricDialog }
 import ./fabrics_screen { by_name }
 import ./frame { Shell }
+import ./saving { save_correction }
 
 view NewBlockScreen() at "/blocks/new" in Shell {
   live stash = await Server.fabrics.list()
@@ -74,10 +75,7 @@ view EditBlockScreen(id: Text) at "/blocks/{id}/edit" in Shell {
       class="card"
       edits={edit @draft}
       key={id}
-      on.submit={
-        await Server.blocks.update(id, form)
-        router.push("/blocks")
-      }
+      on.submit={if await save_correction(id, form) { router.push("/blocks") }}
     >
       <DesignFields
         design={edit @draft}

@@ -1,7 +1,7 @@
 // What's beside the quilt while no place is selected.
 import widgets/tabs
 import ../../share/block { Block }
-import ../../share/layout { Layout, Spot }
+import ../../share/layout { Layout, Spot, seam_name }
 import ../../src/fabrics { ListedFabric }
 import ../../src/notes { ListedNote }
 import ../../src/quilts { Quilt }
@@ -11,7 +11,7 @@ import ./my_rows { MyRows }
 import ./notes_panel { NotesPanel }
 import ./suggest { Suggestion }
 import ./swatches { Swatch }
-import ./words { fabric_name, seam_name }
+import ./words { fabric_name }
 
 type Tab = arrange | notes
 

@@ -1,14 +1,17 @@
 // Sends a member's changes to the server.
+import calls { Edit }
+import form_state
 import widgets/dialog
 import widgets/toasts
-import ../../share/block { Piece, Turn }
-import ../../share/layout { Layout, Spot }
+import ../../share/block { Design, Piece, Turn }
+import ../../share/layout { Layout, Spot, seam_name }
 import ../../share/steps { added_clashes, steps_between }
 import ../../src/arranging
+import ../../src/blocks { QuiltClash }
 import ../../src/fabrics { ListedFabric }
 import ../../src/quilts { Quilt }
 import ./wall { may_arrange }
-import ./words { fabric_name, seam_name }
+import ./words { fabric_name }
 
 // Makes the quilt look like `wanted`. If that would add a clash, it asks first, and returns false
 // if the member thinks better of it.
@@ -16,16 +19,34 @@ pub fn save_layout(quilt: Quilt, stash: List<ListedFabric>, wanted: Layout) -> B
   (id, steps) = (copy quilt.id, steps_between(quilt.layout, wanted))
   if steps.is_empty() { return true }
   (known, added) = (wanted.clashes(), added_clashes(quilt.layout, wanted))
-  if not added.is_empty() {
-    detail = added.map(it => "{fabric_name(stash, it.fabric)} would meet itself {seam_name(it)}.")
-    question = "Make {added.size.with_noun("clash", "clashes")}?"
-    if not await dialog.confirm(question, detail: detail.join(" "), accept: "Do it anyway") {
-      return false
-    }
-  }
-
+  warnings = added.map(it => "{fabric_name(stash, it.fabric)} would meet itself {seam_name(it)}.")
+  if not await agrees_to(warnings) { return false }
   await Server.arranging.arrange(id, steps, known)
   true
+}
+
+// Saves a correction to a block, and returns false if the member thinks better of a clash. The
+// quilt can change while they decide, so this asks for as long as the server finds a new one.
+pub fn save_correction(id: Text, change: Edit<Design>) -> Bool {
+  var accepted = List<QuiltClash>()
+  loop {
+    _ = await Server.blocks.update(id, accepted, change) catch error {
+      if error.code != "new_clash" { fail error }
+      warnings = await Server.blocks.warnings(id, form_state.typed(change))
+      if not await agrees_to(warnings.map(it => copy it.text)) { return false }
+      accepted = warnings.map(it => copy it.about)
+      continue
+    }
+
+    return true
+  }
+}
+
+// There's one warning for each new clash. With none, there's nothing to ask.
+fn agrees_to(warnings: List<Text>) -> Bool {
+  if warnings.is_empty() { return true }
+  question = "Make {warnings.size.with_noun("clash", "clashes")}?"
+  await dialog.confirm(question, detail: warnings.join(" "), accept: "Do it anyway")
 }
 
 // This and `take_out_at` do nothing unless there's a block there that the member may arrange.
