@@ -118,6 +118,12 @@ pub fn State.placement(self, _viewer: Viewer, block_id: Str) -> Placement? {
   @placements.get(block_id)
 }
 
+// Where a block is, if that's in a row that's someone else's, or nobody's.
+pub fn State.place_outside_own_rows(self, viewer: Viewer, block_id: Str) -> Placement? {
+  place = try @placements.get(block_id)
+  if @gives_place(place, viewer.id) { none } else { place }
+}
+
 // Where a block is, as in "row 2 of Spring", or none if it's in the basket.
 pub fn State.whereabouts(self, viewer: Viewer, block_id: Str) -> Text? {
   placement = try @placements.get(block_id)

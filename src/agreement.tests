@@ -14,6 +14,7 @@ import ./blocks { QuiltClash, add_block, add_nine_fabrics, design_of }
 import ./main { play }
 import ./model { Frame, Laid, Model, Move, Person, Refusal, Seam, Sewn, Shape, maker_of }
 import ./moves { draw_move, draw_shape }
+import ./notes { ListedNote }
 import ./people { id_of, invited }
 import ./planning { Progress }
 import ./quilts { Quilt }
@@ -74,6 +75,7 @@ data Sight {
   edges: List<Int> = [],
   clashes: List<Seam> = [],
   offers: List<Laid> = [],
+  notes: List<(Text, Text, Int)> = [],  // each one's author, its place, and its count of clashes
 }
 
 data View { basket: List<Int>, quilts: List<Sight> }
@@ -119,6 +121,9 @@ fn expected_sight(model: Model, quilt: Int) -> Sight {
     edges: laid.map(it => model.digits(it)),
     clashes: model.clashes_in(quilt),
     offers,
+    notes: model.remarks
+      .filter(it => it.quilt == quilt)
+      .map(it => (Text(it.author.name), "row {it.row}, column {it.column}", it.clash_count)),
   }
 }
 
@@ -242,6 +247,7 @@ fn Circle.sight_of(self, shown: Quilt, basket: [Block]) -> Sight {
     columns: layout.grid.columns,
     is_finished: shown.is_finished,
     clashes: layout.clashes().map(seam_of).sorted_by(it => (it.row, it.column, it.is_below)),
+    notes: @client(:bo).send(Server.notes.list(shown.id)).reversed().map(gist_of),
   }
 
   for spot in layout.grid.spots() {
@@ -268,4 +274,9 @@ fn Circle.laid_at(self, quilt: Int, spot: Spot, block: Block, turn: Turn) -> Lai
 fn seam_of(clash: Clash) -> Seam {
   Clash { first, second, fabric } = clash
   Seam { row: first.row, column: first.column, is_below: second.row > first.row, fabric }
+}
+
+fn gist_of(note: ListedNote) -> (Text, Text, Int) {
+  place = note.text.cut('.').0.cut_text(", in ").1 else panic("it names no place")
+  (note.author, place, note.text.split_text("meets itself").list().size - 1)
 }

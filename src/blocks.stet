@@ -2,9 +2,9 @@
 import calls { Edit, Seen }
 import server/backend { Tx, User }
 import ../share/block { Block, Design, Piece }
-import ../share/layout { Clash, seam_name }
+import ../share/layout { Clash, Spot, seam_name }
 import ../share/steps { added_clashes }
-import ./state { Placement, SavedBlock, State, Viewer, viewer_of }
+import ./state { Note, NoteText, Placement, SavedBlock, State, Viewer, viewer_of }
 
 // `whereabouts` is none for a block that's in the basket.
 pub data ListedBlock { block: Block, whereabouts: Text?, is_mine: Bool, may_change: Bool }
@@ -66,6 +66,7 @@ fn clashes_added_by(db: State, viewer: Viewer, id: Str, design: Design) -> List<
 export mutation update(
   user: User,
   edit db: State,
+  edit tx: Tx,
   id: Text,
   accepted: List<QuiltClash>,
   change: Edit<Design>,
@@ -85,8 +86,28 @@ export mutation update(
     fail calls.invalid("That would make a fabric meet itself.").with_code("new_clash")
   }
 
+  if design.edges != saved.design.edges and db.place_outside_own_rows(viewer, id) is some(place) {
+    text = note_of_correction(db, viewer, design.name, place.spot, added)
+    db.add_note(place.quilt_id, tx.new_id(), viewer.id, Note { text, written: tx.now })
+  }
+
   db.put_block(id, SavedBlock { ..saved, design })
   design
+}
+
+fn note_of_correction(
+  db: State,
+  viewer: Viewer,
+  name: Str,
+  spot: Spot,
+  added: [QuiltClash],
+) -> NoteText {
+  var text: Text = "I corrected the edges of {name}, in row {spot.row}, column {spot.column}."
+  for it in added {
+    text.add(" {db.fabric_name(viewer, it.clash.fabric)} now meets itself {seam_name(it.clash)}.")
+  }
+
+  NoteText.of(text) else panic("a block has four seams, and each name is short")
 }
 
 export mutation remove(user: User, edit db: State, id: Text, seen: Seen<Design>) {

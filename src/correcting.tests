@@ -4,9 +4,11 @@ import server/scenarios { wait }
 import ../share/block { Design }
 import ../share/layout { at }
 import ../share/steps { Pick, Step }
+import ./account { coordinator }
 import ./arranging { placing }
 import ./blocks { choose, correcting, drawn_edges }
 import ./main { play }
+import ./notes
 import ./planning { start_quilt }
 import ./spring { Spring, heart, star, start_spring }
 
@@ -16,6 +18,17 @@ fn edit_star(spring: Spring) -> BrowserTab { spring.bo.open_tab("/blocks/{spring
 
 fn saved_star(spring: Spring) -> Design {
   spring.bo.send(Server.blocks.to_edit(spring.star_id)).block.design
+}
+
+// Each note on Spring, after its author's name, with the oldest first.
+fn notes_on(spring: Spring) -> List<Text> {
+  spring.ann.send(Server.notes.list(spring.quilt)).reversed().map(it => "{it.author}: {it.text}")
+}
+
+const star_note = "Bo: I corrected the edges of Star, in row 1, column 2."
+
+fn note_with(fabric: Str) -> Text {
+  "{star_note} {fabric} now meets itself in row 1, between columns 1 and 2."
 }
 
 fn save_with(tab: BrowserTab, picker: Str, fabric: Str) {
@@ -48,23 +61,34 @@ test "a correction that would add a clash is asked about, and one that's there a
     say_no(tab)
     wait(5s)
     expect saved_star(spring) == star() and drawn_edges(tab, ".preview") == "2212"
+    expect notes_on(spring).is_empty()
 
     tab.click("Save")
     tab.click("Do it anyway")
     expect saved_star(spring) == star(2212) and tab.address() == "/blocks"
-    expect spring.ann.open_tab("/quilts/{spring.quilt}").count(css(".seam")) == 1
+    anns = spring.ann.open_tab("/quilts/{spring.quilt}")
+    expect anns.count(css(".seam")) == 1
+    anns.click("Notes (1)")
+    expect anns.texts(css(".notes :is(strong, p)")).join(": ") == note_with("Red")
 
     tab.click("Edit Star")
     save_with(tab, "Top edge", "Green")
-    expect saved_star(spring) == star(3212)
+    expect saved_star(spring) == star(3212) and notes_on(spring) == [note_with("Red"), star_note]
   })
 }
 
-test "a correction is judged on the edges as turned" {
+test "a correction is judged on the edges as turned, and only new edges leave a note" {
   play(() => {
     spring = start_spring()
-    save_with(edit_star(spring), "Left edge", "Red")
-    expect saved_star(spring) == star(2221)
+    tab = edit_star(spring)
+    save_with(tab, "Left edge", "Red")
+    expect saved_star(spring) == star(2221) and notes_on(spring) == [star_note]
+
+    tab.click("Edit Star")
+    tab.type("Name", "Comet")
+    save_with(tab, "Fabric in the middle", "Green")
+    expect saved_star(spring) == Design { ..star(2221), name: "Comet", center: 3 }
+    expect notes_on(spring) == [star_note]
   })
 }
 
@@ -82,8 +106,9 @@ test "a correction waits to be agreed to, if a neighbor changed before the page 
     tab.set_network(:ok)
     wait(10s)
     expect warns_of(tab, "Green") and saved_star(spring) == star()
+    expect notes_on(spring).is_empty()
     tab.click("Do it anyway")
-    expect saved_star(spring) == star(2232)
+    expect saved_star(spring) == star(2232) and notes_on(spring) == [note_with("Green")]
   })
 }
 
@@ -125,5 +150,40 @@ test "agreeing to a clash in one quilt doesn't agree to the same in another" {
     spring.ann.send(placing(other, at(1, 1), spring.ann.send(Server.blocks.add(heart()))))
     spring.ann.send(placing(other, at(1, 2), spring.star_id, :right))
     expect spring.bo.send(agreed) fails e and e.code == "new_clash"
+  })
+}
+
+test "a coordinator's correction leaves a note too, which is then like any other" {
+  play(() => {
+    (spring, cora) = (start_spring(), coordinator())
+    _ = cora.send(correcting(cora, spring.heart_id, heart(), heart(3111)))
+    expect notes_on(spring) == ["Coordinator: I corrected the edges of Heart, in row 1, column 1."]
+    removal = Server.notes.remove(spring.quilt, cora.send(Server.notes.list(spring.quilt))[0].id)
+    expect spring.ann.send(removal) fails e and e.kind is :forbidden
+    cora.send(removal)
+    expect notes_on(spring).is_empty()
+  })
+}
+
+test "a correction and its one note are saved together or not at all, whatever goes wrong" {
+  set_time_limit(5m)
+  play(() => {
+    spring = start_spring()
+    correction = correcting(spring.bo, spring.star_id, star(), star(2212))
+    _ = simulate(() => spring.bo.post_call(correction))
+    is_saved = saved_star(spring) == star(2212)
+    expect notes_on(spring) == if is_saved { [note_with("Red")] } else { [] }
+  })
+}
+
+test "a correction whose reply is lost is asked about once, and leaves one note" {
+  play(() => {
+    spring = start_spring()
+    tab = edit_star(spring)
+    save_with(tab, "Bottom edge", "Red")
+    tab.set_network(:lost_reply(1))
+    tab.click("Do it anyway")
+    wait(10s)
+    expect tab.address() == "/blocks" and notes_on(spring) == [note_with("Red")]
   })
 }

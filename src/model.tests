@@ -13,6 +13,9 @@ pub data Laid { quilt: Int, row: Int, column: Int, block: Int, quarters: Int }
 // A fabric that meets itself to the right of this place, or below it.
 pub data Seam { row: Int, column: Int, is_below: Bool, fabric: Int }
 
+// A note that a correction has left, and how many clashes it names.
+pub data Remark { quilt: Int, author: Person, row: Int, column: Int, clash_count: Int }
+
 // Each `was` and `seen` is what the mover's page showed, which may be out of date.
 pub type Move =
   | arrange(quilt: Int, lifted: List<Laid>, placed: List<Laid>, accepted: List<Seam>)
@@ -56,6 +59,7 @@ pub data Model {
   blocks: List<Sewn> = first_blocks,
   quilts: List<Frame> = [],
   laid: List<Laid> = [],
+  remarks: List<Remark> = [],
 }
 
 pub fn Model.laid_in(self, quilt: Int) -> List<Laid> {
@@ -167,12 +171,16 @@ fn Model.correct(
 ) {
   refuse_unless(mover is :cora or mover == maker_of(block), :not_maker)
   refuse_unless(@blocks[block] == was, :stale_form)
+  added = @clashes_added(block, now)
   if @laid.first_where(it => it.block == block) is some(laid) {
     refuse_unless(@quilts[laid.quilt].stage is :open, :not_open)
     refuse_unless(laid.quarters == 0 or not now.is_upright, :not_upright)
+    Laid { quilt, row, column, .. } = copy laid
+    if now.digits != was.digits and @quilts[quilt].shape.arrangers[row - 1] != mover {
+      @remarks.push(Remark { quilt, author: mover, row, column, clash_count: added.size })
+    }
   }
 
-  added = @clashes_added(block, now)
   refuse_unless(added.all(it => accepted.has(it)), :surprise_correction)
   @blocks[block] = now
 }

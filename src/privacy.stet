@@ -57,7 +57,7 @@ fn send(user: User, edit db: State, edit tx: Tx, request: Request) {
     :block_to_edit(id) => _ = blocks.to_edit(user, db, id)
     :add_block(design) => _ = blocks.add(user, edit db, edit tx, design)
     :warn_of_correction(id, design) => _ = blocks.warnings(user, db, id, design)
-    :update_block(id, accepted, change) => _ = blocks.update(user, edit db, id, accepted, change)
+    :update_block(id, accepted, change) => _ = blocks.update(user, edit db, edit tx, id, accepted, change)
     :remove_block(id, seen) => blocks.remove(user, edit db, id, seen)
     :list_fabrics => _ = fabrics.list(user, db)
     :add_fabric(cloth) => _ = fabrics.add(user, edit db, cloth)

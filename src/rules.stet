@@ -62,6 +62,10 @@ pub State is saved_state.Stored {
     is_final = spares_finished(before, after)
     kept_final = tx.keeps_rule("nothing in a finished quilt changes", is_final)
     proved require kept_final
+
+    are_noted = notes_corrections(before, after, tx.user_id)
+    kept_noted = tx.keeps_rule("correcting edges in another's row leaves a note", are_noted)
+    proved require kept_noted
   }
 
   // These are true of all the rows, so a release also tests them on the rows that it starts with.
@@ -134,6 +138,16 @@ fn State.gives_place(self, place: Placement, member_id: Str) -> Bool {
       and saved.plan.arrangers[place.spot.row - 1] == member_id)
 
   @quilts.get(place.quilt_id) is some(quilt) and quilt.plan.gives_row(place.spot.row, member_id)
+}
+
+// Another rule puts the new note under the corrector's name.
+fn notes_corrections(before: State, after: State, user_id: Str) -> Bool {
+  after.blocks.all_changes(before.blocks, (id, was, now) => {
+    if was is none or now is none or was?.design.edges == now?.design.edges { return true }
+    place = before.placements.get(id) else return true
+    before.gives_place(place, user_id)
+      or after.notes.count_under(place.quilt_id) > before.notes.count_under(place.quilt_id)
+  })
 }
 
 // ## Clashes

@@ -142,6 +142,20 @@ test "a block is only laid into a clash that was accepted" {
     .contains("was accepted")
 }
 
+test "correcting a block's edges in another's row leaves a note on that quilt" {
+  (user, corrected) = (each("ann", "cora"), block_by("ann", each(2111, 1211, 1121, 1112)))
+  expect broken_by(user, db => db.put_block("spare", corrected)) == ""
+  expect broken_by(user, db => db.put_block("placed", corrected)).contains("leaves a note")
+
+  noted_on = each("quilt", "other")
+  broken = broken_by(user, db => {
+    db.put_block("placed", corrected)
+    db.add_note(noted_on, "new", user, hello())
+  })
+
+  expect if noted_on == "quilt" { broken == "" } else { broken.contains("leaves a note") }
+}
+
 test "a placed block exists, and is upright if it must be" {
   upright = SavedBlock { maker_id: "ann", design: design_of(1111, is_upright: true) }
   var before = sample_state()
