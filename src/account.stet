@@ -1,6 +1,6 @@
 // Joining, signing in, and a user's own account.
 import calls { Edit }
-import server/backend { Password, Session, User }
+import server/backend { Password, Session, Tx, User }
 import ../share/joining { anyone_may_join }
 import ./account_mail
 import ./roles { Role }
@@ -28,8 +28,15 @@ export query standing(user: User) -> Standing {
   }
 }
 
-export mutation rename(user: User, edit db: State, change: Edit<UserName>) -> UserName {
-  name = change.over(as_member(user, db).name)
+export mutation rename(
+  user: User,
+  edit db: State,
+  edit tx: Tx,
+  change: Edit<UserName>,
+) -> UserName {
+  saved = as_member(user, db).name
+  name = change.over(saved)
+  if name != saved { db.check_name_is_free(viewer_of(user), tx, name, user.id) }
   db.put_name(user.id, name)
   name
 }

@@ -1,4 +1,4 @@
-// When two fabrics' names count as the same.
+// When two fabrics' names count as the same. Members' names are compared in this way too.
 import unicode
 
 // Names that read the same on a page have the same key. A page draws any run of spaces as one, and

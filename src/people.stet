@@ -61,6 +61,7 @@ data Invitation { name: UserName, email: Text }
 Invitation is backend.Change {
   fn save(self, staff: Staff, edit db: State, edit tx: Tx) {
     member = password_reset.invite(edit tx, @email, members.as_staff(staff), database)
+    db.check_name_is_free(viewer_of(User.of_staff(staff)), tx, @name, member.id)
     members.set_role(edit tx, member.id, Role.member.rank(), members.as_staff(staff), database)
     db.put_name(member.id, @name)
   }

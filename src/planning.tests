@@ -1,10 +1,10 @@
 import test_tabs { css }
 import server/scenarios
 import ../share/layout { Line, at }
-import ./account { coordinator, joined }
+import ./account { coordinator, joined, signed_in }
 import ./arranging { placing, start_bee, taking_out }
 import ./blocks { add_block }
-import ./main { play }
+import ./main { play, play_with_namesake }
 import ./people { id_of, invited }
 import ./quilts
 
@@ -201,27 +201,22 @@ test "a plan that has someone who has left can be saved, with a new row that's n
 }
 
 test "a coordinator can tell apart two members who have the same name" {
-  play(() => {
-    bee = start_bee()
-    _ = bee.bo.send(Server.account.rename(Edit.of("bo", "ann")))
-    tab = coordinator().open_tab("/quilts/{bee.quilt}/plan")
+  play_with_namesake("ann", () => {
+    tab = coordinator().open_tab("/quilts/{start_quilt(3, ["ann", "bo"])}/plan")
     choices = tab.texts(css(".arrangers label:first-of-type option"))
     expect choices.size == 4 and Set.of(choices).size == 4
   })
 }
 
 test "whatever members call themselves, a row goes to the one whose address is chosen" {
-  play(() => {
-    bee = start_bee()
-    _ = bee.bo.send(
-      Server.account.rename(Edit.of("bo", each("ann", " ann\u{200e}", "Coordinator")))
-    )
-    (tab, chosen) = (coordinator().open_tab("/quilts/{bee.quilt}/plan"), each("ann", "bo"))
+  play_with_namesake(each("ann", " ann\u{200e}", "Coordinator"), () => {
+    quilt = start_quilt(3, ["ann", "bo"])
+    (tab, chosen) = (coordinator().open_tab("/quilts/{quilt}/plan"), each("ann", "bo"))
     choices = tab.texts(css(".arrangers label:first-of-type option"))
       .filter(choice => choice.contains("{chosen}@example.com"))
     expect choices.size == 1
     tab.type("Row 2", choices[0])
     tab.click("Save")
-    expect bee.bo.send(Server.quilts.one(bee.quilt)).rows[1].is_mine == (chosen == "bo")
+    expect signed_in("bo").send(Server.quilts.one(quilt)).rows[1].is_mine == (chosen == "bo")
   })
 }

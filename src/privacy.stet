@@ -40,16 +40,17 @@ pub type Request =
   | one_quilt(id: Text)
 
 fn send(user: User, edit db: State, edit tx: Tx, request: Request) {
-  // Email addresses are kept with the accounts, and not in the State. None of these looks one up.
+  // Email addresses are kept with the accounts, and not in the State. None of these looks one up,
+  // except to ask whether it has been let in, which goes by its role alone.
   claim never uses saved_state.Store
-  claim never uses members.Members.get
+  claim never uses members.Members.get except [state.is_let_in]
   claim never uses members.Members.list
   claim never uses members.Members.by_name
   claim never uses members.Members.any_by_name
 
   match request {
     :as_member => _ = account.as_member(user, db)
-    :rename(change) => _ = account.rename(user, edit db, change)
+    :rename(change) => _ = account.rename(user, edit db, edit tx, change)
     :basket => _ = arranging.basket(user, db)
     :arrange(quilt_id, steps, accepted) =>
       arranging.arrange(user, edit db, quilt_id, steps, accepted)
@@ -57,7 +58,8 @@ fn send(user: User, edit db: State, edit tx: Tx, request: Request) {
     :block_to_edit(id) => _ = blocks.to_edit(user, db, id)
     :add_block(design) => _ = blocks.add(user, edit db, edit tx, design)
     :warn_of_correction(id, design) => _ = blocks.warnings(user, db, id, design)
-    :update_block(id, accepted, change) => _ = blocks.update(user, edit db, edit tx, id, accepted, change)
+    :update_block(id, accepted, change) =>
+      _ = blocks.update(user, edit db, edit tx, id, accepted, change)
     :remove_block(id, seen) => blocks.remove(user, edit db, id, seen)
     :list_fabrics => _ = fabrics.list(user, db)
     :add_fabric(cloth) => _ = fabrics.add(user, edit db, cloth)

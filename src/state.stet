@@ -18,6 +18,12 @@ import ./roles { Role }
 pub type UserName = Text
   where not it.is_blank() and it.char_count() <= 100, "Enter a name of up to 100 characters."
 
+pub data NameIndexes { name: store.Index<Text> }
+
+pub NameIndexes is store.Indexes<Text, UserName> {
+  fn add_keys(edit self, _id: Text, name: UserName) { @name.add(fabric_names.key_of(name)) }
+}
+
 pub data Fabric { added_by: Text, cloth: Cloth }
 
 pub data FabricIndexes { name: store.Index<Text> }
@@ -73,7 +79,7 @@ pub data Note { text: NoteText, written: Moment }
 
 // The tables are private to this module, so a query can only get rows from access.stet.
 pub type State {
-  names: store.Table<Text, UserName> = store.Table(),  // by account id
+  names: store.Table<Text, UserName, store.InMemory, NameIndexes> = store.Table(),  // by account id
   fabrics: store.Table<FabricId, Fabric, store.InMemory, FabricIndexes> = store.Table(),
   last_fabric_id: FabricId = 0,
   blocks: store.Table<Text, SavedBlock, store.InMemory, BlockIndexes> = store.Table(),
@@ -101,6 +107,17 @@ pub const store_options: saved_state.Options = saved_state.Options {
 
 // ## Facts about the rows
 // The rules and the mutations share these, so only their own claims would notice a mistake in one.
+
+// Whether they've been let in or invited, even if they've since been disabled.
+pub fn is_let_in(accounts: members.Members, id: Str) -> Bool {
+  accounts.get(id) is some(account) and account.role >= Role.member.rank()
+}
+
+// Whether anyone in the circle has this name, apart from the account that wants it.
+pub fn State.is_name_in_use(self, accounts: members.Members, name: Str, wanted_by: Str) -> Bool {
+  holders = @names.all_with_key(it => it.name, fabric_names.key_of(name)).keys()
+  holders.any(id => id != wanted_by and is_let_in(accounts, id))
+}
 
 pub fn State.has_fabrics_of(self, design: Design) -> Bool {
   claim result
