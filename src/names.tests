@@ -2,8 +2,8 @@
 import calls { Edit }
 import tasks
 import test_tabs { css }
-import server/scenarios { TestClient, anonymous, checkpoint, consistently }
-import ./account { coordinator, joined, mailed_code, signed_in }
+import server/scenarios { TestClient, anonymous, becomes_true, checkpoint, consistently, start }
+import ./account { coordinator, joined, joined_as, mailed_code, post_join, signed_in }
 import ./main { play, play_with_namesake }
 import ./people { id_of, invited }
 import ./reset
@@ -85,7 +85,7 @@ test "namesakes who were already in keep their names, and can do all that they c
     cora.send(Server.people.set_role(id, :coordinator))
     cora.send(Server.people.set_role(id, :member))
     for is_disabled in [true, false] { cora.send(Server.people.set_disabled(id, is_disabled)) }
-    cora.send(Server.people.let_in(id))
+    cora.send(Server.people.let_in(id, none))
 
     (ann, bo) = (signed_in("ann"), signed_in("bo"))
     expect name_of(ann) == "ann" and name_of(bo) == "ann"
@@ -99,14 +99,112 @@ test "namesakes who were already in keep their names, and can do all that they c
 test "of those who go for one name at the same time, just one gets it" {
   play(() => {
     ((ann, _), (bo, _), cora) = (invited("Ann"), invited("Bo"), coordinator())
-    replies = simulate(only: [], () => tasks.map_index(3, index => match index {
+    _ = joined("Eve")
+    eve_id = id_of(cora, "eve")
+    replies = simulate(only: [], () => tasks.map_index(4, index => match index {
       0 => ann.post_call(Server.account.rename(Edit.of("Ann", "Eve")))
       1 => bo.post_call(Server.account.rename(Edit.of("Bo", "eve")))
+      2 => cora.post_call(Server.people.let_in(eve_id, none))
       else => cora.post_call(Server.people.invite("EVE", "other@example.com"))
     }))
 
     expect replies.count(it => it.status() == 200) == 1
-    expect replies.count(it => it.contains(in_use)) == 2
-    expect cora.send(Server.people.list()).count(it => it.name.lower_ascii() == "eve") == 1
+    expect replies.count(it => it.contains(in_use)) == 3
+    in_circle = cora.send(Server.people.list()).filter(it => it.role is not :waiting)
+    expect in_circle.count(it => it.name.lower_ascii() == "eve") == 1
+  })
+}
+
+// ## Coming in
+
+// All that a stranger is told as they ask to join, and while they wait, without their own name.
+fn answers_to(name: Str, mailbox: Str) -> List<Text> {
+  since = checkpoint()
+  asking = post_join(name, mailbox, none)
+  wrong = post_join(name, mailbox, "wrong")
+  joining = post_join(name, mailbox, mailed_code(mailbox, since))
+  stranger = signed_in(mailbox)
+  standing = stranger.post_call(Server.account.standing())
+  renaming = stranger.post_call(Server.account.rename(Edit.of(name, "Bo")))
+  [asking, wrong, joining, standing, renaming].map(
+    it => "{it.status()} {it.body.replace(name, "")}"
+  )
+}
+
+test "a stranger who asks to join by a member's name gets the answers that anyone would" {
+  play(() => {
+    _ = invited("Ann")
+    expect answers_to("Ann", "one") == answers_to("Eve", "two")
+  })
+}
+
+test "nobody is brought in by a name that's in use, whatever their role" {
+  play(() => {
+    (_, (_, bo_id), _) = (invited("Ann"), invited("Bo"), joined_as("Ann", "new"))
+    (cora, id) = (coordinator(), id_of(coordinator(), "new"))
+    if each(false, true) { cora.send(Server.people.set_disabled(id, true)) }
+    for call in [
+      Server.people.let_in(id, none),
+      Server.people.let_in(id, "Ann"),
+      Server.people.let_in(id, "bo"),
+      Server.people.set_role(id, :member),
+      Server.people.set_role(id, :coordinator),
+    ] {
+      expect cora.send(call) fails e and e.message == in_use
+    }
+
+    // A page that's behind doesn't rename someone who is in.
+    cora.send(Server.people.let_in(bo_id, "Bo T."))
+    expect cora.send(Server.people.list())[2..].map(it => "{it.name} {it.role.name}")
+      == ["Bo member", "Ann waiting"]
+  })
+}
+
+test "a coordinator is asked for another name for a newcomer, who comes in under that" {
+  play(() => {
+    (_, _, newcomer) = (invited("Ann"), invited("Bo"), joined_as("Ann", "new"))
+    (hers, office) = (newcomer.open_tab("/"), coordinator().open_tab("/people"))
+    office.click("Let new@example.com in")
+    office.click("Cancel")
+    office.click("Let new@example.com in")
+    expect office.has_text(css("dialog"), "already called Ann") and office.value("Name") == "Ann"
+    office.type("Name", "bo")
+    office.click("Let them in")
+    expect office.is_visible(in_use) and hers.is_visible("You're on the list, Ann")
+
+    office.type("Name", "Ann T.")
+    office.click("Let them in")
+    expect not office.is_visible("Waiting to be let in") and office.count(css("dialog")) == 0
+    expect becomes_true(5s, () => hers.is_visible("Your account"))
+    expect hers.has_text(css(".account"), "Ann T.")
+  })
+}
+
+test "someone who is invited can't take another name by asking to join" {
+  play(() => {
+    since = checkpoint()
+    coordinator().send(Server.people.invite("Dot", "dot@example.com"))
+    link = mailed_code("dot", since)
+    asked = checkpoint()
+    _ = post_join("Coordinator", "dot", none)
+    expect post_join("Coordinator", "dot", mailed_code("dot", asked)).contains("invited")
+    anonymous().send(Server.reset.set_password(link, "a-password"))
+    expect name_of(signed_in("dot")) == "Dot"
+  })
+}
+
+test "a coordinator from the settings gets the first such name that's free" {
+  play(() => {
+    _ = (invited("Bo"), joined_as("Coordinator 2", "mal"))
+    rename(signed_in("bo"), "coordinator  3")
+    for (mailbox, name) in [("second", "Coordinator 2"), ("third", "Coordinator 4")] {
+      start(["ADMIN_EMAIL={mailbox}@example.com"])
+      expect name_of(signed_in(mailbox)) == name
+    }
+
+    rename(coordinator(), "Cora")
+    start(["ADMIN_EMAIL=fourth@example.com"])
+    expect name_of(signed_in("fourth")) == "Coordinator"
+    expect name_of(signed_in("second")) == "Coordinator 2"
   })
 }

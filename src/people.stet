@@ -11,7 +11,7 @@ import ./account { UserName }
 import ./account_mail
 import ./roles
 import ./roles { Role }
-import ./state { database, State, viewer_of }
+import ./state { database, State, is_let_in, viewer_of }
 
 // If the role went to whoever joined first, a stranger could take over a new server. If no
 // coordinator can sign in, a new ADMIN_EMAIL adds another, who can then disable the old ones.
@@ -21,8 +21,22 @@ pub fn add_first_coordinator() {
     "ADMIN_PASSWORD",
     database,
     Role.coordinator.rank(),
-    (draft, admin) => { draft.state.put_name(admin.id, "Coordinator") },
+    (draft, admin) => {
+      name = spare_coordinator_name(draft.state, draft.tx, admin.id)
+      draft.state.put_name(admin.id, name)
+    },
   )
+}
+
+// They must always get in, and there's nobody to ask for another name.
+fn spare_coordinator_name(db: State, tx: Tx, id: Str) -> UserName {
+  var name: UserName = "Coordinator", number = 1
+  while db.is_name_in_use(tx.members, name, id) {
+    number += 1
+    name = "Coordinator {number}"
+  }
+
+  name
 }
 
 pub data Person {
@@ -62,8 +76,8 @@ Invitation is backend.Change {
   fn save(self, staff: Staff, edit db: State, edit tx: Tx) {
     member = password_reset.invite(edit tx, @email, members.as_staff(staff), database)
     db.check_name_is_free(viewer_of(User.of_staff(staff)), tx, @name, member.id)
-    members.set_role(edit tx, member.id, Role.member.rank(), members.as_staff(staff), database)
     db.put_name(member.id, @name)
+    give_role(staff, db, edit tx, member.id, :member)
   }
 }
 
@@ -73,14 +87,27 @@ export mutation withdraw(staff: Staff, edit db: State, edit tx: Tx, id: Text) {
   db.remove_name(id)
 }
 
-// The page may be behind, so this leaves alone someone who is in already.
-export mutation let_in(staff: Staff, edit _db: State, edit tx: Tx, id: Text) {
+// They come in under `name`, if there is one, and otherwise under their own. The page may be
+// behind, so this leaves alone someone who is in already.
+export mutation let_in(staff: Staff, edit db: State, edit tx: Tx, id: Text, name: UserName?) {
   person = tx.members.get(id) else fail calls.not_found("There's no such account.")
   if person.role >= Role.member.rank() { return }
-  members.set_role(edit tx, id, Role.member.rank(), members.as_staff(staff), database)
+  if name is some(another) { db.put_name(id, another) }
+  give_role(staff, db, edit tx, id, :member)
 }
 
-export mutation set_role(staff: Staff, edit _db: State, edit tx: Tx, id: Text, role: Role) {
+export mutation set_role(staff: Staff, edit db: State, edit tx: Tx, id: Text, role: Role) {
+  give_role(staff, db, edit tx, id, role)
+}
+
+// Any role but waiting brings someone into the circle. A namesake who is already in keeps their
+// name.
+fn give_role(staff: Staff, db: State, edit tx: Tx, id: Str, role: Role) {
+  if role is not :waiting and not is_let_in(tx.members, id) {
+    viewer = viewer_of(User.of_staff(staff))
+    db.check_name_is_free(viewer, tx, db.name_of(viewer, id), id)
+  }
+
   members.set_role(edit tx, id, role.rank(), members.as_staff(staff), database)
 }
 

@@ -68,7 +68,7 @@ test "a coordinator invites someone, promotes, demotes and disables them"
 test "a member can't let anyone in, or give themselves a role" with scenarios {
   play(() => {
     ((ann, ann_id), mal) = (invited("ann"), joined("mal"))
-    letting_in = Server.people.let_in(id_of(coordinator(), "mal"))
+    letting_in = Server.people.let_in(id_of(coordinator(), "mal"), none)
     for caller in [copy ann, mal] {
       expect caller.send(letting_in) fails e and e.kind is :forbidden
     }
@@ -81,7 +81,7 @@ test "letting someone in from a page that's behind doesn't demote them" with sce
   play(() => {
     ((ann, ann_id), cora) = (invited("ann"), coordinator())
     cora.send(Server.people.set_role(ann_id, :coordinator))
-    cora.send(Server.people.let_in(ann_id))
+    cora.send(Server.people.let_in(ann_id, none))
     expect ann.send(Server.account.as_member()).is_coordinator
   })
 }

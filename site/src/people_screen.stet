@@ -50,13 +50,20 @@ view Group(title: Str, listed: List<Person>) {
 }
 
 view Newcomer(person: Person) {
+  var needs_name = false
+
   <li tabindex="-1">
     <Avatar name={person.name}/>
     <div>{person.name}<small>{person.email}</small></div>
     <button
       class="primary small"
       aria-label="Let {person.email} in"
-      on.click={await Server.people.let_in(person.id)}
+      on.click={
+        await Server.people.let_in(person.id, none) catch error {
+          if error.code != "name_in_use" { fail error }
+          @needs_name = true
+        }
+      }
     >
       "Let in"
     </button>
@@ -67,7 +74,25 @@ view Newcomer(person: Person) {
     >
       "Turn away"
     </button>
+    if @needs_name { <AnotherNameDialog person={person} on.close={@needs_name = false}/> }
   </li>
+}
+
+// This closes when they've been let in, since their row among those who are waiting goes.
+view AnotherNameDialog(person: Person, on.close) {
+  <dialog.Dialog aria-label="Choose another name" on.close={on.close()}>
+    <form on.submit={await Server.people.let_in(person.id, form)}>
+      <h2>"Choose another name"</h2>
+      <p>
+        "Someone in the circle is already called {person.name}. What should {person.email} go by? You could add an initial."
+      </p>
+      <Field label="Name" name="name" value={person.name} required autocomplete="off" autofocus/>
+      <footer>
+        <button type="button" on.click={on.close()}>"Cancel"</button>
+        <button class="primary">"Let them in"</button>
+      </footer>
+    </form>
+  </dialog.Dialog>
 }
 
 view PersonRow(person: Person) {
