@@ -17,6 +17,15 @@ pub State is saved_state.Stored {
     only_own_name = names.all_changes(before.names, (member_id, _, _) => member_id == tx.user_id)
     tx.guard_rule("only a coordinator can set someone else's name", only_own_name or is_coordinator)
 
+    // This isn't an invariant, so that namesakes who are already in can stay. A rule can't see what
+    // role someone had before, so people.stet sees to those who come in under the name they had.
+    are_free = names.all_changes(before.names, (member_id, _, now) => {
+      name = now else return true
+      not is_let_in(tx.members, member_id) or not after.is_name_in_use(tx.members, name, member_id)
+    })
+
+    tx.guard_rule("nobody in the circle is given a name that's in use", are_free)
+
     may_change = is_member or changes_nothing(before, after)
     kept_out = tx.keeps_rule("only members change anything", may_change)
     proved require kept_out

@@ -55,6 +55,26 @@ test "only a coordinator can set someone else's name" {
   expect broken_by("bo", db => db.put_name("ann", "Ann")).contains("someone else's name")
 }
 
+test "nobody in the circle is given a name that's in use" {
+  (owner_role, taker_role, name) = (each(Role.all), each(Role.all), each("ann ", "Ann B."))
+  var tx = saved_state.fake_tx("cora", Moment.epoch(), Role.coordinator.rank())
+  (owner, taker) = (add_account(edit tx, "ann", owner_role), add_account(edit tx, "bo", taker_role))
+  var before = State {}
+  before.put_name(owner, "Ann")
+  var after = copy before
+  after.put_name(taker, name)
+  saved_state.run_rules(before, after, edit tx)
+  is_fine = owner_role is :waiting or taker_role is :waiting or name == "Ann B."
+  expect tx.broken_rule.map(rule => "{rule.text()}".contains("in use"))
+    == if is_fine { none } else { some(true) }
+}
+
+fn add_account(edit tx: saved_state.Tx, name: Str, role: Role) -> Text {
+  id = copy members.add_account(edit tx, name, members.no_password(), database).id
+  members.set_role(edit tx, id, role.rank(), members.allowed_by_app(), database)
+  id
+}
+
 test "only members change anything" {
   expect broken_by("mal", db => db.put_fabric(4, fabric_by("mal", "New"))).contains("only members")
   expect broken_by("mal", db => db.put_block("new", block_by("mal", 1111))).contains("only members")
