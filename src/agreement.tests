@@ -1,16 +1,19 @@
 // Makes random moves on the server and on the plain model, often two at once, and compares what's
 // allowed and all that a member then sees.
 import calls { Edit, Seen }
+import colors
 import random
 import tasks
 import server/scenarios { TestClient, kill, start }
 import ../share/block { Block, Design, Edges, Turn }
+import ../share/cloth { Cloth }
 import ../share/layout { Clash, Spot, at }
 import ../share/plan { Plan }
 import ../share/steps { Pick, Step }
 import ./account { coordinator }
 import ./arranging
 import ./blocks { QuiltClash, add_block, add_nine_fabrics, design_of }
+import ./fabrics { solid }
 import ./main { play }
 import ./model { Frame, Laid, Model, Move, Person, Refusal, Seam, Sewn, Shape, maker_of }
 import ./moves { draw_move, draw_shape }
@@ -180,6 +183,11 @@ fn Circle.send(self, mover: Person, move: Move) -> Bool {
       change = Edit.of(design(was), design(now))
       client.post_call(Server.blocks.update(@block_ids[block], clashes, change))
     }
+    :recolor(fabric, was, now) => {
+      name = client.send(Server.fabrics.list())[fabric - 1].cloth.name
+      change = Edit.of(red_cloth(name, was), red_cloth(name, now))
+      client.post_call(Server.fabrics.update(fabric, change))
+    }
     :finish(quilt, _) => {
       layout = @shown.get(quilt)?.layout else panic("it has been seen")
       client.post_call(Server.planning.finish(@quilt_ids[quilt], Seen.of(layout)))
@@ -196,6 +204,8 @@ fn Circle.send(self, mover: Person, move: Move) -> Bool {
 }
 
 fn design(sewn: Sewn) -> Design { design_of(sewn.digits, sewn.is_upright) }
+
+fn red_cloth(name: Str, red: u8) -> Cloth { Cloth { ..solid(name), color: colors.rgb(red, 0, 0) } }
 
 fn clash_at(seam: Seam) -> Clash {
   Seam { row, column, is_below, fabric } = seam

@@ -21,6 +21,7 @@ pub type Move =
   | arrange(quilt: Int, lifted: List<Laid>, placed: List<Laid>, accepted: List<Seam>)
   | replan(quilt: Int, was: Shape, now: Shape, agreed: List<Int>)
   | correct(block: Int, was: Sewn, now: Sewn, accepted: List<(Int, Seam)>)  // each with its quilt
+  | recolor(fabric: Int, was: u8, now: u8)
   | finish(quilt: Int, seen: Model)
   | reopen(quilt: Int)
   | delete(quilt: Int, seen_count: Int)
@@ -28,6 +29,9 @@ pub type Move =
 pub type Refusal =
   | not_coordinator
   | not_maker
+  | not_adder
+  | in_anothers_block
+  | in_finished_quilt
   | not_own_place
   | not_open
   | stale_step
@@ -60,6 +64,7 @@ pub data Model {
   quilts: List<Frame> = [],
   laid: List<Laid> = [],
   remarks: List<Remark> = [],
+  reds: List<u8> = List.filled(9, u8(170)),  // How red each fabric is. Ann added them all.
 }
 
 pub fn Model.laid_in(self, quilt: Int) -> List<Laid> {
@@ -110,11 +115,12 @@ fn refuse_unless(is_fine: Bool, refusal: Refusal) {
 }
 
 fn Model.make(edit self, mover: Person, move: Move) {
-  refuse_unless(mover is :cora or move is :arrange(..) | :correct(..), :not_coordinator)
+  refuse_unless(mover is :cora or move is :arrange(..) | :correct(..) | :recolor(..), :not_coordinator)
   match move {
     :arrange(_, lifted, placed, accepted) => @arrange(mover, lifted, placed, accepted)
     :replan(quilt, was, now, agreed) => @replan(quilt, was, now, agreed)
     :correct(block, was, now, accepted) => @correct(mover, block, was, now, accepted)
+    :recolor(fabric, was, now) => @recolor(mover, fabric, was, now)
     :finish(quilt, seen) => @finish(quilt, seen)
     :reopen(quilt) => {
       refuse_unless(@quilts[quilt].stage is not :deleted, :not_open)
@@ -193,6 +199,20 @@ pub fn Model.clashes_added(self, block: Int, now: Sewn) -> List<(Int, Seam)> {
 
 fn Model.all_clashes(self) -> List<(Int, Seam)> {
   List.filled_by(@quilts.size, i => i).flat_map(quilt => @clashes_in(quilt).map(it => (quilt, it)))
+}
+
+// Every block has fabric 1 in its middle.
+fn Model.recolor(edit self, mover: Person, fabric: Int, was: u8, now: u8) {
+  refuse_unless(mover is not :bo, :not_adder)
+  for block, sewn in @blocks {
+    if mover is :cora or not "1{sewn.digits}".contains("{fabric}") { continue }
+    is_finished = @laid.any(it => it.block == block and @quilts[it.quilt].stage is :finished)
+    refuse_unless(not is_finished, :in_finished_quilt)
+    refuse_unless(maker_of(block) is :ann, :in_anothers_block)
+  }
+
+  refuse_unless(@reds[fabric - 1] == was, :stale_form)
+  @reds[fabric - 1] = now
 }
 
 fn Model.finish(edit self, quilt: Int, seen: Model) {

@@ -6,6 +6,9 @@ import ./model { Laid, Model, Move, Person, Sewn, Shape, maker_of }
 fn one_of<T: Copy + Owned>(edit rng: Rng, choices: [T]) -> T { choices[rng.below(choices.size)] }
 fn rarely(edit rng: Rng) -> Bool { rng.below(8) == 0 }
 
+// Fabric 4 is scarce, so that it's often in just one member's blocks.
+fn draw_fabric(edit rng: Rng) -> Int { if rarely(edit rng) { 4 } else { 1 + rng.below(3) } }
+
 pub fn draw_shape(edit rng: Rng) -> Shape {
   choices: List<Person?> = [:ann, :ann, :bo, :bo, :cora, none]
   arrangers = List.filled_by(one_of(edit rng, [1, 2, 2, 3]), _ => one_of(edit rng, choices))
@@ -16,7 +19,7 @@ pub fn draw_move(edit rng: Rng, model: Model) -> (Person, Move) {
   numbers = List.filled_by(model.quilts.size, i => i)
   quilt = one_of(edit rng, numbers.filter(it => model.quilts[it].stage is not :deleted))
   laid = model.laid_in(quilt)
-  (mover, move): (Person, Move) = match rng.below(40) {
+  (mover, move): (Person, Move) = match rng.below(44) {
     0 => (:cora, :delete(quilt, laid.size))
     1..=3 => (:cora, :reopen(quilt))
     4..=8 => (:cora, :finish(quilt, model))
@@ -26,11 +29,15 @@ pub fn draw_move(edit rng: Rng, model: Model) -> (Person, Move) {
     }
     13..=16 => {
       block = rng.below(model.blocks.size)
-      digits = [1000, 100, 10, 1].sum(unit => unit * (1 + rng.below(3)))
+      digits = [1000, 100, 10, 1].sum(unit => unit * draw_fabric(edit rng))
       now = Sewn { digits, is_upright: rng.below(3) == 0 }
       var accepted = model.clashes_added(block, now).filter(_ => rng.below(3) > 0)
       if rarely(edit rng) { accepted = accepted.map(((_, seam)) => (quilt, seam)) }
       (maker_of(block), :correct(block, model.blocks[block], now, accepted))
+    }
+    17..=20 => {
+      fabric = 1 + rng.below(4)
+      (:ann, :recolor(fabric, model.reds[fabric - 1], u8(rng.below(256))))
     }
     else => draw_arranging(edit rng, model, quilt)
   }
