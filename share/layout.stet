@@ -135,7 +135,7 @@ pub fn Layout.resized(self, grid: Grid) -> Layout {
 
 // The fabric that meets itself between two blocks, if the second is just to the right of the first
 // or just below it. This is what the brief means by a clash, and only the claims use it.
-spec fn meeting(a: Spot, first: Edges, b: Spot, second: Edges) -> FabricId? {
+pub spec fn meeting(a: Spot, first: Edges, b: Spot, second: Edges) -> FabricId? {
   if a.row == b.row and a.column + 1 == b.column and first.right == second.left {
     first.right
   } else if a.column == b.column and a.row + 1 == b.row and first.bottom == second.top {

@@ -54,6 +54,14 @@ export query warnings(user: User, db: State, id: Text, design: Design) -> List<W
 }
 
 fn clashes_added_by(db: State, viewer: Viewer, id: Str, design: Design) -> List<QuiltClash> {
+  claim every it: QuiltClash {
+    if succeeds
+        and db.has_no_shared_place()
+        and db.would_have_clash(it.quilt_id, it.clash, id, design) {
+      result.has(it) or db.has_clash(it.quilt_id, it.clash)
+    }
+  }
+
   Placement { quilt_id, spot, turn, .. } = db.placement(viewer, id) else return []
   before = db.layout(viewer, quilt_id)
   block = Block { ..db.shown_block(viewer, id, db.block(viewer, id)), design }
@@ -71,6 +79,13 @@ export mutation update(
   accepted: List<QuiltClash>,
   change: Edit<Design>,
 ) -> Design {
+  // No quilt gains a clash that the request doesn't name.
+  claim every it: QuiltClash {
+    if succeeds and (old db).has_no_shared_place() and db.has_clash(it.quilt_id, it.clash) {
+      accepted.has(it) or (old db).has_clash(it.quilt_id, it.clash)
+    }
+  }
+
   viewer = viewer_of(user)
   saved = db.block_to_change(viewer, id)
   design = change.over(saved.design)

@@ -10,8 +10,10 @@ import server/compression
 import server/config
 import server/earlier_pages
 import server/http
+import server/members
 import server/private_rows
 import server/saved_state
+import ./blocks
 import ./people
 import ./privacy
 import ./routes
@@ -19,6 +21,11 @@ import ./state { database }
 
 // Only a function that takes a Viewer can look inside a saved note.
 claim never uses private_rows.read_as except [state.State.notes_on]
+
+// No rule can see what a corrector was told, or what role someone had. These two have claims that
+// do, so they have to be the only ways to correct a block and to give a role.
+claim never uses state.State.put_block except [blocks.update]
+claim never uses members.set_role except [people.give_role]
 
 fn main() {
   system.private_file_modes()  // so that this machine's other users can't read what it saves

@@ -6,8 +6,8 @@ import server/scenarios
 import ./account { coordinator, joined, joined_as }  // so that stet eval has it
 import ./people { id_of, invited }
 import ./roles { Role }
-import ./planning { start_quilt }         // so that stet eval has it
-import ./sample { sample_circle }         // so that stet eval has it
+import ./planning { start_quilt }  // so that stet eval has it
+import ./sample { sample_circle }  // so that stet eval has it
 
 fn usual_settings() -> List<Text> {
   [
@@ -20,7 +20,9 @@ fn usual_settings() -> List<Text> {
 }
 
 // Starts the server, with Cora as its coordinator, and runs a scene.
-pub fn play(scene: fn()) { scenarios.run(main, settings: usual_settings().map(it => it[..]), scene) }
+pub fn play(scene: fn()) {
+  scenarios.run(main, settings: usual_settings().map(it => it[..]), scene)
+}
 
 // The same, with two members: "ann", and bo@example.com, whom an older release let in as `name`.
 pub fn play_with_namesake(name: Str, scene: fn()) {
@@ -32,7 +34,10 @@ pub fn play_with_namesake(name: Str, scene: fn()) {
 }
 
 fn main_after_older_release() -> u8 {
-  if Env.get("LET_IN") is some(id) { let_in_by_any_name(id) catch e { panic("{e}") } }
+  if Env.get("LET_IN") is some(id) {
+    let_in_by_any_name(id) catch e { panic("{e}") }
+  }
+
   main()
 }
 

@@ -115,7 +115,10 @@ fn refuse_unless(is_fine: Bool, refusal: Refusal) {
 }
 
 fn Model.make(edit self, mover: Person, move: Move) {
-  refuse_unless(mover is :cora or move is :arrange(..) | :correct(..) | :recolor(..), :not_coordinator)
+  refuse_unless(
+    mover is :cora or move is :arrange(..) | :correct(..) | :recolor(..),
+    :not_coordinator,
+  )
   match move {
     :arrange(_, lifted, placed, accepted) => @arrange(mover, lifted, placed, accepted)
     :replan(quilt, was, now, agreed) => @replan(quilt, was, now, agreed)

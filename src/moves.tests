@@ -7,7 +7,9 @@ fn one_of<T: Copy + Owned>(edit rng: Rng, choices: [T]) -> T { choices[rng.below
 fn rarely(edit rng: Rng) -> Bool { rng.below(8) == 0 }
 
 // Fabric 4 is scarce, so that it's often in just one member's blocks.
-fn draw_fabric(edit rng: Rng) -> Int { if rarely(edit rng) { 4 } else { 1 + rng.below(3) } }
+fn draw_fabric(edit rng: Rng) -> Int {
+  if rarely(edit rng) { 4 } else { 1 + rng.below(3) }
+}
 
 pub fn draw_shape(edit rng: Rng) -> Shape {
   choices: List<Person?> = [:ann, :ann, :bo, :bo, :cora, none]

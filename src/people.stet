@@ -102,7 +102,12 @@ export mutation set_role(staff: Staff, edit db: State, edit tx: Tx, id: Text, ro
 
 // Any role but waiting brings someone into the circle. A namesake who is already in keeps their
 // name.
-fn give_role(staff: Staff, db: State, edit tx: Tx, id: Str, role: Role) {
+pub fn give_role(staff: Staff, db: State, edit tx: Tx, id: Str, role: Role) {
+  spec is_coming_in = role.rank() >= Role.member.rank() and not is_let_in(old tx.members, id)
+  claim if succeeds and is_coming_in and db.saved_name(id) is some(name) {
+    not db.is_name_in_use(old tx.members, name, id)
+  }
+
   if role is not :waiting and not is_let_in(tx.members, id) {
     viewer = viewer_of(User.of_staff(staff))
     db.check_name_is_free(viewer, tx, db.name_of(viewer, id), id)

@@ -8,9 +8,9 @@ import server/members
 import server/private_rows { Private }
 import server/saved_state
 import server/store
-import ../share/block { Block, Design, Piece, Turn }
+import ../share/block { Block, Design, Edges, Piece, Turn }
 import ../share/cloth { Cloth, FabricId }
-import ../share/layout { Clash, Grid, Layout, Spot }
+import ../share/layout { Clash, Grid, Layout, Spot, meeting }
 import ../share/plan { Plan }
 import ./fabric_names
 import ./roles { Role }
@@ -110,11 +110,21 @@ pub const store_options: saved_state.Options = saved_state.Options {
 
 // Whether they've been let in or invited, even if they've since been disabled.
 pub fn is_let_in(accounts: members.Members, id: Str) -> Bool {
+  // privacy.stet lets a member's calls use this, so nothing else of the account may go into it.
+  claim result == (accounts.get(id) is some(it) and it.role >= Role.member.rank())
+
   accounts.get(id) is some(account) and account.role >= Role.member.rank()
 }
 
 // Whether anyone in the circle has this name, apart from the account that wants it.
 pub fn State.is_name_in_use(self, accounts: members.Members, name: Str, wanted_by: Str) -> Bool {
+  claim result == (any id: Text {
+    id != wanted_by
+      and is_let_in(accounts, id)
+      and @names.row(id) is some(theirs)
+      and fabric_names.key_of(theirs) == fabric_names.key_of(name)
+  })
+
   holders = @names.all_with_key(it => it.name, fabric_names.key_of(name)).keys()
   holders.any(id => id != wanted_by and is_let_in(accounts, id))
 }
@@ -161,20 +171,32 @@ fn State.is_finished(self, quilt_id: Str) -> Bool {
 
 // Whether the fabric is in a block that someone other than its adder made, or in a finished quilt.
 pub fn State.is_relied_on(self, fabric_id: FabricId) -> Bool {
+  claim result == (any id: Text { @relies_on(id, fabric_id) })
+
   fabric = @fabrics.get(fabric_id) else return false
   for row in @blocks.all_with_key(it => it.fabric, fabric_id) {
+    invariant every id: Text { _rest.rows_left().has(id) or not @relies_on(id, fabric_id) }
+
     if row.value().maker_id != fabric.added_by or @is_in_finished_quilt(row.key()) { return true }
   }
 
   false
 }
 
-// A block's design, or none if there's no such block. This and the next two are for other modules'
-// claims, which can't read the tables.
+spec fn State.relies_on(self, block_id: Str, fabric_id: FabricId) -> Bool {
+  @blocks.row(block_id) is some(block)
+    and block.design.is_made_with(fabric_id)
+    and @fabrics.row(fabric_id) is some(fabric)
+    and (block.maker_id != fabric.added_by or @is_in_finished_quilt(block_id))
+}
+
+// A block's design, or none if there's no such block. This and the next three are for other
+// modules' claims, which can't read the tables.
 pub spec fn State.design_of(self, block_id: Str) -> Design? { @blocks.row(block_id)?.design }
 
 pub spec fn State.place_of(self, block_id: Str) -> Placement? { @placements.row(block_id) }
 pub spec fn State.saved_quilt(self, id: Str) -> SavedQuilt? { @quilts.row(id) }
+pub spec fn State.saved_name(self, id: Str) -> UserName? { @names.row(id) }
 
 // A block that has no place is only in the basket if it's still recorded.
 pub spec fn State.has_same_blocks(self, other: State) -> Bool {
@@ -188,6 +210,67 @@ pub spec fn State.has_piece(self, quilt_id: Str, spot: Spot, piece: Piece) -> Bo
     and placement.spot == spot
     and placement.turn == piece.turn
     and @blocks.row(piece.block.id)?.design == piece.block.design
+}
+
+// Whether two blocks that are saved in this quilt make this clash.
+pub spec fn State.has_clash(self, quilt_id: Str, clash: Clash) -> Bool {
+  any a: Text {
+    any b: Text {
+      @meet_in(quilt_id, clash, a, @design_of(a), b, @design_of(b))
+    }
+  }
+}
+
+// Whether they would, if the block `id` had this design.
+pub spec fn State.would_have_clash(
+  self,
+  quilt_id: Str,
+  clash: Clash,
+  id: Str,
+  design: Design,
+) -> Bool {
+  any a: Text {
+    any b: Text {
+      first = if a == id { some(design) } else { @design_of(a) }
+      second = if b == id { some(design) } else { @design_of(b) }
+      @meet_in(quilt_id, clash, a, first, b, second)
+    }
+  }
+}
+
+spec fn State.meet_in(
+  self,
+  quilt_id: Str,
+  clash: Clash,
+  a: Str,
+  first: Design?,
+  b: Str,
+  second: Design?,
+) -> Bool {
+  @edges_at(quilt_id, clash.first, a, first) is some(x)
+    and @edges_at(quilt_id, clash.second, b, second) is some(y)
+    and meeting(clash.first, x, clash.second, y) == clash.fabric
+}
+
+// A block's edges as it lies, if it's at this place.
+spec fn State.edges_at(self, quilt_id: Str, spot: Spot, id: Str, design: Design?) -> Edges? {
+  place = try @placements.row(id)
+  if place.quilt_id == quilt_id and place.spot == spot {
+    (try design).edges.turned(place.turn)
+  } else {
+    none
+  }
+}
+
+// An invariant keeps this true, but a mutation's proof starts from any rows at all.
+pub spec fn State.has_no_shared_place(self) -> Bool {
+  every a: Text {
+    every b: Text {
+      if @placements.row(a) is some(first) and @placements.row(b) is some(second) {
+        a == b or first.quilt_id != second.quilt_id or first.spot != second.spot
+      }
+    }
+  }
 }
 
 // Whether `layout` has only what's saved in this quilt, and leaves none of its filled places empty.

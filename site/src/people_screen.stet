@@ -58,12 +58,10 @@ view Newcomer(person: Person) {
     <button
       class="primary small"
       aria-label="Let {person.email} in"
-      on.click={
-        await Server.people.let_in(person.id, none) catch error {
-          if error.code != "name_in_use" { fail error }
-          @needs_name = true
-        }
-      }
+      on.click={await Server.people.let_in(person.id, none) catch error {
+        if error.code != "name_in_use" { fail error }
+        @needs_name = true
+      }}
     >
       "Let in"
     </button>
@@ -74,13 +72,16 @@ view Newcomer(person: Person) {
     >
       "Turn away"
     </button>
-    if @needs_name { <AnotherNameDialog person={person} on.close={@needs_name = false}/> }
+    if @needs_name {
+      <AnotherNameDialog person={person} on.close={@needs_name = false}/>
+    }
   </li>
 }
 
 // This closes when they've been let in, since their row among those who are waiting goes.
 view AnotherNameDialog(person: Person, on.close) {
   <dialog.Dialog aria-label="Choose another name" on.close={on.close()}>
+    // allow(unchecked-edit): a name can't change while its owner waits, and isn't saved afterward.
     <form on.submit={await Server.people.let_in(person.id, form)}>
       <h2>"Choose another name"</h2>
       <p>
