@@ -142,6 +142,23 @@ test "agreeing to one clash doesn't agree to another that comes while they decid
   })
 }
 
+test "agreeing to a clash doesn't undo another's correction that came while they decided" {
+  play(() => {
+    (spring, cora) = (start_spring(), coordinator())
+    tab = edit_star(spring)
+    save_with(tab, "Bottom edge", "Red")
+    _ = cora.send(correcting(cora, spring.star_id, star(), star(3222)))
+    wait(1s)
+    tab.click("Do it anyway")
+    expect saved_star(spring) == star(3222) and drawn_edges(tab, ".preview") == "3212"
+    tab.click("Save")  // A form stops the first press after another's change, to point it out.
+    expect tab.is_visible("This changed while you were editing.")
+    tab.click("Save")
+    tab.click("Do it anyway")
+    expect saved_star(spring) == star(3212)
+  })
+}
+
 test "agreeing to a clash in one quilt doesn't agree to the same in another" {
   play(() => {
     (spring, other) = (start_spring(), start_quilt(2, ["Ann"]))

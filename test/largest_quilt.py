@@ -1,5 +1,5 @@
 #!/usr/bin/env python3
-"""Fills the largest quilt through the built server, finishes it, and finds it after a crash."""
+"""Fills the largest quilt through the built server, finishes it, finds it after a crash, and corrects it."""
 import contextlib
 import json
 import os
@@ -53,7 +53,7 @@ def add_block(top, others):
 def fill_quilt():
     me = call("account/as_member")["id"]
     red, blue = (
-        call("fabrics/add", cloth={"name": name, "color": name, "print": "solid", "ink": name})
+        call("fabrics/add", cloth={"name": name.ljust(60, "🧵"), "color": name, "print": "solid", "ink": name})
         for name in ("red", "blue")
     )
     quilt = call("planning/start", plan={"name": "Largest", "columns": SIDE, "arrangers": [me] * SIDE})
@@ -67,6 +67,18 @@ def fill_quilt():
     return quilt
 
 
+def leave_longest_note(quilt):
+    """Corrects a block into four clashes, in a row that's nobody's and where each number has two digits."""
+    call("planning/reopen", id=quilt)
+    plan = call("planning/plan_of", id=quilt)
+    call("planning/update", id=quilt, agreed=[], change={"was": plan, "now": plan | {"arrangers": [None] * SIDE}})
+    block = call("blocks/list")[SIDE + 1]["block"]  # The newest come first, so it's in row 11, column 11.
+    was, edges = block["design"], block["design"]["edges"]
+    now = was | {"edges": {"top": edges["bottom"], "right": edges["left"], "bottom": edges["top"], "left": edges["right"]}}
+    accepted = [warning["about"] for warning in call("blocks/warnings", id=block["id"], design=now)]
+    call("blocks/update", id=block["id"], accepted=accepted, change={"was": was, "now": now})
+
+
 with tempfile.TemporaryDirectory() as folder:
     with server(folder):
         call("account/sign_in", **LOGIN)
@@ -78,3 +90,10 @@ with tempfile.TemporaryDirectory() as folder:
         saved = call("quilts/one", id=quilt)
         assert saved["is_finished"] and saved["layout"] == layout
         assert len(layout["pieces"]) == SIDE * SIDE and call("arranging/basket") == []
+
+        name = "\ufdfa" * 100  # No character grows more than this one when names are compared.
+        call("account/rename", change={"was": "Coordinator", "now": name})
+        leave_longest_note(quilt)
+        [note] = call("notes/list", quilt_id=quilt)
+        assert note["author"] == name and "row 11, column 11" in note["text"]
+        assert note["text"].count("meets itself") == 4
