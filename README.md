@@ -22,31 +22,38 @@ For any arrangement of blocks:
 For what the server sends:
 - A quilt's layout is its plan's size, and has just the blocks that are saved in it, each at its place, with its turn and its edges.
 - The basket has each block that's in no quilt, once, and no other.
-- Someone who is waiting to be let in is refused every call that's listed in src/privacy.stet, in the same way whatever the circle has. Those are all of a member's calls about fabrics, blocks, quilts and notes. The compiler also checks that none of them looks up an account, which is where email addresses are. A new call has to be added to that list.
+- Someone who is waiting to be let in is refused every call that's listed in src/privacy.stet, in the same way whatever the circle has. Those are all of a member's calls about fabrics, blocks, quilts and notes. The compiler also checks that none of them looks up an account, which is where email addresses are, except through one function that's proved to say only whether it has been let in. A new call has to be added to that list.
 
 For every change that the server saves, including any that's added later:
-- Members arrange only their own rows. The one exception is that a coordinator's change may remove a block whose place has gone. This is about places and turns, so a maker can still change a placed block's edges.
+- Members arrange only their own rows. The one exception is that a coordinator's change may remove a block whose place has gone. This is about places and turns, so a maker or a coordinator can still correct a placed block's edges.
+- Correcting a block's edges in a row that isn't the corrector's adds a note to that quilt, under their account and in the same change. What the note says is only tested.
 - A place holds one block, every placed block exists and is inside its quilt, and an upright one is never turned.
 - A block is only placed, turned or moved into a clash that's saved with it as accepted.
 - A block's fabrics are all listed, so one that's in a block is never removed.
 - No fabric is given a name that counts as another's. Which names count as the same is only tested.
+- Only a coordinator changes a fabric that's in a block that its adder didn't make, or in a block of a finished quilt. A block's middle counts.
 - Only a coordinator changes a quilt's plan, and someone who is still waiting changes no fabric, block, quilt or note.
-- Nobody adds a fabric, a block or a note under another's account, and only a coordinator changes another's. Two accounts may show the same name.
-- A quilt is only finished when it's full and has no clashes, and its plan and blocks then stay as they are until it's reopened. Its fabrics' names and colors may still change.
+- Nobody adds a fabric, a block or a note under another's account, and only a coordinator changes another's.
+- A quilt is only finished when it's full and has no clashes, and its plan and blocks then stay as they are until it's reopened. A coordinator may still change its fabrics.
 
 For today's calls that move blocks, whenever one is allowed:
 - Arranging takes the steps that were asked for, and moves no other block. It lifts a block only from where the member saw it, never takes one from whoever picked it first, and saves as accepted only clashes that the request names.
 - A change of plan only removes blocks whose places it cuts off, and that the request agreed to lose. Deleting a quilt returns all of its blocks, and no others.
 - None of those deletes or alters a block's record, so one that leaves a quilt is in the basket.
 
+For today's calls that correct a block or give a role:
+- A correction adds no clash, to any quilt, that its request doesn't name by its quilt, seam and fabric.
+- Someone who was waiting isn't made a member or a coordinator while another who has been let in or invited has their name. The name of a coordinator from the settings is only checked, as below.
+- The compiler checks that no other call uses the functions that replace a block's record and set a role.
+
 These proofs take on trust Stet's store, and that its server says truly who is calling. They say nothing of a call that panics, which saves nothing, or of how long a reply takes.
 
 ## What holds in other ways
 - **A block appears only once** in what's saved, since its place is kept under its own id.
-- **Checked on every change, and tested:** only a coordinator sets someone else's name.
-- **That a fair request is allowed is only tested.** src/agreement.tests makes random moves on two quilts, often two at once and with restarts, and compares the server with a plain model. Other tests have four members pick one block together, lose replies and break the disk.
-- **The page's screens are only tested:** what they draw, what they pass to the proved functions, and that they ask before accepting a new clash, and warn before cutting off a block. The compiler checks that no screen arranges blocks except through site/src/saving.stet, which asks about clashes. src/open_page.tests works on a page at random while the quilt changes under it.
-- **Also only tested:** that visitors see nothing, that the calls about accounts give away no email address, that only coordinators let people in, that rows only go to members, and that fabrics, blocks, plans and notes are saved as they were typed.
+- **Checked on every change, and tested:** only a coordinator sets someone else's name, and nobody who has been let in or invited is given a name that's in use. Namesakes from before that rule may still share one.
+- **That a fair request is allowed is only tested.** src/agreement.tests makes random moves on two quilts and their blocks and fabrics, often two at once and with restarts, and compares the server with a plain model. Other tests have four members pick one block together, lose replies and break the disk.
+- **The page's screens are only tested:** what they draw, what they pass to the proved functions, and that they ask before accepting a new clash, and warn before cutting off a block. The compiler checks that no screen arranges or corrects blocks except through site/src/saving.stet, which asks about clashes. src/open_page.tests works on a page at random while the quilt changes under it.
+- **Also only tested:** that visitors see nothing, that the calls about accounts give away no email address, that only coordinators let people in, that asking to join gives away no member's name, that rows only go to members, and that fabrics, blocks, plans and notes are saved as they were typed.
 - **Suggestions are a best effort.** The search may miss an arrangement that exists.
 
 ## Stet's parts
@@ -62,5 +69,5 @@ For a hosting service, run `stet release --verify --target x86_64-linux-gnu` and
 - HOST=0.0.0.0 serves other machines, and PORT is 8080 by default. HOSTS lists the names that people call it by, separated by commas, such as notes.example.com or a router's nas.lan or nas.fritz.box. The server refuses any other, apart from an address or a local name such as localhost.
 - STET_BEHIND_PROXY=https says that a proxy in front of it handles TLS. With no proxy, as on a local network, set it to `none`. Passwords and cookies then travel unencrypted.
 - DATA is the folder that it saves in, which has to be on a disk that lasts. After the first start, set DATA_THERE=1, so that it won't start empty if that disk is missing. Back it up with `out/backup --from FOLDER --to NEW_FOLDER`, and never with cp.
-- ADMIN_EMAIL and ADMIN_PASSWORD add a coordinator. The server starts without them, but nobody can then be let in. Use an address that's yours, since its mail can reset the password. Coordinators can demote or disable each other, and if none can sign in, a new address adds another.
+- ADMIN_EMAIL and ADMIN_PASSWORD add a coordinator, who is called "Coordinator", or "Coordinator 2" and so on if that's in use. The server starts without them, but nobody can then be let in. Use an address that's yours, since its mail can reset the password. Coordinators can demote or disable each other, and if none can sign in, a new address adds another.
 - SMTP is the mail relay's HOST:PORT, and SMTP_LOGIN is user:password@HOST if it needs a login. MAIL_FROM is the sender's address, and SITE_URL is where a mail's links lead.
