@@ -42,7 +42,7 @@ For today's calls that move blocks, whenever one is allowed:
 - None of those deletes or alters a block's record, so one that leaves a quilt is in the basket.
 
 For today's calls that correct a block or give a role:
-- A correction adds no clash, to any quilt, that its request doesn't name by its quilt, seam and fabric.
+- A correction adds no clash, to any quilt, that its request doesn't name by its quilt, seam and fabric. This rests on the rule that a place holds one block. That the warnings describe those clashes rightly is only tested.
 - Someone who was waiting isn't made a member or a coordinator while another who has been let in or invited has their name. The name of a coordinator from the settings is only checked, as below.
 - The compiler checks that no other call uses the functions that replace a block's record and set a role.
 
