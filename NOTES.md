@@ -3,10 +3,10 @@
 ## Rules that must always hold
 ### Who may see and do what
 - A visitor sees nothing of the circle. Nor does someone who has joined, until a coordinator lets them in.
-- A member sees all of the circle's fabrics, blocks, quilts and notes, and the other members' names. Only coordinators see email addresses.
+- A member sees all of the circle's fabrics, blocks, quilts, notes and requests to trade, and the other members' names. Only coordinators see email addresses.
 - Only a coordinator lets people in, starts a quilt, sets its size, gives out its rows, finishes it or deletes it.
-- Members arrange only their own rows. A block leaves someone else's row only when a coordinator cuts its place off the quilt, or deletes the quilt.
-- Nobody records a block or writes a note under someone else's account.
+- Members arrange only their own rows. A block leaves someone else's row only when a coordinator cuts its place off the quilt or deletes the quilt, or when a trade that its arranger asked for is accepted.
+- Nobody records a block, writes a note or asks for a trade under someone else's account.
 - Only whoever added a fabric, a block or a note, or a coordinator, can change or remove it.
 - Only a coordinator changes a fabric's name, colors or print while it's in a block that someone other than its adder made, or in any block of a finished quilt. A block's middle counts.
 - Nobody comes into the circle under a name that's in use, or changes to one. A name is in use if someone else who has been let in or invited has it, even if they've since been disabled. Names are compared as fabrics' names are.
@@ -23,6 +23,14 @@
 - A quilt is only finished when it's full and has no clashes. Its plan and its blocks then stay as they are, until a coordinator reopens it.
 - A block that's in a quilt can't be removed, and nor can a fabric that's in a block.
 - No fabric is given a name that another has, since one cloth that's listed twice would hide its clashes. Case, the kind or number of spaces, and invisible characters don't make a name different.
+
+### Trades
+- No trade changes a row unless its arranger asked for or accepted exactly that trade. Both of its places change together, or neither does.
+- No trade adds a clash, turns an upright block or puts a block in two places, whatever has changed since it was asked for.
+- Only the one who is asked accepts or declines, and a coordinator can't for them. Only the asker or a coordinator withdraws a request.
+- Accepting or declining leaves a note under the answerer's name. The two are saved together or not at all.
+- A place has one request at most. A request moves nothing, reserves nothing and never stands in the way of another change.
+- A request ends for good when either row changes hands, either place is cut off, either block is removed, or the quilt is finished or deleted.
 
 ## Other rules
 ### Arranging
@@ -41,6 +49,16 @@
 - A clash that's already marked on an arranger's page counts as one that they've been told about, so they're only asked about new ones.
 - Each taking out can be undone for ten seconds, which also brings back the clashes that they had. It's refused if one of them has been taken, its place has been filled, or it would now be in another clash.
 - R and Delete do nothing while an earlier press of either is still being saved. The arrow keys always count.
+
+### Trading
+- A trade is between one of a member's places in an unfinished quilt and another, filled place of it, in a row that someone arranges. That place's block comes to theirs. It gets their block in return or, if their place is empty, one from the basket. Each block has a stated turn.
+- A trade fits if, once both have moved, neither is in any clash, even with the other, and an upright one lies as made. Clashes elsewhere don't matter. Every trade that fits is offered, and no other is offered, asked for or made.
+- They choose the block that they'd get first, and then the rest. Before they commit, they see whose row it is, and both blocks on the quilt.
+- Where nothing in the basket fits their empty place, or their block is in a clash, they're pointed to its trades, or told that there are none.
+- If both places are theirs, the trade is made at once. Otherwise that row's arranger gets a request, which replaces any earlier one for the same place of the asker's. Several may want the same block.
+- A quilt lists its requests, with who asks whom, and the blocks, places and turns. The first screen tells whoever is asked how many they could accept now, and they can preview each.
+- A request is on hold while either place doesn't have the block and turn, or the emptiness, that the asker saw, while its block from the basket is in a quilt, or while it doesn't fit as the blocks are now recorded. It's shown with a reason, and can be declined or withdrawn, but not accepted until things are put back.
+- Accepting, declining or withdrawing ends a request. An answer's note says which it was, names the asker, both blocks and both places, and is then an ordinary note. Nothing else about trades leaves one.
 
 ### Blocks, fabrics and notes
 - A placed block can be corrected by its maker or a coordinator. It can't be made upright while it lies turned.
