@@ -1,0 +1,75 @@
+// Trades between two places of a quilt, and which of them fit.
+import ./block { Block, Edges, Piece, Side, Turn }
+import ./cloth { FabricId }
+import ./layout { Layout, Offer, Spot, opposite }
+
+// A trade as its asker sees it. `got` comes from `other` to their `own` place. `given` goes to
+// `other`, from their own place or, if that's empty, from the basket. Each has the turn it will
+// have.
+pub data Trade { own: Spot, got: Piece, other: Spot, given: Piece }
+
+pub fn traded(layout: Layout, trade: Trade) -> Layout {
+  layout.with_piece(trade.own, trade.got).with_piece(trade.other, trade.given)
+}
+
+// The turns that the block at `other` has in the trades that would bring it to `own`. There may be
+// thousands of those, so this stops at the first for each turn.
+pub fn turns_to_get(layout: Layout, basket: [Block], own: Spot, other: Spot) -> List<Turn> {
+  block = layout.pieces.get(other)?.block else return []
+  Turn.all.filter(turn => {
+    gap = gap_left(layout, own, other, Piece { block, turn }) else return false
+    match layout.pieces.get(own) {
+      some(piece) => gap.takes(piece.block)
+      none => basket.any(it => gap.takes(it))
+    }
+  })
+}
+
+// What `other` could get in return, if its block came to `own` as `got`.
+pub fn returns(layout: Layout, basket: [Block], own: Spot, other: Spot, got: Piece) -> List<Offer> {
+  gap = gap_left(layout, own, other, got) else return []
+  blocks: [Block] = if layout.pieces.get(own) is some(piece) { [piece.block] } else { basket }
+  blocks
+    .map(block => Offer { block, turns: Turn.all.filter(turn => gap.takes_as(block, turn)) })
+    .filter(offer => not offer.turns.is_empty())
+}
+
+// The fabrics that would face a place, worked out once for all the blocks that are tried in it.
+data Gap { top: FabricId?, right: FabricId?, bottom: FabricId?, left: FabricId? }
+
+// The gap at `other` once its block has come to `own` as `got`, or none if it can't come like that.
+// If the two places are neighbors, their seam is left for whatever fills the gap to avoid.
+fn gap_left(layout: Layout, own: Spot, other: Spot, got: Piece) -> Gap? {
+  if own == other or layout.pieces.get(other)?.block != got.block { return none }
+  if not gap_at(layout, own, other, none).takes_as(got.block, got.turn) { return none }
+  gap_at(layout, other, own, got.edges())
+}
+
+// The gap at `spot`, if `changed` had a block with these edges, or were empty.
+fn gap_at(layout: Layout, spot: Spot, changed: Spot, edges: Edges?) -> Gap {
+  Gap {
+    top: facing_after(layout, spot, :top, changed, edges),
+    right: facing_after(layout, spot, :right, changed, edges),
+    bottom: facing_after(layout, spot, :bottom, changed, edges),
+    left: facing_after(layout, spot, :left, changed, edges),
+  }
+}
+
+fn facing_after(layout: Layout, spot: Spot, side: Side, changed: Spot, edges: Edges?) -> FabricId? {
+  if spot.beside(side) == changed {
+    (try edges).on(opposite(side))
+  } else {
+    layout.facing(spot, side)
+  }
+}
+
+fn Gap.takes(self, block: Block) -> Bool { Turn.all.any(turn => @takes_as(block, turn)) }
+
+fn Gap.takes_as(self, block: Block, turn: Turn) -> Bool {
+  edges = block.design.edges.turned(turn)
+  block.design.may_take(turn)
+    and @top != edges.top
+    and @right != edges.right
+    and @bottom != edges.bottom
+    and @left != edges.left
+}
