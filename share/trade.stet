@@ -2,11 +2,16 @@
 import ./block { Block, Edges, Piece, Side, Turn }
 import ./cloth { FabricId }
 import ./layout { Layout, Offer, Spot, opposite }
+import ./steps { Pick }
 
 // A trade as its asker sees it. `got` comes from `other` to their `own` place. `given` goes to
 // `other`, from their own place or, if that's empty, from the basket. Each has the turn it will
 // have.
 pub data Trade { own: Spot, got: Piece, other: Spot, given: Piece }
+
+// A trade as it's sent and saved, with the turns that its asker saw at the two places. `own_was` is
+// none if theirs was empty.
+pub data Terms { own: Spot, got: Pick, other: Spot, given: Pick, own_was: Turn?, other_was: Turn }
 
 pub fn traded(layout: Layout, trade: Trade) -> Layout {
   layout.with_piece(trade.own, trade.got).with_piece(trade.other, trade.given)

@@ -161,6 +161,53 @@ pub fn State.check_may_arrange(self, viewer: Viewer, quilt_id: Str, spot: Spot) 
   }
 }
 
+// ## Trades
+
+// Whether this block is at this place with this turn, and no other is there.
+pub fn State.has_just(
+  self,
+  _viewer: Viewer,
+  quilt_id: Str,
+  spot: Spot,
+  block_id: Str,
+  turn: Turn,
+) -> Bool {
+  @lies_at(quilt_id, spot, block_id, turn) and @count_at(quilt_id, spot) == 1
+}
+
+// The id of whoever arranges the trade's other place, which may be the viewer's own.
+pub fn State.trading_partner(self, viewer: Viewer, quilt_id: Str, terms: Terms) -> Text {
+  @check_may_arrange(viewer, quilt_id, terms.own)
+  if terms.own == terms.other { fail calls.invalid("A trade is between two places.") }
+  if not @has_place(quilt_id, terms.other) {
+    fail calls.invalid("That place is no longer part of the quilt.")
+  }
+
+  row = terms.other.row
+  @quilt(viewer, quilt_id).plan.arrangers[row - 1]
+    else fail calls.invalid("Nobody arranges row {row}, so there's nobody to ask.")
+}
+
+pub fn State.requests_on(self, _viewer: Viewer, quilt_id: Str) -> List<SavedRequest> {
+  @requests.all().under(quilt_id).values()
+}
+
+pub fn State.check_may_withdraw(self, viewer: Viewer, quilt_id: Str, request: Request) {
+  if not viewer.may_change(@pending(quilt_id, request).asker_id) {
+    fail calls.forbidden("Only whoever asked for a trade, or a coordinator, can withdraw it.")
+  }
+}
+
+fn State.pending(self, quilt_id: Str, request: Request) -> SavedRequest {
+  saved = @requests.get(key_of(quilt_id, request.terms.own))
+    else fail calls.not_found("That request has ended.")
+  if saved.request != request {
+    fail calls.invalid("That request has been replaced by another. Have another look.")
+  }
+
+  saved
+}
+
 // ## Notes
 
 // Each comes with its id and its author's. Every member may read them, and only a member has a

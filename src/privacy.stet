@@ -8,14 +8,16 @@ import ../share/block { Design }
 import ../share/cloth { Cloth, FabricId }
 import ../share/layout { Clashes }
 import ../share/steps { Step }
+import ../share/trade { Terms }
 import ./account { UserName }
 import ./arranging
 import ./blocks { QuiltClash }
 import ./fabrics
 import ./notes { NoteText }
-import ./quilts
+import ./quilts { Row }
 import ./roles { Role }
 import ./state { State }
+import ./trades
 
 // Each export that takes both a `User` and the State. Add a case for each new one.
 pub type Request =
@@ -38,6 +40,9 @@ pub type Request =
   | remove_note(quilt_id: Text, id: Text)
   | list_quilts
   | one_quilt(id: Text)
+  | list_requests(quilt_id: Text)
+  | propose_trade(quilt_id: Text, terms: Terms, seen: Seen<Row>)
+  | withdraw_request(quilt_id: Text, seen: Seen<state.Request>)
 
 fn send(user: User, edit db: State, edit tx: Tx, request: Request) {
   // Email addresses are kept with the accounts, and not in the State. None of these looks one up,
@@ -70,6 +75,10 @@ fn send(user: User, edit db: State, edit tx: Tx, request: Request) {
     :remove_note(quilt_id, id) => notes.remove(user, edit db, quilt_id, id)
     :list_quilts => _ = quilts.list(user, db)
     :one_quilt(id) => _ = quilts.one(user, db, id)
+    :list_requests(quilt_id) => _ = trades.list(user, db, quilt_id)
+    :propose_trade(quilt_id, terms, seen) =>
+      trades.propose(user, edit db, edit tx, quilt_id, terms, seen)
+    :withdraw_request(quilt_id, seen) => trades.withdraw(user, edit db, quilt_id, seen)
   }
 }
 

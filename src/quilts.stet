@@ -1,6 +1,7 @@
 // The circle's quilts, as every member sees them.
 import server/backend { User }
 import ../share/layout { Layout, Line }
+import ../share/plan { Plan }
 import ./state { SavedQuilt, State, Viewer, viewer_of }
 
 // `arranger` is a name.
@@ -27,12 +28,8 @@ export query one(user: User, db: State, id: Text) -> Quilt {
 
 fn shown(db: State, viewer: Viewer, id: Str, saved: SavedQuilt) -> Quilt {
   var rows = List<Row>()
-  for index, arranger_id in saved.plan.arrangers {
-    rows.push(Row {
-      number: index + 1,
-      arranger: arranger_id.map(it => db.name_of(viewer, it)),
-      is_mine: saved.plan.gives_row(index + 1, viewer.id),
-    })
+  for number in 1..=saved.plan.arrangers.size {
+    rows.push(shown_row(db, viewer, saved.plan, number))
   }
 
   Quilt {
@@ -41,6 +38,14 @@ fn shown(db: State, viewer: Viewer, id: Str, saved: SavedQuilt) -> Quilt {
     rows,
     layout: db.layout(viewer, id),
     is_finished: saved.is_finished,
+  }
+}
+
+pub fn shown_row(db: State, viewer: Viewer, plan: Plan, number: Line) -> Row {
+  Row {
+    number,
+    arranger: plan.arrangers[number - 1].map(it => db.name_of(viewer, it)),
+    is_mine: plan.gives_row(number, viewer.id),
   }
 }
 

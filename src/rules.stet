@@ -9,8 +9,17 @@ pub State is saved_state.Stored {
 
   fn rules(before: State, after: State, edit tx: saved_state.Tx) {
     // A new table won't compile until it's listed here, which is the time to give it rules.
-    State { names, fabrics: _, last_fabric_id: _, blocks: _, quilts, placements: _, notes: _ } =
-      after
+    State {
+      names,
+      fabrics: _,
+      last_fabric_id: _,
+      blocks: _,
+      quilts,
+      placements: _,
+      requests: _,
+      notes: _,
+    } = after
+
     is_member = tx.role >= Role.member.rank()
     is_coordinator = tx.role >= Role.coordinator.rank()
 
@@ -107,6 +116,7 @@ fn changes_nothing(before: State, after: State) -> Bool {
   after.fabrics.all_changes(before.fabrics, (_, _, _) => false)
     and after.blocks.all_changes(before.blocks, (_, _, _) => false)
     and after.placements.all_changes(before.placements, (_, _, _) => false)
+    and after.requests.all_changes(before.requests, (_, _, _) => false)
     and after.notes.all_changes(before.notes, (_, _, _) => false)
 }
 
@@ -114,6 +124,10 @@ fn changes_nothing(before: State, after: State) -> Bool {
 fn adds_in_name_of(before: State, after: State, user_id: Str) -> Bool {
   after.fabrics.all_new_values(before.fabrics, fabric => fabric.added_by, id => id == user_id)
     and after.blocks.all_new_values(before.blocks, block => block.maker_id, id => id == user_id)
+    and after.requests.all_changes(
+      before.requests,
+      (_, _, now) => now is none or now?.asker_id == user_id,
+    )
     and after.notes.all_changes(before.notes, (_, _, now) => now is none or now?.owner == user_id)
 }
 

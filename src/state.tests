@@ -17,6 +17,20 @@ fn sample_state() -> State {
   sample
 }
 
+// Bo asks Ann for her spare block, turned right, for his placed one turned left.
+fn bos_request() -> SavedRequest {
+  terms = Terms {
+    own: place(2, 2).spot,
+    got: Pick { block_id: "spare", turn: :right },
+    other: place(1, 1).spot,
+    given: Pick { block_id: "placed", turn: :left },
+    own_was: :as_made,
+    other_was: :as_made,
+  }
+
+  SavedRequest { asker_id: "bo", asked_id: "ann", request: Request { id: "first", terms } }
+}
+
 fn hello() -> Note { Note { text: "Hello", written: Moment.epoch() } }
 
 fn place(row: Int, column: Int, turn: Turn = :as_made) -> Placement {
@@ -80,6 +94,10 @@ test "only members change anything" {
   expect broken_by("mal", db => db.put_block("new", block_by("mal", 1111))).contains("only members")
   expect broken_by("mal", db => db.add_note("quilt", "new", "mal", hello()))
     .contains("only members")
+  expect broken_by("mal", db => db.put_request("quilt", SavedRequest {
+    ..bos_request(),
+    asker_id: "mal",
+  })).contains("only members")
 }
 
 test "someone who is no longer a member can't arrange the row that they were given" {
@@ -95,6 +113,12 @@ test "nobody adds anything in someone else's name" {
   expect broken_by(other, db => db.put_fabric(4, fabric_by("ann", "New"))).contains("nobody adds")
   expect broken_by(other, db => db.put_block("new", block_by("ann", 1111))).contains("nobody adds")
   expect broken_by(other, db => db.add_note("quilt", "new", "ann", hello())).contains("nobody adds")
+}
+
+test "nobody asks for a trade in someone else's name" {
+  expect broken_by("bo", db => db.put_request("quilt", bos_request())) == ""
+  expect broken_by(each("ann", "cora"), db => db.put_request("quilt", bos_request()))
+    .contains("nobody adds")
 }
 
 test "only a coordinator can change what someone else added" {

@@ -1,0 +1,31 @@
+// Requests to trade: how they're saved, and what's true of them. trades.stet has the calls.
+part of state
+
+import ../share/steps { Pick }
+import ../share/trade { Terms }
+
+// Each asking gets a new id, so a late answer can't be taken for an answer to a later request.
+pub data Request { id: Text, terms: Terms }
+
+pub data SavedRequest { asker_id: Text, asked_id: Text, request: Request }
+
+// A request is saved under its asker's place, so no place can have two.
+type PlaceKey = (Text, Int, Int)
+
+fn key_of(quilt_id: Str, spot: Spot) -> PlaceKey { (quilt_id, spot.row, spot.column) }
+
+// Whether this block is at this place, with this turn.
+pub fn State.lies_at(self, quilt_id: Str, spot: Spot, block_id: Str, turn: Turn) -> Bool {
+  @placements.get(block_id) is some(place) and place.lies_at(quilt_id, spot, turn)
+}
+
+// ## Changing rows
+
+pub fn State.put_request(edit self, quilt_id: Str, take saved: SavedRequest) {
+  key = key_of(quilt_id, saved.request.terms.own)
+  @requests.put(key, saved)
+}
+
+pub fn State.remove_request(edit self, quilt_id: Str, request: Request) {
+  @requests.remove(key_of(quilt_id, request.terms.own))
+}

@@ -1,0 +1,120 @@
+// Trades between two places of a quilt, and the requests that members send each other for them.
+import calls { Seen }
+import server/backend { Tx, User }
+import ../share/block { Piece }
+import ../share/layout { Layout, Spot, seam_name }
+import ../share/steps { Pick }
+import ../share/trade { Terms, Trade, traded }
+import ./quilts { Row }
+import ./state { Placement, Request, SavedRequest, State, Viewer, viewer_of }
+
+// `asker` and `asked` are names. `hold` says why it can't be accepted for now, if it can't.
+pub data ListedRequest {
+  request: Request,
+  trade: Trade,
+  asker: Text,
+  asked: Text,
+  hold: Text?,
+  may_withdraw: Bool,
+}
+
+// They're in the order of their askers' places.
+export query list(user: User, db: State, quilt_id: Text) -> List<ListedRequest> {
+  viewer = viewer_of(user)
+  layout = db.layout(viewer, quilt_id)
+  db.requests_on(viewer, quilt_id).map(saved => ListedRequest {
+    request: saved.request,
+    trade: trade_of(db, viewer, saved.request.terms),
+    asker: db.name_of(viewer, saved.asker_id),
+    asked: db.name_of(viewer, saved.asked_id),
+    hold: hold_on(db, viewer, quilt_id, layout, saved.request.terms),
+    may_withdraw: viewer.may_change(saved.asker_id),
+  })
+}
+
+// Makes the trade if both places are the member's, and otherwise asks for it. `seen` is the other
+// place's row, so that a page that's behind doesn't ask someone else, or trade in place of asking.
+export mutation propose(
+  user: User,
+  edit db: State,
+  edit tx: Tx,
+  quilt_id: Text,
+  terms: Terms,
+  seen: Seen<Row>,
+) {
+  viewer = viewer_of(user)
+  asked_id = db.trading_partner(viewer, quilt_id, terms)
+  row = quilts.shown_row(db, viewer, db.quilt(viewer, quilt_id).plan, terms.other.row)
+  seen.check_unchanged(row, message: "Row {row.number} has just changed hands. Have another look.")
+  if asked_id == viewer.id { return make(edit db, viewer, quilt_id, terms) }
+
+  refuse_for(hold_on(db, viewer, quilt_id, db.layout(viewer, quilt_id), terms))
+  request = Request { id: tx.new_id(), terms }
+  db.put_request(quilt_id, SavedRequest { asker_id: viewer.id, asked_id, request })
+}
+
+export mutation withdraw(user: User, edit db: State, quilt_id: Text, seen: Seen<Request>) {
+  db.check_may_withdraw(viewer_of(user), quilt_id, seen.value)
+  db.remove_request(quilt_id, seen.value)
+}
+
+// Moves both blocks, or fails if the trade would be on hold.
+fn make(edit db: State, viewer: Viewer, quilt_id: Str, terms: Terms) {
+  refuse_for(obstacle_to(db, viewer, quilt_id, terms))
+  Terms { own, got, other, given, .. } = terms
+  db.put_placement(got.block_id, Placement { quilt_id, spot: own, turn: got.turn })
+  db.put_placement(given.block_id, Placement { quilt_id, spot: other, turn: given.turn })
+  refuse_for(clash_in(db, viewer, db.layout(viewer, quilt_id), terms))
+}
+
+fn refuse_for(reason: Text?) {
+  if reason is some(why) { fail calls.invalid("That trade can't be made now. {why}") }
+}
+
+// ## Why a trade can't be made
+
+// `layout` is the quilt as it's saved.
+fn hold_on(db: State, viewer: Viewer, quilt_id: Str, layout: Layout, terms: Terms) -> Text? {
+  obstacle_to(db, viewer, quilt_id, terms)
+    else clash_in(db, viewer, traded(layout, trade_of(db, viewer, terms)), terms)
+}
+
+// Anything but a clash.
+fn obstacle_to(db: State, viewer: Viewer, quilt_id: Str, terms: Terms) -> Text? {
+  Trade { own, got, other, given } = trade_of(db, viewer, terms)
+  if not db.has_just(viewer, quilt_id, other, got.block.id, terms.other_was) {
+    return "{got.block.design.name} no longer lies {terms.other_was.label} in {name_of(other)}."
+  }
+
+  if terms.own_was is some(turn) {
+    if not db.has_just(viewer, quilt_id, own, given.block.id, turn) {
+      return "{given.block.design.name} no longer lies {turn.label} in {name_of(own)}."
+    }
+  } else if db.is_filled(viewer, quilt_id, own) {
+    return "There's now a block in {name_of(own)}."
+  } else if db.whereabouts(viewer, given.block.id) is some(place) {
+    return "{given.block.design.name} has left the basket. It's in {place}."
+  }
+
+  tipped = try [got, given].first_where(it => not it.block.design.may_take(it.turn))
+  "{tipped.block.design.name} has to stay upright."
+}
+
+// `after` is the quilt once both blocks have moved.
+fn clash_in(db: State, viewer: Viewer, after: Layout, terms: Terms) -> Text? {
+  clash = try after.clashes().first_where(it => it.touches(terms.own) or it.touches(terms.other))
+  "{db.fabric_name(viewer, clash.fabric)} would meet itself {seam_name(clash)}."
+}
+
+// The trade, with its blocks as they're now recorded.
+fn trade_of(db: State, viewer: Viewer, terms: Terms) -> Trade {
+  Terms { own, got, other, given, .. } = terms
+  Trade { own, got: piece_of(db, viewer, got), other, given: piece_of(db, viewer, given) }
+}
+
+fn piece_of(db: State, viewer: Viewer, pick: Pick) -> Piece {
+  saved = db.block(viewer, pick.block_id)
+  Piece { block: db.shown_block(viewer, pick.block_id, saved), turn: pick.turn }
+}
+
+fn name_of(spot: Spot) -> Text { "row {spot.row}, column {spot.column}" }
