@@ -192,6 +192,21 @@ pub fn State.requests_on(self, _viewer: Viewer, quilt_id: Str) -> List<SavedRequ
   @requests.all().under(quilt_id).values()
 }
 
+pub fn State.request_to_answer(
+  self,
+  viewer: Viewer,
+  quilt_id: Str,
+  request: Request,
+) -> SavedRequest {
+  saved = @pending(quilt_id, request)
+  if saved.asked_id != viewer.id {
+    fail calls.forbidden("Only whoever was asked for a trade can accept or decline it.")
+  }
+
+  if not @stands(quilt_id, saved) { panic("a request that no longer stands has been ended") }
+  saved
+}
+
 pub fn State.check_may_withdraw(self, viewer: Viewer, quilt_id: Str, request: Request) {
   if not viewer.may_change(@pending(quilt_id, request).asker_id) {
     fail calls.forbidden("Only whoever asked for a trade, or a coordinator, can withdraw it.")

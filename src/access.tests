@@ -5,6 +5,7 @@ import server/two_worlds
 import ../share/block { Design, Edges, Pattern, Turn }
 import ../share/layout { Clash, at }
 import ../share/steps { Pick, Step }
+import ../share/trade { Terms }
 import ./account { coordinator, joined }
 import ./arranging { placing, start_bee }
 import ./blocks { QuiltClash, add_block }
@@ -14,6 +15,8 @@ import ./notes
 import ./people { invited }
 import ./planning { Progress, start_quilt }
 import ./quilts
+import ./state { Request }
+import ./trades
 
 // This fails if a member can use what's only for coordinators, or if someone who hasn't been let in
 // can use anything but their own account. It finds each export by itself. The circle shares all of
@@ -36,8 +39,8 @@ test "only a coordinator can tell what a member's email address is" with scenari
       () => cora.post_call(Server.people.invite("Ann", "amy@example.com")),
     )
 
-    _ = take_part(bo, "bo")
     quilt = start_quilt(1, ["bo"])
+    trade_with_coordinator(bo, "bo", take_part(bo, "bo"))
     layout = bo.send(Server.quilts.one(quilt)).layout
     expect bo.send(Server.planning.finish(quilt, Seen.of(layout))) fails _
     progress = Progress { name: "Spring", block_count: 0 }
@@ -73,6 +76,8 @@ fn set_up_users(name: Str) -> Customer {
   (design, quilt) = (take_part(member, name), start_quilt(2, [name]))
   member.send(Server.notes.add(quilt, "{name} was here"))
   try_each_choice(member, design, quilt)
+  trade_with_coordinator(member, name, design)
+  finish_and_delete(member, name, design)
   Customer {
     people: [member],
     staff: [cora],
@@ -118,4 +123,41 @@ fn try_each_choice(member: TestClient, design: Design, quilt: Str) {
     member.send(Server.arranging.arrange(quilt, [Step { spot, now: pick }], [clash, clash]))
     member.send(Server.arranging.arrange(quilt, [Step { spot, was: pick }], []))
   }
+}
+
+// Each of the two asks the other. The places only share a corner, so any turns fit.
+fn trade_with_coordinator(member: TestClient, name: Str, design: Design) {
+  (cora, quilt) = (coordinator(), start_quilt(2, [name, "cora"]))
+  ids = List.filled_by(2, _ => member.send(Server.blocks.add(design)))
+  (got, given) =
+    (Pick { block_id: ids[0], turn: :as_made }, Pick { block_id: ids[1], turn: :as_made })
+  member.send(placing(quilt, at(1, 1), given.block_id))
+  cora.send(placing(quilt, at(2, 2), got.block_id))
+  mine = Terms {
+    own: at(1, 1),
+    got,
+    other: at(2, 2),
+    given,
+    own_was: :as_made,
+    other_was: :as_made,
+  }
+
+  hers = Terms { ..mine, own: mine.other, got: given, other: mine.own, given: got }
+  member.send(Server.trades.withdraw(quilt, ask(member, quilt, mine)))
+  member.send(Server.trades.decline(quilt, ask(cora, quilt, hers)))
+  member.send(Server.trades.accept(quilt, ask(cora, quilt, hers)))
+}
+
+fn ask(asker: TestClient, quilt: Str, terms: Terms) -> Seen<Request> {
+  row = copy asker.send(Server.quilts.one(quilt)).rows[terms.other.row - 1]
+  asker.send(Server.trades.propose(quilt, terms, Seen.of(row)))
+  Seen.of(asker.send(Server.trades.list(quilt))[0].request)
+}
+
+fn finish_and_delete(member: TestClient, name: Str, design: Design) {
+  (cora, quilt) = (coordinator(), start_quilt(1, [name]))
+  member.send(placing(quilt, at(1, 1), member.send(Server.blocks.add(design))))
+  cora.send(Server.planning.finish(quilt, Seen.of(cora.send(Server.quilts.one(quilt)).layout)))
+  cora.send(Server.planning.reopen(quilt))
+  cora.send(Server.planning.delete(quilt, Seen.of(Progress { name: "Spring", block_count: 1 })))
 }

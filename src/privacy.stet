@@ -42,6 +42,8 @@ pub type Request =
   | one_quilt(id: Text)
   | list_requests(quilt_id: Text)
   | propose_trade(quilt_id: Text, terms: Terms, seen: Seen<Row>)
+  | accept_request(quilt_id: Text, seen: Seen<state.Request>)
+  | decline_request(quilt_id: Text, seen: Seen<state.Request>)
   | withdraw_request(quilt_id: Text, seen: Seen<state.Request>)
 
 fn send(user: User, edit db: State, edit tx: Tx, request: Request) {
@@ -78,6 +80,8 @@ fn send(user: User, edit db: State, edit tx: Tx, request: Request) {
     :list_requests(quilt_id) => _ = trades.list(user, db, quilt_id)
     :propose_trade(quilt_id, terms, seen) =>
       trades.propose(user, edit db, edit tx, quilt_id, terms, seen)
+    :accept_request(quilt_id, seen) => trades.accept(user, edit db, edit tx, quilt_id, seen)
+    :decline_request(quilt_id, seen) => trades.decline(user, edit db, edit tx, quilt_id, seen)
     :withdraw_request(quilt_id, seen) => trades.withdraw(user, edit db, quilt_id, seen)
   }
 }

@@ -19,6 +19,19 @@ pub fn State.lies_at(self, quilt_id: Str, spot: Spot, block_id: Str, turn: Turn)
   @placements.get(block_id) is some(place) and place.lies_at(quilt_id, spot, turn)
 }
 
+// Whether nothing has happened that ends a request for good.
+fn State.stands(self, quilt_id: Str, saved: SavedRequest) -> Bool {
+  Terms { own, got, other, given, .. } = saved.request.terms
+  @quilts.get(quilt_id) is some(quilt)
+    and not quilt.is_finished
+    and quilt.plan.grid().has(own)
+    and quilt.plan.grid().has(other)
+    and quilt.plan.gives_row(own.row, saved.asker_id)
+    and quilt.plan.gives_row(other.row, saved.asked_id)
+    and @blocks.has(got.block_id)
+    and @blocks.has(given.block_id)
+}
+
 // ## Changing rows
 
 pub fn State.put_request(edit self, quilt_id: Str, take saved: SavedRequest) {

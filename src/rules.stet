@@ -143,13 +143,17 @@ fn spares_relied_on(before: State, after: State) -> Bool {
   })
 }
 
-// A coordinator may also lift a block whose place has gone.
+// A coordinator may also lift a block whose place has gone. Whoever accepts a trade also lifts the
+// block that its asker gives, and lays the one that they get.
 fn keeps_to_own_rows(before: State, after: State, user_id: Str, is_coordinator: Bool) -> Bool {
-  after.placements.all_changes(before.placements, (_, was, now) => {
+  after.placements.all_changes(before.placements, (id, was, now) => {
     may_lift = was is some(place)
       and (before.gives_place(place, user_id)
-        or (is_coordinator and not after.has_place(place.quilt_id, place.spot)))
-    may_lay = now is some(place) and before.gives_place(place, user_id)
+        or (is_coordinator and not after.has_place(place.quilt_id, place.spot))
+        or accepted_trade(before, after, place, user_id)?.given.block_id == id)
+    may_lay = now is some(place)
+      and (before.gives_place(place, user_id)
+        or accepted_trade(before, after, place, user_id)?.got.block_id == id)
     (was is none or may_lift) and (now is none or may_lay)
   })
 }
@@ -168,9 +172,35 @@ fn notes_corrections(before: State, after: State, user_id: Str) -> Bool {
   after.blocks.all_changes(before.blocks, (id, was, now) => {
     if was is none or now is none or was?.design.edges == now?.design.edges { return true }
     place = before.placements.get(id) else return true
-    before.gives_place(place, user_id)
-      or after.notes.count_under(place.quilt_id) > before.notes.count_under(place.quilt_id)
+    before.gives_place(place, user_id) or adds_note(before, after, place.quilt_id)
   })
+}
+
+// ## Trades
+
+// The trade that this place's arranger asked the user for, if this change accepts it. The change
+// has to find both places as the asker saw them, leave both just as they asked, with no clash
+// accepted, and put a note in place of the request.
+fn accepted_trade(before: State, after: State, place: Placement, user_id: Str) -> Terms? {
+  Placement { quilt_id, spot, .. } = place
+  saved = try before.requests.get(key_of(quilt_id, spot))
+  Terms { own, got, other, given, own_was, other_was } = saved.request.terms
+  is_asked = own == spot and saved.asked_id == user_id and before.stands(quilt_id, saved)
+  is_as_seen = before.lies_at(quilt_id, other, got.block_id, other_was) and match own_was {
+    some(turn) => before.lies_at(quilt_id, own, given.block_id, turn)
+    none => before.count_at(quilt_id, own) == 0 and not before.placements.has(given.block_id)
+  }
+
+  is_made = after.placements.get(got.block_id) == Placement { quilt_id, spot: own, turn: got.turn }
+    and after.placements.get(given.block_id)
+      == Placement { quilt_id, spot: other, turn: given.turn }
+  is_answered =
+    not after.requests.has(key_of(quilt_id, spot)) and adds_note(before, after, quilt_id)
+  if is_asked and is_as_seen and is_made and is_answered { saved.request.terms } else { none }
+}
+
+fn adds_note(before: State, after: State, quilt_id: Str) -> Bool {
+  after.notes.count_under(quilt_id) > before.notes.count_under(quilt_id)
 }
 
 // ## Clashes

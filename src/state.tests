@@ -170,6 +170,67 @@ test "a coordinator can't arrange another's row by changing the plan at the same
   expect broken.contains("own rows")
 }
 
+// The sample, once Ann has placed her spare block and Bo has asked for it.
+fn asked_state() -> State {
+  var asked = sample_state()
+  asked.placements.put("spare", place(1, 1))
+  asked.blocks.put("third", block_by("ann", 2222))
+  asked.put_request("quilt", bos_request())
+  asked
+}
+
+fn accept_as(edit db: State, user_id: Str) {
+  db.put_placement("spare", place(2, 2, :right))
+  db.put_placement("placed", place(1, 1, :left))
+  db.remove_request("quilt", bos_request().request)
+  db.add_note("quilt", "new", user_id, hello())
+}
+
+test "another's row is changed by accepting exactly the trade that they asked for, and no more" {
+  expect broken_by("ann", asked_state(), db => accept_as(edit db, "ann")) == ""
+  slip = each(0..9)
+  broken = broken_by("ann", asked_state(), db => {
+    accept_as(edit db, "ann")
+    match slip {
+      0 => db.put_placement("spare", place(2, 2, :half))
+      1 => db.put_placement("spare", place(2, 1, :right))
+      2 => db.put_placement("placed", place(1, 1, :half))
+      3 => db.remove_placement("placed")
+      4 => db.put_placement("spare", place(1, 2))
+      5 => db.put_placement("third", place(2, 1))
+      6 => db.put_request("quilt", bos_request())
+      7 => db.remove_note("quilt", "new")
+      else => {
+        clash = Clash { first: place(2, 1).spot, second: place(2, 2).spot, fabric: 1 }
+        db.put_placement("spare", Placement { ..place(2, 2, :right), accepted: [clash] })
+      }
+    }
+  })
+
+  expect broken.contains("own rows")
+}
+
+test "only the one who is asked accepts a trade, and only while it's as its asker saw it" {
+  other = each("bo", "cora")
+  expect broken_by(other, asked_state(), db => accept_as(edit db, other)).contains("own rows")
+
+  var before = asked_state(), from_basket = bos_request()
+  from_basket.request.terms.own_was = none
+  match each(0..6) {
+    0 => before.remove_request("quilt", bos_request().request)
+    1 => before.put_placement("spare", place(1, 1, :half))
+    2 => before.put_placement("placed", place(2, 2, :half))
+    3 => before.put_quilt("quilt", quilt_of(2, ["ann", "dot"]))
+    4 => before.put_request("quilt", from_basket)
+    else => {
+      before.put_request("quilt", from_basket)
+      before.put_placement("placed", place(1, 2))
+    }
+  }
+
+  expect broken_by("ann", before, db => accept_as(edit db, "ann")).contains("own rows")
+}
+
 test "a block is only laid into a clash that was accepted" {
   (user, laid) = each(("bo", place(2, 1)), ("ann", place(1, 2)))
   clash = Clash { first: laid.spot, second: place(2, 2).spot, fabric: 1 }

@@ -6,7 +6,7 @@ import ../share/layout { Layout, Spot, seam_name }
 import ../share/steps { Pick }
 import ../share/trade { Terms, Trade, traded }
 import ./quilts { Row }
-import ./state { Placement, Request, SavedRequest, State, Viewer, viewer_of }
+import ./state { Note, NoteText, Placement, Request, SavedRequest, State, Viewer, viewer_of }
 
 // `asker` and `asked` are names. `hold` says why it can't be accepted for now, if it can't.
 pub data ListedRequest {
@@ -15,6 +15,7 @@ pub data ListedRequest {
   asker: Text,
   asked: Text,
   hold: Text?,
+  may_answer: Bool,
   may_withdraw: Bool,
 }
 
@@ -28,6 +29,7 @@ export query list(user: User, db: State, quilt_id: Text) -> List<ListedRequest> 
     asker: db.name_of(viewer, saved.asker_id),
     asked: db.name_of(viewer, saved.asked_id),
     hold: hold_on(db, viewer, quilt_id, layout, saved.request.terms),
+    may_answer: saved.asked_id == viewer.id,
     may_withdraw: viewer.may_change(saved.asker_id),
   })
 }
@@ -53,9 +55,43 @@ export mutation propose(
   db.put_request(quilt_id, SavedRequest { asker_id: viewer.id, asked_id, request })
 }
 
+export mutation accept(
+  user: User,
+  edit db: State,
+  edit tx: Tx,
+  quilt_id: Text,
+  seen: Seen<Request>,
+) {
+  viewer = viewer_of(user)
+  answer(edit db, edit tx, viewer, quilt_id, seen.value, "accepted")
+  make(edit db, viewer, quilt_id, seen.value.terms)
+}
+
+export mutation decline(
+  user: User,
+  edit db: State,
+  edit tx: Tx,
+  quilt_id: Text,
+  seen: Seen<Request>,
+) {
+  answer(edit db, edit tx, viewer_of(user), quilt_id, seen.value, "declined")
+}
+
 export mutation withdraw(user: User, edit db: State, quilt_id: Text, seen: Seen<Request>) {
   db.check_may_withdraw(viewer_of(user), quilt_id, seen.value)
   db.remove_request(quilt_id, seen.value)
+}
+
+// Ends the request, and leaves a note of the answer.
+fn answer(edit db: State, edit tx: Tx, viewer: Viewer, quilt_id: Str, request: Request, verb: Str) {
+  asker = db.name_of(viewer, db.request_to_answer(viewer, quilt_id, request).asker_id)
+  Trade { own, got, other, given } = trade_of(db, viewer, request.terms)
+  first: Text = "{got.block.design.name} to {name_of(own)}, {got.turn.label}"
+  second: Text = "{given.block.design.name} to {name_of(other)}, {given.turn.label}"
+  text =
+    NoteText.of("I {verb} {asker}'s trade: {first}, and {second}.") else panic("each name is short")
+  db.add_note(quilt_id, tx.new_id(), viewer.id, Note { text, written: tx.now })
+  db.remove_request(quilt_id, request)
 }
 
 // Moves both blocks, or fails if the trade would be on hold.
