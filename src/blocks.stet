@@ -134,6 +134,7 @@ export mutation remove(user: User, edit db: State, id: Text, seen: Seen<Design>)
   }
 
   db.remove_block(id)
+  db.end_requests_for(id)
 }
 
 fn check_fabrics(db: State, design: Design) {

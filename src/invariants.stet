@@ -75,3 +75,19 @@ spec fn State.is_held(self, quilt_id: Str, block_id: Str) -> Bool {
     @has_place(quilt_id, placement.spot)
   }
 }
+
+fn requests_stand(before: State, after: State) -> Bool {
+  are_made_standing = after.requests.all_changes(before.requests, (key, _, now) => {
+    after.stands(key.0, now else return true)
+  })
+
+  keep_their_places = after.quilts.all_changes(before.quilts, (id, was, _) => {
+    was is none or after.requests.all().under(id).values().all(saved => after.stands(id, saved))
+  })
+
+  keep_their_blocks = after.blocks.all_changes(before.blocks, (id, _, now) => {
+    now is not none or after.requests.count_by(it => it.block, id) == 0
+  })
+
+  are_made_standing and keep_their_places and keep_their_blocks
+}

@@ -46,6 +46,7 @@ export mutation update(
   plan = change.over(saved.plan)
   check_arrangers(tx, plan.arrangers, saved.plan.arrangers)
   db.put_quilt(id, SavedQuilt { ..saved, plan })
+  db.end_lapsed_requests(id)
   if not db.return_loose_blocks(id).all(block_id => agreed.has(block_id)) {
     fail calls.invalid("Someone has just put a block in the part that you're cutting off.")
   }
@@ -56,6 +57,7 @@ export mutation update(
 export mutation finish(staff: Staff, edit db: State, id: Text, seen: Seen<Layout>) {
   viewer = viewer_of(User.of_staff(staff))
   db.put_quilt(id, SavedQuilt { ..db.quilt(viewer, id), is_finished: true })
+  db.end_lapsed_requests(id)
   layout = db.layout(viewer, id)
   seen.check_unchanged(layout)
   if not layout.is_ready() {
@@ -85,6 +87,7 @@ export mutation delete(staff: Staff, edit db: State, id: Text, seen: Seen<Progre
   name = db.open_quilt(viewer, id).plan.name
   seen.check_unchanged(Progress { name, block_count: db.layout(viewer, id).pieces.size })
   db.remove_quilt(id)
+  db.end_lapsed_requests(id)
   _ = db.return_loose_blocks(id)
 }
 

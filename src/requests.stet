@@ -14,6 +14,15 @@ type PlaceKey = (Text, Int, Int)
 
 fn key_of(quilt_id: Str, spot: Spot) -> PlaceKey { (quilt_id, spot.row, spot.column) }
 
+pub data RequestIndexes { block: store.Index<Text> }
+
+pub RequestIndexes is store.Indexes<PlaceKey, SavedRequest> {
+  fn add_keys(edit self, _key: PlaceKey, saved: SavedRequest) {
+    @block.add(saved.request.terms.got.block_id)
+    @block.add(saved.request.terms.given.block_id)
+  }
+}
+
 // Whether this block is at this place, with this turn.
 pub fn State.lies_at(self, quilt_id: Str, spot: Spot, block_id: Str, turn: Turn) -> Bool {
   @placements.get(block_id) is some(place) and place.lies_at(quilt_id, spot, turn)
@@ -41,4 +50,16 @@ pub fn State.put_request(edit self, quilt_id: Str, take saved: SavedRequest) {
 
 pub fn State.remove_request(edit self, quilt_id: Str, request: Request) {
   @requests.remove(key_of(quilt_id, request.terms.own))
+}
+
+// For once a quilt has been replanned, finished or deleted.
+pub fn State.end_lapsed_requests(edit self, quilt_id: Str) {
+  for key in @requests.keys_in(:under(quilt_id)) {
+    if @requests.get(key) is some(saved) and not @stands(quilt_id, saved) { @requests.remove(key) }
+  }
+}
+
+// For once a block has been removed.
+pub fn State.end_requests_for(edit self, block_id: Str) {
+  for key in @requests.all_with_key(it => it.block, block_id).keys() { @requests.remove(key) }
 }

@@ -84,6 +84,11 @@ pub State is saved_state.Stored {
     are_noted = notes_corrections(before, after, tx.user_id)
     kept_noted = tx.keeps_rule("correcting edges in another's row leaves a note", are_noted)
     proved require kept_noted
+
+    ends_fairly = ends_requests_fairly(before, after, tx.user_id, is_coordinator)
+    kept_fair =
+      tx.keeps_rule("a request lasts until it's answered, withdrawn or lapses", ends_fairly)
+    proved require kept_fair
   }
 
   // These are true of all the rows, so a release also tests them on the rows that it starts with.
@@ -107,6 +112,10 @@ pub State is saved_state.Stored {
     are_inside = blocks_are_inside(before, after)
     kept_inside = checks.keeps_rule("every placed block is inside its quilt", are_inside)
     proved require kept_inside
+
+    all_stand = requests_stand(before, after)
+    kept_standing = checks.keeps_rule("a request that has lapsed is ended", all_stand)
+    proved require kept_standing
   }
 }
 
@@ -197,6 +206,16 @@ fn accepted_trade(before: State, after: State, place: Placement, user_id: Str) -
   is_answered =
     not after.requests.has(key_of(quilt_id, spot)) and adds_note(before, after, quilt_id)
   if is_asked and is_as_seen and is_made and is_answered { saved.request.terms } else { none }
+}
+
+// A request that has lapsed may be ended, or replaced, by anyone.
+fn ends_requests_fairly(before: State, after: State, user_id: Str, is_coordinator: Bool) -> Bool {
+  after.requests.all_changes(before.requests, (key, was, _) => {
+    saved = was else return true
+    is_withdrawn = saved.asker_id == user_id or is_coordinator
+    is_answered = saved.asked_id == user_id and adds_note(before, after, key.0)
+    is_withdrawn or is_answered or not after.stands(key.0, saved)
+  })
 }
 
 fn adds_note(before: State, after: State, quilt_id: Str) -> Bool {

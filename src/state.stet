@@ -86,7 +86,7 @@ pub type State {
   blocks: store.Table<Text, SavedBlock, store.InMemory, BlockIndexes> = store.Table(),
   quilts: store.Table<Text, SavedQuilt> = store.Table(),
   placements: store.Table<Text, Placement, store.InMemory, PlacementIndexes> = store.Table(),
-  requests: store.Table<PlaceKey, SavedRequest> = store.Table(),
+  requests: store.Table<PlaceKey, SavedRequest, store.InMemory, RequestIndexes> = store.Table(),
 
   // By quilt and id. What people write would hurt most to leak, so even this module needs a Reader
   // to look inside one. A note's owner is its author.

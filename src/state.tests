@@ -231,6 +231,44 @@ test "only the one who is asked accepts a trade, and only while it's as its aske
   expect broken_by("ann", before, db => accept_as(edit db, "ann")).contains("own rows")
 }
 
+test "a request lasts until it's answered with a note, or withdrawn" {
+  (user, has_note) = (each("ann", "bo", "cora", "dot"), each(false, true))
+  broken = broken_by(user, asked_state(), db => {
+    db.remove_request("quilt", bos_request().request)
+    if has_note { db.add_note("quilt", "new", user, hello()) }
+  })
+
+  is_fine = user == "bo" or user == "cora" or (user == "ann" and has_note)
+  expect if is_fine { broken == "" } else { broken.contains("a request lasts") }
+}
+
+test "a request that has lapsed is ended" {
+  var before = sample_state()
+  before.remove_placement("placed")
+  expect broken_by("bo", before, db => db.put_request("quilt", SavedRequest {
+    ..bos_request(),
+    asked_id: "dot",
+  })).contains("has lapsed")
+
+  before.put_request("quilt", bos_request())
+  plan = each(
+    quilt_of(2, ["dot", "bo"]),
+    quilt_of(2, ["ann", "dot"]),
+    quilt_of(1, ["ann", "bo"]),
+    quilt_of(2, ["ann"]),
+  )
+  expect broken_by("cora", before, db => db.put_quilt("quilt", quilt_of(3, ["ann", "bo"]))) == ""
+  expect broken_by("cora", before, db => db.put_quilt("quilt", plan)).contains("has lapsed")
+  expect broken_by("cora", before, db => db.remove_quilt("quilt")).contains("has lapsed")
+  for id in ["spare", "placed"] {
+    expect broken_by("ann", before, db => db.remove_block(id)).contains("has lapsed")
+  }
+
+  var full = full_state(false)
+  full.put_request("quilt", bos_request())
+  expect broken_by("cora", full, db => db.put_quilt("quilt", finished())).contains("has lapsed")
+}
+
 test "a block is only laid into a clash that was accepted" {
   (user, laid) = each(("bo", place(2, 1)), ("ann", place(1, 2)))
   clash = Clash { first: laid.spot, second: place(2, 2).spot, fabric: 1 }

@@ -1,13 +1,14 @@
 import tasks
 import server/scenarios { anonymous, kill, start }
 import ../share/layout { at }
-import ../share/trade { gist }
+import ../share/trade { gist, ticket_block }
 import ./account { coordinator, joined }
 import ./arranging { placing, taking_out }
 import ./main { play }
 import ./people { id_of }
-import ./planning { start_quilt }
+import ./planning { Progress, start_quilt }
 import ./trading { Trading, start_trading, untraded }
+import ./blocks
 
 with scenarios
 
@@ -312,5 +313,69 @@ test "of two requests for one block that are accepted together, one is made and 
 
     expect spring.holds() == ["Star no longer lies as made in row 1, column 2."]
     expect spring.notes().size == 1
+  })
+}
+
+// ## Ending for good
+
+test "a request ends when either row changes hands, even if it's given back" {
+  play(() => {
+    spring = start_trading()
+    call = Server.trades.accept(spring.quilt, spring.ask_for_star())
+    spring.replan(2, each(["Dot", "Bo"], ["Ann", "Dot"], ["", "Bo"], ["Bo", "Ann"], ["Bo", "Bo"]))
+    spring.replan(2, ["Ann", "Bo"])
+    expect spring.requests().is_empty()
+    expect spring.ann.send(call) fails e and e.message == "That request has ended."
+    expect spring.blocks() == untraded and spring.notes().is_empty()
+  })
+}
+
+test "a request ends when either place is cut off, and stays through other changes of plan" {
+  play(() => {
+    spring = start_trading()
+    _ = spring.ask(
+      each(spring.for_boat("Star", :right), spring.for_boat("Heart"), spring.tree_for_star())
+    )
+    spring.replan(2, ["Ann", "Bo"], name: "Summer")
+    spring.replan(3, ["Ann", "Bo", "Dot"])
+    spring.replan(2, ["Ann", "Bo", ""])
+    expect spring.holds() == [""]
+    if each(true, false) { spring.replan(1, ["Ann", "Bo"]) } else { spring.replan(2, ["Ann"]) }
+    spring.replan(2, ["Ann", "Bo"])
+    expect spring.requests().is_empty() and spring.notes().is_empty()
+  })
+}
+
+test "a request ends when either of its blocks is removed, and another's stays" {
+  play(() => {
+    (spring, name) = (start_trading(), each("Boat", "Heart"))
+    (_, other) = (spring.ask(spring.for_boat("Heart")), spring.ask(spring.tree_for_star()))
+    spring.lay(at(1, 1), none)
+    spring.dot.send(Server.blocks.remove(spring.id(name), Seen.of(ticket_block(name).design)))
+    expect spring.requests().map(it => it.request) == [other.value] and spring.notes().is_empty()
+  })
+}
+
+test "a request doesn't stand in the way of deleting its quilt" {
+  play(() => {
+    spring = start_trading()
+    call = Server.trades.accept(spring.quilt, spring.ask_for_star())
+    progress = Progress { name: "Spring", block_count: 3 }
+    coordinator().send(Server.planning.delete(spring.quilt, Seen.of(progress)))
+    expect spring.ann.send(call) fails e and e.message == "That request has ended."
+  })
+}
+
+test "finishing a quilt ends its requests, and no trade is asked for until it's reopened" {
+  play(() => {
+    (spring, cora) = (start_trading(), coordinator())
+    spring.lay(at(1, 2), "Star", :half)
+    spring.lay(at(2, 2), "Boat")
+    terms = Terms { ..spring.tree_for_star(), other: at(1, 1), got: spring.pick("Heart") }
+    _ = spring.ask(terms)
+    cora.send(Server.planning.finish(spring.quilt, Seen.of(spring.layout())))
+    expect spring.bo.send(spring.proposing(spring.bo, terms)) fails e and e.kind is :forbidden
+    cora.send(Server.planning.reopen(spring.quilt))
+    expect spring.requests().is_empty()
   })
 }
