@@ -65,6 +65,8 @@ pub data Clash { first: Spot, second: Spot, fabric: FabricId }
 
 pub fn Clash.touches(self, spot: Spot) -> Bool { @first == spot or @second == spot }
 
+pub fn spot_name(spot: Spot) -> Text { "row {spot.row}, column {spot.column}" }
+
 pub fn seam_name(clash: Clash) -> Text {
   (first, second) = (clash.first, clash.second)
   if first.row == second.row {

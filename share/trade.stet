@@ -13,8 +13,33 @@ pub data Trade { own: Spot, got: Piece, other: Spot, given: Piece }
 // none if theirs was empty.
 pub data Terms { own: Spot, got: Pick, other: Spot, given: Pick, own_was: Turn?, other_was: Turn }
 
+// This is none if the other place is empty.
+pub fn terms_of(layout: Layout, trade: Trade) -> Terms? {
+  Trade { own, got, other, given } = trade
+  Terms {
+    own,
+    got: Pick { block_id: got.block.id, turn: got.turn },
+    other,
+    given: Pick { block_id: given.block.id, turn: given.turn },
+    own_was: layout.pieces.get(own)?.turn,
+    other_was: try layout.pieces.get(other)?.turn,
+  }
+}
+
 pub fn traded(layout: Layout, trade: Trade) -> Layout {
   layout.with_piece(trade.own, trade.got).with_piece(trade.other, trade.given)
+}
+
+// Whether the trade's blocks are where it takes them from, and it fits.
+pub fn is_offered(layout: Layout, basket: [Block], trade: Trade) -> Bool {
+  Trade { own, got, other, given } = trade
+  gap = gap_left(layout, own, other, got) else return false
+  is_at_hand = match layout.pieces.get(own) {
+    some(piece) => piece.block == given.block
+    none => basket.has(given.block)
+  }
+
+  is_at_hand and gap.takes_as(given.block, given.turn)
 }
 
 // The turns that the block at `other` has in the trades that would bring it to `own`. There may be

@@ -2,7 +2,7 @@
 import calls { Seen }
 import server/backend { Tx, User }
 import ../share/block { Piece }
-import ../share/layout { Layout, Spot, seam_name }
+import ../share/layout { Layout, seam_name, spot_name }
 import ../share/steps { Pick }
 import ../share/trade { Terms, Trade, traded }
 import ./quilts { Row }
@@ -86,8 +86,8 @@ export mutation withdraw(user: User, edit db: State, quilt_id: Text, seen: Seen<
 fn answer(edit db: State, edit tx: Tx, viewer: Viewer, quilt_id: Str, request: Request, verb: Str) {
   asker = db.name_of(viewer, db.request_to_answer(viewer, quilt_id, request).asker_id)
   Trade { own, got, other, given } = trade_of(db, viewer, request.terms)
-  first: Text = "{got.block.design.name} to {name_of(own)}, {got.turn.label}"
-  second: Text = "{given.block.design.name} to {name_of(other)}, {given.turn.label}"
+  first: Text = "{got.block.design.name} to {spot_name(own)}, {got.turn.label}"
+  second: Text = "{given.block.design.name} to {spot_name(other)}, {given.turn.label}"
   text =
     NoteText.of("I {verb} {asker}'s trade: {first}, and {second}.") else panic("each name is short")
   db.add_note(quilt_id, tx.new_id(), viewer.id, Note { text, written: tx.now })
@@ -119,15 +119,15 @@ fn hold_on(db: State, viewer: Viewer, quilt_id: Str, layout: Layout, terms: Term
 fn obstacle_to(db: State, viewer: Viewer, quilt_id: Str, terms: Terms) -> Text? {
   Trade { own, got, other, given } = trade_of(db, viewer, terms)
   if not db.has_just(viewer, quilt_id, other, got.block.id, terms.other_was) {
-    return "{got.block.design.name} no longer lies {terms.other_was.label} in {name_of(other)}."
+    return "{got.block.design.name} no longer lies {terms.other_was.label} in {spot_name(other)}."
   }
 
   if terms.own_was is some(turn) {
     if not db.has_just(viewer, quilt_id, own, given.block.id, turn) {
-      return "{given.block.design.name} no longer lies {turn.label} in {name_of(own)}."
+      return "{given.block.design.name} no longer lies {turn.label} in {spot_name(own)}."
     }
   } else if db.is_filled(viewer, quilt_id, own) {
-    return "There's now a block in {name_of(own)}."
+    return "There's now a block in {spot_name(own)}."
   } else if db.whereabouts(viewer, given.block.id) is some(place) {
     return "{given.block.design.name} has left the basket. It's in {place}."
   }
@@ -152,5 +152,3 @@ fn piece_of(db: State, viewer: Viewer, pick: Pick) -> Piece {
   saved = db.block(viewer, pick.block_id)
   Piece { block: db.shown_block(viewer, pick.block_id, saved), turn: pick.turn }
 }
-
-fn name_of(spot: Spot) -> Text { "row {spot.row}, column {spot.column}" }

@@ -1,5 +1,6 @@
 // The quilt that the tests of trades start from.
 import calls { Edit, ExportCall, Seen }
+import test_tabs { BrowserTab }
 import server/scenarios { TestClient }
 import ../share/block { Design, Piece, Turn }
 import ../share/layout { Layout, Line, Spot, at }
@@ -46,6 +47,8 @@ pub fn Trading.id(self, name: Str) -> Text { @ids.get(name) else panic("there's 
 pub fn Trading.pick(self, name: Str, turn: Turn = :as_made) -> Pick {
   Pick { block_id: @id(name), turn }
 }
+
+pub fn Trading.open(self, member: TestClient) -> BrowserTab { member.open_tab("/quilts/{@quilt}") }
 
 // ## Asking
 

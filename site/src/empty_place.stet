@@ -6,7 +6,8 @@ import ./block_art { BlockArt, Byline }
 import ./swatches { Swatch }
 import ./words { fabric_name }
 
-// `on.try_out` has the block that's being pointed at, or none once it's left.
+// `on.try_out` has the block that's being pointed at, or none once it's left. `children` go above
+// the list, which may be long.
 pub view EmptyPlace(
   layout: Layout,
   spot: Spot,
@@ -15,6 +16,7 @@ pub view EmptyPlace(
   may_place: Bool,
   on.try_out: Piece?,
   on.place: Piece,
+  children: view(),
 ) {
   live offers = layout.offers(spot, basket)
   live misfits = misfits_among(basket, @offers)
@@ -24,7 +26,9 @@ pub view EmptyPlace(
     <p class="empty">"The basket is empty. " <a href="/blocks/new">"Record a block"</a></p>
   } else if @offers.is_empty() {
     <p class="empty">"Nothing in the basket fits here. Turning a neighbor may help."</p>
-  } else {
+  }
+  children()
+  if not @offers.is_empty() {
     <h3>"{@offers.size.with_noun("block fits", "blocks fit")} here"</h3>
     <OfferList
       class="fits"
@@ -70,7 +74,13 @@ view Neighbors(layout: Layout, spot: Spot, stash: List<ListedFabric>) {
   }
 }
 
-view OfferList(offers: List<Offer>, may_place: Bool, on.try_out: Piece?, on.place: Piece, ...ul) {
+pub view OfferList(
+  offers: List<Offer>,
+  may_place: Bool,
+  on.try_out: Piece?,
+  on.place: Piece,
+  ...ul,
+) {
   <ul class="offers" tabindex="-1" ...>
     for offer in offers key offer.block.id {
       <li>

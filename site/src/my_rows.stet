@@ -48,6 +48,9 @@ pub view MyRows(
     } else if @suggestions is not none {
       has_fit = @found > 0 or @empty.any(spot => not quilt.layout.offers(spot, basket).is_empty())
       <p role="status">{describe_search(@found, @empty.size, has_fit)}</p>
+      if not has_fit {
+        <p class="muted">"Choose one of them to see if a trade would fill it."</p>
+      }
       <div class="row">
         if @found > 0 {
           <button class="primary" on.click={await keep()}>"Keep these"</button>

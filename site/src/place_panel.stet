@@ -2,27 +2,34 @@
 import icons { Icon }
 import ../../share/block { Block, Piece }
 import ../../share/layout { Spot }
+import ../../share/trade { Trade }
 import ../../src/fabrics { ListedFabric }
 import ../../src/quilts { Quilt }
 import ./empty_place { EmptyPlace }
 import ./filled_place { PieceDetails, Turns }
 import ./saving { save_layout, take_out_at }
+import ./trade_picker { TradeLead, TradePicker }
 import ./wall { may_arrange }
 import ./words { place_name }
 
 // `trial` is a block that's drawn in this place without being saved. While `is_moving`, the next
 // place that's chosen on the quilt gets this one's block. `on.move` has that block's id, or none to
-// call the move off.
+// call the move off. `trade`, `trade_trial` and `on.traded` are TradePicker's.
 pub view PlacePanel(
   quilt: Quilt,
   spot: Spot,
   basket: List<Block>,
   stash: List<ListedFabric>,
   edit trial: Piece?,
+  edit trade: Trade?,
+  edit trade_trial: Trade?,
   is_moving: Bool,
   on.move: Text?,
+  on.traded: Spot,
   on.close,
 ) {
+  var is_trading = false
+
   live is_mine = may_arrange(quilt, spot)
 
   fn put(piece: Piece) {
@@ -38,7 +45,17 @@ pub view PlacePanel(
       </button>
     </header>
     if not @is_mine and not quilt.is_finished { <p class="muted">{whose_row(quilt, spot)}</p> }
-    if quilt.layout.pieces.get(spot) is some(piece) {
+    if @is_trading and @is_mine {
+      <TradePicker
+        quilt={quilt}
+        own={spot}
+        basket={basket}
+        chosen={edit @trade}
+        trial={edit @trade_trial}
+        on.traded={await on.traded(value)}
+        on.cancel={@is_trading = false}
+      />
+    } else if quilt.layout.pieces.get(spot) is some(piece) {
       if is_moving {
         <p role="status">
           "Choose a place in your rows for {piece.block.design.name}. If there's a block there, they'll swap."
@@ -48,6 +65,7 @@ pub view PlacePanel(
         <PieceDetails layout={quilt.layout} spot={spot} piece={piece} stash={stash}/>
       }
       if @is_mine and not is_moving {
+        <TradeLead quilt={quilt} own={spot} basket={basket} on.find={@is_trading = true}/>
         <Turns
           layout={quilt.layout}
           spot={spot}
@@ -74,7 +92,11 @@ pub view PlacePanel(
         may_place={@is_mine}
         on.try_out={@trial = value}
         on.place={await put(value)}
-      />
+      >
+        if @is_mine {
+          <TradeLead quilt={quilt} own={spot} basket={basket} on.find={@is_trading = true}/>
+        }
+      </EmptyPlace>
     }
   </section>
 }

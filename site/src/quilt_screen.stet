@@ -4,6 +4,7 @@ import widgets/shortcuts
 import widgets/toasts
 import ../../share/block { Piece }
 import ../../share/layout { Spot }
+import ../../share/trade { Trade }
 import ../../src/account
 import ../../src/arranging
 import ../../src/fabrics
@@ -16,7 +17,8 @@ import ./place_panel { PlacePanel }
 import ./quilts_screen { Standing }
 import ./saving { own_piece, save_layout, take_out_at, turn_right_at }
 import ./suggest { Suggestion, with_suggestions }
-import ./trial { with_trial }
+import ./trade_picker { may_propose }
+import ./trial { with_trade, with_trial }
 import ./wall { Wall, may_arrange, show_place }
 
 view QuiltScreen(id: Text) at "/quilts/{id}" in Shell {
@@ -29,6 +31,8 @@ view QuiltScreen(id: Text) at "/quilts/{id}" in Shell {
 
   var chosen: Spot? = none
   var trial: Piece? = none
+  var trade: Trade? = none
+  var trade_trial: Trade? = none
   var id_to_move: Text? = none
   var suggestions: List<Suggestion>? = none
   var listener = shortcuts.Listener()
@@ -43,7 +47,10 @@ view QuiltScreen(id: Text) at "/quilts/{id}" in Shell {
 
   live shown = match @suggestions {
     some(all) => with_suggestions(@layout, @basket, all.filter(it => may_arrange(@quilt, it.spot)))
-    none => with_trial(@layout, @basket, @selected, @trial)
+    none => match @trade else @trade_trial {
+      some(tried) => with_trade(@layout, @basket, tried)
+      none => with_trial(@layout, @basket, @selected, @trial)
+    }
   }
 
   // A trial lasts until its button is left, but any of these can remove the button first.
@@ -51,11 +58,20 @@ view QuiltScreen(id: Text) at "/quilts/{id}" in Shell {
     restart on @quilt, @basket, @is_moving
 
     @trial = none
+    @trade_trial = none
+  }
+
+  task end_trade {
+    run while @trade is some(it) and not may_propose(@quilt, @basket, it)
+
+    @trade = none
   }
 
   fn select(spot: Spot?) {
     @chosen = spot
     @trial = none
+    @trade = none
+    @trade_trial = none
     @id_to_move = none
     @suggestions = none
     if spot is some(place) { show_place(place) }
@@ -120,8 +136,11 @@ view QuiltScreen(id: Text) at "/quilts/{id}" in Shell {
           basket={@basket}
           stash={@stash}
           trial={edit @trial}
+          trade={edit @trade}
+          trade_trial={edit @trade_trial}
           is_moving={@is_moving}
           on.move={@id_to_move = value}
+          on.traded={if @selected == value { select(none) }}
           on.close={select(none)}
         />
       } else {

@@ -159,6 +159,22 @@
   overflow-wrap: anywhere;
 }
 
+/* Trades */
+.trade-lead { display: grid; gap: .4rem; justify-items: start }
+.block-line {
+  display: grid;
+  grid-template-columns: 3rem minmax(0, 1fr);
+  gap: .75rem;
+  align-items: center;
+  width: 100%;
+  padding-block: .25rem;
+  text-align: start;
+  overflow-wrap: anywhere;
+}
+.block-line small { display: block }
+button.block-line:hover { background: var(--muted) }
+.place-panel h3 { outline: 0; overflow-wrap: anywhere }
+
 /* On a narrow screen, a selected place's panel covers the lower part of the window. */
 @media (width < 56rem) {
   .quilt-screen { grid-template-columns: minmax(0, 1fr) }

@@ -1,0 +1,216 @@
+// What's beside the quilt while a member looks for a trade for one of their places.
+import calls
+import icons { Icon }
+import widgets/toasts
+import ../../share/block { Block, Piece, Turn }
+import ../../share/layout { Offer, Spot, spot_name }
+import ../../share/trade { Trade, is_offered, returns, terms_of, turns_to_get }
+import ../../src/quilts { Quilt, Row }
+import ../../src/trades
+import ./block_art { BlockArt }
+import ./empty_place { OfferList, TurnButton }
+import ./wall { may_arrange }
+import ./words { place_name }
+
+// A block that a trade could bring, where it is now, and the turns that it could have.
+data Prospect { spot: Spot, row: Row, offer: Offer }
+
+fn prospects_for(quilt: Quilt, basket: [Block], own: Spot) -> List<Prospect> {
+  quilt.layout.grid.spots().filter_map(spot => {
+    (row, piece) = (try arranged_row(quilt, spot), try quilt.layout.pieces.get(spot))
+    turns = turns_to_get(quilt.layout, basket, own, spot)
+    if turns.is_empty() { return none }
+    Prospect { spot, row, offer: Offer { block: piece.block, turns } }
+  })
+}
+
+fn arranged_row(quilt: Quilt, spot: Spot) -> Row? {
+  quilt.rows.first_where(row => row.number == spot.row and row.arranger is not none)
+}
+
+// Whether the member could make this trade, or ask for it.
+pub fn may_propose(quilt: Quilt, basket: [Block], trade: Trade) -> Bool {
+  may_arrange(quilt, trade.own)
+    and arranged_row(quilt, trade.other) is not none
+    and is_offered(quilt.layout, basket, trade)
+}
+
+fn whose(row: Row) -> Text {
+  if row.is_mine { "your row" } else { "{row.arranger else "nobody"}'s row" }
+}
+
+// The way in to a place's trades. If it's stuck, this also says whether there are any.
+pub view TradeLead(quilt: Quilt, own: Spot, basket: List<Block>, on.find) {
+  live is_stuck = match quilt.layout.pieces.get(own) {
+    some(piece) => not quilt.layout.fits(own, piece.edges())
+    none => basket.all(block => quilt.layout.fitting_turns(own, block).is_empty())
+  }
+
+  live count = if @is_stuck { some(prospects_for(quilt, basket, own).size) } else { none }
+
+  <div class="trade-lead">
+    match @count {
+      some(0) => <p class="muted">"There are no trades for this place."</p>
+      some(found) => <p>
+        "A trade could bring {found.with_noun("block", "blocks")} here with no clash."
+      </p>
+      none => {}
+    }
+    if @count != 0 {
+      <button class.primary={@is_stuck} on.click={on.find()}>
+        <Icon name={icons.arrow_left_right}/>"Find a trade"
+      </button>
+    }
+  </div>
+}
+
+// `chosen` is the trade that they're about to commit to, and `trial` one that's being pointed at.
+// `on.traded` has their place, once its trade has been made or asked for.
+pub view TradePicker(
+  quilt: Quilt,
+  own: Spot,
+  basket: List<Block>,
+  edit chosen: Trade?,
+  edit trial: Trade?,
+  on.traded: Spot,
+  on.cancel,
+) {
+  var wanted_id: Text? = none
+  var wanted_turn = Turn.as_made
+
+  live prospects = prospects_for(quilt, basket, own)
+  live wanted = @prospects.first_where(it => @wanted_id == it.offer.block.id)
+
+  task end_choice {
+    run while @wanted is none
+
+    @wanted_id = none
+  }
+
+  fn choose(trade: Trade?) {
+    @chosen = trade
+    @trial = none
+  }
+
+  if @chosen is some(trade) and arranged_row(quilt, trade.other) is some(row) {
+    <Commit
+      quilt={quilt}
+      trade={trade}
+      row={row}
+      on.traded={await on.traded(value)}
+      on.back={choose(none)}
+    />
+  } else if @wanted is some(Prospect { spot: other, row, offer }) {
+    turn = if offer.turns.has(@wanted_turn) { @wanted_turn } else { offer.turns[0] }
+    got = Piece { block: offer.block, turn }
+    <h3 tabindex="-1" autofocus>"How would {offer.block.design.name} lie here?"</h3>
+    <div class="turns">
+      for choice in offer.turns {
+        <TurnButton
+          piece={Piece { block: offer.block, turn: choice }}
+          aria-label="Get it {choice.label}"
+          aria-pressed={choice == turn}
+          on.try_out={}
+          on.choose={@wanted_turn = choice}
+        />
+      }
+    </div>
+    <div class="row">
+      <button class="ghost" on.click={@wanted_id = none}>"Choose another block"</button>
+    </div>
+    <h3>"What goes to {whose(row)} in return?"</h3>
+    <OfferList
+      class="returns"
+      offers={returns(quilt.layout, basket, own, other, got)}
+      may_place={true}
+      on.try_out={@trial = value.map(given => Trade { own, got, other, given })}
+      on.place={choose(Trade { own, got, other, given: value })}
+    />
+  } else {
+    <header>
+      <h3 tabindex="-1" autofocus>
+        if @prospects.is_empty() {
+          "There are no trades for this place."
+        } else {
+          "Which block would you like?"
+        }
+      </h3>
+      <button class="ghost" on.click={on.cancel()}>"Cancel"</button>
+    </header>
+    <ul class="prospects" tabindex="-1">
+      for prospect in @prospects key prospect.offer.block.id {
+        <li>
+          <ProspectButton prospect={prospect} on.click={@wanted_id = prospect.offer.block.id}/>
+        </li>
+      }
+    </ul>
+  }
+}
+
+view ProspectButton(prospect: Prospect, ...button) {
+  live design = prospect.offer.block.design
+
+  <button class="plain block-line" ...>
+    <BlockArt design={@design}/>
+    <span>
+      <strong>{@design.name}</strong> " "
+      <small>"{place_name(prospect.spot)}, in {whose(prospect.row)}"</small>
+    </span>
+  </button>
+}
+
+view Commit(quilt: Quilt, trade: Trade, row: Row, on.traded: Spot, on.back) {
+  live decision = calls.deciding_on(row)
+
+  fn commit() {
+    terms = terms_of(quilt.layout, trade) else return
+    news: Text = if row.is_mine {
+      "The trade is made."
+    } else {
+      "You've asked {row.arranger else ""}."
+    }
+
+    await Server.trades.propose(quilt.id, terms, @decision.seen)
+    toasts.show(news)
+    await on.traded(terms.own)
+  }
+
+  <h3 tabindex="-1" autofocus>"A trade with {whose(row)}"</h3>
+  <TradeSummary trade={trade} is_from_basket={not quilt.layout.pieces.has(trade.own)}/>
+  if not row.is_mine {
+    <p class="muted">
+      "Nothing moves until it's accepted. This replaces any request that you have for this place."
+    </p>
+  }
+  <div class="row">
+    <button class="primary" on.click={await commit()}>
+      if row.is_mine { "Make the trade" } else { "Ask {row.arranger else ""}" }
+    </button>
+    <button class="ghost" on.click={on.back()}>"Back"</button>
+  </div>
+}
+
+pub view TradeSummary(trade: Trade, is_from_basket: Bool) {
+  <ul class="trade">
+    <Passage piece={trade.got} from={trade.other} to={trade.own}/>
+    <Passage
+      piece={trade.given}
+      from={if is_from_basket { none } else { some(trade.own) }}
+      to={trade.other}
+    />
+  </ul>
+}
+
+// `from` is none for the basket.
+view Passage(piece: Piece, from: Spot?, to: Spot) {
+  live source = from.map(spot_name) else "the basket"
+
+  <li class="block-line">
+    <BlockArt design={piece.block.design} turn={piece.turn}/>
+    <span>
+      <strong>"{piece.block.design.name}, {piece.turn.label}"</strong>
+      " "
+      <small>"from {@source} to {spot_name(to)}"</small>
+    </span>
+  </li>
+}

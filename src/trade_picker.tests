@@ -1,0 +1,177 @@
+// Finding a trade on the quilt's screen.
+import test_tabs { BrowserTab, css }
+import server/scenarios { wait }
+import ../share/layout { at }
+import ../share/trade { gist }
+import ./blocks { drawn_edges }
+import ./main { play }
+import ./quilts { place }
+import ./trading { start_trading, untraded }
+
+with scenarios, test_tabs
+
+fn want(tab: BrowserTab, name: Str) { tab.click(css(".prospects button", showing: name)) }
+
+// Goes on from the list of blocks as far as the question.
+pub fn choose_trade(tab: BrowserTab, name: Str, turn: Str, in_return: Str) {
+  want(tab, name)
+  tab.click("Get it {turn}")
+  tab.click(in_return)
+}
+
+// Goes through every choice, and comes back to the list of blocks.
+fn offered(tab: BrowserTab) -> List<Text> {
+  var trades = List<Text>()
+  for name in tab.texts(css(".prospects strong")) {
+    want(tab, name)
+    for turn in tab.texts(css(".place-panel > .turns .turn")) {
+      tab.click("Get it {turn}")
+      given = tab.texts(css(".returns strong")).join(" or ")
+      trades.extend(tab.texts(css(".returns .turn")).map(it => "{name} {turn} for {given} {it}"))
+    }
+
+    tab.click("Choose another block")
+  }
+
+  trades
+}
+
+// The edges that are drawn in column 2, from the top.
+pub fn second_column(tab: BrowserTab) -> List<Text> {
+  [place(1, 2), place(2, 2)].map(it => if tab.count(css("{it} .block-art")) == 0 {
+    "-"
+  } else {
+    drawn_edges(tab, it)
+  })
+}
+
+test "an empty place that nothing fits points to its trades, and one is previewed and asked for" {
+  play(() => {
+    spring = start_trading()
+    tab = spring.open(spring.bo)
+    tab.click("Row 2, column 2: empty")
+    expect tab.is_visible("A trade could bring 3 blocks here with no clash.")
+    tab.click("Find a trade")
+    expect tab.texts(css(".prospects small")) == [
+      "Row 1, column 1, in Ann's row",
+      "Row 1, column 2, in Ann's row",
+      "Row 2, column 1, in your row",
+    ]
+    expect offered(tab) == [
+      "Heart as made for Boat as made",
+      "Star turned right for Boat as made",
+      "Star upside down for Boat as made",
+      "Tree as made for Boat as made",
+    ]
+
+    want(tab, "Star")
+    tab.click("Get it upside down")
+    tab.hover("Boat, as made")
+    expect second_column(tab) == ["2242", "2314"]
+    tab.click("Get it turned right")
+    expect second_column(tab) == ["1423", "-"]
+    tab.click("Boat, as made")
+    tab.hover(css("h1"))
+    expect second_column(tab) == ["2242", "3142"] and tab.count(css(".trial")) == 2
+    expect tab.is_visible("A trade with Ann's row")
+      and tab.texts(css(".trade li")) == [
+        "Star, turned right from row 1, column 2 to row 2, column 2",
+        "Boat, as made from the basket to row 1, column 2",
+      ]
+
+    tab.click("Ask Ann")
+    expect second_column(tab) == ["1423", "-"] and spring.blocks() == untraded
+    expect spring.requests().map(it => gist(it.trade)) == ["Star turned right for Boat as made"]
+  })
+}
+
+test "a row that's nobody's has no trades, and one within a member's rows is made at once" {
+  play(() => {
+    spring = start_trading()
+    spring.replan(2, ["", "Bo"])
+    tab = spring.open(spring.bo)
+    tab.click("Row 2, column 2: empty")
+    tab.click("Find a trade")
+    expect offered(tab) == ["Tree as made for Boat as made"]
+    choose_trade(tab, "Tree", "as made", "Boat, as made")
+    tab.click("Make the trade")
+    expect spring.blocks() == "Heart, Star, Boat, Tree |"
+    expect spring.requests().is_empty() and spring.notes().is_empty()
+  })
+}
+
+test "a block that's in a clash points to its trades" {
+  play(() => {
+    spring = start_trading()
+    tab = spring.open(spring.ann)
+    tab.click("Row 1, column 2: Star")
+    expect tab.texts(css(".trade-lead")) == ["Find a trade"]
+    spring.lay(at(2, 2), "Boat")
+    wait(1s)
+    expect tab.is_visible("A trade could bring 3 blocks here with no clash.")
+    tab.click("Find a trade")
+    expect offered(tab) == [
+      "Heart as made for Star as made",
+      "Heart as made for Star upside down",
+      "Tree as made for Star turned right",
+      "Tree as made for Star upside down",
+      "Boat as made for Star turned right",
+      "Boat as made for Star upside down",
+    ]
+
+    choose_trade(tab, "Tree", "as made", "Star, turned right")
+    tab.click("Ask Bo")
+    expect spring.requests().map(it => gist(it.trade)) == ["Tree as made for Star turned right"]
+  })
+}
+
+test "a place that's stuck says when it has no trades, and another's place offers none" {
+  play(() => {
+    spring = start_trading()
+    spring.replan(3, ["Ann", "Bo"])
+    spring.lay(at(1, 3), "Boat")
+    tab = spring.open(spring.bo)
+    tab.click("Row 2, column 2: empty")
+    expect tab.texts(css(".trade-lead")) == ["There are no trades for this place."]
+    tab.click("Row 1, column 2: Star")
+    expect tab.count(css(".trade-lead")) == 0
+  })
+}
+
+test "a chosen trade outlasts other changes, and is dropped once it can't be asked for" {
+  play(() => {
+    spring = start_trading()
+    tab = spring.open(spring.bo)
+    tab.click("Row 2, column 2: empty")
+    tab.click("Find a trade")
+    choose_trade(tab, "Star", "turned right", "Boat, as made")
+    spring.lay(at(1, 1), none)
+    wait(1s)
+    expect second_column(tab) == ["2242", "3142"] and tab.is_visible("Ask Ann")
+    match each(0..4) {
+      0 => spring.correct("Tree", it => { it.edges.right = 2 })
+      1 => spring.lay(at(1, 1), "Boat")
+      2 => spring.replan(2, ["", "Bo"])
+      else => spring.replan(2, ["Ann", "Dot"])
+    }
+
+    wait(1s)
+    expect second_column(tab) == ["1423", "-"] and not tab.is_visible("Ask Ann")
+  })
+}
+
+test "a member whose chosen trade changes hands is stopped once, and then asks the new arranger" {
+  play(() => {
+    spring = start_trading()
+    tab = spring.open(spring.bo)
+    tab.click("Row 2, column 2: empty")
+    tab.click("Find a trade")
+    choose_trade(tab, "Heart", "as made", "Boat, as made")
+    spring.replan(2, ["Dot", "Bo"])
+    wait(1s)
+    tab.click("Ask Dot")
+    expect spring.requests().is_empty()
+    tab.click("Ask Dot")
+    expect spring.requests().map(it => it.asked) == ["Dot"]
+  })
+}
