@@ -2,7 +2,7 @@
 // test the caller themselves.
 part of state
 
-import calls
+import calls { Seen }
 import server/backend { User }
 
 // A caller who has been let in to the circle. Only this module can make one, so a query can't skip
@@ -196,9 +196,9 @@ pub fn State.request_to_answer(
   self,
   viewer: Viewer,
   quilt_id: Str,
-  request: Request,
+  seen: Seen<Request>,
 ) -> SavedRequest {
-  saved = @pending(quilt_id, request)
+  saved = @pending(quilt_id, seen)
   if saved.asked_id != viewer.id {
     fail calls.forbidden("Only whoever was asked for a trade can accept or decline it.")
   }
@@ -207,19 +207,17 @@ pub fn State.request_to_answer(
   saved
 }
 
-pub fn State.check_may_withdraw(self, viewer: Viewer, quilt_id: Str, request: Request) {
-  if not viewer.may_change(@pending(quilt_id, request).asker_id) {
+pub fn State.check_may_withdraw(self, viewer: Viewer, quilt_id: Str, seen: Seen<Request>) {
+  if not viewer.may_change(@pending(quilt_id, seen).asker_id) {
     fail calls.forbidden("Only whoever asked for a trade, or a coordinator, can withdraw it.")
   }
 }
 
-fn State.pending(self, quilt_id: Str, request: Request) -> SavedRequest {
-  saved = @requests.get(key_of(quilt_id, request.terms.own))
+fn State.pending(self, quilt_id: Str, seen: Seen<Request>) -> SavedRequest {
+  saved = @requests.get(key_of(quilt_id, seen.value.terms.own))
     else fail calls.not_found("That request has ended.")
-  if saved.request != request {
-    fail calls.invalid("That request has been replaced by another. Have another look.")
-  }
-
+  message = "That request has been replaced by another. Have another look."
+  seen.check_unchanged(saved.request, message: message)
   saved
 }
 

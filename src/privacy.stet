@@ -41,6 +41,7 @@ pub type Request =
   | list_quilts
   | one_quilt(id: Text)
   | list_requests(quilt_id: Text)
+  | count_waiting
   | propose_trade(quilt_id: Text, terms: Terms, seen: Seen<Row>)
   | accept_request(quilt_id: Text, seen: Seen<state.Request>)
   | decline_request(quilt_id: Text, seen: Seen<state.Request>)
@@ -78,6 +79,7 @@ fn send(user: User, edit db: State, edit tx: Tx, request: Request) {
     :list_quilts => _ = quilts.list(user, db)
     :one_quilt(id) => _ = quilts.one(user, db, id)
     :list_requests(quilt_id) => _ = trades.list(user, db, quilt_id)
+    :count_waiting => _ = trades.waiting(user, db)
     :propose_trade(quilt_id, terms, seen) =>
       trades.propose(user, edit db, edit tx, quilt_id, terms, seen)
     :accept_request(quilt_id, seen) => trades.accept(user, edit db, edit tx, quilt_id, seen)

@@ -50,7 +50,7 @@ test "an empty place that nothing fits points to its trades, and one is previewe
     spring = start_trading()
     tab = spring.open(spring.bo)
     tab.click("Row 2, column 2: empty")
-    expect tab.is_visible("A trade could bring 3 blocks here with no clash.")
+    expect tab.is_visible("3 blocks could come here by a trade.")
     tab.click("Find a trade")
     expect tab.texts(css(".prospects small")) == [
       "Row 1, column 1, in Ann's row",
@@ -108,7 +108,7 @@ test "a block that's in a clash points to its trades" {
     expect tab.texts(css(".trade-lead")) == ["Find a trade"]
     spring.lay(at(2, 2), "Boat")
     wait(1s)
-    expect tab.is_visible("A trade could bring 3 blocks here with no clash.")
+    expect tab.is_visible("3 blocks could come here by a trade.")
     tab.click("Find a trade")
     expect offered(tab) == [
       "Heart as made for Star as made",

@@ -34,6 +34,21 @@ export query list(user: User, db: State, quilt_id: Text) -> List<ListedRequest> 
   })
 }
 
+// How many requests the member could accept now, by quilt. A quilt that has none is left out.
+export query waiting(user: User, db: State) -> Map<Text, Int> {
+  viewer = viewer_of(user)
+  var counts = Map<Text, Int>()
+  for quilt_id, _ in db.all_quilts(viewer) {
+    mine = db.requests_on(viewer, quilt_id).filter(saved => saved.asked_id == viewer.id)
+    if mine.is_empty() { continue }
+    layout = db.layout(viewer, quilt_id)
+    count = mine.count(saved => hold_on(db, viewer, quilt_id, layout, saved.request.terms) is none)
+    if count > 0 { counts[quilt_id] = count }
+  }
+
+  counts
+}
+
 // Makes the trade if both places are the member's, and otherwise asks for it. `seen` is the other
 // place's row, so that a page that's behind doesn't ask someone else, or trade in place of asking.
 export mutation propose(
@@ -63,7 +78,7 @@ export mutation accept(
   seen: Seen<Request>,
 ) {
   viewer = viewer_of(user)
-  answer(edit db, edit tx, viewer, quilt_id, seen.value, "accepted")
+  answer(edit db, edit tx, viewer, quilt_id, seen, "accepted")
   make(edit db, viewer, quilt_id, seen.value.terms)
 }
 
@@ -74,24 +89,31 @@ export mutation decline(
   quilt_id: Text,
   seen: Seen<Request>,
 ) {
-  answer(edit db, edit tx, viewer_of(user), quilt_id, seen.value, "declined")
+  answer(edit db, edit tx, viewer_of(user), quilt_id, seen, "declined")
 }
 
 export mutation withdraw(user: User, edit db: State, quilt_id: Text, seen: Seen<Request>) {
-  db.check_may_withdraw(viewer_of(user), quilt_id, seen.value)
+  db.check_may_withdraw(viewer_of(user), quilt_id, seen)
   db.remove_request(quilt_id, seen.value)
 }
 
 // Ends the request, and leaves a note of the answer.
-fn answer(edit db: State, edit tx: Tx, viewer: Viewer, quilt_id: Str, request: Request, verb: Str) {
-  asker = db.name_of(viewer, db.request_to_answer(viewer, quilt_id, request).asker_id)
-  Trade { own, got, other, given } = trade_of(db, viewer, request.terms)
+fn answer(
+  edit db: State,
+  edit tx: Tx,
+  viewer: Viewer,
+  quilt_id: Str,
+  seen: Seen<Request>,
+  verb: Str,
+) {
+  asker = db.name_of(viewer, db.request_to_answer(viewer, quilt_id, seen).asker_id)
+  Trade { own, got, other, given } = trade_of(db, viewer, seen.value.terms)
   first: Text = "{got.block.design.name} to {spot_name(own)}, {got.turn.label}"
   second: Text = "{given.block.design.name} to {spot_name(other)}, {given.turn.label}"
   text =
     NoteText.of("I {verb} {asker}'s trade: {first}, and {second}.") else panic("each name is short")
   db.add_note(quilt_id, tx.new_id(), viewer.id, Note { text, written: tx.now })
-  db.remove_request(quilt_id, request)
+  db.remove_request(quilt_id, seen.value)
 }
 
 // Moves both blocks, or fails if the trade would be on hold.

@@ -5,10 +5,12 @@ import ../../share/layout { Layout, Spot, seam_name }
 import ../../src/fabrics { ListedFabric }
 import ../../src/notes { ListedNote }
 import ../../src/quilts { Quilt }
+import ../../src/trades { ListedRequest }
 import ./block_art { BlockArt }
 import ./finishing { Finishing }
 import ./my_rows { MyRows }
 import ./notes_panel { NotesPanel }
+import ./requests_panel { RequestList }
 import ./suggest { Suggestion }
 import ./swatches { Swatch }
 import ./words { fabric_name }
@@ -21,9 +23,12 @@ pub view Overview(
   basket: List<Block>,
   stash: List<ListedFabric>,
   all_notes: List<ListedNote>,
+  requests: List<ListedRequest>,
+  previewed_id: Text?,
   is_coordinator: Bool,
   edit suggestions: List<Suggestion>?,
   on.select: Spot,
+  on.preview: ListedRequest?,
 ) {
   var tab = Tab.arrange
 
@@ -32,7 +37,10 @@ pub view Overview(
     aria-label="Beside the quilt"
     items={Tab.all}
     selected={@tab}
-    on.select={@tab = value}
+    on.select={
+      @tab = value
+      on.preview(none)
+    }
   >
     view label(item) {
       if item is :arrange { "Arrange" } else { "Notes ({all_notes.size})" }
@@ -50,6 +58,12 @@ pub view Overview(
           basket={basket}
           stash={stash}
           suggestions={edit @suggestions}
+        />
+        <RequestList
+          quilt_id={quilt.id}
+          requests={requests}
+          previewed_id={previewed_id}
+          on.preview={on.preview(value)}
         />
         <ClashList layout={quilt.layout} stash={stash} on.select={on.select(value)}/>
         <Basket blocks={basket} empty_places={quilt.layout.grid.area() - quilt.layout.pieces.size}/>

@@ -65,7 +65,6 @@ pub view PlacePanel(
         <PieceDetails layout={quilt.layout} spot={spot} piece={piece} stash={stash}/>
       }
       if @is_mine and not is_moving {
-        <TradeLead quilt={quilt} own={spot} basket={basket} on.find={@is_trading = true}/>
         <Turns
           layout={quilt.layout}
           spot={spot}
@@ -82,6 +81,7 @@ pub view PlacePanel(
             "Take out"
           </button>
         </div>
+        <TradeLead quilt={quilt} own={spot} basket={basket} on.find={@is_trading = true}/>
       }
     } else {
       <EmptyPlace

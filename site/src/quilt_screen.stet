@@ -10,6 +10,7 @@ import ../../src/arranging
 import ../../src/fabrics
 import ../../src/notes
 import ../../src/quilts { Quilt }
+import ../../src/trades { ListedRequest }
 import ./frame { Shell }
 import ./keys { KeyAction, KeysHelp, key_commands }
 import ./overview { Overview }
@@ -19,7 +20,7 @@ import ./saving { own_piece, save_layout, take_out_at, turn_right_at }
 import ./suggest { Suggestion, with_suggestions }
 import ./trade_picker { may_propose }
 import ./trial { with_trade, with_trial }
-import ./wall { Wall, may_arrange, show_place }
+import ./wall { Wall, may_arrange, scroll_to_place, show_place }
 
 view QuiltScreen(id: Text) at "/quilts/{id}" in Shell {
   live me = await Server.account.as_member()
@@ -27,12 +28,14 @@ view QuiltScreen(id: Text) at "/quilts/{id}" in Shell {
   live basket = await Server.arranging.basket()
   live stash = await Server.fabrics.list()
   live all_notes = await Server.notes.list(id)
+  live requests = await Server.trades.list(id)
   live layout = @quilt.layout
 
   var chosen: Spot? = none
   var trial: Piece? = none
   var trade: Trade? = none
   var trade_trial: Trade? = none
+  var previewed_id: Text? = none
   var id_to_move: Text? = none
   var suggestions: List<Suggestion>? = none
   var listener = shortcuts.Listener()
@@ -45,9 +48,14 @@ view QuiltScreen(id: Text) at "/quilts/{id}" in Shell {
     and own_piece(@quilt, spot) is some(piece)
     and @id_to_move == piece.block.id
 
+  live previewed =
+    @requests.first_where(it => @previewed_id == it.request.id and it.hold is none)?.trade
+
+  live tried_trade = @trade else @trade_trial else @previewed
+
   live shown = match @suggestions {
     some(all) => with_suggestions(@layout, @basket, all.filter(it => may_arrange(@quilt, it.spot)))
-    none => match @trade else @trade_trial {
+    none => match @tried_trade {
       some(tried) => with_trade(@layout, @basket, tried)
       none => with_trial(@layout, @basket, @selected, @trial)
     }
@@ -67,11 +75,26 @@ view QuiltScreen(id: Text) at "/quilts/{id}" in Shell {
     @trade = none
   }
 
+  task end_preview {
+    run while @previewed is none or @suggestions is not none
+
+    @previewed_id = none
+  }
+
+  fn preview(request: ListedRequest?) {
+    @previewed_id = request?.request.id
+    if request is some(it) {
+      @suggestions = none
+      scroll_to_place(it.trade.other)
+    }
+  }
+
   fn select(spot: Spot?) {
     @chosen = spot
     @trial = none
     @trade = none
     @trade_trial = none
+    @previewed_id = none
     @id_to_move = none
     @suggestions = none
     if spot is some(place) { show_place(place) }
@@ -119,7 +142,7 @@ view QuiltScreen(id: Text) at "/quilts/{id}" in Shell {
     }
   >
     <QuiltHeader quilt={@quilt} is_coordinator={@me.is_coordinator}/>
-    <div class="wall-frame">
+    <div class="wall-frame" class.trading={@tried_trade is not none}>
       <Wall
         quilt={@quilt}
         shown={@shown}
@@ -150,9 +173,12 @@ view QuiltScreen(id: Text) at "/quilts/{id}" in Shell {
           basket={@basket}
           stash={@stash}
           all_notes={@all_notes}
+          requests={@requests}
+          previewed_id={@previewed_id}
           is_coordinator={@me.is_coordinator}
           suggestions={edit @suggestions}
           on.select={select(value)}
+          on.preview={preview(value)}
         />
       }
     </aside>

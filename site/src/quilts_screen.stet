@@ -3,6 +3,7 @@ import icons { Icon }
 import ../../src/account
 import ../../src/people
 import ../../src/quilts { Quilt }
+import ../../src/trades
 import ./frame { Shell }
 import ./patchwork { QuiltPicture }
 import ./people_screen { is_waiting }
@@ -10,6 +11,7 @@ import ./people_screen { is_waiting }
 view QuiltsScreen() at "/" in Shell {
   live me = await Server.account.as_member()
   live all_quilts = await Server.quilts.list()
+  live waiting = await Server.trades.waiting()
 
   <title>"Quilts"</title>
   <main class="flow">
@@ -22,7 +24,9 @@ view QuiltsScreen() at "/" in Shell {
     if @me.is_coordinator { <NewcomersNotice/> }
     if @all_quilts.is_empty() { <HowItWorks/> }
     <ul class="quilt-cards">
-      for quilt in @all_quilts { <QuiltCard quilt={quilt}/> }
+      for quilt in @all_quilts {
+        <QuiltCard quilt={quilt} trades_waiting={@waiting.get(quilt.id)}/>
+      }
     </ul>
   </main>
 }
@@ -58,7 +62,7 @@ view HowItWorks() {
   </ol>
 }
 
-view QuiltCard(quilt: Quilt) {
+view QuiltCard(quilt: Quilt, trades_waiting: Int?) {
   live my_rows = quilt.rows.filter(row => row.is_mine).map(row => "{row.number}")
   live arrangers = Set.of(quilt.rows.filter_map(row => row.arranger)).into_list()
 
@@ -67,6 +71,13 @@ view QuiltCard(quilt: Quilt) {
     <div class="stack">
       <h2><a href="/quilts/{quilt.id}">{quilt.name}</a></h2>
       <Standing quilt={quilt}/>
+      if trades_waiting is some(count) {
+        <p>
+          <span class="badge primary trades-waiting">
+            "{count.with_noun("trade", "trades")} waiting for you"
+          </span>
+        </p>
+      }
       if not quilt.is_finished {
         <progress
           aria-label="Placed"

@@ -12,15 +12,15 @@ import ./empty_place { OfferList, TurnButton }
 import ./wall { may_arrange }
 import ./words { place_name }
 
-// A block that a trade could bring, where it is now, and the turns that it could have.
-data Prospect { spot: Spot, row: Row, offer: Offer }
+// A block that a trade could bring, where and how it lies now, and the turns that it could have.
+data Prospect { spot: Spot, row: Row, turn: Turn, offer: Offer }
 
 fn prospects_for(quilt: Quilt, basket: [Block], own: Spot) -> List<Prospect> {
   quilt.layout.grid.spots().filter_map(spot => {
     (row, piece) = (try arranged_row(quilt, spot), try quilt.layout.pieces.get(spot))
     turns = turns_to_get(quilt.layout, basket, own, spot)
     if turns.is_empty() { return none }
-    Prospect { spot, row, offer: Offer { block: piece.block, turns } }
+    Prospect { spot, row, turn: piece.turn, offer: Offer { block: piece.block, turns } }
   })
 }
 
@@ -51,9 +51,7 @@ pub view TradeLead(quilt: Quilt, own: Spot, basket: List<Block>, on.find) {
   <div class="trade-lead">
     match @count {
       some(0) => <p class="muted">"There are no trades for this place."</p>
-      some(found) => <p>
-        "A trade could bring {found.with_noun("block", "blocks")} here with no clash."
-      </p>
+      some(found) => <p>"{found.with_noun("block", "blocks")} could come here by a trade."</p>
       none => {}
     }
     if @count != 0 {
@@ -87,6 +85,12 @@ pub view TradePicker(
     @wanted_id = none
   }
 
+  fn want(id: Text?, turn: Turn = :as_made) {
+    @wanted_id = id
+    @wanted_turn = turn
+    @trial = none
+  }
+
   fn choose(trade: Trade?) {
     @chosen = trade
     @trial = none
@@ -100,7 +104,7 @@ pub view TradePicker(
       on.traded={await on.traded(value)}
       on.back={choose(none)}
     />
-  } else if @wanted is some(Prospect { spot: other, row, offer }) {
+  } else if @wanted is some(Prospect { spot: other, row, offer, .. }) {
     turn = if offer.turns.has(@wanted_turn) { @wanted_turn } else { offer.turns[0] }
     got = Piece { block: offer.block, turn }
     <h3 tabindex="-1" autofocus>"How would {offer.block.design.name} lie here?"</h3>
@@ -111,12 +115,12 @@ pub view TradePicker(
           aria-label="Get it {choice.label}"
           aria-pressed={choice == turn}
           on.try_out={}
-          on.choose={@wanted_turn = choice}
+          on.choose={want(offer.block.id, choice)}
         />
       }
     </div>
     <div class="row">
-      <button class="ghost" on.click={@wanted_id = none}>"Choose another block"</button>
+      <button class="ghost" on.click={want(none)}>"Choose another block"</button>
     </div>
     <h3>"What goes to {whose(row)} in return?"</h3>
     <OfferList
@@ -140,7 +144,7 @@ pub view TradePicker(
     <ul class="prospects" tabindex="-1">
       for prospect in @prospects key prospect.offer.block.id {
         <li>
-          <ProspectButton prospect={prospect} on.click={@wanted_id = prospect.offer.block.id}/>
+          <ProspectButton prospect={prospect} on.click={want(prospect.offer.block.id)}/>
         </li>
       }
     </ul>
@@ -151,7 +155,7 @@ view ProspectButton(prospect: Prospect, ...button) {
   live design = prospect.offer.block.design
 
   <button class="plain block-line" ...>
-    <BlockArt design={@design}/>
+    <BlockArt design={@design} turn={prospect.turn}/>
     <span>
       <strong>{@design.name}</strong> " "
       <small>"{place_name(prospect.spot)}, in {whose(prospect.row)}"</small>
@@ -210,7 +214,9 @@ view Passage(piece: Piece, from: Spot?, to: Spot) {
     <span>
       <strong>"{piece.block.design.name}, {piece.turn.label}"</strong>
       " "
-      <small>"from {@source} to {spot_name(to)}"</small>
+      <small>"from {@source}"</small>
+      " "
+      <small>"to {spot_name(to)}"</small>
     </span>
   </li>
 }

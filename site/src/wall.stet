@@ -42,8 +42,10 @@ pub view Wall(quilt: Quilt, shown: Layout, selected: Spot?, on.select: Spot) {
 // On a phone, the panel that has just opened could otherwise cover the place.
 pub fn show_place(spot: Spot) {
   Window.focus("place-{spot.row}-{spot.column}")
-  Window.scroll_into_view("place-{spot.row}-{spot.column}")
+  scroll_to_place(spot)
 }
+
+pub fn scroll_to_place(spot: Spot) { Window.scroll_into_view("place-{spot.row}-{spot.column}") }
 
 pub fn may_arrange(quilt: Quilt, spot: Spot) -> Bool {
   not quilt.is_finished and quilt.rows.any(row => row.number == spot.row and row.is_mine)

@@ -159,7 +159,8 @@
   overflow-wrap: anywhere;
 }
 
-/* Trades */
+/* Trades. The two places may be far apart in a large quilt, so they're ringed. */
+.trading .place > button.trial { z-index: 1; box-shadow: 0 0 0 3px #fff, 0 0 0 6px var(--primary) }
 .trade-lead { display: grid; gap: .4rem; justify-items: start }
 .block-line {
   display: grid;
@@ -173,6 +174,13 @@
 }
 .block-line small { display: block }
 button.block-line:hover { background: var(--muted) }
+.requests > li {
+  display: grid;
+  gap: .4rem;
+  padding-block: .6rem;
+  border-top: 1px solid var(--border);
+  overflow-wrap: anywhere;
+}
 .place-panel h3 { outline: 0; overflow-wrap: anywhere }
 
 /* On a narrow screen, a selected place's panel covers the lower part of the window. */
