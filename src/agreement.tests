@@ -10,17 +10,22 @@ import ../share/cloth { Cloth }
 import ../share/layout { Clash, Spot, at }
 import ../share/plan { Plan }
 import ../share/steps { Pick, Step }
+import ../share/trade { Terms }
 import ./account { coordinator }
 import ./arranging
 import ./blocks { QuiltClash, add_block, add_nine_fabrics, design_of }
 import ./fabrics { solid }
 import ./main { play }
-import ./model { Frame, Laid, Model, Move, Person, Refusal, Seam, Sewn, Shape, maker_of }
+import ./model {
+  Deal, Frame, Laid, Model, Move, Person, Plea, Refusal, Seam, Sewn, Shape, maker_of,
+}
 import ./moves { draw_move, draw_shape }
 import ./notes { ListedNote }
 import ./people { id_of, invited }
 import ./planning { Progress }
-import ./quilts { Quilt }
+import ./quilts { Quilt, Row }
+import ./state { Request }
+import ./trades { ListedRequest }
 
 with scenarios
 
@@ -32,13 +37,13 @@ test "the server agrees with a plain model of the circle" (seed: u32) {
 test "a long run agrees with the model too, and meets every kind of refusal" {
   set_time_limit(5m)
   play(() => {
-    refusals = compare(1, rounds: 1500)
+    refusals = compare(1, rounds: 2000)
     expect Refusal.all.filter(kind => not refusals.has(kind)) == []
   })
 }
 
 // Returns the refusals that came up.
-fn compare(seed: Int, rounds: Int = 100) -> List<Refusal> {
+fn compare(seed: Int, rounds: Int = 130) -> List<Refusal> {
   var rng = random.new(seed), model = Model {}, refusals = List<Refusal>()
   var circle = gather(model)
   for _ in 0..rounds {
@@ -78,8 +83,12 @@ data Sight {
   edges: List<Int> = [],
   clashes: List<Seam> = [],
   offers: List<Laid> = [],
-  notes: List<(Text, Text, Int)> = [],  // each one's author, its place, and its count of clashes
+  notes: List<(Text, Text, Text, Int)> = [],  // each one's author, verb, place and count of clashes
+  requests: List<Asking> = [],
+  waiting_for_bo: Int = 0,
 }
+
+data Asking { asker: Text, asked: Text, got: Laid, given: Laid, is_on_hold: Bool }
 
 data View { basket: List<Int>, quilts: List<Sight> }
 
@@ -116,6 +125,14 @@ fn expected_sight(model: Model, quilt: Int) -> Sight {
     }
   }
 
+  requests = model.pleas.filter(it => it.deal.got.quilt == quilt).map(it => Asking {
+    asker: it.asker.name,
+    asked: it.asked.name,
+    got: it.deal.got,
+    given: it.deal.given,
+    is_on_hold: model.hold_on(it.deal) is not none,
+  })
+
   Sight {
     arrangers: shape.arrangers.map(it => Text(it?.name else "")),
     columns: shape.columns,
@@ -126,19 +143,25 @@ fn expected_sight(model: Model, quilt: Int) -> Sight {
     offers,
     notes: model.remarks
       .filter(it => it.quilt == quilt)
-      .map(it => (Text(it.author.name), "row {it.row}, column {it.column}", it.clash_count)),
+      .map(
+        it => (Text(it.author.name), it.verb, "row {it.row}, column {it.column}", it.clash_count)
+      ),
+    requests: requests.sorted_by(it => (it.got.row, it.got.column)),
+    waiting_for_bo: requests.count(it => it.asked == "bo" and not it.is_on_hold),
   }
 }
 
 // ## The server's side
 
-// The lists are in the model's order. `shown` has each quilt as it was last seen, by its number.
+// The lists are in the model's order. `shown` has each quilt as it was last seen, by its number,
+// and `requests` each request, by its quilt's number and its asker's place.
 data Circle {
   clients: List<TestClient>,
   member_ids: List<Text>,
   block_ids: List<Text> = [],
   quilt_ids: List<Text> = [],
   shown: Map<Int, Quilt> = Map(),
+  requests: Map<(Int, Spot), Request> = Map(),
 }
 
 fn gather(model: Model) -> Circle {
@@ -197,6 +220,25 @@ fn Circle.send(self, mover: Person, move: Move) -> Bool {
       progress = Progress { name: "Spring", block_count }
       client.post_call(Server.planning.delete(@quilt_ids[quilt], Seen.of(progress)))
     }
+    :propose(deal, arranger) => {
+      row = Row {
+        number: deal.given.row,
+        arranger: arranger.map(it => Text(it.name)),
+        is_mine: arranger == mover,
+      }
+
+      client.post_call(
+        Server.trades.propose(@quilt_ids[deal.got.quilt], @terms(deal), Seen.of(row))
+      )
+    }
+    :answer(plea, is_yes) => {
+      (id, seen) = (@quilt_ids[plea.deal.got.quilt], @request(plea))
+      client.post_call(
+        if is_yes { Server.trades.accept(id, seen) } else { Server.trades.decline(id, seen) }
+      )
+    }
+    :withdraw(plea) =>
+      client.post_call(Server.trades.withdraw(@quilt_ids[plea.deal.got.quilt], @request(plea)))
   }
 
   expect reply.status() < 500
@@ -235,16 +277,44 @@ fn Circle.pick(self, laid: Laid) -> Pick {
   Pick { block_id: @block_ids[laid.block], turn: Turn.all[laid.quarters] }
 }
 
+fn Circle.terms(self, deal: Deal) -> Terms {
+  (own, other) = (at(deal.got.row, deal.got.column), at(deal.given.row, deal.given.column))
+  turns = Map.of(deal.seen, it => (at(it.row, it.column), Turn.all[it.quarters]))
+  other_was = turns.get(other) else panic("it was filled")
+  Terms {
+    own,
+    got: @pick(deal.got),
+    other,
+    given: @pick(deal.given),
+    own_was: turns.get(own),
+    other_was,
+  }
+}
+
+fn Circle.request(self, plea: Plea) -> Seen<Request> {
+  Laid { quilt, row, column, .. } = plea.deal.got
+  Seen.of(@requests.get((quilt, at(row, column))) else panic("it has been seen"))
+}
+
 fn number_of(ids: [Text], id: Str) -> Int {
   ids.find_where(it => it == id) else panic("unknown id")
 }
 
 fn Circle.look(edit self) -> View {
   basket = @client(:bo).send(Server.arranging.basket())
+  waiting = @client(:bo).send(Server.trades.waiting())
   var sights = List<Sight>()
   for shown in @client(:bo).send(Server.quilts.list()).reversed() {
-    sights.push(@sight_of(shown, basket))
-    @shown[number_of(@quilt_ids, shown.id)] = shown
+    (quilt, requests) =
+      (number_of(@quilt_ids, shown.id), @client(:bo).send(Server.trades.list(shown.id)))
+    sights.push(Sight {
+      ..@sight_of(shown, basket),
+      requests: requests.map(it => @asking_of(quilt, it)),
+      waiting_for_bo: waiting.get(shown.id) else 0,
+    })
+
+    @shown[quilt] = shown
+    for listed in requests { @requests[(quilt, listed.trade.own)] = listed.request }
   }
 
   View { basket: basket.map(block => number_of(@block_ids, block.id)), quilts: sights }
@@ -276,6 +346,17 @@ fn Circle.sight_of(self, shown: Quilt, basket: [Block]) -> Sight {
   sight
 }
 
+fn Circle.asking_of(self, quilt: Int, listed: ListedRequest) -> Asking {
+  trade = listed.trade
+  Asking {
+    asker: listed.asker,
+    asked: listed.asked,
+    got: @laid_at(quilt, trade.own, trade.got.block, trade.got.turn),
+    given: @laid_at(quilt, trade.other, trade.given.block, trade.given.turn),
+    is_on_hold: listed.hold is not none,
+  }
+}
+
 fn Circle.laid_at(self, quilt: Int, spot: Spot, block: Block, turn: Turn) -> Laid {
   number = number_of(@block_ids, block.id)
   Laid { quilt, row: spot.row, column: spot.column, block: number, quarters: Int(turn) }
@@ -286,7 +367,13 @@ fn seam_of(clash: Clash) -> Seam {
   Seam { row: first.row, column: first.column, is_below: second.row > first.row, fabric }
 }
 
-fn gist_of(note: ListedNote) -> (Text, Text, Int) {
-  place = note.text.cut('.').0.cut_text(", in ").1 else panic("it names no place")
-  (note.author, place, note.text.split_text("meets itself").list().size - 1)
+fn gist_of(note: ListedNote) -> (Text, Text, Text, Int) {
+  rest = note.text.cut_text("row ").1 else panic("it names no place")
+  place: Text = "row {rest.first_bytes("1, column 1".size)}"
+  (
+    note.author,
+    note.text.split(' ').list()[1],
+    place,
+    note.text.split_text("meets itself").list().size - 1,
+  )
 }

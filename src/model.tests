@@ -13,8 +13,15 @@ pub data Laid { quilt: Int, row: Int, column: Int, block: Int, quarters: Int }
 // A fabric that meets itself to the right of this place, or below it.
 pub data Seam { row: Int, column: Int, is_below: Bool, fabric: Int }
 
-// A note that a correction has left, and how many clashes it names.
-pub data Remark { quilt: Int, author: Person, row: Int, column: Int, clash_count: Int }
+// A note that a correction or an answer has left, the first place that it names, and how many
+// clashes it does.
+pub data Remark { quilt: Int, author: Person, verb: Text, row: Int, column: Int, clash_count: Int }
+
+// A trade, as where and how each block would lie. `seen` has what its asker saw in the two places.
+pub data Deal { got: Laid, given: Laid, seen: List<Laid> }
+
+// A request. No two that are ever made have the same number.
+pub data Plea { number: Int, asker: Person, asked: Person, deal: Deal }
 
 // Each `was` and `seen` is what the mover's page showed, which may be out of date.
 pub type Move =
@@ -25,6 +32,9 @@ pub type Move =
   | finish(quilt: Int, seen: Model)
   | reopen(quilt: Int)
   | delete(quilt: Int, seen_count: Int)
+  | propose(deal: Deal, seen_arranger: Person?)
+  | answer(plea: Plea, is_yes: Bool)
+  | withdraw(plea: Plea)
 
 pub type Refusal =
   | not_coordinator
@@ -44,6 +54,12 @@ pub type Refusal =
   | surprise_cut
   | has_gap
   | has_clash
+  | nobody_to_ask
+  | not_as_seen
+  | trade_clash
+  | request_gone
+  | not_asked
+  | not_asker
 
 // With three fabrics, blocks often clash.
 const first_blocks: List<Sewn> = [
@@ -64,6 +80,8 @@ pub data Model {
   quilts: List<Frame> = [],
   laid: List<Laid> = [],
   remarks: List<Remark> = [],
+  pleas: List<Plea> = [],
+  plea_count: Int = 0,
   reds: List<u8> = List.filled(9, u8(170)),  // How red each fabric is. Ann added them all.
 }
 
@@ -115,10 +133,8 @@ fn refuse_unless(is_fine: Bool, refusal: Refusal) {
 }
 
 fn Model.make(edit self, mover: Person, move: Move) {
-  refuse_unless(
-    mover is :cora or move is :arrange(..) | :correct(..) | :recolor(..),
-    :not_coordinator,
-  )
+  is_planning = move is :replan(..) | :finish(..) | :reopen(..) | :delete(..)
+  refuse_unless(mover is :cora or not is_planning, :not_coordinator)
   match move {
     :arrange(_, lifted, placed, accepted) => @arrange(mover, lifted, placed, accepted)
     :replan(quilt, was, now, agreed) => @replan(quilt, was, now, agreed)
@@ -134,6 +150,13 @@ fn Model.make(edit self, mover: Person, move: Move) {
       refuse_unless(@laid_in(quilt).size == seen_count, :stale_form)
       @quilts[quilt].stage = :deleted
       @laid.retain(it => it.quilt != quilt)
+      @pleas.retain(it => it.deal.got.quilt != quilt)
+    }
+    :propose(deal, seen_arranger) => @propose(mover, deal, seen_arranger)
+    :answer(plea, is_yes) => @answer(mover, plea, is_yes)
+    :withdraw(plea) => {
+      @end(plea)
+      refuse_unless(mover is :cora or mover == plea.asker, :not_asker)
     }
   }
 }
@@ -168,6 +191,9 @@ fn Model.replan(edit self, quilt: Int, was: Shape, now: Shape, agreed: [Int]) {
   refuse_unless(cut.all(it => agreed.has(it.block)), :surprise_cut)
   @quilts[quilt].shape = now
   @laid.retain(it => not cut.has(it))
+  @pleas.retain(plea => [plea.deal.got, plea.deal.given].all(it => {
+    it.quilt != quilt or (now.has(it) and now.arrangers[it.row - 1] == was.arrangers[it.row - 1])
+  }))
 }
 
 fn Model.correct(
@@ -186,7 +212,7 @@ fn Model.correct(
     refuse_unless(laid.quarters == 0 or not now.is_upright, :not_upright)
     Laid { quilt, row, column, .. } = copy laid
     if now.digits != was.digits and @quilts[quilt].shape.arrangers[row - 1] != mover {
-      @remarks.push(Remark { quilt, author: mover, row, column, clash_count: added.size })
+      @remarks.push(Remark { quilt, author: mover, verb: "corrected", row, column, clash_count: added.size })
     }
   }
 
@@ -229,4 +255,59 @@ fn Model.finish(edit self, quilt: Int, seen: Model) {
   refuse_unless(laid.size == shape.columns * shape.arrangers.size, :has_gap)
   refuse_unless(@clashes_in(quilt).is_empty(), :has_clash)
   @quilts[quilt].stage = :finished
+  @pleas.retain(it => it.deal.got.quilt != quilt)
+}
+
+// ## Trades
+
+fn Shape.has(self, one: Laid) -> Bool { one.row <= @arrangers.size and one.column <= @columns }
+
+fn share_a_place(a: Laid, b: Laid) -> Bool { a.quilt == b.quilt and a.row == b.row and a.column == b.column }
+
+pub fn Model.laid_at_either(self, a: Laid, b: Laid) -> List<Laid> {
+  @laid_in(a.quilt).filter(it => share_a_place(it, a) or share_a_place(it, b))
+}
+
+fn Model.propose(edit self, mover: Person, deal: Deal, seen_arranger: Person?) {
+  Frame { shape, stage } = copy @quilts[deal.got.quilt]
+  refuse_unless(stage is :open, :not_open)
+  refuse_unless(shape.has(deal.got) and shape.arrangers[deal.got.row - 1] == mover, :not_own_place)
+  refuse_unless(shape.has(deal.given), :nobody_to_ask)
+  asked = shape.arrangers[deal.given.row - 1] else fail Refusal.nobody_to_ask
+  refuse_unless(seen_arranger == asked, :stale_form)
+  if asked == mover { return @trade(deal) }
+
+  if @hold_on(deal) is some(refusal) { fail refusal }
+  @pleas.retain(it => not share_a_place(it.deal.got, deal.got))
+  @plea_count += 1
+  @pleas.push(Plea { number: @plea_count, asker: mover, asked, deal })
+}
+
+fn Model.answer(edit self, mover: Person, plea: Plea, is_yes: Bool) {
+  @end(plea)
+  refuse_unless(mover == plea.asked, :not_asked)
+  if is_yes { @trade(plea.deal) }
+  Laid { quilt, row, column, .. } = plea.deal.got
+  verb: Text = if is_yes { "accepted" } else { "declined" }
+  @remarks.push(Remark { quilt, author: mover, verb, row, column, clash_count: 0 })
+}
+
+fn Model.end(edit self, plea: Plea) { _ = @pleas.remove(@pleas.find(plea) else fail Refusal.request_gone) }
+
+fn Model.trade(edit self, deal: Deal) {
+  refuse_unless(@laid_at_either(deal.got, deal.given) == deal.seen, :not_as_seen)
+  @laid.retain(it => not deal.seen.has(it))
+  for one in [deal.got, deal.given] {
+    refuse_unless(@unused().has(one.block), :block_taken)
+    refuse_unless(one.quarters == 0 or not @blocks[one.block].is_upright, :not_upright)
+    @laid.push(one)
+  }
+
+  refuse_unless([deal.got, deal.given].all(it => @clashes_of(it).is_empty()), :trade_clash)
+}
+
+pub fn Model.hold_on(self, deal: Deal) -> Refusal? {
+  var tried = copy self
+  tried.trade(deal) catch refusal { return refusal }
+  none
 }

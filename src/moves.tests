@@ -1,7 +1,7 @@
 // Draws random moves for agreement.tests. Most are what a page would send, so that quilts fill up
 // and get finished, and the rest have one thing wrong.
 import random { Rng }
-import ./model { Laid, Model, Move, Person, Sewn, Shape, maker_of }
+import ./model { Deal, Laid, Model, Move, Person, Sewn, Shape, maker_of }
 
 fn one_of<T: Copy + Owned>(edit rng: Rng, choices: [T]) -> T { choices[rng.below(choices.size)] }
 fn rarely(edit rng: Rng) -> Bool { rng.below(8) == 0 }
@@ -21,7 +21,7 @@ pub fn draw_move(edit rng: Rng, model: Model) -> (Person, Move) {
   numbers = List.filled_by(model.quilts.size, i => i)
   quilt = one_of(edit rng, numbers.filter(it => model.quilts[it].stage is not :deleted))
   laid = model.laid_in(quilt)
-  (mover, move): (Person, Move) = match rng.below(44) {
+  (mover, move): (Person, Move) = match rng.below(58) {
     0 => (:cora, :delete(quilt, laid.size))
     1..=3 => (:cora, :reopen(quilt))
     4..=8 => (:cora, :finish(quilt, model))
@@ -41,6 +41,8 @@ pub fn draw_move(edit rng: Rng, model: Model) -> (Person, Move) {
       fabric = 1 + rng.below(4)
       (:ann, :recolor(fabric, model.reds[fabric - 1], u8(rng.below(256))))
     }
+    44..=52 => draw_proposal(edit rng, model, quilt)
+    53..=57 => draw_answer(edit rng, model)
     else => draw_arranging(edit rng, model, quilt)
   }
 
@@ -93,4 +95,34 @@ fn misremember(edit rng: Rng, model: Model, quilt: Int, edit lifted: List<Laid>)
 
   other = one_of(edit rng, model.laid)
   lifted.push(Laid { ..other, quilt, quarters: (other.quarters + rng.below(2)) % 4 })
+}
+
+// Tries a few trades between two places, and usually stops at one that fits.
+fn draw_proposal(edit rng: Rng, model: Model, quilt: Int) -> (Person, Move) {
+  (shape, laid) = (model.quilts[quilt].shape, model.laid_in(quilt))
+  if laid.is_empty() { return draw_arranging(edit rng, model, quilt) }
+  for _ in 0..8 {
+    theirs = one_of(edit rng, laid)
+    (row, column) = (1 + rng.below(shape.arrangers.size), 1 + rng.below(shape.columns))
+    if (row, column) == (theirs.row, theirs.column) { continue }
+    got = Laid { ..theirs, row, column, quarters: rng.below(4) }
+    seen = model.laid_at_either(got, theirs)
+    block = seen.first_where(it => it != theirs)?.block else rng.below(model.blocks.size)
+    deal = Deal { got, given: Laid { ..theirs, block, quarters: rng.below(4) }, seen }
+    if model.hold_on(deal) is none or rng.below(16) == 0 {
+      return (shape.arrangers[row - 1] else Person.ann, :propose(deal, shape.arrangers[theirs.row - 1]))
+    }
+  }
+
+  draw_move(edit rng, model)
+}
+
+fn draw_answer(edit rng: Rng, model: Model) -> (Person, Move) {
+  if model.pleas.is_empty() { return draw_move(edit rng, model) }
+  plea = one_of(edit rng, model.pleas)
+  match rng.below(6) {
+    0 => (one_of(edit rng, Person.all), :withdraw(plea))
+    1 => (plea.asked, :answer(plea, false))
+    else => (plea.asked, :answer(plea, true))
+  }
 }
