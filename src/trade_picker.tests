@@ -3,8 +3,10 @@ import test_tabs { BrowserTab, css }
 import server/scenarios { wait }
 import ../share/layout { at }
 import ../share/trade { gist }
-import ./blocks { drawn_edges }
+import ./arranging { placing, start_bee }
+import ./blocks { add_block, drawn_edges }
 import ./main { play }
+import ./planning { start_quilt }
 import ./quilts { place }
 import ./trading { start_trading, untraded }
 
@@ -173,5 +175,38 @@ test "a member whose chosen trade changes hands is stopped once, and then asks t
     expect spring.requests().is_empty()
     tab.click("Ask Dot")
     expect spring.requests().map(it => it.asked) == ["Dot"]
+  })
+}
+
+// It's a checkerboard, so half of its blocks suit the empty corner. The first basket fits anywhere.
+// The second only fits a corner, so the search has to try all of it in each of the other places.
+test "the largest quilt's trades are found with 200 blocks in the basket" {
+  set_time_limit(5m)
+  play(() => {
+    (bee, (spare, prospects, returns)) = (start_bee(), each((3456, 71, 800), (1122, 1, 200)))
+    quilt = start_quilt(12, List.filled(11, "ann") + ["bo"])
+    for spot in bee.ann.send(Server.quilts.one(quilt)).layout.grid.spots() {
+      if spot == at(12, 12) { break }
+      block = add_block(bee.ann, if (spot.row + spot.column) % 2 == 0 { 1111 } else { 2222 })
+      if spot.row == 12 {
+        bee.bo.send(placing(quilt, spot, block))
+      } else {
+        bee.ann.send(placing(quilt, spot, block))
+      }
+    }
+
+    for _ in 0..200 { _ = add_block(bee.ann, spare) }
+    tab = bee.bo.open_tab("/quilts/{quilt}")
+    tab.click("Row 12, column 12: empty")
+    expect tab.is_visible("Find a trade")
+    tab.click("Find a trade")
+    expect tab.count(css(".prospects li")) == prospects
+    tab.click(css(".prospects li:first-child button"))
+    expect tab.count(css(".returns .turn")) == returns
+    tab.hover(css(".returns li:last-child .turn:last-child"))
+    expect tab.count(css(".trial")) == 2
+    tab.click(css(".returns li:last-child .turn:last-child"))
+    tab.click("Ask ann")
+    expect tab.is_visible("bo asks ann")
   })
 }
