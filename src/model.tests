@@ -212,7 +212,14 @@ fn Model.correct(
     refuse_unless(laid.quarters == 0 or not now.is_upright, :not_upright)
     Laid { quilt, row, column, .. } = copy laid
     if now.digits != was.digits and @quilts[quilt].shape.arrangers[row - 1] != mover {
-      @remarks.push(Remark { quilt, author: mover, verb: "corrected", row, column, clash_count: added.size })
+      @remarks.push(Remark {
+        quilt,
+        author: mover,
+        verb: "corrected",
+        row,
+        column,
+        clash_count: added.size,
+      })
     }
   }
 
@@ -262,7 +269,9 @@ fn Model.finish(edit self, quilt: Int, seen: Model) {
 
 fn Shape.has(self, one: Laid) -> Bool { one.row <= @arrangers.size and one.column <= @columns }
 
-fn share_a_place(a: Laid, b: Laid) -> Bool { a.quilt == b.quilt and a.row == b.row and a.column == b.column }
+fn share_a_place(a: Laid, b: Laid) -> Bool {
+  a.quilt == b.quilt and a.row == b.row and a.column == b.column
+}
 
 pub fn Model.laid_at_either(self, a: Laid, b: Laid) -> List<Laid> {
   @laid_in(a.quilt).filter(it => share_a_place(it, a) or share_a_place(it, b))
@@ -292,7 +301,9 @@ fn Model.answer(edit self, mover: Person, plea: Plea, is_yes: Bool) {
   @remarks.push(Remark { quilt, author: mover, verb, row, column, clash_count: 0 })
 }
 
-fn Model.end(edit self, plea: Plea) { _ = @pleas.remove(@pleas.find(plea) else fail Refusal.request_gone) }
+fn Model.end(edit self, plea: Plea) {
+  _ = @pleas.remove(@pleas.find(plea) else fail Refusal.request_gone)
+}
 
 fn Model.trade(edit self, deal: Deal) {
   refuse_unless(@laid_at_either(deal.got, deal.given) == deal.seen, :not_as_seen)

@@ -21,7 +21,7 @@ pub fn draw_move(edit rng: Rng, model: Model) -> (Person, Move) {
   numbers = List.filled_by(model.quilts.size, i => i)
   quilt = one_of(edit rng, numbers.filter(it => model.quilts[it].stage is not :deleted))
   laid = model.laid_in(quilt)
-  (mover, move): (Person, Move) = match rng.below(58) {
+  (mover, move): (Person, Move) = match rng.below(62) {
     0 => (:cora, :delete(quilt, laid.size))
     1..=3 => (:cora, :reopen(quilt))
     4..=8 => (:cora, :finish(quilt, model))
@@ -42,7 +42,7 @@ pub fn draw_move(edit rng: Rng, model: Model) -> (Person, Move) {
       (:ann, :recolor(fabric, model.reds[fabric - 1], u8(rng.below(256))))
     }
     44..=52 => draw_proposal(edit rng, model, quilt)
-    53..=57 => draw_answer(edit rng, model)
+    53..=61 => draw_answer(edit rng, model)
     else => draw_arranging(edit rng, model, quilt)
   }
 
@@ -97,20 +97,23 @@ fn misremember(edit rng: Rng, model: Model, quilt: Int, edit lifted: List<Laid>)
   lifted.push(Laid { ..other, quilt, quarters: (other.quarters + rng.below(2)) % 4 })
 }
 
-// Tries a few trades between two places, and usually stops at one that fits.
+// Tries some trades, and usually stops at one that fits and is between two members.
 fn draw_proposal(edit rng: Rng, model: Model, quilt: Int) -> (Person, Move) {
   (shape, laid) = (model.quilts[quilt].shape, model.laid_in(quilt))
   if laid.is_empty() { return draw_arranging(edit rng, model, quilt) }
-  for _ in 0..8 {
+  for _ in 0..30 {
     theirs = one_of(edit rng, laid)
     (row, column) = (1 + rng.below(shape.arrangers.size), 1 + rng.below(shape.columns))
     if (row, column) == (theirs.row, theirs.column) { continue }
+    (asker, asked) = (shape.arrangers[row - 1], shape.arrangers[theirs.row - 1])
+    is_request = asker is not none and asked is not none and asker != asked
+    if not is_request and rng.below(16) > 0 { continue }
     got = Laid { ..theirs, row, column, quarters: rng.below(4) }
     seen = model.laid_at_either(got, theirs)
     block = seen.first_where(it => it != theirs)?.block else rng.below(model.blocks.size)
     deal = Deal { got, given: Laid { ..theirs, block, quarters: rng.below(4) }, seen }
     if model.hold_on(deal) is none or rng.below(16) == 0 {
-      return (shape.arrangers[row - 1] else Person.ann, :propose(deal, shape.arrangers[theirs.row - 1]))
+      return (asker else Person.ann, :propose(deal, asked))
     }
   }
 
