@@ -163,22 +163,9 @@ pub fn State.check_may_arrange(self, viewer: Viewer, quilt_id: Str, spot: Spot) 
 
 // ## Trades
 
-// Whether this block is at this place with this turn, and no other is there.
-pub fn State.has_just(
-  self,
-  _viewer: Viewer,
-  quilt_id: Str,
-  spot: Spot,
-  block_id: Str,
-  turn: Turn,
-) -> Bool {
-  @lies_at(quilt_id, spot, block_id, turn) and @count_at(quilt_id, spot) == 1
-}
-
 // The id of whoever arranges the trade's other place, which may be the viewer's own.
 pub fn State.trading_partner(self, viewer: Viewer, quilt_id: Str, terms: Terms) -> Text {
   @check_may_arrange(viewer, quilt_id, terms.own)
-  if terms.own == terms.other { fail calls.invalid("A trade is between two places.") }
   if not @has_place(quilt_id, terms.other) {
     fail calls.invalid("That place is no longer part of the quilt.")
   }

@@ -81,8 +81,9 @@ fn requests_stand(before: State, after: State) -> Bool {
     after.stands(key.0, now else return true)
   })
 
-  keep_their_places = after.quilts.all_changes(before.quilts, (id, was, _) => {
-    was is none or after.requests.all().under(id).values().all(saved => after.stands(id, saved))
+  keep_their_places = after.quilts.all_changes(before.quilts, (id, was, now) => {
+    is_harmless = was is none or (now?.plan == was?.plan and now?.is_finished == false)
+    is_harmless or after.has_no_lapsed_request(id)
   })
 
   keep_their_blocks = after.blocks.all_changes(before.blocks, (id, _, now) => {
@@ -90,4 +91,15 @@ fn requests_stand(before: State, after: State) -> Bool {
   })
 
   are_made_standing and keep_their_places and keep_their_blocks
+}
+
+fn State.has_no_lapsed_request(self, quilt_id: Str) -> Bool {
+  claim result == (every key: PlaceKey { not @has_lapsed(quilt_id, key) })
+
+  @requests.all().under(quilt_id).values().all(saved => @stands(quilt_id, saved))
+}
+
+// There's a request under this key, which is this quilt's and no longer stands.
+spec fn State.has_lapsed(self, quilt_id: Str, key: PlaceKey) -> Bool {
+  key.0 == quilt_id and @requests.row(key) is some(saved) and not @stands(quilt_id, saved)
 }

@@ -23,13 +23,20 @@ pub RequestIndexes is store.Indexes<PlaceKey, SavedRequest> {
   }
 }
 
+// The request for this place. This and the next are for other modules' claims.
+pub spec fn State.request_at(self, quilt_id: Str, spot: Spot) -> SavedRequest? {
+  @requests.row(key_of(quilt_id, spot))
+}
+
+pub spec fn State.note_count(self, quilt_id: Str) -> Int { @notes.count_under(quilt_id) }
+
 // Whether this block is at this place, with this turn.
-pub fn State.lies_at(self, quilt_id: Str, spot: Spot, block_id: Str, turn: Turn) -> Bool {
+fn State.lies_at(self, quilt_id: Str, spot: Spot, block_id: Str, turn: Turn) -> Bool {
   @placements.get(block_id) is some(place) and place.lies_at(quilt_id, spot, turn)
 }
 
 // Whether nothing has happened that ends a request for good.
-fn State.stands(self, quilt_id: Str, saved: SavedRequest) -> Bool {
+pub fn State.stands(self, quilt_id: Str, saved: SavedRequest) -> Bool {
   Terms { own, got, other, given, .. } = saved.request.terms
   @quilts.get(quilt_id) is some(quilt)
     and not quilt.is_finished
@@ -54,12 +61,37 @@ pub fn State.remove_request(edit self, quilt_id: Str, request: Request) {
 
 // For once a quilt has been replanned, finished or deleted.
 pub fn State.end_lapsed_requests(edit self, quilt_id: Str) {
-  for key in @requests.keys_in(:under(quilt_id)) {
+  claim every key: PlaceKey {
+    @requests.row(key)
+      == if (old self).has_lapsed(quilt_id, key) { none } else { (old @requests).row(key) }
+  }
+
+  keys = @requests.keys_in(:under(quilt_id))
+  for done, key in keys {
+    invariant every it: PlaceKey {
+      is_ended = keys[..done].has(it) and (old self).has_lapsed(quilt_id, it)
+      @requests.row(it) == if is_ended { none } else { (old @requests).row(it) }
+    }
+
     if @requests.get(key) is some(saved) and not @stands(quilt_id, saved) { @requests.remove(key) }
   }
 }
 
 // For once a block has been removed.
 pub fn State.end_requests_for(edit self, block_id: Str) {
-  for key in @requests.all_with_key(it => it.block, block_id).keys() { @requests.remove(key) }
+  claim every key: PlaceKey {
+    was = (old @requests).row(key)
+    is_ended = was is some(it)
+      and (it.request.terms.got.block_id == block_id or it.request.terms.given.block_id == block_id)
+    @requests.row(key) == if is_ended { none } else { was }
+  }
+
+  keys = @requests.all_with_key(it => it.block, block_id).keys()
+  for done, key in keys {
+    invariant every it: PlaceKey {
+      @requests.row(it) == if keys[..done].has(it) { none } else { (old @requests).row(it) }
+    }
+
+    @requests.remove(key)
+  }
 }

@@ -66,6 +66,7 @@ pub State is saved_state.Stored {
     proved require kept_plans
 
     only_own_rows = keeps_to_own_rows(before, after, tx.user_id, is_coordinator)
+      or accepts_a_trade(before, after, tx.user_id)
     kept_rows = tx.keeps_rule("members arrange only their own rows", only_own_rows)
     proved require kept_rows
 
@@ -152,17 +153,13 @@ fn spares_relied_on(before: State, after: State) -> Bool {
   })
 }
 
-// A coordinator may also lift a block whose place has gone. Whoever accepts a trade also lifts the
-// block that its asker gives, and lays the one that they get.
+// A coordinator may also lift a block whose place has gone.
 fn keeps_to_own_rows(before: State, after: State, user_id: Str, is_coordinator: Bool) -> Bool {
-  after.placements.all_changes(before.placements, (id, was, now) => {
+  after.placements.all_changes(before.placements, (_, was, now) => {
     may_lift = was is some(place)
       and (before.gives_place(place, user_id)
-        or (is_coordinator and not after.has_place(place.quilt_id, place.spot))
-        or accepted_trade(before, after, place, user_id)?.given.block_id == id)
-    may_lay = now is some(place)
-      and (before.gives_place(place, user_id)
-        or accepted_trade(before, after, place, user_id)?.got.block_id == id)
+        or (is_coordinator and not after.has_place(place.quilt_id, place.spot)))
+    may_lay = now is some(place) and before.gives_place(place, user_id)
     (was is none or may_lift) and (now is none or may_lay)
   })
 }
@@ -187,31 +184,41 @@ fn notes_corrections(before: State, after: State, user_id: Str) -> Bool {
 
 // ## Trades
 
-// The trade that this place's arranger asked the user for, if this change accepts it. The change
-// has to find both places as the asker saw them, leave both just as they asked, with no clash
-// accepted, and put a note in place of the request.
-fn accepted_trade(before: State, after: State, place: Placement, user_id: Str) -> Terms? {
-  Placement { quilt_id, spot, .. } = place
-  saved = try before.requests.get(key_of(quilt_id, spot))
-  Terms { own, got, other, given, own_was, other_was } = saved.request.terms
-  is_asked = own == spot and saved.asked_id == user_id and before.stands(quilt_id, saved)
+// Whether the change accepts a request, which is the only way to arrange another's row.
+fn accepts_a_trade(before: State, after: State, user_id: Str) -> Bool {
+  after.requests.size() < before.requests.size()
+    and after.requests.all_changes(before.requests, (key, was, now) => {
+      (some(saved), none) = (was, now) else return false
+      saved.asked_id == user_id
+        and before.stands(key.0, saved)
+        and adds_note(before, after, key.0)
+        and makes_just(before, after, key.0, saved.request.terms)
+    })
+}
+
+// The change finds both places as the asker saw them, leaves both just as they asked, with no clash
+// accepted, and moves no other block.
+fn makes_just(before: State, after: State, quilt_id: Str, terms: Terms) -> Bool {
+  Terms { own, got, other, given, own_was, other_was } = terms
   is_as_seen = before.lies_at(quilt_id, other, got.block_id, other_was) and match own_was {
     some(turn) => before.lies_at(quilt_id, own, given.block_id, turn)
     none => before.count_at(quilt_id, own) == 0 and not before.placements.has(given.block_id)
   }
 
-  is_made = after.placements.get(got.block_id) == Placement { quilt_id, spot: own, turn: got.turn }
+  is_as_seen
+    and after.placements.get(got.block_id) == Placement { quilt_id, spot: own, turn: got.turn }
     and after.placements.get(given.block_id)
       == Placement { quilt_id, spot: other, turn: given.turn }
-  is_answered =
-    not after.requests.has(key_of(quilt_id, spot)) and adds_note(before, after, quilt_id)
-  if is_asked and is_as_seen and is_made and is_answered { saved.request.terms } else { none }
+    and after.placements.all_changes(
+      before.placements,
+      (id, _, _) => id == got.block_id or id == given.block_id,
+    )
 }
 
-// A request that has lapsed may be ended, or replaced, by anyone.
+// Other rules see to it that only a place's arranger replaces its request.
 fn ends_requests_fairly(before: State, after: State, user_id: Str, is_coordinator: Bool) -> Bool {
-  after.requests.all_changes(before.requests, (key, was, _) => {
-    saved = was else return true
+  after.requests.all_changes(before.requests, (key, was, now) => {
+    (some(saved), none) = (was, now) else return true
     is_withdrawn = saved.asker_id == user_id or is_coordinator
     is_answered = saved.asked_id == user_id and adds_note(before, after, key.0)
     is_withdrawn or is_answered or not after.stands(key.0, saved)

@@ -156,7 +156,7 @@ fn State.has_place(self, quilt_id: Str, spot: Spot) -> Bool {
   @quilts.get(quilt_id) is some(quilt) and quilt.plan.grid().has(spot)
 }
 
-fn State.count_at(self, quilt_id: Str, spot: Spot) -> Int {
+pub fn State.count_at(self, quilt_id: Str, spot: Spot) -> Int {
   @placements.count_by(it => it.place, (quilt_id, spot.row, spot.column))
 }
 

@@ -1,8 +1,8 @@
 // Trades between two places of a quilt, and the requests that members send each other for them.
 import calls { Seen }
 import server/backend { Tx, User }
-import ../share/block { Piece }
-import ../share/layout { Layout, seam_name, spot_name }
+import ../share/block { Piece, Turn }
+import ../share/layout { Clash, Layout, Spot, seam_name, spot_name }
 import ../share/steps { Pick }
 import ../share/trade { Terms, Trade, traded }
 import ./quilts { Row }
@@ -59,6 +59,16 @@ export mutation propose(
   terms: Terms,
   seen: Seen<Row>,
 ) {
+  spec is_own =
+    (old db).saved_quilt(quilt_id) is some(it) and it.plan.gives_row(terms.other.row, user.id)
+  claim if succeeds and is_own {
+    is_traded(old db, db, quilt_id, terms) and adds_no_clash(old db, db)
+  }
+
+  claim if succeeds and not is_own {
+    moves_nothing(old db, db) and db.request_at(quilt_id, terms.own)?.request.terms == terms
+  }
+
   viewer = viewer_of(user)
   asked_id = db.trading_partner(viewer, quilt_id, terms)
   row = quilts.shown_row(db, viewer, db.quilt(viewer, quilt_id).plan, terms.other.row)
@@ -77,6 +87,12 @@ export mutation accept(
   quilt_id: Text,
   seen: Seen<Request>,
 ) {
+  // It's the trade that the asker asked for, and the one that the member saw.
+  claim if succeeds { answers(old db, db, user.id, quilt_id, seen.value) }
+  claim if succeeds {
+    is_traded(old db, db, quilt_id, seen.value.terms) and adds_no_clash(old db, db)
+  }
+
   viewer = viewer_of(user)
   answer(edit db, edit tx, viewer, quilt_id, seen, "accepted")
   make(edit db, viewer, quilt_id, seen.value.terms)
@@ -89,10 +105,16 @@ export mutation decline(
   quilt_id: Text,
   seen: Seen<Request>,
 ) {
+  claim if succeeds {
+    answers(old db, db, user.id, quilt_id, seen.value) and moves_nothing(old db, db)
+  }
+
   answer(edit db, edit tx, viewer_of(user), quilt_id, seen, "declined")
 }
 
 export mutation withdraw(user: User, edit db: State, quilt_id: Text, seen: Seen<Request>) {
+  claim if succeeds { moves_nothing(old db, db) }
+
   db.check_may_withdraw(viewer_of(user), quilt_id, seen)
   db.remove_request(quilt_id, seen.value)
 }
@@ -106,23 +128,42 @@ fn answer(
   seen: Seen<Request>,
   verb: Str,
 ) {
-  asker = db.name_of(viewer, db.request_to_answer(viewer, quilt_id, seen).asker_id)
-  Trade { own, got, other, given } = trade_of(db, viewer, seen.value.terms)
-  first: Text = "{got.block.design.name} to {spot_name(own)}, {got.turn.label}"
-  second: Text = "{given.block.design.name} to {spot_name(other)}, {given.turn.label}"
-  text =
-    NoteText.of("I {verb} {asker}'s trade: {first}, and {second}.") else panic("each name is short")
+  claim if succeeds { answers(old db, db, viewer.id, quilt_id, seen.value) }
+
+  text = note_of_answer(db, viewer, db.request_to_answer(viewer, quilt_id, seen), verb)
   db.add_note(quilt_id, tx.new_id(), viewer.id, Note { text, written: tx.now })
   db.remove_request(quilt_id, seen.value)
 }
 
+fn note_of_answer(db: State, viewer: Viewer, saved: SavedRequest, verb: Str) -> NoteText {
+  asker = db.name_of(viewer, saved.asker_id)
+  Trade { own, got, other, given } = trade_of(db, viewer, saved.request.terms)
+  first: Text = "{got.block.design.name} to {spot_name(own)}, {got.turn.label}"
+  second: Text = "{given.block.design.name} to {spot_name(other)}, {given.turn.label}"
+  NoteText.of("I {verb} {asker}'s trade: {first}, and {second}.") else panic("each name is short")
+}
+
 // Moves both blocks, or fails if the trade would be on hold.
 fn make(edit db: State, viewer: Viewer, quilt_id: Str, terms: Terms) {
+  claim if succeeds {
+    is_traded(old db, db, quilt_id, terms) and adds_no_clash(old db, db)
+  }
+
   refuse_for(obstacle_to(db, viewer, quilt_id, terms))
   Terms { own, got, other, given, .. } = terms
   db.put_placement(got.block_id, Placement { quilt_id, spot: own, turn: got.turn })
   db.put_placement(given.block_id, Placement { quilt_id, spot: other, turn: given.turn })
-  refuse_for(clash_in(db, viewer, db.layout(viewer, quilt_id), terms))
+  if db.count_at(quilt_id, own) > 1 or db.count_at(quilt_id, other) > 1 {
+    panic("a place held only one block before the trade")
+  }
+
+  after = db.layout(viewer, quilt_id)
+  prove if (old db).has_no_shared_place() { db.has_no_shared_place() }
+  prove every clash: Clash {
+    if db.has_no_shared_place() and db.has_clash(quilt_id, clash) { after.has_clash(clash) }
+  }
+
+  refuse_for(clash_in(db, viewer, after, terms))
 }
 
 fn refuse_for(reason: Text?) {
@@ -139,13 +180,16 @@ fn hold_on(db: State, viewer: Viewer, quilt_id: Str, layout: Layout, terms: Term
 
 // Anything but a clash.
 fn obstacle_to(db: State, viewer: Viewer, quilt_id: Str, terms: Terms) -> Text? {
+  claim if succeeds and result is none { is_as_seen(db, quilt_id, terms) }
+
   Trade { own, got, other, given } = trade_of(db, viewer, terms)
-  if not db.has_just(viewer, quilt_id, other, got.block.id, terms.other_was) {
+  if own == other { return "A trade is between two places." }
+  if db.placement(viewer, got.block.id)?.lies_at(quilt_id, other, terms.other_was) != true {
     return "{got.block.design.name} no longer lies {terms.other_was.label} in {spot_name(other)}."
   }
 
   if terms.own_was is some(turn) {
-    if not db.has_just(viewer, quilt_id, own, given.block.id, turn) {
+    if db.placement(viewer, given.block.id)?.lies_at(quilt_id, own, turn) != true {
       return "{given.block.design.name} no longer lies {turn.label} in {spot_name(own)}."
     }
   } else if db.is_filled(viewer, quilt_id, own) {
@@ -160,6 +204,12 @@ fn obstacle_to(db: State, viewer: Viewer, quilt_id: Str, terms: Terms) -> Text? 
 
 // `after` is the quilt once both blocks have moved.
 fn clash_in(db: State, viewer: Viewer, after: Layout, terms: Terms) -> Text? {
+  claim every it: Clash {
+    if succeeds and result is none and after.has_clash(it) {
+      not it.touches(terms.own) and not it.touches(terms.other)
+    }
+  }
+
   clash = try after.clashes().first_where(it => it.touches(terms.own) or it.touches(terms.other))
   "{db.fabric_name(viewer, clash.fabric)} would meet itself {seam_name(clash)}."
 }
@@ -173,4 +223,67 @@ fn trade_of(db: State, viewer: Viewer, terms: Terms) -> Trade {
 fn piece_of(db: State, viewer: Viewer, pick: Pick) -> Piece {
   saved = db.block(viewer, pick.block_id)
   Piece { block: db.shown_block(viewer, pick.block_id, saved), turn: pick.turn }
+}
+
+// ## What the claims mean
+
+spec fn moves_nothing(before: State, after: State) -> Bool {
+  after.has_same_blocks(before) and (every id: Text { after.place_of(id) == before.place_of(id) })
+}
+
+// Both places have what the asker saw there, and a block from the basket is still in no quilt.
+spec fn is_as_seen(db: State, quilt_id: Str, terms: Terms) -> Bool {
+  Terms { own, got, other, given, own_was, other_was } = terms
+  own != other and is_at(db, got.block_id, quilt_id, other, other_was) and match own_was {
+    some(turn) => is_at(db, given.block_id, quilt_id, own, turn)
+    none => db.place_of(given.block_id) is none
+      and (every id: Text {
+        not (db.place_of(id) is some(it) and it.quilt_id == quilt_id and it.spot == own)
+      })
+  }
+}
+
+// Both blocks were where the asker saw them, both are now as the terms say, and no other has moved.
+spec fn is_traded(before: State, after: State, quilt_id: Str, terms: Terms) -> Bool {
+  Terms { own, got, other, given, .. } = terms
+  is_as_seen(before, quilt_id, terms)
+    and after.place_of(got.block_id) == Placement { quilt_id, spot: own, turn: got.turn }
+    and after.place_of(given.block_id) == Placement { quilt_id, spot: other, turn: given.turn }
+    and after.has_same_blocks(before)
+    and (every id: Text {
+      id == got.block_id or id == given.block_id or after.place_of(id) == before.place_of(id)
+    })
+}
+
+spec fn is_at(db: State, block_id: Str, quilt_id: Str, spot: Spot, turn: Turn) -> Bool {
+  db.place_of(block_id) is some(it)
+    and it.quilt_id == quilt_id
+    and it.spot == spot
+    and it.turn == turn
+}
+
+spec fn adds_no_clash(before: State, after: State) -> Bool {
+  every quilt_id: Text {
+    every clash: Clash {
+      if before.has_no_shared_place() and after.has_clash(quilt_id, clash) {
+        before.has_clash(quilt_id, clash)
+      }
+    }
+  }
+}
+
+// The request was waiting for this user's answer, and has ended with one more note.
+spec fn answers(
+  before: State,
+  after: State,
+  user_id: Str,
+  quilt_id: Str,
+  request: Request,
+) -> Bool {
+  before.request_at(quilt_id, request.terms.own) is some(saved)
+    and saved.request == request
+    and saved.asked_id == user_id
+    and before.stands(quilt_id, saved)
+    and after.request_at(quilt_id, request.terms.own) is none
+    and after.note_count(quilt_id) == before.note_count(quilt_id) + 1
 }
