@@ -42,6 +42,7 @@ pub fn Grid.spots(self) -> List<Spot> {
 
   var spots = List<Spot>()
   for row in 1..=@rows {
+    // It has the rows above this one.
     invariant every spot: Spot {
       spots.has(spot) == (spot.row < row and spot.column <= @columns)
     }
