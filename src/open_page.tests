@@ -5,10 +5,12 @@ import server/scenarios { wait }
 import ../share/block { Edges }
 import ../share/layout { Layout, Spot, at }
 import ../share/steps { Pick, Step }
+import ../share/trade { traded }
 import ./arranging { Bee, placing, start_bee }
 import ./blocks { add_block, drawn_edges }
 import ./main { play }
 import ./quilts { place, put_back }
+import ./trades
 
 with scenarios, test_tabs
 
@@ -131,6 +133,48 @@ test "a suggestion says that nothing fits just when nothing does" (seed: u32) {
       has_fit = empty.any(spot => not layout.offers(spot, basket).is_empty())
       expect tab.has_text(css(".my-rows"), "Nothing in the basket fits") == not has_fit
       expect tab.is_visible("Try again") == has_fit
+    }
+  })
+}
+
+test "a trade is made or asked for just as it's drawn, whatever changed while it was chosen" (
+  seed: u32,
+) {
+  set_time_limit(5m)
+  play(() => {
+    var rng = random.new(seed)
+    (bee, tab) = sit_down()
+    bee.ann.send(placing(bee.quilt, at(1, 2), add_block(bee.ann, 1323)))
+    wait(1s)
+    for _ in 0..3 {
+      own = at(2, 1 + rng.below(3))
+      tab.press("escape")
+      tab.click(button_at(own))
+      for list in [".trade-lead", ".prospects > li", ".returns > li"] {
+        count = tab.count(css(list))
+        if count == 0 { break }
+        nth: Text = if list.ends_with("li") { ":nth-child({1 + rng.below(count)})" } else { "" }
+        tab.click(css("{list}{nth} button:first-of-type"))
+        if rng.below(3) == 0 { change_something(edit rng, bee, tab) }
+      }
+
+      tab.hover(css("h1"))
+      var expected = saved(bee)
+      drawn = expected.grid.spots().map(spot => drawn_at(tab, spot))
+      if tab.is_visible("Make the trade") {
+        tab.click("Make the trade")
+        expected = saved(bee)
+      } else if tab.is_visible("Ask ann") {
+        tab.click("Ask ann")
+        requests = bee.ann.send(Server.trades.list(bee.quilt))
+        expected = traded(
+          expected,
+          requests.first_where(it => it.trade.own == own)?.trade else panic("it was asked for"),
+        )
+      }
+
+      expect drawn == expected.grid.spots()
+        .map(spot => expected.pieces.get(spot).map(it => digits(it.edges())))
     }
   })
 }

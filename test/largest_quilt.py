@@ -1,5 +1,6 @@
 #!/usr/bin/env python3
-"""Fills the largest quilt through the built server, finishes it, finds it after a crash, and corrects it."""
+"""Fills the largest quilt through the built server, finishes it, finds it after a crash, and corrects it.
+Then does the most trading that a quilt allows."""
 import contextlib
 import json
 import os
@@ -12,6 +13,7 @@ import uuid
 SIDE = 12
 URL = os.environ["URL"]
 LOGIN = {"email": "cora@example.com", "password": "a-long-password"}
+PARTNER = LOGIN | {"email": "pat@example.com"}
 
 browser = urllib.request.build_opener(urllib.request.ProxyHandler({}), urllib.request.HTTPCookieProcessor())
 
@@ -24,8 +26,8 @@ def call(export, **arguments):
 
 
 @contextlib.contextmanager
-def server(folder):
-    settings = {"DATA": f"{folder}/data", "ADMIN_EMAIL": LOGIN["email"], "ADMIN_PASSWORD": LOGIN["password"]}
+def server(folder, admin=LOGIN):
+    settings = {"DATA": f"{folder}/data", "ADMIN_EMAIL": admin["email"], "ADMIN_PASSWORD": admin["password"]}
     process = subprocess.Popen([os.environ["PROGRAM"]], env=os.environ | settings, stderr=subprocess.DEVNULL)
     try:
         wait_until_serving()
@@ -50,12 +52,12 @@ def add_block(top, others):
     return call("blocks/add", design=design)
 
 
-def fill_quilt():
+def add_fabric(name):
+    return call("fabrics/add", cloth={"name": name.ljust(60, "🧵"), "color": name, "print": "solid", "ink": name})
+
+
+def fill_quilt(red, blue):
     me = call("account/as_member")["id"]
-    red, blue = (
-        call("fabrics/add", cloth={"name": name.ljust(60, "🧵"), "color": name, "print": "solid", "ink": name})
-        for name in ("red", "blue")
-    )
     quilt = call("planning/start", plan={"name": "Largest", "columns": SIDE, "arrangers": [me] * SIDE})
     lines = range(1, SIDE + 1)
     steps = [
@@ -79,10 +81,53 @@ def leave_longest_note(quilt):
     call("blocks/update", id=block["id"], accepted=accepted, change={"was": was, "now": now})
 
 
+def ask_from_every_place(quilt, rows):
+    """Each block asks for the one across the quilt's middle, in the turn that they all have."""
+    shown = call("quilts/one", id=quilt)
+    ids = {(spot["row"], spot["column"]): piece["block"]["id"] for spot, piece in shown["layout"]["pieces"]}
+    for row, column in (place for place in ids if place[0] in rows):
+        across = SIDE + 1 - row
+        terms = {
+            "own": {"row": row, "column": column},
+            "got": {"block_id": ids[across, column], "turn": "half"},
+            "other": {"row": across, "column": column},
+            "given": {"block_id": ids[row, column], "turn": "half"},
+            "own_was": "half",
+            "other_was": "half",
+        }
+        call("trades/propose", quilt_id=quilt, terms=terms, seen=shown["rows"][across - 1])
+
+
+def trade_everywhere():
+    """Leaves a request at each place, with 200 blocks in the basket, and accepts one."""
+    call("account/sign_in", **PARTNER)
+    pat = call("account/as_member")["id"]
+    call("account/sign_in", **LOGIN)
+    red, blue = (fabric["id"] for fabric in call("fabrics/list"))
+    quilt, half = fill_quilt(red, blue), SIDE // 2
+    for _ in range(200):
+        add_block(red, blue)
+    plan = call("planning/plan_of", id=quilt)
+    shared = plan | {"arrangers": plan["arrangers"][:half] + [pat] * half}
+    call("planning/update", id=quilt, agreed=[], change={"was": plan, "now": shared})
+    ask_from_every_place(quilt, range(1, half + 1))
+    call("account/sign_in", **PARTNER)
+    ask_from_every_place(quilt, range(half + 1, SIDE + 1))
+    requests = call("trades/list", quilt_id=quilt)
+    assert len(requests) == SIDE * SIDE and call("trades/waiting") == {quilt: SIDE * half}
+
+    # The request for the same two blocks, from the other side, is then on hold.
+    call("trades/accept", quilt_id=quilt, seen=requests[SIDE - 1]["request"])
+    assert sum(bool(it.get("hold")) for it in call("trades/list", quilt_id=quilt)) == 1
+    call("planning/finish", id=quilt, seen=call("quilts/one", id=quilt)["layout"])
+    assert call("trades/list", quilt_id=quilt) == []
+    return quilt
+
+
 with tempfile.TemporaryDirectory() as folder:
     with server(folder):
         call("account/sign_in", **LOGIN)
-        quilt = fill_quilt()
+        quilt = fill_quilt(add_fabric("red"), add_fabric("blue"))
         layout = call("quilts/one", id=quilt)["layout"]
         call("planning/finish", id=quilt, seen=layout)
 
@@ -97,3 +142,7 @@ with tempfile.TemporaryDirectory() as folder:
         [note] = call("notes/list", quilt_id=quilt)
         assert note["author"] == name and "row 11, column 11" in note["text"]
         assert note["text"].count("meets itself") == 4
+
+    with server(folder, admin=PARTNER):
+        [note] = call("notes/list", quilt_id=trade_everywhere())
+        assert note["text"].startswith(f"I accepted {name}'s trade") and note["text"].count("🧵") == 120
