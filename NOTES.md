@@ -59,6 +59,12 @@
 - A quilt lists its requests, with who asks whom, and the blocks, places and turns. The first screen tells whoever is asked how many they could accept now, and they can preview each.
 - A request is on hold while either place doesn't have the block and turn, or the emptiness, that the asker saw, while its block from the basket is in a quilt, or while it doesn't fit as the blocks are now recorded. It's shown with a reason, and can be declined or withdrawn, but not accepted until things are put back.
 - Accepting, declining or withdrawing ends a request. An answer's note says which it was, names the asker, both blocks and both places, and is then an ordinary note. Nothing else about trades leaves one.
+- An answer is to one asking. If the asker asks again, even for the same trade, an answer to the earlier request is refused.
+- If the other row changes hands while a member is about to commit to a trade, their press is stopped, and they can press again.
+- A trade within a member's own rows doesn't replace their request for that place, which goes on hold as it would for any move.
+- Someone who is disabled, or put back to waiting, keeps their requests while they keep their rows, and can still be asked.
+- A coordinator who is asked may withdraw the request in place of declining it, which leaves no note.
+- Any member can preview a request that isn't on hold. A preview and a suggestion end each other.
 
 ### Blocks, fabrics and notes
 - A placed block can be corrected by its maker or a coordinator. It can't be made upright while it lies turned.

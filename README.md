@@ -1,6 +1,6 @@
 # Group Quilt
 
-A web app in which a sewing circle arranges a quilt together, so that no fabric meets itself across a seam. Members record their blocks, and the coordinator sets a quilt's size and gives out its rows. Each member then picks from the blocks and turns that fit an empty place, or has their rows filled by a suggestion, while everyone watches the quilt change. They can leave each other notes, and print a sewing sheet at the end.
+A web app in which a sewing circle arranges a quilt together, so that no fabric meets itself across a seam. Members record their blocks, and the coordinator sets a quilt's size and gives out its rows. Each member then picks from the blocks and turns that fit an empty place, or has their rows filled by a suggestion, while everyone watches the quilt change. They can trade blocks between rows, leave each other notes, and print a sewing sheet at the end.
 
     ADMIN_EMAIL=you@example.com ADMIN_PASSWORD=a-long-password stet run --watch
 
@@ -10,34 +10,38 @@ Then open http://127.0.0.1:8081 and sign in with those, as the coordinator. Othe
     stet test --scripts     # runs the tests, and then the built server
     stet accept             # records the saved types, after they change
 
-NOTES.md has the rules. To read the code, start at share/layout.stet, which judges clashes and offers for both sides, and then src/state.stet, src/rules.stet and src/access.stet. The other files in src/ export what the screens in site/src/ call.
+NOTES.md has the rules. To read the code, start at share/layout.stet, which judges clashes and offers for both sides, and share/trade.stet, which finds trades. Then read src/state.stet, src/rules.stet and src/access.stet. The other files in src/ export what the screens in site/src/ call.
 
 ## What's proved
 For any arrangement of blocks:
 - The clashes that are found are exactly the seams where a fabric meets itself, with the edges as turned, and each is counted once.
 - A place is offered exactly those of the basket's blocks and turns that make no clash there, and an upright block only as it was made. Neither an offer nor a suggestion adds a clash.
+- The turns and returns that are found for a trade between two places are exactly those that fit: neither block is then in a clash, even with the other, and an upright one lies as made. A trade's preview adds no clash, and has no block drawn twice.
 - A suggestion, or a block that's being tried out, never has a block drawn twice, and never hides one that's in the quilt. A suggestion only puts the basket's blocks in the quilt's empty places.
 - Placing, swapping or taking out changes just the places that were chosen, and the steps that are worked out for the server are one for each place that differs.
 
 For what the server sends:
 - A quilt's layout is its plan's size, and has just the blocks that are saved in it, each at its place, with its turn and its edges.
 - The basket has each block that's in no quilt, once, and no other.
-- Someone who is waiting to be let in is refused every call that's listed in src/privacy.stet, in the same way whatever the circle has. Those are all of a member's calls about fabrics, blocks, quilts and notes. The compiler also checks that none of them looks up an account, which is where email addresses are, except through one function that's proved to say only whether it has been let in. A new call has to be added to that list.
+- Someone who is waiting to be let in is refused every call that's listed in src/privacy.stet, in the same way whatever the circle has. Those are all of a member's calls about fabrics, blocks, quilts, trades and notes. The compiler also checks that none of them looks up an account, which is where email addresses are, except through one function that's proved to say only whether it has been let in. A new call has to be added to that list.
 
 For every change that the server saves, including any that's added later:
-- Members arrange only their own rows. The one exception is that a coordinator's change may remove a block whose place has gone. This is about places and turns, so a maker or a coordinator can still correct a placed block's edges.
+- Members arrange only their own rows. There are two exceptions. A coordinator's change may remove a block whose place has gone. And whoever was asked for a trade may make exactly that trade, if both places are as its asker saw them, in a change that moves nothing else, lays neither block into a clash, ends the request and adds a note. This is about places and turns, so a maker or a coordinator can still correct a placed block's edges.
 - Correcting a block's edges in a row that isn't the corrector's adds a note to that quilt, under their account and in the same change. What the note says is only tested.
 - A place holds one block, every placed block exists and is inside its quilt, and an upright one is never turned.
 - A block is only placed, turned or moved into a clash that's saved with it as accepted.
 - A block's fabrics are all listed, so one that's in a block is never removed.
 - No fabric is given a name that counts as another's. Which names count as the same is only tested.
 - Only a coordinator changes a fabric that's in a block that its adder didn't make, or in a block of a finished quilt. A block's middle counts.
-- Only a coordinator changes a quilt's plan, and someone who is still waiting changes no fabric, block, quilt or note.
+- Only a coordinator changes a quilt's plan, and someone who is still waiting changes no fabric, block, quilt, request or note.
 - Nobody adds a fabric, a block or a note under another's account, and only a coordinator changes another's.
+- A request to trade is saved under its asker's own account. It only lasts while both rows are still those two members', both places and both blocks exist, and the quilt is unfinished. Until then, unless another takes its place, it's only ended by its asker, by a coordinator, or with a note by the one who was asked.
 - A quilt is only finished when it's full and has no clashes, and its plan and blocks then stay as they are until it's reopened. A coordinator may still change its fabrics.
 
 For today's calls that move blocks, whenever one is allowed:
 - Arranging takes the steps that were asked for, and moves no other block. It lifts a block only from where the member saw it, never takes one from whoever picked it first, and saves as accepted only clashes that the request names.
+- A trade moves both of its blocks, from where the asker saw them to the places and turns in its terms, and moves no other. It adds no clash to any quilt, which rests on the rule that a place holds one block. That neither block is in a clash, and that each place has only one, is checked on every call, after they've moved.
+- Only the one who was asked accepts or declines, and only the very request that their call names. That ends it, and adds one note. Asking saves the terms that were sent, and neither asking, declining nor withdrawing moves a block.
 - A change of plan only removes blocks whose places it cuts off, and that the request agreed to lose. Deleting a quilt returns all of its blocks, and no others.
 - None of those deletes or alters a block's record, so one that leaves a quilt is in the basket.
 
@@ -49,17 +53,18 @@ For today's calls that correct a block or give a role:
 These proofs take on trust Stet's store, and that its server says truly who is calling. They say nothing of a call that panics, which saves nothing, or of how long a reply takes.
 
 ## What holds in other ways
-- **A block appears only once** in what's saved, since its place is kept under its own id.
+- **A block appears only once** in what's saved, since its place is kept under its own id. Likewise a place has one request at most, since that's kept under the place.
 - **Checked on every change, and tested:** only a coordinator sets someone else's name, and nobody who has been let in or invited is given a name that's in use. Namesakes from before that rule may still share one.
-- **That a fair request is allowed is only tested.** src/agreement.tests makes random moves on two quilts and their blocks and fabrics, often two at once and with restarts, and compares the server with a plain model. Other tests have four members pick one block together, lose replies and break the disk.
-- **The page's screens are only tested:** what they draw, what they pass to the proved functions, and that they ask before accepting a new clash, and warn before cutting off a block. The compiler checks that no screen arranges or corrects blocks except through site/src/saving.stet, which asks about clashes. src/open_page.tests works on a page at random while the quilt changes under it.
+- **That a fair request is allowed is only tested.** src/agreement.tests makes random moves on two quilts and their blocks, fabrics and trades, often two at once and with restarts, and compares the server with a plain model. Other tests have four members pick one block together, lose replies and break the disk.
+- **The page's screens are only tested:** what they draw, what they pass to the proved functions, and that they ask before accepting a new clash, and warn before cutting off a block. The compiler checks that no screen arranges or corrects blocks except through site/src/saving.stet, which asks about clashes. Trades go their own way, since the server refuses one that would clash. src/open_page.tests works on a page at random while the quilt changes under it.
 - **Also only tested:** that visitors see nothing, that the calls about accounts give away no email address, that only coordinators let people in, that asking to join gives away no member's name, that rows only go to members, and that fabrics, blocks, plans and notes are saved as they were typed.
+- **Only tested about trades:** that only those with a row that someone arranges are offered, that one that doesn't fit isn't asked for, which requests are shown as on hold and why, the first screen's count, and what an answer's note says.
 - **Suggestions are a best effort.** The search may miss an arrangement that exists.
 
 ## Stet's parts
 The page uses the starter's look, icons, dialog, toasts, tabs, menus, tooltips, shortcuts and drafts, and data_table and zoomable on the sewing sheet. It leaves these:
 - extra/sortable closes up a list around what's moved. A quilt's places stay put and may be empty, so blocks are swapped instead.
-- combobox picks by typing. A fabric is chosen by sight, from a menu of swatches that also finds one by its first letters.
+- combobox picks by typing. A fabric is chosen by sight, from a menu of swatches that also finds one by its first letters, and so are a trade's blocks.
 - extra/panes would let the panel be resized. But the quilt sizes itself to the window, and on a phone the panel lies over it.
 
 ## Putting it online
