@@ -1,5 +1,8 @@
 # Notes
 
+## Open questions
+- Should a merge be allowed to change a finished quilt? Its ticket says that every edge and middle changes, but a finished quilt's blocks have to stay as they are, with no clashes. For now that rule wins: a fabric that's in a finished quilt can't be merged into another until the quilt is reopened.
+
 ## Rules that must always hold
 ### Who may see and do what
 - A visitor sees nothing of the circle. Nor does someone who has joined, until a coordinator lets them in.
@@ -9,6 +12,7 @@
 - Nobody records a block, writes a note or asks for a trade under someone else's account.
 - Only whoever added a fabric, a block or a note, or a coordinator, can change or remove it.
 - Only a coordinator changes a fabric's name, colors or print while it's in a block that someone other than its adder made, or in any block of a finished quilt. A block's middle counts.
+- Only a coordinator merges one fabric into another. Nobody else can, even if they added both.
 - Nobody comes into the circle under a name that's in use, or changes to one. A name is in use if someone else who has been let in or invited has it, even if they've since been disabled. Names are compared as fabrics' names are.
 
 ### The quilt
@@ -21,7 +25,7 @@
 - No correction of a block adds a clash that whoever made it wasn't told about, even if a neighbor has just changed, or the block has just been placed or moved.
 - Nobody corrects the edges of a block in a row that isn't their own without leaving a note on that quilt. The two are saved together or not at all.
 - A quilt is only finished when it's full and has no clashes. Its plan and its blocks then stay as they are, until a coordinator reopens it.
-- A block that's in a quilt can't be removed, and nor can a fabric that's in a block.
+- A block that's in a quilt can't be removed, and nor can a fabric that's in a block, unless a merge puts another in its place.
 - No fabric is given a name that another has, since one cloth that's listed twice would hide its clashes. Case, the kind or number of spaces, and invisible characters don't make a name different.
 
 ### Trades
@@ -31,6 +35,11 @@
 - Accepting or declining leaves a note under the answerer's name. The two are saved together or not at all.
 - A place has one request at most. A request moves nothing, reserves nothing and never stands in the way of another change.
 - A request ends for good when either row changes hands, either place is cut off, either block is removed, or the quilt is finished or deleted.
+
+### Merging fabrics
+- A merge is saved whole, with its notes, or not at all. No block is ever left with a fabric that isn't listed.
+- A merge moves and turns no block, and changes nothing of a block but that one fabric.
+- A merge saves nothing if either fabric has been changed or removed since the coordinator saw it, or if there would be a new clash that they weren't shown.
 
 ## Other rules
 ### Arranging
@@ -73,6 +82,17 @@
 - Renaming or recoloring a fabric changes it in every quilt, even a finished one. While only a coordinator may, its adder isn't offered the change, and one that they'd begun is refused, saying to ask a coordinator.
 - Notes and blocks have no quota.
 - A half-done note, new block or new quilt is kept on the device for its account, even through a sign-out, until it's saved, canceled or discarded. An unsaved correction to a block or a plan may be lost on a reload.
+
+### Merging
+- A coordinator merges one fabric into another on the Fabrics screen, choosing the second by its swatch and name. A fabric can't be merged into itself.
+- Every edge and middle that had the first then has the second. The first leaves the list, and its name is free again. The second keeps its name, its look and whoever added it.
+- First they see both swatches, how many blocks would change, that it can't be undone, and the quilt and seam of each new clash. A seam that's already a clash isn't new, even if it's the first fabric's. Saying no saves nothing.
+- What they see follows the circle's changes. If a fabric or the list of new clashes changes before their eyes, their next press is stopped, and they can press again. A change to the count of blocks alone stops nothing.
+- A merge is refused while the first fabric is in any block of a finished quilt, even in its middle, and the coordinator is told which quilts to reopen. The second may be in one.
+- Each quilt in which an edge changes gets one ordinary note under the coordinator's name, even if the row is theirs. It names both fabrics, and says how many new clashes that quilt has. A change to middles alone leaves none.
+- Requests to trade outlast a merge, and go on hold if they no longer fit.
+- A block's form that has the first fabric can't be saved until a listed one is chosen there. The rest of it stays as it was filled in.
+- Agreeing to a clash of the first fabric isn't agreeing to one of the second. So a placing or an undo that a merge overtakes is refused if it would make that clash.
 
 ### Names
 - A change of name, or an invitation, to a name that's in use is refused, with the suggestion to add an initial.
