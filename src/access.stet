@@ -50,6 +50,8 @@ pub fn State.fabric_name(self, _viewer: Viewer, id: FabricId) -> Text {
   @fabrics.get(id)?.cloth.name else panic("a block's fabrics are all listed")
 }
 
+pub fn State.cloth(self, _viewer: Viewer, id: FabricId) -> Cloth? { @fabrics.get(id)?.cloth }
+
 pub fn State.fabric_to_change(self, viewer: Viewer, id: FabricId) -> Fabric {
   fabric = @fabrics.get(id) else fail calls.not_found("That fabric has been removed.")
   if not viewer.may_change(fabric.added_by) {
@@ -66,6 +68,11 @@ pub fn State.is_locked_for(self, viewer: Viewer, id: FabricId) -> Bool {
 
 pub fn State.count_blocks_with(self, _viewer: Viewer, fabric_id: FabricId) -> Int {
   @blocks.count_by(it => it.fabric, fabric_id)
+}
+
+// The ids of the blocks that have it on an edge or in the middle.
+pub fn State.blocks_with(self, _viewer: Viewer, fabric_id: FabricId) -> List<Text> {
+  @blocks.all_with_key(it => it.fabric, fabric_id).keys()
 }
 
 // ## Blocks

@@ -81,7 +81,7 @@ fn set_up_users(name: Str) -> Customer {
   Customer {
     people: [member],
     staff: [cora],
-    staff_only: ["/_calls/people/*", "/_calls/planning/*"],
+    staff_only: ["/_calls/merging/*", "/_calls/people/*", "/_calls/planning/*"],
     refused: [
       (stranger, not_for_strangers),
       (leaver, not_for_strangers),

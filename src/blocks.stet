@@ -46,11 +46,14 @@ pub data Warning { about: QuiltClash, text: Text }
 export query warnings(user: User, db: State, id: Text, design: Design) -> List<Warning> {
   viewer = viewer_of(user)
   _ = db.block_to_change(viewer, id)
-  clashes_added_by(db, viewer, id, design).map(about => {
-    fabric = db.fabric_name(viewer, about.clash.fabric)
-    quilt = db.quilt(viewer, about.quilt_id).plan.name
-    Warning { about, text: "{fabric} would meet itself in {quilt}, {seam_name(about.clash)}." }
-  })
+  clashes_added_by(db, viewer, id, design)
+    .map(about => Warning { about, text: warning_text(db, viewer, about) })
+}
+
+pub fn warning_text(db: State, viewer: Viewer, about: QuiltClash) -> Text {
+  fabric = db.fabric_name(viewer, about.clash.fabric)
+  quilt = db.quilt(viewer, about.quilt_id).plan.name
+  "{fabric} would meet itself in {quilt}, {seam_name(about.clash)}."
 }
 
 fn clashes_added_by(db: State, viewer: Viewer, id: Str, design: Design) -> List<QuiltClash> {

@@ -6,6 +6,7 @@ import ./account_mail
 import ./arranging
 import ./blocks
 import ./fabrics
+import ./merging
 import ./notes
 import ./people
 import ./planning
@@ -27,6 +28,7 @@ pub fn add(edit router: backend.Router) {
   arranging.add_routes(edit router)
   blocks.add_routes(edit router)
   fabrics.add_routes(edit router)
+  merging.add_routes(edit router)
   notes.add_routes(edit router)
   people.add_routes(edit router)
   planning.add_routes(edit router)
