@@ -14,6 +14,7 @@ import server/members
 import server/private_rows
 import server/saved_state
 import ./blocks
+import ./merging
 import ./people
 import ./privacy
 import ./routes
@@ -22,9 +23,9 @@ import ./state { database }
 // Only a function that takes a Viewer can look inside a saved note.
 claim never uses private_rows.read_as except [state.State.notes_on]
 
-// No rule can see what a corrector was told, or what role someone had. These two have claims that
-// do, so they have to be the only ways to correct a block and to give a role.
-claim never uses state.State.put_block except [blocks.update]
+// No rule can see which clashes someone was told of, or what role someone had. These have claims
+// that do, so they have to be the only ways to change a block and to give a role.
+claim never uses state.State.put_block except [blocks.update, merging.confirm]
 claim never uses members.set_role except [people.give_role]
 
 fn main() {

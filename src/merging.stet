@@ -1,11 +1,11 @@
 // How a coordinator merges one fabric into another, when a cloth has been listed twice.
-import calls
-import server/backend { Staff, User }
+import calls { Seen }
+import server/backend { Staff, Tx, User }
 import ../share/block { Design, Edges, Side }
 import ../share/cloth { Cloth, FabricId }
 import ../share/layout { Clash, Layout }
 import ./blocks { QuiltClash, warning_text }
-import ./state { State, Viewer, viewer_of }
+import ./state { Note, NoteText, SavedBlock, State, Viewer, viewer_of }
 
 // The fabric `from` goes, and `into` takes its place.
 pub data Merge { from: FabricId, into: FabricId }
@@ -24,6 +24,52 @@ export query preview(staff: Staff, db: State, merge: Merge) -> Preview {
     warnings: decision.new_clashes.map(it => warning_text(db, viewer, it)),
     decision,
   }
+}
+
+export mutation confirm(staff: Staff, edit db: State, edit tx: Tx, seen: Seen<Decision>) {
+  (viewer, merge) = (viewer_of(User.of_staff(staff)), seen.value.merge)
+  decision = decision_on(db, viewer, merge)
+  check_as_shown(decision, seen.value)
+  for quilt_id in quilts_edged_with(db, viewer, merge.from) {
+    text = note_of_merge(decision, quilt_id)
+    db.add_note(quilt_id, tx.new_id(), viewer.id, Note { text, written: tx.now })
+  }
+
+  for id in db.blocks_with(viewer, merge.from) {
+    saved = db.block(viewer, id)
+    db.put_block(id, SavedBlock { ..saved, design: merge.design(saved.design) })
+  }
+
+  db.remove_fabric(merge.from)
+}
+
+// A clash that they were shown may have gone since, which does no harm.
+fn check_as_shown(now: Decision, shown: Decision) {
+  for (cloth, was) in [(now.from, shown.from), (now.into, shown.into)] {
+    if cloth != was { fail look_again("{was.name} has been changed") }
+  }
+
+  known = Set.of(shown.new_clashes)
+  if not now.new_clashes.all(it => known.has(it)) {
+    fail look_again("There would now be a clash that you weren't shown")
+  }
+}
+
+fn look_again(reason: Str) -> calls.CallError {
+  calls.invalid("{reason}, so nothing was merged. Have another look.")
+}
+
+fn note_of_merge(decision: Decision, quilt_id: Str) -> NoteText {
+  (from, into) = (decision.from.name, decision.into.name)
+  count = decision.new_clashes.count(it => it.quilt_id == quilt_id)
+  clashes: Text = if count == 0 {
+    "no new clashes"
+  } else {
+    count.with_noun("new clash", "new clashes")
+  }
+
+  NoteText.of("I merged {from} into {into}. This quilt has {clashes}.")
+    else panic("each name is short")
 }
 
 // Fails if the merge can't be made.

@@ -1,13 +1,15 @@
 // The circle that the tests of merging start from, which has one cloth listed as Navy and Indigo.
-import calls { Seen }
+import calls { Edit, ExportCall, Seen }
 import server/scenarios { TestClient }
-import ../share/block { Design, Turn }
-import ../share/layout { Spot, at }
+import ../share/block { Design, Edges }
+import ../share/cloth { Cloth, FabricId }
+import ../share/layout { at }
 import ./account { coordinator }
 import ./arranging { placing }
 import ./blocks { correcting, design_of }
 import ./fabrics { solid }
 import ./merging { Merge, Preview }
+import ./notes
 import ./people { invited }
 import ./planning { plan_for, start_quilt }
 import ./quilts
@@ -61,6 +63,21 @@ pub fn Circle.preview(self, merge: Merge = the_merge) -> Preview {
 
 // ## Changing things
 
+// The coordinator's yes to what she's shown now.
+pub fn Circle.agreeing(self, merge: Merge = the_merge) -> ExportCall<()> {
+  Server.merging.confirm(Seen.of(@preview(merge).decision))
+}
+
+pub fn Circle.merge(self, merge: Merge = the_merge) { @cora.send(@agreeing(merge)) }
+
+pub fn Circle.change_fabric(self, id: FabricId, change: fn(edit Cloth)) {
+  was = @cora.send(Server.fabrics.list()).first_where(it => it.id == id)?.cloth
+    else panic("it's listed")
+  var now = copy was
+  change(edit now)
+  _ = @cora.send(Server.fabrics.update(id, Edit.of(was, now)))
+}
+
 pub fn Circle.lay_boat(self) { @bo.send(placing(@quilt, at(2, 2), @id("Boat"))) }
 
 // Ann agrees to any clash.
@@ -86,4 +103,30 @@ pub fn Circle.add_quilt(self, name: Str, row: [Int], center: Int = red) -> Text 
 
 pub fn Circle.finish(self, quilt: Str) {
   @cora.send(Server.planning.finish(quilt, Seen.of(@cora.send(Server.quilts.one(quilt)).layout)))
+}
+
+// ## Reading back
+
+pub const unmerged = "Star 1456 4, Heart 4453 4, Tree 6166 2, Boat 4463 1"
+pub const merged = "Star 3456 4, Heart 4453 4, Tree 6366 2, Boat 4463 3"
+
+// Each block's edges as it was made, and then its middle, with the oldest first.
+pub fn Circle.blocks(self) -> Text {
+  @bo.send(Server.blocks.list()).reversed().map(it => {
+    Design { name, edges: Edges { top, right, bottom, left }, center, .. } = it.block.design
+    "{name} {top}{right}{bottom}{left} {center}"
+  }).join(", ")
+}
+
+// Each fabric's name and count of blocks.
+pub fn Circle.fabrics(self) -> List<Text> {
+  @bo.send(Server.fabrics.list()).map(it => "{it.cloth.name} {it.block_count}")
+}
+
+pub fn Circle.notes(self, quilt: Str) -> List<Text> {
+  @bo.send(Server.notes.list(quilt)).reversed().map(it => "{it.author}: {it.text}")
+}
+
+pub fn merge_note(clashes: Str) -> Text {
+  "Coordinator: I merged Navy into Indigo. This quilt has {clashes}."
 }
