@@ -6,9 +6,10 @@ import server/scenarios
 import ./account { coordinator, joined, joined_as }  // so that stet eval has it
 import ./people { id_of, invited }
 import ./roles { Role }
-import ./planning { start_quilt }   // so that stet eval has it
-import ./sample { sample_circle }   // so that stet eval has it
-import ./trading { start_trading }  // so that stet eval has it
+import ./planning { start_quilt }       // so that stet eval has it
+import ./sample { sample_circle }       // so that stet eval has it
+import ./trading { start_trading }      // so that stet eval has it
+import ./twice_listed { start_circle }  // so that stet eval has it
 
 fn usual_settings() -> List<Text> {
   [

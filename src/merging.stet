@@ -55,8 +55,9 @@ fn check_as_shown(now: Decision, shown: Decision) {
   }
 }
 
+// The code is a Seen's own, so the page knows that they've been told, and lets the next press by.
 fn look_again(reason: Str) -> calls.CallError {
-  calls.invalid("{reason}, so nothing was merged. Have another look.")
+  calls.invalid("{reason}, so nothing was merged. Have another look.").with_code("changed_elsewhere")
 }
 
 fn note_of_merge(decision: Decision, quilt_id: Str) -> NoteText {

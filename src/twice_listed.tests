@@ -112,10 +112,13 @@ pub const merged = "Star 3456 4, Heart 4453 4, Tree 6366 2, Boat 4463 3"
 
 // Each block's edges as it was made, and then its middle, with the oldest first.
 pub fn Circle.blocks(self) -> Text {
-  @bo.send(Server.blocks.list()).reversed().map(it => {
-    Design { name, edges: Edges { top, right, bottom, left }, center, .. } = it.block.design
-    "{name} {top}{right}{bottom}{left} {center}"
-  }).join(", ")
+  @bo.send(Server.blocks.list())
+    .reversed()
+    .map(it => {
+      Design { name, edges: Edges { top, right, bottom, left }, center, .. } = it.block.design
+      "{name} {top}{right}{bottom}{left} {center}"
+    })
+    .join(", ")
 }
 
 // Each fabric's name and count of blocks.

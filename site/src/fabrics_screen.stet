@@ -1,14 +1,18 @@
 // The circle's fabrics.
 import icons { Icon }
 import locale
+import ../../src/account
 import ../../src/fabrics { ListedFabric }
 import ./fabric_dialog { EditFabricDialog, NewFabricDialog }
 import ./frame { Shell }
+import ./merge_dialog { MergeDialog }
 import ./swatches { Swatch }
 
 view FabricsScreen() at "/fabrics" in Shell {
+  live me = await Server.account.as_member()
   live stash = await Server.fabrics.list()
   var is_adding = false
+  var to_merge: ListedFabric? = none
 
   <title>"Fabrics"</title>
   <main class="flow">
@@ -28,10 +32,19 @@ view FabricsScreen() at "/fabrics" in Shell {
       <p class="empty">"There are no fabrics yet. Add the ones along your blocks' edges."</p>
     }
     <ul class="tiles" tabindex="-1">
-      for fabric in by_name(@stash) { <FabricTile fabric={fabric}/> }
+      for fabric in by_name(@stash) {
+        <FabricTile
+          fabric={fabric}
+          may_merge={@me.is_coordinator and @stash.size > 1}
+          on.merge={@to_merge = fabric}
+        />
+      }
     </ul>
     if @is_adding {
       <NewFabricDialog on.add={@is_adding = false} on.close={@is_adding = false}/>
+    }
+    if @to_merge is some(fabric) {
+      <MergeDialog fabric={fabric} stash={by_name(@stash)} on.close={@to_merge = none}/>
     }
   </main>
 }
@@ -41,7 +54,7 @@ pub fn by_name(take stash: List<ListedFabric>) -> List<ListedFabric> {
   stash
 }
 
-view FabricTile(fabric: ListedFabric) {
+view FabricTile(fabric: ListedFabric, may_merge: Bool, on.merge) {
   var is_editing = false
 
   <li class="tile fabric">
@@ -51,6 +64,16 @@ view FabricTile(fabric: ListedFabric) {
         <strong>{fabric.cloth.name}</strong>
         <small>"In {fabric.block_count.with_noun("block", "blocks")}"</small>
       </div>
+      if may_merge {
+        <button
+          class="ghost icon small end"
+          aria-label="Merge {fabric.cloth.name}"
+          data-tip="Merge into another"
+          on.click={on.merge()}
+        >
+          <Icon name={icons.merge}/>
+        </button>
+      }
       if fabric.may_change {
         <button
           class="ghost icon small"

@@ -32,6 +32,14 @@
 }
 .fabric-preview { border-radius: var(--radius); overflow: hidden }
 
+/* Merging two fabrics */
+.merge { overflow-wrap: anywhere }
+.merge :is(figure, p, ul) { margin: 0 }
+.merge > footer { text-align: end }
+.merge-pair { display: grid; grid-template-columns: 1fr auto 1fr; gap: .75rem; text-align: center }
+.merge-pair > svg { margin-block-start: 2rem }
+.merge-pair .swatch { width: 100%; height: 3rem; zoom: 1.6 }
+
 /* Blocks */
 .block-art { display: block; width: 100%; aspect-ratio: 1 }
 .block-art path { stroke: #0003; stroke-width: .5; stroke-linejoin: round }

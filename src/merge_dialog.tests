@@ -1,0 +1,142 @@
+// Merging on the Fabrics screen, and what it does to the pages that others have open.
+import test_tabs { BrowserTab, css, role }
+import server/scenarios { becomes_true, kill, start, wait }
+import ./blocks { choose, drawn_edges }
+import ./main { play }
+import ./merging { Merge }
+import ./planning
+import ./quilts { place }
+import ./twice_listed { Circle, cream, indigo, merge_note, merged, navy, start_circle, unmerged }
+
+with scenarios, test_tabs
+
+// Goes as far as the question.
+fn begin_merge(circle: Circle, from: Str = "Navy", into: Str = "Indigo") -> BrowserTab {
+  tab = circle.cora.open_tab("/fabrics")
+  tab.click("Merge {from}")
+  choose(tab, "Merge it into", into)
+  tab
+}
+
+// The press reaches the server after whatever the test does next.
+fn merge_late(tab: BrowserTab) {
+  tab.set_network(:late_request(1s))
+  tab.click("Merge")
+}
+
+fn clash_in_row(row: Int) -> Text {
+  "Indigo would meet itself in Spring, in row {row}, between columns 1 and 2."
+}
+
+fn buttons(tab: BrowserTab) -> List<Text> { tab.texts(css(".merge footer button")) }
+fn warnings(tab: BrowserTab) -> List<Text> { tab.texts(css(".new-clashes li")) }
+
+test "the coordinator sees what a merge would do, says no, and then makes it once" {
+  play(() => {
+    circle = start_circle()
+    tab = begin_merge(circle)
+    expect tab.texts(css(".merge figcaption")) == ["Navy goes", "Indigo stays"]
+    expect ["first", "last"].map(
+      it => tab.attribute(css(".merge figure:{it}-child rect"), "fill") else ""
+    ) == ["url(#fabric-{navy})", "url(#fabric-{indigo})"]
+    expect tab.is_visible("3 blocks would change, with 1 new clash.")
+    expect warnings(tab) == [clash_in_row(1)] and tab.is_visible("This can't be undone.")
+    tab.click("Cancel")
+    wait(5s)
+    expect tab.count(css("dialog")) == 0 and circle.blocks() == unmerged
+    expect circle.notes(circle.quilt) == []
+
+    tab.click("Merge Navy")
+    choose(tab, "Merge it into", "Indigo")
+    if each(false, true) { tab.set_network(:lost_reply(1)) }
+    tab.click("Merge")
+    expect becomes_true(10s, () => tab.is_visible("Navy is merged into Indigo."))
+    expect tab.count(css("dialog")) == 0 and not tab.has_text(css("body"), "removed")
+
+    kill()
+    start([])
+    tab.reload()
+    expect tab.texts(css(".fabric strong")) == ["Cream", "Gold", "Green", "Indigo", "Red"]
+    expect tab.texts(css(".fabric small"))[3] == "In 4 blocks" and circle.blocks() == merged
+    tab.visit("/quilts/{circle.quilt}")
+    expect drawn_edges(tab, place(1, 1)) == "6345" and tab.count(css(".seam")) == 1
+    expect circle.notes(circle.quilt) == [merge_note("1 new clash")]
+  })
+}
+
+test "only a coordinator is offered a merge, and only into another fabric" {
+  play(() => {
+    circle = start_circle()
+    expect circle.bo.open_tab("/fabrics").count(css("[aria-label^=Merge]")) == 0
+    tab = begin_merge(circle, "Cream", "Gold")
+    expect tab.is_visible("1 block would change, with no new clashes.") and warnings(tab) == []
+    tab.click("Merge it into")
+    expect tab.texts(css("[role=option]")) == ["Gold", "Green", "Indigo", "Navy", "Red"]
+    tab.click(role(:option, "Red"))
+    tab.click("Merge")
+    expect circle.blocks() == unmerged.replace("6166 2", "6166 4")
+  })
+}
+
+test "a clash that comes while she decides stops her yes, whether or not the page has heard" {
+  play(() => {
+    circle = start_circle()
+    (tab, has_heard) = (begin_merge(circle), each(false, true))
+    if not has_heard { merge_late(tab) }
+    circle.lay_boat()
+    wait(5s)
+    if has_heard { tab.click("Merge") }
+    expect tab.has_text(
+      css("dialog"),
+      if has_heard { "changed" } else { "a clash that you weren't shown" },
+    )
+    expect circle.blocks() == unmerged and circle.notes(circle.quilt) == []
+    expect warnings(tab) == [clash_in_row(1), clash_in_row(2)]
+
+    tab.click("Merge")
+    wait(5s)
+    expect circle.blocks() == merged and circle.notes(circle.quilt) == [merge_note("2 new clashes")]
+  })
+}
+
+test "a renaming while she decides stops her yes, whether or not the page has heard" {
+  play(() => {
+    circle = start_circle()
+    (tab, has_heard) = (begin_merge(circle), each(false, true))
+    if not has_heard { merge_late(tab) }
+    circle.change_fabric(navy, (edit it) => it.name = "Midnight")
+    wait(5s)
+    if has_heard { tab.click("Merge") }
+    expect tab.has_text(css("dialog"), if has_heard { "changed" } else { "Navy has been changed" })
+    expect circle.blocks() == unmerged
+    expect tab.texts(css(".merge :is(h2, figcaption)"))
+      == ["Merge Midnight", "Midnight goes", "Indigo stays"]
+  })
+}
+
+test "she's told if either fabric goes while she decides, and can't then say yes" {
+  play(() => {
+    circle = start_circle()
+    tab = begin_merge(circle)
+    (gone, reason) = each((navy, "nothing left to merge"), (indigo, "Choose another"))
+    if each(false, true) { merge_late(tab) }
+    circle.merge(Merge { from: gone, into: cream })
+    wait(5s)
+    expect tab.has_text(css(".merge .alert"), reason) and buttons(tab) == ["Cancel"]
+    expect circle.fabrics().size == 5
+  })
+}
+
+test "she's told which finished quilt is in the way, until it's reopened" {
+  play(() => {
+    circle = start_circle()
+    autumn = circle.add_quilt("Autumn", [1444])
+    circle.finish(autumn)
+    tab = begin_merge(circle)
+    expect tab.has_text(css(".merge .alert"), "reopen Autumn first") and buttons(tab) == ["Cancel"]
+    circle.cora.send(Server.planning.reopen(autumn))
+    wait(5s)
+    tab.click("Merge")
+    expect circle.notes(autumn) == [merge_note("no new clashes")]
+  })
+}
