@@ -1,11 +1,13 @@
 // Merging on the Fabrics screen, and what it does to the pages that others have open.
 import test_tabs { BrowserTab, css, role }
 import server/scenarios { becomes_true, kill, start, wait }
+import ../share/block { Edges }
 import ./blocks { choose, drawn_edges }
 import ./main { play }
 import ./merging { Merge }
 import ./planning
-import ./quilts { place }
+import ./quilts { place, put_back }
+import ./trade_picker { choose_trade }
 import ./twice_listed { Circle, cream, indigo, merge_note, merged, navy, start_circle, unmerged }
 
 with scenarios, test_tabs
@@ -138,5 +140,110 @@ test "she's told which finished quilt is in the way, until it's reopened" {
     wait(5s)
     tab.click("Merge")
     expect circle.notes(autumn) == [merge_note("no new clashes")]
+  })
+}
+
+// ## Others' open pages
+
+test "an offer that no longer fits goes, and a request that no longer fits is on hold" {
+  play(() => {
+    circle = start_circle()
+    (bos, anns) = (circle.open(circle.bo), circle.open(circle.ann))
+    bos.click("Row 2, column 2: empty")
+    bos.click("Find a trade")
+    choose_trade(bos, "Heart", "as made", "Boat, as made")
+    bos.click("Ask Ann")
+    bos.click("Row 2, column 2: empty")
+    wait(1s)
+    expect bos.texts(css(".fits strong")) == ["Boat"] and anns.is_enabled("Accept")
+
+    circle.merge()
+    wait(1s)
+    expect bos.count(css(".fits")) == 0 and bos.is_visible("1 block would clash here")
+    expect bos.texts(css(".edges li")) == ["No Gold at the top", "No Indigo at the left"]
+    expect bos.count(css(".seam")) == 1 and anns.is_disabled("Accept")
+    bos.press("escape")
+    for tab in [bos, anns] {
+      expect tab.texts(css(".hold"))
+        == ["On hold Indigo would meet itself in row 1, between columns 1 and 2."]
+    }
+  })
+}
+
+test "a trade that's being chosen ends if it no longer fits" {
+  play(() => {
+    circle = start_circle()
+    tab = circle.open(circle.bo)
+    tab.click("Row 2, column 2: empty")
+    tab.click("Find a trade")
+    choose_trade(tab, "Heart", "as made", "Boat, as made")
+    circle.merge()
+    wait(1s)
+    expect not tab.is_visible("Ask Ann") and drawn_edges(tab, place(1, 2)) == "4453"
+  })
+}
+
+test "a seam that was marked as Navy is marked as Indigo, and the sewing sheet follows" {
+  play(() => {
+    circle = start_circle()
+    circle.correct("Heart", (edit it) => it.edges = Edges { ..it.edges, top: navy, left: navy })
+    (tab, sheet) = (circle.open(circle.bo), circle.bo.open_tab("/quilts/{circle.quilt}/sheet"))
+    expect tab.texts(css(".clashes strong")) == ["Navy"] and sheet.has_text(css("table"), "Navy")
+    circle.merge()
+    wait(1s)
+    expect tab.texts(css(".clashes strong")) == ["Indigo"] and tab.count(css(".seam")) == 1
+    expect sheet.has_text(css("table"), "Indigo") and not sheet.has_text(css("table"), "Navy")
+    expect sheet.count(css(".sheet-block [fill^='url(#fabric-{indigo})']")) == 4
+  })
+}
+
+test "an undo doesn't bring back a clash as another fabric's" {
+  play(() => {
+    circle = start_circle()
+    circle.correct("Heart", (edit it) => it.edges.left = navy)
+    tab = circle.open(circle.ann)
+    tab.click(css("{place(1, 2)} > button"))
+    tab.click("Take out")
+    circle.merge()
+    put_back(tab, "Heart")
+    expect tab.has_text(css("body"), "Indigo would now meet itself")
+    expect tab.count(css(".seam")) == 0
+  })
+}
+
+test "a new block that has the first fabric waits for another, and the rest of its form stays" {
+  play(() => {
+    circle = start_circle()
+    tab = circle.ann.open_tab("/blocks/new")
+    choose(tab, "Top edge", "Red")
+    tab.click("Use on all four edges")
+    choose(tab, "Left edge", "Navy")
+    choose(tab, "Fabric in the middle", "Gold")
+    tab.type("Name", "Moon")
+    tab.click("It has to stay upright")
+    circle.merge()
+    wait(1s)
+    expect tab.texts(css(".fabric-picker > button")) == ["Red", "Red", "Red", "Choose…", "Gold"]
+    tab.click("Add to the basket")
+    expect tab.has_text(css("form"), "has just been removed. Choose another.")
+    expect circle.blocks() == merged
+
+    choose(tab, "Left edge", "Indigo")
+    tab.click("Add to the basket")
+    expect circle.blocks() == "{merged}, Moon 4443 5"
+    expect circle.ann.send(Server.blocks.list())[0].block.design.is_upright
+  })
+}
+
+test "a correction that was begun before a merge keeps what was typed, and doesn't undo the merge" {
+  play(() => {
+    circle = start_circle()
+    tab = circle.ann.open_tab("/blocks/{circle.id("Boat")}/edit")
+    choose(tab, "Top edge", "Gold")
+    circle.merge()
+    wait(1s)
+    tab.click("Save")  // A form stops the first press after another's change, to point it out.
+    tab.click("Save")
+    expect circle.blocks() == merged.replace("Boat 4463", "Boat 5463")
   })
 }

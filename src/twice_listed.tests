@@ -1,5 +1,6 @@
 // The circle that the tests of merging start from, which has one cloth listed as Navy and Indigo.
 import calls { Edit, ExportCall, Seen }
+import test_tabs { BrowserTab }
 import server/scenarios { TestClient }
 import ../share/block { Design, Edges }
 import ../share/cloth { Cloth, FabricId }
@@ -56,6 +57,8 @@ pub fn start_circle() -> Circle {
 }
 
 pub fn Circle.id(self, name: Str) -> Text { @ids.get(name) else panic("there's no {name}") }
+
+pub fn Circle.open(self, member: TestClient) -> BrowserTab { member.open_tab("/quilts/{@quilt}") }
 
 pub fn Circle.preview(self, merge: Merge = the_merge) -> Preview {
   @cora.send(Server.merging.preview(merge))
