@@ -6,16 +6,17 @@ import random
 import tasks
 import server/scenarios { TestClient, kill, start }
 import ../share/block { Block, Design, Edges, Turn }
-import ../share/cloth { Cloth }
+import ../share/cloth { Cloth, FabricId }
 import ../share/layout { Clash, Spot, at }
 import ../share/plan { Plan }
 import ../share/steps { Pick, Step }
 import ../share/trade { Terms }
 import ./account { coordinator }
 import ./arranging
-import ./blocks { QuiltClash, add_block, add_nine_fabrics, design_of }
+import ./blocks { QuiltClash, design_of }
 import ./fabrics { solid }
 import ./main { play }
+import ./merging { Decision, Merge }
 import ./model {
   Deal, Frame, Laid, Model, Move, Person, Plea, Refusal, Seam, Sewn, Shape, maker_of,
 }
@@ -53,6 +54,11 @@ fn compare(seed: Int, rounds: Int = 130) -> List<Refusal> {
       model.quilts.push(Frame { shape })
     }
 
+    // A fabric that's been merged away is soon listed afresh, so that they never run out.
+    if rng.below(4) == 0 and model.gone.pop() is some(fabric) {
+      circle.fabric_ids[fabric - 1] = circle.add_fabric(fabric, model.reds[fabric - 1])
+    }
+
     moves = List.filled_by(1 + rng.below(2), _ => draw_move(edit rng, model))
     allowed = tasks.map(moves, ((mover, move)) => circle.send(mover, move))
     if rng.below(100) == 0 {
@@ -83,14 +89,15 @@ data Sight {
   edges: List<Int> = [],
   clashes: List<Seam> = [],
   offers: List<Laid> = [],
-  notes: List<(Text, Text, Text, Int)> = [],  // each one's author, verb, place and count of clashes
+  // each one's author, verb, subject and count of clashes
+  notes: List<(Text, Text, Text, Int)> = [],
   requests: List<Asking> = [],
   waiting_for_bo: Int = 0,
 }
 
 data Asking { asker: Text, asked: Text, got: Laid, given: Laid, is_on_hold: Bool }
 
-data View { basket: List<Int>, quilts: List<Sight> }
+data View { blocks: List<Sewn>, gone: List<Int>, basket: List<Int>, quilts: List<Sight> }
 
 // ## The model's side
 
@@ -109,7 +116,10 @@ fn Ending.as_seen(self) -> (List<Bool>, View) {
     if frame.stage is not :deleted { quilts.push(expected_sight(@model, quilt)) }
   }
 
-  (@refusals.map(it => it is none), View { basket: @model.unused(), quilts })
+  (
+    @refusals.map(it => it is none),
+    View { blocks: @model.blocks, gone: @model.gone.sorted(), basket: @model.unused(), quilts },
+  )
 }
 
 fn expected_sight(model: Model, quilt: Int) -> Sight {
@@ -143,9 +153,7 @@ fn expected_sight(model: Model, quilt: Int) -> Sight {
     offers,
     notes: model.remarks
       .filter(it => it.quilt == quilt)
-      .map(
-        it => (Text(it.author.name), it.verb, "row {it.row}, column {it.column}", it.clash_count)
-      ),
+      .map(it => (Text(it.author.name), it.verb, it.subject, it.clash_count)),
     requests: requests.sorted_by(it => (it.got.row, it.got.column)),
     waiting_for_bo: requests.count(it => it.asked == "bo" and not it.is_on_hold),
   }
@@ -158,6 +166,7 @@ fn expected_sight(model: Model, quilt: Int) -> Sight {
 data Circle {
   clients: List<TestClient>,
   member_ids: List<Text>,
+  fabric_ids: List<FabricId> = [],
   block_ids: List<Text> = [],
   quilt_ids: List<Text> = [],
   shown: Map<Int, Quilt> = Map(),
@@ -167,10 +176,10 @@ data Circle {
 fn gather(model: Model) -> Circle {
   ((ann, ann_id), (bo, bo_id), cora) = (invited("ann"), invited("bo"), coordinator())
   _ = cora.send(Server.account.rename(Edit.of("Coordinator", "cora")))
-  add_nine_fabrics(ann)
   var circle = Circle { member_ids: [ann_id, bo_id, id_of(cora, "cora")], clients: [ann, bo, cora] }
+  for index, red in model.reds { circle.fabric_ids.push(circle.add_fabric(index + 1, red)) }
   for block, sewn in model.blocks {
-    id = add_block(circle.client(maker_of(block)), sewn.digits, sewn.is_upright)
+    id = circle.client(maker_of(block)).send(Server.blocks.add(circle.design(sewn)))
     circle.block_ids.push(id)
   }
 
@@ -178,6 +187,10 @@ fn gather(model: Model) -> Circle {
 }
 
 fn Circle.client(self, person: Person) -> TestClient { @clients[Int(person)] }
+
+fn Circle.add_fabric(self, fabric: Int, red: u8) -> FabricId {
+  @client(:ann).send(Server.fabrics.add(red_cloth(fabric, red)))
+}
 
 fn Circle.start_quilt(edit self, shape: Shape) {
   id = @client(:cora).send(Server.planning.start(@plan(shape)))
@@ -190,7 +203,7 @@ fn Circle.send(self, mover: Person, move: Move) -> Bool {
   client = @client(mover)
   reply = match move {
     :arrange(quilt, lifted, placed, accepted) => {
-      (steps, clashes) = (@steps(lifted, placed), accepted.map(clash_at))
+      (steps, clashes) = (@steps(lifted, placed), accepted.map(it => @clash_at(it)))
       client.post_call(Server.arranging.arrange(@quilt_ids[quilt], steps, clashes))
     }
     :replan(quilt, was, now, agreed) => {
@@ -198,18 +211,22 @@ fn Circle.send(self, mover: Person, move: Move) -> Bool {
       client.post_call(Server.planning.update(@quilt_ids[quilt], ids, change))
     }
     :correct(block, was, now, accepted) => {
-      clashes = accepted.map(((quilt, seam)) => QuiltClash {
-        quilt_id: @quilt_ids[quilt],
-        clash: clash_at(seam),
-      })
-
-      change = Edit.of(design(was), design(now))
+      (clashes, change) = (@quilt_clashes(accepted), Edit.of(@design(was), @design(now)))
       client.post_call(Server.blocks.update(@block_ids[block], clashes, change))
     }
     :recolor(fabric, was, now) => {
-      name = client.send(Server.fabrics.list())[fabric - 1].cloth.name
-      change = Edit.of(red_cloth(name, was), red_cloth(name, now))
-      client.post_call(Server.fabrics.update(fabric, change))
+      change = Edit.of(red_cloth(fabric, was), red_cloth(fabric, now))
+      client.post_call(Server.fabrics.update(@fabric_id(fabric), change))
+    }
+    :merge(from, into, seen_reds, accepted) => {
+      decision = Decision {
+        merge: Merge { from: @fabric_id(from), into: @fabric_id(into) },
+        from: red_cloth(from, seen_reds[from - 1]),
+        into: red_cloth(into, seen_reds[into - 1]),
+        new_clashes: @quilt_clashes(accepted),
+      }
+
+      client.post_call(Server.merging.confirm(Seen.of(decision)))
     }
     :finish(quilt, _) => {
       layout = @shown.get(quilt)?.layout else panic("it has been seen")
@@ -245,14 +262,48 @@ fn Circle.send(self, mover: Person, move: Move) -> Bool {
   reply.status() == 200
 }
 
-fn design(sewn: Sewn) -> Design { design_of(sewn.digits, sewn.is_upright) }
+fn Circle.fabric_id(self, fabric: Int) -> FabricId { @fabric_ids[fabric - 1] }
+fn Circle.digit(self, id: FabricId) -> Int { 1 + (@fabric_ids.find(id) else panic("unknown id")) }
 
-fn red_cloth(name: Str, red: u8) -> Cloth { Cloth { ..solid(name), color: colors.rgb(red, 0, 0) } }
+fn Circle.digits(self, edges: Edges) -> Int {
+  Edges { top, right, bottom, left } = edges
+  @digit(top) * 1000 + @digit(right) * 100 + @digit(bottom) * 10 + @digit(left)
+}
 
-fn clash_at(seam: Seam) -> Clash {
+fn Circle.design(self, sewn: Sewn) -> Design {
+  var design = design_of(sewn.digits, sewn.is_upright)
+  Edges { top, right, bottom, left } = design.edges
+  design.edges = Edges {
+    top: @fabric_id(top),
+    right: @fabric_id(right),
+    bottom: @fabric_id(bottom),
+    left: @fabric_id(left),
+  }
+
+  Design { ..design, name: "Block", center: @fabric_id(sewn.middle) }
+}
+
+fn Circle.sewn(self, design: Design) -> Sewn {
+  Sewn {
+    digits: @digits(design.edges),
+    middle: @digit(design.center),
+    is_upright: design.is_upright,
+  }
+}
+
+// A fabric's name is its number.
+fn red_cloth(fabric: Int, red: u8) -> Cloth {
+  Cloth { ..solid("{fabric}"), color: colors.rgb(red, 0, 0) }
+}
+
+fn Circle.quilt_clashes(self, seams: [(Int, Seam)]) -> List<QuiltClash> {
+  seams.map(((quilt, seam)) => QuiltClash { quilt_id: @quilt_ids[quilt], clash: @clash_at(seam) })
+}
+
+fn Circle.clash_at(self, seam: Seam) -> Clash {
   Seam { row, column, is_below, fabric } = seam
   second = if is_below { at(row + 1, column) } else { at(row, column + 1) }
-  Clash { first: at(row, column), second, fabric }
+  Clash { first: at(row, column), second, fabric: @fabric_id(fabric) }
 }
 
 fn Circle.plan(self, shape: Shape) -> Plan {
@@ -317,7 +368,13 @@ fn Circle.look(edit self) -> View {
     for listed in requests { @requests[(quilt, listed.trade.own)] = listed.request }
   }
 
-  View { basket: basket.map(block => number_of(@block_ids, block.id)), quilts: sights }
+  listed = @client(:bo).send(Server.fabrics.list()).map(it => it.id)
+  View {
+    blocks: @client(:bo).send(Server.blocks.list()).reversed().map(it => @sewn(it.block.design)),
+    gone: @fabric_ids.filter(id => not listed.has(id)).map(id => @digit(id)),
+    basket: basket.map(block => number_of(@block_ids, block.id)),
+    quilts: sights,
+  }
 }
 
 fn Circle.sight_of(self, shown: Quilt, basket: [Block]) -> Sight {
@@ -326,15 +383,16 @@ fn Circle.sight_of(self, shown: Quilt, basket: [Block]) -> Sight {
     arrangers: shown.rows.map(row => row.arranger else ""),
     columns: layout.grid.columns,
     is_finished: shown.is_finished,
-    clashes: layout.clashes().map(seam_of).sorted_by(it => (it.row, it.column, it.is_below)),
+    clashes: layout.clashes()
+      .map(it => @seam_of(it))
+      .sorted_by(it => (it.row, it.column, it.is_below)),
     notes: @client(:bo).send(Server.notes.list(shown.id)).reversed().map(gist_of),
   }
 
   for spot in layout.grid.spots() {
     if layout.pieces.get(spot) is some(piece) {
-      Edges { top, right, bottom, left } = piece.edges()
       sight.laid.push(@laid_at(quilt, spot, piece.block, piece.turn))
-      sight.edges.push(top * 1000 + right * 100 + bottom * 10 + left)
+      sight.edges.push(@digits(piece.edges()))
       continue
     }
 
@@ -362,12 +420,22 @@ fn Circle.laid_at(self, quilt: Int, spot: Spot, block: Block, turn: Turn) -> Lai
   Laid { quilt, row: spot.row, column: spot.column, block: number, quarters: Int(turn) }
 }
 
-fn seam_of(clash: Clash) -> Seam {
+fn Circle.seam_of(self, clash: Clash) -> Seam {
   Clash { first, second, fabric } = clash
-  Seam { row: first.row, column: first.column, is_below: second.row > first.row, fabric }
+  Seam {
+    row: first.row,
+    column: first.column,
+    is_below: second.row > first.row,
+    fabric: @digit(fabric),
+  }
 }
 
 fn gist_of(note: ListedNote) -> (Text, Text, Text, Int) {
+  if note.text.split(' ').list() is ["I", "merged", from, "into", into, _, _, _, count, ..] {
+    clash_count = if count == "no" { 0 } else { count.to_int() else panic("it has no count") }
+    return (note.author, "merged", "{from} into {into.replace(".", "")}", clash_count)
+  }
+
   rest = note.text.cut_text("row ").1 else panic("it names no place")
   place: Text = "row {rest.first_bytes("1, column 1".size)}"
   (

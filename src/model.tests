@@ -4,7 +4,7 @@
 
 pub type Person = ann | bo | cora
 
-pub data Sewn { digits: Int, is_upright: Bool = false }
+pub data Sewn { digits: Int, middle: Int = 1, is_upright: Bool = false }
 pub data Shape { columns: Int, arrangers: List<Person?> }
 pub type Stage = open | finished | deleted
 pub data Frame { shape: Shape, stage: Stage = :open }
@@ -13,9 +13,9 @@ pub data Laid { quilt: Int, row: Int, column: Int, block: Int, quarters: Int }
 // A fabric that meets itself to the right of this place, or below it.
 pub data Seam { row: Int, column: Int, is_below: Bool, fabric: Int }
 
-// A note that a correction or an answer has left, the first place that it names, and how many
-// clashes it does.
-pub data Remark { quilt: Int, author: Person, verb: Text, row: Int, column: Int, clash_count: Int }
+// A note that a correction, an answer or a merge has left, and how many clashes it tells of. Its
+// subject is the first place that it names, or else its two fabrics.
+pub data Remark { quilt: Int, author: Person, verb: Text, subject: Text, clash_count: Int }
 
 // A trade, as where and how each block would lie. `seen` has what its asker saw in the two places.
 pub data Deal { got: Laid, given: Laid, seen: List<Laid> }
@@ -29,6 +29,7 @@ pub type Move =
   | replan(quilt: Int, was: Shape, now: Shape, agreed: List<Int>)
   | correct(block: Int, was: Sewn, now: Sewn, accepted: List<(Int, Seam)>)  // each with its quilt
   | recolor(fabric: Int, was: u8, now: u8)
+  | merge(from: Int, into: Int, seen_reds: List<u8>, accepted: List<(Int, Seam)>)
   | finish(quilt: Int, seen: Model)
   | reopen(quilt: Int)
   | delete(quilt: Int, seen_count: Int)
@@ -60,6 +61,10 @@ pub type Refusal =
   | request_gone
   | not_asked
   | not_asker
+  | fabric_gone
+  | into_itself
+  | changes_finished
+  | surprise_merge
 
 // With three fabrics, blocks often clash.
 const first_blocks: List<Sewn> = [
@@ -83,6 +88,7 @@ pub data Model {
   pleas: List<Plea> = [],
   plea_count: Int = 0,
   reds: List<u8> = List.filled(9, u8(170)),  // How red each fabric is. Ann added them all.
+  gone: List<Int> = [],  // The fabrics that have been merged away.
 }
 
 pub fn Model.laid_in(self, quilt: Int) -> List<Laid> {
@@ -134,12 +140,13 @@ fn refuse_unless(is_fine: Bool, refusal: Refusal) {
 
 fn Model.make(edit self, mover: Person, move: Move) {
   is_planning = move is :replan(..) | :finish(..) | :reopen(..) | :delete(..)
-  refuse_unless(mover is :cora or not is_planning, :not_coordinator)
+  refuse_unless(mover is :cora or not (is_planning or move is :merge(..)), :not_coordinator)
   match move {
     :arrange(_, lifted, placed, accepted) => @arrange(mover, lifted, placed, accepted)
     :replan(quilt, was, now, agreed) => @replan(quilt, was, now, agreed)
     :correct(block, was, now, accepted) => @correct(mover, block, was, now, accepted)
     :recolor(fabric, was, now) => @recolor(mover, fabric, was, now)
+    :merge(from, into, seen_reds, accepted) => @merge(from, into, seen_reds, accepted)
     :finish(quilt, seen) => @finish(quilt, seen)
     :reopen(quilt) => {
       refuse_unless(@quilts[quilt].stage is not :deleted, :not_open)
@@ -206,6 +213,7 @@ fn Model.correct(
 ) {
   refuse_unless(mover is :cora or mover == maker_of(block), :not_maker)
   refuse_unless(@blocks[block] == was, :stale_form)
+  refuse_unless(not @gone.any(fabric => now.has(fabric)), :fabric_gone)
   added = @clashes_added(block, now)
   if @laid.first_where(it => it.block == block) is some(laid) {
     refuse_unless(@quilts[laid.quilt].stage is :open, :not_open)
@@ -216,8 +224,7 @@ fn Model.correct(
         quilt,
         author: mover,
         verb: "corrected",
-        row,
-        column,
+        subject: "row {row}, column {column}",
         clash_count: added.size,
       })
     }
@@ -237,11 +244,14 @@ fn Model.all_clashes(self) -> List<(Int, Seam)> {
   List.filled_by(@quilts.size, i => i).flat_map(quilt => @clashes_in(quilt).map(it => (quilt, it)))
 }
 
-// Every block has fabric 1 in its middle.
+fn Sewn.has_edge(self, fabric: Int) -> Bool { "{@digits}".contains("{fabric}") }
+fn Sewn.has(self, fabric: Int) -> Bool { @middle == fabric or @has_edge(fabric) }
+
 fn Model.recolor(edit self, mover: Person, fabric: Int, was: u8, now: u8) {
+  refuse_unless(not @gone.has(fabric), :fabric_gone)
   refuse_unless(mover is not :bo, :not_adder)
   for block, sewn in @blocks {
-    if mover is :cora or not "1{sewn.digits}".contains("{fabric}") { continue }
+    if mover is :cora or not sewn.has(fabric) { continue }
     is_finished = @laid.any(it => it.block == block and @quilts[it.quilt].stage is :finished)
     refuse_unless(not is_finished, :in_finished_quilt)
     refuse_unless(maker_of(block) is :ann, :in_anothers_block)
@@ -263,6 +273,39 @@ fn Model.finish(edit self, quilt: Int, seen: Model) {
   refuse_unless(@clashes_in(quilt).is_empty(), :has_clash)
   @quilts[quilt].stage = :finished
   @pleas.retain(it => it.deal.got.quilt != quilt)
+}
+
+// ## Merging
+
+fn Model.merge(edit self, from: Int, into: Int, seen_reds: [u8], accepted: [(Int, Seam)]) {
+  refuse_unless(from != into, :into_itself)
+  refuse_unless(not @gone.has(from) and not @gone.has(into), :fabric_gone)
+  refuse_unless([from, into].all(it => @reds[it - 1] == seen_reds[it - 1]), :stale_form)
+  changed = @laid.filter(it => @blocks[it.block].has(from))
+  refuse_unless(changed.all(it => @quilts[it.quilt].stage is :open), :changes_finished)
+  added = @clashes_of_merge(from, into)
+  refuse_unless(added.all(it => accepted.has(it)), :surprise_merge)
+  for quilt in 0..@quilts.size {
+    if not changed.any(it => it.quilt == quilt and @blocks[it.block].has_edge(from)) { continue }
+    (subject, clash_count) = ("{from} into {into}", added.count(it => it.0 == quilt))
+    @remarks.push(Remark { quilt, author: :cora, verb: "merged", subject, clash_count })
+  }
+
+  @blocks = @blocks.map(it => it.merged(from, into))
+  @gone.push(from)
+}
+
+fn Sewn.merged(self, from: Int, into: Int) -> Sewn {
+  digits = "{@digits}".replace("{from}", "{into}").to_int() else panic("they're digits")
+  Sewn { ..self, digits, middle: if @middle == from { into } else { @middle } }
+}
+
+// The clashes that there would be at seams that have none now.
+pub fn Model.clashes_of_merge(self, from: Int, into: Int) -> List<(Int, Seam)> {
+  merged = Model { ..self, blocks: @blocks.map(it => it.merged(from, into)) }
+  merged.all_clashes().filter(((quilt, seam)) => {
+    not @clashes_in(quilt).any(it => Seam { ..it, fabric: seam.fabric } == seam)
+  })
 }
 
 // ## Trades
@@ -298,7 +341,7 @@ fn Model.answer(edit self, mover: Person, plea: Plea, is_yes: Bool) {
   if is_yes { @trade(plea.deal) }
   Laid { quilt, row, column, .. } = plea.deal.got
   verb: Text = if is_yes { "accepted" } else { "declined" }
-  @remarks.push(Remark { quilt, author: mover, verb, row, column, clash_count: 0 })
+  @remarks.push(Remark { quilt, author: mover, verb, subject: "row {row}, column {column}", clash_count: 0 })
 }
 
 fn Model.end(edit self, plea: Plea) {

@@ -21,7 +21,7 @@ pub fn draw_move(edit rng: Rng, model: Model) -> (Person, Move) {
   numbers = List.filled_by(model.quilts.size, i => i)
   quilt = one_of(edit rng, numbers.filter(it => model.quilts[it].stage is not :deleted))
   laid = model.laid_in(quilt)
-  (mover, move): (Person, Move) = match rng.below(62) {
+  (mover, move): (Person, Move) = match rng.below(65) {
     0 => (:cora, :delete(quilt, laid.size))
     1..=3 => (:cora, :reopen(quilt))
     4..=8 => (:cora, :finish(quilt, model))
@@ -32,7 +32,7 @@ pub fn draw_move(edit rng: Rng, model: Model) -> (Person, Move) {
     13..=16 => {
       block = rng.below(model.blocks.size)
       digits = [1000, 100, 10, 1].sum(unit => unit * draw_fabric(edit rng))
-      now = Sewn { digits, is_upright: rng.below(3) == 0 }
+      now = Sewn { digits, middle: draw_fabric(edit rng), is_upright: rng.below(3) == 0 }
       var accepted = model.clashes_added(block, now).filter(_ => rng.below(3) > 0)
       if rarely(edit rng) { accepted = accepted.map(((_, seam)) => (quilt, seam)) }
       (maker_of(block), :correct(block, model.blocks[block], now, accepted))
@@ -43,10 +43,21 @@ pub fn draw_move(edit rng: Rng, model: Model) -> (Person, Move) {
     }
     44..=52 => draw_proposal(edit rng, model, quilt)
     53..=61 => draw_answer(edit rng, model)
+    62..=64 => (:cora, draw_merge(edit rng, model))
     else => draw_arranging(edit rng, model, quilt)
   }
 
   (if rarely(edit rng) { one_of(edit rng, Person.all) } else { mover }, move)
+}
+
+// Fabrics 5 and 6 are in no block unless a merge puts them there. Merging into those keeps the
+// blocks from all ending up with one fabric.
+fn draw_merge(edit rng: Rng, model: Model) -> Move {
+  (from, into) = (1 + rng.below(6), 1 + rng.below(6))
+  accepted = model.clashes_of_merge(from, into).filter(_ => rng.below(3) > 0)
+  var seen_reds = copy model.reds
+  if rarely(edit rng) { seen_reds[rng.below(6)] = 0 }
+  :merge(from, into, seen_reds, accepted)
 }
 
 // Empties up to three places, and fills most of them from the basket and from what was lifted. That
