@@ -1,6 +1,6 @@
 #!/usr/bin/env python3
 """Fills the largest quilt through the built server, finishes it, finds it after a crash, and corrects it.
-Then does the most trading that a quilt allows."""
+Then does the most trading that a quilt allows, and a merge that makes every seam clash."""
 import contextlib
 import json
 import os
@@ -11,6 +11,7 @@ import urllib.request
 import uuid
 
 SIDE = 12
+SEAMS = 2 * SIDE * (SIDE - 1)
 URL = os.environ["URL"]
 LOGIN = {"email": "cora@example.com", "password": "a-long-password"}
 PARTNER = LOGIN | {"email": "pat@example.com"}
@@ -124,6 +125,19 @@ def trade_everywhere():
     return quilt
 
 
+def merge_everywhere():
+    """Red faces blue across every seam of five new quilts. Returns those, and the merge's note."""
+    for quilt in call("quilts/list"):
+        call("planning/reopen", id=quilt["id"])
+    red, blue = call("fabrics/list")
+    quilts = [fill_quilt(red["id"], blue["id"]) for _ in range(5)]
+    preview = call("merging/preview", merge={"from": red["id"], "into": blue["id"]})
+    assert preview["block_count"] == 7 * SIDE * SIDE + 200
+    assert len(preview["warnings"]) == 7 * SEAMS - 4  # The correction has made four already.
+    call("merging/confirm", seen=preview["decision"])
+    return quilts, f"I merged {red['cloth']['name']} into {blue['cloth']['name']}. This quilt has {SEAMS} new clashes."
+
+
 with tempfile.TemporaryDirectory() as folder:
     with server(folder):
         call("account/sign_in", **LOGIN)
@@ -146,3 +160,9 @@ with tempfile.TemporaryDirectory() as folder:
     with server(folder, admin=PARTNER):
         [note] = call("notes/list", quilt_id=trade_everywhere())
         assert note["text"].startswith(f"I accepted {name}'s trade") and note["text"].count("🧵") == 120
+        quilts, text = merge_everywhere()
+
+    with server(folder):
+        [fabric] = call("fabrics/list")
+        assert fabric["block_count"] == len(call("blocks/list"))
+        assert all([note["text"] for note in call("notes/list", quilt_id=it)] == [text] for it in quilts)
