@@ -28,6 +28,12 @@ pub fn Edges.on(self, side: Side) -> FabricId {
   }
 }
 
+pub fn Edges.has(self, fabric: FabricId) -> Bool {
+  claim result == (any side: Side { @on(side) == fabric })
+
+  @top == fabric or @right == fabric or @bottom == fabric or @left == fabric
+}
+
 pub fn Edges.turned(self, turn: Turn) -> Edges {
   // Each edge moves one side clockwise for each quarter of the turn.
   claim every from: Side {

@@ -72,6 +72,12 @@ pub fn State.count_blocks_with(self, _viewer: Viewer, fabric_id: FabricId) -> In
 
 // The ids of the blocks that have it on an edge or in the middle.
 pub fn State.blocks_with(self, _viewer: Viewer, fabric_id: FabricId) -> List<Text> {
+  claim every id: Text {
+    result.has(id) == (@blocks.row(id) is some(it) and it.design.is_made_with(fabric_id))
+  }
+
+  claim result.all_distinct(id => id)
+
   @blocks.all_with_key(it => it.fabric, fabric_id).keys()
 }
 

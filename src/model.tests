@@ -88,7 +88,7 @@ pub data Model {
   pleas: List<Plea> = [],
   plea_count: Int = 0,
   reds: List<u8> = List.filled(9, u8(170)),  // How red each fabric is. Ann added them all.
-  gone: List<Int> = [],  // The fabrics that have been merged away.
+  gone: List<Int> = [],                      // The fabrics that have been merged away.
 }
 
 pub fn Model.laid_in(self, quilt: Int) -> List<Laid> {
@@ -341,7 +341,13 @@ fn Model.answer(edit self, mover: Person, plea: Plea, is_yes: Bool) {
   if is_yes { @trade(plea.deal) }
   Laid { quilt, row, column, .. } = plea.deal.got
   verb: Text = if is_yes { "accepted" } else { "declined" }
-  @remarks.push(Remark { quilt, author: mover, verb, subject: "row {row}, column {column}", clash_count: 0 })
+  @remarks.push(Remark {
+    quilt,
+    author: mover,
+    verb,
+    subject: "row {row}, column {column}",
+    clash_count: 0,
+  })
 }
 
 fn Model.end(edit self, plea: Plea) {

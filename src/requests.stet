@@ -28,7 +28,7 @@ pub spec fn State.request_at(self, quilt_id: Str, spot: Spot) -> SavedRequest? {
   @requests.row(key_of(quilt_id, spot))
 }
 
-pub spec fn State.note_count(self, quilt_id: Str) -> Int { @notes.count_under(quilt_id) }
+pub spec fn State.note_count(self, quilt_id: Str) -> Int { @notes.count_in(:under(quilt_id)) }
 
 // Whether this block is at this place, with this turn.
 fn State.lies_at(self, quilt_id: Str, spot: Spot, block_id: Str, turn: Turn) -> Bool {

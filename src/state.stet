@@ -192,17 +192,26 @@ spec fn State.relies_on(self, block_id: Str, fabric_id: FabricId) -> Bool {
     and (block.maker_id != fabric.added_by or @is_in_finished_quilt(block_id))
 }
 
-// A block's design, or none if there's no such block. This and the next three are for other
+// A block's design, or none if there's no such block. This and the next five are for other
 // modules' claims, which can't read the tables.
 pub spec fn State.design_of(self, block_id: Str) -> Design? { @blocks.row(block_id)?.design }
 
 pub spec fn State.place_of(self, block_id: Str) -> Placement? { @placements.row(block_id) }
+pub spec fn State.saved_block(self, id: Str) -> SavedBlock? { @blocks.row(id) }
+pub spec fn State.saved_fabric(self, id: FabricId) -> Fabric? { @fabrics.row(id) }
 pub spec fn State.saved_quilt(self, id: Str) -> SavedQuilt? { @quilts.row(id) }
 pub spec fn State.saved_name(self, id: Str) -> UserName? { @names.row(id) }
 
 // A block that has no place is only in the basket if it's still recorded.
 pub spec fn State.has_same_blocks(self, other: State) -> Bool {
   every id: Text { @blocks.row(id) == other.blocks.row(id) }
+}
+
+// Whether each note that isn't as it was `before` is this author's.
+pub spec fn State.has_new_notes_only_by(self, before: State, author_id: Str) -> Bool {
+  every key: (Text, Text) {
+    identical(@notes.row(key), before.notes.row(key)) or @notes.row(key)?.owner == author_id
+  }
 }
 
 // Whether this block is saved at this place, with this turn and this design.
