@@ -100,6 +100,8 @@ export mutation confirm(staff: Staff, edit db: State, edit tx: Tx, seen: Seen<De
   }
 }
 
+// ## Making it
+
 fn leave_notes(edit db: State, edit tx: Tx, viewer: Viewer, decision: Decision) {
   claim db.has_new_notes_only_by(old db, tx.user_id)
   claim every id: Text {
@@ -147,7 +149,7 @@ fn change_blocks(edit db: State, viewer: Viewer, merge: Merge) {
     saved = db.block(viewer, block_id)
     design = merge.design(saved.design)
 
-    // The rules' proofs start from any rows at all, so they need these two said.
+    // Invariants keep both of these true, but the rules' proofs start from any rows at all.
     if not db.has_fabrics_of(design) { panic("a block's fabrics are all listed") }
     if db.placement(viewer, block_id) is some(place) and not design.may_take(place.turn) {
       panic("an upright block lies as it was made")
@@ -185,6 +187,8 @@ fn note_of_merge(decision: Decision, quilt_id: Str) -> NoteText {
   NoteText.of("I merged {from} into {into}. This quilt has {clashes}.")
     else panic("each name is short")
 }
+
+// ## What it would do
 
 // Fails if the merge can't be made.
 fn decision_on(db: State, viewer: Viewer, merge: Merge) -> Decision {
@@ -258,10 +262,6 @@ fn new_clashes_of(db: State, viewer: Viewer, merge: Merge) -> List<QuiltClash> {
   }
 
   quilt_ids = quilts_edged_with(db, viewer, merge.from)
-  prove every it: QuiltClash {
-    if is_new(db, merge, it) { has_edge_in(db, it.quilt_id, merge.from) }
-  }
-
   var found = List<QuiltClash>()
   for done, quilt_id in quilt_ids {
     invariant every it: QuiltClash {
@@ -383,6 +383,7 @@ spec fn is_merged(before: SavedBlock?, after: SavedBlock?, merge: Merge) -> Bool
     })
 }
 
+// The invariants on a block: its fabrics are all listed, and it's upright if it must be.
 spec fn is_sound(db: State, block_id: Str) -> Bool {
   db.design_of(block_id) is some(design)
     and (every id: FabricId {
@@ -433,6 +434,7 @@ spec fn edges_at(db: State, quilt_id: Str, spot: Spot, id: Str) -> Edges? {
   (try db.design_of(id)).edges.turned(place.turn)
 }
 
+// Whether these edges, as they lie, have one of the two fabrics on each side of the clash's seam.
 spec fn joins_both(merge: Merge, clash: Clash, first: Edges, second: Edges) -> Bool {
   (a, b) = (clash.first, clash.second)
   is_beside = a.row == b.row and a.column + 1 == b.column
