@@ -1,6 +1,6 @@
 # Group Quilt
 
-A web app in which a sewing circle arranges a quilt together, so that no fabric meets itself across a seam. Members record their blocks, and the coordinator sets a quilt's size and gives out its rows. Each member then picks from the blocks and turns that fit an empty place, or has their rows filled by a suggestion, while everyone watches the quilt change. They can trade blocks between rows, leave each other notes, and print a sewing sheet at the end.
+A web app in which a sewing circle arranges a quilt together, so that no fabric meets itself across a seam. Members record their blocks, and the coordinator sets a quilt's size and gives out its rows. Each member then picks from the blocks and turns that fit an empty place, or has their rows filled by a suggestion, while everyone watches the quilt change. They can trade blocks between rows, leave each other notes, and print a sewing sheet at the end. If one cloth has been listed twice, the coordinator can merge the two.
 
     ADMIN_EMAIL=you@example.com ADMIN_PASSWORD=a-long-password stet run --watch
 
@@ -48,7 +48,14 @@ For today's calls that move blocks, whenever one is allowed:
 For today's calls that correct a block or give a role:
 - A correction adds no clash, to any quilt, that its request doesn't name by its quilt, seam and fabric. This rests on the rule that a place holds one block. That the warnings describe those clashes rightly is only tested.
 - Someone who was waiting isn't made a member or a coordinator while another who has been let in or invited has their name. The name of a coordinator from the settings is only checked, as below.
-- The compiler checks that no other call uses the functions that replace a block's record and set a role.
+- The compiler checks that no other call uses the functions that replace a block's record and set a role, apart from a merge, which changes blocks as below.
+
+For a merge of one fabric into another, whenever it's allowed:
+- Every edge and middle that had the first fabric then has the second. Nothing else of any block changes, no block is moved or turned, and every request to trade stays.
+- The two are different fabrics, and have the names and looks that the request says were seen. The first leaves the list, and every other stays as it was.
+- The preview's new clashes are exactly the seams that have one of the two on each side, with the edges as turned. No seam becomes a clash unless the request names it. Both rest on the rule that a place holds one block. A seam that was a clash is still one.
+- Each quilt in which an edge changes gets one note, and no other quilt gets any.
+- The rules for every change cover it too, so it changes no block of a finished quilt. That each changed block's fabrics are listed, that it's upright if it must be, and that none still has the first fabric, are checked on every call.
 
 These proofs take on trust Stet's store, and that its server says truly who is calling. They say nothing of a call that panics, which saves nothing, or of how long a reply takes.
 
@@ -56,9 +63,10 @@ These proofs take on trust Stet's store, and that its server says truly who is c
 - **A block appears only once** in what's saved, since its place is kept under its own id. Likewise a place has one request at most, since that's kept under the place.
 - **Checked on every change, and tested:** only a coordinator sets someone else's name, and nobody who has been let in or invited is given a name that's in use. Namesakes from before that rule may still share one.
 - **That a fair request is allowed is only tested.** src/agreement.tests makes random moves on two quilts and their blocks, fabrics and trades, often two at once and with restarts, and compares the server with a plain model. Other tests have four members pick one block together, lose replies and break the disk.
-- **The page's screens are only tested:** what they draw, what they pass to the proved functions, and that they ask before accepting a new clash, and warn before cutting off a block. The compiler checks that no screen arranges or corrects blocks except through site/src/saving.stet, which asks about clashes. Trades go their own way, since the server refuses one that would clash. src/open_page.tests works on a page at random while the quilt changes under it.
+- **The page's screens are only tested:** what they draw, what they pass to the proved functions, and that they ask before accepting a new clash, and warn before cutting off a block. The compiler checks that no screen arranges or corrects blocks except through site/src/saving.stet, which asks about clashes. Trades go their own way, since the server refuses one that would clash, and a merge has its own dialog. src/open_page.tests works on a page at random while the quilt changes under it.
 - **Also only tested:** that visitors see nothing, that the calls about accounts give away no email address, that only coordinators let people in, that asking to join gives away no member's name, that rows only go to members, and that fabrics, blocks, plans and notes are saved as they were typed.
 - **Only tested about trades:** that only those with a row that someone arranges are offered, that one that doesn't fit isn't asked for, which requests are shown as on hold and why, the first screen's count, and what an answer's note says.
+- **Only tested about merges:** that only a coordinator previews or makes one, the preview's count of blocks, the wording of its warnings and refusals, what its notes say, and that a crash or a failing disk leaves all of it or none.
 - **Suggestions are a best effort.** The search may miss an arrangement that exists.
 
 ## Stet's parts
