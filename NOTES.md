@@ -91,7 +91,7 @@
 - A merge is refused while the first fabric is in any block of a finished quilt, even in its middle, and the coordinator is told which quilts to reopen. The second may be in one.
 - Each quilt in which an edge changes gets one ordinary note under the coordinator's name, even if the row is theirs. It names both fabrics, and says how many new clashes that quilt has. A change to middles alone leaves none.
 - Requests to trade outlast a merge, and go on hold if they no longer fit.
-- A block's form that has the first fabric can't be saved until a listed one is chosen there. The rest of it stays as it was filled in.
+- A block's form in which the first fabric was chosen can't be saved until a listed one is chosen there. The rest of it stays as it was filled in. A correction that's under way takes up the merge in the parts that it hasn't changed.
 - Agreeing to a clash of the first fabric isn't agreeing to one of the second. So a placing or an undo that a merge overtakes is refused if it would make that clash.
 
 ### Names
