@@ -13,60 +13,71 @@ Then open http://127.0.0.1:8081 and sign in with those, as the coordinator. Othe
 NOTES.md has the rules. To read the code, start at share/layout.stet, which judges clashes and offers for both sides, and share/trade.stet, which finds trades. Then read src/state.stet, src/rules.stet and src/access.stet. The other files in src/ export what the screens in site/src/ call.
 
 ## What's proved
+A *clash* is a seam where a fabric meets itself, with the edges as turned. The *basket* has the blocks that are in no quilt. A *call* is what the page sends to the server, and a *request* is one member's asking another for a trade.
+
 For any arrangement of blocks:
-- The clashes that are found are exactly the seams where a fabric meets itself, with the edges as turned, and each is counted once.
-- A place is offered exactly those of the basket's blocks and turns that make no clash there, and an upright block only as it was made. Neither an offer nor a suggestion adds a clash.
-- The turns and returns that are found for a trade between two places are exactly those that fit: neither block is then in a clash, even with the other, and an upright one lies as made. A trade's preview adds no clash, and has no block drawn twice.
-- A suggestion, or a block that's being tried out, never has a block drawn twice, and never hides one that's in the quilt. A suggestion only puts the basket's blocks in the quilt's empty places.
-- Placing, swapping or taking out changes just the places that were chosen, and the steps that are worked out for the server are one for each place that differs.
+- Every clash is found, once, and nothing else is.
+- An empty place is offered exactly those of the basket's blocks and turns that make no clash there, and an upright block only as it was made.
+- The trades that are found between two places are exactly those that fit: neither block is then in a clash, even with the other, and an upright one lies as made.
+- No offer, suggestion or preview of a trade adds a clash.
+- No suggestion or preview has a block twice. A suggestion, or a block that's being tried out, never hides one that's in the quilt. A suggestion only puts the basket's blocks in empty places.
+- Placing, swapping or taking out changes just the places that were chosen, and the call that's worked out for it names just the places that differ.
 
 For what the server sends:
-- A quilt's layout is its plan's size, and has just the blocks that are saved in it, each at its place, with its turn and its edges.
+- A quilt has its plan's size, and just the blocks that are saved in it, each at its place, with its turn and its edges.
 - The basket has each block that's in no quilt, once, and no other.
-- Someone who is waiting to be let in is refused every call that's listed in src/privacy.stet, in the same way whatever the circle has. Those are all of a member's calls about fabrics, blocks, quilts, trades and notes. The compiler also checks that none of them looks up an account, which is where email addresses are, except through one function that's proved to say only whether it has been let in. A new call has to be added to that list.
+- Someone who is waiting to be let in is refused all of a member's calls about fabrics, blocks, quilts, trades and notes, and the refusal says nothing about the circle. None of those calls looks up anyone's email address. They're listed in src/privacy.stet, and a new one has to be added there.
 
 For every change that the server saves, including any that's added later:
-- Members arrange only their own rows. There are two exceptions. A coordinator's change may remove a block whose place has gone. And whoever was asked for a trade may make exactly that trade, if both places are as its asker saw them, in a change that moves nothing else, lays neither block into a clash, ends the request and adds a note. This is about places and turns, so a maker or a coordinator can still correct a placed block's edges.
-- Correcting a block's edges in a row that isn't the corrector's adds a note to that quilt, under their account and in the same change. What the note says is only tested.
+- Members place, turn and move blocks only in their own rows, with two exceptions. A coordinator's change may take out a block whose place has gone. And whoever was asked for a trade may make exactly that trade, if both places are as its asker saw them. That moves nothing else, lays neither block into a clash, ends the request and adds a note.
+- Whoever corrects a block's edges in a row that isn't theirs leaves a note on that quilt, in the same change.
 - A place holds one block, every placed block exists and is inside its quilt, and an upright one is never turned.
-- A block is only placed, turned or moved into a clash that's saved with it as accepted.
-- A block's fabrics are all listed, so one that's in a block is never removed.
-- No fabric is given a name that counts as another's. Which names count as the same is only tested.
-- Only a coordinator changes a fabric that's in a block that its adder didn't make, or in a block of a finished quilt. A block's middle counts.
-- Only a coordinator changes a quilt's plan, and someone who is still waiting changes no fabric, block, quilt, request or note.
-- Nobody adds a fabric, a block or a note under another's account, and only a coordinator changes another's.
-- A request to trade is saved under its asker's own account. It only lasts while both rows are still those two members', both places and both blocks exist, and the quilt is unfinished. Until then, unless another takes its place, it's only ended by its asker, by a coordinator, or with a note by the one who was asked.
-- A quilt is only finished when it's full and has no clashes, and its plan and blocks then stay as they are until it's reopened. A coordinator may still change its fabrics.
+- A block is only placed, turned or moved into a clash if the change records that clash as agreed to.
+- A block's fabrics are all listed, so a fabric can't be removed while a block has it.
+- A fabric isn't given a name that's found to be another's. Finding that out is only tested.
+- Only a coordinator changes a fabric once it's in a finished quilt, or in a block made by anyone but the member who added the fabric. A block's middle counts.
+- Only a coordinator changes a quilt's plan. Someone who is still waiting changes no fabric, block, quilt, request or note.
+- Nobody adds a fabric, a block, a note or a request under another's account. Only a coordinator changes another's fabric, block or note.
+- A request ends as soon as it's found to have lapsed. It should lapse when either row changes hands, either place or block goes, or the quilt is finished or deleted, but that each of those is noticed is only tested.
+- Until it lapses or is replaced, a request is only ended by its asker, by a coordinator, or with a note by the one who was asked.
+- A quilt is only finished when it's full and has no clashes. Its plan and blocks then stay as they are until it's reopened, though a coordinator may still rename or recolor its fabrics.
 
-For today's calls that move blocks, whenever one is allowed:
-- Arranging takes the steps that were asked for, and moves no other block. It lifts a block only from where the member saw it, never takes one from whoever picked it first, and saves as accepted only clashes that the request names.
-- A trade moves both of its blocks, from where the asker saw them to the places and turns in its terms, and moves no other. It adds no clash to any quilt, which rests on the rule that a place holds one block. That neither block is in a clash, and that each place has only one, is checked on every call, after they've moved.
-- Only the one who was asked accepts or declines, and only the very request that their call names. That ends it, and adds one note. Asking saves the terms that were sent, and neither asking, declining nor withdrawing moves a block.
-- A change of plan only removes blocks whose places it cuts off, and that the request agreed to lose. Deleting a quilt returns all of its blocks, and no others.
+The rest is about today's calls, and says what's true whenever one is allowed.
+
+Moving blocks:
+- Arranging makes the moves that were asked for, and no other. It lifts a block only from where the member saw it, never takes one from whoever picked it first, and records as agreed to only clashes that the call names.
+- A trade moves both of its blocks, from where the asker saw them to the places and turns that were asked for, and moves no other. It adds no clash to any quilt. That neither block is then in a clash, and that each place has only one, is checked on every call.
+- Only the one who was asked accepts or declines, and only the very request that their call names. That ends it, and adds one note.
+- Asking saves the trade that was sent. Asking, declining and withdrawing move no block.
+- A change of plan only takes out blocks whose places it cuts off, and that the call agreed to lose. Deleting a quilt takes out all of its blocks, and no others.
 - None of those deletes or alters a block's record, so one that leaves a quilt is in the basket.
 
-For today's calls that correct a block or give a role:
-- A correction adds no clash, to any quilt, that its request doesn't name by its quilt, seam and fabric. This rests on the rule that a place holds one block. That the warnings describe those clashes rightly is only tested.
-- Someone who was waiting isn't made a member or a coordinator while another who has been let in or invited has their name. The name of a coordinator from the settings is only checked, as below.
-- The compiler checks that no other call uses the functions that replace a block's record and set a role, apart from a merge, which changes blocks as below.
+Correcting a block, and letting someone in:
+- A correction adds no clash, to any quilt, unless the call names its quilt, seam and fabric.
+- Someone who was waiting isn't let in while another who has been let in or invited has their name. Which names count as the same is only tested. The name of a coordinator from the settings is only checked, as below.
+- The compiler checks that only a correction or a merge replaces a block's record, and that only one function changes an account's role.
 
-For a merge of one fabric into another, whenever it's allowed:
-- Every edge and middle that had the first fabric then has the second. Nothing else of any block changes, no block is moved or turned, and every request to trade stays.
-- The two are different fabrics, and have the names and looks that the request says were seen. The first leaves the list, and every other stays as it was.
-- The preview's new clashes are exactly the seams that have one of the two on each side, with the edges as turned. No seam becomes a clash unless the request names it. Both rest on the rule that a place holds one block. A seam that was a clash is still one.
+Merging one fabric into another:
+- Every edge and middle that had the first fabric then has the second. Nothing else of any block changes, no block is moved or turned, and every request stays.
+- The two are different fabrics, and have the names and looks that the call says were seen. The first leaves the list, and every other stays as it was.
+- The new clashes that the preview finds are exactly the seams where the first fabric meets the second. No seam becomes a clash unless the call names it, and a seam that was a clash is still one.
 - Each quilt in which an edge changes gets one note, and no other quilt gets any.
-- The rules for every change cover it too, so it changes no block of a finished quilt. That each changed block's fabrics are listed, that it's upright if it must be, and that none still has the first fabric, are checked on every call.
+- No block of a finished quilt changes.
+- That each changed block's fabrics are listed, that it's upright if it must be, and that none still has the first fabric, are checked on every call.
 
-These proofs take on trust Stet's store, and that its server says truly who is calling. They say nothing of a call that panics, which saves nothing, or of how long a reply takes.
+Where these proofs stop:
+- They cover which clashes a call agrees to, and not what the person was shown. That each new clash gets a warning, and that the warnings and their count are right, is only tested, for placing, correcting and merging alike. So is what any note says.
+- Those about the clashes of a trade, a correction or a merge start from the rule above that a place holds one block.
+- They take on trust Stet's store, and that its server says truly who is calling. They say nothing of a call that panics, which saves nothing, or of how long a reply takes.
 
 ## What holds in other ways
 - **A block appears only once** in what's saved, since its place is kept under its own id. Likewise a place has one request at most, since that's kept under the place.
 - **Checked on every change, and tested:** only a coordinator sets someone else's name, and nobody who has been let in or invited is given a name that's in use. Namesakes from before that rule may still share one.
-- **That a fair request is allowed is only tested.** src/agreement.tests makes random moves on two quilts and their blocks, fabrics and trades, often two at once and with restarts, and compares the server with a plain model. Other tests have four members pick one block together, lose replies and break the disk.
+- **That a fair call is allowed is only tested.** src/agreement.tests makes random moves on two quilts and their blocks, fabrics and trades, often two at once and with restarts, and compares the server with a plain model. Other tests have four members pick one block together, lose replies and break the disk.
 - **The page's screens are only tested:** what they draw, what they pass to the proved functions, and that they ask before accepting a new clash, and warn before cutting off a block. The compiler checks that no screen arranges or corrects blocks except through site/src/saving.stet, which asks about clashes. Trades go their own way, since the server refuses one that would clash, and a merge has its own dialog. src/open_page.tests works on a page at random while the quilt changes under it.
 - **Also only tested:** that visitors see nothing, that the calls about accounts give away no email address, that only coordinators let people in, that asking to join gives away no member's name, that rows only go to members, and that fabrics, blocks, plans and notes are saved as they were typed.
-- **Only tested about trades:** that only those with a row that someone arranges are offered, that one that doesn't fit isn't asked for, which requests are shown as on hold and why, the first screen's count, and what an answer's note says.
-- **Only tested about merges:** that only a coordinator previews or makes one, the preview's count of blocks, the wording of its warnings and refusals, what its notes say, and that a crash or a failing disk leaves all of it or none.
+- **Only tested about trades:** that only those with a row that someone arranges are offered, that one that doesn't fit isn't asked for, which requests are shown as on hold and why, and the first screen's count.
+- **Only tested about merges:** that only a coordinator previews or makes one, the preview's count of blocks, the wording of its refusals, and that a crash or a failing disk leaves all of it or none.
 - **Suggestions are a best effort.** The search may miss an arrangement that exists.
 
 ## Stet's parts
