@@ -1,49 +1,13 @@
 #!/usr/bin/env python3
 """Fills the largest quilt through the built server, finishes it, finds it after a crash, and corrects it.
 Then does the most trading that a quilt allows, and a merge that makes every seam clash."""
-import contextlib
-import json
-import os
-import subprocess
 import tempfile
-import time
-import urllib.request
-import uuid
+
+from built_server import LOGIN, call, server
 
 SIDE = 12
 SEAMS = 2 * SIDE * (SIDE - 1)
-URL = os.environ["URL"]
-LOGIN = {"email": "cora@example.com", "password": "a-long-password"}
 PARTNER = LOGIN | {"email": "pat@example.com"}
-
-browser = urllib.request.build_opener(urllib.request.ProxyHandler({}), urllib.request.HTTPCookieProcessor())
-
-
-def call(export, **arguments):
-    headers = {"Content-Type": "application/json", "Idempotency-Key": str(uuid.uuid4()), "Origin": URL}
-    request = urllib.request.Request(f"{URL}/_calls/{export}", json.dumps(arguments).encode(), headers)
-    with browser.open(request, timeout=60) as reply:
-        return json.load(reply)
-
-
-@contextlib.contextmanager
-def server(folder, admin=LOGIN):
-    settings = {"DATA": f"{folder}/data", "ADMIN_EMAIL": admin["email"], "ADMIN_PASSWORD": admin["password"]}
-    process = subprocess.Popen([os.environ["PROGRAM"]], env=os.environ | settings, stderr=subprocess.DEVNULL)
-    try:
-        wait_until_serving()
-        yield
-    finally:
-        process.kill()
-        process.wait()
-
-
-def wait_until_serving():
-    for _ in range(600):
-        with contextlib.suppress(OSError), browser.open(f"{URL}/healthz", timeout=5):
-            return
-        time.sleep(0.1)
-    raise SystemExit("The server didn't start.")
 
 
 def add_block(top, others):
