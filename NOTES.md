@@ -18,7 +18,7 @@
 ### The quilt
 - A block appears only once, even if two members pick it together.
 - A place holds only one block, and every placed block is inside its quilt.
-- A clash is a seam with the same fabric on both sides, judged on the edges as turned. Every clash is marked, and nothing else is.
+- A clash is a seam with the same fabric on both sides, judged on the edges as turned. Every clash is marked, in any theme and wherever the quilt is drawn. Nothing else is, apart from a clash of what the member is trying out.
 - An empty place lists just the unused blocks and turns that would make no clash there.
 - An upright block is never offered or placed on its side, or upside down.
 - Nobody places, turns or moves a block into a clash that they weren't told about, even if a neighbor has just changed.
@@ -54,6 +54,7 @@
 - An upright block only ever goes in as it was made, so not upside down either.
 - A member may make a clash on purpose. They're told first, and the quilt can't be finished until it's mended.
 - Two fabrics clash only if they're the same entry in the list, however alike they look. The fabric in a block's middle never clashes.
+- With a high-contrast theme, the fabrics and the marks keep their own colors.
 - Pointing at a block or a turn previews it, until the member leaves it or the quilt or the basket changes.
 - A clash that's already marked on an arranger's page counts as one that they've been told about, so they're only asked about new ones.
 - Each taking out can be undone for ten seconds, which also brings back the clashes that they had. It's refused if one of them has been taken, its place has been filled, or it would now be in another clash.

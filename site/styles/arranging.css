@@ -160,7 +160,11 @@
 }
 
 /* Trades. The two places may be far apart in a large quilt, so they're ringed. */
-.trading .place > button.trial { z-index: 1; box-shadow: 0 0 0 3px #fff, 0 0 0 6px var(--primary) }
+.trading .place > button.trial {
+  z-index: 1;
+  box-shadow: 0 0 0 3px #fff, 0 0 0 6px var(--primary);
+  forced-color-adjust: none;
+}
 .trade-lead { display: grid; gap: .4rem; justify-items: start }
 .block-line {
   display: grid;
@@ -182,6 +186,12 @@ button.block-line:hover { background: var(--muted) }
   overflow-wrap: anywhere;
 }
 .place-panel h3 { outline: 0; overflow-wrap: anywhere }
+
+/* The look gives a pressed button the contrast theme's highlight, and lets our colors override that. */
+@media (forced-colors: active) {
+  .panel .turn[aria-pressed=true] { background: Highlight }
+  .panel .turn[aria-pressed=true] small { color: HighlightText }
+}
 
 /* On a narrow screen, a selected place's panel covers the lower part of the window. */
 @media (width < 56rem) {

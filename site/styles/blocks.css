@@ -83,7 +83,7 @@
   cursor: pointer;
 }
 .patterns input { position: absolute; opacity: 0 }
-.patterns label:has(:checked) { box-shadow: 0 0 0 2px var(--primary); font-weight: 600 }
+.patterns label:has(:checked) { outline: 2px solid var(--primary); font-weight: 600 }
 .patterns label:has(:focus-visible) { outline: 2px solid var(--ring); outline-offset: 3px }
 
 @media (width < 60rem) {

@@ -23,7 +23,8 @@
   background: var(--muted);
 }
 
-/* A clash is marked like a hazard, which shows up on any fabric and doesn't rely on color. */
+/* A clash is marked like a hazard, which shows up on any fabric and doesn't rely on color. A contrast
+   theme would drop its stripes and its edge, though it leaves the fabrics as they are. */
 .seam {
   position: absolute;
   z-index: 2;
@@ -32,6 +33,7 @@
   background: repeating-linear-gradient(45deg, #e0141e 0 5px, #fff 5px 9px);
   box-shadow: 0 0 0 1.5px #fff, 0 0 0 3px #b00d15;
   pointer-events: none;
+  forced-color-adjust: none;
 }
 .seam.beside { inset: 6% -5% 6% 95% }
 
