@@ -2,7 +2,7 @@
 import random { Rng }
 import test_tabs { BrowserTab, css }
 import server/scenarios { wait }
-import ../share/block { Edges }
+import ../share/block { Edges, Turn }
 import ../share/layout { Layout, Spot, at }
 import ../share/steps { Pick, Step }
 import ../share/trade { traded }
@@ -25,12 +25,42 @@ test "the quilt is drawn as it's saved, once nothing is being pointed at" (seed:
       change_something(edit rng, bee, tab)
       tab.hover(css("h1"))
       tab.focus(button_at(at(1, 1)))
-      layout = saved(bee)
-      for spot in layout.grid.spots() {
-        expect drawn_at(tab, spot) == layout.pieces.get(spot).map(it => digits(it.edges()))
+      expect_drawn_as(saved(bee), tab)
+    }
+  })
+}
+
+test "after a no, the quilt is drawn as it's saved, wherever the pointer and the focus were" (
+  seed: u32,
+) {
+  set_time_limit(5m)
+  play(() => {
+    var rng = random.new(seed)
+    (bee, tab) = sit_down()
+    bee.ann.send(placing(bee.quilt, at(1, 1), add_block(bee.ann, 2212)))
+    bee.ann.send(placing(bee.quilt, at(1, 2), add_block(bee.ann, 1323, is_upright: true)))
+    _ = add_block(bee.ann, 2222, is_upright: true)
+    for _ in 0..8 {
+      wait(1s)
+      turns = open_some_turns(edit rng, bee, tab)
+      if turns.is_empty() { continue }
+      tab.hover(turns[rng.below(turns.size)])
+      turn = turns[rng.below(turns.size)]
+      match rng.below(3) {
+        0 => tab.click(turn)
+        1 => tab.press_in(turn, "enter")
+        else => tab.press_in(turn, "r")
       }
 
-      expect tab.count(css(".seam")) == layout.clashes().size
+      if not tab.is_visible("Do it anyway") { continue }
+      if rng.below(2) == 0 {
+        tab.press("escape")
+      } else {
+        tab.click(css("dialog button", "Cancel"))
+      }
+
+      wait(1s)
+      expect_drawn_as(saved(bee), tab)
     }
   })
 }
@@ -212,6 +242,21 @@ fn point_at_a_turn(edit rng: Rng, tab: BrowserTab) {
   }
 }
 
+// Selects one of Bo's places, or goes on to its trades, and gives each turn that's then offered.
+fn open_some_turns(edit rng: Rng, bee: Bee, tab: BrowserTab) -> List<Text> {
+  tab.press("escape")
+  tab.click(button_at(at(2, 1 + rng.below(3))))
+  trade = [".trade-lead button", ".prospects > :first-child button"]
+  for selector in if rng.below(3) == 0 { trade[..] } else { [".panel summary"][..] } {
+    if tab.count(css(selector)) > 0 { tab.click(css(selector)) }
+  }
+
+  names = bee.ann.send(Server.blocks.list()).map(it => "{it.block.design.name},") + ["Lay it"]
+  names
+    .flat_map(name => Turn.all.map(turn => css(".turn[aria-label='{name} {turn.label}']")))
+    .filter(turn => tab.count(turn) > 0)
+}
+
 // Ann, or Bo on another device, empties a place or puts something that fits in it.
 fn change_elsewhere(edit rng: Rng, bee: Bee) {
   (layout, spot) = (saved(bee), draw_spot(edit rng))
@@ -229,6 +274,14 @@ fn draw_spot(edit rng: Rng) -> Spot { at(1 + rng.below(2), 1 + rng.below(3)) }
 fn saved(bee: Bee) -> Layout { bee.ann.send(Server.quilts.one(bee.quilt)).layout }
 fn button_at(spot: Spot) -> Text { css("{place(spot.row, spot.column)} > button") }
 fn digits(edges: Edges) -> Text { "{edges.top}{edges.right}{edges.bottom}{edges.left}" }
+
+fn expect_drawn_as(layout: Layout, tab: BrowserTab) {
+  for spot in layout.grid.spots() {
+    expect drawn_at(tab, spot) == layout.pieces.get(spot).map(it => digits(it.edges()))
+  }
+
+  expect tab.count(css(".seam")) == layout.clashes().size and tab.count(css(".trial")) == 0
+}
 
 fn drawn_at(tab: BrowserTab, spot: Spot) -> Text? {
   selector = place(spot.row, spot.column)
