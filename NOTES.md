@@ -56,6 +56,7 @@
 - Two fabrics clash only if they're the same entry in the list, however alike they look. The fabric in a block's middle never clashes.
 - With a high-contrast theme, the fabrics and the marks keep their own colors.
 - Pointing at a block or a turn previews it, until the member leaves it or the quilt or the basket changes.
+- A question about a clash ends any preview. Whatever the answer, the quilt is then drawn as it's saved, until they next point at a block or a turn, or move to one by keyboard. The focus stays where it was.
 - A clash that's already marked on an arranger's page counts as one that they've been told about, so they're only asked about new ones.
 - Each taking out can be undone for ten seconds, which also brings back the clashes that they had. It's refused if one of them has been taken, its place has been filled, or it would now be in another clash.
 - R and Delete do nothing while an earlier press of either is still being saved. The arrow keys always count.

@@ -41,13 +41,14 @@ test "after a no, a block is drawn as it lies until a turn is pointed at or move
     expect tab.is_focused("Lay it turned left")
 
     if each(false, true) {
-      tab.hover("Lay it turned left")
-    } else {
       tab.press("shift+tab")
       expect star_as_drawn(tab) == ("5614", 1, 0)
       tab.press("tab")
+      expect star_as_drawn(tab) == ("4561", 1, 1)
+      tab.press("tab")
     }
 
+    tab.hover("Lay it turned left")
     expect star_as_drawn(tab) == ("4561", 1, 1)
   })
 }

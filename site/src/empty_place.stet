@@ -3,6 +3,7 @@ import ../../share/block { Block, Piece, Side, Turn }
 import ../../share/layout { Layout, Offer, Spot }
 import ../../src/fabrics { ListedFabric }
 import ./block_art { BlockArt, Byline }
+import ./previews
 import ./swatches { Swatch }
 import ./words { fabric_name }
 
@@ -103,11 +104,22 @@ pub view OfferList(
 }
 
 pub view TurnButton(piece: Piece, on.try_out: Piece?, on.choose, ...button) {
+  fn arrive() {
+    if not previews.are_paused { on.try_out(piece) }
+  }
+
+  // Only the member can move a pointer or put a finger here.
+  fn point() {
+    previews.resume()
+    on.try_out(piece)
+  }
+
   <button
     class="plain turn"
-    on.pointerenter={on.try_out(piece)}
+    on.pointerenter={if event.touch { point() } else { arrive() }}
+    on.pointermove={point()}
     on.pointerleave={on.try_out(none)}
-    on.focus={on.try_out(piece)}
+    on.focus={arrive()}
     on.blur={on.try_out(none)}
     on.click={await on.choose()}
     ...

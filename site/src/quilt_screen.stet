@@ -15,6 +15,7 @@ import ./frame { Shell }
 import ./keys { KeyAction, KeysHelp, key_commands }
 import ./overview { Overview }
 import ./place_panel { PlacePanel }
+import ./previews
 import ./quilts_screen { Standing }
 import ./saving { own_piece, save_layout, take_out_at, turn_right_at }
 import ./suggest { Suggestion, with_suggestions }
@@ -64,6 +65,14 @@ view QuiltScreen(id: Text) at "/quilts/{id}" in Shell {
   // A trial lasts until its button is left, but any of these can remove the button first.
   task end_trial {
     restart on @quilt, @basket, @is_moving
+
+    @trial = none
+    @trade_trial = none
+  }
+
+  // A question can come while the pointer rests on a button.
+  task pause_trial {
+    run while previews.are_paused
 
     @trial = none
     @trade_trial = none
@@ -137,6 +146,7 @@ view QuiltScreen(id: Text) at "/quilts/{id}" in Shell {
   <main
     class="flow quilt-screen"
     on.keydown={
+      if event.key == "Tab" { previews.resume() }
       spot = @selected else return
       if @listener.press(event, key_commands) is some(key_action) { run_key(key_action, spot) }
     }

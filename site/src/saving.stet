@@ -10,6 +10,7 @@ import ../../src/arranging
 import ../../src/blocks { QuiltClash }
 import ../../src/fabrics { ListedFabric }
 import ../../src/quilts { Quilt }
+import ./previews
 import ./wall { may_arrange }
 import ./words { fabric_name }
 
@@ -46,6 +47,7 @@ pub fn save_correction(id: Text, change: Edit<Design>) -> Bool {
 fn agrees_to(warnings: List<Text>) -> Bool {
   if warnings.is_empty() { return true }
   question = "Make {warnings.size.with_noun("clash", "clashes")}?"
+  previews.pause()
   await dialog.confirm(question, detail: warnings.join(" "), accept: "Do it anyway")
 }
 
