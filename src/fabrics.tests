@@ -3,10 +3,12 @@ import test_tabs { css }
 import server/scenarios { TestClient, anonymous, becomes_true }
 import ./account { coordinator }
 import ./blocks { add_block }
-import ./main { play }
+import ./main { play, play_with_older_fabrics }
+import ./merging { Merge }
 import ./people { invited }
 import ./planning
 import ./spring { heart, spring_fabrics, start_spring }
+import ./twice_listed { start_circle }
 
 with scenarios, test_tabs
 
@@ -69,6 +71,62 @@ test "a fabric can't be listed again by a name that only differs in what can't b
       expect ann.send(Server.fabrics.update(blue, Edit.of(solid("Blue"), solid(name)))) fails e
         and e.message.contains("already has a fabric with that name")
     }
+  })
+}
+
+test "a fabric isn't given a name that reads like another's, is blank or overrides its direction" {
+  play(() => {
+    circle = start_circle()
+    for name in ["Café au lait", "Granny's rose", "Blue-gray", "Sky blue"] {
+      _ = circle.ann.send(Server.fabrics.add(solid(name)))
+    }
+
+    teal = circle.bo.send(Server.fabrics.add(solid("Teal")))
+    for (name, reason) in [
+      ("Navy\u{2800}", "already has"),
+      ("Navy\u{fff9}", "already has"),
+      ("\u{202e}yvaN", "afresh"),
+      ("\u{202d}Lime", "afresh"),
+      ("\u{2800}", "is blank"),
+      ("Cafe\u{ad}\u{301} au lait", "already has"),
+      ("Granny’s rose", "already has"),
+      ("Blue–gray", "already has"),
+      ("Sky\u{2800}blue", "already has"),
+    ] {
+      expect circle.bo.send(Server.fabrics.add(solid(name))) fails e and e.message.contains(reason)
+      renaming = Server.fabrics.update(teal, Edit.of(solid("Teal"), solid(name)))
+      expect circle.bo.send(renaming) fails e and e.message.contains(reason)
+    }
+
+    // The last has a Cyrillic letter.
+    for name in ["Cafe au lait", "Grannys rose", "כחול", "N\u{430}vy"] {
+      _ = circle.bo.send(Server.fabrics.add(solid(name)))
+    }
+
+    tab = circle.bo.open_tab("/fabrics")
+    tab.click("Add a fabric")
+    tab.type("Name", "\u{202e}yvaN")
+    tab.click("Add fabric")
+    expect tab.has_text(css("dialog .field-error"), "type it afresh")
+  })
+}
+
+test "fabrics that are saved under such names keep them, and can be used, changed and merged" {
+  names: [Str] = ["Granny's rose", "Granny’s rose", "\u{202e}yvaN", "\u{2800}"]
+  play_with_older_fabrics(names, () => {
+    cora = coordinator()
+    _ = add_block(invited("ann").0, 1234)
+    for index, name in names {
+      dotted = Cloth { ..solid(name), color: colors.rgb(0, 255, 0), print: :dots }
+      _ = cora.send(Server.fabrics.update(index + 1, Edit.of(solid(name), dotted)))
+    }
+
+    expect cora.send(Server.fabrics.list()).map(it => it.cloth.name[..]) == names
+    (from, into) = each((1, 2), (2, 1), (3, 4), (4, 3))
+    preview = cora.send(Server.merging.preview(Merge { from, into }))
+    cora.send(Server.merging.confirm(Seen.of(preview.decision)))
+    expect cora.send(Server.fabrics.list()).map(it => it.cloth.name[..])
+      == names.filter(name => name != names[from - 1])
   })
 }
 

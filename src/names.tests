@@ -3,9 +3,13 @@ import calls { Edit }
 import tasks
 import test_tabs { css }
 import server/scenarios { TestClient, anonymous, becomes_true, checkpoint, consistently, start }
+import ../share/layout { at }
 import ./account { coordinator, joined, joined_as, mailed_code, post_join, signed_in }
+import ./arranging { placing }
+import ./blocks { add_block, add_nine_fabrics }
 import ./main { play, play_with_namesake }
 import ./people { id_of, invited }
+import ./planning { start_quilt }
 import ./reset
 
 with scenarios, test_tabs
@@ -31,6 +35,44 @@ test "a member can't change to a name that's in use, however it's typed" {
     tab.type("Your name", "ann")
     tab.click("Change name")
     expect tab.is_visible(in_use) and tab.has_text(css(".account"), "Ann B.")
+  })
+}
+
+test "nobody changes to, is invited by or is let in by a name that only reads like another's" {
+  play(() => {
+    (name, reason) = each(("Ann\u{2800}", in_use), ("\u{202e}nnA", "afresh"), ("\u{2800}", "is blank"))
+    (_, (bo, _), _, _) = (invited("Ann"), invited("Bo"), joined_as(name, "new"), joined("Eve"))
+    (cora, id) = (coordinator(), id_of(coordinator(), "new"))
+    expect rename(bo, name) fails e and e.message.contains(reason)
+    for call in [
+      Server.people.invite(name, "other@example.com"),
+      Server.people.let_in(id, none),
+      Server.people.let_in(id_of(cora, "eve"), name),
+      Server.people.set_role(id, :member),
+    ] {
+      expect cora.send(call) fails e and e.message.contains(reason)
+    }
+
+    office = cora.open_tab("/people")
+    office.click("Let new@example.com in")
+    expect office.has_text(css("dialog"), "already called") == (reason == in_use)
+    expect office.value("Name") == if reason == in_use { name } else { "" }
+    office.type("Name", "Ann T.")
+    office.click("Let them in")
+    expect name_of(signed_in("new")) == "Ann T."
+  })
+}
+
+test "members who are saved under such names keep them, and arrange their rows" {
+  name = each("O’Neil", "\u{202e}lieN'O")
+  play_with_namesake(name, first: "O'Neil", () => {
+    (ann, bo, quilt) = (signed_in("ann"), signed_in("bo"), start_quilt(1, ["ann", "bo"]))
+    add_nine_fabrics(ann)
+    ann.send(placing(quilt, at(1, 1), add_block(ann, 1234)))
+    bo.send(placing(quilt, at(2, 1), add_block(bo, 5678)))
+    rename(bo, name)
+    coordinator().send(Server.people.set_role(id_of(coordinator(), "bo"), :coordinator))
+    expect name_of(ann) == "O'Neil" and name_of(bo) == name
   })
 }
 
