@@ -12,3 +12,15 @@ pub fn key_of(name: Str) -> Text {
 
   visible.words().list().join(" ")
 }
+
+// Why a name can't be given, whatever the others are.
+pub table Flaw | advice: Str {
+  blank        | "That name is blank. Enter one that can be seen."
+  overridden   | "That name has a hidden character that changes its direction. Please type it afresh."
+}
+
+// An override can make "yvaN" read as "Navy", which no key would show.
+pub fn flaw_in(name: Str) -> Flaw? {
+  if name.contains("\u{202d}") or name.contains("\u{202e}") { return :overridden }
+  if key_of(name).is_empty() { :blank } else { none }
+}

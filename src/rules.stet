@@ -35,6 +35,13 @@ pub State is saved_state.Stored {
 
     tx.guard_rule("nobody in the circle is given a name that's in use", are_free)
 
+    are_legible = names.all_changes(before.names, (member_id, _, now) => {
+      name = now else return true
+      not is_let_in(tx.members, member_id) or fabric_names.flaw_in(name) is none
+    })
+
+    tx.guard_rule("a member's new name reads as it's typed", are_legible)
+
     may_change = is_member or changes_nothing(before, after)
     kept_out = tx.keeps_rule("only members change anything", may_change)
     proved require kept_out
@@ -60,6 +67,14 @@ pub State is saved_state.Stored {
     )
     kept_unlike = tx.keeps_rule("no fabric is given a name that reads like another's", are_unlike)
     proved require kept_unlike
+
+    have_no_flaw = after.fabrics.all_new_values(
+      before.fabrics,
+      fabric => fabric.cloth.name,
+      name => fabric_names.flaw_in(name) is none,
+    )
+    kept_legible = tx.keeps_rule("a fabric's new name reads as it's typed", have_no_flaw)
+    proved require kept_legible
 
     may_plan = is_coordinator or quilts.all_changes(before.quilts, (_, _, _) => false)
     kept_plans = tx.keeps_rule("only a coordinator plans a quilt", may_plan)

@@ -83,6 +83,29 @@ test "nobody in the circle is given a name that's in use" {
     == if is_fine { none } else { some(true) }
 }
 
+// Whether a fabric's name would stand in the other's way, which has to be so for members too.
+pub fn are_same_name(saved: Str, wanted: Str) -> Bool {
+  var db = State {}, tx = saved_state.fake_tx("cora", Moment.epoch(), Role.coordinator.rank())
+  db.put_fabric(1, fabric_by("ann", saved))
+  db.put_name(add_account(edit tx, "ann", :member), saved)
+  is_in_use = db.is_name_in_use(tx.members, wanted, "bo")
+  expect is_in_use == (db.count_named(wanted) > 0)
+  is_in_use
+}
+
+test "no fabric, and nobody in the circle, is given a name that's blank or overrides its direction" {
+  (role, name) = (each(Role.all), each("\u{202e}nnA", "A\u{202d}nn", "\u{2800}", "\u{200f}כחול"))
+  is_fine = name.ends_with("כחול")
+  expect broken_by("ann", db => db.put_fabric(each(3, 4), fabric_by("ann", name))).contains("as it's typed")
+    == not is_fine
+
+  var after = State {}, tx = saved_state.fake_tx("cora", Moment.epoch(), Role.coordinator.rank())
+  after.put_name(add_account(edit tx, "ann", role), name)
+  saved_state.run_rules(State {}, after, edit tx)
+  expect tx.broken_rule.map(rule => "{rule.text()}".contains("as it's typed"))
+    == if is_fine or role is :waiting { none } else { some(true) }
+}
+
 fn add_account(edit tx: saved_state.Tx, name: Str, role: Role) -> Text {
   id = copy members.add_account(edit tx, name, members.no_password(), database).id
   members.set_role(edit tx, id, role.rank(), members.allowed_by_app(), database)
