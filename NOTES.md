@@ -26,7 +26,8 @@
 - Nobody corrects the edges of a block in a row that isn't their own without leaving a note on that quilt. The two are saved together or not at all.
 - A quilt is only finished when it's full and has no clashes. Its plan and its blocks then stay as they are, until a coordinator reopens it.
 - A block that's in a quilt can't be removed, and nor can a fabric that's in a block, unless a merge puts another in its place.
-- No fabric is given a name that another has, since one cloth that's listed twice would hide its clashes. Case, the kind or number of spaces, and invisible characters don't make a name different.
+- No fabric is given a name that another has, since one cloth that's listed twice would hide its clashes. Case, the kind or number of spaces or blanks, and characters that draw nothing, even inside an accented letter, don't make a name different. Nor do straight or curly apostrophes, straight or curly double quotes, or the kind of hyphen or dash.
+- No fabric or member is given a name that's blank, or that has a character that overrides its direction (U+202D or U+202E). That one is refused with advice to type it afresh.
 
 ### Trades
 - No trade changes a row unless its arranger asked for or accepted exactly that trade. Both of its places change together, or neither does.
@@ -99,6 +100,8 @@
 ### Names
 - A change of name, or an invitation, to a name that's in use is refused, with the suggestion to add an initial.
 - The names of those who are waiting, or were turned away, aren't in use. Nor is that of a withdrawn invitation.
-- Asking to join is never refused for its name, since that would tell a stranger who is in the circle. The coordinator who lets in someone whose name is in use is asked for another, and they come in under that.
+- Asking to join is never refused for its name, since that would tell a stranger who is in the circle. The coordinator who lets in someone whose name is in use, is blank or overrides its direction is asked for another, and they come in under that.
 - A coordinator who is added by the server's settings gets the first of "Coordinator", "Coordinator 2", "Coordinator 3" and so on that's not in use. They can change it, as any member can.
+- A Hangul filler, such as U+3164, counts both as a blank and as nothing, since fonts differ. "Sky", that and "blue" is the same as "Sky blue" and as "Skyblue".
+- Fabrics and members that are saved under a name that these rules would refuse keep it, and can be used, changed and merged as any other. The rules apply once the name is changed.
 - Namesakes who were let in or invited before these rules keep their names, and can do all that they could before. But another spelling of the shared name is refused, as "ANN" for "Ann", and so is a new invitation under it. One that was already sent still works.

@@ -36,7 +36,7 @@ export mutation rename(
 ) -> UserName {
   saved = as_member(user, db).name
   name = change.over(saved)
-  if name != saved { db.check_name_is_free(viewer_of(user), tx, name, user.id) }
+  if name != saved { db.check_new_name(viewer_of(user), tx, name, user.id) }
   db.put_name(user.id, name)
   name
 }

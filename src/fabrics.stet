@@ -2,6 +2,7 @@
 import calls { Edit, Seen }
 import server/backend { User }
 import ../share/cloth { Cloth, FabricId }
+import ./fabric_names
 import ./state { Fabric, State, viewer_of }
 
 pub data ListedFabric { key id: FabricId, cloth: Cloth, block_count: Int, may_change: Bool }
@@ -18,6 +19,7 @@ export query list(user: User, db: State) -> List<ListedFabric> {
 
 export mutation add(user: User, edit db: State, cloth: Cloth) -> FabricId {
   viewer = viewer_of(user)
+  check_has_no_flaw(cloth.name)
   if db.count_fabrics_named(viewer, cloth.name) > 0 { fail name_is_taken() }
   db.add_fabric(Fabric { added_by: viewer.id, cloth })
 }
@@ -33,8 +35,11 @@ export mutation update(user: User, edit db: State, id: FabricId, change: Edit<Cl
 
   cloth = change.over(saved.cloth)
   db.put_fabric(id, Fabric { ..saved, cloth })
-  is_renamed = cloth.name != saved.cloth.name
-  if is_renamed and db.count_fabrics_named(viewer, cloth.name) > 1 { fail name_is_taken() }
+  if cloth.name != saved.cloth.name {
+    check_has_no_flaw(cloth.name)
+    if db.count_fabrics_named(viewer, cloth.name) > 1 { fail name_is_taken() }
+  }
+
   cloth
 }
 
@@ -49,6 +54,10 @@ export mutation remove(user: User, edit db: State, id: FabricId, seen: Seen<Clot
   }
 
   db.remove_fabric(id)
+}
+
+fn check_has_no_flaw(name: Str) {
+  if fabric_names.flaw_in(name) is some(flaw) { fail calls.invalid(flaw.advice, field: "name") }
 }
 
 fn name_is_taken() -> calls.CallError {

@@ -40,7 +40,8 @@ test "a member can't change to a name that's in use, however it's typed" {
 
 test "nobody changes to, is invited by or is let in by a name that only reads like another's" {
   play(() => {
-    (name, reason) = each(("Ann\u{2800}", in_use), ("\u{202e}nnA", "afresh"), ("\u{2800}", "is blank"))
+    (name, reason) =
+      each(("Ann\u{2800}", in_use), ("\u{202e}nnA", "afresh"), ("\u{2800}", "is blank"))
     (_, (bo, _), _, _) = (invited("Ann"), invited("Bo"), joined_as(name, "new"), joined("Eve"))
     (cora, id) = (coordinator(), id_of(coordinator(), "new"))
     expect rename(bo, name) fails e and e.message.contains(reason)

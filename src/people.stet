@@ -9,6 +9,7 @@ import server/members
 import server/password_reset
 import ./account { UserName }
 import ./account_mail
+import ./fabric_names
 import ./roles
 import ./roles { Role }
 import ./state { database, State, is_let_in, viewer_of }
@@ -75,7 +76,7 @@ data Invitation { name: UserName, email: Text }
 Invitation is backend.Change {
   fn save(self, staff: Staff, edit db: State, edit tx: Tx) {
     member = password_reset.invite(edit tx, @email, members.as_staff(staff), database)
-    db.check_name_is_free(viewer_of(User.of_staff(staff)), tx, @name, member.id)
+    db.check_new_name(viewer_of(User.of_staff(staff)), tx, @name, member.id)
     db.put_name(member.id, @name)
     give_role(staff, db, edit tx, member.id, :member)
   }
@@ -105,12 +106,12 @@ export mutation set_role(staff: Staff, edit db: State, edit tx: Tx, id: Text, ro
 pub fn give_role(staff: Staff, db: State, edit tx: Tx, id: Str, role: Role) {
   spec is_coming_in = role.rank() >= Role.member.rank() and not is_let_in(old tx.members, id)
   claim if succeeds and is_coming_in and db.saved_name(id) is some(name) {
-    not db.is_name_in_use(old tx.members, name, id)
+    not db.is_name_in_use(old tx.members, name, id) and fabric_names.flaw_in(name) is none
   }
 
   if role is not :waiting and not is_let_in(tx.members, id) {
     viewer = viewer_of(User.of_staff(staff))
-    db.check_name_is_free(viewer, tx, db.name_of(viewer, id), id)
+    db.check_new_name(viewer, tx, db.name_of(viewer, id), id)
   }
 
   members.set_role(edit tx, id, role.rank(), members.as_staff(staff), database)

@@ -22,7 +22,11 @@ pub type UserName = Text
 pub data NameIndexes { name: store.Index<Text> }
 
 pub NameIndexes is store.Indexes<Text, UserName> {
-  fn add_keys(edit self, _id: Text, name: UserName) { @name.add(fabric_names.key_of(name)) }
+  fn add_keys(edit self, _id: Text, name: UserName) {
+    (first, second) = fabric_names.keys_of(name)
+    @name.add(first)
+    @name.add(second)
+  }
 }
 
 pub data Fabric { added_by: Text, cloth: Cloth }
@@ -31,7 +35,9 @@ pub data FabricIndexes { name: store.Index<Text> }
 
 pub FabricIndexes is store.Indexes<FabricId, Fabric> {
   fn add_keys(edit self, _id: FabricId, fabric: Fabric) {
-    @name.add(fabric_names.key_of(fabric.cloth.name))
+    (first, second) = fabric_names.keys_of(fabric.cloth.name)
+    @name.add(first)
+    @name.add(second)
   }
 }
 
@@ -125,10 +131,12 @@ pub fn State.is_name_in_use(self, accounts: members.Members, name: Str, wanted_b
     id != wanted_by
       and is_let_in(accounts, id)
       and @names.row(id) is some(theirs)
-      and fabric_names.key_of(theirs) == fabric_names.key_of(name)
+      and fabric_names.read_alike(theirs, name)
   })
 
-  holders = @names.all_with_key(it => it.name, fabric_names.key_of(name)).keys()
+  (first, second) = fabric_names.keys_of(name)
+  holders = @names.all_with_key(it => it.name, first).keys()
+    + @names.all_with_key(it => it.name, second).keys()
   holders.any(id => id != wanted_by and is_let_in(accounts, id))
 }
 
@@ -144,8 +152,10 @@ pub fn State.has_fabrics_of(self, design: Design) -> Bool {
     and @fabrics.has(center)
 }
 
+// The most fabrics that share one of this name's keys.
 fn State.count_named(self, name: Str) -> Int {
-  @fabrics.count_by(it => it.name, fabric_names.key_of(name))
+  (first, second) = fabric_names.keys_of(name)
+  max(@fabrics.count_by(it => it.name, first), @fabrics.count_by(it => it.name, second))
 }
 
 fn State.has_place(self, quilt_id: Str, spot: Spot) -> Bool {

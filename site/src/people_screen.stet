@@ -49,8 +49,11 @@ view Group(title: Str, listed: List<Person>) {
   }
 }
 
+// What's wrong with the name that a newcomer gave.
+type NameProblem = in_use | flawed
+
 view Newcomer(person: Person) {
-  var needs_name = false
+  var problem: NameProblem? = none
 
   <li tabindex="-1">
     <Avatar name={person.name}/>
@@ -59,8 +62,11 @@ view Newcomer(person: Person) {
       class="primary small"
       aria-label="Let {person.email} in"
       on.click={await Server.people.let_in(person.id, none) catch error {
-        if error.code != "name_in_use" { fail error }
-        @needs_name = true
+        @problem = match error.code {
+          "name_in_use" => :in_use
+          "name_is_flawed" => :flawed
+          else => fail error
+        }
       }}
     >
       "Let in"
@@ -72,22 +78,27 @@ view Newcomer(person: Person) {
     >
       "Turn away"
     </button>
-    if @needs_name {
-      <AnotherNameDialog person={person} on.close={@needs_name = false}/>
+    if @problem is some(problem) {
+      <AnotherNameDialog person={person} problem={problem} on.close={@problem = none}/>
     }
   </li>
 }
 
 // This closes when they've been let in, since their row among those who are waiting goes.
-view AnotherNameDialog(person: Person, on.close) {
+view AnotherNameDialog(person: Person, problem: NameProblem, on.close) {
   <dialog.Dialog aria-label="Choose another name" on.close={on.close()}>
     // allow(unchecked-edit): a name can't change while its owner waits, and isn't saved afterward.
     <form on.submit={await Server.people.let_in(person.id, form)}>
       <h2>"Choose another name"</h2>
       <p>
-        "Someone in the circle is already called {person.name}. What should {person.email} go by? You could add an initial."
+        match problem {
+          :in_use =>
+            "Someone in the circle is already called {person.name}. What should {person.email} go by? You could add an initial."
+          :flawed =>
+            "The name that {person.email} gave has hidden characters. What should they go by? Please type it afresh."
+        }
       </p>
-      <Field label="Name" name="name" value={person.name} required autocomplete="off" autofocus/>
+      <Field label="Name" name="name" value={if problem is :in_use { person.name } else { "" }} required autocomplete="off" autofocus/>
       <footer>
         <button type="button" on.click={on.close()}>"Cancel"</button>
         <button class="primary">"Let them in"</button>
