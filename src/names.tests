@@ -11,6 +11,7 @@ import ./main { play, play_with_namesake }
 import ./people { id_of, invited }
 import ./planning { start_quilt }
 import ./reset
+import ./twice_listed { start_circle }
 
 with scenarios, test_tabs
 
@@ -119,6 +120,22 @@ test "a name is free if its owner is waiting, was turned away, or is no longer i
     cora.send(Server.people.withdraw(id_of(cora, "dot")))
     for name in ["Eve", "Mal", "Dot"] { rename(bo, name) }
     cora.send(Server.people.invite("Bo", "other@example.com"))
+  })
+}
+
+test "nobody is put back to waiting, which would free their name" {
+  play(() => {
+    circle = start_circle()
+    id = id_of(circle.cora, "ann")
+    if each(false, true) { circle.cora.send(Server.people.set_role(id, :coordinator)) }
+    expect circle.cora.send(Server.people.set_role(id, :waiting)) fails e
+      and e.message.contains("Disable them instead")
+    expect rename(circle.bo, "Ann") fails e and e.message == in_use
+
+    tab = circle.open(circle.ann)
+    tab.click("Row 1, column 1: Star")
+    tab.click("Lay it as made")
+    expect tab.is_visible("It lies as made.")
   })
 }
 
