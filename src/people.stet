@@ -109,6 +109,9 @@ pub fn give_role(staff: Staff, db: State, edit tx: Tx, id: Str, role: Role) {
     not db.is_name_in_use(old tx.members, name, id) and fabric_names.flaw_in(name) is none
   }
 
+  // Nobody drops out of the circle, which would free their name while their blocks still show it.
+  claim before members.set_role(_, _, rank, _, _) { rank >= Role.member.rank() }
+
   if role is not :waiting and not is_let_in(tx.members, id) {
     viewer = viewer_of(User.of_staff(staff))
     db.check_new_name(viewer, tx, db.name_of(viewer, id), id)
