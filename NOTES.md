@@ -14,6 +14,7 @@
 - Only a coordinator changes a fabric's name, colors or print while it's in a block that someone other than its adder made, or in any block of a finished quilt. A block's middle counts.
 - Only a coordinator merges one fabric into another. Nobody else can, even if they added both.
 - Nobody comes into the circle under a name that's in use, or changes to one. A name is in use if someone else who has been let in or invited has it, even if they've since been disabled. Names are compared as fabrics' names are.
+- Nobody is put back to waiting, since that would free their name. The coordinator is told to disable them instead.
 
 ### The quilt
 - A block appears only once, even if two members pick it together.
@@ -74,7 +75,7 @@
 - An answer is to one asking. If the asker asks again, even for the same trade, an answer to the earlier request is refused.
 - If the other row changes hands while a member is about to commit to a trade, their press is stopped, and they can press again.
 - A trade within a member's own rows doesn't replace their request for that place, which goes on hold as it would for any move.
-- Someone who is disabled, or put back to waiting, keeps their requests while they keep their rows, and can still be asked.
+- Someone who is disabled keeps their requests while they keep their rows, and can still be asked.
 - A coordinator who is asked may withdraw the request in place of declining it, which leaves no note.
 - Any member can preview a request that isn't on hold. A preview and a suggestion end each other.
 

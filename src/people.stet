@@ -101,10 +101,9 @@ export mutation set_role(staff: Staff, edit db: State, edit tx: Tx, id: Text, ro
   give_role(staff, db, edit tx, id, role)
 }
 
-// Any role but waiting brings someone into the circle. A namesake who is already in keeps their
-// name.
+// This brings someone into the circle. A namesake who is already in keeps their name.
 pub fn give_role(staff: Staff, db: State, edit tx: Tx, id: Str, role: Role) {
-  spec is_coming_in = role.rank() >= Role.member.rank() and not is_let_in(old tx.members, id)
+  spec is_coming_in = not is_let_in(old tx.members, id)
   claim if succeeds and is_coming_in and db.saved_name(id) is some(name) {
     not db.is_name_in_use(old tx.members, name, id) and fabric_names.flaw_in(name) is none
   }
@@ -112,7 +111,11 @@ pub fn give_role(staff: Staff, db: State, edit tx: Tx, id: Str, role: Role) {
   // Nobody drops out of the circle, which would free their name while their blocks still show it.
   claim before members.set_role(_, _, rank, _, _) { rank >= Role.member.rank() }
 
-  if role is not :waiting and not is_let_in(tx.members, id) {
+  if role is :waiting {
+    fail calls.invalid("Nobody can be put back to waiting. Disable them instead.")
+  }
+
+  if not is_let_in(tx.members, id) {
     viewer = viewer_of(User.of_staff(staff))
     db.check_new_name(viewer, tx, db.name_of(viewer, id), id)
   }
