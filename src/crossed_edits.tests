@@ -2,8 +2,11 @@
 import calls { Edit }
 import test_tabs { BrowserTab, css }
 import server/scenarios { wait }
+import ../share/block { Design }
 import ./blocks { choose }
+import ./fabrics { solid }
 import ./main { play }
+import ./merging { Merge }
 import ./twice_listed { Circle, green, merged, start_circle, unmerged }
 
 with scenarios, test_tabs
@@ -45,5 +48,50 @@ test "a correction that crosses a merge names the fabric that stays" {
     wait(1s)
     tab.click("Save")
     expect tab.has_text(css(".fabric-picker"), changed_to("Indigo")) and circle.blocks() == merged
+  })
+}
+
+// ## Any part, however it's changed
+
+const pickers: [Str] = [
+  "Top edge",
+  "Right edge",
+  "Bottom edge",
+  "Left edge",
+  "Fabric in the middle",
+]
+
+fn fabric_at(edit design: Design, part: Int) -> edit Int {
+  match part {
+    0 => design.edges.top
+    1 => design.edges.right
+    2 => design.edges.bottom
+    3 => design.edges.left
+    else => design.center
+  }
+}
+
+// Plum is added while the form is open. A page whose stream is held hears of nothing until Save.
+test "no fabric is called by a number, whichever part has changed, and however" {
+  play(() => {
+    (part, is_merge, is_heard) = (each(0..5), each(false, true), each(true, false))
+    circle = start_circle()
+    var boat = circle.ann.send(Server.blocks.to_edit(circle.id("Boat"))).block.design
+    tab = edit_boat(circle)
+    choose(tab, pickers[part], "Gold")
+    if not is_heard { tab.set_network(:hold_streams) }
+    plum = circle.bo.send(Server.fabrics.add(solid("Plum")))
+    if is_merge {
+      circle.merge(Merge { from: fabric_at(edit boat, part), into: plum })
+    } else {
+      circle.correct("Boat", (edit it) => fabric_at(edit it, part) = plum)
+    }
+
+    wait(1s)
+    tab.click("Save")
+    expect tab.texts(css(".fabric-picker"))[part].contains(changed_to("Plum"))
+    expect not tab.texts(css("body"))[0].bytes.any(it => it.is_digit())
+    tab.click("Use theirs")
+    expect tab.texts(css(".fabric-picker > button"))[part] == "Plum"
   })
 }
