@@ -82,6 +82,7 @@
 ### Blocks, fabrics and notes
 - A placed block can be corrected by its maker or a coordinator. It can't be made upright while it lies turned.
 - Before a correction adds any clash, they're shown the quilt, the fabric and the seam of each, and asked. Saying no saves nothing, and leaves the form as they filled it in. A clash that's already there isn't asked about.
+- If someone else's correction or a merge changes a part that they've also changed, their Save is stopped. It names the fabric that's there now, and asks which to keep.
 - A correction's note is under the corrector's name, and is then an ordinary note. It names the block as it's now called, its row and column, and each clash that was added. A row that's nobody's gets one too. A correction leaves none if the edges stay the same, or the block is in the basket or in the corrector's own row.
 - Renaming or recoloring a fabric changes it in every quilt, even a finished one. While only a coordinator may, its adder isn't offered the change, and one that they'd begun is refused, saying to ask a coordinator.
 - Notes and blocks have no quota.

@@ -7,7 +7,7 @@ import ./blocks { choose }
 import ./fabrics { solid }
 import ./main { play }
 import ./merging { Merge }
-import ./twice_listed { Circle, green, merged, start_circle, unmerged }
+import ./twice_listed { Circle, gold, green, merged, start_circle, unmerged }
 
 with scenarios, test_tabs
 
@@ -28,7 +28,7 @@ test "a correction that crosses another names the other fabric, and keeps whiche
     _ = circle.cora.send(Server.blocks.update(circle.id("Boat"), [], Edit.of(was, now)))
     wait(1s)
     tab.click("Save")
-    expect tab.has_text(css(".fabric-picker"), changed_to("Green"))
+    expect tab.has_text(css(".fabric-picker"), changed_to("Green")) and tab.is_focused("Top edge")
 
     (answer, name, boat) =
       each(("Use theirs", "Green", "Boat 6463"), ("Keep mine", "Gold", "Boat 5463"))
@@ -71,7 +71,8 @@ fn fabric_at(edit design: Design, part: Int) -> edit Int {
   }
 }
 
-// Plum is added while the form is open. A page whose stream is held hears of nothing until Save.
+// Plum is added while the form is open. If the Save is already on its way, the page has heard of
+// nothing, and the server refuses it.
 test "no fabric is called by a number, whichever part has changed, and however" {
   play(() => {
     (part, is_merge, is_heard) = (each(0..5), each(false, true), each(true, false))
@@ -79,7 +80,11 @@ test "no fabric is called by a number, whichever part has changed, and however" 
     var boat = circle.ann.send(Server.blocks.to_edit(circle.id("Boat"))).block.design
     tab = edit_boat(circle)
     choose(tab, pickers[part], "Gold")
-    if not is_heard { tab.set_network(:hold_streams) }
+    if not is_heard {
+      tab.set_network(:late_request(1s))
+      tab.click("Save")
+    }
+
     plum = circle.bo.send(Server.fabrics.add(solid("Plum")))
     if is_merge {
       circle.merge(Merge { from: fabric_at(edit boat, part), into: plum })
@@ -87,11 +92,23 @@ test "no fabric is called by a number, whichever part has changed, and however" 
       circle.correct("Boat", (edit it) => fabric_at(edit it, part) = plum)
     }
 
-    wait(1s)
-    tab.click("Save")
+    wait(5s)
+    if is_heard { tab.click("Save") }
     expect tab.texts(css(".fabric-picker"))[part].contains(changed_to("Plum"))
     expect not tab.texts(css("body"))[0].bytes.any(it => it.is_digit())
     tab.click("Use theirs")
     expect tab.texts(css(".fabric-picker > button"))[part] == "Plum"
+  })
+}
+
+test "a fabric that's chosen and then merged away still has to be chosen again" {
+  play(() => {
+    circle = start_circle()
+    tab = edit_boat(circle)
+    choose(tab, "Top edge", "Gold")
+    circle.merge(Merge { from: gold, into: green })
+    wait(1s)
+    tab.click("Save")
+    expect tab.has_text(css("form"), "has just been removed. Choose another.")
   })
 }

@@ -59,12 +59,10 @@ fn main_after_older_release() -> u8 {
 }
 
 // State's fabrics, with none of its rules.
-type OlderState {
-  fabrics: store.Table<Int, state.Fabric> = store.Table(),
-  last_fabric_id: Int = 0,
-}
+type OlderState { fabrics: store.Table<Int, state.Fabric> = store.Table(), last_fabric_id: Int = 0 }
 
 OlderState is store.Tables
+
 OlderState is saved_state.Stored {
   fn rules(_before: OlderState, _after: OlderState, edit _tx: saved_state.Tx) {}
 }

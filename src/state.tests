@@ -96,7 +96,8 @@ pub fn are_same_name(saved: Str, wanted: Str) -> Bool {
 test "no fabric, and nobody in the circle, is given a name that's blank or overrides its direction" {
   (role, name) = (each(Role.all), each("\u{202e}nnA", "A\u{202d}nn", "\u{2800}", "\u{200f}כחול"))
   is_fine = name.ends_with("כחול")
-  expect broken_by("ann", db => db.put_fabric(each(3, 4), fabric_by("ann", name))).contains("as it's typed")
+  expect broken_by("ann", db => db.put_fabric(each(3, 4), fabric_by("ann", name)))
+      .contains("as it's typed")
     == not is_fine
 
   var after = State {}, tx = saved_state.fake_tx("cora", Moment.epoch(), Role.coordinator.rank())

@@ -10,8 +10,14 @@ import ./frame { Field }
 // A part of a block that has a fabric.
 pub type Part = edge(Side) | center
 
-// `on.missing` says that this part needs a fabric that isn't listed yet.
-pub view DesignFields(edit design: Draft<Design>, stash: List<ListedFabric>, on.missing: Part) {
+// `on.missing` says that this part needs a fabric that isn't listed yet. `saved` is the block as
+// it's now recorded, if it's being corrected.
+pub view DesignFields(
+  edit design: Draft<Design>,
+  stash: List<ListedFabric>,
+  saved: Design? = none,
+  on.missing: Part,
+) {
   live preview = preview_of(@design)
 
   <div class="design-fields">
@@ -20,24 +26,28 @@ pub view DesignFields(edit design: Draft<Design>, stash: List<ListedFabric>, on.
         title="Top edge"
         stash={stash}
         choice={edit @design.edges.top}
+        saved={saved?.edges.top}
         on.missing={on.missing(:edge(:top))}
       />
       <FabricPicker
         title="Right edge"
         stash={stash}
         choice={edit @design.edges.right}
+        saved={saved?.edges.right}
         on.missing={on.missing(:edge(:right))}
       />
       <FabricPicker
         title="Bottom edge"
         stash={stash}
         choice={edit @design.edges.bottom}
+        saved={saved?.edges.bottom}
         on.missing={on.missing(:edge(:bottom))}
       />
       <FabricPicker
         title="Left edge"
         stash={stash}
         choice={edit @design.edges.left}
+        saved={saved?.edges.left}
         on.missing={on.missing(:edge(:left))}
       />
       <div class="preview"><BlockArt design={@preview}/></div>
@@ -67,6 +77,7 @@ pub view DesignFields(edit design: Draft<Design>, stash: List<ListedFabric>, on.
         title="Fabric in the middle"
         stash={stash}
         choice={edit @design.center}
+        saved={saved?.center}
         on.missing={on.missing(:center)}
       />
       <label>

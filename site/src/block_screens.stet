@@ -80,6 +80,7 @@ view EditBlockScreen(id: Text) at "/blocks/{id}/edit" in Shell {
       <DesignFields
         design={edit @draft}
         stash={by_name(@stash)}
+        saved={@listed.block.design}
         on.missing={@needs_fabric = value}
       />
       <footer>

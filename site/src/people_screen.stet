@@ -92,13 +92,18 @@ view AnotherNameDialog(person: Person, problem: NameProblem, on.close) {
       <h2>"Choose another name"</h2>
       <p>
         match problem {
-          :in_use =>
-            "Someone in the circle is already called {person.name}. What should {person.email} go by? You could add an initial."
-          :flawed =>
-            "The name that {person.email} gave has hidden characters. What should they go by? Please type it afresh."
+          :in_use => "Someone in the circle is already called {person.name}. What should {person.email} go by? You could add an initial."
+          :flawed => "The name that {person.email} gave has hidden characters. What should they go by? Please type it afresh."
         }
       </p>
-      <Field label="Name" name="name" value={if problem is :in_use { person.name } else { "" }} required autocomplete="off" autofocus/>
+      <Field
+        label="Name"
+        name="name"
+        value={if problem is :in_use { person.name } else { "" }}
+        required
+        autocomplete="off"
+        autofocus
+      />
       <footer>
         <button type="button" on.click={on.close()}>"Cancel"</button>
         <button class="primary">"Let them in"</button>
