@@ -1,10 +1,12 @@
 // Leaving a page, by a reload or by signing out, waits or warns only while something is unsaved.
-import test_tabs { BrowserTab }
+import test_tabs { BrowserTab, css }
 import server/scenarios { becomes_true, wait }
+import ../share/block { Design, Edges }
 import ../share/layout { Layout }
 import ./main { play }
 import ./quilts
-import ./twice_listed { Circle, start_circle }
+import ./trades
+import ./twice_listed { Circle, red, start_circle }
 
 with scenarios, test_tabs
 
@@ -91,5 +93,59 @@ test "signing out waits for a taking out that's on its way, and for no more" {
     left = take_some_out(tab)
     expect saved(circle).pieces.size == 3
     expect signs_out_within(6s, tab) and saved(circle).pieces.size == left
+  })
+}
+
+// ## Any change
+
+// Each way that Bo can change the quilt, as the buttons that he presses. The last one saves.
+const changes: List<List<Text>> = [
+  ["Row 2, column 2: empty", "Boat, as made"],
+  ["Row 2, column 1: Tree", "Lay it upside down"],
+  ["Row 2, column 1: Tree", "Lay it turned right", "Do it anyway"],
+  ["Row 2, column 1: Tree", "Move or swap", "Row 2, column 2: empty"],
+  ["Row 2, column 1: Tree", "Take out"],
+  ["Row 2, column 1: Tree", "delete"],
+  ["Row 2, column 1: Tree", "Take out", "Undo"],
+  ["Empty my rows", "Empty them"],
+  ["Suggest blocks", "Keep these"],
+  ["Row 2, column 2: empty", "Find a trade", "Heart", "Boat, as made", "Ask Ann"],
+]
+
+fn take_step(tab: BrowserTab, step: Str) {
+  match step {
+    "delete" => tab.press(step)
+    "Heart" => tab.click(css(".prospects button", showing: step))
+    else => tab.click(step)
+  }
+}
+
+test "leaving waits or warns just while a change is on its way, whatever the change is" {
+  play(() => {
+    (steps, is_late, is_signing_out) = (each(changes), each(false, true), each(false, true))
+    circle = start_circle()
+    circle.correct("Tree", (edit it) => it = Design {
+      ..it,
+      is_upright: false,
+      edges: Edges { ..it.edges, left: red },
+    })
+
+    tab = circle.open(circle.bo)
+    for step in steps[..steps.size - 1] {
+      take_step(tab, step)
+      wait(1s)
+    }
+
+    before = saved(circle)
+    if is_late { tab.set_network(:late_request(1500ms)) }
+    take_step(tab, steps[steps.size - 1])
+    if is_signing_out {
+      expect signs_out_within(if is_late { 2500ms } else { 900ms }, tab)
+    } else {
+      expect is_warned_by_reload(tab) == is_late
+      wait(2s)
+    }
+
+    expect saved(circle) != before or circle.ann.send(Server.trades.list(circle.quilt)).size == 1
   })
 }
