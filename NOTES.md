@@ -16,6 +16,9 @@
 - Nobody comes into the circle under a name that's in use, or changes to one. A name is in use if someone else who has been let in or invited has it, even if they've since been disabled. Names are compared as fabrics' names are.
 - Nobody is put back to waiting, since that would free their name. The coordinator is told to disable them instead.
 
+### Leaving
+- Signing out waits, and a reload warns, only while something is unsaved. An offer to undo isn't, but an undo that has been pressed is, until it's saved.
+
 ### The quilt
 - A block appears only once, even if two members pick it together.
 - A place holds only one block, and every placed block is inside its quilt.

@@ -93,6 +93,8 @@ test "signing out waits for a taking out that's on its way, and for no more" {
     left = take_some_out(tab)
     expect saved(circle).pieces.size == 3
     expect signs_out_within(6s, tab) and saved(circle).pieces.size == left
+    wait(5s)  // The page sends it again after two seconds, so the first try may still be out.
+    expect saved(circle).pieces.size == left
   })
 }
 

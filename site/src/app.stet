@@ -21,8 +21,8 @@ import ./waiting { Waiting }
 import ./welcome { Welcome }
 
 // So that no screen accepts a clash in the member's name. The first of these asks about any new
-// one, and the second's undo only brings back those that were marked.
-claim never uses arranging.arrange except [saving.save_layout, saving.take_out]
+// one, the second accepts none, and its undo only brings back those that were marked.
+claim never uses arranging.arrange except [saving.save_layout, saving.take_out, saving.put_back]
 claim never uses blocks.update except [saving.save_correction]
 
 // The page's settings, which an ordinary app leaves as they are.

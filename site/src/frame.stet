@@ -7,6 +7,7 @@ import widgets/toasts
 import widgets/tooltips
 import ../../src/account
 import ../../src/fabrics
+import ./saving { UndoOffers }
 import ./sign_in { SignInAgain }
 import ./swatches { FabricPatterns }
 
@@ -17,6 +18,7 @@ pub view Frame(children: view()) {
 
   // An invisible screen keeps its typing and its scroll position.
   <div class.signed-out={Server.session_ended}>children()</div>
+  <UndoOffers/>
 
   // The last title wins, and the screen's may be private.
   if Server.session_ended { <title>"Sign in again"</title> }

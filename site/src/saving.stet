@@ -1,6 +1,7 @@
 // Sends a member's changes to the server.
 import calls { Edit }
 import form_state
+import page
 import widgets/dialog
 import widgets/toasts
 import ../../share/block { Design, Piece, Turn }
@@ -75,14 +76,30 @@ pub fn take_out(quilt: Quilt, spots: List<Spot>, news: Text) {
   var after = copy before
   for spot in spots { after = after.with_piece(spot, none) }
   await Server.arranging.arrange(id, steps_between(before, after), [])
-  offer_undo(id, before, after, news)
+  @offers.push(UndoOffer { id: page.uuid(), quilt_id: id, before, after, news })
 }
 
-// This isn't part of any view, so the offer outlasts the panel that it came from.
-action offer_undo(id: Text, before: Layout, after: Layout, news: Text) {
+data UndoOffer { key id: Text, quilt_id: Text, before: Layout, after: Layout, news: Text }
+
+var offers: List<UndoOffer> = []
+
+// Draw this once, outside the screens, so that an offer outlasts the panel that it came from.
+pub view UndoOffers() {
+  for offer in @offers { <UndoToast offer={offer}/> }
+}
+
+view UndoToast(offer: UndoOffer) {
+  // An action that waits and may then save counts as unsaved work, and holds up leaving. A task
+  // doesn't, so only the undo itself is an action.
+  task ask {
+    if await toasts.show_with_button(offer.news, "Undo") { put_back(offer) }
+    @offers.retain(it => it.id != offer.id)
+  }
+}
+
+action put_back(offer: UndoOffer) {
   overlap if running
 
-  if await toasts.show_with_button(news, "Undo") {
-    await Server.arranging.arrange(id, steps_between(after, before), before.clashes())
-  }
+  steps = steps_between(offer.after, offer.before)
+  await Server.arranging.arrange(offer.quilt_id, steps, offer.before.clashes())
 }
