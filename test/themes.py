@@ -129,7 +129,8 @@ if not chromium.PROGRAM:
 with tempfile.TemporaryDirectory(ignore_cleanup_errors=True) as folder, server(folder), chromium.open_tab(folder) as tab:
     call("account/sign_in", **LOGIN)
     for cookie in cookies:
-        tab.send("Network.setCookie", name=cookie.name, value=cookie.value, url=URL, httpOnly=True)
+        is_hidden = cookie.has_nonstandard_attr("HttpOnly")
+        tab.send("Network.setCookie", name=cookie.name, value=cookie.value, url=URL, httpOnly=is_hidden)
     cloths = ({"name": name, "color": color, "print": "solid", "ink": color} for name, color in FABRICS.items())
     ids = {cloth["name"]: call("fabrics/add", cloth=cloth) for cloth in cloths}
     check_random_quilt(tab, ids, random.Random(1), 12, 12)
