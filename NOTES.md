@@ -1,7 +1,7 @@
 # Notes
 
 ## Open questions
-- Should a merge be allowed to change a finished quilt? Its ticket says that every edge and middle changes, but a finished quilt's blocks have to stay as they are, with no clashes. For now that rule wins: a fabric that's in a finished quilt can't be merged into another until the quilt is reopened.
+- Should other characters that set a text's direction be refused in a name too? Only U+202D and U+202E are, but U+202B followed by "nnA", with U+200F between its letters, is also drawn as "Ann". Refusing those could turn away Hebrew or Arabic names that are pasted, so for now they're allowed, and count as nothing.
 
 ## Rules that must always hold
 ### Who may see and do what
@@ -43,6 +43,7 @@
 
 ### Merging fabrics
 - A merge is saved whole, with its notes, or not at all. No block is ever left with a fabric that isn't listed.
+- A merge never changes a finished quilt.
 - A merge moves and turns no block, and changes nothing of a block but that one fabric.
 - A merge saves nothing if either fabric has been changed or removed since the coordinator saw it, or if there would be a new clash that they weren't shown.
 

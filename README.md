@@ -7,8 +7,10 @@ A web app in which a sewing circle arranges a quilt together, so that no fabric 
 Then open http://127.0.0.1:8081 and sign in with those, as the coordinator. Others create an account and wait to be let in, or are invited from the People screen. Until mail is set up, the server prints what it would send. It needs Node 22.15 or later.
 
     stet prove              # proves the claims
-    stet test --scripts     # runs the tests, and then the built server
+    stet test --scripts     # runs the tests, and then the built server and page
     stet accept             # records the saved types, after they change
+
+No fabric or member is given a name that reads like another's, but there are two limits to that. Letters of different alphabets stay different however alike they look, so "Navy" can be listed again with a Cyrillic "а". And only the two characters that override a text's direction are refused, though others can be combined to draw a name backward.
 
 NOTES.md has the rules. To read the code, start at share/layout.stet, which judges clashes and offers for both sides, and share/trade.stet, which finds trades. Then read src/state.stet, src/rules.stet and src/access.stet. The other files in src/ export what the screens in site/src/ call.
 
@@ -34,7 +36,7 @@ For every change that the server saves, including any that's added later:
 - A place holds one block, every placed block exists and is inside its quilt, and an upright one is never turned.
 - A block is only placed, turned or moved into a clash if the change records that clash as agreed to.
 - A block's fabrics are all listed, so a fabric can't be removed while a block has it.
-- A fabric isn't given a name that's found to be another's. Finding that out is only tested.
+- A fabric isn't given a name that's found to be another's, to be blank, or to override its direction. Finding that out is only tested.
 - Only a coordinator changes a fabric once it's in a finished quilt, or in a block made by anyone but the member who added the fabric. A block's middle counts.
 - Only a coordinator changes a quilt's plan. Someone who is still waiting changes no fabric, block, quilt, request or note.
 - Nobody adds a fabric, a block, a note or a request under another's account. Only a coordinator changes another's fabric, block or note.
@@ -54,7 +56,8 @@ Moving blocks:
 
 Correcting a block, and letting someone in:
 - A correction adds no clash, to any quilt, unless the call names its quilt, seam and fabric.
-- Someone who was waiting isn't let in while another who has been let in or invited has their name. Which names count as the same is only tested. The name of a coordinator from the settings is only checked, as below.
+- Someone who was waiting isn't let in while another who has been let in or invited has their name, or under one that's found to be blank or to override its direction. Which names count as the same, or as those, is only tested. The name of a coordinator from the settings is only checked, as below.
+- Nobody's role is set to waiting, so nobody is put back there.
 - The compiler checks that only a correction or a merge replaces a block's record, and that only one function changes an account's role.
 
 Merging one fabric into another:
@@ -72,9 +75,10 @@ Where these proofs stop:
 
 ## What holds in other ways
 - **A block appears only once** in what's saved, since its place is kept under its own id. Likewise a place has one request at most, since that's kept under the place.
-- **Checked on every change, and tested:** only a coordinator sets someone else's name, and nobody who has been let in or invited is given a name that's in use. Namesakes from before that rule may still share one.
+- **Checked on every change, and tested:** only a coordinator sets someone else's name, and nobody who has been let in or invited is given a name that's in use, is blank or overrides its direction. Names from before those rules stay as they are, so two members or two fabrics may still share one.
 - **That a fair call is allowed is only tested.** src/agreement.tests makes random moves on two quilts and their blocks, fabrics and trades, often two at once and with restarts, and compares the server with a plain model. Other tests have four members pick one block together, lose replies and break the disk.
 - **The page's screens are only tested:** what they draw, what they pass to the proved functions, and that they ask before accepting a new clash, and warn before cutting off a block. The compiler checks that no screen arranges or corrects blocks except through site/src/saving.stet, which asks about clashes. Trades go their own way, since the server refuses one that would clash, and a merge has its own dialog. src/open_page.tests works on a page at random while the quilt changes under it.
+- **So are how it looks and how it's left.** test/themes.py reads the marks and the fabrics' colors from Chromium's pixels, light and dark, and with its imitation of a contrast theme. Scenes test that nothing is previewed after a no, that a block's form calls no fabric by a number, and that leaving a quilt waits or warns only while a change is unsaved.
 - **Also only tested:** that visitors see nothing, that the calls about accounts give away no email address, that only coordinators let people in, that asking to join gives away no member's name, that rows only go to members, and that fabrics, blocks, plans and notes are saved as they were typed.
 - **Only tested about trades:** that only those with a row that someone arranges are offered, that one that doesn't fit isn't asked for, which requests are shown as on hold and why, and the first screen's count.
 - **Only tested about merges:** that only a coordinator previews or makes one, the preview's count of blocks, the wording of its refusals, and that a crash or a failing disk leaves all of it or none.
