@@ -46,28 +46,28 @@ test "a long run agrees with the model too, and meets every kind of refusal" {
 // Returns the refusals that came up.
 fn compare(seed: Int, rounds: Int = 130) -> List<Refusal> {
   var rng = random.new(seed), model = Model {}, refusals = List<Refusal>()
-  var circle = gather(model)
+  var driver = gather(model)
   for _ in 0..rounds {
     while model.quilts.count(it => it.stage is not :deleted) < 2 {
       shape = draw_shape(edit rng)
-      circle.start_quilt(shape)
+      driver.start_quilt(shape)
       model.quilts.push(Frame { shape })
     }
 
     // A fabric that's been merged away is soon listed afresh, so that they never run out.
     if rng.below(4) == 0 and model.gone.pop() is some(fabric) {
-      circle.fabric_ids[fabric - 1] = circle.add_fabric(fabric, model.reds[fabric - 1])
+      driver.fabric_ids[fabric - 1] = driver.add_fabric(fabric, model.reds[fabric - 1])
     }
 
     moves = List.filled_by(1 + rng.below(2), _ => draw_move(edit rng, model))
-    allowed = tasks.map(moves, ((mover, move)) => circle.send(mover, move))
+    allowed = tasks.map(moves, ((mover, move)) => driver.send(mover, move))
     if rng.below(100) == 0 {
       kill()
       start([])
     }
 
     // Two moves at once have to work out as if one of them had come first.
-    seen = (allowed, circle.look())
+    seen = (allowed, driver.look())
     endings = [false, true].map(is_reversed => ending_of(model, moves, is_reversed))
     ending = endings.first_where(it => it.as_seen() == seen) else endings[0]
     expect ending.as_seen() == seen
@@ -161,9 +161,11 @@ fn expected_sight(model: Model, quilt: Int) -> Sight {
 
 // ## The server's side
 
+// Makes the model's moves on the server, and reads back what a member sees.
+//
 // The lists are in the model's order. `shown` has each quilt as it was last seen, by its number,
 // and `requests` each request, by its quilt's number and its asker's place.
-data Circle {
+data Driver {
   clients: List<TestClient>,
   member_ids: List<Text>,
   fabric_ids: List<FabricId> = [],
@@ -173,33 +175,33 @@ data Circle {
   requests: Map<(Int, Spot), Request> = Map(),
 }
 
-fn gather(model: Model) -> Circle {
+fn gather(model: Model) -> Driver {
   ((ann, ann_id), (bo, bo_id), cora) = (invited("ann"), invited("bo"), coordinator())
   _ = cora.send(Server.account.rename(Edit.of("Coordinator", "cora")))
-  var circle = Circle { member_ids: [ann_id, bo_id, id_of(cora, "cora")], clients: [ann, bo, cora] }
-  for index, red in model.reds { circle.fabric_ids.push(circle.add_fabric(index + 1, red)) }
+  var driver = Driver { member_ids: [ann_id, bo_id, id_of(cora, "cora")], clients: [ann, bo, cora] }
+  for index, red in model.reds { driver.fabric_ids.push(driver.add_fabric(index + 1, red)) }
   for block, sewn in model.blocks {
-    id = circle.client(maker_of(block)).send(Server.blocks.add(circle.design(sewn)))
-    circle.block_ids.push(id)
+    id = driver.client(maker_of(block)).send(Server.blocks.add(driver.design(sewn)))
+    driver.block_ids.push(id)
   }
 
-  circle
+  driver
 }
 
-fn Circle.client(self, person: Person) -> TestClient { @clients[Int(person)] }
+fn Driver.client(self, person: Person) -> TestClient { @clients[Int(person)] }
 
-fn Circle.add_fabric(self, fabric: Int, red: u8) -> FabricId {
+fn Driver.add_fabric(self, fabric: Int, red: u8) -> FabricId {
   @client(:ann).send(Server.fabrics.add(red_cloth(fabric, red)))
 }
 
-fn Circle.start_quilt(edit self, shape: Shape) {
+fn Driver.start_quilt(edit self, shape: Shape) {
   id = @client(:cora).send(Server.planning.start(@plan(shape)))
   @quilt_ids.push(id)
   _ = @look()
 }
 
 // Returns whether the server allowed it. A broken rule or a panic would give 500.
-fn Circle.send(self, mover: Person, move: Move) -> Bool {
+fn Driver.send(self, mover: Person, move: Move) -> Bool {
   client = @client(mover)
   reply = match move {
     :arrange(quilt, lifted, placed, accepted) => {
@@ -262,15 +264,15 @@ fn Circle.send(self, mover: Person, move: Move) -> Bool {
   reply.status() == 200
 }
 
-fn Circle.fabric_id(self, fabric: Int) -> FabricId { @fabric_ids[fabric - 1] }
-fn Circle.digit(self, id: FabricId) -> Int { 1 + (@fabric_ids.find(id) else panic("unknown id")) }
+fn Driver.fabric_id(self, fabric: Int) -> FabricId { @fabric_ids[fabric - 1] }
+fn Driver.digit(self, id: FabricId) -> Int { 1 + (@fabric_ids.find(id) else panic("unknown id")) }
 
-fn Circle.digits(self, edges: Edges) -> Int {
+fn Driver.digits(self, edges: Edges) -> Int {
   Edges { top, right, bottom, left } = edges
   @digit(top) * 1000 + @digit(right) * 100 + @digit(bottom) * 10 + @digit(left)
 }
 
-fn Circle.design(self, sewn: Sewn) -> Design {
+fn Driver.design(self, sewn: Sewn) -> Design {
   var design = design_of(sewn.digits, sewn.is_upright)
   Edges { top, right, bottom, left } = design.edges
   design.edges = Edges {
@@ -283,7 +285,7 @@ fn Circle.design(self, sewn: Sewn) -> Design {
   Design { ..design, name: "Block", center: @fabric_id(sewn.middle) }
 }
 
-fn Circle.sewn(self, design: Design) -> Sewn {
+fn Driver.sewn(self, design: Design) -> Sewn {
   Sewn {
     digits: @digits(design.edges),
     middle: @digit(design.center),
@@ -296,22 +298,22 @@ fn red_cloth(fabric: Int, red: u8) -> Cloth {
   Cloth { ..solid("{fabric}"), color: colors.rgb(red, 0, 0) }
 }
 
-fn Circle.quilt_clashes(self, seams: [(Int, Seam)]) -> List<QuiltClash> {
+fn Driver.quilt_clashes(self, seams: [(Int, Seam)]) -> List<QuiltClash> {
   seams.map(((quilt, seam)) => QuiltClash { quilt_id: @quilt_ids[quilt], clash: @clash_at(seam) })
 }
 
-fn Circle.clash_at(self, seam: Seam) -> Clash {
+fn Driver.clash_at(self, seam: Seam) -> Clash {
   Seam { row, column, is_below, fabric } = seam
   second = if is_below { at(row + 1, column) } else { at(row, column + 1) }
   Clash { first: at(row, column), second, fabric: @fabric_id(fabric) }
 }
 
-fn Circle.plan(self, shape: Shape) -> Plan {
+fn Driver.plan(self, shape: Shape) -> Plan {
   arrangers = shape.arrangers.map(row => row.map(person => copy @member_ids[Int(person)]))
   Plan { name: "Spring", columns: shape.columns, arrangers }
 }
 
-fn Circle.steps(self, lifted: [Laid], placed: [Laid]) -> List<Step> {
+fn Driver.steps(self, lifted: [Laid], placed: [Laid]) -> List<Step> {
   var steps = lifted.map(it => Step { spot: at(it.row, it.column), was: @pick(it) })
   for one in placed {
     spot = at(one.row, one.column)
@@ -324,11 +326,11 @@ fn Circle.steps(self, lifted: [Laid], placed: [Laid]) -> List<Step> {
   steps
 }
 
-fn Circle.pick(self, laid: Laid) -> Pick {
+fn Driver.pick(self, laid: Laid) -> Pick {
   Pick { block_id: @block_ids[laid.block], turn: Turn.all[laid.quarters] }
 }
 
-fn Circle.terms(self, deal: Deal) -> Terms {
+fn Driver.terms(self, deal: Deal) -> Terms {
   (own, other) = (at(deal.got.row, deal.got.column), at(deal.given.row, deal.given.column))
   turns = Map.of(deal.seen, it => (at(it.row, it.column), Turn.all[it.quarters]))
   other_was = turns.get(other) else panic("it was filled")
@@ -342,7 +344,7 @@ fn Circle.terms(self, deal: Deal) -> Terms {
   }
 }
 
-fn Circle.request(self, plea: Plea) -> Seen<Request> {
+fn Driver.request(self, plea: Plea) -> Seen<Request> {
   Laid { quilt, row, column, .. } = plea.deal.got
   Seen.of(@requests.get((quilt, at(row, column))) else panic("it has been seen"))
 }
@@ -351,7 +353,7 @@ fn number_of(ids: [Text], id: Str) -> Int {
   ids.find_where(it => it == id) else panic("unknown id")
 }
 
-fn Circle.look(edit self) -> View {
+fn Driver.look(edit self) -> View {
   basket = @client(:bo).send(Server.arranging.basket())
   waiting = @client(:bo).send(Server.trades.waiting())
   var sights = List<Sight>()
@@ -377,7 +379,7 @@ fn Circle.look(edit self) -> View {
   }
 }
 
-fn Circle.sight_of(self, shown: Quilt, basket: [Block]) -> Sight {
+fn Driver.sight_of(self, shown: Quilt, basket: [Block]) -> Sight {
   (quilt, layout) = (number_of(@quilt_ids, shown.id), shown.layout)
   var sight = Sight {
     arrangers: shown.rows.map(row => row.arranger else ""),
@@ -404,7 +406,7 @@ fn Circle.sight_of(self, shown: Quilt, basket: [Block]) -> Sight {
   sight
 }
 
-fn Circle.asking_of(self, quilt: Int, listed: ListedRequest) -> Asking {
+fn Driver.asking_of(self, quilt: Int, listed: ListedRequest) -> Asking {
   trade = listed.trade
   Asking {
     asker: listed.asker,
@@ -415,12 +417,12 @@ fn Circle.asking_of(self, quilt: Int, listed: ListedRequest) -> Asking {
   }
 }
 
-fn Circle.laid_at(self, quilt: Int, spot: Spot, block: Block, turn: Turn) -> Laid {
+fn Driver.laid_at(self, quilt: Int, spot: Spot, block: Block, turn: Turn) -> Laid {
   number = number_of(@block_ids, block.id)
   Laid { quilt, row: spot.row, column: spot.column, block: number, quarters: Int(turn) }
 }
 
-fn Circle.seam_of(self, clash: Clash) -> Seam {
+fn Driver.seam_of(self, clash: Clash) -> Seam {
   Clash { first, second, fabric } = clash
   Seam {
     row: first.row,

@@ -4,25 +4,21 @@ import test_tabs { BrowserTab, css }
 import server/scenarios { wait }
 import ../share/block { Design }
 import ./blocks { choose }
+import ./circle { gold, green, merged, start_twice_listed, unmerged }
 import ./fabrics { solid }
 import ./main { play }
 import ./merging { Merge }
-import ./twice_listed { Circle, gold, green, merged, start_circle, unmerged }
 
 with scenarios, test_tabs
-
-fn edit_boat(circle: Circle) -> BrowserTab {
-  circle.ann.open_tab("/blocks/{circle.id("Boat")}/edit")
-}
 
 fn changed_to(name: Str) -> Text { "This changed to “{name}” while you were editing." }
 
 test "a correction that crosses another names the other fabric, and keeps whichever is chosen" {
   play(() => {
-    circle = start_circle()
-    tab = edit_boat(circle)
+    circle = start_twice_listed()
+    tab = circle.edit_block(circle.ann, "Boat")
     choose(tab, "Top edge", "Gold")
-    was = circle.cora.send(Server.blocks.to_edit(circle.id("Boat"))).block.design
+    was = circle.block("Boat").design
     var now = copy was
     now.edges.top = green
     _ = circle.cora.send(Server.blocks.update(circle.id("Boat"), [], Edit.of(was, now)))
@@ -35,19 +31,19 @@ test "a correction that crosses another names the other fabric, and keeps whiche
     tab.click(answer)
     expect tab.texts(css(".fabric-picker > button"))[0] == name
     tab.click("Save")
-    expect circle.blocks() == unmerged.replace("Boat 4463", boat) and tab.address() == "/blocks"
+    expect circle.designs() == unmerged.replace("Boat 4463", boat) and tab.address() == "/blocks"
   })
 }
 
 test "a correction that crosses a merge names the fabric that stays" {
   play(() => {
-    circle = start_circle()
-    tab = edit_boat(circle)
+    circle = start_twice_listed()
+    tab = circle.edit_block(circle.ann, "Boat")
     choose(tab, "Fabric in the middle", "Red")
     circle.merge()
     wait(1s)
     tab.click("Save")
-    expect tab.has_text(css(".fabric-picker"), changed_to("Indigo")) and circle.blocks() == merged
+    expect tab.has_text(css(".fabric-picker"), changed_to("Indigo")) and circle.designs() == merged
   })
 }
 
@@ -76,9 +72,9 @@ fn fabric_at(edit design: Design, part: Int) -> edit Int {
 test "no fabric is called by a number, whichever part has changed, and however" {
   play(() => {
     (part, is_merge, is_heard) = (each(0..5), each(false, true), each(true, false))
-    circle = start_circle()
-    var boat = circle.ann.send(Server.blocks.to_edit(circle.id("Boat"))).block.design
-    tab = edit_boat(circle)
+    circle = start_twice_listed()
+    var boat = circle.block("Boat").design
+    tab = circle.edit_block(circle.ann, "Boat")
     choose(tab, pickers[part], "Gold")
     if not is_heard {
       tab.set_network(:late_request(1s))
@@ -103,8 +99,8 @@ test "no fabric is called by a number, whichever part has changed, and however" 
 
 test "a fabric that's chosen and then merged away still has to be chosen again" {
   play(() => {
-    circle = start_circle()
-    tab = edit_boat(circle)
+    circle = start_twice_listed()
+    tab = circle.edit_block(circle.ann, "Boat")
     choose(tab, "Top edge", "Gold")
     circle.merge(Merge { from: gold, into: green })
     wait(1s)

@@ -2,9 +2,9 @@
 import test_tabs { BrowserTab, css }
 import server/scenarios { wait }
 import ./blocks { drawn_edges }
+import ./circle { gold, start_twice_listed }
 import ./main { play }
 import ./quilts { place }
-import ./twice_listed { gold, start_circle }
 
 with scenarios, test_tabs
 
@@ -29,7 +29,7 @@ fn star_as_drawn(tab: BrowserTab) -> (Text, Int, Int) {
 
 test "after a no, a block is drawn as it lies until a turn is pointed at or moved to" {
   play(() => {
-    circle = start_circle()
+    circle = start_twice_listed()
     tab = circle.open(circle.ann)
     (way, answer) = each((Way.tap, Way.tap), (:click, :click), (:click, :keys), (:keys, :keys))
     choose_by(way, tab, "Row 1, column 1: Star")
@@ -55,7 +55,7 @@ test "after a no, a block is drawn as it lies until a turn is pointed at or move
 
 test "after a no to a block that would clash, its place is drawn empty" {
   play(() => {
-    circle = start_circle()
+    circle = start_twice_listed()
     circle.correct("Boat", (edit it) => it.edges.top = gold)
     (tab, way) = (circle.open(circle.bo), each(Way.all))
     tab.click("Row 2, column 2: empty")

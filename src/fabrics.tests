@@ -3,12 +3,12 @@ import test_tabs { css }
 import server/scenarios { TestClient, anonymous, becomes_true }
 import ./account { coordinator }
 import ./blocks { add_block }
+import ./circle { start_twice_listed }
 import ./main { play, play_with_older_fabrics }
 import ./merging { Merge }
 import ./people { invited }
 import ./planning
 import ./spring { heart, spring_fabrics, start_spring }
-import ./twice_listed { start_circle }
 
 with scenarios, test_tabs
 
@@ -76,7 +76,7 @@ test "a fabric can't be listed again by a name that only differs in what can't b
 
 test "a fabric isn't given a name that reads like another's, is blank or overrides its direction" {
   play(() => {
-    circle = start_circle()
+    circle = start_twice_listed()
     for name in ["Café au lait", "Granny's rose", "Blue-gray", "Sky blue"] {
       _ = circle.ann.send(Server.fabrics.add(solid(name)))
     }

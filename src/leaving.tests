@@ -2,15 +2,11 @@
 import test_tabs { BrowserTab, css }
 import server/scenarios { becomes_true, wait }
 import ../share/block { Design, Edges }
-import ../share/layout { Layout }
+import ./circle { red, start_twice_listed }
 import ./main { play }
-import ./quilts
 import ./trades
-import ./twice_listed { Circle, red, start_circle }
 
 with scenarios, test_tabs
-
-fn saved(circle: Circle) -> Layout { circle.cora.send(Server.quilts.one(circle.quilt)).layout }
 
 fn is_warned_by_reload(tab: BrowserTab) -> Bool {
   count = tab.browser_messages().size
@@ -38,7 +34,7 @@ fn take_some_out(tab: BrowserTab) -> Int {
 
 test "a member who has taken blocks out leaves at once, with no warning" {
   play(() => {
-    circle = start_circle()
+    circle = start_twice_listed()
     tab = circle.open(circle.ann)
     left = take_some_out(tab)
     wait(3s)
@@ -49,23 +45,23 @@ test "a member who has taken blocks out leaves at once, with no warning" {
       not is_warned_by_reload(tab)
     }
 
-    expect saved(circle).pieces.size == left
+    expect circle.layout().pieces.size == left
   })
 }
 
 test "one who stays can undo it for ten seconds, on any screen" {
   play(() => {
-    circle = start_circle()
-    (tab, before) = (circle.open(circle.ann), saved(circle))
+    circle = start_twice_listed()
+    (tab, before) = (circle.open(circle.ann), circle.layout())
     left = take_some_out(tab)
     if each(false, true) { tab.click("Fabrics") }
     wait(9s)
     if each(false, true) {
       tab.click("Undo")
-      expect saved(circle) == before
+      expect circle.layout() == before
     } else {
       wait(2s)
-      expect saved(circle).pieces.size == left
+      expect circle.layout().pieces.size == left
     }
 
     expect not tab.is_visible("Undo")
@@ -74,7 +70,7 @@ test "one who stays can undo it for ten seconds, on any screen" {
 
 test "an undo that's pressed while offline is unsaved, so a reload warns" {
   play(() => {
-    circle = start_circle()
+    circle = start_twice_listed()
     tab = circle.open(circle.ann)
     _ = take_some_out(tab)
     wait(1s)
@@ -87,14 +83,14 @@ test "an undo that's pressed while offline is unsaved, so a reload warns" {
 
 test "signing out waits for a taking out that's on its way, and for no more" {
   play(() => {
-    circle = start_circle()
+    circle = start_twice_listed()
     tab = circle.open(circle.ann)
     tab.set_network(:late_request(5s))
     left = take_some_out(tab)
-    expect saved(circle).pieces.size == 3
-    expect signs_out_within(6s, tab) and saved(circle).pieces.size == left
+    expect circle.layout().pieces.size == 3
+    expect signs_out_within(6s, tab) and circle.layout().pieces.size == left
     wait(5s)  // The page sends it again after two seconds, so the first try may still be out.
-    expect saved(circle).pieces.size == left
+    expect circle.layout().pieces.size == left
   })
 }
 
@@ -125,7 +121,7 @@ fn take_step(tab: BrowserTab, step: Str) {
 test "leaving waits or warns just while a change is on its way, whatever the change is" {
   play(() => {
     (steps, is_late, is_signing_out) = (each(changes), each(false, true), each(false, true))
-    circle = start_circle()
+    circle = start_twice_listed()
     circle.correct("Tree", (edit it) => it = Design {
       ..it,
       is_upright: false,
@@ -138,7 +134,7 @@ test "leaving waits or warns just while a change is on its way, whatever the cha
       wait(1s)
     }
 
-    before = saved(circle)
+    before = circle.layout()
     if is_late { tab.set_network(:late_request(1500ms)) }
     take_step(tab, steps[steps.size - 1])
     if is_signing_out {
@@ -148,6 +144,6 @@ test "leaving waits or warns just while a change is on its way, whatever the cha
       wait(2s)
     }
 
-    expect saved(circle) != before or circle.ann.send(Server.trades.list(circle.quilt)).size == 1
+    expect circle.layout() != before or circle.ann.send(Server.trades.list(circle.quilt)).size == 1
   })
 }

@@ -2,13 +2,13 @@
 import test_tabs { BrowserTab, css, role }
 import server/scenarios { becomes_true, kill, start, wait }
 import ../share/block { Edges }
+import ../share/layout { at }
 import ./blocks { choose, drawn_edges }
+import ./circle { Circle, cream, indigo, merge_note, merged, navy, start_twice_listed, unmerged }
 import ./main { play }
 import ./merging { Merge }
-import ./planning
 import ./quilts { place, put_back }
 import ./trade_picker { choose_trade }
-import ./twice_listed { Circle, cream, indigo, merge_note, merged, navy, start_circle, unmerged }
 
 with scenarios, test_tabs
 
@@ -35,7 +35,7 @@ fn warnings(tab: BrowserTab) -> List<Text> { tab.texts(css(".new-clashes li")) }
 
 test "the coordinator sees what a merge would do, says no, and then makes it once" {
   play(() => {
-    circle = start_circle()
+    circle = start_twice_listed()
     tab = begin_merge(circle)
     expect tab.texts(css(".merge figcaption")) == ["Navy goes", "Indigo stays"]
     expect ["first", "last"].map(
@@ -45,8 +45,8 @@ test "the coordinator sees what a merge would do, says no, and then makes it onc
     expect warnings(tab) == [clash_in_row(1)] and tab.is_visible("This can't be undone.")
     tab.click("Cancel")
     wait(5s)
-    expect tab.count(css("dialog")) == 0 and circle.blocks() == unmerged
-    expect circle.notes(circle.quilt) == []
+    expect tab.count(css("dialog")) == 0 and circle.designs() == unmerged
+    expect circle.notes() == []
 
     tab.click("Merge Navy")
     choose(tab, "Merge it into", "Indigo")
@@ -59,16 +59,16 @@ test "the coordinator sees what a merge would do, says no, and then makes it onc
     start([])
     tab.reload()
     expect tab.texts(css(".fabric strong")) == ["Cream", "Gold", "Green", "Indigo", "Red"]
-    expect tab.texts(css(".fabric small"))[3] == "In 4 blocks" and circle.blocks() == merged
+    expect tab.texts(css(".fabric small"))[3] == "In 4 blocks" and circle.designs() == merged
     tab.visit("/quilts/{circle.quilt}")
     expect drawn_edges(tab, place(1, 1)) == "6345" and tab.count(css(".seam")) == 1
-    expect circle.notes(circle.quilt) == [merge_note("1 new clash")]
+    expect circle.notes() == [merge_note("1 new clash")]
   })
 }
 
 test "only a coordinator is offered a merge, and only into another fabric" {
   play(() => {
-    circle = start_circle()
+    circle = start_twice_listed()
     expect circle.bo.open_tab("/fabrics").count(css("[aria-label^=Merge]")) == 0
     tab = begin_merge(circle, "Cream", "Gold")
     expect tab.is_visible("1 block would change, with no new clashes.") and warnings(tab) == []
@@ -76,41 +76,41 @@ test "only a coordinator is offered a merge, and only into another fabric" {
     expect tab.texts(css("[role=option]")) == ["Gold", "Green", "Indigo", "Navy", "Red"]
     tab.click(role(:option, "Red"))
     tab.click("Merge")
-    expect circle.blocks() == unmerged.replace("6166 2", "6166 4")
+    expect circle.designs() == unmerged.replace("6166 2", "6166 4")
   })
 }
 
 test "a clash that comes while she decides stops her yes, whether or not the page has heard" {
   play(() => {
-    circle = start_circle()
+    circle = start_twice_listed()
     (tab, has_heard) = (begin_merge(circle), each(false, true))
     if not has_heard { merge_late(tab) }
-    circle.lay_boat()
+    circle.place(at(2, 2), "Boat")
     wait(5s)
     if has_heard { tab.click("Merge") }
     expect tab.has_text(
       css("dialog"),
       if has_heard { "changed" } else { "a clash that you weren't shown" },
     )
-    expect circle.blocks() == unmerged and circle.notes(circle.quilt) == []
+    expect circle.designs() == unmerged and circle.notes() == []
     expect warnings(tab) == [clash_in_row(1), clash_in_row(2)]
 
     tab.click("Merge")
     wait(5s)
-    expect circle.blocks() == merged and circle.notes(circle.quilt) == [merge_note("2 new clashes")]
+    expect circle.designs() == merged and circle.notes() == [merge_note("2 new clashes")]
   })
 }
 
 test "a renaming while she decides stops her yes, whether or not the page has heard" {
   play(() => {
-    circle = start_circle()
+    circle = start_twice_listed()
     (tab, has_heard) = (begin_merge(circle), each(false, true))
     if not has_heard { merge_late(tab) }
     circle.change_fabric(navy, (edit it) => it.name = "Midnight")
     wait(5s)
     if has_heard { tab.click("Merge") }
     expect tab.has_text(css("dialog"), if has_heard { "changed" } else { "Navy has been changed" })
-    expect circle.blocks() == unmerged
+    expect circle.designs() == unmerged
     expect tab.texts(css(".merge :is(h2, figcaption)"))
       == ["Merge Midnight", "Midnight goes", "Indigo stays"]
   })
@@ -118,7 +118,7 @@ test "a renaming while she decides stops her yes, whether or not the page has he
 
 test "she's told if either fabric goes while she decides, and can't then say yes" {
   play(() => {
-    circle = start_circle()
+    circle = start_twice_listed()
     tab = begin_merge(circle)
     (gone, reason) = each((navy, "nothing left to merge"), (indigo, "Choose another"))
     if each(false, true) { merge_late(tab) }
@@ -131,15 +131,15 @@ test "she's told if either fabric goes while she decides, and can't then say yes
 
 test "she's told which finished quilt is in the way, until it's reopened" {
   play(() => {
-    circle = start_circle()
+    circle = start_twice_listed()
     autumn = circle.add_quilt("Autumn", [1444])
-    circle.finish(autumn)
+    autumn.finish()
     tab = begin_merge(circle)
     expect tab.has_text(css(".merge .alert"), "reopen Autumn first") and buttons(tab) == ["Cancel"]
-    circle.cora.send(Server.planning.reopen(autumn))
+    autumn.reopen()
     wait(5s)
     tab.click("Merge")
-    expect circle.notes(autumn) == [merge_note("no new clashes")]
+    expect autumn.notes() == [merge_note("no new clashes")]
   })
 }
 
@@ -147,7 +147,7 @@ test "she's told which finished quilt is in the way, until it's reopened" {
 
 test "an offer that no longer fits goes, and a request that no longer fits is on hold" {
   play(() => {
-    circle = start_circle()
+    circle = start_twice_listed()
     (bos, anns) = (circle.open(circle.bo), circle.open(circle.ann))
     bos.click("Row 2, column 2: empty")
     bos.click("Find a trade")
@@ -172,7 +172,7 @@ test "an offer that no longer fits goes, and a request that no longer fits is on
 
 test "a trade that's being chosen ends if it no longer fits" {
   play(() => {
-    circle = start_circle()
+    circle = start_twice_listed()
     tab = circle.open(circle.bo)
     tab.click("Row 2, column 2: empty")
     tab.click("Find a trade")
@@ -185,7 +185,7 @@ test "a trade that's being chosen ends if it no longer fits" {
 
 test "a seam that was marked as Navy is marked as Indigo, and the sewing sheet follows" {
   play(() => {
-    circle = start_circle()
+    circle = start_twice_listed()
     circle.correct("Heart", (edit it) => it.edges = Edges { ..it.edges, top: navy, left: navy })
     (tab, sheet) = (circle.open(circle.bo), circle.bo.open_tab("/quilts/{circle.quilt}/sheet"))
     expect tab.texts(css(".clashes strong")) == ["Navy"] and sheet.has_text(css("table"), "Navy")
@@ -199,7 +199,7 @@ test "a seam that was marked as Navy is marked as Indigo, and the sewing sheet f
 
 test "an undo doesn't bring back a clash as another fabric's" {
   play(() => {
-    circle = start_circle()
+    circle = start_twice_listed()
     circle.correct("Heart", (edit it) => it.edges.left = navy)
     tab = circle.open(circle.ann)
     tab.click(css("{place(1, 2)} > button"))
@@ -213,7 +213,7 @@ test "an undo doesn't bring back a clash as another fabric's" {
 
 test "a new block that has the first fabric waits for another, and the rest of its form stays" {
   play(() => {
-    circle = start_circle()
+    circle = start_twice_listed()
     tab = circle.ann.open_tab("/blocks/new")
     choose(tab, "Top edge", "Red")
     tab.click("Use on all four edges")
@@ -226,24 +226,24 @@ test "a new block that has the first fabric waits for another, and the rest of i
     expect tab.texts(css(".fabric-picker > button")) == ["Red", "Red", "Red", "Choose…", "Gold"]
     tab.click("Add to the basket")
     expect tab.has_text(css("form"), "has just been removed. Choose another.")
-    expect circle.blocks() == merged
+    expect circle.designs() == merged
 
     choose(tab, "Left edge", "Indigo")
     tab.click("Add to the basket")
-    expect circle.blocks() == "{merged}, Moon 4443 5"
+    expect circle.designs() == "{merged}, Moon 4443 5"
     expect circle.ann.send(Server.blocks.list())[0].block.design.is_upright
   })
 }
 
 test "a correction that was begun before a merge keeps what was typed, and doesn't undo the merge" {
   play(() => {
-    circle = start_circle()
-    tab = circle.ann.open_tab("/blocks/{circle.id("Boat")}/edit")
+    circle = start_twice_listed()
+    tab = circle.edit_block(circle.ann, "Boat")
     choose(tab, "Top edge", "Gold")
     circle.merge()
     wait(1s)
     tab.click("Save")  // A form stops the first press after another's change, to point it out.
     tab.click("Save")
-    expect circle.blocks() == merged.replace("Boat 4463", "Boat 5463")
+    expect circle.designs() == merged.replace("Boat 4463", "Boat 5463")
   })
 }

@@ -5,15 +5,13 @@ import server/scenarios { kill, start }
 import ../share/layout { at }
 import ./arranging { placing, taking_out }
 import ./blocks { design_of }
+import ./circle {
+  Circle, cream, gold, indigo, merge_note, merged, navy, red, start_twice_listed, unmerged,
+}
 import ./fabrics { solid }
 import ./main { play }
 import ./notes
 import ./people { invited }
-import ./planning
-import ./quilts
-import ./twice_listed {
-  Circle, cream, gold, indigo, merge_note, merged, navy, red, start_circle, the_merge, unmerged,
-}
 
 with scenarios
 
@@ -21,12 +19,12 @@ const in_row_1 = "Indigo would meet itself in Spring, in row 1, between columns 
 
 test "a preview has both fabrics, the count of blocks, and each new clash on the edges as turned" {
   play(() => {
-    circle = start_circle()
+    circle = start_twice_listed()
     shown = circle.preview()
     expect shown.decision.from == solid("Navy") and shown.decision.into == solid("Indigo")
     expect shown.block_count == 3 and shown.warnings == [in_row_1]
 
-    circle.lay_boat()
+    circle.place(at(2, 2), "Boat")
     _ = circle.add_quilt("Autumn", [1111, 4444, 5355, 5551])
     expect circle.preview().block_count == 5
       and circle.preview().warnings == [
@@ -44,33 +42,35 @@ test "a preview has both fabrics, the count of blocks, and each new clash on the
 
 test "a seam that's already a clash isn't new, whichever of the two fabrics it has" {
   play(() => {
-    circle = start_circle()
+    circle = start_twice_listed()
     circle.correct("Heart", (edit it) => it.edges.left = navy)
     expect circle.preview(Merge { from: indigo, into: navy }).warnings == []
     expect circle.preview().block_count == 4 and circle.preview().warnings == []
 
     circle.merge()
-    expect circle.bo.send(Server.quilts.one(circle.quilt)).layout.clashes()
+    expect circle.layout().clashes()
       == [Clash { first: at(1, 1), second: at(1, 2), fabric: indigo }]
-    expect circle.notes(circle.quilt) == [merge_note("no new clashes")]
+    expect circle.notes() == [merge_note("no new clashes")]
   })
 }
 
 test "a fabric that's anywhere in a finished quilt isn't merged until that's reopened" {
   play(() => {
-    circle = start_circle()
-    quilts = [circle.add_quilt("Autumn", [1444]), circle.add_quilt("Winter", [4444], center: navy)]
+    circle = start_twice_listed()
+    autumn = circle.add_quilt("Autumn", [1444])
+    winter = circle.add_quilt("Winter", [4444], center: navy)
     early_yes = circle.agreeing()
-    for quilt in quilts { circle.finish(quilt) }
+    autumn.finish()
+    winter.finish()
     expect circle.preview() fails e
       and e.message
         == "A finished quilt's blocks can't change. To merge Navy, reopen Autumn and Winter first."
     circle.merge(Merge { from: cream, into: red })  // The second fabric may be in one.
 
-    circle.cora.send(Server.planning.reopen(quilts[0]))
+    autumn.reopen()
     expect circle.cora.send(early_yes) fails e and e.message.ends_with("reopen Winter first.")
-    expect circle.fabrics()[0] == "Navy 5" and circle.notes(circle.quilt) == []
-    circle.cora.send(Server.planning.reopen(quilts[1]))
+    expect circle.fabrics()[0] == "Navy 5" and circle.notes() == []
+    winter.reopen()
     circle.cora.send(early_yes)
     expect circle.fabrics()[0] == "Indigo 6"
   })
@@ -78,7 +78,7 @@ test "a fabric that's anywhere in a finished quilt isn't merged until that's reo
 
 test "there's no preview for a member, of a fabric into itself, or of one that isn't listed" {
   play(() => {
-    circle = start_circle()
+    circle = start_twice_listed()
     expect circle.bo.send(Server.merging.preview(Merge { from: red, into: gold })) fails e
       and e.kind is :forbidden
     (from, into, reason) =
@@ -89,7 +89,7 @@ test "there's no preview for a member, of a fabric into itself, or of one that i
 
 test "a member can't merge even their own fabrics, and nobody can merge one into itself" {
   play(() => {
-    circle = start_circle()
+    circle = start_twice_listed()
     expect circle.bo.send(circle.agreeing(Merge { from: red, into: gold })) fails e
       and e.kind is :forbidden
 
@@ -97,21 +97,21 @@ test "a member can't merge even their own fabrics, and nobody can merge one into
     itself = Decision { ..shown, merge: Merge { from: navy, into: navy }, into: shown.from }
     expect circle.cora.send(Server.merging.confirm(Seen.of(itself))) fails e
       and e.message == "A fabric can't be merged into itself. Choose another."
-    expect circle.blocks() == unmerged and circle.fabrics().size == 6
+    expect circle.designs() == unmerged and circle.fabrics().size == 6
   })
 }
 
 test "a merge changes just that fabric of each block, frees its name, and keeps the second as it was" {
   play(() => {
-    (circle, dotted) = (start_circle(), Cloth { ..solid("Indigo"), print: :dots })
+    (circle, dotted) = (start_twice_listed(), Cloth { ..solid("Indigo"), print: :dots })
     circle.change_fabric(indigo, (edit it) => it.print = :dots)
     circle.merge()
-    expect circle.blocks() == merged and circle.notes(circle.quilt) == [merge_note("1 new clash")]
+    expect circle.designs() == merged and circle.notes() == [merge_note("1 new clash")]
     expect circle.bo.send(Server.fabrics.list())[1].cloth == dotted
     blocks = circle.ann.send(Server.blocks.list())
     expect blocks.all(it => it.is_mine)
     expect blocks.map(it => it.block.design.is_upright) == [true, true, true, false]
-    pieces = circle.bo.send(Server.quilts.one(circle.quilt)).layout.pieces
+    pieces = circle.layout().pieces
     expect pieces.map((spot, it) => (spot, it.block.design.name, it.turn))
       == [(at(1, 1), "Star", :right), (at(1, 2), "Heart", :as_made), (at(2, 1), "Tree", :as_made)]
 
@@ -127,7 +127,7 @@ test "a merge changes just that fabric of each block, frees its name, and keeps 
 
 test "each quilt in which an edge changes gets one note, which counts its own new clashes" {
   play(() => {
-    circle = start_circle()
+    circle = start_twice_listed()
     others = [
       circle.add_quilt("Two clashes", [1111, 3333, 1111]),
       circle.add_quilt("Just an edge", [4414, 5555]),
@@ -136,24 +136,24 @@ test "each quilt in which an edge changes gets one note, which counts its own ne
     ]
 
     circle.merge()
-    expect circle.notes(circle.quilt) == [merge_note("1 new clash")]
-    expect others.map(it => circle.notes(it))
+    expect circle.notes() == [merge_note("1 new clash")]
+    expect others.map(it => it.notes())
       == [[merge_note("2 new clashes")], [merge_note("no new clashes")], [], []]
 
     note = circle.cora.send(Server.notes.list(circle.quilt))[0].id
     circle.cora.send(Server.notes.remove(circle.quilt, note))
-    expect circle.notes(circle.quilt) == []
+    expect circle.notes() == []
   })
 }
 
 test "a fabric that's only in middles, or in no block, is merged with no note" {
   play(() => {
-    circle = start_circle()
+    circle = start_twice_listed()
     circle.merge(Merge { from: cream, into: gold })
     circle.merge(Merge { from: circle.bo.send(Server.fabrics.add(solid("Scrap"))), into: red })
-    expect circle.blocks() == unmerged.replace("6166 2", "6166 5")
+    expect circle.designs() == unmerged.replace("6166 2", "6166 5")
     expect circle.fabrics() == ["Navy 3", "Indigo 2", "Red 3", "Gold 3", "Green 3"]
-    expect circle.notes(circle.quilt) == []
+    expect circle.notes() == []
   })
 }
 
@@ -161,7 +161,7 @@ test "a fabric that's only in middles, or in no block, is merged with no note" {
 
 test "a yes saves nothing once either fabric has been changed or removed" {
   play(() => {
-    circle = start_circle()
+    circle = start_twice_listed()
     (yes, (id, name)) = (circle.agreeing(), each((navy, "Navy"), (indigo, "Indigo")))
     change = each(0..5)
     match change {
@@ -175,16 +175,16 @@ test "a yes saves nothing once either fabric has been changed or removed" {
       }
     }
 
-    before = (circle.blocks(), circle.fabrics(), circle.notes(circle.quilt))
+    before = (circle.designs(), circle.fabrics(), circle.notes())
     reason: Text = if change < 4 { "{name} has been changed" } else { "has been removed" }
     expect circle.cora.send(yes) fails e and e.message.contains(reason)
-    expect (circle.blocks(), circle.fabrics(), circle.notes(circle.quilt)) == before
+    expect (circle.designs(), circle.fabrics(), circle.notes()) == before
   })
 }
 
 test "a yes to one clash isn't a yes to the same seam of another quilt" {
   play(() => {
-    circle = start_circle()
+    circle = start_twice_listed()
     yes = circle.agreeing()
     circle.ann.send(taking_out(circle.quilt, at(1, 2), circle.id("Heart")))
     _ = circle.add_quilt("Autumn", [1111, 3333])
@@ -194,19 +194,19 @@ test "a yes to one clash isn't a yes to the same seam of another quilt" {
 
 test "a yes still counts if a clash has gone or a block has come, and the note has the true count" {
   play(() => {
-    circle = start_circle()
+    circle = start_twice_listed()
     yes = circle.agreeing()
     circle.ann.send(taking_out(circle.quilt, at(1, 2), circle.id("Heart")))
     _ = circle.bo.send(Server.blocks.add(design_of(1111)))
     circle.cora.send(yes)
-    expect circle.blocks() == "{merged}, 1111 3333 3"
-    expect circle.notes(circle.quilt) == [merge_note("no new clashes")]
+    expect circle.designs() == "{merged}, 1111 3333 3"
+    expect circle.notes() == [merge_note("no new clashes")]
   })
 }
 
 test "two coordinators merge the pair in opposite ways at once, and just one succeeds" {
   play(() => {
-    (circle, (dot, dot_id)) = (start_circle(), invited("Dot"))
+    (circle, (dot, dot_id)) = (start_twice_listed(), invited("Dot"))
     circle.cora.send(Server.people.set_role(dot_id, :coordinator))
     moves = [
       (copy circle.cora, circle.agreeing()),
@@ -218,13 +218,13 @@ test "two coordinators merge the pair in opposite ways at once, and just one suc
     expect replies.count(reply => reply.contains("has been removed")) == 1
     left = if replies[0].status() == 200 { "Indigo 4" } else { "Navy 4" }
     expect circle.fabrics().size == 5 and circle.fabrics().has(left)
-    expect circle.notes(circle.quilt).size == 1
+    expect circle.notes().size == 1
   })
 }
 
 test "a merge that crosses a placing and a new block leaves no surprise clash or unlisted fabric" {
   play(() => {
-    circle = start_circle()
+    circle = start_twice_listed()
     (yes, laying) = (circle.agreeing(), placing(circle.quilt, at(2, 2), circle.id("Boat")))
     [is_merged, is_laid, is_added] = simulate(only: [], () => tasks.map_index(3, i => match i {
       0 => circle.cora.post_call(yes).status() == 200
@@ -235,19 +235,19 @@ test "a merge that crosses a placing and a new block leaves no surprise clash or
     // Each would make a clash that its sender wasn't told of, once the other is saved.
     expect is_merged != is_laid and (is_merged or is_added)
     (first, last) = if is_merged { (merged, ", 1444 3444 3") } else { (unmerged, ", 1444 1444 1") }
-    expect circle.blocks() == "{first}{if is_added { last } else { "" }}"
+    expect circle.designs() == "{first}{if is_added { last } else { "" }}"
   })
 }
 
 // The blocks, the count of fabrics, and the notes on both quilts.
-fn outcome(circle: Circle, other: Str) -> (Text, Int, List<Text>) {
-  (circle.blocks(), circle.fabrics().size, circle.notes(circle.quilt) + circle.notes(other))
+fn outcome(circle: Circle, other: Circle) -> (Text, Int, List<Text>) {
+  (circle.designs(), circle.fabrics().size, circle.notes() + other.notes())
 }
 
 test "a merge and its notes are saved whole or not at all, and once, whatever goes wrong" {
   set_time_limit(5m)
   play(() => {
-    circle = start_circle()
+    circle = start_twice_listed()
     (autumn, yes) = (circle.add_quilt("Autumn", [1444]), circle.agreeing())
     same_call = circle.cora.with_header("idempotency-key", "first")
     _ = simulate(() => same_call.post_call(yes))

@@ -7,11 +7,11 @@ import ../share/layout { at }
 import ./account { coordinator, joined, joined_as, mailed_code, post_join, signed_in }
 import ./arranging { placing }
 import ./blocks { add_block, add_nine_fabrics }
+import ./circle { start_twice_listed }
 import ./main { play, play_with_namesake }
 import ./people { id_of, invited }
 import ./planning { start_quilt }
 import ./reset
-import ./twice_listed { start_circle }
 
 with scenarios, test_tabs
 
@@ -125,7 +125,7 @@ test "a name is free if its owner is waiting, was turned away, or is no longer i
 
 test "nobody is put back to waiting, which would free their name" {
   play(() => {
-    circle = start_circle()
+    circle = start_twice_listed()
     id = id_of(circle.cora, "ann")
     if each(false, true) { circle.cora.send(Server.people.set_role(id, :coordinator)) }
     expect circle.cora.send(Server.people.set_role(id, :waiting)) fails e

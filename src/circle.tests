@@ -1,0 +1,188 @@
+// The circle that most scenes start from, in which Ann and Bo work on a quilt called Spring.
+import calls { Edit, ExportCall, Seen }
+import test_tabs { BrowserTab }
+import server/scenarios { TestClient }
+import ../share/block { Block, Design, Edges, Turn }
+import ../share/cloth { Cloth, FabricId }
+import ../share/layout { Layout, Line, Spot, at }
+import ./account { coordinator, signed_in }
+import ./arranging { placing }
+import ./blocks { correcting, design_of }
+import ./fabrics { solid }
+import ./merging { Merge, Preview }
+import ./notes
+import ./people { invited }
+import ./planning { plan_for, start_quilt }
+import ./quilts
+
+// Cora is the coordinator. `ids` has the blocks that the scene starts with, by name.
+pub data Circle {
+  ann: TestClient,
+  bo: TestClient,
+  cora: TestClient,
+  quilt: Text,
+  ids: Map<Text, Text> = Map(),
+}
+
+pub fn Circle.id(self, name: Str) -> Text { @ids.get(name) else panic("there's no {name}") }
+
+pub fn Circle.open(self, member: TestClient) -> BrowserTab { member.open_tab("/quilts/{@quilt}") }
+
+pub fn Circle.edit_block(self, member: TestClient, name: Str) -> BrowserTab {
+  member.open_tab("/blocks/{@id(name)}/edit")
+}
+
+fn Circle.member(self, name: Str) -> TestClient {
+  match name {
+    "Ann" => @ann
+    "Bo" => @bo
+    "Coordinator" => @cora
+    else => signed_in(name)
+  }
+}
+
+pub fn Circle.arranger_of(self, spot: Spot) -> TestClient {
+  row = copy @cora.send(Server.quilts.one(@quilt)).rows[spot.row - 1]
+  @member(row.arranger else panic("nobody arranges that row"))
+}
+
+// ## Ways to start
+
+fn gather(columns: Line, arrangers: [Str]) -> Circle {
+  ((ann, _), (bo, _)) = (invited("Ann"), invited("Bo"))
+  Circle { ann, bo, cora: coordinator(), quilt: start_quilt(columns, arrangers) }
+}
+
+// Fabrics are numbered as they're added, so a block's edges can be given as four digits.
+fn add_fabrics(member: TestClient, names: [Text]) {
+  for name in names { _ = member.send(Server.fabrics.add(solid(name))) }
+}
+
+fn Circle.record(edit self, maker: TestClient, design: Design) {
+  @ids[design.name] = maker.send(Server.blocks.add(design))
+}
+
+pub const navy = 1
+pub const cream = 2
+pub const indigo = 3
+pub const red = 4
+pub const gold = 5
+pub const green = 6
+
+// One cloth is listed twice, as Navy and Indigo. Ann's row has Star, turned right, and Heart. Bo's
+// has Tree and an empty place. Boat is in the basket. Ann made all four.
+pub fn start_twice_listed() -> Circle {
+  var circle = gather(2, ["Ann", "Bo"])
+  add_fabrics(circle.ann, ["Navy", "Cream"])
+  add_fabrics(circle.bo, ["Indigo", "Red", "Gold", "Green"])
+  for (name, digits, center) in [
+    ("Star", 1456, red),
+    ("Heart", 4453, red),
+    ("Tree", 6166, cream),
+    ("Boat", 4463, navy),
+  ] {
+    design = Design { ..design_of(digits, is_upright: name != "Star"), name, center }
+    circle.record(copy circle.ann, design)
+  }
+
+  circle.place(at(1, 1), "Star", :right)
+  circle.place(at(1, 2), "Heart")
+  circle.place(at(2, 1), "Tree")
+  circle
+}
+
+// ## Changing things
+
+// Its arranger puts a block in an empty place, and agrees to no clash.
+pub fn Circle.place(self, spot: Spot, name: Str, turn: Turn = :as_made) {
+  @arranger_of(spot).send(placing(@quilt, spot, @id(name), turn))
+}
+
+// Its maker corrects it, and agrees to any clash.
+pub fn Circle.correct(self, name: Str, change: fn(edit Design)) {
+  was = @block(name)
+  var now = copy was.design
+  change(edit now)
+  maker = @member(was.maker)
+  _ = maker.send(correcting(maker, was.id, was.design, now))
+}
+
+pub fn Circle.change_fabric(self, id: FabricId, change: fn(edit Cloth)) {
+  was = @cora.send(Server.fabrics.list()).first_where(it => it.id == id)?.cloth
+    else panic("it's listed")
+  var now = copy was
+  change(edit now)
+  _ = @cora.send(Server.fabrics.update(id, Edit.of(was, now)))
+}
+
+// Adds a quilt whose one row is Cora's, and is full of new blocks. This returns the same circle,
+// with that in place of Spring.
+pub fn Circle.add_quilt(self, name: Str, row: [Int], center: FabricId = red) -> Circle {
+  var plan = plan_for(row.size, ["cora"])
+  plan.name = name
+  quilt = @cora.send(Server.planning.start(plan))
+  for index, digits in row {
+    id = @cora.send(Server.blocks.add(Design { ..design_of(digits), center }))
+    @cora.send(placing(quilt, at(1, index + 1), id))
+  }
+
+  Circle { ..self, quilt }
+}
+
+// The call that finishes the quilt as it is now.
+pub fn Circle.finishing(self) -> ExportCall<()> {
+  Server.planning.finish(@quilt, Seen.of(@layout()))
+}
+
+pub fn Circle.finish(self) { @cora.send(@finishing()) }
+pub fn Circle.reopen(self) { @cora.send(Server.planning.reopen(@quilt)) }
+
+// ## Reading back
+
+pub fn Circle.layout(self) -> Layout { @cora.send(Server.quilts.one(@quilt)).layout }
+
+pub fn Circle.block(self, name: Str) -> Block { @cora.send(Server.blocks.to_edit(@id(name))).block }
+
+// Each block's edges as it was made, and then its middle, with the oldest first.
+pub fn Circle.designs(self) -> Text {
+  @cora.send(Server.blocks.list())
+    .reversed()
+    .map(it => {
+      Design { name, edges: Edges { top, right, bottom, left }, center, .. } = it.block.design
+      "{name} {top}{right}{bottom}{left} {center}"
+    })
+    .join(", ")
+}
+
+// Each fabric's name and count of blocks.
+pub fn Circle.fabrics(self) -> List<Text> {
+  @cora.send(Server.fabrics.list()).map(it => "{it.cloth.name} {it.block_count}")
+}
+
+// Each note after its author's name, with the oldest first.
+pub fn Circle.notes(self) -> List<Text> {
+  @cora.send(Server.notes.list(@quilt)).reversed().map(it => "{it.author}: {it.text}")
+}
+
+// ## Merging, after `start_twice_listed`
+
+const navy_into_indigo = Merge { from: navy, into: indigo }
+
+// The designs before that merge and after it.
+pub const unmerged = "Star 1456 4, Heart 4453 4, Tree 6166 2, Boat 4463 1"
+pub const merged = "Star 3456 4, Heart 4453 4, Tree 6366 2, Boat 4463 3"
+
+pub fn Circle.preview(self, merge: Merge = navy_into_indigo) -> Preview {
+  @cora.send(Server.merging.preview(merge))
+}
+
+// Cora's yes to what she's shown now.
+pub fn Circle.agreeing(self, merge: Merge = navy_into_indigo) -> ExportCall<()> {
+  Server.merging.confirm(Seen.of(@preview(merge).decision))
+}
+
+pub fn Circle.merge(self, merge: Merge = navy_into_indigo) { @cora.send(@agreeing(merge)) }
+
+pub fn merge_note(clashes: Str) -> Text {
+  "Coordinator: I merged Navy into Indigo. This quilt has {clashes}."
+}
