@@ -28,14 +28,15 @@ pub fn gist(trade: Trade) -> Text {
   [trade.got, trade.given].map(it => "{it.block.design.name} {it.turn.label}").join(" for ")
 }
 
-// The ticket's blocks, where 1 is Red, 2 is Blue, 3 is Green and 4 is Gold.
-pub fn ticket_block(name: Str) -> Block {
+// The four blocks that the tests of trades use, where 1 is Red, 2 is Blue, 3 is Green and 4 is
+// Gold.
+pub fn block_named(name: Str) -> Block {
   var block = match name {
     "Heart" => block_of(1111, is_upright: true)
     "Star" => block_of(1423)
     "Tree" => block_of(3333, is_upright: true)
     "Boat" => block_of(2242, is_upright: true)
-    else => panic("the ticket has no {name}")
+    else => panic("there's no {name}")
   }
 
   block.design.name = name
@@ -45,7 +46,7 @@ pub fn ticket_block(name: Str) -> Block {
 fn spring_with(names: [Str]) -> Layout {
   var layout = Layout { grid: Grid { rows: 2, columns: 2 } }
   for index, name in names {
-    layout.pieces[layout.grid.spots()[index]] = Piece { block: ticket_block(name), turn: :as_made }
+    layout.pieces[layout.grid.spots()[index]] = Piece { block: block_named(name), turn: :as_made }
   }
 
   layout
@@ -54,7 +55,7 @@ fn spring_with(names: [Str]) -> Layout {
 test "an empty place is offered the trades that fit, with a block from the basket in return" {
   layout = spring_with(["Heart", "Star", "Tree"])
   expect trades_for(layout, [], at(2, 2)).is_empty()
-  expect trades_for(layout, [ticket_block("Boat")], at(2, 2)).map(gist) == [
+  expect trades_for(layout, [block_named("Boat")], at(2, 2)).map(gist) == [
     "Heart as made for Boat as made",
     "Star turned right for Boat as made",
     "Star upside down for Boat as made",

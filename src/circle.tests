@@ -2,9 +2,11 @@
 import calls { Edit, ExportCall, Seen }
 import test_tabs { BrowserTab }
 import server/scenarios { TestClient }
-import ../share/block { Block, Design, Edges, Turn }
+import ../share/block { Block, Design, Edges, Piece, Turn }
 import ../share/cloth { Cloth, FabricId }
 import ../share/layout { Layout, Line, Spot, at }
+import ../share/steps { Pick, steps_between }
+import ../share/trade { Terms, block_named }
 import ./account { coordinator, signed_in }
 import ./arranging { placing }
 import ./blocks { correcting, design_of }
@@ -14,6 +16,8 @@ import ./notes
 import ./people { invited }
 import ./planning { plan_for, start_quilt }
 import ./quilts
+import ./state { Request }
+import ./trades { ListedRequest }
 
 // Cora is the coordinator. `ids` has the blocks that the scene starts with, by name.
 pub data Circle {
@@ -25,6 +29,10 @@ pub data Circle {
 }
 
 pub fn Circle.id(self, name: Str) -> Text { @ids.get(name) else panic("there's no {name}") }
+
+pub fn Circle.pick(self, name: Str, turn: Turn = :as_made) -> Pick {
+  Pick { block_id: @id(name), turn }
+}
 
 pub fn Circle.open(self, member: TestClient) -> BrowserTab { member.open_tab("/quilts/{@quilt}") }
 
@@ -60,6 +68,41 @@ fn add_fabrics(member: TestClient, names: [Text]) {
 
 fn Circle.record(edit self, maker: TestClient, design: Design) {
   @ids[design.name] = maker.send(Server.blocks.add(design))
+}
+
+pub const four_fabrics: List<Text> = ["Red", "Blue", "Green", "Gold"]
+
+pub fn heart(digits: Int = 1111) -> Design {
+  Design { ..design_of(digits), name: "Heart", center: 4 }
+}
+
+pub fn star(digits: Int = 2222) -> Design {
+  Design { ..design_of(digits), name: "Star", center: 4 }
+}
+
+// One member's work depends on another's. The only row is Ann's. It has her Heart, and then Bo's
+// Star, which is turned right so that its bottom edge lies on the left. Bo added the fabrics.
+pub fn start_one_row() -> Circle {
+  var circle = gather(2, ["Ann"])
+  add_fabrics(circle.bo, four_fabrics)
+  circle.record(copy circle.ann, heart())
+  circle.record(copy circle.bo, star())
+  circle.place(at(1, 1), "Heart")
+  circle.place(at(1, 2), "Star", :right)
+  circle
+}
+
+// Ann's row has Heart and Star, and Bo's has Tree and an empty place. Boat is in the basket, and
+// doesn't fit there. Dot, who has no row, made all four.
+pub fn start_trading() -> Circle {
+  var circle = gather(2, ["Ann", "Bo"])
+  (dot, _) = invited("Dot")
+  add_fabrics(dot, four_fabrics)
+  for name in ["Heart", "Star", "Tree", "Boat"] { circle.record(dot, block_named(name).design) }
+  circle.place(at(1, 1), "Heart")
+  circle.place(at(1, 2), "Star")
+  circle.place(at(2, 1), "Tree")
+  circle
 }
 
 pub const navy = 1
@@ -98,6 +141,14 @@ pub fn Circle.place(self, spot: Spot, name: Str, turn: Turn = :as_made) {
   @arranger_of(spot).send(placing(@quilt, spot, @id(name), turn))
 }
 
+// Its arranger replaces whatever is there, or empties the place, and agrees to any clash.
+pub fn Circle.lay(self, spot: Spot, name: Str?, turn: Turn = :as_made) {
+  before = @layout()
+  after = before.with_piece(spot, name.map(it => Piece { block: @block(it), turn }))
+  steps = steps_between(before, after)
+  @arranger_of(spot).send(Server.arranging.arrange(@quilt, steps, after.clashes()))
+}
+
 // Its maker corrects it, and agrees to any clash.
 pub fn Circle.correct(self, name: Str, change: fn(edit Design)) {
   was = @block(name)
@@ -113,6 +164,14 @@ pub fn Circle.change_fabric(self, id: FabricId, change: fn(edit Cloth)) {
   var now = copy was
   change(edit now)
   _ = @cora.send(Server.fabrics.update(id, Edit.of(was, now)))
+}
+
+// Cora agrees to lose any of the starting blocks that this cuts off.
+pub fn Circle.replan(self, columns: Line, arrangers: [Str], name: Str = "Spring") {
+  was = @cora.send(Server.planning.plan_of(@quilt))
+  var now = plan_for(columns, arrangers)
+  now.name = name
+  _ = @cora.send(Server.planning.update(@quilt, @ids.values(), Edit.of(was, now)))
 }
 
 // Adds a quilt whose one row is Cora's, and is full of new blocks. This returns the same circle,
@@ -141,6 +200,21 @@ pub fn Circle.reopen(self) { @cora.send(Server.planning.reopen(@quilt)) }
 
 pub fn Circle.layout(self) -> Layout { @cora.send(Server.quilts.one(@quilt)).layout }
 
+pub fn Circle.basket(self) -> List<Block> { @cora.send(Server.arranging.basket()) }
+
+// What's at each place in reading order, with its turn, and then what's in the basket.
+pub fn Circle.arrangement(self) -> Text {
+  layout = @layout()
+  places = layout.grid.spots().map(spot => layout.pieces.get(spot).map(name_and_turn) else "-")
+  basket = @basket().map(block => " {block.design.name}")
+  "{places.join(", ")} |{basket.join(",")}"
+}
+
+fn name_and_turn(piece: Piece) -> Text {
+  name = piece.block.design.name
+  if piece.turn is :as_made { name } else { "{name} {piece.turn.label}" }
+}
+
 pub fn Circle.block(self, name: Str) -> Block { @cora.send(Server.blocks.to_edit(@id(name))).block }
 
 // Each block's edges as it was made, and then its middle, with the oldest first.
@@ -163,6 +237,50 @@ pub fn Circle.fabrics(self) -> List<Text> {
 pub fn Circle.notes(self) -> List<Text> {
   @cora.send(Server.notes.list(@quilt)).reversed().map(it => "{it.author}: {it.text}")
 }
+
+pub fn Circle.requests(self) -> List<ListedRequest> { @cora.send(Server.trades.list(@quilt)) }
+pub fn Circle.holds(self) -> List<Text> { @requests().map(it => it.hold else "") }
+
+// ## Trading, after `start_trading`
+
+// The arrangement before any trade.
+pub const untraded = "Heart, Star, Tree, - | Boat"
+
+// A block that lies as made would come to Bo's empty place, with Boat in return.
+pub fn Circle.for_boat(self, name: Str, turn: Turn = :as_made) -> Terms {
+  (other, _) = @layout().pieces
+      .map((spot, it) => (spot, it.block.id))
+      .first_where(it => it.1 == @id(name))
+    else panic("it's placed")
+  Terms {
+    own: at(2, 2),
+    got: @pick(name, turn),
+    other,
+    given: @pick("Boat"),
+    own_was: none,
+    other_was: :as_made,
+  }
+}
+
+// Bo's Tree for Ann's Star, turned right.
+pub fn Circle.tree_for_star(self) -> Terms {
+  Terms { ..@for_boat("Star", :right), own: at(2, 1), given: @pick("Tree"), own_was: :as_made }
+}
+
+pub fn Circle.proposing(self, member: TestClient, terms: Terms) -> ExportCall<()> {
+  rows = member.send(Server.quilts.one(@quilt)).rows
+  Server.trades.propose(@quilt, terms, Seen.of(rows[min(terms.other.row, rows.size) - 1]))
+}
+
+// Bo asks for this trade.
+pub fn Circle.ask(self, terms: Terms) -> Seen<Request> {
+  @bo.send(@proposing(@bo, terms))
+  Seen.of(
+    @requests().first_where(it => it.request.terms == terms)?.request else panic("it's listed")
+  )
+}
+
+pub fn Circle.ask_for_star(self) -> Seen<Request> { @ask(@for_boat("Star", :right)) }
 
 // ## Merging, after `start_twice_listed`
 

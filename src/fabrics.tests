@@ -3,12 +3,10 @@ import test_tabs { css }
 import server/scenarios { TestClient, anonymous, becomes_true }
 import ./account { coordinator }
 import ./blocks { add_block }
-import ./circle { start_twice_listed }
+import ./circle { four_fabrics, heart, start_one_row, start_twice_listed }
 import ./main { play, play_with_older_fabrics }
 import ./merging { Merge }
 import ./people { invited }
-import ./planning
-import ./spring { heart, spring_fabrics, start_spring }
 
 with scenarios, test_tabs
 
@@ -158,7 +156,7 @@ test "fabrics are listed by name, each with how many blocks it's in" {
 
 // ## Fabrics that others rely on
 
-// Those of Spring's fabrics that this member can change, which have to be just those they're
+// The fabrics that this member can change, which have to be just those they're
 // offered. Each change is put back.
 fn changeable_by(member: TestClient) -> List<Text> {
   var names = List<Text>()
@@ -187,31 +185,31 @@ fn changeable_by(member: TestClient) -> List<Text> {
 
 test "only a coordinator changes a fabric that's in another's block, or in a finished quilt" {
   play(() => {
-    (spring, cora) = (start_spring(), coordinator())
-    expect changeable_by(spring.bo) == ["Blue", "Green"]
-    expect changeable_by(cora) == spring_fabrics
-    spring.finish()
-    expect changeable_by(spring.bo) == ["Green"]
-    expect changeable_by(cora) == spring_fabrics
-    cora.send(Server.planning.reopen(spring.quilt))
-    expect changeable_by(spring.bo) == ["Blue", "Green"]
+    circle = start_one_row()
+    expect changeable_by(circle.bo) == ["Blue", "Green"]
+    expect changeable_by(circle.cora) == four_fabrics
+    circle.finish()
+    expect changeable_by(circle.bo) == ["Green"]
+    expect changeable_by(circle.cora) == four_fabrics
+    circle.reopen()
+    expect changeable_by(circle.bo) == ["Blue", "Green"]
   })
 }
 
 test "a change that was begun is refused once another's block has the fabric, until that's gone" {
   play(() => {
-    spring = start_spring()
-    tab = spring.bo.open_tab("/fabrics")
+    circle = start_one_row()
+    tab = circle.bo.open_tab("/fabrics")
     expect tab.is_visible("Edit Blue") and tab.count(css(".fabric button")) == 2
     tab.click("Edit Green")
     tab.type("Name", "Lime")
-    id = spring.ann.send(Server.blocks.add(heart(1311)))
+    id = circle.ann.send(Server.blocks.add(heart(1311)))
     expect becomes_true(2s, () => tab.count(css("[aria-label='Edit Green']")) == 0)
     tab.click("Save")
     expect tab.has_text(css("dialog"), "Ask a coordinator") and tab.value("Name") == "Lime"
-    expect spring.bo.send(Server.fabrics.list())[2].cloth == solid("Green")
+    expect circle.bo.send(Server.fabrics.list())[2].cloth == solid("Green")
 
-    spring.ann.send(Server.blocks.remove(id, Seen.of(heart(1311))))
+    circle.ann.send(Server.blocks.remove(id, Seen.of(heart(1311))))
     tab.click("Save")
     expect tab.is_visible("Edit Lime")
   })

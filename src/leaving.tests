@@ -4,7 +4,6 @@ import server/scenarios { becomes_true, wait }
 import ../share/block { Design, Edges }
 import ./circle { red, start_twice_listed }
 import ./main { play }
-import ./trades
 
 with scenarios, test_tabs
 
@@ -144,6 +143,6 @@ test "leaving waits or warns just while a change is on its way, whatever the cha
       wait(2s)
     }
 
-    expect circle.layout() != before or circle.ann.send(Server.trades.list(circle.quilt)).size == 1
+    expect circle.layout() != before or circle.requests().size == 1
   })
 }

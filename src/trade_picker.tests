@@ -5,10 +5,10 @@ import ../share/layout { at }
 import ../share/trade { gist }
 import ./arranging { placing, start_bee }
 import ./blocks { add_block, drawn_edges }
+import ./circle { start_trading, untraded }
 import ./main { play }
 import ./planning { start_quilt }
 import ./quilts { place }
-import ./trading { start_trading, untraded }
 
 with scenarios, test_tabs
 
@@ -49,8 +49,8 @@ pub fn second_column(tab: BrowserTab) -> List<Text> {
 
 test "an empty place that nothing fits points to its trades, and one is previewed and asked for" {
   play(() => {
-    spring = start_trading()
-    tab = spring.open(spring.bo)
+    circle = start_trading()
+    tab = circle.open(circle.bo)
     tab.click("Row 2, column 2: empty")
     expect tab.is_visible("3 blocks could come here by a trade.")
     tab.click("Find a trade")
@@ -82,33 +82,33 @@ test "an empty place that nothing fits points to its trades, and one is previewe
       ]
 
     tab.click("Ask Ann")
-    expect second_column(tab) == ["1423", "-"] and spring.blocks() == untraded
-    expect spring.requests().map(it => gist(it.trade)) == ["Star turned right for Boat as made"]
+    expect second_column(tab) == ["1423", "-"] and circle.arrangement() == untraded
+    expect circle.requests().map(it => gist(it.trade)) == ["Star turned right for Boat as made"]
   })
 }
 
 test "a row that's nobody's has no trades, and one within a member's rows is made at once" {
   play(() => {
-    spring = start_trading()
-    spring.replan(2, ["", "Bo"])
-    tab = spring.open(spring.bo)
+    circle = start_trading()
+    circle.replan(2, ["", "Bo"])
+    tab = circle.open(circle.bo)
     tab.click("Row 2, column 2: empty")
     tab.click("Find a trade")
     expect offered(tab) == ["Tree as made for Boat as made"]
     choose_trade(tab, "Tree", "as made", "Boat, as made")
     tab.click("Make the trade")
-    expect spring.blocks() == "Heart, Star, Boat, Tree |"
-    expect spring.requests().is_empty() and spring.notes().is_empty()
+    expect circle.arrangement() == "Heart, Star, Boat, Tree |"
+    expect circle.requests().is_empty() and circle.notes().is_empty()
   })
 }
 
 test "a block that's in a clash points to its trades" {
   play(() => {
-    spring = start_trading()
-    tab = spring.open(spring.ann)
+    circle = start_trading()
+    tab = circle.open(circle.ann)
     tab.click("Row 1, column 2: Star")
     expect tab.texts(css(".trade-lead")) == ["Find a trade"]
-    spring.lay(at(2, 2), "Boat")
+    circle.lay(at(2, 2), "Boat")
     wait(1s)
     expect tab.is_visible("3 blocks could come here by a trade.")
     tab.click("Find a trade")
@@ -123,16 +123,16 @@ test "a block that's in a clash points to its trades" {
 
     choose_trade(tab, "Tree", "as made", "Star, turned right")
     tab.click("Ask Bo")
-    expect spring.requests().map(it => gist(it.trade)) == ["Tree as made for Star turned right"]
+    expect circle.requests().map(it => gist(it.trade)) == ["Tree as made for Star turned right"]
   })
 }
 
 test "a place that's stuck says when it has no trades, and another's place offers none" {
   play(() => {
-    spring = start_trading()
-    spring.replan(3, ["Ann", "Bo"])
-    spring.lay(at(1, 3), "Boat")
-    tab = spring.open(spring.bo)
+    circle = start_trading()
+    circle.replan(3, ["Ann", "Bo"])
+    circle.lay(at(1, 3), "Boat")
+    tab = circle.open(circle.bo)
     tab.click("Row 2, column 2: empty")
     expect tab.texts(css(".trade-lead")) == ["There are no trades for this place."]
     tab.click("Row 1, column 2: Star")
@@ -142,19 +142,19 @@ test "a place that's stuck says when it has no trades, and another's place offer
 
 test "a chosen trade outlasts other changes, and is dropped once it can't be asked for" {
   play(() => {
-    spring = start_trading()
-    tab = spring.open(spring.bo)
+    circle = start_trading()
+    tab = circle.open(circle.bo)
     tab.click("Row 2, column 2: empty")
     tab.click("Find a trade")
     choose_trade(tab, "Star", "turned right", "Boat, as made")
-    spring.lay(at(1, 1), none)
+    circle.lay(at(1, 1), none)
     wait(1s)
     expect second_column(tab) == ["2242", "3142"] and tab.is_visible("Ask Ann")
     match each(0..4) {
-      0 => spring.correct("Tree", it => { it.edges.right = 2 })
-      1 => spring.lay(at(1, 1), "Boat")
-      2 => spring.replan(2, ["", "Bo"])
-      else => spring.replan(2, ["Ann", "Dot"])
+      0 => circle.correct("Tree", it => { it.edges.right = 2 })
+      1 => circle.lay(at(1, 1), "Boat")
+      2 => circle.replan(2, ["", "Bo"])
+      else => circle.replan(2, ["Ann", "Dot"])
     }
 
     wait(1s)
@@ -164,17 +164,17 @@ test "a chosen trade outlasts other changes, and is dropped once it can't be ask
 
 test "a member whose chosen trade changes hands is stopped once, and then asks the new arranger" {
   play(() => {
-    spring = start_trading()
-    tab = spring.open(spring.bo)
+    circle = start_trading()
+    tab = circle.open(circle.bo)
     tab.click("Row 2, column 2: empty")
     tab.click("Find a trade")
     choose_trade(tab, "Heart", "as made", "Boat, as made")
-    spring.replan(2, ["Dot", "Bo"])
+    circle.replan(2, ["Dot", "Bo"])
     wait(1s)
     tab.click("Ask Dot")
-    expect spring.requests().is_empty()
+    expect circle.requests().is_empty()
     tab.click("Ask Dot")
-    expect spring.requests().map(it => it.asked) == ["Dot"]
+    expect circle.requests().map(it => it.asked) == ["Dot"]
   })
 }
 
