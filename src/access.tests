@@ -7,8 +7,9 @@ import ../share/layout { Clash, at }
 import ../share/steps { Pick, Step }
 import ../share/trade { Terms }
 import ./account { coordinator, joined }
-import ./arranging { placing, start_bee }
+import ./arranging { placing }
 import ./blocks { QuiltClash, add_block }
+import ./circle { start_empty }
 import ./fabrics { solid }
 import ./main { play }
 import ./notes
@@ -51,10 +52,10 @@ test "only a coordinator can tell what a member's email address is" with scenari
 test "a stranger can't tell that a member has made a block or left a note" with scenarios {
   set_time_limit(5m)
   two_worlds.run(play, worlds => {
-    (bee, mal) = (start_bee(), joined("mal"))
-    _ = worlds.secretly(owner: bee.ann, outsiders: [mal, anonymous()], () => {
-      bee.ann.send(placing(bee.quilt, at(1, 1), add_block(bee.ann, 1234)))
-      bee.ann.post_call(Server.notes.add(bee.quilt, "It's a surprise for Mal"))
+    (circle, mal) = (start_empty(), joined("mal"))
+    _ = worlds.secretly(owner: circle.ann, outsiders: [mal, anonymous()], () => {
+      circle.place_new(at(1, 1), 1234)
+      circle.ann.post_call(Server.notes.add(circle.quilt, "It's a surprise for Mal"))
     })
 
     expect mal.send(Server.fabrics.update(1, Edit.of(solid("Red"), solid("Mine")))) fails _

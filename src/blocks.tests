@@ -3,11 +3,11 @@ import test_tabs { BrowserTab, css, role }
 import server/scenarios { TestClient }
 import ../share/layout { at, block_of }
 import ./account { coordinator }
-import ./arranging { placing, start_bee }
+import ./arranging { placing }
+import ./circle { start_empty }
 import ./fabrics { solid }
 import ./main { play }
 import ./people { invited }
-import ./quilts
 
 with scenarios, test_tabs
 
@@ -83,18 +83,18 @@ test "a block can't be given a fabric that has been removed" {
 
 test "a placed block can be corrected, but not removed, or made upright while it's turned" {
   play(() => {
-    bee = start_bee()
-    id = add_block(bee.bo, 1234)
-    bee.ann.send(placing(bee.quilt, at(1, 1), id, :right))
-    bee.ann.send(placing(bee.quilt, at(1, 2), add_block(bee.bo, 5555)))
-    expect bee.bo.send(Server.blocks.remove(id, Seen.of(design_of(1234)))) fails e
+    circle = start_empty()
+    id = add_block(circle.bo, 1234)
+    circle.ann.send(placing(circle.quilt, at(1, 1), id, :right))
+    circle.ann.send(placing(circle.quilt, at(1, 2), add_block(circle.bo, 5555)))
+    expect circle.bo.send(Server.blocks.remove(id, Seen.of(design_of(1234)))) fails e
       and e.message.starts_with("It's in row 1 of Spring.")
     to_upright = Edit.of(design_of(1234), design_of(1234, is_upright: true))
-    expect bee.bo.send(Server.blocks.update(id, [], to_upright)) fails e
+    expect circle.bo.send(Server.blocks.update(id, [], to_upright)) fails e
       and e.message.starts_with("It's turned right in row 1.")
 
-    _ = bee.bo.send(correcting(bee.bo, id, design_of(1234), design_of(5234)))
-    expect bee.bo.send(Server.quilts.one(bee.quilt)).layout.clashes().size == 1
+    _ = circle.bo.send(correcting(circle.bo, id, design_of(1234), design_of(5234)))
+    expect circle.layout().clashes().size == 1
   })
 }
 
@@ -202,10 +202,10 @@ test "the gallery has the newest first, and can be narrowed" {
 
 test "the gallery says which blocks are in a quilt" {
   play(() => {
-    bee = start_bee()
-    _ = [1111, 2222].map(digits => add_block(bee.ann, digits))
-    bee.bo.send(placing(bee.quilt, at(2, 3), add_block(bee.ann, 3333)))
-    tab = bee.ann.open_tab("/blocks")
+    circle = start_empty()
+    _ = [1111, 2222].map(digits => add_block(circle.ann, digits))
+    circle.place_new(at(2, 3), 3333)
+    tab = circle.ann.open_tab("/blocks")
     expect tab.is_visible("The circle has made 3 blocks, with 2 in the basket.")
     expect tab.texts(css(".whereabouts")) == ["In row 2 of Spring"]
     tab.click("Only in the basket")

@@ -9,7 +9,7 @@ import ../share/steps { Pick, steps_between }
 import ../share/trade { Terms, block_named }
 import ./account { coordinator, signed_in }
 import ./arranging { placing }
-import ./blocks { correcting, design_of }
+import ./blocks { add_block, add_nine_fabrics, correcting, design_of }
 import ./fabrics { solid }
 import ./merging { Merge, Preview }
 import ./notes
@@ -19,7 +19,7 @@ import ./quilts
 import ./state { Request }
 import ./trades { ListedRequest }
 
-// Cora is the coordinator. `ids` has the blocks that the scene starts with, by name.
+// Cora is the coordinator. `ids` has the blocks that `record` has added, by name.
 pub data Circle {
   ann: TestClient,
   bo: TestClient,
@@ -66,8 +66,15 @@ fn add_fabrics(member: TestClient, names: [Text]) {
   for name in names { _ = member.send(Server.fabrics.add(solid(name))) }
 }
 
-fn Circle.record(edit self, maker: TestClient, design: Design) {
+pub fn Circle.record(edit self, maker: TestClient, design: Design) {
   @ids[design.name] = maker.send(Server.blocks.add(design))
+}
+
+// There are two rows of three empty places, nine fabrics and no blocks.
+pub fn start_empty() -> Circle {
+  circle = gather(3, ["Ann", "Bo"])
+  add_nine_fabrics(circle.ann)
+  circle
 }
 
 pub const four_fabrics: List<Text> = ["Red", "Blue", "Green", "Gold"]
@@ -141,6 +148,11 @@ pub fn Circle.place(self, spot: Spot, name: Str, turn: Turn = :as_made) {
   @arranger_of(spot).send(placing(@quilt, spot, @id(name), turn))
 }
 
+// The same, with a new block of Ann's that's named after its edges.
+pub fn Circle.place_new(self, spot: Spot, digits: Int, turn: Turn = :as_made) {
+  @arranger_of(spot).send(placing(@quilt, spot, add_block(@ann, digits), turn))
+}
+
 // Its arranger replaces whatever is there, or empties the place, and agrees to any clash.
 pub fn Circle.lay(self, spot: Spot, name: Str?, turn: Turn = :as_made) {
   before = @layout()
@@ -166,7 +178,7 @@ pub fn Circle.change_fabric(self, id: FabricId, change: fn(edit Cloth)) {
   _ = @cora.send(Server.fabrics.update(id, Edit.of(was, now)))
 }
 
-// Cora agrees to lose any of the starting blocks that this cuts off.
+// Cora agrees to lose any block in `ids` that this cuts off.
 pub fn Circle.replan(self, columns: Line, arrangers: [Str], name: Str = "Spring") {
   was = @cora.send(Server.planning.plan_of(@quilt))
   var now = plan_for(columns, arrangers)
@@ -202,7 +214,15 @@ pub fn Circle.layout(self) -> Layout { @cora.send(Server.quilts.one(@quilt)).lay
 
 pub fn Circle.basket(self) -> List<Block> { @cora.send(Server.arranging.basket()) }
 
-// What's at each place in reading order, with its turn, and then what's in the basket.
+// The name of the block at each place, in reading order, with "-" for an empty one.
+pub fn Circle.names(self) -> Text {
+  layout = @layout()
+  layout.grid.spots()
+    .map(spot => Text(layout.pieces.get(spot)?.block.design.name else "-"))
+    .join(" ")
+}
+
+// The same with each block's turn, and then what's in the basket.
 pub fn Circle.arrangement(self) -> Text {
   layout = @layout()
   places = layout.grid.spots().map(spot => layout.pieces.get(spot).map(name_and_turn) else "-")

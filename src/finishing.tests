@@ -1,91 +1,78 @@
 // Finishing a quilt, and what can't happen to it afterward.
-import calls { Edit, ExportCall, Seen }
+import calls { Edit, Seen }
 import test_tabs { css }
 import server/scenarios { becomes_true }
-import ../share/block { Design }
 import ../share/layout { at }
-import ./account { coordinator }
-import ./arranging { Bee, placing, start_bee, taking_out }
-import ./blocks { add_block, design_of }
+import ./arranging { taking_out }
+import ./blocks { design_of }
+import ./circle { Circle, start_empty }
 import ./main { play }
 import ./planning { Progress, plan_for }
-import ./quilts
 
 with scenarios, test_tabs
 
-// Fills the first `count` places, each with a block of one fabric, and returns their ids.
-fn fill(bee: Bee, count: Int = 6) -> List<Text> {
-  var ids = List<Text>()
+// The first `count` places each have a block of one fabric, beginning with 1111.
+fn start_filled(count: Int = 6) -> Circle {
+  var circle = start_empty()
   for index in 0..count {
-    id = add_block(bee.ann, (index + 1) * 1111)
-    call = placing(bee.quilt, at(index / 3 + 1, index % 3 + 1), id)
-    if index < 3 { bee.ann.send(call) } else { bee.bo.send(call) }
-    ids.push(id)
+    circle.record(copy circle.ann, design_of((index + 1) * 1111))
+    circle.place(at(index / 3 + 1, index % 3 + 1), "{(index + 1) * 1111}")
   }
 
-  ids
-}
-
-fn finishing(bee: Bee) -> ExportCall<()> {
-  Server.planning.finish(bee.quilt, Seen.of(bee.ann.send(Server.quilts.one(bee.quilt)).layout))
-}
-
-fn correcting(id: Str, from: Int, to: Int) -> ExportCall<Design> {
-  Server.blocks.update(id, [], Edit.of(design_of(from), design_of(to)))
+  circle
 }
 
 test "a quilt isn't finished while it has a gap or a clash, or by a member" {
   play(() => {
-    (bee, cora) = (start_bee(), coordinator())
-    ids = fill(bee, 5)
-    expect cora.send(finishing(bee)) fails e and e.message.contains("every place is filled")
-    bee.bo.send(placing(bee.quilt, at(2, 3), add_block(bee.ann, 6666)))
-    _ = bee.ann.send(blocks.correcting(bee.ann, ids[0], design_of(1111), design_of(1211)))
-    expect cora.send(finishing(bee)) fails e and e.message.contains("no fabric meets itself")
-    _ = bee.ann.send(correcting(ids[0], 1211, 1111))
-    expect bee.ann.send(finishing(bee)) fails e and e.kind is :forbidden
-    cora.send(finishing(bee))
+    circle = start_filled(5)
+    expect circle.cora.send(circle.finishing()) fails e
+      and e.message.contains("every place is filled")
+    circle.place_new(at(2, 3), 6666)
+    circle.correct("1111", (edit it) => it.edges.right = 2)
+    expect circle.cora.send(circle.finishing()) fails e
+      and e.message.contains("no fabric meets itself")
+    circle.correct("1111", (edit it) => it.edges.right = 1)
+    expect circle.ann.send(circle.finishing()) fails e and e.kind is :forbidden
+    circle.finish()
   })
 }
 
 test "a coordinator doesn't finish an arrangement that they haven't seen" {
   play(() => {
-    bee = start_bee()
-    ids = fill(bee)
-    as_seen = finishing(bee)
-    bee.ann.send(taking_out(bee.quilt, at(1, 1), ids[0]))
-    bee.ann.send(placing(bee.quilt, at(1, 1), add_block(bee.ann, 9999)))
-    expect coordinator().send(as_seen) fails e and e.code == "changed_elsewhere"
+    circle = start_filled()
+    as_seen = circle.finishing()
+    circle.ann.send(taking_out(circle.quilt, at(1, 1), circle.id("1111")))
+    circle.place_new(at(1, 1), 9999)
+    expect circle.cora.send(as_seen) fails e and e.code == "changed_elsewhere"
   })
 }
 
 test "nothing in a finished quilt changes until a coordinator reopens it" {
   play(() => {
-    (bee, cora, plan) = (start_bee(), coordinator(), plan_for(3, ["ann", "bo"]))
-    ids = fill(bee)
-    cora.send(finishing(bee))
-    take_out = taking_out(bee.quilt, at(1, 1), ids[0])
-    growing = Server.planning.update(bee.quilt, [], Edit.of(plan, plan_for(4, ["ann", "bo"])))
+    (circle, plan) = (start_filled(), plan_for(3, ["Ann", "Bo"]))
+    circle.finish()
+    take_out = taking_out(circle.quilt, at(1, 1), circle.id("1111"))
+    correction =
+      Server.blocks.update(circle.id("1111"), [], Edit.of(design_of(1111), design_of(1211)))
+    growing = Server.planning.update(circle.quilt, [], Edit.of(plan, plan_for(4, ["Ann", "Bo"])))
     deleting =
-      Server.planning.delete(bee.quilt, Seen.of(Progress { name: "Spring", block_count: 6 }))
-    expect bee.ann.send(take_out) fails e and e.message.contains("is finished")
-    expect bee.ann.send(correcting(ids[0], 1111, 1211)) fails e
-      and e.message.contains("is finished")
-    expect cora.send(growing) fails e and e.message.contains("is finished")
-    expect cora.send(deleting) fails e and e.message.contains("is finished")
-    expect bee.ann.send(Server.planning.reopen(bee.quilt)) fails e and e.kind is :forbidden
-    expect not bee.ann.send(Server.blocks.list()).any(listed => listed.may_change)
+      Server.planning.delete(circle.quilt, Seen.of(Progress { name: "Spring", block_count: 6 }))
+    expect circle.ann.send(take_out) fails e and e.message.contains("is finished")
+    expect circle.ann.send(correction) fails e and e.message.contains("is finished")
+    expect circle.cora.send(growing) fails e and e.message.contains("is finished")
+    expect circle.cora.send(deleting) fails e and e.message.contains("is finished")
+    expect circle.ann.send(Server.planning.reopen(circle.quilt)) fails e and e.kind is :forbidden
+    expect not circle.ann.send(Server.blocks.list()).any(listed => listed.may_change)
 
-    cora.send(Server.planning.reopen(bee.quilt))
-    bee.ann.send(take_out)
+    circle.reopen()
+    circle.ann.send(take_out)
   })
 }
 
 test "a coordinator finishes a quilt, and a member's buttons go until it's reopened" {
   play(() => {
-    bee = start_bee()
-    _ = fill(bee)
-    (office, tab) = (bee.open(coordinator()), bee.open(bee.ann))
+    circle = start_filled()
+    (office, tab) = (circle.open(circle.cora), circle.open(circle.ann))
     expect tab.is_visible("Every place is filled, with no clashes")
     expect not tab.is_visible("Finish the quilt") and not tab.is_visible("Size and rows")
     tab.click("Row 1, column 1: 1111")

@@ -5,13 +5,13 @@ import server/members
 import server/rules
 import server/scenarios
 import server/store
-import ./account { coordinator, joined, joined_as }  // so that stet eval has it
-import ./circle { start_trading, start_twice_listed }               // so that stet eval has it
+import ./account { coordinator, joined, joined_as }                 // so that stet eval has it
+import ./circle { start_empty, start_trading, start_twice_listed }  // so that stet eval has it
 import ./fabrics { solid }
 import ./people { id_of, invited }
 import ./roles { Role }
-import ./planning { start_quilt }   // so that stet eval has it
-import ./sample { sample_circle }   // so that stet eval has it
+import ./planning { start_quilt }  // so that stet eval has it
+import ./sample { sample_circle }  // so that stet eval has it
 
 fn usual_settings() -> List<Text> {
   [

@@ -1,8 +1,7 @@
 import calls { Seen }
 import test_tabs { css }
 import server/scenarios { becomes_true }
-import ./account { coordinator }
-import ./arranging { start_bee }
+import ./circle { start_empty }
 import ./main { play }
 import ./planning { Progress, start_quilt }
 
@@ -10,15 +9,15 @@ with scenarios, test_tabs
 
 test "a note is shown on its own quilt, newest first, and its author can remove it" {
   play(() => {
-    bee = start_bee()
-    bee.bo.send(Server.notes.add(start_quilt(1, ["bo"]), "Elsewhere"))
-    bee.bo.send(Server.notes.add(bee.quilt, "First"))
-    (tab, bos) = (bee.open(bee.ann), bee.open(bee.bo))
+    circle = start_empty()
+    circle.bo.send(Server.notes.add(start_quilt(1, ["Bo"]), "Elsewhere"))
+    circle.bo.send(Server.notes.add(circle.quilt, "First"))
+    (tab, bos) = (circle.open(circle.ann), circle.open(circle.bo))
     tab.click("Notes (1)")
     tab.type("Your note", "Second")
     tab.click("Leave a note")
     expect tab.texts(css(".notes p")) == ["Second", "First"] and tab.value("Your note") == ""
-    expect tab.texts(css(".notes strong")) == ["ann", "bo"]
+    expect tab.texts(css(".notes strong")) == ["Ann", "Bo"]
     expect becomes_true(2s, () => bos.is_visible("Notes (2)"))
 
     expect not tab.is_visible("Remove the note “First”")
@@ -30,27 +29,29 @@ test "a note is shown on its own quilt, newest first, and its author can remove 
 
 test "only its author or a coordinator removes a note, and a quilt's notes go with it" {
   play(() => {
-    (bee, cora) = (start_bee(), coordinator())
-    for text in ["First", "Second"] { bee.bo.send(Server.notes.add(bee.quilt, text)) }
-    removal = Server.notes.remove(bee.quilt, bee.ann.send(Server.notes.list(bee.quilt))[0].id)
-    expect bee.ann.send(removal) fails e and e.kind is :forbidden
-    cora.send(removal)
-    expect bee.ann.send(Server.notes.list(bee.quilt)).map(note => note.text) == ["First"]
+    circle = start_empty()
+    for text in ["First", "Second"] { circle.bo.send(Server.notes.add(circle.quilt, text)) }
+    removal =
+      Server.notes.remove(circle.quilt, circle.ann.send(Server.notes.list(circle.quilt))[0].id)
+    expect circle.ann.send(removal) fails e and e.kind is :forbidden
+    circle.cora.send(removal)
+    expect circle.ann.send(Server.notes.list(circle.quilt)).map(note => note.text) == ["First"]
 
-    cora.send(Server.planning.delete(bee.quilt, Seen.of(Progress {
+    circle.cora.send(Server.planning.delete(circle.quilt, Seen.of(Progress {
       name: "Spring",
       block_count: 0,
     })))
 
-    expect bee.ann.send(Server.notes.list(bee.quilt)).is_empty()
-    expect bee.bo.send(Server.notes.add(bee.quilt, "Too late")) fails e and e.kind is :not_found
+    expect circle.ann.send(Server.notes.list(circle.quilt)).is_empty()
+    expect circle.bo.send(Server.notes.add(circle.quilt, "Too late")) fails e
+      and e.kind is :not_found
   })
 }
 
 test "a half-written note is kept while its author looks at something else" {
   play(() => {
-    bee = start_bee()
-    tab = bee.open(bee.bo)
+    circle = start_empty()
+    tab = circle.open(circle.bo)
     tab.click("Notes (0)")
     tab.type("Your note", "Could I have")
     match each("place", "tab", "reload") {
@@ -70,12 +71,12 @@ test "a half-written note is kept while its author looks at something else" {
 
 test "a half-written note can still be read after its quilt is deleted" {
   play(() => {
-    bee = start_bee()
-    tab = bee.open(bee.bo)
+    circle = start_empty()
+    tab = circle.open(circle.bo)
     tab.click("Notes (0)")
     tab.type("Your note", "Could I have")
     progress = Progress { name: "Spring", block_count: 0 }
-    coordinator().send(Server.planning.delete(bee.quilt, Seen.of(progress)))
+    circle.cora.send(Server.planning.delete(circle.quilt, Seen.of(progress)))
     tab.reload()
     expect tab.is_visible("That quilt has been deleted.") and tab.is_visible("Could I have")
   })

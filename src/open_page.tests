@@ -6,11 +6,11 @@ import ../share/block { Edges, Turn }
 import ../share/layout { Layout, Spot, at }
 import ../share/steps { Pick, Step }
 import ../share/trade { traded }
-import ./arranging { Bee, placing, start_bee }
+import ./arranging { placing }
 import ./blocks { add_block, drawn_edges }
+import ./circle { Circle, start_empty }
 import ./main { play }
 import ./quilts { place, put_back }
-import ./trades
 
 with scenarios, test_tabs
 
@@ -18,14 +18,14 @@ test "the quilt is drawn as it's saved, once nothing is being pointed at" (seed:
   set_time_limit(5m)
   play(() => {
     var rng = random.new(seed)
-    (bee, tab) = sit_down()
+    (circle, tab) = sit_down()
     for _ in 0..8 {
       if rng.below(3) == 0 { tab.click(button_at(draw_spot(edit rng))) }
       point_at_a_turn(edit rng, tab)
-      change_something(edit rng, bee, tab)
+      change_something(edit rng, circle, tab)
       tab.hover(css("h1"))
       tab.focus(button_at(at(1, 1)))
-      expect_drawn_as(saved(bee), tab)
+      expect_drawn_as(circle.layout(), tab)
     }
   })
 }
@@ -36,13 +36,13 @@ test "after a no, the quilt is drawn as it's saved, wherever the pointer and the
   set_time_limit(5m)
   play(() => {
     var rng = random.new(seed)
-    (bee, tab) = sit_down()
-    bee.ann.send(placing(bee.quilt, at(1, 1), add_block(bee.ann, 2212)))
-    bee.ann.send(placing(bee.quilt, at(1, 2), add_block(bee.ann, 1323, is_upright: true)))
-    _ = add_block(bee.ann, 2222, is_upright: true)
+    (circle, tab) = sit_down()
+    circle.place_new(at(1, 1), 2212)
+    circle.ann.send(placing(circle.quilt, at(1, 2), add_block(circle.ann, 1323, is_upright: true)))
+    _ = add_block(circle.ann, 2222, is_upright: true)
     for _ in 0..8 {
       wait(1s)
-      turns = open_some_turns(edit rng, bee, tab)
+      turns = open_some_turns(edit rng, circle, tab)
       if turns.is_empty() { continue }
       tab.hover(turns[rng.below(turns.size)])
       turn = turns[rng.below(turns.size)]
@@ -60,7 +60,7 @@ test "after a no, the quilt is drawn as it's saved, wherever the pointer and the
       }
 
       wait(1s)
-      expect_drawn_as(saved(bee), tab)
+      expect_drawn_as(circle.layout(), tab)
     }
   })
 }
@@ -69,21 +69,21 @@ test "choosing a place moves the block that the panel says it will, and no other
   set_time_limit(5m)
   play(() => {
     var rng = random.new(seed)
-    (bee, tab) = sit_down()
+    (circle, tab) = sit_down()
     for _ in 0..5 {
       from = at(2, 1 + rng.below(3))
       tab.press("escape")
       tab.click(button_at(from))
       if tab.is_visible("Move or swap") { tab.click("Move or swap") }
-      picked = saved(bee).pieces.get(from)?.block
-      change_something(edit rng, bee, tab)
+      picked = circle.layout().pieces.get(from)?.block
+      change_something(edit rng, circle, tab)
 
-      (before, to) = (saved(bee), at(2, 1 + rng.below(3)))
+      (before, to) = (circle.layout(), at(2, 1 + rng.below(3)))
       is_moving = tab.has_text(css(".panel"), "Choose a place in your rows")
       expect not is_moving or before.pieces.get(from)?.block == picked
       tab.click(button_at(to))
       settle(tab)
-      expect saved(bee) == if is_moving { before.swapped(from, to) } else { before }
+      expect circle.layout() == if is_moving { before.swapped(from, to) } else { before }
     }
   })
 }
@@ -92,8 +92,8 @@ test "however slow the line is, keys only change the places that they've led to"
   set_time_limit(5m)
   play(() => {
     var rng = random.new(seed), column = 1, aimed_at = Set<Int>()
-    (bee, tab) = sit_down()
-    before = saved(bee)
+    (circle, tab) = sit_down()
+    before = circle.layout()
     tab.click(button_at(at(2, column)))
     tab.set_network(:late_request(1s))
     for _ in 0..8 {
@@ -110,7 +110,7 @@ test "however slow the line is, keys only change the places that they've led to"
     }
 
     wait(10s)
-    after = saved(bee)
+    after = circle.layout()
     changed = after.grid.spots().filter(spot => after.pieces.get(spot) != before.pieces.get(spot))
     expect changed.all(spot => aimed_at.has(spot.column))
   })
@@ -120,10 +120,10 @@ test "an undo lasts its ten seconds, whatever is taken out or put back meanwhile
   set_time_limit(5m)
   play(() => {
     var rng = random.new(seed)
-    (bee, tab) = sit_down()
-    bee.bo.send(placing(bee.quilt, at(2, 2), add_block(bee.ann, 9999)))
+    (circle, tab) = sit_down()
+    circle.place_new(at(2, 2), 9999)
     wait(1s)
-    before = saved(bee)
+    before = circle.layout()
 
     // Each block comes up twice: first to be taken out, and then to be put back.
     var spots = before.pieces.keys() + before.pieces.keys(), out = Set<Spot>()
@@ -141,7 +141,7 @@ test "an undo lasts its ten seconds, whatever is taken out or put back meanwhile
       wait(600ms * rng.below(4))
     }
 
-    expect saved(bee) == before
+    expect circle.layout() == before
   })
 }
 
@@ -149,16 +149,16 @@ test "a suggestion says that nothing fits just when nothing does" (seed: u32) {
   set_time_limit(5m)
   play(() => {
     var rng = random.new(seed)
-    (bee, tab) = sit_down()
+    (circle, tab) = sit_down()
     for _ in 0..12 {
       if tab.is_visible("Suggest blocks") and tab.is_enabled("Suggest blocks") {
         tab.click("Suggest blocks")
       }
 
-      change_elsewhere(edit rng, bee)
+      change_elsewhere(edit rng, circle)
       settle(tab)
       if not tab.is_visible("Cancel") { continue }
-      (layout, basket) = (saved(bee), bee.ann.send(Server.arranging.basket()))
+      (layout, basket) = (circle.layout(), circle.basket())
       empty = layout.grid.spots().filter(spot => spot.row == 2 and not layout.pieces.has(spot))
       has_fit = empty.any(spot => not layout.offers(spot, basket).is_empty())
       expect tab.has_text(css(".my-rows"), "Nothing in the basket fits") == not has_fit
@@ -173,8 +173,8 @@ test "a trade is made or asked for just as it's drawn, whatever changed while it
   set_time_limit(5m)
   play(() => {
     var rng = random.new(seed)
-    (bee, tab) = sit_down()
-    bee.ann.send(placing(bee.quilt, at(1, 2), add_block(bee.ann, 1323)))
+    (circle, tab) = sit_down()
+    circle.place_new(at(1, 2), 1323)
     wait(1s)
     for _ in 0..3 {
       own = at(2, 1 + rng.below(3))
@@ -185,18 +185,18 @@ test "a trade is made or asked for just as it's drawn, whatever changed while it
         if count == 0 { break }
         nth: Text = if list.ends_with("li") { ":nth-child({1 + rng.below(count)})" } else { "" }
         tab.click(css("{list}{nth} button:first-of-type"))
-        if rng.below(3) == 0 { change_something(edit rng, bee, tab) }
+        if rng.below(3) == 0 { change_something(edit rng, circle, tab) }
       }
 
       tab.hover(css("h1"))
-      var expected = saved(bee)
+      var expected = circle.layout()
       drawn = expected.grid.spots().map(spot => drawn_at(tab, spot))
       if tab.is_visible("Make the trade") {
         tab.click("Make the trade")
-        expected = saved(bee)
-      } else if tab.is_visible("Ask ann") {
-        tab.click("Ask ann")
-        requests = bee.ann.send(Server.trades.list(bee.quilt))
+        expected = circle.layout()
+      } else if tab.is_visible("Ask Ann") {
+        tab.click("Ask Ann")
+        requests = circle.requests()
         expected = traded(
           expected,
           requests.first_where(it => it.trade.own == own)?.trade else panic("it was asked for"),
@@ -212,19 +212,22 @@ test "a trade is made or asked for just as it's drawn, whatever changed while it
 // ## The steps
 
 // With so few fabrics, a neighbor often changes what fits.
-fn sit_down() -> (Bee, BrowserTab) {
-  bee = start_bee()
-  ids = [1213, 2331, 1122, 3333].map(it => add_block(bee.ann, it))
-  for column in [1, 3] { bee.bo.send(placing(bee.quilt, at(2, column), ids[column])) }
-  tab = bee.open(bee.bo)
-  (bee, tab)
+fn sit_down() -> (Circle, BrowserTab) {
+  circle = start_empty()
+  ids = [1213, 2331, 1122, 3333].map(it => add_block(circle.ann, it))
+  for column in [1, 3] {
+    circle.bo.send(placing(circle.quilt, at(2, column), ids[column]))
+  }
+
+  tab = circle.open(circle.bo)
+  (circle, tab)
 }
 
-fn change_something(edit rng: Rng, bee: Bee, tab: BrowserTab) {
+fn change_something(edit rng: Rng, circle: Circle, tab: BrowserTab) {
   match rng.below(6) {
     0 => tab.press("r")
     1 => tab.press("delete")
-    else => change_elsewhere(edit rng, bee)
+    else => change_elsewhere(edit rng, circle)
   }
 
   settle(tab)
@@ -243,7 +246,7 @@ fn point_at_a_turn(edit rng: Rng, tab: BrowserTab) {
 }
 
 // Selects one of Bo's places, or goes on to its trades, and gives each turn that's then offered.
-fn open_some_turns(edit rng: Rng, bee: Bee, tab: BrowserTab) -> List<Text> {
+fn open_some_turns(edit rng: Rng, circle: Circle, tab: BrowserTab) -> List<Text> {
   tab.press("escape")
   tab.click(button_at(at(2, 1 + rng.below(3))))
   trade = [".trade-lead button", ".prospects > :first-child button"]
@@ -251,27 +254,26 @@ fn open_some_turns(edit rng: Rng, bee: Bee, tab: BrowserTab) -> List<Text> {
     if tab.count(css(selector)) > 0 { tab.click(css(selector)) }
   }
 
-  names = bee.ann.send(Server.blocks.list()).map(it => "{it.block.design.name},") + ["Lay it"]
+  names = circle.ann.send(Server.blocks.list()).map(it => "{it.block.design.name},") + ["Lay it"]
   names
     .flat_map(name => Turn.all.map(turn => css(".turn[aria-label='{name} {turn.label}']")))
     .filter(turn => tab.count(turn) > 0)
 }
 
 // Ann, or Bo on another device, empties a place or puts something that fits in it.
-fn change_elsewhere(edit rng: Rng, bee: Bee) {
-  (layout, spot) = (saved(bee), draw_spot(edit rng))
-  offers = layout.offers(spot, bee.ann.send(Server.arranging.basket()))
+fn change_elsewhere(edit rng: Rng, circle: Circle) {
+  (layout, spot) = (circle.layout(), draw_spot(edit rng))
+  offers = layout.offers(spot, circle.basket())
   was = layout.pieces.get(spot).map(it => Pick { block_id: it.block.id, turn: it.turn })
   now = offers.get(rng.below(3)).map(it => Pick { block_id: it.block.id, turn: it.turns[0] })
-  call = Server.arranging.arrange(bee.quilt, [Step { spot, was, now }], [])
-  if spot.row == 1 { bee.ann.send(call) } else { bee.bo.send(call) }
+  call = Server.arranging.arrange(circle.quilt, [Step { spot, was, now }], [])
+  circle.arranger_of(spot).send(call)
 }
 
 fn draw_spot(edit rng: Rng) -> Spot { at(1 + rng.below(2), 1 + rng.below(3)) }
 
 // ## Reading back
 
-fn saved(bee: Bee) -> Layout { bee.ann.send(Server.quilts.one(bee.quilt)).layout }
 fn button_at(spot: Spot) -> Text { css("{place(spot.row, spot.column)} > button") }
 fn digits(edges: Edges) -> Text { "{edges.top}{edges.right}{edges.bottom}{edges.left}" }
 

@@ -2,8 +2,9 @@ import test_tabs { css }
 import server/scenarios
 import ../share/layout { Line, at }
 import ./account { coordinator, joined, signed_in }
-import ./arranging { placing, start_bee, taking_out }
+import ./arranging { placing, taking_out }
 import ./blocks { add_block }
+import ./circle { start_empty }
 import ./main { play, play_with_namesake }
 import ./people { id_of, invited }
 import ./quilts
@@ -77,44 +78,45 @@ test "a plan that has changed isn't overwritten from a page that's behind" {
 
 test "a smaller quilt returns the blocks that are cut off, but only those that were agreed to" {
   play(() => {
-    (bee, cora) = (start_bee(), coordinator())
-    ids = [1234, 5678, 9999].map(digits => add_block(bee.ann, digits))
-    bee.ann.send(placing(bee.quilt, at(1, 2), ids[0]))
-    bee.ann.send(placing(bee.quilt, at(1, 3), ids[1]))
-    bee.bo.send(placing(bee.quilt, at(2, 1), ids[2]))
+    circle = start_empty()
+    ids = [1234, 5678, 9999].map(digits => add_block(circle.ann, digits))
+    circle.ann.send(placing(circle.quilt, at(1, 2), ids[0]))
+    circle.ann.send(placing(circle.quilt, at(1, 3), ids[1]))
+    circle.bo.send(placing(circle.quilt, at(2, 1), ids[2]))
 
-    shrinking = Edit.of(plan_for(3, ["ann", "bo"]), plan_for(2, ["ann"]))
-    expect cora.send(Server.planning.update(bee.quilt, [ids[1]], shrinking)) fails e
+    shrinking = Edit.of(plan_for(3, ["Ann", "Bo"]), plan_for(2, ["Ann"]))
+    expect circle.cora.send(Server.planning.update(circle.quilt, [ids[1]], shrinking)) fails e
       and e.message.contains("the part that you're cutting off")
-    expect bee.names() == "- 1234 5678 9999 - -"
-    _ = cora.send(Server.planning.update(bee.quilt, [ids[1], ids[2]], shrinking))
-    expect bee.names() == "- 1234" and cora.send(Server.arranging.basket()).size == 2
+    expect circle.names() == "- 1234 5678 9999 - -"
+    _ = circle.cora.send(Server.planning.update(circle.quilt, [ids[1], ids[2]], shrinking))
+    expect circle.names() == "- 1234" and circle.basket().size == 2
   })
 }
 
 test "a row that changes hands keeps its blocks, and only its new arranger can move them" {
   play(() => {
-    bee = start_bee()
-    block = add_block(bee.ann, 1234)
-    bee.ann.send(placing(bee.quilt, at(1, 1), block))
-    handover = Edit.of(plan_for(3, ["ann", "bo"]), plan_for(3, ["bo", "bo"]))
-    _ = coordinator().send(Server.planning.update(bee.quilt, [], handover))
-    expect bee.ann.send(taking_out(bee.quilt, at(1, 1), block)) fails e and e.kind is :forbidden
-    bee.bo.send(taking_out(bee.quilt, at(1, 1), block))
+    circle = start_empty()
+    block = add_block(circle.ann, 1234)
+    circle.ann.send(placing(circle.quilt, at(1, 1), block))
+    handover = Edit.of(plan_for(3, ["Ann", "Bo"]), plan_for(3, ["Bo", "Bo"]))
+    _ = circle.cora.send(Server.planning.update(circle.quilt, [], handover))
+    expect circle.ann.send(taking_out(circle.quilt, at(1, 1), block)) fails e
+      and e.kind is :forbidden
+    circle.bo.send(taking_out(circle.quilt, at(1, 1), block))
   })
 }
 
 test "deleting a quilt returns its blocks, but not from a page that's behind" {
   play(() => {
-    (bee, cora, other) = (start_bee(), coordinator(), start_quilt(1, ["ann"]))
-    bee.ann.send(placing(bee.quilt, at(1, 1), add_block(bee.ann, 1234)))
-    bee.ann.send(placing(other, at(1, 1), add_block(bee.ann, 5678)))
-    expect cora.send(Server.planning.delete(bee.quilt, seen_with(0))) fails e
+    (circle, other) = (start_empty(), start_quilt(1, ["Ann"]))
+    circle.place_new(at(1, 1), 1234)
+    circle.ann.send(placing(other, at(1, 1), add_block(circle.ann, 5678)))
+    expect circle.cora.send(Server.planning.delete(circle.quilt, seen_with(0))) fails e
       and e.code == "changed_elsewhere"
 
-    cora.send(Server.planning.delete(bee.quilt, seen_with(1)))
-    expect bee.names() fails e and e.message == "That quilt has been deleted."
-    expect cora.send(Server.arranging.basket()).map(block => block.design.name) == ["1234"]
+    circle.cora.send(Server.planning.delete(circle.quilt, seen_with(1)))
+    expect circle.names() fails e and e.message == "That quilt has been deleted."
+    expect circle.basket().map(block => block.design.name) == ["1234"]
   })
 }
 
@@ -165,18 +167,18 @@ test "a half-planned quilt is kept while its coordinator lets someone in, until 
 
 test "a coordinator is told which blocks a smaller quilt would lose, and later deletes it" {
   play(() => {
-    bee = start_bee()
-    bee.ann.send(placing(bee.quilt, at(1, 2), add_block(bee.ann, 1234)))
-    bee.ann.send(placing(bee.quilt, at(1, 3), add_block(bee.ann, 5678)))
-    bee.bo.send(placing(bee.quilt, at(2, 1), add_block(bee.ann, 9999)))
-    tab = coordinator().open_tab("/quilts/{bee.quilt}/plan")
+    circle = start_empty()
+    circle.place_new(at(1, 2), 1234)
+    circle.place_new(at(1, 3), 5678)
+    circle.place_new(at(2, 1), 9999)
+    tab = circle.cora.open_tab("/quilts/{circle.quilt}/plan")
     tab.click("One column fewer")
     expect tab.is_visible("At this size, these go back to the basket: 5678.")
     tab.click("One row fewer")
     expect tab.is_visible("At this size, these go back to the basket: 5678, 9999.")
     expect tab.is_disabled("One row fewer")
     tab.click("Save")
-    expect tab.is_visible("1 of 2 placed") and bee.names() == "- 1234"
+    expect tab.is_visible("1 of 2 placed") and circle.names() == "- 1234"
 
     tab.click("Size and rows")
     tab.click("Delete this quilt")
@@ -189,14 +191,14 @@ test "a coordinator is told which blocks a smaller quilt would lose, and later d
 
 test "a plan that has someone who has left can be saved, with a new row that's nobody's" {
   play(() => {
-    (bee, cora) = (start_bee(), coordinator())
-    cora.send(Server.people.set_disabled(id_of(cora, "bo"), true))
-    tab = cora.open_tab("/quilts/{bee.quilt}/plan")
-    expect tab.count(css("option", text: "bo (has left), bo@example.com")) == 1
+    circle = start_empty()
+    circle.cora.send(Server.people.set_disabled(id_of(circle.cora, "Bo"), true))
+    tab = circle.cora.open_tab("/quilts/{circle.quilt}/plan")
+    expect tab.count(css("option", text: "Bo (has left), bo@example.com")) == 1
     tab.click("One row more")
     tab.type("Row 1", "Nobody yet")
     tab.click("Save")
-    expect tab.texts(css(".row-names .name")) == ["Nobody yet", "bo", "Nobody yet"]
+    expect tab.texts(css(".row-names .name")) == ["Nobody yet", "Bo", "Nobody yet"]
   })
 }
 

@@ -3,9 +3,9 @@ import test_tabs { BrowserTab, css }
 import server/scenarios { wait }
 import ../share/layout { at }
 import ../share/trade { gist }
-import ./arranging { placing, start_bee }
+import ./arranging { placing }
 import ./blocks { add_block, drawn_edges }
-import ./circle { start_trading, untraded }
+import ./circle { start_empty, start_trading, untraded }
 import ./main { play }
 import ./planning { start_quilt }
 import ./quilts { place }
@@ -183,20 +183,20 @@ test "a member whose chosen trade changes hands is stopped once, and then asks t
 test "the largest quilt's trades are found with 200 blocks in the basket" {
   set_time_limit(5m)
   play(() => {
-    (bee, (spare, prospects, returns)) = (start_bee(), each((3456, 71, 800), (1122, 1, 200)))
-    quilt = start_quilt(12, List.filled(11, "ann") + ["bo"])
-    for spot in bee.ann.send(Server.quilts.one(quilt)).layout.grid.spots() {
+    (circle, (spare, prospects, returns)) = (start_empty(), each((3456, 71, 800), (1122, 1, 200)))
+    quilt = start_quilt(12, List.filled(11, "Ann") + ["Bo"])
+    for spot in circle.ann.send(Server.quilts.one(quilt)).layout.grid.spots() {
       if spot == at(12, 12) { break }
-      block = add_block(bee.ann, if (spot.row + spot.column) % 2 == 0 { 1111 } else { 2222 })
+      block = add_block(circle.ann, if (spot.row + spot.column) % 2 == 0 { 1111 } else { 2222 })
       if spot.row == 12 {
-        bee.bo.send(placing(quilt, spot, block))
+        circle.bo.send(placing(quilt, spot, block))
       } else {
-        bee.ann.send(placing(quilt, spot, block))
+        circle.ann.send(placing(quilt, spot, block))
       }
     }
 
-    for _ in 0..200 { _ = add_block(bee.ann, spare) }
-    tab = bee.bo.open_tab("/quilts/{quilt}")
+    for _ in 0..200 { _ = add_block(circle.ann, spare) }
+    tab = circle.bo.open_tab("/quilts/{quilt}")
     tab.click("Row 12, column 12: empty")
     expect tab.is_visible("Find a trade")
     tab.click("Find a trade")
@@ -206,7 +206,7 @@ test "the largest quilt's trades are found with 200 blocks in the basket" {
     tab.hover(css(".returns li:last-child .turn:last-child"))
     expect tab.count(css(".trial")) == 2
     tab.click(css(".returns li:last-child .turn:last-child"))
-    tab.click("Ask ann")
-    expect tab.is_visible("bo asks ann")
+    tab.click("Ask Ann")
+    expect tab.is_visible("Bo asks Ann")
   })
 }
