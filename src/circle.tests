@@ -261,9 +261,9 @@ pub fn Circle.notes(self) -> List<Text> {
 pub fn Circle.requests(self) -> List<ListedRequest> { @cora.send(Server.trades.list(@quilt)) }
 pub fn Circle.holds(self) -> List<Text> { @requests().map(it => it.hold else "") }
 
-// ## Trading, after `start_trading`
+// ## Trading
 
-// The arrangement before any trade.
+// The arrangement that `start_trading` gives.
 pub const untraded = "Heart, Star, Tree, - | Boat"
 
 // A block that lies as made would come to Bo's empty place, with Boat in return.
@@ -302,11 +302,11 @@ pub fn Circle.ask(self, terms: Terms) -> Seen<Request> {
 
 pub fn Circle.ask_for_star(self) -> Seen<Request> { @ask(@for_boat("Star", :right)) }
 
-// ## Merging, after `start_twice_listed`
+// ## Merging
 
 const navy_into_indigo = Merge { from: navy, into: indigo }
 
-// The designs before that merge and after it.
+// The designs that `start_twice_listed` gives, before that merge and after it.
 pub const unmerged = "Star 1456 4, Heart 4453 4, Tree 6166 2, Boat 4463 1"
 pub const merged = "Star 3456 4, Heart 4453 4, Tree 6366 2, Boat 4463 3"
 

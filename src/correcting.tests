@@ -5,7 +5,7 @@ import ../share/block { Design }
 import ../share/layout { at }
 import ./arranging { placing }
 import ./blocks { choose, correcting, drawn_edges }
-import ./circle { heart, star, start_one_row }
+import ./circle { heart, star, start_one_row, start_twice_listed }
 import ./main { play }
 import ./notes
 import ./planning { start_quilt }
@@ -159,6 +159,20 @@ test "a coordinator's correction leaves a note too, which is then like any other
     expect circle.ann.send(removal) fails e and e.kind is :forbidden
     circle.cora.send(removal)
     expect circle.notes().is_empty()
+  })
+}
+
+test "a correction in a row that's nobody's leaves a note, which has the block's new name" {
+  play(() => {
+    circle = start_twice_listed()
+    circle.replan(2, ["Ann", ""])
+    tab = circle.edit_block(circle.ann, "Tree")
+    tab.type("Name", "Pine")
+    save_with(tab, "Top edge", "Red")
+    tab.click("Do it anyway")
+    expect circle.notes() == [
+      "Ann: I corrected the edges of Pine, in row 2, column 1. Red now meets itself in column 1, between rows 1 and 2.",
+    ]
   })
 }
 

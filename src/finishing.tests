@@ -4,8 +4,8 @@ import test_tabs { css }
 import server/scenarios { becomes_true }
 import ../share/layout { at }
 import ./arranging { taking_out }
-import ./blocks { design_of }
-import ./circle { Circle, start_empty }
+import ./blocks { add_block, design_of }
+import ./circle { Circle, start_empty, start_twice_listed }
 import ./main { play }
 import ./planning { Progress, plan_for }
 
@@ -82,5 +82,21 @@ test "a coordinator finishes a quilt, and a member's buttons go until it's reope
 
     office.click("Reopen")
     expect becomes_true(2s, () => tab.is_visible("Take out"))
+  })
+}
+
+test "a full quilt counts what's left over, and its open sewing sheet says when it's finished" {
+  play(() => {
+    circle = start_twice_listed()
+    circle.place(at(2, 2), "Boat")
+    _ = add_block(circle.ann, 1111)
+    tab = circle.open(circle.bo)
+    expect tab.is_visible("1 block left over.")
+    tab.click("Sewing sheet")
+    warning = "This quilt isn't finished, so its blocks may still move."
+    expect tab.is_visible(warning) and not tab.is_visible("Finished")
+
+    circle.finish()
+    expect becomes_true(2s, () => tab.is_visible("Finished")) and not tab.is_visible(warning)
   })
 }

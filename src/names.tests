@@ -240,6 +240,22 @@ test "a coordinator is asked for another name for a newcomer, who comes in under
   })
 }
 
+test "a coordinator is asked to type afresh a newcomer's name that has hidden characters" {
+  play(() => {
+    _ = (start_twice_listed(), joined_as("\u{202e}nnA", "eve"))
+    office = coordinator().open_tab("/people")
+    office.click("Let eve@example.com in")
+    expect office.texts(css("dialog p")) == [
+      "The name that eve@example.com gave has hidden characters. What should they go by? Please type it afresh.",
+    ]
+    expect office.value("Name") == ""
+    office.type("Name", "Eve")
+    office.click("Let them in")
+    me = signed_in("eve").send(Server.account.as_member())
+    expect me.name == "Eve" and not me.is_coordinator
+  })
+}
+
 test "someone who is invited can't take another name by asking to join" {
   play(() => {
     since = checkpoint()

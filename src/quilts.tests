@@ -4,7 +4,7 @@ import server/scenarios { becomes_true, wait }
 import ../share/layout { at }
 import ./arranging { placing }
 import ./blocks { add_block, drawn_edges }
-import ./circle { start_empty }
+import ./circle { gold, start_empty, start_twice_listed }
 import ./main { play }
 import ./planning { start_quilt }
 import ./sample { sample_circle }
@@ -100,6 +100,19 @@ test "a clash is made only after a question, and is marked on its own seam for e
   })
 }
 
+test "clashes are listed in reading order, and pressing one selects its second place" {
+  play(() => {
+    circle = start_twice_listed()
+    circle.lay(at(1, 1), "Star", :left)
+    circle.correct("Heart", (edit it) => it.edges.left = gold)
+    tab = circle.open(circle.bo)
+    expect tab.texts(css(".clashes li"))
+      == ["Gold in row 1, between columns 1 and 2", "Green in column 1, between rows 1 and 2"]
+    tab.click(css(".clashes li:nth-child(2) button"))
+    expect tab.texts(css(".place-panel h2")) == ["Row 2, column 1"]
+  })
+}
+
 test "a block that someone else takes leaves the list, and isn't drawn twice" {
   play(() => {
     circle = start_empty()
@@ -190,6 +203,16 @@ test "a member moves and swaps blocks, but only within their own rows" {
     tab.click("Move or swap")
     tab.click("Row 2, column 3: empty")
     expect circle.names() == "- - - 5678 - 1234" and drawn_edges(tab, place(2, 3)) == "4123"
+  })
+}
+
+test "once a move is called off, choosing another place only selects it" {
+  play(() => {
+    circle = start_twice_listed()
+    (tab, before) = (circle.open(circle.ann), circle.layout())
+    for label in ["Row 1, column 1: Star", "Move or swap", "Leave it here"] { tab.click(label) }
+    tab.click("Row 1, column 2: Heart")
+    expect tab.texts(css(".place-panel h2")) == ["Row 1, column 2"] and circle.layout() == before
   })
 }
 

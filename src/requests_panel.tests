@@ -3,7 +3,7 @@ import test_tabs { BrowserTab, css }
 import server/scenarios { TestClient, kill, start, wait }
 import ../share/layout { at }
 import ./account { signed_in }
-import ./circle { start_trading, untraded }
+import ./circle { start_trading, start_twice_listed, untraded }
 import ./main { play }
 import ./planning { start_quilt }
 import ./trade_picker { choose_trade, second_column }
@@ -65,6 +65,37 @@ test "every member sees a request, with just the buttons that are theirs" {
     wait(1s)
     expect tabs[2].count(css(".requests")) == 0 and second_column(tabs[2]) == ["1423", "-"]
     expect circle.arrangement() == untraded and circle.notes().size == note_count
+  })
+}
+
+test "a coordinator who is asked may withdraw the request, which leaves no note" {
+  play(() => {
+    circle = start_twice_listed()
+    circle.replan(2, ["cora", "Bo"])
+    (_, before) = (circle.ask(circle.for_boat("Heart")), circle.layout())
+    tab = circle.open(circle.cora)
+    expect buttons(tab) == ["Preview", "Accept", "Decline", "Withdraw"]
+    tab.click("Withdraw")
+    expect circle.requests().is_empty() and circle.layout() == before and circle.notes().is_empty()
+  })
+}
+
+test "a request's preview ends for good at its button, at the notes or at a place" {
+  play(() => {
+    circle = start_twice_listed()
+    _ = circle.ask(circle.for_boat("Heart"))
+    tab = circle.open(circle.ann)
+    tab.click("Preview")
+    expect second_column(tab) == ["4463", "4453"]
+
+    presses: List<Text> =
+      each(["End preview"], ["Notes (0)", "Arrange"], ["Row 2, column 1: Tree", "Close"])
+    for label in presses {
+      tab.click(label)
+      expect second_column(tab) == ["4453", "-"]
+    }
+
+    expect buttons(tab) == ["Preview", "Accept", "Decline"]
   })
 }
 

@@ -5,7 +5,7 @@ import ../share/layout { at }
 import ../share/trade { gist }
 import ./arranging { placing }
 import ./blocks { add_block, drawn_edges }
-import ./circle { start_empty, start_trading, untraded }
+import ./circle { start_empty, start_trading, start_twice_listed, untraded }
 import ./main { play }
 import ./planning { start_quilt }
 import ./quilts { place }
@@ -84,6 +84,24 @@ test "an empty place that nothing fits points to its trades, and one is previewe
     tab.click("Ask Ann")
     expect second_column(tab) == ["1423", "-"] and circle.arrangement() == untraded
     expect circle.requests().map(it => gist(it.trade)) == ["Star turned right for Boat as made"]
+  })
+}
+
+test "a chosen trade is drawn once the pointer has left, until the member goes back" {
+  play(() => {
+    circle = start_twice_listed()
+    tab = circle.open(circle.bo)
+    tab.click("Row 2, column 2: empty")
+    tab.click("Find a trade")
+    expect tab.texts(css(".prospects strong")) == ["Heart"]
+    choose_trade(tab, "Heart", "as made", "Boat, as made")
+    tab.hover(css("h1"))
+    expect second_column(tab) == ["4463", "4453"]
+
+    tab.click("Back")
+    tab.hover(css("h1"))
+    expect tab.is_visible("How would Heart lie here?") and second_column(tab) == ["4453", "-"]
+    expect tab.count(css(".trial")) == 0 and circle.requests().is_empty()
   })
 }
 
