@@ -66,7 +66,14 @@ pub data Clash { first: Spot, second: Spot, fabric: FabricId }
 
 pub fn Clash.touches(self, spot: Spot) -> Bool { @first == spot or @second == spot }
 
+// Clashes are listed in the reading order of their first places. Of one place's two, the seam on its
+// right comes before the one below it. No two seams have the same position.
+pub fn Clash.position(self) -> (Line, Line, Line) { (@first.row, @first.column, @second.row) }
+
 pub fn spot_name(spot: Spot) -> Text { "row {spot.row}, column {spot.column}" }
+
+// The same, to begin a sentence or a heading.
+pub fn spot_title(spot: Spot) -> Text { spot_name(spot).replace("row", "Row") }
 
 pub fn seam_name(clash: Clash) -> Text {
   (first, second) = (clash.first, clash.second)

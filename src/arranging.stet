@@ -2,7 +2,7 @@
 import calls
 import server/backend { User }
 import ../share/block { Block }
-import ../share/layout { Clash, Clashes, Spot }
+import ../share/layout { Clash, Clashes, Spot, spot_title }
 import ../share/steps { Pick, Step }
 import ./state { Placement, State, Viewer, viewer_of }
 
@@ -128,7 +128,7 @@ fn lay(edit db: State, viewer: Viewer, quilt_id: Str, spot: Spot, pick: Pick, ac
 
   if not design.may_take(pick.turn) { fail calls.invalid("{design.name} has to stay upright.") }
   if db.is_filled(viewer, quilt_id, spot) {
-    fail calls.invalid("Row {spot.row}, column {spot.column} has just been filled.")
+    fail calls.invalid("{spot_title(spot)} has just been filled.")
   }
 
   its_own = accepted.filter(clash => clash.touches(spot))
@@ -158,7 +158,7 @@ spec fn are_as_seen(db: State, quilt_id: Str, steps: [Step]) -> Bool {
   }
 }
 
-// The rule on clashes goes by what's saved as accepted, so this ties that to the request.
+// The rule on clashes goes by what's saved as accepted, so this ties that to the call.
 spec fn are_laid(db: State, quilt_id: Str, steps: [Step], accepted: [Clash]) -> Bool {
   every step in steps {
     if step.now is some(pick) {

@@ -2,7 +2,7 @@
 import calls { Edit, Seen }
 import server/backend { Tx, User }
 import ../share/block { Block, Design, Piece }
-import ../share/layout { Clash, Spot, seam_name }
+import ../share/layout { Clash, Spot, seam_name, spot_name }
 import ../share/steps { added_clashes }
 import ./state { Note, NoteText, Placement, SavedBlock, State, Viewer, viewer_of }
 
@@ -82,7 +82,7 @@ export mutation update(
   accepted: List<QuiltClash>,
   change: Edit<Design>,
 ) -> Design {
-  // No quilt gains a clash that the request doesn't name.
+  // No quilt gains a clash that the call doesn't name.
   claim every it: QuiltClash {
     if succeeds and (old db).has_no_shared_place() and db.has_clash(it.quilt_id, it.clash) {
       accepted.has(it) or (old db).has_clash(it.quilt_id, it.clash)
@@ -120,7 +120,7 @@ fn note_of_correction(
   spot: Spot,
   added: [QuiltClash],
 ) -> NoteText {
-  var text: Text = "I corrected the edges of {name}, in row {spot.row}, column {spot.column}."
+  var text: Text = "I corrected the edges of {name}, in {spot_name(spot)}."
   for it in added {
     text.add(" {db.fabric_name(viewer, it.clash.fabric)} now meets itself {seam_name(it.clash)}.")
   }

@@ -39,7 +39,7 @@ fn main() {
     earlier_pages.remember(edit page, database.upload_folder().path)
     people.add_first_coordinator()
 
-    // Up to four cores serve requests. They share what's provided above, and each has its own
+    // Up to four cores serve calls. They share what's provided above, and each has its own
     // copy of anything that's created inside this call (stet doc SERVICE.cores).
     cores.each(config.core_count(port), _ => {
       http.serve(

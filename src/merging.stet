@@ -308,7 +308,7 @@ fn new_clashes_in(layout: Layout, merge: Merge) -> List<Clash> {
     .filter(
       clash => not earlier.has(clash) and not earlier.has(Clash { ..clash, fabric: merge.from })
     )
-    .sorted_by(it => (it.first.row, it.first.column, it.second.row))
+    .sorted_by(it => it.position())
 }
 
 // What a fabric, a design or a layout is once the merge has been made.

@@ -16,11 +16,11 @@ import ./fabrics
 import ./notes { NoteText }
 import ./quilts { Row }
 import ./roles { Role }
-import ./state { State }
+import ./state { Request, State }
 import ./trades
 
 // Each export that takes both a `User` and the State. Add a case for each new one.
-pub type Request =
+pub type Call =
   | as_member
   | rename(change: Edit<UserName>)
   | basket
@@ -43,11 +43,11 @@ pub type Request =
   | list_requests(quilt_id: Text)
   | count_waiting
   | propose_trade(quilt_id: Text, terms: Terms, seen: Seen<Row>)
-  | accept_request(quilt_id: Text, seen: Seen<state.Request>)
-  | decline_request(quilt_id: Text, seen: Seen<state.Request>)
-  | withdraw_request(quilt_id: Text, seen: Seen<state.Request>)
+  | accept_request(quilt_id: Text, seen: Seen<Request>)
+  | decline_request(quilt_id: Text, seen: Seen<Request>)
+  | withdraw_request(quilt_id: Text, seen: Seen<Request>)
 
-fn send(user: User, edit db: State, edit tx: Tx, request: Request) {
+fn send(user: User, edit db: State, edit tx: Tx, call: Call) {
   // Email addresses are kept with the accounts, and not in the State. None of these looks one up,
   // except to ask whether it has been let in, which goes by its role alone.
   claim never uses saved_state.Store
@@ -56,7 +56,7 @@ fn send(user: User, edit db: State, edit tx: Tx, request: Request) {
   claim never uses members.Members.by_name
   claim never uses members.Members.any_by_name
 
-  match request {
+  match call {
     :as_member => _ = account.as_member(user, db)
     :rename(change) => _ = account.rename(user, edit db, edit tx, change)
     :basket => _ = arranging.basket(user, db)
@@ -88,8 +88,8 @@ fn send(user: User, edit db: State, edit tx: Tx, request: Request) {
   }
 }
 
-fn refusal_of<E>(call: fn() fails E) -> E? {
-  call() catch refusal { return some(refusal) }
+fn refusal_of<E>(attempt: fn() fails E) -> E? {
+  attempt() catch refusal { return some(refusal) }
   none
 }
 
@@ -99,12 +99,12 @@ pub fn a_stranger_learns_nothing(
   edit one: State,
   edit other: State,
   edit tx: Tx,
-  request: Request,
+  call: Call,
 ) -> ProofOnly<Bool> fails nothing {
   claim result
 
   if user.role != Role.waiting.rank() { return proof_only(true) }
-  first = refusal_of(() => send(user, edit one, edit tx, request))
-  second = refusal_of(() => send(user, edit other, edit tx, request))
+  first = refusal_of(() => send(user, edit one, edit tx, call))
+  second = refusal_of(() => send(user, edit other, edit tx, call))
   proof_only(first is not none and identical(first, second))
 }

@@ -40,7 +40,7 @@ pub fn add(edit router: backend.Router) {
   router.background(() => account_mail.send_links(database))
 }
 
-// Says who sent each request.
-pub fn identify(request: backend.Credentials) -> backend.Identity {
-  backend.identify(request, database.members())
+// Says who sent each call.
+pub fn identify(credentials: backend.Credentials) -> backend.Identity {
+  backend.identify(credentials, database.members())
 }

@@ -63,7 +63,7 @@ pub BlockIndexes is store.Indexes<Text, SavedBlock> {
 pub data SavedQuilt { plan: Plan, is_finished: Bool = false }
 
 // Where a block is. It's saved under the block's id, so no block can have two. `accepted` has the
-// clashes that whoever laid it knew it would be in, since a rule can't see their request. They're
+// clashes that whoever laid it knew it would be in, since a rule can't see their call. They're
 // only read as it's laid, so a merge leaves them naming the fabric that has gone.
 pub data Placement { quilt_id: Text, spot: Spot, turn: Turn, accepted: List<Clash> = [] }
 

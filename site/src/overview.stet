@@ -73,13 +73,13 @@ pub view Overview(
 }
 
 view ClashList(layout: Layout, stash: List<ListedFabric>, on.select: Spot) {
-  live clashes = layout.clashes().sorted_by(it => (it.first.row, it.first.column, it.second.row))
+  live clashes = layout.clashes().sorted_by(it => it.position())
 
   if not @clashes.is_empty() {
     <section>
       <h2>"Where a fabric meets itself"</h2>
       <ul class="clashes">
-        for clash in @clashes key (clash.first.row, clash.first.column, clash.second.row) {
+        for clash in @clashes key clash.position() {
           <li>
             <button class="plain" on.click={on.select(clash.second)}>
               <Swatch fabric_id={clash.fabric}/>

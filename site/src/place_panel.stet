@@ -1,7 +1,7 @@
 // What's beside the quilt while a place is selected.
 import icons { Icon }
 import ../../share/block { Block, Piece }
-import ../../share/layout { Spot }
+import ../../share/layout { Spot, spot_title }
 import ../../share/trade { Trade }
 import ../../src/fabrics { ListedFabric }
 import ../../src/quilts { Quilt }
@@ -10,7 +10,6 @@ import ./filled_place { PieceDetails, Turns }
 import ./saving { save_layout, take_out_at }
 import ./trade_picker { TradeLead, TradePicker }
 import ./wall { may_arrange }
-import ./words { place_name }
 
 // `trial` is a block that's drawn in this place without being saved. While `is_moving`, the next
 // place that's chosen on the quilt gets this one's block. `on.move` has that block's id, or none to
@@ -39,7 +38,7 @@ pub view PlacePanel(
 
   <section class="place-panel" tabindex="-1">
     <header>
-      <h2>{place_name(spot)}</h2>
+      <h2>{spot_title(spot)}</h2>
       <button class="ghost icon" aria-label="Close" on.click={on.close()}>
         <Icon name={icons.x}/>
       </button>

@@ -3,14 +3,13 @@ import calls
 import icons { Icon }
 import widgets/toasts
 import ../../share/block { Block, Piece, Turn }
-import ../../share/layout { Offer, Spot, spot_name }
+import ../../share/layout { Offer, Spot, spot_name, spot_title }
 import ../../share/trade { Trade, is_offered, returns, terms_of, turns_to_get }
 import ../../src/quilts { Quilt, Row }
 import ../../src/trades
 import ./block_art { BlockArt }
 import ./empty_place { OfferList, TurnButton }
 import ./wall { may_arrange }
-import ./words { place_name }
 
 // A block that a trade could bring, where and how it lies now, and the turns that it could have.
 data Prospect { spot: Spot, row: Row, turn: Turn, offer: Offer }
@@ -158,7 +157,7 @@ view ProspectButton(prospect: Prospect, ...button) {
     <BlockArt design={@design} turn={prospect.turn}/>
     <span>
       <strong>{@design.name}</strong> " "
-      <small>"{place_name(prospect.spot)}, in {whose(prospect.row)}"</small>
+      <small>"{spot_title(prospect.spot)}, in {whose(prospect.row)}"</small>
     </span>
   </button>
 }

@@ -1,11 +1,10 @@
 // The quilt as it's being arranged, with a button at each place and a name beside each row.
 import avatar { Avatar }
 import icons { Icon }
-import ../../share/layout { Layout, Spot }
+import ../../share/layout { Layout, Spot, spot_title }
 import ../../src/quilts { Quilt, Row }
 import ./block_art { BlockArt }
 import ./patchwork { Patchwork }
-import ./words { place_name }
 
 // `shown` is the quilt's layout, with any blocks that the member is only trying out.
 pub view Wall(quilt: Quilt, shown: Layout, selected: Spot?, on.select: Spot) {
@@ -24,7 +23,7 @@ pub view Wall(quilt: Quilt, shown: Layout, selected: Spot?, on.select: Spot) {
           class="plain"
           class.mine={may_arrange(quilt, spot)}
           class.trial={shown.pieces.get(spot) != saved}
-          aria-label="{place_name(spot)}: {saved?.block.design.name else "empty"}"
+          aria-label="{spot_title(spot)}: {saved?.block.design.name else "empty"}"
           aria-pressed={selected == spot}
           on.click={await on.select(spot)}
         >
