@@ -10,9 +10,9 @@ import ../../src/blocks
 import ../../src/fabrics
 import ./block_form { DesignFields, Part, set_fabric }
 import ./fabric_dialog { NewFabricDialog }
-import ./fabrics_screen { by_name }
 import ./frame { Shell }
 import ./saving { save_correction }
+import ./stash { by_name }
 
 view NewBlockScreen() at "/blocks/new" in Shell {
   live stash = await Server.fabrics.list()

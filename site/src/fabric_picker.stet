@@ -4,8 +4,8 @@ import page
 import widgets/menus
 import ../../share/cloth { FabricId }
 import ../../src/fabrics { ListedFabric }
+import ./stash { fabric_name }
 import ./swatches { Swatch }
-import ./words { fabric_name }
 
 // A part of a form, which also offers to add a fabric that's missing. `saved` is what the part
 // has now, in a block that's being corrected.

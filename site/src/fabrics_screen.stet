@@ -1,11 +1,11 @@
 // The circle's fabrics.
 import icons { Icon }
-import locale
 import ../../src/account
 import ../../src/fabrics { ListedFabric }
 import ./fabric_dialog { EditFabricDialog, NewFabricDialog }
 import ./frame { Shell }
 import ./merge_dialog { MergeDialog }
+import ./stash { by_name }
 import ./swatches { Swatch }
 
 view FabricsScreen() at "/fabrics" in Shell {
@@ -47,11 +47,6 @@ view FabricsScreen() at "/fabrics" in Shell {
       <MergeDialog fabric={fabric} stash={by_name(@stash)} on.close={@to_merge = none}/>
     }
   </main>
-}
-
-pub fn by_name(take stash: List<ListedFabric>) -> List<ListedFabric> {
-  locale.sort_by(edit stash, fabric => fabric.cloth.name)
-  stash
 }
 
 view FabricTile(fabric: ListedFabric, may_merge: Bool, on.merge) {

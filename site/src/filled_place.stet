@@ -4,9 +4,9 @@ import ../../share/block { Piece, Side }
 import ../../share/layout { Layout, Spot }
 import ../../src/fabrics { ListedFabric }
 import ./block_art { BlockArt, Byline }
-import ./empty_place { TurnButton }
+import ./stash { fabric_name }
 import ./swatches { Swatch }
-import ./words { fabric_name }
+import ./turn_buttons { TurnButton }
 
 pub view PieceDetails(layout: Layout, spot: Spot, piece: Piece, stash: List<ListedFabric>) {
   <div class="piece">

@@ -5,9 +5,9 @@ import ../../share/block { Block }
 import ../../share/layout { Layout }
 import ../../src/fabrics { ListedFabric }
 import ../../src/quilts { Quilt }
+import ./permissions { may_arrange }
 import ./saving { save_layout, take_out }
 import ./suggest { Suggestion, suggest }
-import ./wall { may_arrange }
 
 // `shown` is the quilt with the suggestions in it. Those are none until the member asks for some.
 pub view MyRows(

@@ -11,9 +11,9 @@ import ./finishing { Finishing }
 import ./my_rows { MyRows }
 import ./notes_panel { NotesPanel }
 import ./requests_panel { RequestList }
+import ./stash { fabric_name }
 import ./suggest { Suggestion }
 import ./swatches { Swatch }
-import ./words { fabric_name }
 
 type Tab = arrange | notes
 

@@ -6,6 +6,7 @@ import widgets/dialog
 import widgets/menus { Menu, MenuItem }
 import ../../src/people { Person }
 import ./frame { Field, Shell }
+import ./membership { is_waiting }
 
 view PeopleScreen() at "/people" in Shell {
   live everyone = await Server.people.list()
@@ -37,8 +38,6 @@ view PeopleScreen() at "/people" in Shell {
     </div>
   </main>
 }
-
-pub fn is_waiting(person: Person) -> Bool { person.role is :waiting and not person.is_disabled }
 
 view Group(title: Str, listed: List<Person>) {
   if not listed.is_empty() {

@@ -7,9 +7,9 @@ import ../../src/fabrics { ListedFabric }
 import ../../src/quilts { Quilt }
 import ./empty_place { EmptyPlace }
 import ./filled_place { PieceDetails, Turns }
+import ./permissions { may_arrange }
 import ./saving { save_layout, take_out_at }
 import ./trade_picker { TradeLead, TradePicker }
-import ./wall { may_arrange }
 
 // `trial` is a block that's drawn in this place without being saved. While `is_moving`, the next
 // place that's chosen on the quilt gets this one's block. `on.move` has that block's id, or none to

@@ -5,6 +5,7 @@ import ../../share/layout { Grid, Layout, Line, longest_side }
 import ../../share/plan { Plan }
 import ../../src/people { Person }
 import ./frame { Field }
+import ./membership { is_in_circle }
 import ./patchwork { QuiltPicture }
 
 // `layout` is the quilt as it is now, which is drawn at the size that's being chosen.
@@ -68,10 +69,6 @@ pub view PlanFields(edit plan: Draft<Plan>, everyone: List<Person>, layout: Layo
 
 pub fn grid_of(plan: Draft<Plan>) -> Grid {
   Grid { rows: Line.of(plan.arrangers.size) else 1, columns: plan.columns.value() else 1 }
-}
-
-fn is_in_circle(person: Person) -> Bool {
-  person.role is not :waiting and not person.is_disabled and not person.is_invited
 }
 
 view Stepper(title: Str, noun: Str, count: Line, on.change: Line) {

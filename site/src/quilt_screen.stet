@@ -14,14 +14,14 @@ import ../../src/trades { ListedRequest }
 import ./frame { Shell }
 import ./keys { KeyAction, KeysHelp, key_commands }
 import ./overview { Overview }
+import ./permissions { may_arrange, may_propose, own_piece }
 import ./place_panel { PlacePanel }
 import ./previews
-import ./quilts_screen { Standing }
-import ./saving { own_piece, save_layout, take_out_at, turn_right_at }
+import ./saving { save_layout, take_out_at, turn_right_at }
+import ./standing { Standing }
 import ./suggest { Suggestion, with_suggestions }
-import ./trade_picker { may_propose }
 import ./trial { with_trade, with_trial }
-import ./wall { Wall, may_arrange, scroll_to_place, show_place }
+import ./wall { Wall, scroll_to_place, show_place }
 
 view QuiltScreen(id: Text) at "/quilts/{id}" in Shell {
   live me = await Server.account.as_member()

@@ -5,8 +5,9 @@ import ../../src/people
 import ../../src/quilts { Quilt }
 import ../../src/trades
 import ./frame { Shell }
+import ./membership { is_waiting }
 import ./patchwork { QuiltPicture }
-import ./people_screen { is_waiting }
+import ./standing { Standing }
 
 view QuiltsScreen() at "/" in Shell {
   live me = await Server.account.as_member()
@@ -93,20 +94,4 @@ view QuiltCard(quilt: Quilt, trades_waiting: Int?) {
       }
     </div>
   </li>
-}
-
-// How far along a quilt is.
-pub view Standing(quilt: Quilt) {
-  live clash_count = quilt.layout.clashes().size
-
-  <p class="row standing">
-    <span>"{quilt.layout.pieces.size} of {quilt.layout.grid.area()} placed"</span>
-    if quilt.is_finished {
-      <span class="badge success">"Finished"</span>
-    } else if @clash_count > 0 {
-      <span class="badge danger">{@clash_count.with_noun("clash", "clashes")}</span>
-    } else if not quilt.layout.pieces.is_empty() {
-      <span class="badge success">"No clashes"</span>
-    }
-  </p>
 }

@@ -1,7 +1,7 @@
 // The requests to trade that members have sent each other on a quilt.
 import calls
 import ../../src/trades { ListedRequest }
-import ./trade_picker { TradeSummary }
+import ./trade_summary { TradeSummary }
 
 // `previewed_id` is that of the request whose trade is drawn on the quilt, and `on.preview` has
 // another, or none to stop.

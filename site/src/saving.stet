@@ -11,9 +11,9 @@ import ../../src/arranging
 import ../../src/blocks { QuiltClash }
 import ../../src/fabrics { ListedFabric }
 import ../../src/quilts { Quilt }
+import ./permissions { own_piece }
 import ./previews
-import ./wall { may_arrange }
-import ./words { fabric_name }
+import ./stash { fabric_name }
 
 // Makes the quilt look like `wanted`. If that would add a clash, it asks first, and returns false
 // if the member thinks better of it.
@@ -64,10 +64,6 @@ pub fn turn_right_at(quilt: Quilt, stash: List<ListedFabric>, spot: Spot) {
 pub fn take_out_at(quilt: Quilt, spot: Spot) {
   piece = own_piece(quilt, spot) else return
   await take_out(quilt, [spot], "{piece.block.design.name} is back in the basket.")
-}
-
-pub fn own_piece(quilt: Quilt, spot: Spot) -> Piece? {
-  if may_arrange(quilt, spot) { quilt.layout.pieces.get(spot) } else { none }
 }
 
 // Takes blocks out of the quilt at once, and then offers to put them back as they were.

@@ -10,8 +10,8 @@ import ../../src/quilts
 import ./block_art { BlockArt }
 import ./frame { Shell }
 import ./patchwork { QuiltPicture }
-import ./quilts_screen { Standing }
-import ./words { fabric_name }
+import ./standing { Standing }
+import ./stash { fabric_name }
 
 data SheetLine { id: Text, row: Int, column: Int, block: Text, maker: Text, turn: Text, top: Text }
 

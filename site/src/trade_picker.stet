@@ -3,13 +3,14 @@ import calls
 import icons { Icon }
 import widgets/toasts
 import ../../share/block { Block, Piece, Turn }
-import ../../share/layout { Offer, Spot, spot_name, spot_title }
-import ../../share/trade { Trade, is_offered, returns, terms_of, turns_to_get }
+import ../../share/layout { Offer, Spot, spot_title }
+import ../../share/trade { Trade, returns, terms_of, turns_to_get }
 import ../../src/quilts { Quilt, Row }
 import ../../src/trades
 import ./block_art { BlockArt }
-import ./empty_place { OfferList, TurnButton }
-import ./wall { may_arrange }
+import ./permissions { arranged_row }
+import ./trade_summary { TradeSummary }
+import ./turn_buttons { OfferList, TurnButton }
 
 // A block that a trade could bring, where and how it lies now, and the turns that it could have.
 data Prospect { spot: Spot, row: Row, turn: Turn, offer: Offer }
@@ -21,17 +22,6 @@ fn prospects_for(quilt: Quilt, basket: [Block], own: Spot) -> List<Prospect> {
     if turns.is_empty() { return none }
     Prospect { spot, row, turn: piece.turn, offer: Offer { block: piece.block, turns } }
   })
-}
-
-fn arranged_row(quilt: Quilt, spot: Spot) -> Row? {
-  quilt.rows.first_where(row => row.number == spot.row and row.arranger is not none)
-}
-
-// Whether the member could make this trade, or ask for it.
-pub fn may_propose(quilt: Quilt, basket: [Block], trade: Trade) -> Bool {
-  may_arrange(quilt, trade.own)
-    and arranged_row(quilt, trade.other) is not none
-    and is_offered(quilt.layout, basket, trade)
 }
 
 fn whose(row: Row) -> Text {
@@ -191,31 +181,4 @@ view Commit(quilt: Quilt, trade: Trade, row: Row, on.traded: Spot, on.back) {
     </button>
     <button class="ghost" on.click={on.back()}>"Back"</button>
   </div>
-}
-
-pub view TradeSummary(trade: Trade, is_from_basket: Bool) {
-  <ul class="trade">
-    <Passage piece={trade.got} from={trade.other} to={trade.own}/>
-    <Passage
-      piece={trade.given}
-      from={if is_from_basket { none } else { some(trade.own) }}
-      to={trade.other}
-    />
-  </ul>
-}
-
-// `from` is none for the basket.
-view Passage(piece: Piece, from: Spot?, to: Spot) {
-  live source = from.map(spot_name) else "the basket"
-
-  <li class="block-line">
-    <BlockArt design={piece.block.design} turn={piece.turn}/>
-    <span>
-      <strong>"{piece.block.design.name}, {piece.turn.label}"</strong>
-      " "
-      <small>"from {@source}"</small>
-      " "
-      <small>"to {spot_name(to)}"</small>
-    </span>
-  </li>
 }

@@ -5,6 +5,7 @@ import ../../share/layout { Layout, Spot, spot_title }
 import ../../src/quilts { Quilt, Row }
 import ./block_art { BlockArt }
 import ./patchwork { Patchwork }
+import ./permissions { may_arrange }
 
 // `shown` is the quilt's layout, with any blocks that the member is only trying out.
 pub view Wall(quilt: Quilt, shown: Layout, selected: Spot?, on.select: Spot) {
@@ -45,10 +46,6 @@ pub fn show_place(spot: Spot) {
 }
 
 pub fn scroll_to_place(spot: Spot) { Window.scroll_into_view("place-{spot.row}-{spot.column}") }
-
-pub fn may_arrange(quilt: Quilt, spot: Spot) -> Bool {
-  not quilt.is_finished and quilt.rows.any(row => row.number == spot.row and row.is_mine)
-}
 
 view RowName(row: Row) {
   <li class.mine={row.is_mine}>
