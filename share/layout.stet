@@ -66,8 +66,8 @@ pub data Clash { first: Spot, second: Spot, fabric: FabricId }
 
 pub fn Clash.touches(self, spot: Spot) -> Bool { @first == spot or @second == spot }
 
-// Clashes are listed in the reading order of their first places. Of one place's two, the seam on its
-// right comes before the one below it. No two seams have the same position.
+// Clashes are listed in the reading order of their first places. Of one place's two, the seam on
+// its right comes before the one below it. No two seams have the same position.
 pub fn Clash.position(self) -> (Line, Line, Line) { (@first.row, @first.column, @second.row) }
 
 pub fn spot_name(spot: Spot) -> Text { "row {spot.row}, column {spot.column}" }

@@ -22,9 +22,9 @@ fn say_no_by(way: Way, tab: BrowserTab) {
   if way is :keys { tab.press("escape") } else { choose_by(way, tab, "Cancel") }
 }
 
-// Star's edges as they're drawn, and how many blocks are being tried out and seams are marked.
+// Star's edges as they're drawn, and how many blocks are being previewed and seams are marked.
 fn star_as_drawn(tab: BrowserTab) -> (Text, Int, Int) {
-  (drawn_edges(tab, place(1, 1)), tab.count(css(".trial")), tab.count(css(".seam")))
+  (drawn_edges(tab, place(1, 1)), tab.count(css(".previewed")), tab.count(css(".seam")))
 }
 
 test "after a no, a block is drawn as it lies until a turn is pointed at or moved to" {

@@ -282,7 +282,7 @@ fn expect_drawn_as(layout: Layout, tab: BrowserTab) {
     expect drawn_at(tab, spot) == layout.pieces.get(spot).map(it => digits(it.edges()))
   }
 
-  expect tab.count(css(".seam")) == layout.clashes().size and tab.count(css(".trial")) == 0
+  expect tab.count(css(".seam")) == layout.clashes().size and tab.count(css(".previewed")) == 0
 }
 
 fn drawn_at(tab: BrowserTab, spot: Spot) -> Text? {

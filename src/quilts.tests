@@ -247,13 +247,13 @@ test "a suggestion fills just the member's own places, and is saved only when it
     tab = circle.open(circle.bo)
     expect tab.has_text(css(".my-rows"), "You have 2 places to fill.")
     tab.click("Suggest blocks")
-    expect tab.count(css(".trial")) == 2 and circle.names() == "- - - - 5555 -"
+    expect tab.count(css(".previewed")) == 2 and circle.names() == "- - - - 5555 -"
 
     previewed = [1, 3].map(column => drawn_edges(tab, place(2, column)))
     tab.click("Keep these")
     expect ["- - - 1234 5555 5511", "- - - 5511 5555 1234"].has(circle.names())
     expect [1, 3].map(column => drawn_edges(tab, place(2, column))) == previewed
-    expect tab.count(css(".trial")) == 0 and tab.is_visible("No clashes")
+    expect tab.count(css(".previewed")) == 0 and tab.is_visible("No clashes")
 
     circle.place_new(at(1, 1), 9999)
     wait(2s)
@@ -431,7 +431,7 @@ test "a yes doesn't cover a clash that comes up while the question is open" {
   })
 }
 
-test "a block that was being tried out doesn't hide the one that someone else puts there" {
+test "a block that was being previewed doesn't hide the one that someone else puts there" {
   play(() => {
     circle = start_empty()
     (_, anns) = (add_block(circle.ann, 1234), add_block(circle.ann, 5678))
@@ -444,7 +444,7 @@ test "a block that was being tried out doesn't hide the one that someone else pu
   })
 }
 
-test "a block is drawn as a key has left it, though a turn was being tried out" {
+test "a block is drawn as a key has left it, though a turn was being previewed" {
   play(() => {
     circle = start_empty()
     circle.place_new(at(2, 1), 1234)

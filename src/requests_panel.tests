@@ -39,7 +39,7 @@ test "a request outlasts a restart, and is previewed and accepted once, though t
     tab.click("Accept")
     wait(10s)
     expect circle.arrangement() == "Heart, Boat, Tree, Star turned right |"
-    expect second_column(tab) == ["2242", "3142"] and tab.count(css(".trial")) == 0
+    expect second_column(tab) == ["2242", "3142"] and tab.count(css(".previewed")) == 0
     expect tab.is_visible("No clashes") and tab.count(css(".requests")) == 0
     expect circle.notes().size == 1 and circle.notes()[0].starts_with("Ann: I accepted Bo's")
     expect not tab.has_text(css("body"), "has ended")
@@ -161,7 +161,7 @@ test "a preview and a suggestion end each other, so that a trade is never kept a
     expect not tab.is_visible("Keep these") and second_column(tab) == ["2242", "3142"]
     tab.click("Suggest blocks")
     tab.click("Cancel")
-    expect tab.count(css(".trial")) == 0
+    expect tab.count(css(".previewed")) == 0
   })
 }
 

@@ -74,7 +74,7 @@ test "an empty place that nothing fits points to its trades, and one is previewe
     expect second_column(tab) == ["1423", "-"]
     tab.click("Boat, as made")
     tab.hover(css("h1"))
-    expect second_column(tab) == ["2242", "3142"] and tab.count(css(".trial")) == 2
+    expect second_column(tab) == ["2242", "3142"] and tab.count(css(".previewed")) == 2
     expect tab.is_visible("A trade with Ann's row")
       and tab.texts(css(".trade li")) == [
         "Star, turned right from row 1, column 2 to row 2, column 2",
@@ -101,7 +101,7 @@ test "a chosen trade is drawn once the pointer has left, until the member goes b
     tab.click("Back")
     tab.hover(css("h1"))
     expect tab.is_visible("How would Heart lie here?") and second_column(tab) == ["4453", "-"]
-    expect tab.count(css(".trial")) == 0 and circle.requests().is_empty()
+    expect tab.count(css(".previewed")) == 0 and circle.requests().is_empty()
   })
 }
 
@@ -222,7 +222,7 @@ test "the largest quilt's trades are found with 200 blocks in the basket" {
     tab.click(css(".prospects li:first-child button"))
     expect tab.count(css(".returns .turn")) == returns
     tab.hover(css(".returns li:last-child .turn:last-child"))
-    expect tab.count(css(".trial")) == 2
+    expect tab.count(css(".previewed")) == 2
     tab.click(css(".returns li:last-child .turn:last-child"))
     tab.click("Ask Ann")
     expect tab.is_visible("Bo asks Ann")

@@ -21,7 +21,7 @@ import ./waiting { Waiting }
 import ./welcome { Welcome }
 
 // So that no screen accepts a clash in the member's name. The first of these asks about any new
-// one, the second accepts none, and its undo only brings back those that were marked.
+// one, the second accepts none, and the third only brings back those that were marked.
 claim never uses arranging.arrange except [saving.save_layout, saving.take_out, saving.put_back]
 claim never uses blocks.update except [saving.save_correction]
 

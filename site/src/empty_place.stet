@@ -6,7 +6,7 @@ import ./stash { fabric_name }
 import ./swatches { Swatch }
 import ./turn_buttons { OfferList }
 
-// `on.try_out` has the block that's being pointed at, or none once it's left. `children` go above
+// `on.point` has the block that's being pointed at, or none once it's left. `children` go above
 // the list, which may be long.
 pub view EmptyPlace(
   layout: Layout,
@@ -14,7 +14,7 @@ pub view EmptyPlace(
   basket: List<Block>,
   stash: List<ListedFabric>,
   may_place: Bool,
-  on.try_out: Piece?,
+  on.point: Piece?,
   on.place: Piece,
   children: view(),
 ) {
@@ -34,7 +34,7 @@ pub view EmptyPlace(
       class="fits"
       offers={@offers}
       may_place={may_place}
-      on.try_out={on.try_out(value)}
+      on.point={on.point(value)}
       on.place={await on.place(value)}
     />
   }
@@ -45,7 +45,7 @@ pub view EmptyPlace(
         class="misfits"
         offers={@misfits}
         may_place={true}
-        on.try_out={on.try_out(value)}
+        on.point={on.point(value)}
         on.place={await on.place(value)}
       />
     </details>

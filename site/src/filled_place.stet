@@ -30,7 +30,7 @@ pub view PieceDetails(layout: Layout, spot: Spot, piece: Piece, stash: List<List
 }
 
 // Each way that a block may lie, and whether it would fit like that.
-pub view Turns(layout: Layout, spot: Spot, piece: Piece, on.try_out: Piece?, on.turn: Piece) {
+pub view Turns(layout: Layout, spot: Spot, piece: Piece, on.point: Piece?, on.turn: Piece) {
   live fitting = layout.fitting_turns(spot, piece.block)
 
   if piece.block.design.is_upright {
@@ -44,7 +44,7 @@ pub view Turns(layout: Layout, spot: Spot, piece: Piece, on.try_out: Piece?, on.
             piece={turned}
             aria-label="Lay it {turn.label}"
             aria-pressed={turn == piece.turn}
-            on.try_out={on.try_out(value)}
+            on.point={on.point(value)}
             on.choose={await on.turn(turned)}
           />
           if @fitting.has(turn) {

@@ -7,9 +7,9 @@ import widgets/toasts
 import widgets/tooltips
 import ../../src/account
 import ../../src/fabrics
-import ./saving { UndoOffers }
 import ./sign_in { SignInAgain }
 import ./swatches { FabricPatterns }
+import ./undo { UndoOffers }
 
 // Goes around every screen, including those for people who aren't signed in.
 pub view Frame(children: view()) {

@@ -2,32 +2,26 @@
 import icons { Icon }
 import widgets/dialog
 import ../../share/block { Block }
-import ../../share/layout { Layout }
 import ../../src/fabrics { ListedFabric }
 import ../../src/quilts { Quilt }
 import ./permissions { may_arrange }
-import ./saving { save_layout, take_out }
-import ./suggest { Suggestion, suggest }
+import ./previewing { previewer }
+import ./saving { save_layout }
+import ./suggest { suggest }
+import ./undo { take_out_with_undo }
 
-// `shown` is the quilt with the suggestions in it. Those are none until the member asks for some.
-pub view MyRows(
-  quilt: Quilt,
-  shown: Layout,
-  basket: List<Block>,
-  stash: List<ListedFabric>,
-  edit suggestions: List<Suggestion>?,
-) {
+pub view MyRows(quilt: Quilt, basket: List<Block>, stash: List<ListedFabric>, previews: previewer) {
   live mine = quilt.layout.grid.spots().filter(spot => may_arrange(quilt, spot))
   live empty = @mine.filter(spot => not quilt.layout.pieces.has(spot))
-  live found = shown.pieces.size - quilt.layout.pieces.size
+  live found = previews.shown.pieces.size - quilt.layout.pieces.size
 
   fn search() {
-    @suggestions = suggest(quilt.layout, @empty, basket, Random.below(1 << 30))
+    previews.show_suggestions(suggest(quilt.layout, @empty, basket, Random.below(1 << 30)))
   }
 
   fn keep() {
-    _ = await save_layout(quilt, stash, shown)
-    @suggestions = none
+    _ = await save_layout(quilt, stash, previews.shown)
+    previews.show_suggestions(none)
   }
 
   fn empty_all() {
@@ -35,7 +29,7 @@ pub view MyRows(
       "Put all of your rows' blocks back in the basket?",
       accept: "Empty them",
     ) {
-      await take_out(quilt, @mine, "Your rows are empty again.")
+      await take_out_with_undo(quilt, @mine, "Your rows are empty again.")
     }
   }
 
@@ -45,7 +39,7 @@ pub view MyRows(
       <p class="muted">
         "None of these rows is yours to arrange. You can still choose any place to look at it."
       </p>
-    } else if @suggestions is not none {
+    } else if previews.suggestions is not none {
       has_fit = @found > 0 or @empty.any(spot => not quilt.layout.offers(spot, basket).is_empty())
       <p role="status">{describe_search(@found, @empty.size, has_fit)}</p>
       if not has_fit {
@@ -56,7 +50,7 @@ pub view MyRows(
           <button class="primary" on.click={await keep()}>"Keep these"</button>
         }
         if has_fit { <button on.click={search()}>"Try again"</button> }
-        <button class="ghost" on.click={@suggestions = none}>"Cancel"</button>
+        <button class="ghost" on.click={previews.show_suggestions(none)}>"Cancel"</button>
       </div>
     } else {
       <p class="muted">

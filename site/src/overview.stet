@@ -10,25 +10,22 @@ import ./block_art { BlockArt }
 import ./finishing { Finishing }
 import ./my_rows { MyRows }
 import ./notes_panel { NotesPanel }
+import ./previewing { previewer }
 import ./requests_panel { RequestList }
 import ./stash { fabric_name }
-import ./suggest { Suggestion }
 import ./swatches { Swatch }
 
 type Tab = arrange | notes
 
 pub view Overview(
   quilt: Quilt,
-  shown: Layout,
   basket: List<Block>,
   stash: List<ListedFabric>,
   all_notes: List<ListedNote>,
   requests: List<ListedRequest>,
-  previewed_id: Text?,
   is_coordinator: Bool,
-  edit suggestions: List<Suggestion>?,
+  previews: previewer,
   on.select: Spot,
-  on.preview: ListedRequest?,
 ) {
   var tab = Tab.arrange
 
@@ -39,7 +36,7 @@ pub view Overview(
     selected={@tab}
     on.select={
       @tab = value
-      on.preview(none)
+      previews.show_request(none)
     }
   >
     view label(item) {
@@ -52,19 +49,8 @@ pub view Overview(
     } else {
       <Finishing quilt={quilt} is_coordinator={is_coordinator}/>
       if not quilt.is_finished {
-        <MyRows
-          quilt={quilt}
-          shown={shown}
-          basket={basket}
-          stash={stash}
-          suggestions={edit @suggestions}
-        />
-        <RequestList
-          quilt_id={quilt.id}
-          requests={requests}
-          previewed_id={previewed_id}
-          on.preview={on.preview(value)}
-        />
+        <MyRows quilt={quilt} basket={basket} stash={stash} previews={previews}/>
+        <RequestList quilt_id={quilt.id} requests={requests} previews={previews}/>
         <ClashList layout={quilt.layout} stash={stash} on.select={on.select(value)}/>
         <Basket blocks={basket} empty_places={quilt.layout.grid.area() - quilt.layout.pieces.size}/>
       }

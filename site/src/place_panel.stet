@@ -2,26 +2,24 @@
 import icons { Icon }
 import ../../share/block { Block, Piece }
 import ../../share/layout { Spot, spot_title }
-import ../../share/trade { Trade }
 import ../../src/fabrics { ListedFabric }
 import ../../src/quilts { Quilt }
 import ./empty_place { EmptyPlace }
 import ./filled_place { PieceDetails, Turns }
 import ./permissions { may_arrange }
-import ./saving { save_layout, take_out_at }
+import ./previewing { previewer }
+import ./saving { save_layout }
 import ./trade_picker { TradeLead, TradePicker }
+import ./undo { take_out_at }
 
-// `trial` is a block that's drawn in this place without being saved. While `is_moving`, the next
-// place that's chosen on the quilt gets this one's block. `on.move` has that block's id, or none to
-// call the move off. `trade`, `trade_trial` and `on.traded` are TradePicker's.
+// While `is_moving`, the next place that's chosen on the quilt gets this one's block. `on.move` has
+// that block's id, or none to call the move off. `on.traded` is TradePicker's.
 pub view PlacePanel(
   quilt: Quilt,
   spot: Spot,
   basket: List<Block>,
   stash: List<ListedFabric>,
-  edit trial: Piece?,
-  edit trade: Trade?,
-  edit trade_trial: Trade?,
+  previews: previewer,
   is_moving: Bool,
   on.move: Text?,
   on.traded: Spot,
@@ -32,7 +30,7 @@ pub view PlacePanel(
   live is_mine = may_arrange(quilt, spot)
 
   fn put(piece: Piece) {
-    @trial = none
+    previews.point_at_block(none)
     _ = await save_layout(quilt, stash, quilt.layout.with_piece(spot, piece))
   }
 
@@ -49,8 +47,7 @@ pub view PlacePanel(
         quilt={quilt}
         own={spot}
         basket={basket}
-        chosen={edit @trade}
-        trial={edit @trade_trial}
+        previews={previews}
         on.traded={await on.traded(value)}
         on.cancel={@is_trading = false}
       />
@@ -68,7 +65,7 @@ pub view PlacePanel(
           layout={quilt.layout}
           spot={spot}
           piece={piece}
-          on.try_out={@trial = value}
+          on.point={previews.point_at_block(value)}
           on.turn={await put(value)}
         />
         <div class="row">
@@ -89,7 +86,7 @@ pub view PlacePanel(
         basket={basket}
         stash={stash}
         may_place={@is_mine}
-        on.try_out={@trial = value}
+        on.point={previews.point_at_block(value)}
         on.place={await put(value)}
       >
         if @is_mine {

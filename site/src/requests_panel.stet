@@ -1,16 +1,11 @@
 // The requests to trade that members have sent each other on a quilt.
 import calls
 import ../../src/trades { ListedRequest }
+import ./previewing { previewer }
 import ./trade_summary { TradeSummary }
+import ./wall { scroll_to_place }
 
-// `previewed_id` is that of the request whose trade is drawn on the quilt, and `on.preview` has
-// another, or none to stop.
-pub view RequestList(
-  quilt_id: Text,
-  requests: List<ListedRequest>,
-  previewed_id: Text?,
-  on.preview: ListedRequest?,
-) {
+pub view RequestList(quilt_id: Text, requests: List<ListedRequest>, previews: previewer) {
   if not requests.is_empty() {
     <section>
       <h2>"Requests to trade"</h2>
@@ -18,25 +13,22 @@ pub view RequestList(
         // A row goes by its place, so that it notices when its request is replaced.
         for listed in requests.sorted_by(it => not it.may_answer)
             key (listed.trade.own.row, listed.trade.own.column) {
-          <RequestRow
-            quilt_id={quilt_id}
-            listed={listed}
-            is_previewed={previewed_id == listed.request.id}
-            on.preview={on.preview(value)}
-          />
+          <RequestRow quilt_id={quilt_id} listed={listed} previews={previews}/>
         }
       </ul>
     </section>
   }
 }
 
-view RequestRow(
-  quilt_id: Text,
-  listed: ListedRequest,
-  is_previewed: Bool,
-  on.preview: ListedRequest?,
-) {
+view RequestRow(quilt_id: Text, listed: ListedRequest, previews: previewer) {
   live decision = calls.deciding_on(listed.request)
+  live is_previewed = previews.request_id == listed.request.id
+
+  fn toggle_preview() {
+    if @is_previewed { return previews.show_request(none) }
+    previews.show_request(listed.request.id)
+    scroll_to_place(listed.trade.other)
+  }
 
   <li>
     <h3>"{listed.asker} asks {listed.asked}"</h3>
@@ -46,8 +38,8 @@ view RequestRow(
     }
     <div class="row">
       if listed.hold is none {
-        <button class="small" on.click={on.preview(if is_previewed { none } else { some(listed) })}>
-          if is_previewed { "End preview" } else { "Preview" }
+        <button class="small" on.click={toggle_preview()}>
+          if @is_previewed { "End preview" } else { "Preview" }
         </button>
       }
       if listed.may_answer {

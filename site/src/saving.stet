@@ -1,7 +1,6 @@
 // Sends a member's changes to the server.
 import calls { Edit }
 import form_state
-import page
 import widgets/dialog
 import widgets/toasts
 import ../../share/block { Design, Piece, Turn }
@@ -12,7 +11,7 @@ import ../../src/blocks { QuiltClash }
 import ../../src/fabrics { ListedFabric }
 import ../../src/quilts { Quilt }
 import ./permissions { own_piece }
-import ./previews
+import ./previewing
 import ./stash { fabric_name }
 
 // Makes the quilt look like `wanted`. If that would add a clash, it asks first, and returns false
@@ -48,11 +47,11 @@ pub fn save_correction(id: Text, change: Edit<Design>) -> Bool {
 fn agrees_to(warnings: List<Text>) -> Bool {
   if warnings.is_empty() { return true }
   question = "Make {warnings.size.with_noun("clash", "clashes")}?"
-  previews.pause()
+  previewing.pause()
   await dialog.confirm(question, detail: warnings.join(" "), accept: "Do it anyway")
 }
 
-// This and `take_out_at` do nothing unless there's a block there that the member may arrange.
+// This does nothing unless there's a block there that the member may arrange.
 pub fn turn_right_at(quilt: Quilt, stash: List<ListedFabric>, spot: Spot) {
   piece = own_piece(quilt, spot) else return
   design = piece.block.design
@@ -61,41 +60,20 @@ pub fn turn_right_at(quilt: Quilt, stash: List<ListedFabric>, spot: Spot) {
   _ = await save_layout(quilt, stash, quilt.layout.with_piece(spot, turned))
 }
 
-pub fn take_out_at(quilt: Quilt, spot: Spot) {
-  piece = own_piece(quilt, spot) else return
-  await take_out(quilt, [spot], "{piece.block.design.name} is back in the basket.")
-}
+// A quilt's layout before and after some blocks were taken out.
+pub data Removal { quilt_id: Text, before: Layout, after: Layout }
 
-// Takes blocks out of the quilt at once, and then offers to put them back as they were.
-pub fn take_out(quilt: Quilt, spots: List<Spot>, news: Text) {
-  (id, before) = (copy quilt.id, copy quilt.layout)
+pub fn take_out(quilt: Quilt, spots: List<Spot>) -> Removal {
+  (quilt_id, before) = (copy quilt.id, copy quilt.layout)
   var after = copy before
   for spot in spots { after = after.with_piece(spot, none) }
-  await Server.arranging.arrange(id, steps_between(before, after), [])
-  @offers.push(UndoOffer { id: page.uuid(), quilt_id: id, before, after, news })
+  await Server.arranging.arrange(quilt_id, steps_between(before, after), [])
+  Removal { quilt_id, before, after }
 }
 
-data UndoOffer { key id: Text, quilt_id: Text, before: Layout, after: Layout, news: Text }
-
-var offers: List<UndoOffer> = []
-
-// Draw this once, outside the screens, so that an offer outlasts the panel that it came from.
-pub view UndoOffers() {
-  for offer in @offers { <UndoToast offer={offer}/> }
-}
-
-view UndoToast(offer: UndoOffer) {
-  // An action that waits and may then save counts as unsaved work, and holds up leaving. A task
-  // doesn't, so only the undo itself is an action.
-  task ask {
-    if await toasts.show_with_button(offer.news, "Undo") { put_back(offer) }
-    @offers.retain(it => it.id != offer.id)
-  }
-}
-
-action put_back(offer: UndoOffer) {
+pub action put_back(removal: Removal) {
   overlap if running
 
-  steps = steps_between(offer.after, offer.before)
-  await Server.arranging.arrange(offer.quilt_id, steps, offer.before.clashes())
+  steps = steps_between(removal.after, removal.before)
+  await Server.arranging.arrange(removal.quilt_id, steps, removal.before.clashes())
 }

@@ -9,6 +9,7 @@ import ../../src/quilts { Quilt, Row }
 import ../../src/trades
 import ./block_art { BlockArt }
 import ./permissions { arranged_row }
+import ./previewing { previewer }
 import ./trade_summary { TradeSummary }
 import ./turn_buttons { OfferList, TurnButton }
 
@@ -51,14 +52,12 @@ pub view TradeLead(quilt: Quilt, own: Spot, basket: List<Block>, on.find) {
   </div>
 }
 
-// `chosen` is the trade that they're about to commit to, and `trial` one that's being pointed at.
-// `on.traded` has their place, once its trade has been made or asked for.
+// `on.traded` has the member's place, once its trade has been made or asked for.
 pub view TradePicker(
   quilt: Quilt,
   own: Spot,
   basket: List<Block>,
-  edit chosen: Trade?,
-  edit trial: Trade?,
+  previews: previewer,
   on.traded: Spot,
   on.cancel,
 ) {
@@ -77,21 +76,16 @@ pub view TradePicker(
   fn want(id: Text?, turn: Turn = :as_made) {
     @wanted_id = id
     @wanted_turn = turn
-    @trial = none
+    previews.point_at_trade(none)
   }
 
-  fn choose(trade: Trade?) {
-    @chosen = trade
-    @trial = none
-  }
-
-  if @chosen is some(trade) and arranged_row(quilt, trade.other) is some(row) {
+  if previews.chosen_trade is some(trade) and arranged_row(quilt, trade.other) is some(row) {
     <Commit
       quilt={quilt}
       trade={trade}
       row={row}
       on.traded={await on.traded(value)}
-      on.back={choose(none)}
+      on.back={previews.choose_trade(none)}
     />
   } else if @wanted is some(Prospect { spot: other, row, offer, .. }) {
     turn = if offer.turns.has(@wanted_turn) { @wanted_turn } else { offer.turns[0] }
@@ -103,7 +97,7 @@ pub view TradePicker(
           piece={Piece { block: offer.block, turn: choice }}
           aria-label="Get it {choice.label}"
           aria-pressed={choice == turn}
-          on.try_out={}
+          on.point={}
           on.choose={want(offer.block.id, choice)}
         />
       }
@@ -116,8 +110,8 @@ pub view TradePicker(
       class="returns"
       offers={returns(quilt.layout, basket, own, other, got)}
       may_place={true}
-      on.try_out={@trial = value.map(given => Trade { own, got, other, given })}
-      on.place={choose(Trade { own, got, other, given: value })}
+      on.point={previews.point_at_trade(value.map(given => Trade { own, got, other, given }))}
+      on.place={previews.choose_trade(Trade { own, got, other, given: value })}
     />
   } else {
     <header>

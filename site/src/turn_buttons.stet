@@ -2,15 +2,9 @@
 import ../../share/block { Piece }
 import ../../share/layout { Offer }
 import ./block_art { BlockArt, Byline }
-import ./previews
+import ./previewing
 
-pub view OfferList(
-  offers: List<Offer>,
-  may_place: Bool,
-  on.try_out: Piece?,
-  on.place: Piece,
-  ...ul,
-) {
+pub view OfferList(offers: List<Offer>, may_place: Bool, on.point: Piece?, on.place: Piece, ...ul) {
   <ul class="offers" tabindex="-1" ...>
     for offer in offers key offer.block.id {
       <li>
@@ -22,7 +16,7 @@ pub view OfferList(
               piece={piece}
               aria-label="{offer.block.design.name}, {turn.label}"
               disabled={not may_place}
-              on.try_out={on.try_out(value)}
+              on.point={on.point(value)}
               on.choose={await on.place(piece)}
             />
           }
@@ -32,24 +26,25 @@ pub view OfferList(
   </ul>
 }
 
-pub view TurnButton(piece: Piece, on.try_out: Piece?, on.choose, ...button) {
+// `on.point` has the piece when it's pointed at or gets the focus, and none once it's left.
+pub view TurnButton(piece: Piece, on.point: Piece?, on.choose, ...button) {
   fn arrive() {
-    if not previews.are_paused { on.try_out(piece) }
+    if not previewing.is_paused { on.point(piece) }
   }
 
   // Only the member can move a pointer or put a finger here.
-  fn point() {
-    previews.resume()
-    on.try_out(piece)
+  fn move_here() {
+    previewing.resume()
+    on.point(piece)
   }
 
   <button
     class="plain turn"
-    on.pointerenter={if event.touch { point() } else { arrive() }}
-    on.pointermove={point()}
-    on.pointerleave={on.try_out(none)}
+    on.pointerenter={if event.touch { move_here() } else { arrive() }}
+    on.pointermove={move_here()}
+    on.pointerleave={on.point(none)}
     on.focus={arrive()}
-    on.blur={on.try_out(none)}
+    on.blur={on.point(none)}
     on.click={await on.choose()}
     ...
   >

@@ -7,7 +7,7 @@ import ./block_art { BlockArt }
 import ./patchwork { Patchwork }
 import ./permissions { may_arrange }
 
-// `shown` is the quilt's layout, with any blocks that the member is only trying out.
+// `shown` is the quilt's layout, with any preview in it.
 pub view Wall(quilt: Quilt, shown: Layout, selected: Spot?, on.select: Spot) {
   <div class="wall" style.--rows="{shown.grid.rows}" style.--columns="{shown.grid.columns}">
     <div class="column-numbers" aria-hidden="true">
@@ -23,7 +23,7 @@ pub view Wall(quilt: Quilt, shown: Layout, selected: Spot?, on.select: Spot) {
           id="place-{spot.row}-{spot.column}"
           class="plain"
           class.mine={may_arrange(quilt, spot)}
-          class.trial={shown.pieces.get(spot) != saved}
+          class.previewed={shown.pieces.get(spot) != saved}
           aria-label="{spot_title(spot)}: {saved?.block.design.name else "empty"}"
           aria-pressed={selected == spot}
           on.click={await on.select(spot)}

@@ -69,7 +69,7 @@
 .place > button.mine { background: color-mix(in srgb, var(--primary) 9%, transparent) }
 .place > button:hover { z-index: 1; box-shadow: 0 0 0 2px #fff, 0 0 0 3px #0008 }
 .place > button[aria-pressed=true] { z-index: 1; box-shadow: 0 0 0 3px #fff, 0 0 0 6px #1d1815 }
-.place > button.trial .block-art { scale: .9; box-shadow: 0 3px 8px #0007 }
+.place > button.previewed .block-art { scale: .9; box-shadow: 0 3px 8px #0007 }
 
 .panel {
   position: sticky;
@@ -160,7 +160,7 @@
 }
 
 /* Trades. The two places may be far apart in a large quilt, so they're ringed. */
-.trading .place > button.trial {
+.trading .place > button.previewed {
   z-index: 1;
   box-shadow: 0 0 0 3px #fff, 0 0 0 6px var(--primary);
   forced-color-adjust: none;
