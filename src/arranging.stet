@@ -1,4 +1,6 @@
 // How a member changes their rows of a quilt.
+part meanings/arranging
+
 import calls
 import server/backend { User }
 import ../share/block { Block }
@@ -133,40 +135,4 @@ fn lay(edit db: State, viewer: Viewer, quilt_id: Str, spot: Spot, pick: Pick, ac
 
   its_own = accepted.filter(clash => clash.touches(spot))
   db.put_placement(pick.block_id, Placement { quilt_id, spot, turn: pick.turn, accepted: its_own })
-}
-
-// ## What the claims mean
-
-spec fn lifts(steps: [Step], id: Str) -> Bool {
-  any step in steps { step.was?.block_id == id }
-}
-
-spec fn lays(steps: [Step], id: Str) -> Bool {
-  any step in steps { step.now?.block_id == id }
-}
-
-spec fn is_at(db: State, pick: Pick, quilt_id: Str, spot: Spot) -> Bool {
-  db.place_of(pick.block_id) is some(place)
-    and place.quilt_id == quilt_id
-    and place.spot == spot
-    and place.turn == pick.turn
-}
-
-spec fn are_as_seen(db: State, quilt_id: Str, steps: [Step]) -> Bool {
-  every step in steps {
-    if step.was is some(pick) { is_at(db, pick, quilt_id, step.spot) }
-  }
-}
-
-// The rule on clashes goes by what's saved as accepted, so this ties that to the call.
-spec fn are_laid(db: State, quilt_id: Str, steps: [Step], accepted: [Clash]) -> Bool {
-  every step in steps {
-    if step.now is some(pick) {
-      is_at(db, pick, quilt_id, step.spot)
-        and db.place_of(pick.block_id) is some(place)
-        and (every clash: Clash {
-          place.accepted.has(clash) == (accepted.has(clash) and clash.touches(step.spot))
-        })
-    }
-  }
 }

@@ -69,13 +69,6 @@ fn State.holds_its_blocks(self, quilt_id: Str) -> Bool {
   placed.all(placement => @has_place(quilt_id, placement.spot))
 }
 
-// The block either has a place in this quilt, or isn't in it at all.
-spec fn State.is_held(self, quilt_id: Str, block_id: Str) -> Bool {
-  if @placements.row(block_id) is some(placement) and placement.quilt_id == quilt_id {
-    @has_place(quilt_id, placement.spot)
-  }
-}
-
 fn requests_stand(before: State, after: State) -> Bool {
   are_made_standing = after.requests.all_changes(before.requests, (key, _, now) => {
     after.stands(key.0, now else return true)
@@ -97,9 +90,4 @@ fn State.has_no_lapsed_request(self, quilt_id: Str) -> Bool {
   claim result == (every key: PlaceKey { not @has_lapsed(quilt_id, key) })
 
   @requests.all().under(quilt_id).values().all(saved => @stands(quilt_id, saved))
-}
-
-// There's a request under this key, which is this quilt's and no longer stands.
-spec fn State.has_lapsed(self, quilt_id: Str, key: PlaceKey) -> Bool {
-  key.0 == quilt_id and @requests.row(key) is some(saved) and not @stands(quilt_id, saved)
 }

@@ -1,4 +1,6 @@
 // The circle's quilts, as every member sees them.
+part meanings/quilts
+
 import server/backend { User }
 import ../share/layout { Layout, Line }
 import ../share/plan { Plan }
@@ -47,12 +49,4 @@ pub fn shown_row(db: State, viewer: Viewer, plan: Plan, number: Line) -> Row {
     arranger: plan.arrangers[number - 1].map(it => db.name_of(viewer, it)),
     is_mine: plan.gives_row(number, viewer.id),
   }
-}
-
-// The page only draws the places that are in the layout's grid, so a wrong size would hide blocks.
-spec fn is_true_to(db: State, quilt: Quilt) -> Bool {
-  db.is_shown_by(quilt.id, quilt.layout)
-    and db.saved_quilt(quilt.id) is some(saved)
-    and quilt.layout.grid.rows == saved.plan.arrangers.size
-    and quilt.layout.grid.columns == saved.plan.columns
 }

@@ -23,13 +23,6 @@ pub RequestIndexes is store.Indexes<PlaceKey, SavedRequest> {
   }
 }
 
-// The request for this place. This and the next are for other modules' claims.
-pub spec fn State.request_at(self, quilt_id: Str, spot: Spot) -> SavedRequest? {
-  @requests.row(key_of(quilt_id, spot))
-}
-
-pub spec fn State.note_count(self, quilt_id: Str) -> Int { @notes.count_in(:under(quilt_id)) }
-
 // Whether this block is at this place, with this turn.
 fn State.lies_at(self, quilt_id: Str, spot: Spot, block_id: Str, turn: Turn) -> Bool {
   @placements.get(block_id) is some(place) and place.lies_at(quilt_id, spot, turn)

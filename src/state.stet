@@ -1,7 +1,8 @@
 // What the server saves. rules.stet has the rules that every change has to follow, and access.stet
-// says who may see and do what.
+// says who may see and do what. The words that only claims use are in meanings/.
 part access
 part invariants
+part meanings/rows
 part requests
 part rules
 
@@ -9,9 +10,9 @@ import server/members
 import server/private_rows { Private }
 import server/saved_state
 import server/store
-import ../share/block { Block, Design, Edges, Piece, Turn }
+import ../share/block { Block, Design, Piece, Turn }
 import ../share/cloth { Cloth, FabricId }
-import ../share/layout { Clash, Grid, Layout, Spot, meeting }
+import ../share/layout { Clash, Grid, Layout, Spot }
 import ../share/plan { Plan }
 import ./fabric_names
 import ./roles { Role }
@@ -196,118 +197,6 @@ pub fn State.is_relied_on(self, fabric_id: FabricId) -> Bool {
   false
 }
 
-spec fn State.relies_on(self, block_id: Str, fabric_id: FabricId) -> Bool {
-  @blocks.row(block_id) is some(block)
-    and block.design.is_made_with(fabric_id)
-    and @fabrics.row(fabric_id) is some(fabric)
-    and (block.maker_id != fabric.added_by or @is_in_finished_quilt(block_id))
-}
-
-// A block's design, or none if there's no such block. This and the next five are for other
-// modules' claims, which can't read the tables.
-pub spec fn State.design_of(self, block_id: Str) -> Design? { @blocks.row(block_id)?.design }
-
-pub spec fn State.place_of(self, block_id: Str) -> Placement? { @placements.row(block_id) }
-pub spec fn State.saved_block(self, id: Str) -> SavedBlock? { @blocks.row(id) }
-pub spec fn State.saved_fabric(self, id: FabricId) -> Fabric? { @fabrics.row(id) }
-pub spec fn State.saved_quilt(self, id: Str) -> SavedQuilt? { @quilts.row(id) }
-pub spec fn State.saved_name(self, id: Str) -> UserName? { @names.row(id) }
-
-// A block that has no place is only in the basket if it's still recorded.
-pub spec fn State.has_same_blocks(self, other: State) -> Bool {
-  every id: Text { @blocks.row(id) == other.blocks.row(id) }
-}
-
-// Whether each note that isn't as it was `before` is this author's.
-pub spec fn State.has_new_notes_only_by(self, before: State, author_id: Str) -> Bool {
-  every key: (Text, Text) {
-    identical(@notes.row(key), before.notes.row(key)) or @notes.row(key)?.owner == author_id
-  }
-}
-
-// Whether this block is saved at this place, with this turn and this design.
-pub spec fn State.has_piece(self, quilt_id: Str, spot: Spot, piece: Piece) -> Bool {
-  @placements.row(piece.block.id) is some(placement)
-    and placement.quilt_id == quilt_id
-    and placement.spot == spot
-    and placement.turn == piece.turn
-    and @blocks.row(piece.block.id)?.design == piece.block.design
-}
-
-// Whether two blocks that are saved in this quilt make this clash.
-pub spec fn State.has_clash(self, quilt_id: Str, clash: Clash) -> Bool {
-  any a: Text {
-    any b: Text {
-      @meet_in(quilt_id, clash, a, @design_of(a), b, @design_of(b))
-    }
-  }
-}
-
-// Whether they would, if the block `id` had this design.
-pub spec fn State.would_have_clash(
-  self,
-  quilt_id: Str,
-  clash: Clash,
-  id: Str,
-  design: Design,
-) -> Bool {
-  any a: Text {
-    any b: Text {
-      first = if a == id { some(design) } else { @design_of(a) }
-      second = if b == id { some(design) } else { @design_of(b) }
-      @meet_in(quilt_id, clash, a, first, b, second)
-    }
-  }
-}
-
-spec fn State.meet_in(
-  self,
-  quilt_id: Str,
-  clash: Clash,
-  a: Str,
-  first: Design?,
-  b: Str,
-  second: Design?,
-) -> Bool {
-  @edges_at(quilt_id, clash.first, a, first) is some(x)
-    and @edges_at(quilt_id, clash.second, b, second) is some(y)
-    and meeting(clash.first, x, clash.second, y) == clash.fabric
-}
-
-// A block's edges as it lies, if it's at this place.
-spec fn State.edges_at(self, quilt_id: Str, spot: Spot, id: Str, design: Design?) -> Edges? {
-  place = try @placements.row(id)
-  if place.quilt_id == quilt_id and place.spot == spot {
-    (try design).edges.turned(place.turn)
-  } else {
-    none
-  }
-}
-
-// An invariant keeps this true, but a mutation's proof starts from any rows at all.
-pub spec fn State.has_no_shared_place(self) -> Bool {
-  every a: Text {
-    every b: Text {
-      if @placements.row(a) is some(first) and @placements.row(b) is some(second) {
-        a == b or first.quilt_id != second.quilt_id or first.spot != second.spot
-      }
-    }
-  }
-}
-
-// Whether `layout` has only what's saved in this quilt, and leaves none of its filled places empty.
-pub spec fn State.is_shown_by(self, quilt_id: Str, layout: Layout) -> Bool {
-  adds_nothing = every spot: Spot {
-    if layout.pieces.get(spot) is some(piece) { @has_piece(quilt_id, spot, piece) }
-  }
-
-  misses_nothing = every id: Text {
-    if @placements.row(id) is some(it) and it.quilt_id == quilt_id { layout.pieces.has(it.spot) }
-  }
-
-  adds_nothing and misses_nothing
-}
-
 fn State.layout_of(self, quilt_id: Str, grid: Grid) -> Layout {
   claim result.grid == grid and @is_shown_by(quilt_id, result)
 
@@ -329,15 +218,6 @@ fn State.layout_of(self, quilt_id: Str, grid: Grid) -> Layout {
   }
 
   layout
-}
-
-// While no place holds two, each of a quilt's blocks is shown at its own place, and nowhere else.
-pub proof fn a_placed_block_is_shown_once(db: State, layout: Layout, id: Text, place: Placement) {
-  require db.placements.row(id) == place and db.count_at(place.quilt_id, place.spot) <= 1
-  require db.is_shown_by(place.quilt_id, layout)
-  claim every spot: Spot {
-    (layout.pieces.get(spot)?.block.id == id) == (spot == place.spot)
-  }
 }
 
 fn State.block_of(self, id: Str, saved: SavedBlock) -> Block {
