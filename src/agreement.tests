@@ -16,7 +16,8 @@ import ./arranging
 import ./blocks { QuiltClash, design_of }
 import ./fabrics { solid }
 import ./main { play }
-import ./merging { Decision, Merge }
+import ./merge { Merge }
+import ./merging { Decision }
 import ./model {
   Deal, Frame, Laid, Model, Move, Person, Plea, Refusal, Seam, Sewn, Shape, maker_of,
 }

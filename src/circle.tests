@@ -11,7 +11,8 @@ import ./account { coordinator, signed_in }
 import ./arranging { placing }
 import ./blocks { add_block, add_nine_fabrics, correcting, design_of }
 import ./fabrics { solid }
-import ./merging { Merge, Preview }
+import ./merge { Merge }
+import ./merging { Preview }
 import ./notes
 import ./people { invited }
 import ./planning { plan_for, start_quilt }

@@ -7,7 +7,7 @@ import ./blocks { choose }
 import ./circle { gold, green, merged, start_twice_listed, unmerged }
 import ./fabrics { solid }
 import ./main { play }
-import ./merging { Merge }
+import ./merge { Merge }
 
 with scenarios, test_tabs
 

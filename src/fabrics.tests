@@ -5,7 +5,8 @@ import ./account { coordinator }
 import ./blocks { add_block }
 import ./circle { four_fabrics, heart, start_one_row, start_twice_listed }
 import ./main { play, play_with_older_fabrics }
-import ./merging { Merge }
+import ./merge { Merge }
+import ./merging
 import ./people { invited }
 
 with scenarios, test_tabs

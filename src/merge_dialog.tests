@@ -6,7 +6,7 @@ import ../share/layout { at }
 import ./blocks { choose, drawn_edges }
 import ./circle { Circle, cream, indigo, merge_note, merged, navy, start_twice_listed, unmerged }
 import ./main { play }
-import ./merging { Merge }
+import ./merge { Merge }
 import ./quilts { place, put_back }
 import ./trade_picker { choose_trade }
 

@@ -5,7 +5,8 @@ import widgets/dialog
 import widgets/toasts
 import ../../share/cloth { FabricId }
 import ../../src/fabrics { ListedFabric }
-import ../../src/merging { Merge, Preview }
+import ../../src/merge { Merge }
+import ../../src/merging { Preview }
 import ./fabric_picker { FabricSelect }
 import ./swatches { Swatch }
 

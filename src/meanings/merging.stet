@@ -1,7 +1,7 @@
 // What the claims about merging mean.
 part of merging
 
-import ../../share/block { Side }
+import ../../share/block { Design, Edges, Side }
 
 spec fn is_merged(before: SavedBlock?, after: SavedBlock?, merge: Merge) -> Bool {
   (some(was), some(now)) = (before, after) else return before == after
