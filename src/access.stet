@@ -34,14 +34,7 @@ pub fn State.name_of(self, _viewer: Viewer, id: Str) -> Text { @names.get(id) el
 
 // Only for members, since the answer says who is in the circle.
 pub fn State.check_new_name(self, _viewer: Viewer, tx: saved_state.Tx, name: Str, id: Str) {
-  if fabric_names.flaw_in(name) is some(flaw) {
-    fail calls.invalid(flaw.advice).with_code("name_is_flawed")
-  }
-
-  if @is_name_in_use(tx.members, name, id) {
-    message = "Someone in the circle already has that name. Try adding an initial."
-    fail calls.invalid(message).with_code("name_in_use")
-  }
+  naming.check_new(:member, name, @is_name_in_use(tx.members, name, id))
 }
 
 // ## Fabrics

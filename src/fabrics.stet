@@ -2,7 +2,7 @@
 import calls { Edit, Seen }
 import server/backend { User }
 import ../share/cloth { Cloth, FabricId }
-import ./fabric_names
+import ./naming
 import ./state { Fabric, State, viewer_of }
 
 pub data ListedFabric { key id: FabricId, cloth: Cloth, block_count: Int, may_change: Bool }
@@ -19,8 +19,7 @@ export query list(user: User, db: State) -> List<ListedFabric> {
 
 export mutation add(user: User, edit db: State, cloth: Cloth) -> FabricId {
   viewer = viewer_of(user)
-  check_has_no_flaw(cloth.name)
-  if db.count_fabrics_named(viewer, cloth.name) > 0 { fail name_is_taken() }
+  naming.check_new(:fabric, cloth.name, db.count_fabrics_named(viewer, cloth.name) > 0)
   db.add_fabric(Fabric { added_by: viewer.id, cloth })
 }
 
@@ -36,8 +35,7 @@ export mutation update(user: User, edit db: State, id: FabricId, change: Edit<Cl
   cloth = change.over(saved.cloth)
   db.put_fabric(id, Fabric { ..saved, cloth })
   if cloth.name != saved.cloth.name {
-    check_has_no_flaw(cloth.name)
-    if db.count_fabrics_named(viewer, cloth.name) > 1 { fail name_is_taken() }
+    naming.check_new(:fabric, cloth.name, db.count_fabrics_named(viewer, cloth.name) > 1)
   }
 
   cloth
@@ -54,13 +52,4 @@ export mutation remove(user: User, edit db: State, id: FabricId, seen: Seen<Clot
   }
 
   db.remove_fabric(id)
-}
-
-fn check_has_no_flaw(name: Str) {
-  if fabric_names.flaw_in(name) is some(flaw) { fail calls.invalid(flaw.advice, field: "name") }
-}
-
-fn name_is_taken() -> calls.CallError {
-  message = "The circle already has a fabric with that name. If it's the same cloth, use that one."
-  calls.invalid(message, field: "name")
 }

@@ -9,7 +9,7 @@ import server/members
 import server/password_reset
 import ./account { UserName }
 import ./account_mail
-import ./fabric_names
+import ./naming
 import ./roles
 import ./roles { Role }
 import ./state { database, State, is_let_in, viewer_of }
@@ -91,8 +91,8 @@ export mutation withdraw(staff: Staff, edit db: State, edit tx: Tx, id: Text) {
 // They come in under `name`, if there is one, and otherwise under their own. The page may be
 // behind, so this leaves alone someone who is in already.
 export mutation let_in(staff: Staff, edit db: State, edit tx: Tx, id: Text, name: UserName?) {
-  person = tx.members.get(id) else fail calls.not_found("There's no such account.")
-  if person.role >= Role.member.rank() { return }
+  if tx.members.get(id) is none { fail calls.not_found("There's no such account.") }
+  if is_let_in(tx.members, id) { return }
   if name is some(another) { db.put_name(id, another) }
   give_role(staff, db, edit tx, id, :member)
 }
@@ -105,7 +105,7 @@ export mutation set_role(staff: Staff, edit db: State, edit tx: Tx, id: Text, ro
 pub fn give_role(staff: Staff, db: State, edit tx: Tx, id: Str, role: Role) {
   spec is_coming_in = not is_let_in(old tx.members, id)
   claim if succeeds and is_coming_in and db.saved_name(id) is some(name) {
-    not db.is_name_in_use(old tx.members, name, id) and fabric_names.flaw_in(name) is none
+    not db.is_name_in_use(old tx.members, name, id) and naming.flaw_in(name) is none
   }
 
   // Nobody drops out of the circle, which would free their name while their blocks still show it.

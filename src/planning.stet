@@ -4,8 +4,7 @@ import calls { Edit, Seen }
 import server/backend { Staff, Tx, User }
 import ../share/layout { Layout }
 import ../share/plan { Arrangers, Plan }
-import ./roles { Role }
-import ./state { SavedQuilt, State, viewer_of }
+import ./state { SavedQuilt, State, is_let_in, viewer_of }
 
 export query plan_of(staff: Staff, db: State, id: Text) -> Plan {
   db.open_quilt(viewer_of(User.of_staff(staff)), id).plan
@@ -96,8 +95,8 @@ fn check_arrangers(tx: Tx, arrangers: Arrangers, earlier: [Text?]) {
   for index, arranger in arrangers {
     id = arranger else continue
     if index < earlier.size and earlier[index] == id { continue }
-    is_in_circle = tx.members.get(id) is some(member)
-      and member.role >= Role.member.rank()
+    is_in_circle = is_let_in(tx.members, id)
+      and tx.members.get(id) is some(member)
       and not member.disabled
       and not member.invited
 

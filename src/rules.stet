@@ -37,7 +37,7 @@ pub State is saved_state.Stored {
 
     are_legible = names.all_changes(before.names, (member_id, _, now) => {
       name = now else return true
-      not is_let_in(tx.members, member_id) or fabric_names.flaw_in(name) is none
+      not is_let_in(tx.members, member_id) or naming.flaw_in(name) is none
     })
 
     tx.guard_rule("a member's new name reads as it's typed", are_legible)
@@ -71,7 +71,7 @@ pub State is saved_state.Stored {
     have_no_flaw = after.fabrics.all_new_values(
       before.fabrics,
       fabric => fabric.cloth.name,
-      name => fabric_names.flaw_in(name) is none,
+      name => naming.flaw_in(name) is none,
     )
     kept_legible = tx.keeps_rule("a fabric's new name reads as it's typed", have_no_flaw)
     proved require kept_legible

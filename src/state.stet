@@ -14,31 +14,24 @@ import ../share/block { Block, Design, Piece, Turn }
 import ../share/cloth { Cloth, FabricId }
 import ../share/layout { Clash, Grid, Layout, Spot }
 import ../share/plan { Plan }
-import ./fabric_names
+import ./naming
 import ./roles { Role }
 
 pub type UserName = Text
   where not it.is_blank() and it.char_count() <= 100, "Enter a name of up to 100 characters."
 
+pub data Fabric { added_by: Text, cloth: Cloth }
+
+// Finds the members or the fabrics whose names read like a given one.
 pub data NameIndexes { name: store.Index<Text> }
 
 pub NameIndexes is store.Indexes<Text, UserName> {
-  fn add_keys(edit self, _id: Text, name: UserName) {
-    (first, second) = fabric_names.keys_of(name)
-    @name.add(first)
-    @name.add(second)
-  }
+  fn add_keys(edit self, _id: Text, name: UserName) { naming.add_to(edit @name, name) }
 }
 
-pub data Fabric { added_by: Text, cloth: Cloth }
-
-pub data FabricIndexes { name: store.Index<Text> }
-
-pub FabricIndexes is store.Indexes<FabricId, Fabric> {
+pub NameIndexes is store.Indexes<FabricId, Fabric> {
   fn add_keys(edit self, _id: FabricId, fabric: Fabric) {
-    (first, second) = fabric_names.keys_of(fabric.cloth.name)
-    @name.add(first)
-    @name.add(second)
+    naming.add_to(edit @name, fabric.cloth.name)
   }
 }
 
@@ -89,7 +82,7 @@ pub data Note { text: NoteText, written: Moment }
 // The tables are private to this module, so a query can only get rows from access.stet.
 pub type State {
   names: store.Table<Text, UserName, store.InMemory, NameIndexes> = store.Table(),  // by account id
-  fabrics: store.Table<FabricId, Fabric, store.InMemory, FabricIndexes> = store.Table(),
+  fabrics: store.Table<FabricId, Fabric, store.InMemory, NameIndexes> = store.Table(),
   last_fabric_id: FabricId = 0,
   blocks: store.Table<Text, SavedBlock, store.InMemory, BlockIndexes> = store.Table(),
   quilts: store.Table<Text, SavedQuilt> = store.Table(),
@@ -132,12 +125,14 @@ pub fn State.is_name_in_use(self, accounts: members.Members, name: Str, wanted_b
     id != wanted_by
       and is_let_in(accounts, id)
       and @names.row(id) is some(theirs)
-      and fabric_names.read_alike(theirs, name)
+      and naming.read_alike(theirs, name)
   })
 
-  (first, second) = fabric_names.keys_of(name)
-  holders = @names.all_with_key(it => it.name, first).keys()
-    + @names.all_with_key(it => it.name, second).keys()
+  holders = naming.find_alike(name, key => @names.all_with_key(it => it.name, key).keys())
+  prove every id: Text {
+    holders.has(id) == (@names.row(id) is some(theirs) and naming.read_alike(theirs, name))
+  }
+
   holders.any(id => id != wanted_by and is_let_in(accounts, id))
 }
 
@@ -153,10 +148,9 @@ pub fn State.has_fabrics_of(self, design: Design) -> Bool {
     and @fabrics.has(center)
 }
 
-// The most fabrics that share one of this name's keys.
+// How many fabrics have a name that reads like this one.
 fn State.count_named(self, name: Str) -> Int {
-  (first, second) = fabric_names.keys_of(name)
-  max(@fabrics.count_by(it => it.name, first), @fabrics.count_by(it => it.name, second))
+  naming.count_alike(name, key => @fabrics.count_by(it => it.name, key))
 }
 
 fn State.has_place(self, quilt_id: Str, spot: Spot) -> Bool {

@@ -1,34 +1,6 @@
 import random { Rng }
 import ./state { are_same_name }
 
-type Gap = space | two_spaces | tab | no_break | wide
-type Unseen = nothing | soft_hyphen | zero_width | direction_mark
-
-table Gap.text(self) -> Str {
-  :space      => " "
-  :two_spaces => "  "
-  :tab        => "\t"
-  :no_break   => "\u{a0}"
-  :wide       => "\u{3000}"
-}
-
-table Unseen.text(self) -> Str {
-  :nothing        => ""
-  :soft_hyphen    => "\u{ad}"
-  :zero_width     => "\u{200b}"
-  :direction_mark => "\u{200e}"
-}
-
-test "a name's key is its words, however they're spaced or pasted" (
-  words: List<(Gap, Unseen, u8)>,
-  end: Gap,
-) {
-  typed = words.map(((gap, unseen, n)) => "{unseen.text()}{gap.text()}É{unseen.text()}cru{n}")
-  expect key_of("{typed.join("")}{end.text()}") == words.map(((_, _, n)) => "écru{n}").join(" ")
-}
-
-// ## Whatever reads the same
-
 // Something that a reader sees in a name. The two a's are from different alphabets.
 type Sign = a | cyrillic_a | e | e_acute | blank | apostrophe | quote | dash
 
@@ -93,6 +65,20 @@ fn words_of(signs: [Sign]) -> List<Text> {
     .words()
     .list()
     .map(it => Text(it))
+}
+
+test "a name's key is its words, however they're spaced or pasted" (numbers: List<u8>, seed: u32) {
+  var rng = random.new(seed), typed = draw_gap(edit rng)
+  for number in numbers {
+    typed.add("{spell(edit rng, [:e_acute])}cru{number}{draw_gap(edit rng)}")
+  }
+
+  expect key_of(typed, filler: " ") == numbers.map(number => "écru{number}").join(" ")
+}
+
+fn draw_gap(edit rng: Rng) -> Text {
+  blanks = List.filled(1 + rng.below(2), Sign.blank)
+  "{hidden[rng.below(hidden.size)]}{spell(edit rng, blanks)}"
 }
 
 type Signs = List<Sign> where it.size <= 6
