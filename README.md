@@ -1,88 +1,73 @@
 # Group Quilt
 
-A web app in which a sewing circle arranges a quilt together, so that no fabric meets itself across a seam. Members record their blocks, and the coordinator sets a quilt's size and gives out its rows. Each member then picks from the blocks and turns that fit an empty place, or has their rows filled by a suggestion, while everyone watches the quilt change. They can trade blocks between rows, leave each other notes, and print a sewing sheet at the end. If one cloth has been listed twice, the coordinator can merge the two.
+Group Quilt is a web app in which a sewing circle arranges a quilt together, so that no fabric meets itself across a seam. Members record their blocks, and a coordinator sets the quilt's size and gives out its rows. Each member then fills their rows from the blocks and turns that fit, while everyone watches the quilt change. They can ask for suggestions, trade blocks between rows, leave each other notes, and print a sewing sheet at the end. If one cloth has been listed twice, the coordinator can merge the two.
+
+A *clash* is a seam where a fabric meets itself. The *basket* has the blocks that are in no quilt. A *call* is what the page sends to the server, and a *request* is one member's asking another for a trade.
+
+## Making a first quilt
+You need Stet, and Node 22.15 or later. Start the server from this folder:
 
     ADMIN_EMAIL=you@example.com ADMIN_PASSWORD=a-long-password stet run --watch
 
-Then open http://127.0.0.1:8081 and sign in with those, as the coordinator. Others create an account and wait to be let in, or are invited from the People screen. Until mail is set up, the server prints what it would send. It needs Node 22.15 or later.
+1. Open http://127.0.0.1:8081, and sign in with that address and password. You're now the coordinator.
+2. Go to **Fabrics**, press **Add a fabric**, name it Red, pick a color and press **Add fabric**. Add Blue in the same way.
+3. Go to **Blocks**, press **Record a block**, and name it Rose. Choose Red for its top edge, press **Use on all four edges**, and choose Blue for its middle. Tick **It has to stay upright**, and press **Add to the basket**.
+4. Record another, called Star. Give it Blue on all four edges, and then change its left edge to Red. Choose Red for its middle, and add it to the basket.
+5. Go to **Quilts**, press **Start a quilt**, and name it Spring. Bring it down to 1 row and 2 columns. Press **Share out the open rows**, which gives you the row, and then **Start the quilt**.
+6. Select the left place, and choose Rose. It's only offered as made, since it has to stay upright.
+7. Select the right place. Star is offered in every turn but as made, where its Red edge would meet Rose's. Choose **upside down**.
+8. Close the panel beside the quilt, press **Finish the quilt**, and open the **Sewing sheet**. It has a picture of the quilt, and this table:
 
+| Block | Row | Column | Lay it | Fabric at the top | Made by |
+|-|-|-|-|-|-|
+| Rose | 1 | 1 | as made | Red | Coordinator |
+| Star | 1 | 2 | upside down | Blue | Coordinator |
+
+To bring in the rest of the circle, invite them from the **People** screen, or have them create an account and let them in there. Until mail is set up, the server prints what it would send. It saves everything in the folder data/.
+
+## The limits on names
+No fabric or member is given a name that reads like another's, but there are two limits to that. Letters of different alphabets stay different however alike they look, so "Navy" can be listed again with a Cyrillic "а". And only U+202D and U+202E, which override a text's direction, are refused, though other characters can be combined to draw a name backward. Names from before these rules stay as they are, so two members or two fabrics may still share one.
+
+## What's proved
+### The brief's promises
+- **A block appears only once, even if two members pick it together.** Its place is saved under its own id, so it can't have two. It's proved that arranging never takes a block from whoever picked it first, and that a place holds only one.
+- **Members arrange only their own rows.** That's proved of every change that the server saves, with two exceptions. A coordinator's change may take out a block whose place has gone, and whoever was asked for a trade may make exactly that trade.
+- **Clashes are judged on the edges as turned.** It's proved that every clash is found, once, and that nothing else is. Drawing its mark is only tested.
+- **An empty place lists the blocks and turns that fit.** It's proved that those are exactly the basket's that would make no clash there, and that the basket has just the blocks that are in no quilt.
+- **An upright block is never offered on its side.** It's proved to be offered and saved only as it was made.
+
+### Every change that the server saves
+These also cover any call that's added later.
+- Every placed block exists and is inside its quilt, and every block's fabrics are listed. A block is only laid into a clash that the change records as agreed to.
+- A quilt is only finished when it's full and has no clashes. Its plan and its blocks then stay as they are until it's reopened.
+- Nobody adds a fabric, a block, a note or a request under another's account. Only a coordinator plans a quilt, changes another's fabric, block or note, or changes a fabric that's in a finished quilt or in a block that its adder didn't make.
+- Correcting a block's edges in another's row leaves a note.
+- A request lasts until it's withdrawn, replaced, answered with a note or found to have lapsed, and then ends. Finding that it has lapsed is only tested.
+
+### Today's calls and previews
+- **Seeing.** A quilt is sent with its plan's size and just the blocks that are saved in it. Someone who is waiting to be let in changes no fabric, block, quilt, request or note, and the member's calls that src/privacy.stet lists refuse them without saying anything about the circle. None of those calls looks up an email address.
+- **Arranging and planning.** Arranging makes just the moves that were asked for, and lifts a block only from where the member saw it. Shrinking a quilt only takes out blocks that are cut off and that the call agreed to lose, and deleting one takes out just its own. Each goes back to the basket.
+- **Previewing.** No suggestion or preview of a trade adds a clash, and no preview has a block twice. A suggestion only puts the basket's blocks in empty places.
+- **Trading.** The trades that are found between two places are exactly those that fit. A trade moves just its two blocks, as was asked, and adds no clash. Only the one who was asked answers a request, and asking, declining and withdrawing move nothing.
+- **Correcting and merging.** Neither adds a clash that its call doesn't name. A merge replaces just the one fabric in every block, moves none, keeps every request, and leaves one note on each quilt in which an edge changes. Its preview finds exactly the new clashes.
+- **Names.** No fabric is given a name, and nobody who was waiting is let in under one, that's found to be another's, to be blank or to override its direction. Finding that out is only tested. Nobody is put back to waiting.
+
+The proofs say what's true when a call is allowed, and cover which clashes it agrees to, but not what the person was shown. They take on trust Stet's store, and that its server says truly who is calling. They say nothing of a call that panics, which saves nothing, or of how long a reply takes.
+
+## What's only tested
+- **That a fair call is allowed.** src/agreement.tests makes random moves, often two at once and with restarts, and compares the server with a plain model. Other tests have four members pick one block together, lose replies and break the disk.
+- **The screens.** Scenes test what they draw, what they pass to the proved functions, their warnings about clashes and lost blocks, and when leaving a page waits. src/open_page.tests works on a page at random while the quilt changes under it, and test/themes.py reads the marks from Chromium's pixels, in light, dark and contrast themes.
+- **The rest of who may do what.** Tests show that visitors see nothing, that the calls about accounts give away no email address or member's name, that only coordinators let people in or merge, and that rows only go to members.
+- **The rest of what's saved and said.** That includes saving things as they were typed, the words of notes and refusals, whose rows a trade may be with, and which requests are on hold.
+
+A few rules aren't proved, but are checked on every call. Only a coordinator sets someone else's name, a member's new name has to pass the rules on names, neither block of a trade is left in a clash, and no block is left with a fabric that has been merged away. Suggestions are a best effort, and may miss an arrangement that exists.
+
+## Working on it
     stet prove              # proves the claims
     stet test --scripts     # runs the tests, and then the built server and page
     stet accept             # records the saved types, after they change
 
-No fabric or member is given a name that reads like another's, but there are two limits to that. Letters of different alphabets stay different however alike they look, so "Navy" can be listed again with a Cyrillic "а". And only the two characters that override a text's direction are refused, though others can be combined to draw a name backward.
-
-NOTES.md has the rules. To read the code, start at share/layout.stet, which judges clashes and offers for both sides, and share/trade.stet, which finds trades. Then read src/state.stet, src/rules.stet and src/access.stet. The other files in src/ export what the screens in site/src/ call.
-
-## What's proved
-A *clash* is a seam where a fabric meets itself, with the edges as turned. The *basket* has the blocks that are in no quilt. A *call* is what the page sends to the server, and a *request* is one member's asking another for a trade.
-
-For any arrangement of blocks:
-- Every clash is found, once, and nothing else is.
-- An empty place is offered exactly those of the basket's blocks and turns that make no clash there, and an upright block only as it was made.
-- The trades that are found between two places are exactly those that fit: neither block is then in a clash, even with the other, and an upright one lies as made.
-- No offer, suggestion or preview of a trade adds a clash.
-- No suggestion or preview has a block twice. A suggestion, or a block that's being tried out, never hides one that's in the quilt. A suggestion only puts the basket's blocks in empty places.
-- Placing, swapping or taking out changes just the places that were chosen, and the call that's worked out for it names just the places that differ.
-
-For what the server sends:
-- A quilt has its plan's size, and just the blocks that are saved in it, each at its place, with its turn and its edges.
-- The basket has each block that's in no quilt, once, and no other.
-- Someone who is waiting to be let in is refused all of a member's calls about fabrics, blocks, quilts, trades and notes, and the refusal says nothing about the circle. None of those calls looks up anyone's email address. They're listed in src/privacy.stet, and a new one has to be added there.
-
-For every change that the server saves, including any that's added later:
-- Members place, turn and move blocks only in their own rows, with two exceptions. A coordinator's change may take out a block whose place has gone. And whoever was asked for a trade may make exactly that trade, if both places are as its asker saw them. That moves nothing else, lays neither block into a clash, ends the request and adds a note.
-- Whoever corrects a block's edges in a row that isn't theirs leaves a note on that quilt, in the same change.
-- A place holds one block, every placed block exists and is inside its quilt, and an upright one is never turned.
-- A block is only placed, turned or moved into a clash if the change records that clash as agreed to.
-- A block's fabrics are all listed, so a fabric can't be removed while a block has it.
-- A fabric isn't given a name that's found to be another's, to be blank, or to override its direction. Finding that out is only tested.
-- Only a coordinator changes a fabric once it's in a finished quilt, or in a block made by anyone but the member who added the fabric. A block's middle counts.
-- Only a coordinator changes a quilt's plan. Someone who is still waiting changes no fabric, block, quilt, request or note.
-- Nobody adds a fabric, a block, a note or a request under another's account. Only a coordinator changes another's fabric, block or note.
-- A request ends as soon as it's found to have lapsed. It should lapse when either row changes hands, either place or block goes, or the quilt is finished or deleted, but that each of those is noticed is only tested.
-- Until it lapses or is replaced, a request is only ended by its asker, by a coordinator, or with a note by the one who was asked.
-- A quilt is only finished when it's full and has no clashes. Its plan and blocks then stay as they are until it's reopened, though a coordinator may still rename or recolor its fabrics.
-
-The rest is about today's calls, and says what's true whenever one is allowed.
-
-Moving blocks:
-- Arranging makes the moves that were asked for, and no other. It lifts a block only from where the member saw it, never takes one from whoever picked it first, and records as agreed to only clashes that the call names.
-- A trade moves both of its blocks, from where the asker saw them to the places and turns that were asked for, and moves no other. It adds no clash to any quilt. That neither block is then in a clash, and that each place has only one, is checked on every call.
-- Only the one who was asked accepts or declines, and only the very request that their call names. That ends it, and adds one note.
-- Asking saves the trade that was sent. Asking, declining and withdrawing move no block.
-- A change of plan only takes out blocks whose places it cuts off, and that the call agreed to lose. Deleting a quilt takes out all of its blocks, and no others.
-- None of those deletes or alters a block's record, so one that leaves a quilt is in the basket.
-
-Correcting a block, and letting someone in:
-- A correction adds no clash, to any quilt, unless the call names its quilt, seam and fabric.
-- Someone who was waiting isn't let in while another who has been let in or invited has their name, or under one that's found to be blank or to override its direction. Which names count as the same, or as those, is only tested. The name of a coordinator from the settings is only checked, as below.
-- Nobody's role is set to waiting, so nobody is put back there.
-- The compiler checks that only a correction or a merge replaces a block's record, and that only one function changes an account's role.
-
-Merging one fabric into another:
-- Every edge and middle that had the first fabric then has the second. Nothing else of any block changes, no block is moved or turned, and every request stays.
-- The two are different fabrics, and have the names and looks that the call says were seen. The first leaves the list, and every other stays as it was.
-- The new clashes that the preview finds are exactly the seams where the first fabric meets the second. No seam becomes a clash unless the call names it, and a seam that was a clash is still one.
-- Each quilt in which an edge changes gets one note, and no other quilt gets any.
-- No block of a finished quilt changes.
-- That each changed block's fabrics are listed, that it's upright if it must be, and that none still has the first fabric, are checked on every call.
-
-Where these proofs stop:
-- They cover which clashes a call agrees to, and not what the person was shown. That each new clash gets a warning, and that the warnings and their count are right, is only tested, for placing, correcting and merging alike. So is what any note says.
-- Those about the clashes of a trade, a correction or a merge start from the rule above that a place holds one block.
-- They take on trust Stet's store, and that its server says truly who is calling. They say nothing of a call that panics, which saves nothing, or of how long a reply takes.
-
-## What holds in other ways
-- **A block appears only once** in what's saved, since its place is kept under its own id. Likewise a place has one request at most, since that's kept under the place.
-- **Checked on every change, and tested:** only a coordinator sets someone else's name, and nobody who has been let in or invited is given a name that's in use, is blank or overrides its direction. Names from before those rules stay as they are, so two members or two fabrics may still share one.
-- **That a fair call is allowed is only tested.** src/agreement.tests makes random moves on two quilts and their blocks, fabrics and trades, often two at once and with restarts, and compares the server with a plain model. Other tests have four members pick one block together, lose replies and break the disk.
-- **The page's screens are only tested:** what they draw, what they pass to the proved functions, and that they ask before accepting a new clash, and warn before cutting off a block. The compiler checks that no screen arranges or corrects blocks except through site/src/saving.stet, which asks about clashes. Trades go their own way, since the server refuses one that would clash, and a merge has its own dialog. src/open_page.tests works on a page at random while the quilt changes under it.
-- **So are how it looks and how it's left.** test/themes.py reads the marks and the fabrics' colors from Chromium's pixels, light and dark, and with its imitation of a contrast theme. Scenes test that nothing is previewed after a no, that a block's form calls no fabric by a number, and that leaving a quilt waits or warns only while a change is unsaved.
-- **Also only tested:** that visitors see nothing, that the calls about accounts give away no email address, that only coordinators let people in, that asking to join gives away no member's name, that rows only go to members, and that fabrics, blocks, plans and notes are saved as they were typed.
-- **Only tested about trades:** that only those with a row that someone arranges are offered, that one that doesn't fit isn't asked for, which requests are shown as on hold and why, and the first screen's count.
-- **Only tested about merges:** that only a coordinator previews or makes one, the preview's count of blocks, the wording of its refusals, and that a crash or a failing disk leaves all of it or none.
-- **Suggestions are a best effort.** The search may miss an arrangement that exists.
+NOTES.md has the rules, and AGENTS.md says where things are and what to keep in mind when you change them.
 
 ## Stet's parts
 The page uses the starter's look, icons, dialog, toasts, tabs, menus, tooltips, shortcuts and drafts, and data_table and zoomable on the sewing sheet. It leaves these:
