@@ -1,5 +1,6 @@
 """Runs the built server and calls it, for the scripts beside this file."""
 import contextlib
+import fcntl
 import http.cookiejar
 import json
 import os
@@ -10,6 +11,10 @@ import uuid
 
 URL = os.environ["URL"]
 LOGIN = {"email": "cora@example.com", "password": "a-long-password"}
+
+# These scripts may run beside each other, but not beside play.sh, which says why.
+turn = open(os.path.join(os.path.dirname(__file__), "play.sh"))
+fcntl.flock(turn, fcntl.LOCK_SH)
 
 cookies = http.cookiejar.CookieJar()
 browser = urllib.request.build_opener(urllib.request.ProxyHandler({}), urllib.request.HTTPCookieProcessor(cookies))
